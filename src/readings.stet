@@ -1,0 +1,37 @@
+// What a device reports, and how its steps are shared out over its time.
+
+pub type Steps = Int where it >= 0
+
+// A stretch of time. It includes its start but not its end, so neighbors share no moment.
+pub data Span { start: Moment, end: Moment } where start < end
+
+pub fn Span.has(self, moment: Moment) -> Bool { @start <= moment < @end }
+
+pub fn Span.covers(self, other: Span) -> Bool { @start <= other.start and other.end <= @end }
+
+pub fn Span.micros(self) -> Int { @end.micros() - @start.micros() }
+
+// One row of an export: the steps that a device counted over a stretch of time.
+pub data Reading { device: Text, span: Span, steps: Steps }
+
+// Returns the steps that fall in part of the reading, if they were taken at an even pace. It's the
+// running count that is rounded, so the shares add up however the reading is cut.
+pub fn Reading.share(self, part: Span) -> Steps {
+  require @span.covers(part)
+
+  // A share is less than one step away from the exact fraction.
+  claim (result - 1) * @span.micros() < @steps * part.micros() < (result + 1) * @span.micros()
+
+  @steps_before(part.end) - @steps_before(part.start)
+}
+
+// Returns the running count at a moment, to the nearest step.
+pub fn Reading.steps_before(self, moment: Moment) -> Steps {
+  require @span.start <= moment <= @span.end
+
+  claim if moment == @span.start { result == 0 }
+  claim if moment == @span.end { result == @steps }
+
+  elapsed = moment.micros() - @span.start.micros()
+  @steps.mul_div(elapsed, @span.micros(), :half_up) else panic("a share is at most the whole")
+}

@@ -1,0 +1,14 @@
+// Short ways to write the values that tests need.
+import time
+import ./readings { Reading, Span, Steps }
+
+pub fn at(timestamp: Str) -> Moment { time.parse(timestamp) else panic("that's a timestamp") }
+
+// These count minutes from midnight UTC on 1970-01-01, which is day 0.
+pub fn minute(number: Int) -> Moment { Moment.epoch() + number * 1m }
+
+pub fn minutes(start: Int, end: Int) -> Span { Span { start: minute(start), end: minute(end) } }
+
+pub fn reading(device: Str, start: Int, end: Int, steps: Steps) -> Reading {
+  Reading { device, span: minutes(start, end), steps }
+}
