@@ -15,3 +15,4 @@
 6. Uploading the same readings again never changes my steps.
 
 ## Other rules
+- A date that travel repeats gets one total, and a date that it skips gets none.

@@ -1,5 +1,7 @@
 // Short ways to write the values that tests need.
 import time
+import tzdata
+import zone { Zone }
 import ./readings { Reading, Span, Steps }
 
 pub fn at(timestamp: Str) -> Moment { time.parse(timestamp) else panic("that's a timestamp") }
@@ -12,3 +14,5 @@ pub fn minutes(start: Int, end: Int) -> Span { Span { start: minute(start), end:
 pub fn reading(device: Str, start: Int, end: Int, steps: Steps) -> Reading {
   Reading { device, span: minutes(start, end), steps }
 }
+
+pub fn zone_named(name: Str) -> Zone { tzdata.load(name) else panic("that's a zone") }
