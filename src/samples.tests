@@ -3,6 +3,7 @@ import time
 import tzdata
 import zone { Zone }
 import ./readings { Reading, Span, Steps }
+import ./trust { Trust }
 
 pub fn at(timestamp: Str) -> Moment { time.parse(timestamp) else panic("that's a timestamp") }
 
@@ -16,3 +17,5 @@ pub fn reading(device: Str, start: Int, end: Int, steps: Steps) -> Reading {
 }
 
 pub fn zone_named(name: Str) -> Zone { tzdata.load(name) else panic("that's a zone") }
+
+pub const watch_first = Trust { devices: ["watch", "phone"], desk_pace: 30 }

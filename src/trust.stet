@@ -1,0 +1,52 @@
+// Which reading to believe when several cover the same moment.
+import ./readings { Reading, Steps }
+
+const micros_per_hour = 3_600_000_000
+
+pub data Trust {
+  // Words that are looked for in a device's name, with the most trusted first.
+  devices: List<Text>,
+  // A device that counts no more than this many steps an hour isn't being carried.
+  desk_pace: Steps,
+}
+
+// Returns 0 for the most trusted device. Those that aren't listed share the last rank.
+pub fn Trust.rank(self, device: Str) -> Int {
+  @devices.find_where(word => device.contains(word)) else @devices.size
+}
+
+pub spec fn Trust.is_carried(self, reading: Reading) -> Bool {
+  reading.steps * 3_600_000_000 > @desk_pace * reading.span.micros()
+}
+
+// Returns a sort key that puts the reading to believe first. Carried readings are equally active,
+// so trust decides among them. The rest go by pace, which leaves those with no steps for last. The
+// key's other parts break ties, so that the order of the exports doesn't matter.
+pub fn Trust.preference(self, reading: Reading) -> (i128, Int, Str, Int, Moment, Moment) {
+  activity = min(hourly_pace(reading), i128(@desk_pace) + 1)
+  span = reading.span
+  (-activity, @rank(reading.device), reading.device[..], -reading.steps, span.start, span.end)
+}
+
+// This rounds up, so that only a reading with no steps has a pace of 0.
+fn hourly_pace(reading: Reading) -> i128 {
+  claim every pace: Steps {
+    (result > pace) == (reading.steps * micros_per_hour > pace * reading.span.micros())
+  }
+
+  micros = i128(reading.span.micros())
+  (i128(reading.steps) * micros_per_hour + micros - 1) / micros
+}
+
+// What a walker may expect when `chosen` is counted in place of `other`.
+pub spec fn Trust.may_displace(self, chosen: Reading, other: Reading) -> Bool {
+  if @is_carried(other) {
+    @is_carried(chosen) and @rank(chosen.device) <= @rank(other.device)
+  } else {
+    chosen.steps > 0 or other.steps == 0
+  }
+}
+
+pub proof fn preference_is_fair(trust: Trust, chosen: Reading, other: Reading) {
+  claim if trust.preference(chosen) <= trust.preference(other) { trust.may_displace(chosen, other) }
+}
