@@ -1,0 +1,88 @@
+// Spans stacked on one timeline, where each hides those that come after it in the list.
+import ./readings { Span }
+
+// At any moment, at most one span is on top.
+pub spec fn is_on_top(spans: [Span], index: Int, moment: Moment) -> Bool {
+  0 <= index < spans.size
+    and spans[index].has(moment)
+    and every above in 0..index { not spans[above].has(moment) }
+}
+
+// The top can only change where a span starts or ends, so it's stored once for each such edge.
+pub type Overlay { pub readonly spans: List<Span>, edges: List<Moment>, tops: List<Int?> }
+  claim is_rising(@edges)
+  claim every span in @spans { @edges.has(span.start) and @edges.has(span.end) }
+  claim @tops.size == @edges.size
+  claim every slot, top in @tops { is_top_among(@spans, @spans.size, top, @edges[slot]) }
+
+spec fn is_rising(edges: [Moment]) -> Bool {
+  every later in 0..edges.size {
+    every earlier in 0..later { edges[earlier] < edges[later] }
+  }
+}
+
+// Says that `top` is right for this moment, as far as the first `count` spans go.
+spec fn is_top_among(spans: [Span], count: Int, top: Int?, moment: Moment) -> Bool {
+  if top is some(index) {
+    is_on_top(spans, index, moment)
+  } else {
+    every index in 0..min(count, spans.size) { not spans[index].has(moment) }
+  }
+}
+
+pub fn Overlay.new(take spans: List<Span>) -> Overlay {
+  claim result.spans == old spans
+
+  edges = edges_of(spans)
+  var tops: List<Int?> = List.filled(edges.size, none)
+  for index, span in spans {
+    invariant every at, top in tops { is_top_among(spans, index, top, edges[at]) }
+
+    first = edges.partition_point(edge => edge < span.start)
+    end = edges.partition_point(edge => edge < span.end)
+    for slot in first..end {
+      invariant every at, top in tops {
+        is_top_among(spans, if at < slot { index + 1 } else { index }, top, edges[at])
+      }
+
+      if tops[slot] is none { tops[slot] = index }
+    }
+  }
+
+  Overlay { spans, edges, tops }
+}
+
+fn edges_of(spans: [Span]) -> List<Moment> {
+  claim is_rising(result)
+  claim every span in spans { result.has(span.start) and result.has(span.end) }
+
+  var edges = spans.map(span => span.start) + spans.map(span => span.end)
+  edges.sort()
+  edges.dedup()
+  edges
+}
+
+pub data Run { is_on_top: Bool, until: Moment }
+
+// Says whether a span is on top at the start of `part`, and for how much of it that stays so.
+pub fn Overlay.first_run(self, index: Size, part: Span) -> Run {
+  require index < @spans.size, @spans[index].covers(part)
+
+  claim part.start < result.until <= part.end
+  claim every moment: Moment {
+    if part.start <= moment < result.until { is_on_top(@spans, index, moment) == result.is_on_top }
+  }
+
+  var next = @edges.partition_point(edge => edge <= part.start)
+  starts_on_top = @tops[next - 1] == index
+  while @edges[next] < part.end and (@tops[next] == index) == starts_on_top {
+    invariant 0 < next < @edges.size and part.start < @edges[next]
+    invariant every moment: Moment {
+      if part.start <= moment < @edges[next] { is_on_top(@spans, index, moment) == starts_on_top }
+    }
+
+    next += 1
+  }
+
+  Run { is_on_top: starts_on_top, until: min(@edges[next], part.end) }
+}
