@@ -1,0 +1,67 @@
+// Finds the readings that were uploaded more than once.
+import ./readings { Reading }
+
+pub data Upload { reading: Reading, is_duplicate: Bool }
+
+// This is true of exact copies, and also of an hour that was exported first in part and then whole.
+fn repeats(reading: Reading, original: Reading) -> Bool {
+  reading.device == original.device
+    and original.span.covers(reading.span)
+    and reading.steps <= original.steps
+}
+
+// Returns the readings in a new order. Of several exact copies, the first is the original.
+pub fn mark(readings: [Reading]) -> List<Upload> {
+  claim is_permutation(result.map(upload => upload.reading), readings)
+  claim duplicates_have_originals(result)
+  claim originals_are_distinct(result)
+
+  // In this order, an original comes before all that repeats it.
+  sorted = readings.sorted_by(reading => {
+    (reading.span.start, -reading.span.end.micros(), -reading.steps)
+  })
+
+  // `open` has the originals that haven't ended yet, which are the only ones left to repeat.
+  var uploads = List<Upload>(), open = List<Reading>()
+  for index, reading in sorted {
+    invariant uploads.map(upload => upload.reading) == sorted[..index]
+    invariant duplicates_have_originals(uploads) and originals_are_distinct(uploads)
+    invariant every original in open {
+      uploads.has(Upload { reading: original, is_duplicate: false })
+    }
+
+    invariant every upload in uploads {
+      upload.is_duplicate
+        or open.has(upload.reading)
+        or upload.reading.span.end <= sorted[index - 1].span.start
+    }
+
+    open.retain(original => original.span.end > reading.span.start)
+    is_duplicate = open.any(original => repeats(reading, original))
+    if not is_duplicate { open.push(reading) }
+    uploads.push(Upload { reading, is_duplicate })
+  }
+
+  uploads
+}
+
+// For each duplicate, a reading stays that has the same device, all its time and all its steps.
+spec fn duplicates_have_originals(uploads: [Upload]) -> Bool {
+  every upload in uploads {
+    if upload.is_duplicate {
+      any other in uploads {
+        not other.is_duplicate and repeats(upload.reading, other.reading)
+      }
+    }
+  }
+}
+
+spec fn originals_are_distinct(uploads: [Upload]) -> Bool {
+  every index, upload in uploads {
+    every other_index, other in uploads {
+      if index != other_index and repeats(upload.reading, other.reading) {
+        upload.is_duplicate or other.is_duplicate
+      }
+    }
+  }
+}
