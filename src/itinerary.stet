@@ -28,13 +28,30 @@ pub spec fn Itinerary.day_at(self, moment: Moment) -> Int {
 
 pub data DayRun { day: DayNumber, until: Moment }
 
-// Returns the walker's date at `start`, and the next moment at which it may change: midnight, a
-// change of the clocks or an arrival.
+// Returns the walker's date at `start`, and the moment at which that date changes.
 pub fn Itinerary.day_from(self, start: Moment) -> DayRun {
-  claim start < result.until
-  claim every moment: Moment {
-    if start <= moment < result.until { @day_at(moment) == result.day }
+  claim @is_one_day(start, result)
+  claim @day_at(result.until) != result.day
+
+  var run = @steady_run(start)
+  loop {
+    invariant @is_one_day(start, run)
+
+    next = @steady_run(run.until)
+    if next.day != run.day { return run }
+    run = next
   }
+}
+
+pub spec fn Itinerary.is_one_day(self, start: Moment, run: DayRun) -> Bool {
+  start < run.until and every moment: Moment {
+    if start <= moment < run.until { @day_at(moment) == run.day }
+  }
+}
+
+// This run ends wherever the date might change: at midnight, a change of the clocks or an arrival.
+fn Itinerary.steady_run(self, start: Moment) -> DayRun {
+  claim @is_one_day(start, result)
 
   arrived = @arrivals.partition_point(arrival => arrival.moment <= start)
   place = if arrived == 0 { @home } else { @arrivals[arrived - 1].zone }

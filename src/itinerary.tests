@@ -27,7 +27,7 @@ test "a day ends at local midnight" {
 
 test "a day has 25 hours when the clocks go back" {
   expect trip("Europe/London").runs("2026-10-25T00:00:00+01:00", 3)
-    == "2026-10-25 2h, 2026-10-25 23h, 2026-10-26 24h"
+    == "2026-10-25 25h, 2026-10-26 24h, 2026-10-27 24h"
 }
 
 test "a day still ends when the clocks skip midnight" {
@@ -49,5 +49,5 @@ test "flying west over the date line can skip a date" {
 test "arrivals may be listed in any order" {
   flights = trip("UTC", [("2027-01-05T12:00:00Z", "UTC"), ("2027-01-04T12:00:00Z", "Asia/Tokyo")])
   expect flights.runs("2027-01-04T00:00:00Z", 4)
-    == "2027-01-04 12h, 2027-01-04 3h, 2027-01-05 21h, 2027-01-05 12h"
+    == "2027-01-04 15h, 2027-01-05 33h, 2027-01-06 24h, 2027-01-07 24h"
 }
