@@ -4,7 +4,7 @@ import ./readings { Reading }
 pub data Upload { reading: Reading, is_duplicate: Bool }
 
 // This is true of exact copies, and also of an hour that was exported first in part and then whole.
-fn repeats(reading: Reading, original: Reading) -> Bool {
+pub fn repeats(reading: Reading, original: Reading) -> Bool {
   reading.device == original.device
     and original.span.covers(reading.span)
     and reading.steps <= original.steps

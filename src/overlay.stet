@@ -8,6 +8,14 @@ pub spec fn is_on_top(spans: [Span], index: Int, moment: Moment) -> Bool {
     and every above in 0..index { not spans[above].has(moment) }
 }
 
+pub proof fn some_span_is_on_top(spans: [Span], index: Int, moment: Moment) {
+  claim if 0 <= index < spans.size and spans[index].has(moment) {
+    any top in 0..=index { is_on_top(spans, top, moment) }
+  }
+
+  prove if spans.find_where(span => span.has(moment)) is some(top) { is_on_top(spans, top, moment) }
+}
+
 // The top can only change where a span starts or ends, so it's stored once for each such edge.
 pub type Overlay { pub readonly spans: List<Span>, edges: List<Moment>, tops: List<Int?> }
   claim is_rising(@edges)

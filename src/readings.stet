@@ -19,10 +19,15 @@ pub data Reading { device: Text, span: Span, steps: Steps }
 pub fn Reading.share(self, part: Span) -> Steps {
   require @span.covers(part)
 
-  // A share is less than one step away from the exact fraction.
-  claim (result - 1) * @span.micros() < @steps * part.micros() < (result + 1) * @span.micros()
+  claim @is_fair_share(part, result)
 
   @steps_before(part.end) - @steps_before(part.start)
+}
+
+// A fair share is less than one step away from the exact fraction.
+pub spec fn Reading.is_fair_share(self, part: Span, steps: Int) -> Bool {
+  @span.covers(part)
+    and (steps - 1) * @span.micros() < @steps * part.micros() < (steps + 1) * @span.micros()
 }
 
 // Returns the running count at a moment, to the nearest step.

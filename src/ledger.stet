@@ -1,0 +1,172 @@
+// Decides what becomes of every step that one walker's devices recorded.
+import time { DayNumber }
+import ./duplicates { Upload, repeats }
+import ./itinerary { Itinerary }
+import ./overlay { Overlay, is_on_top }
+import ./readings { Reading, Span, Steps }
+import ./trust { Trust, preference_is_fair }
+
+// A reading that's kept in one piece is `whole`, and what's kept of one that was cut is `prorated`.
+pub table Fate | is_kept: Bool {
+  whole        | true
+  prorated     | true
+  overlap      | false
+  duplicate    | false
+}
+
+pub data Part { span: Span, day: DayNumber, steps: Steps, fate: Fate }
+
+// A reading, cut wherever its day or its fate changes.
+pub data Account { reading: Reading, parts: List<Part> }
+
+pub fn settle(readings: [Reading], trust: Trust, itinerary: Itinerary) -> List<Account> {
+  // Every step is accounted for, and on the right day.
+  claim is_permutation(result.map(account => account.reading), readings)
+  claim every account in result { account.is_balanced() and account.follows(itinerary) }
+
+  // No moment is counted from two readings.
+  claim every moment: Moment {
+    every first in 0..result.size {
+      every second in 0..first {
+        not (result[first].keeps(moment) and result[second].keeps(moment))
+      }
+    }
+  }
+
+  // Every moment of a walk is counted, and from a reading that has steps.
+  claim every moment: Moment {
+    every walk in readings {
+      if walk.steps > 0 and walk.span.has(moment) {
+        any chosen in result { chosen.keeps(moment) and chosen.reading.steps > 0 }
+      }
+    }
+  }
+
+  // Every recorded moment is counted, and from a reading that has the right to it. A duplicate is
+  // judged as the reading that it repeats, and any other as itself.
+  claim every moment: Moment {
+    every reading in readings {
+      if reading.span.has(moment) {
+        any original in readings {
+          repeats(reading, original) and is_fairly_counted(result, trust, original, moment)
+        }
+      }
+    }
+  }
+
+  uploads = best_first(readings, trust)
+  stack = Overlay(uploads.map(upload => upload.reading.span))
+  accounts = List.filled_by(uploads.size, index => cut(uploads[index], index, stack, itinerary))
+  prove accounts.map(account => account.reading) == uploads.map(upload => upload.reading)
+  prove every moment: Moment {
+    every index, upload in uploads {
+      if not upload.is_duplicate and upload.reading.span.has(moment) {
+        is_fairly_counted(accounts, trust, upload.reading, moment)
+      }
+    }
+  } by {
+    overlay.some_span_is_on_top(stack.spans, index, moment)
+  }
+
+  accounts
+}
+
+// Duplicates go last, where their originals hide them.
+fn best_first(readings: [Reading], trust: Trust) -> List<Upload> {
+  claim is_permutation(result.map(upload => upload.reading), readings)
+  claim every upload in result { readings.has(upload.reading) }
+  claim every reading in readings {
+    any upload in result { not upload.is_duplicate and repeats(reading, upload.reading) }
+  }
+
+  claim every index, upload in result {
+    every earlier in 0..=index {
+      upload.is_duplicate or trust.may_displace(result[earlier].reading, upload.reading)
+    }
+  } by {
+    preference_is_fair(trust, result[earlier].reading, upload.reading)
+  }
+
+  var uploads = duplicates.mark(readings)
+  uploads.sort_by(upload => (upload.is_duplicate, trust.preference(upload.reading)))
+  uploads
+}
+
+// `index` is the upload's place in `stack`.
+fn cut(upload: Upload, index: Size, stack: Overlay, itinerary: Itinerary) -> Account {
+  require index < stack.spans.size, stack.spans[index] == upload.reading.span
+
+  claim result.reading == upload.reading and result.is_balanced() and result.follows(itinerary)
+  claim every moment: Moment {
+    result.keeps(moment) == is_on_top(stack.spans, index, moment)
+  }
+
+  reading = upload.reading
+  var parts = List<Part>(), start = reading.span.start
+  while start < reading.span.end {
+    invariant reading.span.start <= start <= reading.span.end
+    invariant parts.sum(part => part.steps) == reading.steps_before(start)
+    invariant every part in parts {
+      reading.span.start <= part.span.start and part.span.end <= start
+    }
+
+    invariant Account { reading, parts }.is_cut_fairly()
+    invariant Account { reading, parts }.follows(itinerary)
+    invariant every moment: Moment {
+      Account { reading, parts }.keeps(moment)
+        == (moment < start and is_on_top(stack.spans, index, moment))
+    }
+
+    today = itinerary.day_from(start)
+    run = stack.first_run(index, Span { start, end: min(today.until, reading.span.end) })
+    span = Span { start, end: run.until }
+    fate = fate_of(run.is_on_top, span == reading.span, upload.is_duplicate)
+    parts.push(Part { span, day: today.day, steps: reading.share(span), fate })
+    start = span.end
+  }
+
+  Account { reading, parts }
+}
+
+table fate_of(is_chosen: Bool, is_whole: Bool, is_duplicate: Bool) -> Fate {
+  true  | true  | _     => :whole
+  true  | false | _     => :prorated
+  false | _     | false => :overlap
+  false | _     | true  => :duplicate
+}
+
+pub spec fn Account.is_balanced(self) -> Bool {
+  @parts.sum(part => part.steps) == @reading.steps and @is_cut_fairly()
+}
+
+// The parts share no moment, and each is within a step of its exact share of the reading.
+spec fn Account.is_cut_fairly(self) -> Bool {
+  every index, part in @parts {
+    @reading.is_fair_share(part.span, part.steps)
+      and every earlier in 0..index { @parts[earlier].span.end <= part.span.start }
+  }
+}
+
+// Each moment is put on the date that the walker's clock showed.
+pub spec fn Account.follows(self, itinerary: Itinerary) -> Bool {
+  every part in @parts {
+    every moment: Moment {
+      if part.span.has(moment) { part.day == itinerary.day_at(moment) }
+    }
+  }
+}
+
+pub spec fn Account.keeps(self, moment: Moment) -> Bool {
+  any part in @parts { part.fate.is_kept and part.span.has(moment) }
+}
+
+spec fn is_fairly_counted(
+  accounts: [Account],
+  trust: Trust,
+  rival: Reading,
+  moment: Moment,
+) -> Bool {
+  any chosen in accounts {
+    chosen.keeps(moment) and trust.may_displace(chosen.reading, rival)
+  }
+}

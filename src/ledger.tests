@@ -1,0 +1,49 @@
+import ./samples { reading, watch_first, zone_named }
+
+// Lists each part with its device, its minutes, its day, its steps and its fate.
+fn settled(readings: [Reading]) -> List<Text> {
+  settle(readings, watch_first, Itinerary(zone_named("UTC"))).flat_map(account => {
+    account.parts.map(part => {
+      minutes = "{part.span.start.seconds() / 60}-{part.span.end.seconds() / 60}"
+      "{account.reading.device} {minutes} day {part.day}: {part.steps} {part.fate.name}"
+    })
+  })
+}
+
+test "no readings, no accounts" { expect settled([]).is_empty() }
+
+test "the phone fills the watch's gaps" {
+  expect settled([reading("phone", 0, 60, 600), reading("watch", 20, 50, 280)]) == [
+    "watch 20-50 day 0: 280 whole",
+    "phone 0-20 day 0: 200 prorated",
+    "phone 20-50 day 0: 300 overlap",
+    "phone 50-60 day 0: 100 prorated",
+  ]
+}
+
+test "a watch on the desk doesn't cancel the phone's walk" {
+  expect settled([reading("watch", 0, 480, 0), reading("phone", 180, 220, 4000)]) == [
+    "phone 180-220 day 0: 4000 whole",
+    "watch 0-180 day 0: 0 prorated",
+    "watch 180-220 day 0: 0 overlap",
+    "watch 220-480 day 0: 0 prorated",
+  ]
+}
+
+test "a walk over midnight is cut there, and so is its copy" {
+  walk = reading("watch", 1430, 1460, 1000)
+  expect settled([walk, walk]) == [
+    "watch 1430-1440 day 0: 333 prorated",
+    "watch 1440-1460 day 1: 667 prorated",
+    "watch 1430-1440 day 0: 333 duplicate",
+    "watch 1440-1460 day 1: 667 duplicate",
+  ]
+}
+
+test "a device's own readings don't count a moment twice" {
+  expect settled([reading("watch", 0, 20, 200), reading("watch", 10, 30, 400)]) == [
+    "watch 10-30 day 0: 400 whole",
+    "watch 0-10 day 0: 100 prorated",
+    "watch 10-20 day 0: 100 overlap",
+  ]
+}
