@@ -18,3 +18,4 @@
 - A date that travel repeats gets one total, and a date that it skips gets none.
 - Paces are compared in whole steps an hour, rounded up. Where no device was carried and the paces tie, trust decides.
 - Devices of the same rank are preferred in the order of their names. Where two readings of one device overlap, the one with more steps is preferred, and then the earlier.
+- A day that no reading touches has no row, since a missing upload isn't a day of no steps.
