@@ -1,0 +1,58 @@
+import ./samples { at }
+
+const header = "person,device,start,end,steps\n"
+const hour = "2027-01-04T09:00Z,2027-01-04T10:00Z"
+
+fn read(text: Str) -> Exports {
+  var exports = Exports()
+  exports.add(text)
+  exports
+}
+
+fn problem(text: Str) -> Text {
+  _ = read(text) catch e { return e.message }
+  "accepted"
+}
+
+test "columns are found by name, whatever a spreadsheet added" {
+  exports = read(
+    "\u{feff}Steps, End ,Start,Note,Device,Person\r\n"
+      + " 12 ,2027-01-04 10:00:00 +0100,2027-01-04T08:30:00.5Z,\"a, b\",Watch,Ann\r\n"
+  )
+  reading = exports.walkers["ann"].readings[0]
+  expect reading.device == "watch" and reading.steps == 12
+  expect reading.span
+    == Span { start: at("2027-01-04T08:30:00.5Z"), end: at("2027-01-04T09:00:00Z") }
+}
+
+test "a walker is the same person however the name is typed" {
+  exports = read("{header}Zoë,watch,{hour},1\nZOE\u{308},phone,{hour},2\n")
+  expect exports.walkers.map((_, walker) => (walker.name, walker.readings.size)) == [("Zoë", 2)]
+}
+
+test "a reading with no length lasts a second" {
+  exports = read("{header}Ann,watch,2027-01-04T09:00Z,2027-01-04T09:00Z,3\n")
+  expect exports.walkers["ann"].readings[0].span.end == at("2027-01-04T09:00:01Z")
+}
+
+test "a bad row is refused with its line" {
+  expect problem("{header}Ann,watch,{hour},{each("-1", "1.5", "", "9223372036854775808")}")
+    == "line 2: steps must be a whole number from 0 to 9223372036854775807"
+  expect problem("{header} ,watch,{hour},1") == "line 2: person is blank"
+  expect problem("{header}Ann,,{hour},1") == "line 2: device is blank"
+  expect problem("{header}Ann,watch,2027-01-04T09:00Z,2027-01-04T09:30+01:00,1")
+    == "line 2: end is before start"
+  expect problem("{header}Ann,watch,2027-01-04T09:00,2027-01-04T10:00Z,1")
+    == "line 2: start must be a time with a UTC offset, such as 2027-01-04T09:00:00+01:00"
+  expect problem("{header}Ann,watch,2027-01-04T09:00Z,9999-12-31T23:00Z,1")
+    == "line 2: end must be in the years 1 to 9998"
+  expect problem("{header}Ann,watch,{hour},{Int.max_value()}\nAnn,phone,{hour},1")
+    == "line 3: this person has too many steps to add up"
+}
+
+test "a file that isn't a whole export is refused" {
+  expect problem("") == "the header has no column \"person\""
+  expect problem("person,device,start,end\n") == "the header has no column \"steps\""
+  expect problem("{header}Ann,watch")
+    == "line 2: a row has a different number of cells than the header"
+}
