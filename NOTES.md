@@ -22,3 +22,4 @@
 - A reading includes its start and not its end. One whose end equals its start lasts one second.
 - Times must be in the years 1 to 9998, and all of a person's recorded steps must add up to less than 2^63.
 - A person's name is printed as it was first spelled in the exports.
+- Rows are sorted by person, ignoring case, and then by date. A name that a spreadsheet would run as a formula is printed after a `'`.
