@@ -23,3 +23,4 @@
 - Times must be in the years 1 to 9998, and all of a person's recorded steps must add up to less than 2^63.
 - A person's name is printed as it was first spelled in the exports.
 - Rows are sorted by person, ignoring case, and then by date. A name that a spreadsheet would run as a formula is printed after a `'`.
+- Travel rows may be in any order, and may be repeated. Two different zones for one person at one time are refused.

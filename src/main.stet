@@ -6,16 +6,17 @@ import tzdata
 import unicode
 import ./exports { Exports }
 import ./input { BadInput }
-import ./itinerary { Itinerary }
 import ./readings { Steps }
 import ./report
 import ./totals
+import ./travel { Travel }
 import ./trust { Trust }
 
 // Turns overlapping phone and watch exports into one step count per person per day.
 data Options {
   exports: Files,               // CSV files with the columns person, device, start, end and steps
-  zone: Text,                   // the walkers' time zone, such as Europe/London
+  zone: Text,                   // the walkers' home time zone, such as Europe/London
+  travel: cli.File?,            // a CSV file with the columns person, since and zone
   trust: Text = "watch,phone",  // words in the devices' names, with the most trusted first
   desk_pace: Steps = 30,        // a device with at most this many steps an hour isn't being carried
 }
@@ -29,7 +30,7 @@ type Files = List<cli.File> where it.size > 0
 type Failure = bad_input(Text) | bad_argument(Text) | lost_output(Text)
 
 fn main() -> u8 {
-  options = cli.read<Options>("daily-steps") catch e { return cli.report(e) }
+  options = cli.read<Options>("daily-steps", reject_repeats: true) catch e { return cli.report(e) }
   run(options) catch failure {
     return match failure {
       :bad_input(message) => report_error(1, message)
@@ -46,16 +47,16 @@ fn run(options: Options) {
   home = tzdata.load(options.zone)
     else fail Failure.bad_argument("--zone must name a time zone, such as Europe/London")
   trust = parse_trust(options)
-  var exports = Exports()
+  var exports = Exports(), travel = Travel(home)
+  if options.travel is some(file) { read_file(file, text => travel.add(text)) }
   for file in options.exports { read_file(file, text => exports.add(text)) }
 
   io.with_stdout(print => {
     print(report.totals_header)
     for person in exports.walkers.keys().sorted() {
       walker = exports.walkers[person]
-      print(
-        report.totals_rows(walker.name, totals.by_day(walker.readings, trust, Itinerary(copy home)))
-      )
+      itinerary = travel.itinerary_of(person)
+      print(report.totals_rows(walker.name, totals.by_day(walker.readings, trust, itinerary)))
     }
   }) catch e {
     fail Failure.lost_output("the output is incomplete: {e}")

@@ -3,11 +3,13 @@ import server/scenarios { CommandResult, run_command, start_command, write_file 
 
 const watch_export: [u8] = embed "../example/watch.csv"
 const phone_export: [u8] = embed "../example/phone.csv"
+const travel_file: [u8] = embed "../example/travel.csv"
 
 fn with_tool(scene: fn()) {
   scenarios.run(main, autostart: false, () => {
     write_file("watch.csv", watch_export)
     write_file("phone.csv", phone_export)
+    write_file("travel.csv", travel_file)
     scene()
   })
 }
@@ -30,6 +32,16 @@ test "exports become one row per person per day" with scenarios {
       "Ann,2027-01-05,667,667,0,0,667",
       "Bo,2027-01-04,2500,0,0,0,2500",
       "Bo,2027-01-05,5000,0,0,0,5000",
+    ])
+  })
+}
+
+test "an evening walk abroad counts on the walker's own date" with scenarios {
+  with_tool(() => {
+    expect run_command("--zone Europe/London --travel travel.csv watch.csv phone.csv") == printed([
+      "Ann,2027-01-04,8233,1233,1800,3000,13033",
+      "Ann,2027-01-05,667,667,0,0,667",
+      "Bo,2027-01-04,7500,0,0,0,7500",
     ])
   })
 }
