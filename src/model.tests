@@ -1,0 +1,162 @@
+// Compares the whole command with a slow model, which decides each half hour by itself. The model
+// is written from README.md and NOTES.md, and uses none of the program's code.
+import time
+import server/scenarios { CommandResult, run_command, write_file }
+import ./main
+
+// Time is counted in half hours from the evening before London's clocks go back.
+type Slot = Int where 0 <= it < 64
+const first_slot_seconds = 1_792_872_000  // 2026-10-24T20:00Z
+const clocks_go_back_slot = 10
+
+type Person = ann | bo
+
+table Device | rank: Int {
+  watch      | 0
+  phone      | 1
+  clip       | 2
+  ring       | 2
+}
+
+// The offsets are in half hours, before and after London's change.
+table Place  | zone: Str            | summer: Int | winter: Int {
+  london     | "Europe/London"      | 2           | 0
+  delhi      | "Asia/Kolkata"       | 11          | 11
+  kiritimati | "Pacific/Kiritimati" | 28          | 28
+  pago_pago  | "Pacific/Pago_Pago"  | -22         | -22
+}
+
+type Length = Int where 1 <= it <= 60
+type Count = Int where 0 <= it <= 3000
+data Row { person: Person, device: Device, start: Slot, length: Length, steps: Count }
+
+data Tally {
+  kept: Int = 0,
+  prorated: Int = 0,
+  overlap: Int = 0,
+  duplicate: Int = 0,
+  recorded: Int = 0,
+}
+
+fn Row.end(self) -> Int { @start + @length }
+
+fn moment_of(slot: Int) -> Moment { Moment.from_seconds(first_slot_seconds + slot * 1800) }
+
+fn date_of(slot: Int, flights: Map<Slot, Place>) -> Text {
+  var place = Place.london
+  for earlier in 0..=min(slot, 63) { place = flights.get(earlier) else place }
+  offset = if slot < clocks_go_back_slot { place.summer } else { place.winter }
+  "{time.date(moment_of(slot + offset))}"
+}
+
+fn is_duplicate(rows: [Row], index: Int) -> Bool {
+  row = rows[index]
+  for other_index, other in rows {
+    includes = other.start <= row.start and row.end() <= other.end() and row.steps <= other.steps
+    if other.device == row.device and includes and (other != row or other_index < index) {
+      return true
+    }
+  }
+
+  false
+}
+
+fn beats(a: Row, b: Row) -> Bool {
+  (pace_a, pace_b) = ((2 * a.steps).ceil_div(a.length), (2 * b.steps).ceil_div(b.length))
+  both_carried = pace_a > 30 and pace_b > 30
+  if not both_carried and pace_a != pace_b { return pace_a > pace_b }
+  if a.device.rank != b.device.rank { return a.device.rank < b.device.rank }
+  if a.device != b.device { return a.device.name < b.device.name }
+  if a.steps != b.steps { return a.steps > b.steps }
+  a.start < b.start
+}
+
+fn is_chosen(rows: [Row], index: Int, slot: Int) -> Bool {
+  for other_index, other in rows {
+    if other.start <= slot < other.end()
+        and beats(other, rows[index])
+        and not is_duplicate(rows, other_index) {
+      return false
+    }
+  }
+
+  true
+}
+
+// Returns the running count after some of the row's half hours, to the nearest step.
+fn Row.steps_after(self, slots: Int) -> Int { (2 * @steps * slots + @length) / (2 * @length) }
+
+fn expected_rows(person: Person, rows: [Row], flights: Map<Slot, Place>) -> Text {
+  var days = Map<Text, Tally>()
+  for index, row in rows {
+    slots = List.filled_by(row.length, offset => row.start + offset)
+    first_date = date_of(row.start, flights)
+    is_whole =
+      slots.all(slot => is_chosen(rows, index, slot) and date_of(slot, flights) == first_date)
+    for offset, slot in slots {
+      steps = row.steps_after(offset + 1) - row.steps_after(offset)
+      edit day = days.get_or_insert(date_of(slot, flights), Tally {})
+      day.recorded += steps
+      if is_duplicate(rows, index) {
+        day.duplicate += steps
+      } else if is_chosen(rows, index, slot) {
+        day.kept += steps
+        if not is_whole { day.prorated += steps }
+      } else {
+        day.overlap += steps
+      }
+    }
+  }
+
+  var text = ""
+  for date in days.keys().sorted() {
+    Tally { kept, prorated, overlap, duplicate, recorded } = days[date]
+    text.add("{person.name},{date},{kept},{prorated},{overlap},{duplicate},{recorded}\n")
+  }
+
+  text
+}
+
+// Writes the rows to the file "export", and Ann's flights to "travel".
+fn with_files(rows: [Row], flights: Map<Slot, Place>, scene: fn()) {
+  var export = "person,device,start,end,steps\n", travel = "person,since,zone\n"
+  for row in rows {
+    span = "{moment_of(row.start)},{moment_of(row.end())}"
+    export.add("{row.person.name},{row.device.name},{span},{row.steps}\n")
+  }
+
+  for slot, place in flights { travel.add("ann,{moment_of(slot)},{place.zone}\n") }
+  scenarios.run(main.main, autostart: false, () => {
+    write_file("export", export)
+    write_file("travel", travel)
+    scene()
+  })
+}
+
+const arguments = "--zone Europe/London --travel travel export"
+
+test "the output matches the model" (rows: List<Row>, flights: Map<Slot, Place>) with scenarios {
+  expected = "person,date,steps,prorated,overlap,duplicate,recorded\n"
+    + expected_rows(:ann, rows.filter(row => row.person == :ann), flights)
+    + expected_rows(:bo, rows.filter(row => row.person == :bo), Map())
+  with_files(rows, flights, () => {
+    expect run_command(arguments) == CommandResult { stdout: expected }
+  })
+}
+
+// Drops the last two columns, which count the duplicates.
+fn without_duplicates(output: Str) -> List<Text> {
+  output.lines().map(line => line.split(',').list()[..5].join(","))
+}
+
+test "uploading everything again changes only the duplicates" (
+  rows: List<Row>,
+  flights: Map<Slot, Place>,
+) with scenarios {
+  with_files(rows, flights, () => {
+    once = run_command(arguments)
+    twice = run_command("{arguments} export")
+    expect twice.exit_code == 0
+    expect without_duplicates(twice.stdout) == without_duplicates(once.stdout)
+  })
+}
