@@ -6,6 +6,7 @@ import tzdata
 import unicode
 import ./exports { Exports }
 import ./input { BadInput }
+import ./ledger
 import ./readings { Steps }
 import ./report
 import ./totals
@@ -14,11 +15,12 @@ import ./trust { Trust }
 
 // Turns overlapping phone and watch exports into one step count per person per day.
 data Options {
-  exports: Files,               // CSV files with the columns person, device, start, end and steps
-  zone: Text,                   // the walkers' home time zone, such as Europe/London
-  travel: cli.File?,            // a CSV file with the columns person, since and zone
+  exports: Files,  // CSV files with the columns person, device, start, end and steps
+  zone: Text,  // the walkers' home time zone, such as Europe/London
+  travel: cli.File?,  // a CSV file with the columns person, since and zone
   trust: Text = "watch,phone",  // words in the devices' names, with the most trusted first
-  desk_pace: Steps = 30,        // a device with at most this many steps an hour isn't being carried
+  desk_pace: Steps = 30,  // a device with at most this many steps an hour isn't being carried
+  explain: Bool,  // in place of the totals, list what became of each part of each reading
 }
 
 Options is cli.Cli {
@@ -52,11 +54,15 @@ fn run(options: Options) {
   for file in options.exports { read_file(file, text => exports.add(text)) }
 
   io.with_stdout(print => {
-    print(report.totals_header)
+    print(if options.explain { report.ledger_header } else { report.totals_header })
     for person in exports.walkers.keys().sorted() {
       walker = exports.walkers[person]
       itinerary = travel.itinerary_of(person)
-      print(report.totals_rows(walker.name, totals.by_day(walker.readings, trust, itinerary)))
+      if options.explain {
+        print(report.ledger_rows(walker.name, ledger.settle(walker.readings, trust, itinerary)))
+      } else {
+        print(report.totals_rows(walker.name, totals.by_day(walker.readings, trust, itinerary)))
+      }
     }
   }) catch e {
     fail Failure.lost_output("the output is incomplete: {e}")

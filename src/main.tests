@@ -46,6 +46,22 @@ test "an evening walk abroad counts on the walker's own date" with scenarios {
   })
 }
 
+test "--explain shows where each step went" with scenarios {
+  (nine, ten, noon) = ("2027-01-04T09:00:00Z", "2027-01-04T10:00:00Z", "2027-01-04T12:00:00Z")
+  (phone, watch) = ("{nine},{noon},1000", "{ten},{noon},500")
+  with_tool(() => {
+    write_file("in", "person,device,start,end,steps\nAnn,phone,{phone}\nAnn,watch,{watch}")
+    write_file("again", "person,device,start,end,steps\nAnn,watch,{watch}")
+    expect run_command("--zone UTC --explain in again").stdout.lines() == [
+      "person,date,device,fate,start,end,steps,reading_start,reading_end,reading_steps",
+      "Ann,2027-01-04,phone,prorated,{nine},{ten},333,{phone}",
+      "Ann,2027-01-04,watch,whole,{watch},{watch}",
+      "Ann,2027-01-04,phone,overlap,{ten},{noon},667,{phone}",
+      "Ann,2027-01-04,watch,duplicate,{watch},{watch}",
+    ]
+  })
+}
+
 test "--trust and --desk-pace choose the device" with scenarios {
   with_tool(() => {
     hour = "2027-01-04T09:00Z,2027-01-04T10:00Z"
