@@ -52,6 +52,7 @@ fn run(options: Options) {
   var exports = Exports(), travel = Travel(home)
   if options.travel is some(file) { read_file(file, text => travel.add(text)) }
   for file in options.exports { read_file(file, text => exports.add(text)) }
+  warn_of_unmatched_names(exports, travel, trust)
 
   io.with_stdout(print => {
     print(if options.explain { report.ledger_header } else { report.totals_header })
@@ -73,6 +74,26 @@ fn parse_trust(options: Options) -> Trust {
   devices = options.trust.split(',').map(word => unicode.name_key(word))
   if devices.has("") { fail Failure.bad_argument("--trust has a blank device") }
   Trust { devices, desk_pace: options.desk_pace }
+}
+
+// A misspelled name would otherwise change the totals without a sign.
+fn warn_of_unmatched_names(exports: Exports, travel: Travel, trust: Trust) {
+  for person, traveler in travel.travelers {
+    if not exports.walkers.has(person) { warn("\"{traveler.name}\" has travel but no readings") }
+  }
+
+  var devices = Set<Text>()
+  for _, walker in exports.walkers {
+    for reading in walker.readings { devices.add(reading.device) }
+  }
+
+  for device in devices.keys().sorted() {
+    if not trust.lists(device) { warn("\"{device}\" isn't in --trust, so it's trusted least") }
+  }
+}
+
+fn warn(message: Str) {
+  Log.line("daily-steps: warning: {system.unquoted_line(message)}")
 }
 
 fn read_file(file: cli.File, parse: fn(Str) fails BadInput) {

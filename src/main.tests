@@ -69,16 +69,30 @@ test "--trust and --desk-pace choose the device" with scenarios {
     phone_wins = printed(["Ann,2027-01-04,900,0,30,0,930"])
     expect run_command("--zone UTC in") == phone_wins
     expect run_command("--zone UTC in --desk-pace 29") == printed(["Ann,2027-01-04,30,0,900,0,930"])
-    expect run_command("--zone UTC in --desk-pace 29 --trust 'ring, Phone'") == phone_wins
+    expect run_command("--zone UTC in --desk-pace 29 --trust 'ring, Phone'") == CommandResult {
+      ..phone_wins,
+      stderr: "daily-steps: warning: \"watch\" isn't in --trust, so it's trusted least\n",
+    }
   })
 }
 
 test "a name can't break the CSV or run as a formula" with scenarios {
   with_tool(() => {
     hour = "2027-01-04T09:00Z,2027-01-04T10:00Z"
-    write_file("in", "person,device,start,end,steps\n\"Li, Al\",a,{hour},1\n=A1,a,{hour},2")
+    write_file("in", "person,device,start,end,steps\n\"Li, Al\",watch,{hour},1\n=A1,watch,{hour},2")
     expect run_command("--zone UTC in")
       == printed([`"'=A1","2027-01-04","2","0","0","0","2"`, "\"Li, Al\",2027-01-04,1,0,0,0,1"])
+  })
+}
+
+test "a name that matches nothing gets one warning" with scenarios {
+  with_tool(() => {
+    result = run_command("--zone UTC --trust watch --travel travel.csv phone.csv")
+    expect result.exit_code == 0
+    expect result.stderr.lines() == [
+      `daily-steps: warning: "Bo" has travel but no readings`,
+      `daily-steps: warning: "iphone" isn't in --trust, so it's trusted least`,
+    ]
   })
 }
 

@@ -117,6 +117,21 @@ fn expected_rows(person: Person, rows: [Row], flights: Map<Slot, Place>) -> Text
   text
 }
 
+fn expected_warnings(rows: [Row], flights: Map<Slot, Place>) -> Text {
+  var text = ""
+  if flights.size > 0 and not rows.any(row => row.person == :ann) {
+    text.add("daily-steps: warning: \"ann\" has travel but no readings\n")
+  }
+
+  for device in [Device.clip, Device.ring] {
+    if rows.any(row => row.device == device) {
+      text.add("daily-steps: warning: \"{device.name}\" isn't in --trust, so it's trusted least\n")
+    }
+  }
+
+  text
+}
+
 // Writes the rows to the file "export", and Ann's flights to "travel".
 fn with_files(rows: [Row], flights: Map<Slot, Place>, scene: fn()) {
   var export = "person,device,start,end,steps\n", travel = "person,since,zone\n"
@@ -140,7 +155,8 @@ test "the output matches the model" (rows: List<Row>, flights: Map<Slot, Place>)
     + expected_rows(:ann, rows.filter(row => row.person == :ann), flights)
     + expected_rows(:bo, rows.filter(row => row.person == :bo), Map())
   with_files(rows, flights, () => {
-    expect run_command(arguments) == CommandResult { stdout: expected }
+    expect run_command(arguments)
+      == CommandResult { stdout: expected, stderr: expected_warnings(rows, flights) }
   })
 }
 

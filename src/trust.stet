@@ -15,6 +15,8 @@ pub fn Trust.rank(self, device: Str) -> Int {
   @devices.find_where(word => device.contains(word)) else @devices.size
 }
 
+pub fn Trust.lists(self, device: Str) -> Bool { @rank(device) < @devices.size }
+
 pub spec fn Trust.is_carried(self, reading: Reading) -> Bool {
   reading.steps * 3_600_000_000 > @desk_pace * reading.span.micros()
 }
