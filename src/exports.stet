@@ -19,7 +19,7 @@ pub type Exports { pub readonly walkers: Map<Text, Walker> }
 pub fn Exports.new() -> Exports { Exports { walkers: Map() } }
 
 pub fn Exports.add(edit self, text: Str) {
-  input.each_row<Row>(text, (row, _) => {
+  input.each_row<Row>(text, row => {
     person = input.name_key("person", row.person)
     reading = Reading {
       device: input.name_key("device", row.device),

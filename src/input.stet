@@ -6,9 +6,8 @@ import zone
 
 pub data BadInput { message: Text }
 
-// Calls `handle` with each row and its line number, and adds that line to any failure.
-pub fn each_row<Row: csv.Csv + Owned>(text: Str, handle: fn(Row, Size) fails BadInput)
-    fails BadInput {
+// Calls `handle` with each row, and adds its line number to any failure.
+pub fn each_row<Row: csv.Csv + Owned>(text: Str, handle: fn(Row) fails BadInput) fails BadInput {
   {
     var reader = csv.named_reader(text, ',')
     reader.rename_columns(name => name.trim().lower_ascii())
@@ -20,9 +19,7 @@ pub fn each_row<Row: csv.Csv + Owned>(text: Str, handle: fn(Row, Size) fails Bad
 
     while reader.next() {
       row = reader.decode<Row>(csv.RecordOptions { trim_cells: true })
-      handle(row, reader.line) catch e {
-        fail BadInput { message: "line {reader.line}: {e.message}" }
-      }
+      handle(row) catch e { fail BadInput { message: "line {reader.line}: {e.message}" } }
     }
   } catch e {
     fail match e {

@@ -18,7 +18,7 @@ pub type Travel { pub readonly travelers: Map<Text, Traveler>, default_home: Zon
 pub fn Travel.new(take default_home: Zone) -> Travel { Travel { travelers: Map(), default_home } }
 
 pub fn Travel.add(edit self, text: Str) {
-  input.each_row<Row>(text, (row, _) => {
+  input.each_row<Row>(text, row => {
     person = input.name_key("person", row.person)
     since: Moment? = if row.since.is_empty() { none } else { input.moment("since", row.since) }
     place = tzdata.load(row.zone)
