@@ -4,7 +4,7 @@ import ./readings { Reading }
 pub data Upload { reading: Reading, is_duplicate: Bool }
 
 // This is true of exact copies, and also of an hour that was exported first in part and then whole.
-pub fn repeats(reading: Reading, original: Reading) -> Bool {
+fn repeats(reading: Reading, original: Reading) -> Bool {
   reading.device == original.device
     and original.span.covers(reading.span)
     and reading.steps <= original.steps
@@ -45,12 +45,19 @@ pub fn mark(readings: [Reading]) -> List<Upload> {
   uploads
 }
 
-// For each duplicate, a reading stays that has the same device, all its time and all its steps.
+// The claims use this in place of `repeats`, so that a slip in that can't change them too.
+pub spec fn is_included(part: Reading, whole: Reading) -> Bool {
+  whole.device == part.device
+    and whole.steps >= part.steps
+    and whole.span.start <= part.span.start
+    and whole.span.end >= part.span.end
+}
+
 spec fn duplicates_have_originals(uploads: [Upload]) -> Bool {
   every upload in uploads {
     if upload.is_duplicate {
       any other in uploads {
-        not other.is_duplicate and repeats(upload.reading, other.reading)
+        not other.is_duplicate and is_included(upload.reading, other.reading)
       }
     }
   }
@@ -59,7 +66,7 @@ spec fn duplicates_have_originals(uploads: [Upload]) -> Bool {
 spec fn originals_are_distinct(uploads: [Upload]) -> Bool {
   every index, upload in uploads {
     every other_index, other in uploads {
-      if index != other_index and repeats(upload.reading, other.reading) {
+      if index != other_index and is_included(upload.reading, other.reading) {
         upload.is_duplicate or other.is_duplicate
       }
     }

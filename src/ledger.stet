@@ -1,6 +1,6 @@
 // Decides what becomes of every step that one walker's devices recorded.
 import time { DayNumber }
-import ./duplicates { Upload, repeats }
+import ./duplicates { Upload, is_included }
 import ./itinerary { Itinerary }
 import ./overlay { Overlay, is_on_top }
 import ./readings { Reading, Span, Steps }
@@ -48,7 +48,7 @@ pub fn settle(readings: [Reading], trust: Trust, itinerary: Itinerary) -> List<A
     every reading in readings {
       if reading.span.has(moment) {
         any original in readings {
-          repeats(reading, original) and is_fairly_counted(result, trust, original, moment)
+          is_included(reading, original) and is_fairly_counted(result, trust, original, moment)
         }
       }
     }
@@ -76,7 +76,9 @@ fn best_first(readings: [Reading], trust: Trust) -> List<Upload> {
   claim is_permutation(result.map(upload => upload.reading), readings)
   claim every upload in result { readings.has(upload.reading) }
   claim every reading in readings {
-    any upload in result { not upload.is_duplicate and repeats(reading, upload.reading) }
+    any upload in result {
+      not upload.is_duplicate and is_included(reading, upload.reading)
+    }
   }
 
   claim every index, upload in result {
