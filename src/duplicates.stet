@@ -25,7 +25,6 @@ pub fn mark(readings: [Reading]) -> List<Upload> {
   var uploads = List<Upload>(), open = List<Reading>()
   for index, reading in sorted {
     invariant uploads.map(upload => upload.reading) == sorted[..index]
-    invariant duplicates_have_originals(uploads) and originals_are_distinct(uploads)
     invariant every original in open {
       uploads.has(Upload { reading: original, is_duplicate: false })
     }

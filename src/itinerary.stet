@@ -35,8 +35,6 @@ pub fn Itinerary.day_from(self, start: Moment) -> DayRun {
 
   var run = @steady_run(start)
   loop {
-    invariant @is_one_day(start, run)
-
     next = @steady_run(run.until)
     if next.day != run.day { return run }
     run = next

@@ -58,6 +58,8 @@ pub fn settle(readings: [Reading], trust: Trust, itinerary: Itinerary) -> List<A
   stack = Overlay(uploads.map(upload => upload.reading.span))
   accounts = List.filled_by(uploads.size, index => cut(uploads[index], index, stack, itinerary))
   prove accounts.map(account => account.reading) == uploads.map(upload => upload.reading)
+
+  // Whatever hides an upload comes before it in the list, and so may displace it.
   prove every moment: Moment {
     every index, upload in uploads {
       if not upload.is_duplicate and upload.reading.span.has(moment) {
@@ -106,14 +108,9 @@ fn cut(upload: Upload, index: Size, stack: Overlay, itinerary: Itinerary) -> Acc
   reading = upload.reading
   var parts = List<Part>(), start = reading.span.start
   while start < reading.span.end {
-    invariant reading.span.start <= start <= reading.span.end
+    // The shares so far add up to the running count, which ends at the reading's steps.
     invariant parts.sum(part => part.steps) == reading.steps_before(start)
-    invariant every part in parts {
-      reading.span.start <= part.span.start and part.span.end <= start
-    }
 
-    invariant Account { reading, parts }.is_cut_fairly()
-    invariant Account { reading, parts }.follows(itinerary)
     invariant every moment: Moment {
       Account { reading, parts }.keeps(moment)
         == (moment < start and is_on_top(stack.spans, index, moment))

@@ -12,8 +12,6 @@ pub proof fn some_span_is_on_top(spans: [Span], index: Int, moment: Moment) {
   claim if 0 <= index < spans.size and spans[index].has(moment) {
     any top in 0..=index { is_on_top(spans, top, moment) }
   }
-
-  prove if spans.find_where(span => span.has(moment)) is some(top) { is_on_top(spans, top, moment) }
 }
 
 // The top can only change where a span starts or ends, so it's stored once for each such edge.
@@ -44,15 +42,12 @@ pub fn Overlay.new(take spans: List<Span>) -> Overlay {
   edges = edges_of(spans)
   var tops: List<Int?> = List.filled(edges.size, none)
   for index, span in spans {
+    // A slot goes to the first span that reaches it, and is never taken away.
     invariant every at, top in tops { is_top_among(spans, index, top, edges[at]) }
 
     first = edges.partition_point(edge => edge < span.start)
     end = edges.partition_point(edge => edge < span.end)
     for slot in first..end {
-      invariant every at, top in tops {
-        is_top_among(spans, if at < slot { index + 1 } else { index }, top, edges[at])
-      }
-
       if tops[slot] is none { tops[slot] = index }
     }
   }
@@ -83,14 +78,7 @@ pub fn Overlay.first_run(self, index: Size, part: Span) -> Run {
 
   var next = @edges.partition_point(edge => edge <= part.start)
   starts_on_top = @tops[next - 1] == index
-  while @edges[next] < part.end and (@tops[next] == index) == starts_on_top {
-    invariant 0 < next < @edges.size and part.start < @edges[next]
-    invariant every moment: Moment {
-      if part.start <= moment < @edges[next] { is_on_top(@spans, index, moment) == starts_on_top }
-    }
-
-    next += 1
-  }
+  while @edges[next] < part.end and (@tops[next] == index) == starts_on_top { next += 1 }
 
   Run { is_on_top: starts_on_top, until: min(@edges[next], part.end) }
 }

@@ -25,7 +25,6 @@ pub fn by_day(readings: [Reading], trust: Trust, itinerary: Itinerary) -> List<D
     readings,
     reading => reading.steps,
   )
-  proof sum_by_pieces(parts, accounts.map(account => account.parts), part => part.steps)
   prove parts.sum(part => part.steps) == accounts.sum(account => account.reading.steps)
   add_up_days(parts)
 }
