@@ -62,6 +62,86 @@ test "--explain shows where each step went" with scenarios {
   })
 }
 
+// Runs the command on Ann's readings. Each is "device,start,end,steps", with times in January 2027.
+fn expect_totals(readings: [Str], totals: [Str], trust: Str = "watch,phone") {
+  var export = "person,device,start,end,steps\n"
+  for reading in readings {
+    cells = reading.split(',').list()
+    export.add("Ann,{cells[0]},2027-01-{cells[1]}Z,2027-01-{cells[2]}Z,{cells[3]}\n")
+  }
+
+  with_tool(() => {
+    write_file("in", export)
+    expect run_command("--zone Europe/London --trust {trust} in") == printed(totals)
+  })
+}
+
+test "a walk that both devices saw is counted once" with scenarios {
+  expect_totals(
+    ["watch,04T09:00,04T09:30,3000", "phone,04T09:00,04T10:00,3000"],
+    ["Ann,2027-01-04,3000,0,3000,0,6000"],
+  )
+}
+
+test "a gap keeps the steps that the watch didn't see" with scenarios {
+  expect_totals(
+    ["watch,04T09:00,04T09:30,3000", "phone,04T09:00,04T10:00,3600"],
+    ["Ann,2027-01-04,3600,600,3000,0,6600"],
+  )
+}
+
+test "a gap keeps no more than its share by time" with scenarios {
+  expect_totals(
+    ["watch,04T09:00,04T09:30,1000", "phone,04T09:00,04T10:00,4000"],
+    ["Ann,2027-01-04,3000,2000,2000,0,5000"],
+  )
+}
+
+test "a resting watch neither repeats a walk nor takes from one" with scenarios {
+  expect_totals(
+    [
+      "watch,04T09:00,04T09:15,1500",
+      "watch,04T09:15,04T09:30,0",
+      "watch,04T09:30,04T09:45,900",
+      "watch,04T09:45,04T10:00,0",
+      "phone,04T09:00,04T10:00,2300",
+      "watch,04T10:00,04T17:00,0",
+      "phone,04T12:00,04T13:00,4000",
+    ],
+    ["Ann,2027-01-04,6400,0,2300,0,8700"],
+  )
+}
+
+test "gaps on both sides of midnight share what's left" with scenarios {
+  expect_totals(
+    ["watch,04T23:30,05T00:00,1800", "phone,04T23:00,05T01:00,2400"],
+    ["Ann,2027-01-04,2000,200,1000,0,3000", "Ann,2027-01-05,400,400,800,0,1200"],
+  )
+}
+
+test "a walk that's partly outside counts by time, and its copy not at all" with scenarios {
+  walk = "watch,04T08:00,04T08:30,3000"
+  expect_totals(
+    [walk, walk, "phone,04T08:10,04T08:40,2700"],
+    ["Ann,2027-01-04,3700,700,2000,3000,8700"],
+  )
+}
+
+test "a third device is limited by what the other two keep" with scenarios {
+  expect_totals(
+    ["watch,04T09:00,04T09:20,2000", "phone,04T09:00,04T09:40,2400", "ring,04T09:00,04T10:00,2700"],
+    ["Ann,2027-01-04,2700,700,4400,0,7100"],
+    trust: "watch,phone,ring",
+  )
+}
+
+test "a quiet day's reading doesn't repeat its one walk" with scenarios {
+  expect_totals(
+    ["watch,04T00:00,05T00:00,700", "phone,04T09:00,04T09:10,690"],
+    ["Ann,2027-01-04,700,10,690,0,1390"],
+  )
+}
+
 test "--trust and --desk-pace choose the device" with scenarios {
   with_tool(() => {
     hour = "2027-01-04T09:00Z,2027-01-04T10:00Z"
