@@ -3,7 +3,7 @@ import time { DayNumber }
 import ./duplicates { Upload, is_included }
 import ./itinerary { Itinerary }
 import ./overlay { Overlay, is_on_top }
-import ./readings { Reading, Span, Steps }
+import ./readings { Reading, Span, Steps, steps_during }
 import ./trust { Trust, preference_is_fair }
 
 // A reading that's kept in one piece is `whole`, and what's kept of one that was cut is `prorated`.
@@ -15,6 +15,10 @@ pub table Fate | is_kept: Bool {
 }
 
 pub data Part { span: Span, day: DayNumber, steps: Steps, fate: Fate }
+
+pub fn Part.kept(self) -> Steps {
+  if @fate.is_kept { @steps } else { 0 }
+}
 
 // A reading, cut wherever its day or its fate changes.
 pub data Account { reading: Reading, parts: List<Part> }
@@ -51,6 +55,13 @@ pub fn settle(readings: [Reading], trust: Trust, itinerary: Itinerary) -> List<A
           is_included(reading, original) and is_fairly_counted(result, trust, original, moment)
         }
       }
+    }
+  }
+
+  // A reading never adds steps that lift those counted during its time above its own count.
+  claim every account in result {
+    if account.kept() > 0 {
+      counted_during(result, account.reading.span) <= account.reading.steps
     }
   }
 
@@ -157,6 +168,17 @@ pub spec fn Account.follows(self, itinerary: Itinerary) -> Bool {
 
 pub spec fn Account.keeps(self, moment: Moment) -> Bool {
   any part in @parts { part.fate.is_kept and part.span.has(moment) }
+}
+
+spec fn Account.kept(self) -> Int { @parts.sum(part => part.kept()) }
+
+// All the steps that are kept during a span. A part that lies partly outside it counts by time.
+spec fn counted_during(accounts: [Account], span: Span) -> Int {
+  accounts.sum(account => account.kept_during(span))
+}
+
+spec fn Account.kept_during(self, span: Span) -> Int {
+  @parts.sum(part => steps_during(span, part.span, part.kept()))
 }
 
 spec fn is_fairly_counted(

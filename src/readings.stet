@@ -40,3 +40,16 @@ pub fn Reading.steps_before(self, moment: Moment) -> Steps {
   elapsed = moment.micros() - @span.start.micros()
   @steps.mul_div(elapsed, @span.micros(), :half_up) else panic("a share is at most the whole")
 }
+
+// Of some steps that were taken at an even pace over `whole`, those that fall during `span`.
+pub spec fn steps_during(span: Span, whole: Span, steps: Int) -> Int {
+  steps_until(span.end, whole, steps) - steps_until(span.start, whole, steps)
+}
+
+// The running count of those steps, to the nearest one.
+pub spec fn steps_until(moment: Moment, whole: Span, steps: Int) -> Int {
+  if moment <= whole.start { return 0 }
+  if moment >= whole.end { return steps }
+  elapsed = moment.micros() - whole.start.micros()
+  (2 * steps * elapsed + whole.micros()).floor_div(2 * whole.micros())
+}
