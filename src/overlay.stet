@@ -15,13 +15,17 @@ pub proof fn some_span_is_on_top(spans: [Span], index: Int, moment: Moment) {
 }
 
 // The top can only change where a span starts or ends, so it's stored once for each such edge.
-pub type Overlay { pub readonly spans: List<Span>, edges: List<Moment>, tops: List<Int?> }
+pub type Overlay {
+  pub readonly spans: List<Span>,
+  pub readonly edges: List<Moment>,
+  tops: List<Int?>,
+}
   claim is_rising(@edges)
   claim every span in @spans { @edges.has(span.start) and @edges.has(span.end) }
   claim @tops.size == @edges.size
   claim every slot, top in @tops { is_top_among(@spans, @spans.size, top, @edges[slot]) }
 
-spec fn is_rising(edges: [Moment]) -> Bool {
+pub spec fn is_rising(edges: [Moment]) -> Bool {
   every later in 0..edges.size {
     every earlier in 0..later { edges[earlier] < edges[later] }
   }

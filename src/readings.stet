@@ -37,8 +37,23 @@ pub fn Reading.steps_before(self, moment: Moment) -> Steps {
   claim if moment == @span.start { result == 0 }
   claim if moment == @span.end { result == @steps }
 
-  elapsed = moment.micros() - @span.start.micros()
-  @steps.mul_div(elapsed, @span.micros(), :half_up) else panic("a share is at most the whole")
+  @span.steps_before(moment, @steps)
+}
+
+// The same, for any steps that were taken at an even pace over this span.
+pub fn Span.steps_before(self, moment: Moment, steps: Steps) -> Steps {
+  require @start <= moment <= @end
+
+  claim result == steps_until(moment, self, steps)
+
+  portion(steps, moment.micros() - @start.micros(), @micros())
+}
+
+// Returns `part / whole` of the steps, to the nearest one.
+pub fn portion(steps: Steps, part: Int, whole: Int) -> Steps {
+  require 0 <= part <= whole, whole > 0
+
+  steps.mul_div(part, whole, :half_up) else panic("a share is at most the whole")
 }
 
 // Of some steps that were taken at an even pace over `whole`, those that fall during `span`.
