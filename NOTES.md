@@ -1,20 +1,22 @@
 # Notes
 
 ## Open questions
-- **What do the exports look like?** The spec names no format. The command reads CSV with the columns person, device, start, end and steps, so a vendor's own format has to be converted first.
-- **Where in a reading did its steps fall?** Exports don't say, so they're spread evenly over its time. If a watch has 3,000 steps for 9:00 to 9:30 and a phone has the same 3,000 for 9:00 to 10:00, half of the phone's fill the watch's gap, and the day gets 4,500. Short readings keep that error small.
-- **When was a device left on the desk?** A desk gets bumped, so "no steps at all" seemed too strict. A reading of at most 30 steps an hour counts as not carried, and `--desk-pace` changes that. A device that was carried for only part of one long reading counts as carried for all of it.
-- **Where was the walker?** Some apps rewrite every UTC offset to that of the place where the export was made, so offsets only fix the moment. The walker's zone comes from `--zone` and `--travel`.
+- **Does rule 7 cover the gaps that other readings fill?** I took it to be about a reading's own gaps. If a phone fills a watch's gap, the steps during a less trusted ring's reading can still go above the ring's count, though the ring then adds none. Otherwise a device on the desk would limit another's walk, against rule 4.
 
 ## Rules that must always hold
 1. No moment of my day is counted from two devices.
 2. No moment is counted on two days, even when I travel. It belongs to the date on the clock where I was.
 3. Every step in my exports is either kept or discarded, in whole numbers. None is lost or made up.
-4. A device that recorded nothing never cancels a walk that another device recorded.
+4. A device that recorded nothing never cancels a walk that another device recorded, and takes no steps from it.
 5. Each moment is counted from the most trusted device that I was carrying, and its gaps are filled from the others.
 6. Uploading the same readings again never changes my steps.
+7. Filling a reading's gaps never lifts the steps counted during that reading above its own count.
 
 ## Other rules
+- Whenever steps are shared, by time or among gaps, the running count is rounded to the nearest step, with halves going up. That goes for the steps that a preferred reading keeps inside another's time too, so rule 7 is in whole steps.
+- A device's own overlapping readings limit each other's gaps, as those of two devices do.
+- A device that was carried for only part of one long reading counts as carried for all of it.
+- A time's UTC offset only fixes the moment, and never the walker's zone.
 - A date that travel repeats gets one total, and a date that it skips gets none.
 - Paces are compared in whole steps an hour, rounded up. Where no device was carried and the paces tie, trust decides.
 - Devices of the same rank are preferred in the order of their names. Where two readings of one device overlap, the one with more steps is preferred, and then the earlier.

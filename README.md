@@ -7,7 +7,7 @@ Turns overlapping phone and watch exports into one step count per person per day
 
 ```csv
 person,date,steps,prorated,overlap,duplicate,recorded
-Ann,2027-01-04,8233,1233,1800,3000,13033
+Ann,2027-01-04,8033,1033,2000,3000,13033
 Ann,2027-01-05,667,667,0,0,667
 Bo,2027-01-04,7500,0,0,0,7500
 ```
@@ -16,11 +16,11 @@ Bo,2027-01-04,7500,0,0,0,7500
 |-|-|
 | `steps` | The number for the challenge site. |
 | `prorated` | How many of those steps are estimates, from readings cut by midnight or by an overlap. |
-| `overlap` | Steps discarded because another reading was counted for that time. |
+| `overlap` | Steps discarded because another reading was counted for that time, or already had those steps. |
 | `duplicate` | Steps discarded as repeated uploads. |
 | `recorded` | All that the exports hold for the day: `steps + overlap + duplicate`. |
 
-Add `--explain` to list each part of each reading instead, with its times in UTC and its fate: kept `whole`, kept `prorated`, `overlap` or `duplicate`.
+Add `--explain` to list each part of each reading instead, with its times in UTC and its fate: kept `whole`, kept `prorated`, `overlap` or `duplicate`. A gap that keeps less than its share has two rows with the same times, one `prorated` and one `overlap`.
 
 ## Input
 
@@ -48,6 +48,11 @@ The exit code is 1 for a mistake in a file, 2 for a wrong option or a file that 
 2. **Each moment goes to the most trusted device that was being carried.** `--trust` lists words to look for in device names, best first. It's `watch,phone` by default, and other devices come last.
 3. **A device is carried if it counts more than `--desk-pace` steps an hour,** which is 30 by default. Where none was carried, the most active one is counted.
 4. **Each moment belongs to the date on the walker's clock.** A reading that's cut shares its steps by time, in whole numbers that add up.
+5. **A reading only fills its gaps with steps that aren't counted yet.** In the gaps left by readings preferred to it, it keeps the smaller of two numbers: the gaps' shares by time, and its own steps less those kept from the preferred readings during its time, but never less than 0. A preferred reading that lies partly outside counts by time, for what it keeps inside. The gaps share what's kept in proportion to their shares, and the rest of each share is overlap on that gap's day.
+
+So if a watch has 3,000 steps for 9:00 to 9:30, and a phone has 3,600 for 9:00 to 10:00, the total is 3,600.
+
+**A limit:** exports can't say where in a reading its steps fell. So two separate walks, each seen by only one device, can be taken for one if they fall within one long reading.
 
 NOTES.md has the open questions and the finer rules.
 

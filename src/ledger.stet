@@ -1,9 +1,10 @@
 // Decides what becomes of every step that one walker's devices recorded.
 import time { DayNumber }
 import ./duplicates { Upload, is_included }
+import ./gaps { counted_during }
 import ./itinerary { Itinerary }
 import ./overlay { Overlay, is_on_top }
-import ./readings { Reading, Span, Steps, steps_during }
+import ./readings { Reading, Span, Steps }
 import ./trust { Trust, preference_is_fair }
 
 // A reading that's kept in one piece is `whole`, and what's kept of one that was cut is `prorated`.
@@ -14,14 +15,22 @@ pub table Fate | is_kept: Bool {
   duplicate    | false
 }
 
-pub data Part { span: Span, day: DayNumber, steps: Steps, fate: Fate }
+pub data Part {
+  span: Span,
+  day: DayNumber,
+  steps: Steps,  // This is its share of the reading, by time.
+  fate: Fate,
+  dropped: Steps = 0,  // A part that fills a gap may have to discard some of its share as overlap.
+} where dropped <= steps and (fate.is_kept or dropped == 0)
 
 pub fn Part.kept(self) -> Steps {
-  if @fate.is_kept { @steps } else { 0 }
+  if @fate.is_kept { @steps - @dropped } else { 0 }
 }
 
 // A reading, cut wherever its day or its fate changes.
 pub data Account { reading: Reading, parts: List<Part> }
+
+pub fn Account.kept(self) -> Steps { @parts.sum(part => part.kept()) }
 
 pub fn settle(readings: [Reading], trust: Trust, itinerary: Itinerary) -> List<Account> {
   // Every step is accounted for, and on the right day.
@@ -67,7 +76,7 @@ pub fn settle(readings: [Reading], trust: Trust, itinerary: Itinerary) -> List<A
 
   uploads = best_first(readings, trust)
   stack = Overlay(uploads.map(upload => upload.reading.span))
-  accounts = List.filled_by(uploads.size, index => cut(uploads[index], index, stack, itinerary))
+  var accounts = List.filled_by(uploads.size, index => cut(uploads[index], index, stack, itinerary))
   prove accounts.map(account => account.reading) == uploads.map(upload => upload.reading)
 
   // Whatever hides an upload comes before it in the list, and so may displace it.
@@ -81,6 +90,7 @@ pub fn settle(readings: [Reading], trust: Trust, itinerary: Itinerary) -> List<A
     overlay.some_span_is_on_top(stack.spans, index, moment)
   }
 
+  gaps.limit(edit accounts, stack.edges)
   accounts
 }
 
@@ -168,17 +178,6 @@ pub spec fn Account.follows(self, itinerary: Itinerary) -> Bool {
 
 pub spec fn Account.keeps(self, moment: Moment) -> Bool {
   any part in @parts { part.fate.is_kept and part.span.has(moment) }
-}
-
-spec fn Account.kept(self) -> Int { @parts.sum(part => part.kept()) }
-
-// All the steps that are kept during a span. A part that lies partly outside it counts by time.
-spec fn counted_during(accounts: [Account], span: Span) -> Int {
-  accounts.sum(account => account.kept_during(span))
-}
-
-spec fn Account.kept_during(self, span: Span) -> Int {
-  @parts.sum(part => steps_during(span, part.span, part.kept()))
 }
 
 spec fn is_fairly_counted(

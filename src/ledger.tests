@@ -5,7 +5,8 @@ fn settled(readings: [Reading]) -> List<Text> {
   settle(readings, watch_first, Itinerary(zone_named("UTC"))).flat_map(account => {
     account.parts.map(part => {
       minutes = "{part.span.start.seconds() / 60}-{part.span.end.seconds() / 60}"
-      "{account.reading.device} {minutes} day {part.day}: {part.steps} {part.fate.name}"
+      dropped = if part.dropped > 0 { ", {part.dropped} dropped" } else { "" }
+      "{account.reading.device} {minutes} day {part.day}: {part.steps} {part.fate.name}{dropped}"
     })
   })
 }
@@ -43,7 +44,37 @@ test "a walk over midnight is cut there, and so is its copy" {
 test "a device's own readings don't count a moment twice" {
   expect settled([reading("watch", 0, 20, 200), reading("watch", 10, 30, 400)]) == [
     "watch 10-30 day 0: 400 whole",
-    "watch 0-10 day 0: 100 prorated",
+    "watch 0-10 day 0: 100 prorated, 100 dropped",
     "watch 10-20 day 0: 100 overlap",
   ]
+}
+
+test "gaps share what's left in whole numbers, and none keeps more than its share" {
+  walks = [reading("watch", 10, 20, 150), reading("watch", 30, 40, 148)]
+  expect settled(walks + [reading("phone", 0, 50, 500)])[2..] == [
+    "phone 0-10 day 0: 100 prorated, 33 dropped",
+    "phone 10-20 day 0: 100 overlap",
+    "phone 20-30 day 0: 100 prorated, 32 dropped",
+    "phone 30-40 day 0: 100 overlap",
+    "phone 40-50 day 0: 100 prorated, 33 dropped",
+  ]
+}
+
+test "a gap that's partly outside counts for what it keeps, and not for its share" {
+  readings = [
+    reading("watch", 0, 20, 500),
+    reading("phone", 0, 60, 900),
+    reading("ring", 40, 80, 300),
+  ]
+  expect settled(readings)[2..] == [
+    "phone 20-60 day 0: 600 prorated, 200 dropped",
+    "ring 40-60 day 0: 150 overlap",
+    "ring 60-80 day 0: 150 prorated, 50 dropped",
+  ]
+}
+
+test "the largest counts are limited without overflow" {
+  third = Int.max_value() / 3
+  expect settled([reading("watch", 0, 10, third + 1), reading("phone", 0, 20, 2 * third)])[2]
+    == "phone 10-20 day 0: {third} prorated, 1 dropped"
 }

@@ -28,7 +28,7 @@ test "exports become one row per person per day" with scenarios {
   files = each("watch.csv phone.csv", "phone.csv watch.csv")
   with_tool(() => {
     expect run_command("--zone Europe/London {files}") == printed([
-      "Ann,2027-01-04,8233,1233,1800,3000,13033",
+      "Ann,2027-01-04,8033,1033,2000,3000,13033",
       "Ann,2027-01-05,667,667,0,0,667",
       "Bo,2027-01-04,2500,0,0,0,2500",
       "Bo,2027-01-05,5000,0,0,0,5000",
@@ -39,7 +39,7 @@ test "exports become one row per person per day" with scenarios {
 test "an evening walk abroad counts on the walker's own date" with scenarios {
   with_tool(() => {
     expect run_command("--zone Europe/London --travel travel.csv watch.csv phone.csv") == printed([
-      "Ann,2027-01-04,8233,1233,1800,3000,13033",
+      "Ann,2027-01-04,8033,1033,2000,3000,13033",
       "Ann,2027-01-05,667,667,0,0,667",
       "Bo,2027-01-04,7500,0,0,0,7500",
     ])
@@ -58,6 +58,20 @@ test "--explain shows where each step went" with scenarios {
       "Ann,2027-01-04,watch,whole,{watch},{watch}",
       "Ann,2027-01-04,phone,overlap,{ten},{noon},667,{phone}",
       "Ann,2027-01-04,watch,duplicate,{watch},{watch}",
+    ]
+  })
+}
+
+test "--explain shows a gap's dropped steps as overlap" with scenarios {
+  (nine, ten, noon) = ("2027-01-04T09:00:00Z", "2027-01-04T10:00:00Z", "2027-01-04T12:00:00Z")
+  (phone, watch) = ("{nine},{noon},900", "{ten},{noon},800")
+  with_tool(() => {
+    write_file("in", "person,device,start,end,steps\nAnn,phone,{phone}\nAnn,watch,{watch}")
+    expect run_command("--zone UTC --explain in").stdout.lines()[1..] == [
+      "Ann,2027-01-04,phone,prorated,{nine},{ten},100,{phone}",
+      "Ann,2027-01-04,phone,overlap,{nine},{ten},200,{phone}",
+      "Ann,2027-01-04,watch,whole,{watch},{watch}",
+      "Ann,2027-01-04,phone,overlap,{ten},{noon},600,{phone}",
     ]
   })
 }

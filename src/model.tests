@@ -83,25 +83,74 @@ fn is_chosen(rows: [Row], index: Int, slot: Int) -> Bool {
   true
 }
 
-// Returns the running count after some of the row's half hours, to the nearest step.
-fn Row.steps_after(self, slots: Int) -> Int { (2 * @steps * slots + @length) / (2 * @length) }
+// Returns a half hour's share by time. It's the running count that is rounded.
+fn Row.share_of(self, slot: Int) -> Int {
+  nearest(@steps * (slot + 1 - @start), @length) - nearest(@steps * (slot - @start), @length)
+}
+
+fn nearest(numerator: Int, denominator: Int) -> Int {
+  (2 * numerator + denominator) / (2 * denominator)
+}
+
+// Returns the half hours that a row is chosen for, in runs that each have one date.
+fn gaps_of(rows: [Row], index: Int, flights: Map<Slot, Place>) -> List<List<Int>> {
+  var gaps = List<List<Int>>()
+  for slot in rows[index].start..rows[index].end() {
+    if not is_chosen(rows, index, slot) { continue }
+    if gaps.last()?.last() == slot - 1 and date_of(slot - 1, flights) == date_of(slot, flights) {
+      gaps[gaps.size - 1].push(slot)
+    } else {
+      gaps.push([slot])
+    }
+  }
+
+  gaps
+}
+
+// Returns the steps that are kept in each half hour.
+fn kept_by_slot(rows: [Row], flights: Map<Slot, Place>) -> List<Int> {
+  var order =
+    List.filled_by(rows.size, index => index).filter(index => not is_duplicate(rows, index))
+  order.sort_with((a, b) => beats(rows[a], rows[b]))
+
+  var kept = List.filled(128, 0)
+  for index in order {
+    row = rows[index]
+    gaps = gaps_of(rows, index, flights)
+    shares = gaps.map(gap => gap.sum(slot => row.share_of(slot)))
+    if shares.sum() == 0 { continue }
+
+    total = max(min(shares.sum(), row.steps - kept[row.start..row.end()].sum()), 0)
+    for number, gap in gaps {
+      steps = nearest(total * shares[..number + 1].sum(), shares.sum())
+        - nearest(total * shares[..number].sum(), shares.sum())
+      for offset, slot in gap {
+        kept[slot] = nearest(steps * (offset + 1), gap.size) - nearest(steps * offset, gap.size)
+      }
+    }
+  }
+
+  kept
+}
 
 fn expected_rows(person: Person, rows: [Row], flights: Map<Slot, Place>) -> Text {
+  kept_in = kept_by_slot(rows, flights)
   var days = Map<Text, Tally>()
   for index, row in rows {
     slots = List.filled_by(row.length, offset => row.start + offset)
     first_date = date_of(row.start, flights)
     is_whole =
       slots.all(slot => is_chosen(rows, index, slot) and date_of(slot, flights) == first_date)
-    for offset, slot in slots {
-      steps = row.steps_after(offset + 1) - row.steps_after(offset)
+    for slot in slots {
+      steps = row.share_of(slot)
       edit day = days.get_or_insert(date_of(slot, flights), Tally {})
       day.recorded += steps
       if is_duplicate(rows, index) {
         day.duplicate += steps
       } else if is_chosen(rows, index, slot) {
-        day.kept += steps
-        if not is_whole { day.prorated += steps }
+        day.kept += kept_in[slot]
+        day.overlap += steps - kept_in[slot]
+        if not is_whole { day.prorated += kept_in[slot] }
       } else {
         day.overlap += steps
       }
@@ -174,5 +223,29 @@ test "uploading everything again changes only the duplicates" (
     twice = run_command("{arguments} export")
     expect twice.exit_code == 0
     expect without_duplicates(twice.stdout) == without_duplicates(once.stdout)
+  })
+}
+
+// Adds up the rows that --explain prints, into the totals that they should explain.
+fn add_up(explanation: Str) -> List<Text> {
+  var days = Map<Text, Map<Text, Int>>()
+  for line in explanation.lines()[1..] {
+    cells = line.split(',').list()
+    steps = cells[6].to_int() else panic("that's a number")
+    days.get_or_insert("{cells[0]},{cells[1]}", Map()).get_or_insert(cells[3], 0) += steps
+  }
+
+  days.keys().sorted().map(day => {
+    fates = days[day]
+    steps = ["whole", "prorated", "overlap", "duplicate"].map(fate => fates.get(fate) else 0)
+    "{day},{steps[0] + steps[1]},{steps[1..].map(count => "{count}").join(",")},{steps.sum()}"
+  })
+}
+
+test "--explain adds up to the totals" (rows: List<Row>, flights: Map<Slot, Place>) with scenarios {
+  with_files(rows, flights, () => {
+    explanation = run_command("{arguments} --explain").stdout
+    totals = run_command(arguments).stdout
+    expect add_up(explanation).join("\n") == totals.lines()[1..].join("\n")
   })
 }

@@ -1,8 +1,8 @@
 // Writes the results as CSV.
 import csv
 import time { Date, Timestamp }
-import ./ledger { Account }
-import ./readings { Span }
+import ./ledger { Account, Fate, Part }
+import ./readings { Reading, Span }
 import ./totals { DayTotal }
 
 // People open these files in spreadsheets, which mustn't run a name as a formula.
@@ -29,23 +29,37 @@ pub fn totals_rows(person: Str, days: [DayTotal]) -> Text {
 pub const ledger_header =
   "person,date,device,fate,start,end,steps,reading_start,reading_end,reading_steps\n"
 
-// Lists every part of every reading, in order of time.
+// Lists every part of every reading, in order of time. One that dropped steps gets a second row.
 pub fn ledger_rows(person: Str, accounts: [Account]) -> Text {
   var entries = accounts.flat_map(account => account.parts.map(part => (part, account.reading)))
   entries.sort_by(((part, _)) => part.span.start)
 
   var writer = new_writer()
   for (part, reading) in entries {
-    writer.write_cell(person)
-    writer.write_cell("{Date.from_day_number(part.day)}")
-    writer.write_cell(reading.device)
-    writer.write_cell(part.fate.name)
-    write_stretch(edit writer, part.span, part.steps)
-    write_stretch(edit writer, reading.span, reading.steps)
-    writer.end_row()
+    write_row(edit writer, person, reading, part, part.fate, part.steps - part.dropped)
+    if part.dropped > 0 {
+      write_row(edit writer, person, reading, part, :overlap, part.dropped)
+    }
   }
 
   writer.take_text()
+}
+
+fn write_row(
+  edit writer: csv.Writer,
+  person: Str,
+  reading: Reading,
+  part: Part,
+  fate: Fate,
+  steps: Int,
+) {
+  writer.write_cell(person)
+  writer.write_cell("{Date.from_day_number(part.day)}")
+  writer.write_cell(reading.device)
+  writer.write_cell(fate.name)
+  write_stretch(edit writer, part.span, steps)
+  write_stretch(edit writer, reading.span, reading.steps)
+  writer.end_row()
 }
 
 fn write_stretch(edit writer: csv.Writer, span: Span, steps: Int) {

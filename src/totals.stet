@@ -56,10 +56,11 @@ fn add_up(day: DayNumber, parts: [Part]) -> DayTotal {
 
   var total = DayTotal { day }
   for part in parts {
-    if part.fate.is_kept { total.kept += part.steps }
+    total.kept += part.kept()
+    total.overlap += part.dropped
     match part.fate {
       :whole => {}
-      :prorated => total.prorated += part.steps
+      :prorated => total.prorated += part.kept()
       :overlap => total.overlap += part.steps
       :duplicate => total.duplicate += part.steps
     }
@@ -69,5 +70,5 @@ fn add_up(day: DayNumber, parts: [Part]) -> DayTotal {
 }
 
 spec fn kept_steps(parts: [Part]) -> Int {
-  parts.filter(part => part.fate.is_kept).sum(part => part.steps)
+  parts.filter(part => part.fate.is_kept).sum(part => part.steps - part.dropped)
 }
