@@ -1,41 +1,202 @@
 // Stops a reading from filling its gaps with steps that were already kept from another.
-import ./ledger { Account }
-import ./readings { Span, Steps, portion, steps_during }
+import ./itinerary { Itinerary }
+import ./ledger { Account, Part }
+import ./overlay { is_rising }
+import ./readings { Span, Steps, portion, steps_until }
 import ./timeline { Timeline }
 
-// The accounts are best first, and each of their readings starts and ends at one of the edges.
+// The accounts are best first, so each is limited by what those before it keep.
 pub fn limit(edit accounts: List<Account>, edges: [Moment]) {
-  var counted = Timeline(edges)
-  for edit account in accounts {
-    if account.kept() == 0 { continue }
+  proved require is_rising(edges)
+  proved require every account in accounts {
+    edges.has(account.reading.span.start)
+      and edges.has(account.reading.span.end)
+      and is_inside(account)
+      and every part in account.parts { part.dropped == 0 }
+  }
 
-    reading = account.reading
-    keep_at_most(edit account, max(reading.steps - counted.during(reading.span), 0))
-    for part in account.parts {
-      if part.kept() > 0 { counted.add(part.span, part.kept()) }
+  proved require every later in 0..accounts.size {
+    every earlier in 0..later {
+      stays_out_of(accounts[later], accounts[earlier].reading.span)
     }
+  }
+
+  claim accounts.size == (old accounts).size
+  claim every index, account in accounts { has_same_cuts(account, (old accounts)[index]) }
+  claim every account in accounts {
+    is_limited(account, counted_during(accounts, account.reading.span) - account.kept())
+  }
+
+  var counted = Timeline(edges)
+  for index in 0..accounts.size {
+    invariant counted.edges == edges and accounts.size == (old accounts).size
+    invariant every at in index..accounts.size { accounts[at] == (old accounts)[at] }
+    invariant every at in 0..index { has_same_cuts(accounts[at], (old accounts)[at]) }
+    invariant every edge in edges {
+      counted.until(edge) == accounts[..index].sum(account => kept_until(account, edge))
+    }
+
+    invariant every at in 0..index {
+      is_limited(
+        accounts[at],
+        counted.until(accounts[at].reading.span.end)
+          - counted.until(accounts[at].reading.span.start)
+          - accounts[at].kept(),
+      )
+    }
+
+    spec earlier = counted
+    spec before = accounts
+    fill(edit accounts[index], edit counted)
+    prove accounts[..index] == before[..index]
+    prove every at in 0..index {
+      kept_until(accounts[index], accounts[at].reading.span.end)
+        == kept_until(accounts[index], accounts[at].reading.span.start)
+    } by {
+      keeps_nothing_outside(accounts[index], before[index], accounts[at].reading.span)
+    }
+  }
+
+  prove every account in accounts {
+    counted_during(accounts, account.reading.span)
+      == counted.until(account.reading.span.end) - counted.until(account.reading.span.start)
+  } by {
+    during_is_a_difference(accounts, account.reading.span)
   }
 }
 
-// The parts share the limit in proportion. It's the running count that is rounded, so they add up.
-fn keep_at_most(edit account: Account, limit: Steps) {
-  shares = account.kept()
+// Limits one account, and adds what it keeps to the timeline.
+fn fill(edit account: Account, edit counted: Timeline) {
+  proved require counted.edges.has(account.reading.span.start)
+    and counted.edges.has(account.reading.span.end)
+  proved require is_inside(account) and every part in account.parts { part.dropped == 0 }
+
+  spec span = (old account).reading.span
+  claim has_same_cuts(account, old account) and counted.edges == (old counted).edges
+  claim every edge in counted.edges {
+    counted.until(edge) == (old counted).until(edge) + kept_until(account, edge)
+  }
+
+  claim is_limited(account, counted.until(span.end) - counted.until(span.start) - account.kept())
+
+  reading = account.reading
+  keep_at_most(edit account.parts, max(reading.steps - counted.during(reading.span), 0))
+  for index, part in account.parts {
+    invariant counted.edges == (old counted).edges
+    invariant every edge in counted.edges {
+      counted.until(edge)
+        == (old counted).until(edge)
+          + account.parts[..index].sum(done => steps_until(edge, done.span, done.kept()))
+    }
+
+    if part.kept() > 0 { counted.add(part.span, part.kept()) }
+  }
+
+  prove kept_until(account, span.start) == 0
+  prove kept_until(account, span.end) == account.kept()
+}
+
+// The gaps share the limit in proportion. It's the running count that is rounded, so they add up.
+fn keep_at_most(edit parts: List<Part>, limit: Steps) {
+  proved require every part in parts { part.dropped == 0 }
+
+  claim parts.size == (old parts).size
+  claim every index, part in parts { is_same_cut(part, (old parts)[index]) }
+  claim parts.sum(part => part.kept()) == min(gap_shares(parts), limit)
+  claim every part in parts {
+    is_in_proportion(part, min(gap_shares(parts), limit), gap_shares(parts))
+  }
+
+  shares = parts.sum(part => part.kept())
+  prove shares == gap_shares(parts)
   if shares <= limit { return }
 
-  var before = 0
-  for edit part in account.parts {
-    share = part.kept()
-    part.dropped += share
-      - (portion(limit, before + share, shares) - portion(limit, before, shares))
+  var before = 0, placed = 0
+  for index in 0..parts.size {
+    invariant parts.size == (old parts).size
+    invariant every at in index..parts.size { parts[at] == (old parts)[at] }
+    invariant every at in 0..index {
+      is_same_cut(parts[at], (old parts)[at]) and is_in_proportion(parts[at], limit, shares)
+    }
+
+    invariant before == (old parts)[..index].sum(part => part.kept())
+    invariant 0 <= before <= shares
+    invariant parts[..index].sum(part => part.kept()) == placed
+    invariant placed == portion(limit, before, shares)
+    invariant gap_shares(parts) == shares
+
+    share = parts[index].kept()
     before += share
+    running = portion(limit, before, shares)
+    parts[index].dropped = share - (running - placed)
+    placed = running
+  }
+}
+
+// Says that the account keeps the right steps, if `others` are kept from other readings in its
+// time.
+pub spec fn is_limited(account: Account, others: Int) -> Bool {
+  shares = gap_shares(account.parts)
+  account.kept() == max(min(shares, account.reading.steps - others), 0)
+    and every part in account.parts { is_in_proportion(part, account.kept(), shares) }
+}
+
+spec fn gap_shares(parts: [Part]) -> Int {
+  parts.sum(part => if part.fate.is_kept { part.steps } else { 0 })
+}
+
+// What a gap keeps is less than one step away from its exact fraction of the total.
+spec fn is_in_proportion(part: Part, total: Int, shares: Int) -> Bool {
+  if part.fate.is_kept and shares > 0 {
+    (part.kept() - 1) * shares < total * part.steps < (part.kept() + 1) * shares
   }
 }
 
 // All the steps that are kept during a span. A part that lies partly outside it counts by time.
 pub spec fn counted_during(accounts: [Account], span: Span) -> Int {
-  accounts.sum(account => kept_during(account, span))
+  accounts.sum(account => kept_until(account, span.end) - kept_until(account, span.start))
 }
 
-spec fn kept_during(account: Account, span: Span) -> Int {
-  account.parts.sum(part => steps_during(span, part.span, part.kept()))
+spec fn kept_until(account: Account, moment: Moment) -> Int {
+  account.parts.sum(part => steps_until(moment, part.span, part.kept()))
+}
+
+spec fn is_inside(account: Account) -> Bool {
+  every part in account.parts { account.reading.span.covers(part.span) }
+}
+
+pub spec fn stays_out_of(account: Account, span: Span) -> Bool {
+  every part in account.parts {
+    if part.fate.is_kept { part.span.end <= span.start or span.end <= part.span.start }
+  }
+}
+
+spec fn is_same_cut(a: Part, b: Part) -> Bool {
+  a.span == b.span and a.day == b.day and a.steps == b.steps and a.fate == b.fate
+}
+
+// The two differ only in the steps that they drop.
+pub spec fn has_same_cuts(a: Account, b: Account) -> Bool {
+  a.reading == b.reading
+    and a.parts.size == b.parts.size
+    and every index, part in a.parts { is_same_cut(part, b.parts[index]) }
+}
+
+pub proof fn same_cuts_agree(a: Account, b: Account, itinerary: Itinerary) {
+  require has_same_cuts(a, b), b.is_balanced(), b.follows(itinerary)
+
+  claim a.is_balanced() and a.follows(itinerary)
+  claim every moment: Moment { a.keeps(moment) == b.keeps(moment) }
+}
+
+proof fn keeps_nothing_outside(a: Account, b: Account, span: Span) {
+  require has_same_cuts(a, b), stays_out_of(b, span)
+
+  claim kept_until(a, span.end) == kept_until(a, span.start)
+}
+
+proof fn during_is_a_difference(accounts: [Account], span: Span) {
+  claim counted_during(accounts, span)
+    == accounts.sum(account => kept_until(account, span.end))
+      - accounts.sum(account => kept_until(account, span.start))
 }

@@ -30,8 +30,6 @@ pub fn Part.kept(self) -> Steps {
 // A reading, cut wherever its day or its fate changes.
 pub data Account { reading: Reading, parts: List<Part> }
 
-pub fn Account.kept(self) -> Steps { @parts.sum(part => part.kept()) }
-
 pub fn settle(readings: [Reading], trust: Trust, itinerary: Itinerary) -> List<Account> {
   // Every step is accounted for, and on the right day.
   claim is_permutation(result.map(account => account.reading), readings)
@@ -74,6 +72,11 @@ pub fn settle(readings: [Reading], trust: Trust, itinerary: Itinerary) -> List<A
     }
   }
 
+  // A reading drops no more steps than that requires, and its gaps share what it keeps.
+  claim every account in result {
+    gaps.is_limited(account, counted_during(result, account.reading.span) - account.kept())
+  }
+
   uploads = best_first(readings, trust)
   stack = Overlay(uploads.map(upload => upload.reading.span))
   var accounts = List.filled_by(uploads.size, index => cut(uploads[index], index, stack, itinerary))
@@ -90,7 +93,36 @@ pub fn settle(readings: [Reading], trust: Trust, itinerary: Itinerary) -> List<A
     overlay.some_span_is_on_top(stack.spans, index, moment)
   }
 
+  prove every later in 0..accounts.size {
+    every earlier in 0..later {
+      gaps.stays_out_of(accounts[later], accounts[earlier].reading.span)
+    }
+  } by {
+    prove every part in accounts[later].parts {
+      moment = max(part.span.start, accounts[earlier].reading.span.start)
+      not (accounts[later].keeps(moment) and accounts[earlier].reading.span.has(moment))
+    }
+  }
+
+  spec before = accounts
   gaps.limit(edit accounts, stack.edges)
+  prove accounts.map(account => account.reading) == before.map(account => account.reading)
+  prove every index, account in accounts {
+    account.is_balanced()
+      and account.follows(itinerary)
+      and every moment: Moment { account.keeps(moment) == before[index].keeps(moment) }
+  } by {
+    gaps.same_cuts_agree(account, before[index], itinerary)
+  }
+
+  prove every moment: Moment {
+    every upload in uploads {
+      if is_fairly_counted(before, trust, upload.reading, moment) {
+        is_fairly_counted(accounts, trust, upload.reading, moment)
+      }
+    }
+  }
+
   accounts
 }
 
@@ -122,6 +154,7 @@ fn cut(upload: Upload, index: Size, stack: Overlay, itinerary: Itinerary) -> Acc
   require index < stack.spans.size, stack.spans[index] == upload.reading.span
 
   claim result.reading == upload.reading and result.is_balanced() and result.follows(itinerary)
+  claim every part in result.parts { part.dropped == 0 }
   claim every moment: Moment {
     result.keeps(moment) == is_on_top(stack.spans, index, moment)
   }
@@ -175,6 +208,8 @@ pub spec fn Account.follows(self, itinerary: Itinerary) -> Bool {
     }
   }
 }
+
+pub spec fn Account.kept(self) -> Int { @parts.sum(part => part.kept()) }
 
 pub spec fn Account.keeps(self, moment: Moment) -> Bool {
   any part in @parts { part.fate.is_kept and part.span.has(moment) }

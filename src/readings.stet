@@ -56,12 +56,7 @@ pub fn portion(steps: Steps, part: Int, whole: Int) -> Steps {
   steps.mul_div(part, whole, :half_up) else panic("a share is at most the whole")
 }
 
-// Of some steps that were taken at an even pace over `whole`, those that fall during `span`.
-pub spec fn steps_during(span: Span, whole: Span, steps: Int) -> Int {
-  steps_until(span.end, whole, steps) - steps_until(span.start, whole, steps)
-}
-
-// The running count of those steps, to the nearest one.
+// The running count of steps that were taken at an even pace over `whole`, to the nearest one.
 pub spec fn steps_until(moment: Moment, whole: Span, steps: Int) -> Int {
   if moment <= whole.start { return 0 }
   if moment >= whole.end { return steps }
