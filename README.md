@@ -61,14 +61,17 @@ NOTES.md has the open questions and the finer rules.
 These are proved for each walker, whatever the readings and the travel:
 - No moment is counted from two readings.
 - Each moment that's counted goes on one date, the one on the walker's clock, and no date has two totals.
-- A reading's parts add up to exactly its steps, and each is less than one step from its exact share. The days' kept and discarded steps add up to all the readings' steps.
-- Every moment of a reading that has steps is counted, and from a reading that has steps.
+- A reading's parts add up to exactly its steps, and each, before any of it is dropped under step 5, is less than one step from its exact share. The days' kept and discarded steps add up to all the readings' steps.
+- If a reading keeps any steps, all that's counted during its time is at most its own count. A part that lies partly outside that time counts by time, rounded to whole steps.
+- A reading keeps exactly what step 5 allows. Each gap keeps at most its share, and is less than one step from its exact proportion.
+- Every moment of a reading that has steps is counted, and from a reading that has steps. If every other reading in its time has no steps, it keeps all of its own.
 - Where a reading from a carried device isn't included in another from that device, its time is counted from a carried device that's at least as trusted.
 - A reading is only marked as a duplicate if one that includes it stays, and none of those that stay includes another.
 
 These are only tested, by examples and against a slow model on generated exports:
 - Reading the files and options, matching names to people and to `--trust`, and printing.
 - Which kept steps are shown as prorated, and which discarded ones as overlap or duplicate.
+- That `--explain` adds up to the totals.
 - That uploading everything again changes no step count.
 - That the command finishes without crashing. 1.4 million readings take about 2 seconds and 150 MB.
 

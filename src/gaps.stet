@@ -141,7 +141,7 @@ pub spec fn is_limited(account: Account, others: Int) -> Bool {
     and every part in account.parts { is_in_proportion(part, account.kept(), shares) }
 }
 
-spec fn gap_shares(parts: [Part]) -> Int {
+pub spec fn gap_shares(parts: [Part]) -> Int {
   parts.sum(part => if part.fate.is_kept { part.steps } else { 0 })
 }
 
@@ -157,7 +157,7 @@ pub spec fn counted_during(accounts: [Account], span: Span) -> Int {
   accounts.sum(account => kept_until(account, span.end) - kept_until(account, span.start))
 }
 
-spec fn kept_until(account: Account, moment: Moment) -> Int {
+pub spec fn kept_until(account: Account, moment: Moment) -> Int {
   account.parts.sum(part => steps_until(moment, part.span, part.kept()))
 }
 

@@ -77,6 +77,13 @@ pub fn settle(readings: [Reading], trust: Trust, itinerary: Itinerary) -> List<A
     gaps.is_limited(account, counted_during(result, account.reading.span) - account.kept())
   }
 
+  // A walk keeps all its steps if every other reading in its time recorded nothing.
+  claim every index, walk in result {
+    if is_only_walk(result, index) { walk.kept() == walk.reading.steps }
+  } by {
+    only_walk_is_whole(result, index)
+  }
+
   uploads = best_first(readings, trust)
   stack = Overlay(uploads.map(upload => upload.reading.span))
   var accounts = List.filled_by(uploads.size, index => cut(uploads[index], index, stack, itinerary))
@@ -213,6 +220,49 @@ pub spec fn Account.kept(self) -> Int { @parts.sum(part => part.kept()) }
 
 pub spec fn Account.keeps(self, moment: Moment) -> Bool {
   any part in @parts { part.fate.is_kept and part.span.has(moment) }
+}
+
+spec fn is_only_walk(accounts: [Account], index: Int) -> Bool {
+  0 <= index < accounts.size and every other_index, other in accounts {
+    (span, other_span) = (accounts[index].reading.span, other.reading.span)
+    other_index == index
+      or other.reading.steps == 0
+      or other_span.end <= span.start
+      or span.end <= other_span.start
+  }
+}
+
+proof fn only_walk_is_whole(accounts: [Account], index: Int) {
+  require is_only_walk(accounts, index)
+  require every account in accounts { account.is_balanced() }
+  require every moment: Moment {
+    if accounts[index].reading.steps > 0 and accounts[index].reading.span.has(moment) {
+      any chosen in accounts { chosen.keeps(moment) and chosen.reading.steps > 0 }
+    }
+  }
+
+  require gaps.is_limited(
+    accounts[index],
+    counted_during(accounts, accounts[index].reading.span) - accounts[index].kept(),
+  )
+
+  claim accounts[index].kept() == accounts[index].reading.steps
+
+  walk = accounts[index]
+  span = walk.reading.span
+  prove every part in walk.parts { walk.reading.steps == 0 or walk.keeps(part.span.start) }
+  prove every part in walk.parts { walk.reading.steps == 0 or part.fate.is_kept }
+  prove gaps.gap_shares(walk.parts) == walk.reading.steps
+  prove every at, other in accounts {
+    gaps.kept_until(other, span.end) - gaps.kept_until(other, span.start)
+      == if at == index { walk.kept() } else { 0 }
+  } by {
+    prove every part in other.parts {
+      other.reading.span.covers(part.span) and part.steps <= other.reading.steps
+    }
+  }
+
+  prove counted_during(accounts, span) == walk.kept()
 }
 
 spec fn is_fairly_counted(
