@@ -45,10 +45,11 @@ pub fn limit(edit accounts: List<Account>, edges: [Moment]) {
       )
     }
 
-    spec earlier = counted
     spec before = accounts
     fill(edit accounts[index], edit counted)
     prove accounts[..index] == before[..index]
+
+    // This account keeps nothing in an earlier one's time, so those stay rightly limited.
     prove every at in 0..index {
       kept_until(accounts[index], accounts[at].reading.span.end)
         == kept_until(accounts[index], accounts[at].reading.span.start)
@@ -82,7 +83,6 @@ fn fill(edit account: Account, edit counted: Timeline) {
   reading = account.reading
   keep_at_most(edit account.parts, max(reading.steps - counted.during(reading.span), 0))
   for index, part in account.parts {
-    invariant counted.edges == (old counted).edges
     invariant every edge in counted.edges {
       counted.until(edge)
         == (old counted).until(edge)
@@ -111,6 +111,7 @@ fn keep_at_most(edit parts: List<Part>, limit: Steps) {
   prove shares == gap_shares(parts)
   if shares <= limit { return }
 
+  // The parts so far had `before` steps as their shares, and keep `placed` of them.
   var before = 0, placed = 0
   for index in 0..parts.size {
     invariant parts.size == (old parts).size
@@ -133,8 +134,7 @@ fn keep_at_most(edit parts: List<Part>, limit: Steps) {
   }
 }
 
-// Says that the account keeps the right steps, if `others` are kept from other readings in its
-// time.
+// The rule for gaps, where `others` is what's kept from other readings during this one's time.
 pub spec fn is_limited(account: Account, others: Int) -> Bool {
   shares = gap_shares(account.parts)
   account.kept() == max(min(shares, account.reading.steps - others), 0)

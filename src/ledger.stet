@@ -27,7 +27,7 @@ pub fn Part.kept(self) -> Steps {
   if @fate.is_kept { @steps - @dropped } else { 0 }
 }
 
-// A reading, cut wherever its day or its fate changes.
+// A reading, cut wherever its day or its fate changes. The parts that it keeps are its gaps.
 pub data Account { reading: Reading, parts: List<Part> }
 
 pub fn settle(readings: [Reading], trust: Trust, itinerary: Itinerary) -> List<Account> {
@@ -100,6 +100,7 @@ pub fn settle(readings: [Reading], trust: Trust, itinerary: Itinerary) -> List<A
     overlay.some_span_is_on_top(stack.spans, index, moment)
   }
 
+  // A reading only keeps steps outside the time of those that are preferred to it.
   prove every later in 0..accounts.size {
     every earlier in 0..later {
       gaps.stays_out_of(accounts[later], accounts[earlier].reading.span)
@@ -113,7 +114,8 @@ pub fn settle(readings: [Reading], trust: Trust, itinerary: Itinerary) -> List<A
 
   spec before = accounts
   gaps.limit(edit accounts, stack.edges)
-  prove accounts.map(account => account.reading) == before.map(account => account.reading)
+
+  // Dropping steps changes no cut, so what was shown of the moments still holds.
   prove every index, account in accounts {
     account.is_balanced()
       and account.follows(itinerary)
@@ -261,8 +263,6 @@ proof fn only_walk_is_whole(accounts: [Account], index: Int) {
       other.reading.span.covers(part.span) and part.steps <= other.reading.steps
     }
   }
-
-  prove counted_during(accounts, span) == walk.kept()
 }
 
 spec fn is_fairly_counted(

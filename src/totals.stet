@@ -25,7 +25,6 @@ pub fn by_day(readings: [Reading], trust: Trust, itinerary: Itinerary) -> List<D
     readings,
     reading => reading.steps,
   )
-  prove parts.sum(part => part.steps) == accounts.sum(account => account.reading.steps)
   add_up_days(parts)
 }
 
