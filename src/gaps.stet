@@ -80,6 +80,9 @@ fn fill(edit account: Account, edit counted: Timeline) {
 
   claim is_limited(account, counted.until(span.end) - counted.until(span.start) - account.kept())
 
+  // Duplicates and other hidden readings are common, and needn't search the timeline.
+  if account.parts.all(part => part.kept() == 0) { return }
+
   reading = account.reading
   keep_at_most(edit account.parts, max(reading.steps - counted.during(reading.span), 0))
   for index, part in account.parts {
