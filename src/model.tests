@@ -10,12 +10,36 @@ const first_slot_seconds = 1_792_872_000  // 2026-10-24T20:00Z
 const clocks_go_back_slot = 10
 
 type Person = ann | bo
+type Device = watch | phone | clip | ring
 
-table Device | rank: Int {
-  watch      | 0
-  phone      | 1
-  clip       | 2
-  ring       | 2
+// A word of --trust may match one device, several or none.
+table Word | spelling: Str | matches: [Device] {
+  watch    | "watch"       | [:watch]
+  phone    | "PHONE"       | [:phone]
+  clip     | "clip"        | [:clip]
+  ring     | "Ring"        | [:ring]
+  p        | "p"           | [:phone, :clip]
+  band     | "band"        | []
+}
+
+// An option that's none is left off the command line.
+data Options { trust: Words?, desk_pace: Count? }
+type Words = List<Word> where it.size > 0
+
+fn Options.words(self) -> List<Word> { @trust else [:watch, :phone] }
+
+fn Options.rank(self, device: Device) -> Int {
+  @words().find_where(word => word.matches.has(device)) else @words().size
+}
+
+fn Options.arguments(self) -> Text {
+  var text = "--zone Europe/London --travel travel"
+  if @trust is some(words) {
+    text.add(" --trust {words.map(word => word.spelling).join(",")}")
+  }
+
+  if @desk_pace is some(pace) { text.add(" --desk-pace {pace}") }
+  "{text} export"
 }
 
 // The offsets are in half hours, before and after London's change.
@@ -61,20 +85,21 @@ fn is_duplicate(rows: [Row], index: Int) -> Bool {
   false
 }
 
-fn beats(a: Row, b: Row) -> Bool {
+fn beats(a: Row, b: Row, options: Options) -> Bool {
   (pace_a, pace_b) = ((2 * a.steps).ceil_div(a.length), (2 * b.steps).ceil_div(b.length))
-  both_carried = pace_a > 30 and pace_b > 30
+  both_carried = min(pace_a, pace_b) > (options.desk_pace else 30)
   if not both_carried and pace_a != pace_b { return pace_a > pace_b }
-  if a.device.rank != b.device.rank { return a.device.rank < b.device.rank }
+  (rank_a, rank_b) = (options.rank(a.device), options.rank(b.device))
+  if rank_a != rank_b { return rank_a < rank_b }
   if a.device != b.device { return a.device.name < b.device.name }
   if a.steps != b.steps { return a.steps > b.steps }
   a.start < b.start
 }
 
-fn is_chosen(rows: [Row], index: Int, slot: Int) -> Bool {
+fn is_chosen(rows: [Row], index: Int, slot: Int, options: Options) -> Bool {
   for other_index, other in rows {
     if other.start <= slot < other.end()
-        and beats(other, rows[index])
+        and beats(other, rows[index], options)
         and not is_duplicate(rows, other_index) {
       return false
     }
@@ -93,10 +118,15 @@ fn nearest(numerator: Int, denominator: Int) -> Int {
 }
 
 // Returns the half hours that a row is chosen for, in runs that each have one date.
-fn gaps_of(rows: [Row], index: Int, flights: Map<Slot, Place>) -> List<List<Int>> {
+fn gaps_of(
+  rows: [Row],
+  index: Int,
+  flights: Map<Slot, Place>,
+  options: Options,
+) -> List<List<Int>> {
   var gaps = List<List<Int>>()
   for slot in rows[index].start..rows[index].end() {
-    if not is_chosen(rows, index, slot) { continue }
+    if not is_chosen(rows, index, slot, options) { continue }
     if gaps.last()?.last() == slot - 1 and date_of(slot - 1, flights) == date_of(slot, flights) {
       gaps[gaps.size - 1].push(slot)
     } else {
@@ -108,15 +138,15 @@ fn gaps_of(rows: [Row], index: Int, flights: Map<Slot, Place>) -> List<List<Int>
 }
 
 // Returns the steps that are kept in each half hour.
-fn kept_by_slot(rows: [Row], flights: Map<Slot, Place>) -> List<Int> {
+fn kept_by_slot(rows: [Row], flights: Map<Slot, Place>, options: Options) -> List<Int> {
   var order =
     List.filled_by(rows.size, index => index).filter(index => not is_duplicate(rows, index))
-  order.sort_with((a, b) => beats(rows[a], rows[b]))
+  order.sort_with((a, b) => beats(rows[a], rows[b], options))
 
   var kept = List.filled(128, 0)
   for index in order {
     row = rows[index]
-    gaps = gaps_of(rows, index, flights)
+    gaps = gaps_of(rows, index, flights, options)
     shares = gaps.map(gap => gap.sum(slot => row.share_of(slot)))
     if shares.sum() == 0 { continue }
 
@@ -133,21 +163,22 @@ fn kept_by_slot(rows: [Row], flights: Map<Slot, Place>) -> List<Int> {
   kept
 }
 
-fn expected_rows(person: Person, rows: [Row], flights: Map<Slot, Place>) -> Text {
-  kept_in = kept_by_slot(rows, flights)
+fn expected_rows(person: Person, rows: [Row], flights: Map<Slot, Place>, options: Options) -> Text {
+  kept_in = kept_by_slot(rows, flights, options)
   var days = Map<Text, Tally>()
   for index, row in rows {
     slots = List.filled_by(row.length, offset => row.start + offset)
     first_date = date_of(row.start, flights)
-    is_whole =
-      slots.all(slot => is_chosen(rows, index, slot) and date_of(slot, flights) == first_date)
+    is_whole = slots.all(
+      slot => is_chosen(rows, index, slot, options) and date_of(slot, flights) == first_date
+    )
     for slot in slots {
       steps = row.share_of(slot)
       edit day = days.get_or_insert(date_of(slot, flights), Tally {})
       day.recorded += steps
       if is_duplicate(rows, index) {
         day.duplicate += steps
-      } else if is_chosen(rows, index, slot) {
+      } else if is_chosen(rows, index, slot, options) {
         day.kept += kept_in[slot]
         day.overlap += steps - kept_in[slot]
         if not is_whole { day.prorated += kept_in[slot] }
@@ -166,14 +197,14 @@ fn expected_rows(person: Person, rows: [Row], flights: Map<Slot, Place>) -> Text
   text
 }
 
-fn expected_warnings(rows: [Row], flights: Map<Slot, Place>) -> Text {
+fn expected_warnings(rows: [Row], flights: Map<Slot, Place>, options: Options) -> Text {
   var text = ""
   if flights.size > 0 and not rows.any(row => row.person == :ann) {
     text.add("daily-steps: warning: \"ann\" has travel but no readings\n")
   }
 
-  for device in [Device.clip, Device.ring] {
-    if rows.any(row => row.device == device) {
+  for device in Device.all.sorted_by(device => device.name) {
+    if rows.any(row => row.device == device) and options.rank(device) == options.words().size {
       text.add("daily-steps: warning: \"{device.name}\" isn't in --trust, so it's trusted least\n")
     }
   }
@@ -197,15 +228,14 @@ fn with_files(rows: [Row], flights: Map<Slot, Place>, scene: fn()) {
   })
 }
 
-const arguments = "--zone Europe/London --travel travel export"
-
-test "the output matches the model" (rows: List<Row>, flights: Map<Slot, Place>) with scenarios {
+test "the output matches the model" (rows: List<Row>, flights: Map<Slot, Place>, options: Options)
+    with scenarios {
   expected = "person,date,steps,prorated,overlap,duplicate,recorded\n"
-    + expected_rows(:ann, rows.filter(row => row.person == :ann), flights)
-    + expected_rows(:bo, rows.filter(row => row.person == :bo), Map())
+    + expected_rows(:ann, rows.filter(row => row.person == :ann), flights, options)
+    + expected_rows(:bo, rows.filter(row => row.person == :bo), Map(), options)
   with_files(rows, flights, () => {
-    expect run_command(arguments)
-      == CommandResult { stdout: expected, stderr: expected_warnings(rows, flights) }
+    expect run_command(options.arguments())
+      == CommandResult { stdout: expected, stderr: expected_warnings(rows, flights, options) }
   })
 }
 
@@ -217,10 +247,11 @@ fn without_duplicates(output: Str) -> List<Text> {
 test "uploading everything again changes only the duplicates" (
   rows: List<Row>,
   flights: Map<Slot, Place>,
+  options: Options,
 ) with scenarios {
   with_files(rows, flights, () => {
-    once = run_command(arguments)
-    twice = run_command("{arguments} export")
+    once = run_command(options.arguments())
+    twice = run_command("{options.arguments()} export")
     expect twice.exit_code == 0
     expect without_duplicates(twice.stdout) == without_duplicates(once.stdout)
   })
@@ -242,10 +273,14 @@ fn add_up(explanation: Str) -> List<Text> {
   })
 }
 
-test "--explain adds up to the totals" (rows: List<Row>, flights: Map<Slot, Place>) with scenarios {
+test "--explain adds up to the totals" (
+  rows: List<Row>,
+  flights: Map<Slot, Place>,
+  options: Options,
+) with scenarios {
   with_files(rows, flights, () => {
-    explanation = run_command("{arguments} --explain").stdout
-    totals = run_command(arguments).stdout
+    explanation = run_command("{options.arguments()} --explain").stdout
+    totals = run_command(options.arguments()).stdout
     expect add_up(explanation).join("\n") == totals.lines()[1..].join("\n")
   })
 }
