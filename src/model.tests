@@ -1,13 +1,33 @@
-// Compares the whole command with a slow model, which decides each half hour by itself. The model
-// is written from README.md and NOTES.md, and uses none of the program's code.
+// Compares the whole command with a slow model, which cuts time into pieces and decides each by
+// itself. The model is written from README.md and NOTES.md, and uses none of the program's code.
 import time
 import server/scenarios { CommandResult, run_command, write_file }
 import ./main
 
-// Time is counted in half hours from the evening before London's clocks go back.
+// Time is counted in microseconds from the evening before London's clocks go back.
+const origin = Moment.from_seconds(1_792_872_000)  // 2026-10-24T20:00Z
+const second = 1_000_000
+const minute = 60 * second
+const half_hour = 30 * minute
+const hour = 60 * minute
+const clocks_go_back = 5 * hour
+
+// A generated time is a half hour and a nudge, so that times often meet, or just fail to.
 type Slot = Int where 0 <= it < 64
-const first_slot_seconds = 1_792_872_000  // 2026-10-24T20:00Z
-const clocks_go_back_slot = 10
+type Nudge = on_the_dot | just_before | just_after | a_second_before | later(Micros)
+type Micros = Int where 0 <= it < 1_800_000_000
+
+fn time_of(slot: Int, nudge: Nudge) -> Int {
+  slot * half_hour + match nudge {
+    :on_the_dot => 0
+    :just_before => -1
+    :just_after => 1
+    :a_second_before => -second
+    :later(micros) => micros
+  }
+}
+
+fn moment_of(at: Int) -> Moment { origin + at * 1us }
 
 type Person = ann | bo
 type Device = watch | phone | clip | ring
@@ -42,17 +62,41 @@ fn Options.arguments(self) -> Text {
   "{text} export"
 }
 
-// The offsets are in half hours, before and after London's change.
+// The offsets are in minutes, before and after London's change.
 table Place  | zone: Str            | summer: Int | winter: Int {
-  london     | "Europe/London"      | 2           | 0
-  delhi      | "Asia/Kolkata"       | 11          | 11
-  kiritimati | "Pacific/Kiritimati" | 28          | 28
-  pago_pago  | "Pacific/Pago_Pago"  | -22         | -22
+  london     | "Europe/London"      | 60          | 0
+  delhi      | "Asia/Kolkata"       | 330         | 330
+  kathmandu  | "Asia/Kathmandu"     | 345         | 345
+  kiritimati | "Pacific/Kiritimati" | 840         | 840
+  pago_pago  | "Pacific/Pago_Pago"  | -660        | -660
 }
 
-type Length = Int where 1 <= it <= 60
+// These are the places that Ann arrives in, by time.
+type Flights = Map<Int, Place>
+data Flight { slot: Slot, nudge: Nudge, place: Place }
+
+fn flights_of(trip: [Flight]) -> Flights {
+  Map.of(trip, flight => (time_of(flight.slot, flight.nudge), flight.place))
+}
+
+type Length = Int where 0 <= it <= 60
 type Count = Int where 0 <= it <= 3000
-data Row { person: Person, device: Device, start: Slot, length: Length, steps: Count }
+
+data Sample {
+  person: Person,
+  device: Device,
+  slot: Slot,
+  length: Length,
+  nudges: (Nudge, Nudge),
+  steps: Count,
+}
+
+data Row { person: Person, device: Device, start: Int, written_end: Int, steps: Int }
+
+fn Sample.row(self) -> Row {
+  (a, b) = (time_of(@slot, @nudges.0), time_of(@slot + @length, @nudges.1))
+  Row { person: @person, device: @device, start: min(a, b), written_end: max(a, b), steps: @steps }
+}
 
 data Tally {
   kept: Int = 0,
@@ -62,22 +106,41 @@ data Tally {
   recorded: Int = 0,
 }
 
-fn Row.end(self) -> Int { @start + @length }
+fn Row.end(self) -> Int {
+  if @written_end == @start { @start + second } else { @written_end }
+}
 
-fn moment_of(slot: Int) -> Moment { Moment.from_seconds(first_slot_seconds + slot * 1800) }
+fn Row.length(self) -> Int { @end() - @start }
 
-fn date_of(slot: Int, flights: Map<Slot, Place>) -> Text {
-  var place = Place.london
-  for earlier in 0..=min(slot, 63) { place = flights.get(earlier) else place }
-  offset = if slot < clocks_go_back_slot { place.summer } else { place.winter }
-  "{time.date(moment_of(slot + offset))}"
+// Nothing changes within a piece: no row starts or ends, and nor does a date.
+data Piece { start: Int, end: Int, date: Text }
+
+fn Row.has(self, piece: Piece) -> Bool { @start <= piece.start < @end() }
+
+fn pieces_of(rows: [Row], flights: Flights) -> List<Piece> {
+  // Every midnight and change of the clocks is on a quarter of an hour.
+  var edges = List.filled_by(256, quarter => quarter * 15 * minute) + flights.keys()
+  for row in rows { edges.extend([row.start, row.end()]) }
+  edges.sort()
+  edges.dedup()
+  List.filled_by(edges.size - 1, index => {
+    Piece { start: edges[index], end: edges[index + 1], date: date_of(edges[index], flights) }
+  })
+}
+
+fn date_of(at: Int, flights: Flights) -> Text {
+  latest = flights.keys().filter(arrival => arrival <= at).max()
+  place = if latest is some(arrival) { flights[arrival] } else { Place.london }
+  offset = if at < clocks_go_back { place.summer } else { place.winter }
+  "{time.date(moment_of(at + offset * minute))}"
 }
 
 fn is_duplicate(rows: [Row], index: Int) -> Bool {
   row = rows[index]
   for other_index, other in rows {
     includes = other.start <= row.start and row.end() <= other.end() and row.steps <= other.steps
-    if other.device == row.device and includes and (other != row or other_index < index) {
+    is_copy = other.start == row.start and other.end() == row.end() and other.steps == row.steps
+    if other.device == row.device and includes and (not is_copy or other_index < index) {
       return true
     }
   }
@@ -86,7 +149,7 @@ fn is_duplicate(rows: [Row], index: Int) -> Bool {
 }
 
 fn beats(a: Row, b: Row, options: Options) -> Bool {
-  (pace_a, pace_b) = ((2 * a.steps).ceil_div(a.length), (2 * b.steps).ceil_div(b.length))
+  (pace_a, pace_b) = ((hour * a.steps).ceil_div(a.length()), (hour * b.steps).ceil_div(b.length()))
   both_carried = min(pace_a, pace_b) > (options.desk_pace else 30)
   if not both_carried and pace_a != pace_b { return pace_a > pace_b }
   (rank_a, rank_b) = (options.rank(a.device), options.rank(b.device))
@@ -96,66 +159,57 @@ fn beats(a: Row, b: Row, options: Options) -> Bool {
   a.start < b.start
 }
 
-fn is_chosen(rows: [Row], index: Int, slot: Int, options: Options) -> Bool {
-  for other_index, other in rows {
-    if other.start <= slot < other.end()
-        and beats(other, rows[index], options)
-        and not is_duplicate(rows, other_index) {
-      return false
-    }
-  }
-
-  true
+// Returns the indexes of the rows that aren't duplicates, best first.
+fn order_of(rows: [Row], options: Options) -> List<Int> {
+  var order =
+    List.filled_by(rows.size, index => index).filter(index => not is_duplicate(rows, index))
+  order.sort_with((a, b) => beats(rows[a], rows[b], options))
+  order
 }
 
-// Returns a half hour's share by time. It's the running count that is rounded.
-fn Row.share_of(self, slot: Int) -> Int {
-  nearest(@steps * (slot + 1 - @start), @length) - nearest(@steps * (slot - @start), @length)
+// Returns a piece's share of the steps from `start` to `end`. It's the running count that is
+// rounded.
+fn Piece.share(self, steps: Int, start: Int, end: Int) -> Int {
+  nearest(steps * (@end - start), end - start) - nearest(steps * (@start - start), end - start)
 }
+
+fn Row.share_of(self, piece: Piece) -> Int { piece.share(@steps, @start, @end()) }
 
 fn nearest(numerator: Int, denominator: Int) -> Int {
   (2 * numerator + denominator) / (2 * denominator)
 }
 
-// Returns the half hours that a row is chosen for, in runs that each have one date.
-fn gaps_of(
-  rows: [Row],
-  index: Int,
-  flights: Map<Slot, Place>,
-  options: Options,
-) -> List<List<Int>> {
-  var gaps = List<List<Int>>()
-  for slot in rows[index].start..rows[index].end() {
-    if not is_chosen(rows, index, slot, options) { continue }
-    if gaps.last()?.last() == slot - 1 and date_of(slot - 1, flights) == date_of(slot, flights) {
-      gaps[gaps.size - 1].push(slot)
+// Returns the pieces that a row is chosen for, in runs that each have one date.
+fn gaps_of(index: Int, pieces: [Piece], chosen: [Int?]) -> List<List<Piece>> {
+  var gaps = List<List<Piece>>()
+  for at, piece in pieces {
+    if chosen[at] != index { continue }
+    if at > 0 and chosen[at - 1] == index and pieces[at - 1].date == piece.date {
+      gaps[gaps.size - 1].push(piece)
     } else {
-      gaps.push([slot])
+      gaps.push([piece])
     }
   }
 
   gaps
 }
 
-// Returns the steps that are kept in each half hour.
-fn kept_by_slot(rows: [Row], flights: Map<Slot, Place>, options: Options) -> List<Int> {
-  var order =
-    List.filled_by(rows.size, index => index).filter(index => not is_duplicate(rows, index))
-  order.sort_with((a, b) => beats(rows[a], rows[b], options))
-
-  var kept = List.filled(128, 0)
+// Returns the steps that are kept in each piece, by its start.
+fn kept_by_piece(rows: [Row], order: [Int], pieces: [Piece], chosen: [Int?]) -> Map<Int, Int> {
+  var kept = Map.of(pieces, piece => (piece.start, 0))
   for index in order {
     row = rows[index]
-    gaps = gaps_of(rows, index, flights, options)
-    shares = gaps.map(gap => gap.sum(slot => row.share_of(slot)))
+    gaps = gaps_of(index, pieces, chosen)
+    shares = gaps.map(gap => gap.sum(piece => row.share_of(piece)))
     if shares.sum() == 0 { continue }
 
-    total = max(min(shares.sum(), row.steps - kept[row.start..row.end()].sum()), 0)
+    already_kept = pieces.filter(piece => row.has(piece)).sum(piece => kept[piece.start])
+    total = max(min(shares.sum(), row.steps - already_kept), 0)
     for number, gap in gaps {
       steps = nearest(total * shares[..number + 1].sum(), shares.sum())
         - nearest(total * shares[..number].sum(), shares.sum())
-      for offset, slot in gap {
-        kept[slot] = nearest(steps * (offset + 1), gap.size) - nearest(steps * offset, gap.size)
+      for piece in gap {
+        kept[piece.start] = piece.share(steps, gap[0].start, gap[gap.size - 1].end)
       }
     }
   }
@@ -163,25 +217,26 @@ fn kept_by_slot(rows: [Row], flights: Map<Slot, Place>, options: Options) -> Lis
   kept
 }
 
-fn expected_rows(person: Person, rows: [Row], flights: Map<Slot, Place>, options: Options) -> Text {
-  kept_in = kept_by_slot(rows, flights, options)
+fn expected_rows(person: Person, rows: [Row], flights: Flights, options: Options) -> Text {
+  pieces = pieces_of(rows, flights)
+  order = order_of(rows, options)
+  chosen: List<Int?> = pieces.map(piece => copy order.first_where(index => rows[index].has(piece)))
+  kept_in = kept_by_piece(rows, order, pieces, chosen)
   var days = Map<Text, Tally>()
   for index, row in rows {
-    slots = List.filled_by(row.length, offset => row.start + offset)
-    first_date = date_of(row.start, flights)
-    is_whole = slots.all(
-      slot => is_chosen(rows, index, slot, options) and date_of(slot, flights) == first_date
-    )
-    for slot in slots {
-      steps = row.share_of(slot)
-      edit day = days.get_or_insert(date_of(slot, flights), Tally {})
+    gaps = gaps_of(index, pieces, chosen)
+    is_whole = gaps.size == 1 and gaps[0].size == pieces.count(piece => row.has(piece))
+    for at, piece in pieces {
+      if not row.has(piece) { continue }
+      steps = row.share_of(piece)
+      edit day = days.get_or_insert(piece.date, Tally {})
       day.recorded += steps
-      if is_duplicate(rows, index) {
+      if not order.has(index) {
         day.duplicate += steps
-      } else if is_chosen(rows, index, slot, options) {
-        day.kept += kept_in[slot]
-        day.overlap += steps - kept_in[slot]
-        if not is_whole { day.prorated += kept_in[slot] }
+      } else if chosen[at] == index {
+        day.kept += kept_in[piece.start]
+        day.overlap += steps - kept_in[piece.start]
+        if not is_whole { day.prorated += kept_in[piece.start] }
       } else {
         day.overlap += steps
       }
@@ -197,7 +252,7 @@ fn expected_rows(person: Person, rows: [Row], flights: Map<Slot, Place>, options
   text
 }
 
-fn expected_warnings(rows: [Row], flights: Map<Slot, Place>, options: Options) -> Text {
+fn expected_warnings(rows: [Row], flights: Flights, options: Options) -> Text {
   var text = ""
   if flights.size > 0 and not rows.any(row => row.person == :ann) {
     text.add("daily-steps: warning: \"ann\" has travel but no readings\n")
@@ -212,15 +267,17 @@ fn expected_warnings(rows: [Row], flights: Map<Slot, Place>, options: Options) -
   text
 }
 
+fn stamp(at: Int) -> Text { "{time.Timestamp.of(moment_of(at))}" }
+
 // Writes the rows to the file "export", and Ann's flights to "travel".
-fn with_files(rows: [Row], flights: Map<Slot, Place>, scene: fn()) {
+fn with_files(rows: [Row], flights: Flights, scene: fn()) {
   var export = "person,device,start,end,steps\n", travel = "person,since,zone\n"
   for row in rows {
-    span = "{moment_of(row.start)},{moment_of(row.end())}"
+    span = "{stamp(row.start)},{stamp(row.written_end)}"
     export.add("{row.person.name},{row.device.name},{span},{row.steps}\n")
   }
 
-  for slot, place in flights { travel.add("ann,{moment_of(slot)},{place.zone}\n") }
+  for arrival, place in flights { travel.add("ann,{stamp(arrival)},{place.zone}\n") }
   scenarios.run(main.main, autostart: false, () => {
     write_file("export", export)
     write_file("travel", travel)
@@ -228,8 +285,7 @@ fn with_files(rows: [Row], flights: Map<Slot, Place>, scene: fn()) {
   })
 }
 
-test "the output matches the model" (rows: List<Row>, flights: Map<Slot, Place>, options: Options)
-    with scenarios {
+fn expect_model(rows: [Row], flights: Flights, options: Options) {
   expected = "person,date,steps,prorated,overlap,duplicate,recorded\n"
     + expected_rows(:ann, rows.filter(row => row.person == :ann), flights, options)
     + expected_rows(:bo, rows.filter(row => row.person == :bo), Map(), options)
@@ -239,17 +295,22 @@ test "the output matches the model" (rows: List<Row>, flights: Map<Slot, Place>,
   })
 }
 
+test "the output matches the model" (samples: List<Sample>, trip: List<Flight>, options: Options)
+    with scenarios {
+  expect_model(samples.map(sample => sample.row()), flights_of(trip), options)
+}
+
 // Drops the last two columns, which count the duplicates.
 fn without_duplicates(output: Str) -> List<Text> {
   output.lines().map(line => line.split(',').list()[..5].join(","))
 }
 
 test "uploading everything again changes only the duplicates" (
-  rows: List<Row>,
-  flights: Map<Slot, Place>,
+  samples: List<Sample>,
+  trip: List<Flight>,
   options: Options,
 ) with scenarios {
-  with_files(rows, flights, () => {
+  with_files(samples.map(sample => sample.row()), flights_of(trip), () => {
     once = run_command(options.arguments())
     twice = run_command("{options.arguments()} export")
     expect twice.exit_code == 0
@@ -273,12 +334,9 @@ fn add_up(explanation: Str) -> List<Text> {
   })
 }
 
-test "--explain adds up to the totals" (
-  rows: List<Row>,
-  flights: Map<Slot, Place>,
-  options: Options,
-) with scenarios {
-  with_files(rows, flights, () => {
+test "--explain adds up to the totals" (samples: List<Sample>, trip: List<Flight>, options: Options)
+    with scenarios {
+  with_files(samples.map(sample => sample.row()), flights_of(trip), () => {
     explanation = run_command("{options.arguments()} --explain").stdout
     totals = run_command(options.arguments()).stdout
     expect add_up(explanation).join("\n") == totals.lines()[1..].join("\n")
