@@ -52,7 +52,7 @@ pub spec fn is_included(part: Reading, whole: Reading) -> Bool {
     and whole.span.end >= part.span.end
 }
 
-spec fn duplicates_have_originals(uploads: [Upload]) -> Bool {
+pub spec fn duplicates_have_originals(uploads: [Upload]) -> Bool {
   every upload in uploads {
     if upload.is_duplicate {
       any other in uploads {
@@ -62,7 +62,7 @@ spec fn duplicates_have_originals(uploads: [Upload]) -> Bool {
   }
 }
 
-spec fn originals_are_distinct(uploads: [Upload]) -> Bool {
+pub spec fn originals_are_distinct(uploads: [Upload]) -> Bool {
   every index, upload in uploads {
     every other_index, other in uploads {
       if index != other_index and is_included(upload.reading, other.reading) {

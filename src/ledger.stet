@@ -1,6 +1,6 @@
 // Decides what becomes of every step that one walker's devices recorded.
 import time { DayNumber }
-import ./duplicates { Upload, is_included }
+import ./duplicates { Upload, duplicates_have_originals, is_included, originals_are_distinct }
 import ./gaps { counted_during }
 import ./itinerary { Itinerary }
 import ./overlay { Overlay, is_on_top }
@@ -34,6 +34,10 @@ pub fn settle(readings: [Reading], trust: Trust, itinerary: Itinerary) -> List<A
   // Every step is accounted for, and on the right day.
   claim is_permutation(result.map(account => account.reading), readings)
   claim every account in result { account.is_balanced() and account.follows(itinerary) }
+
+  // A reading is discarded as a duplicate, all of it, exactly if one that stays includes it.
+  claim duplicates_have_originals(uploads_of(result)) and originals_are_distinct(uploads_of(result))
+  claim every account in result { account.is_labeled() }
 
   // No moment is counted from two readings.
   claim every moment: Moment {
@@ -112,6 +116,17 @@ pub fn settle(readings: [Reading], trust: Trust, itinerary: Itinerary) -> List<A
     }
   }
 
+  // A duplicate is hidden by its original, so all of its parts are labeled as duplicates.
+  prove every index, account in accounts {
+    account.is_labeled() and account.is_duplicate() == uploads[index].is_duplicate
+  } by {
+    prove every part in account.parts {
+      if uploads[index].is_duplicate { not account.keeps(part.span.start) }
+    }
+
+    prove (account.parts[0].fate == :duplicate) == uploads[index].is_duplicate
+  }
+
   spec before = accounts
   gaps.limit(edit accounts, stack.edges)
 
@@ -119,6 +134,8 @@ pub fn settle(readings: [Reading], trust: Trust, itinerary: Itinerary) -> List<A
   prove every index, account in accounts {
     account.is_balanced()
       and account.follows(itinerary)
+      and account.is_labeled()
+      and account.is_duplicate() == uploads[index].is_duplicate
       and every moment: Moment { account.keeps(moment) == before[index].keeps(moment) }
   } by {
     gaps.same_cuts_agree(account, before[index], itinerary)
@@ -132,6 +149,7 @@ pub fn settle(readings: [Reading], trust: Trust, itinerary: Itinerary) -> List<A
     }
   }
 
+  prove uploads_of(accounts) == uploads
   accounts
 }
 
@@ -142,6 +160,13 @@ fn best_first(readings: [Reading], trust: Trust) -> List<Upload> {
   claim every reading in readings {
     any upload in result {
       not upload.is_duplicate and is_included(reading, upload.reading)
+    }
+  }
+
+  claim duplicates_have_originals(result) and originals_are_distinct(result)
+  claim every index, upload in result {
+    if upload.is_duplicate {
+      any earlier in 0..index { is_included(upload.reading, result[earlier].reading) }
     }
   }
 
@@ -164,6 +189,11 @@ fn cut(upload: Upload, index: Size, stack: Overlay, itinerary: Itinerary) -> Acc
 
   claim result.reading == upload.reading and result.is_balanced() and result.follows(itinerary)
   claim every part in result.parts { part.dropped == 0 }
+  claim result.parts.size > 0 and every part in result.parts {
+    part.is_labeled(upload.reading)
+      and (part.fate.is_kept or (part.fate == :duplicate) == upload.is_duplicate)
+  }
+
   claim every moment: Moment {
     result.keeps(moment) == is_on_top(stack.spans, index, moment)
   }
@@ -216,6 +246,30 @@ pub spec fn Account.follows(self, itinerary: Itinerary) -> Bool {
       if part.span.has(moment) { part.day == itinerary.day_at(moment) }
     }
   }
+}
+
+// No step of a duplicate is kept, or is shown as overlap.
+pub spec fn Account.is_labeled(self) -> Bool {
+  every part in @parts {
+    part.is_labeled(@reading) and (part.fate == :duplicate) == @is_duplicate()
+  }
+}
+
+// Kept steps are prorated exactly if their reading was cut.
+pub spec fn Part.is_labeled(self, reading: Reading) -> Bool {
+  match @fate {
+    :whole => @span == reading.span
+    :prorated => @span != reading.span
+    :overlap | :duplicate => true
+  }
+}
+
+pub spec fn Account.is_duplicate(self) -> Bool {
+  any part in @parts { part.fate == :duplicate }
+}
+
+pub spec fn uploads_of(accounts: [Account]) -> [Upload] {
+  accounts.map(account => Upload { reading: account.reading, is_duplicate: account.is_duplicate() })
 }
 
 pub spec fn Account.kept(self) -> Int { @parts.sum(part => part.kept()) }
