@@ -5,7 +5,7 @@ import ./gaps { counted_during }
 import ./itinerary { Itinerary }
 import ./overlay { Overlay, is_on_top }
 import ./readings { Reading, Span, Steps }
-import ./trust { Trust, preference_is_fair }
+import ./trust { Trust, preference_is_exact, preference_is_fair }
 
 // A reading that's kept in one piece is `whole`, and what's kept of one that was cut is `prorated`.
 pub table Fate | is_kept: Bool {
@@ -38,6 +38,14 @@ pub fn settle(readings: [Reading], trust: Trust, itinerary: Itinerary) -> List<A
   // A reading is discarded as a duplicate, all of it, exactly if one that stays includes it.
   claim duplicates_have_originals(uploads_of(result)) and originals_are_distinct(uploads_of(result))
   claim every account in result { account.is_labeled() }
+
+  // Each moment goes to the first reading that has it, in the order of preference.
+  claim is_best_first(uploads_of(result), trust)
+  claim every index, account in result {
+    every moment: Moment {
+      account.keeps(moment) == is_on_top(spans_of(result), index, moment)
+    }
+  }
 
   // No moment is counted from two readings.
   claim every moment: Moment {
@@ -150,6 +158,7 @@ pub fn settle(readings: [Reading], trust: Trust, itinerary: Itinerary) -> List<A
   }
 
   prove uploads_of(accounts) == uploads
+  prove spans_of(accounts) == stack.spans
   accounts
 }
 
@@ -164,6 +173,7 @@ fn best_first(readings: [Reading], trust: Trust) -> List<Upload> {
   }
 
   claim duplicates_have_originals(result) and originals_are_distinct(result)
+  claim is_best_first(result, trust)
   claim every index, upload in result {
     if upload.is_duplicate {
       any earlier in 0..index { is_included(upload.reading, result[earlier].reading) }
@@ -180,6 +190,16 @@ fn best_first(readings: [Reading], trust: Trust) -> List<Upload> {
 
   var uploads = duplicates.mark(readings)
   uploads.sort_by(upload => (upload.is_duplicate, trust.preference(upload.reading)))
+  prove every later in 0..uploads.size {
+    every earlier in 0..later {
+      uploads[later].is_duplicate
+        or (not uploads[earlier].is_duplicate
+          and trust.prefers(uploads[earlier].reading, uploads[later].reading))
+    }
+  } by {
+    preference_is_exact(trust, uploads[earlier].reading, uploads[later].reading)
+  }
+
   uploads
 }
 
@@ -270,6 +290,20 @@ pub spec fn Account.is_duplicate(self) -> Bool {
 
 pub spec fn uploads_of(accounts: [Account]) -> [Upload] {
   accounts.map(account => Upload { reading: account.reading, is_duplicate: account.is_duplicate() })
+}
+
+pub spec fn spans_of(accounts: [Account]) -> [Span] {
+  accounts.map(account => account.reading.span)
+}
+
+pub spec fn is_best_first(uploads: [Upload], trust: Trust) -> Bool {
+  every later in 0..uploads.size {
+    every earlier in 0..later {
+      uploads[later].is_duplicate
+        or (not uploads[earlier].is_duplicate
+          and trust.prefers(uploads[earlier].reading, uploads[later].reading))
+    }
+  }
 }
 
 pub spec fn Account.kept(self) -> Int { @parts.sum(part => part.kept()) }

@@ -12,6 +12,10 @@ pub data Trust {
 
 // Returns 0 for the most trusted device. Those that aren't listed share the last rank.
 pub fn Trust.rank(self, device: Str) -> Int {
+  claim 0 <= result <= @devices.size
+  claim result == @devices.size or device.contains(@devices[result])
+  claim every better in 0..result { not device.contains(@devices[better]) }
+
   @devices.find_where(word => device.contains(word)) else @devices.size
 }
 
@@ -32,12 +36,33 @@ pub fn Trust.preference(self, reading: Reading) -> (i128, Int, Str, Int, Moment,
 
 // This rounds up, so that only a reading with no steps has a pace of 0.
 fn hourly_pace(reading: Reading) -> i128 {
+  claim result == pace_of(reading)
   claim every pace: Steps {
     (result > pace) == (reading.steps * micros_per_hour > pace * reading.span.micros())
   }
 
   micros = i128(reading.span.micros())
   (i128(reading.steps) * micros_per_hour + micros - 1) / micros
+}
+
+// The order of README.md and NOTES.md, stated without the sort key.
+pub spec fn Trust.prefers(self, a: Reading, b: Reading) -> Bool {
+  if not (@is_carried(a) and @is_carried(b)) and pace_of(a) != pace_of(b) {
+    return pace_of(a) > pace_of(b)
+  }
+
+  if @rank(a.device) != @rank(b.device) { return @rank(a.device) < @rank(b.device) }
+  if a.device != b.device { return a.device < b.device }
+  if a.steps != b.steps { return a.steps > b.steps }
+  (a.span.start, a.span.end) < (b.span.start, b.span.end)
+}
+
+spec fn pace_of(reading: Reading) -> Int {
+  (reading.steps * 3_600_000_000).ceil_div(reading.span.micros())
+}
+
+pub proof fn preference_is_exact(trust: Trust, a: Reading, b: Reading) {
+  claim if trust.preference(a) <= trust.preference(b) { a == b or trust.prefers(a, b) }
 }
 
 // What a walker may expect when `chosen` is counted in place of `other`.
