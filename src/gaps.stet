@@ -189,6 +189,7 @@ pub proof fn same_cuts_agree(a: Account, b: Account, itinerary: Itinerary) {
   require has_same_cuts(a, b), b.is_balanced(), b.follows(itinerary)
 
   claim a.is_balanced() and a.follows(itinerary)
+  claim a.is_cut_exactly() == b.is_cut_exactly()
   claim a.is_duplicate() == b.is_duplicate() and a.is_labeled() == b.is_labeled()
   claim every moment: Moment { a.keeps(moment) == b.keeps(moment) }
 }

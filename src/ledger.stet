@@ -35,6 +35,9 @@ pub fn settle(readings: [Reading], trust: Trust, itinerary: Itinerary) -> List<A
   claim is_permutation(result.map(account => account.reading), readings)
   claim every account in result { account.is_balanced() and account.follows(itinerary) }
 
+  // A reading is only cut where it has to be, so no step is prorated without need.
+  claim every account in result { account.is_cut_exactly() }
+
   // A reading is discarded as a duplicate, all of it, exactly if one that stays includes it.
   claim duplicates_have_originals(uploads_of(result)) and originals_are_distinct(uploads_of(result))
   claim every account in result { account.is_labeled() }
@@ -142,6 +145,7 @@ pub fn settle(readings: [Reading], trust: Trust, itinerary: Itinerary) -> List<A
   prove every index, account in accounts {
     account.is_balanced()
       and account.follows(itinerary)
+      and account.is_cut_exactly()
       and account.is_labeled()
       and account.is_duplicate() == uploads[index].is_duplicate
       and every moment: Moment { account.keeps(moment) == before[index].keeps(moment) }
@@ -208,6 +212,7 @@ fn cut(upload: Upload, index: Size, stack: Overlay, itinerary: Itinerary) -> Acc
   require index < stack.spans.size, stack.spans[index] == upload.reading.span
 
   claim result.reading == upload.reading and result.is_balanced() and result.follows(itinerary)
+  claim result.is_cut_exactly()
   claim every part in result.parts { part.dropped == 0 }
   claim result.parts.size > 0 and every part in result.parts {
     part.is_labeled(upload.reading)
@@ -227,6 +232,12 @@ fn cut(upload: Upload, index: Size, stack: Overlay, itinerary: Itinerary) -> Acc
     invariant every moment: Moment {
       Account { reading, parts }.keeps(moment)
         == (moment < start and is_on_top(stack.spans, index, moment))
+    }
+
+    invariant are_runs(parts, reading, start)
+    invariant if parts.size > 0 and start < reading.span.end {
+      parts[parts.size - 1].day != itinerary.day_at(start)
+        or parts[parts.size - 1].fate.is_kept != is_on_top(stack.spans, index, start)
     }
 
     today = itinerary.day_from(start)
@@ -257,6 +268,24 @@ spec fn Account.is_cut_fairly(self) -> Bool {
     @reading.is_fair_share(part.span, part.steps)
       and every earlier in 0..index { @parts[earlier].span.end <= part.span.start }
   }
+}
+
+pub spec fn Account.is_cut_exactly(self) -> Bool { are_runs(@parts, @reading, @reading.span.end) }
+
+// The parts run from the reading's start to `end`. Each has its share by the running count, and
+// differs from the one before in its date or in being kept.
+spec fn are_runs(parts: [Part], reading: Reading, end: Moment) -> Bool {
+  end == start_of(parts, reading, parts.size) and every index, part in parts {
+    part.span.start == start_of(parts, reading, index)
+      and part.steps == reading.steps_within(part.span)
+      and (index == 0
+        or part.day != parts[index - 1].day
+        or part.fate.is_kept != parts[index - 1].fate.is_kept)
+  }
+}
+
+spec fn start_of(parts: [Part], reading: Reading, index: Int) -> Moment {
+  if 0 < index <= parts.size { parts[index - 1].span.end } else { reading.span.start }
 }
 
 // Each moment is put on the date that the walker's clock showed.

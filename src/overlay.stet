@@ -80,6 +80,8 @@ pub fn Overlay.first_run(self, index: Size, part: Span) -> Run {
     if part.start <= moment < result.until { is_on_top(@spans, index, moment) == result.is_on_top }
   }
 
+  claim result.until == part.end or is_on_top(@spans, index, result.until) != result.is_on_top
+
   var next = @edges.partition_point(edge => edge <= part.start)
   starts_on_top = @tops[next - 1] == index
   while @edges[next] < part.end and (@tops[next] == index) == starts_on_top { next += 1 }

@@ -20,6 +20,7 @@ pub fn Reading.share(self, part: Span) -> Steps {
   require @span.covers(part)
 
   claim @is_fair_share(part, result)
+  claim result == @steps_within(part)
 
   @steps_before(part.end) - @steps_before(part.start)
 }
@@ -28,6 +29,10 @@ pub fn Reading.share(self, part: Span) -> Steps {
 pub spec fn Reading.is_fair_share(self, part: Span, steps: Int) -> Bool {
   @span.covers(part)
     and (steps - 1) * @span.micros() < @steps * part.micros() < (steps + 1) * @span.micros()
+}
+
+pub spec fn Reading.steps_within(self, part: Span) -> Int {
+  steps_until(part.end, @span, @steps) - steps_until(part.start, @span, @steps)
 }
 
 // Returns the running count at a moment, to the nearest step.
