@@ -2,7 +2,7 @@
 import ./itinerary { Itinerary }
 import ./ledger { Account, Part }
 import ./overlay { is_rising }
-import ./readings { Span, Steps, portion, steps_until }
+import ./readings { Span, Steps, nearest, portion, steps_until }
 import ./timeline { Timeline }
 
 // The accounts are best first, so each is limited by what those before it keep.
@@ -110,9 +110,14 @@ fn keep_at_most(edit parts: List<Part>, limit: Steps) {
     is_in_proportion(part, min(gap_shares(parts), limit), gap_shares(parts))
   }
 
+  claim is_rounded(parts, min(gap_shares(parts), limit))
+
   shares = parts.sum(part => part.kept())
   prove shares == gap_shares(parts)
-  if shares <= limit { return }
+  if shares <= limit {
+    proof full_shares_are_rounded(parts)
+    return
+  }
 
   // The parts so far had `before` steps as their shares, and keep `placed` of them.
   var before = 0, placed = 0
@@ -128,12 +133,26 @@ fn keep_at_most(edit parts: List<Part>, limit: Steps) {
     invariant parts[..index].sum(part => part.kept()) == placed
     invariant placed == portion(limit, before, shares)
     invariant gap_shares(parts) == shares
+    invariant every at in 0..index {
+      parts[at].kept() == kept_before(old parts, at + 1, limit) - kept_before(old parts, at, limit)
+    }
+
+    invariant before == gap_shares((old parts)[..index])
+    invariant placed == kept_before(old parts, index, limit)
 
     share = parts[index].kept()
     before += share
+    prove before == gap_shares((old parts)[..index + 1])
     running = portion(limit, before, shares)
+    prove running == kept_before(old parts, index + 1, limit)
     parts[index].dropped = share - (running - placed)
     placed = running
+  }
+
+  prove every at in 0..=parts.size {
+    kept_before(parts, at, limit) == kept_before(old parts, at, limit)
+  } by {
+    same_cuts_share_alike(parts, old parts, at, limit)
   }
 }
 
@@ -142,6 +161,20 @@ pub spec fn is_limited(account: Account, others: Int) -> Bool {
   shares = gap_shares(account.parts)
   account.kept() == max(min(shares, account.reading.steps - others), 0)
     and every part in account.parts { is_in_proportion(part, account.kept(), shares) }
+    and is_rounded(account.parts, account.kept())
+}
+
+// The gaps share the total by a running count.
+pub spec fn is_rounded(parts: [Part], total: Int) -> Bool {
+  every index, part in parts {
+    part.kept() == kept_before(parts, index + 1, total) - kept_before(parts, index, total)
+  }
+}
+
+// What the first `count` parts keep of the total, to the nearest step.
+spec fn kept_before(parts: [Part], count: Int, total: Int) -> Int {
+  if not (0 <= count <= parts.size) { return 0 }
+  nearest(total, gap_shares(parts[..count]), gap_shares(parts))
 }
 
 pub spec fn gap_shares(parts: [Part]) -> Int {
@@ -204,4 +237,22 @@ proof fn during_is_a_difference(accounts: [Account], span: Span) {
   claim counted_during(accounts, span)
     == accounts.sum(account => kept_until(account, span.end))
       - accounts.sum(account => kept_until(account, span.start))
+}
+
+proof fn full_shares_are_rounded(parts: [Part]) {
+  require every part in parts { part.dropped == 0 }
+
+  claim is_rounded(parts, gap_shares(parts))
+
+  prove every count in 0..=parts.size {
+    kept_before(parts, count, gap_shares(parts)) == gap_shares(parts[..count])
+  }
+}
+
+proof fn same_cuts_share_alike(a: [Part], b: [Part], count: Int, total: Int) {
+  require a.size == b.size, every index, part in a { is_same_cut(part, b[index]) }
+
+  claim kept_before(a, count, total) == kept_before(b, count, total)
+
+  prove every at in 0..=a.size { gap_shares(a[..at]) == gap_shares(b[..at]) }
 }

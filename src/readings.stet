@@ -58,7 +58,15 @@ pub fn Span.steps_before(self, moment: Moment, steps: Steps) -> Steps {
 pub fn portion(steps: Steps, part: Int, whole: Int) -> Steps {
   require 0 <= part <= whole, whole > 0
 
+  claim result == nearest(steps, part, whole)
+
   steps.mul_div(part, whole, :half_up) else panic("a share is at most the whole")
+}
+
+// Halves go up.
+pub spec fn nearest(steps: Int, part: Int, whole: Int) -> Int {
+  opaque
+  if whole <= 0 { 0 } else { (2 * steps * part + whole).floor_div(2 * whole) }
 }
 
 // The running count of steps that were taken at an even pace over `whole`, to the nearest one.
