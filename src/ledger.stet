@@ -392,3 +392,13 @@ spec fn is_fairly_counted(
     chosen.keeps(moment) and trust.may_displace(chosen.reading, rival)
   }
 }
+
+pub proof fn some_part_has(account: Account, count: Int, moment: Moment) {
+  require account.is_cut_exactly(), 0 <= count <= account.parts.size
+
+  claim if account.reading.span.start <= moment < start_of(account.parts, account.reading, count) {
+    any index in 0..count { account.parts[index].span.has(moment) }
+  }
+
+  if count > 0 { some_part_has(account, count - 1, moment) }
+}

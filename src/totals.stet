@@ -1,7 +1,7 @@
 // Adds up a walker's ledger, day by day.
 import time { DayNumber }
 import ./itinerary { Itinerary }
-import ./ledger { Account, Part }
+import ./ledger { Account, Fate, Part }
 import ./readings { Reading }
 import ./trust { Trust }
 
@@ -18,24 +18,48 @@ pub fn by_day(readings: [Reading], trust: Trust, itinerary: Itinerary) -> List<D
   claim result.sum(total => total.kept + total.overlap + total.duplicate)
     == readings.sum(reading => reading.steps)
 
+  // No date has two totals, and each column is what the ledger has on that date.
+  claim are_in_order(result)
+  claim every total in result { total.adds_up(ledger.settle(readings, trust, itinerary)) }
+
+  // A date has a total exactly if some reading has a moment on it.
+  claim every day: DayNumber {
+    result.any(total => total.day == day)
+      == readings.any(reading => touches(reading, itinerary, day))
+  }
+
   accounts = ledger.settle(readings, trust, itinerary)
+  proof ledger_covers_readings(accounts, readings, itinerary)
+  add_up_ledger(accounts)
+}
+
+fn add_up_ledger(accounts: [Account]) -> List<DayTotal> {
+  claim are_in_order(result)
+  claim every total in result { total.adds_up(accounts) }
+  claim every day: DayNumber {
+    result.any(total => total.day == day) == has_day(accounts, day)
+  }
+
+  claim result.sum(total => total.kept + total.overlap + total.duplicate)
+    == accounts.sum(account => account.parts.sum(part => part.steps))
+
   parts = accounts.flat_map(account => account.parts)
-  proof permutation_sum(
-    accounts.map(account => account.reading),
-    readings,
-    reading => reading.steps,
-  )
-  add_up_days(parts)
+  totals = add_up_days(parts)
+  prove every total in totals { total.adds_up(accounts) } by {
+    steps_on_is_flat(accounts, total.day, :whole)
+    steps_on_is_flat(accounts, total.day, :prorated)
+    steps_on_is_flat(accounts, total.day, :overlap)
+    steps_on_is_flat(accounts, total.day, :duplicate)
+  }
+
+  totals
 }
 
 fn add_up_days(parts: [Part]) -> List<DayTotal> {
-  // No day has two totals.
-  claim every later in 0..result.size {
-    every earlier in 0..later { result[earlier].day < result[later].day }
-  }
-
-  claim every total in result {
-    total.kept == kept_steps(parts.filter(part => part.day == total.day))
+  claim are_in_order(result)
+  claim every total in result { total.is_sum_of(parts.filter(part => part.day == total.day)) }
+  claim every day: DayNumber {
+    result.any(total => total.day == day) == parts.any(part => part.day == day)
   }
 
   claim result.sum(total => total.kept + total.overlap + total.duplicate)
@@ -50,7 +74,7 @@ fn add_up_days(parts: [Part]) -> List<DayTotal> {
 }
 
 fn add_up(day: DayNumber, parts: [Part]) -> DayTotal {
-  claim result.day == day and result.kept == kept_steps(parts)
+  claim result.day == day and result.is_sum_of(parts)
   claim result.kept + result.overlap + result.duplicate == parts.sum(part => part.steps)
 
   var total = DayTotal { day }
@@ -68,6 +92,88 @@ fn add_up(day: DayNumber, parts: [Part]) -> DayTotal {
   total
 }
 
-spec fn kept_steps(parts: [Part]) -> Int {
-  parts.filter(part => part.fate.is_kept).sum(part => part.steps - part.dropped)
+pub spec fn are_in_order(totals: [DayTotal]) -> Bool {
+  every later in 0..totals.size {
+    every earlier in 0..later { totals[earlier].day < totals[later].day }
+  }
+}
+
+pub spec fn DayTotal.adds_up(self, accounts: [Account]) -> Bool {
+  @kept == steps_on(accounts, @day, :whole) + steps_on(accounts, @day, :prorated)
+    and @prorated == steps_on(accounts, @day, :prorated)
+    and @overlap == steps_on(accounts, @day, :overlap)
+    and @duplicate == steps_on(accounts, @day, :duplicate)
+}
+
+pub spec fn steps_on(accounts: [Account], day: Int, fate: Fate) -> Int {
+  accounts.sum(account => steps_of(account.parts.filter(part => part.day == day), fate))
+}
+
+spec fn DayTotal.is_sum_of(self, parts: [Part]) -> Bool {
+  @kept == steps_of(parts, :whole) + steps_of(parts, :prorated)
+    and @prorated == steps_of(parts, :prorated)
+    and @overlap == steps_of(parts, :overlap)
+    and @duplicate == steps_of(parts, :duplicate)
+}
+
+// The steps that a part drops are overlap, and the rest have the part's own fate.
+pub spec fn steps_of(parts: [Part], fate: Fate) -> Int {
+  parts.sum(part => {
+    (if part.fate == fate { part.steps - part.dropped } else { 0 })
+      + (if fate == :overlap { part.dropped } else { 0 })
+  })
+}
+
+pub spec fn touches(reading: Reading, itinerary: Itinerary, day: Int) -> Bool {
+  opaque
+  any moment: Moment { reading.span.has(moment) and itinerary.day_at(moment) == day }
+}
+
+proof fn parts_touch_its_days(account: Account, itinerary: Itinerary, day: Int) {
+  require account.is_balanced(), account.is_cut_exactly(), account.follows(itinerary)
+
+  claim account.parts.any(part => part.day == day) == touches(account.reading, itinerary, day)
+
+  prove every part in account.parts {
+    account.reading.span.has(part.span.start) and itinerary.day_at(part.span.start) == part.day
+  }
+
+  prove every moment: Moment {
+    if account.reading.span.has(moment) {
+      any part in account.parts { part.span.has(moment) }
+    }
+  } by {
+    ledger.some_part_has(account, account.parts.size, moment)
+  }
+}
+
+spec fn has_day(accounts: [Account], day: Int) -> Bool {
+  any account in accounts { account.parts.any(part => part.day == day) }
+}
+
+proof fn steps_on_is_flat(accounts: [Account], day: Int, fate: Fate) {
+  claim steps_on(accounts, day, fate)
+    == steps_of(accounts.flat_map(account => account.parts).filter(part => part.day == day), fate)
+}
+
+proof fn ledger_covers_readings(accounts: [Account], readings: [Reading], itinerary: Itinerary) {
+  require is_permutation(accounts.map(account => account.reading), readings)
+  require every account in accounts {
+    account.is_balanced() and account.is_cut_exactly() and account.follows(itinerary)
+  }
+
+  claim accounts.sum(account => account.parts.sum(part => part.steps))
+    == readings.sum(reading => reading.steps)
+  claim every day: DayNumber {
+    has_day(accounts, day) == readings.any(reading => touches(reading, itinerary, day))
+  } by {
+    prove every account in accounts {
+      account.parts.any(part => part.day == day) == touches(account.reading, itinerary, day)
+    } by {
+      parts_touch_its_days(account, itinerary, day)
+    }
+  }
+
+  permutation_sum(accounts.map(account => account.reading), readings, reading => reading.steps)
+  permutation_has_same_items(accounts.map(account => account.reading), readings)
 }
