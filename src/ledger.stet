@@ -284,7 +284,7 @@ spec fn are_runs(parts: [Part], reading: Reading, end: Moment) -> Bool {
   }
 }
 
-spec fn start_of(parts: [Part], reading: Reading, index: Int) -> Moment {
+pub spec fn start_of(parts: [Part], reading: Reading, index: Int) -> Moment {
   if 0 < index <= parts.size { parts[index - 1].span.end } else { reading.span.start }
 }
 

@@ -13,10 +13,9 @@ pub const totals_header = "person,date,steps,prorated,overlap,duplicate,recorded
 pub fn totals_rows(person: Str, days: [DayTotal]) -> Text {
   var writer = new_writer()
   for total in days {
-    recorded = total.kept + total.overlap + total.duplicate
     writer.write_cell(person)
     writer.write_cell("{Date.from_day_number(total.day)}")
-    for steps in [total.kept, total.prorated, total.overlap, total.duplicate, recorded] {
+    for steps in [total.kept, total.prorated, total.overlap, total.duplicate, total.recorded()] {
       writer.write_cell("{steps}")
     }
 

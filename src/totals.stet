@@ -2,7 +2,7 @@
 import time { DayNumber }
 import ./itinerary { Itinerary }
 import ./ledger { Account, Fate, Part }
-import ./readings { Reading }
+import ./readings { Reading, steps_until }
 import ./trust { Trust }
 
 pub data DayTotal {
@@ -13,6 +13,8 @@ pub data DayTotal {
   duplicate: Int = 0,
 }
 
+pub fn DayTotal.recorded(self) -> Int { @kept + @overlap + @duplicate }
+
 pub fn by_day(readings: [Reading], trust: Trust, itinerary: Itinerary) -> List<DayTotal> {
   // No step is lost or made up.
   claim result.sum(total => total.kept + total.overlap + total.duplicate)
@@ -22,6 +24,11 @@ pub fn by_day(readings: [Reading], trust: Trust, itinerary: Itinerary) -> List<D
   claim are_in_order(result)
   claim every total in result { total.adds_up(ledger.settle(readings, trust, itinerary)) }
 
+  // Each date accounts for just the steps that fell on it, whatever the trust and the ledger.
+  claim every total in result {
+    total.recorded() == readings.sum(reading => recorded_on(reading, itinerary, total.day))
+  }
+
   // A date has a total exactly if some reading has a moment on it.
   claim every day: DayNumber {
     result.any(total => total.day == day)
@@ -30,6 +37,12 @@ pub fn by_day(readings: [Reading], trust: Trust, itinerary: Itinerary) -> List<D
 
   accounts = ledger.settle(readings, trust, itinerary)
   proof ledger_covers_readings(accounts, readings, itinerary)
+  prove every day: DayNumber {
+    all_steps_on(accounts, day) == readings.sum(reading => recorded_on(reading, itinerary, day))
+  } by {
+    ledger_has_what_was_recorded(accounts, readings, itinerary, day)
+  }
+
   add_up_ledger(accounts)
 }
 
@@ -124,6 +137,22 @@ pub spec fn steps_of(parts: [Part], fate: Fate) -> Int {
   })
 }
 
+// The steps of a reading that fall on a date, found one microsecond at a time.
+pub spec fn recorded_on(reading: Reading, itinerary: Itinerary, day: Int) -> Int {
+  recorded_before(reading.span.end, reading, itinerary, day)
+}
+
+spec fn recorded_before(end: Moment, reading: Reading, itinerary: Itinerary, day: Int) -> Int {
+  decreases end.micros() - reading.span.start.micros()
+
+  if end <= reading.span.start { return 0 }
+  last = end - 1us
+  steps =
+    steps_until(end, reading.span, reading.steps) - steps_until(last, reading.span, reading.steps)
+  recorded_before(last, reading, itinerary, day)
+    + if itinerary.day_at(last) == day { steps } else { 0 }
+}
+
 pub spec fn touches(reading: Reading, itinerary: Itinerary, day: Int) -> Bool {
   opaque
   any moment: Moment { reading.span.has(moment) and itinerary.day_at(moment) == day }
@@ -176,4 +205,106 @@ proof fn ledger_covers_readings(accounts: [Account], readings: [Reading], itiner
 
   permutation_sum(accounts.map(account => account.reading), readings, reading => reading.steps)
   permutation_has_same_items(accounts.map(account => account.reading), readings)
+}
+
+spec fn all_steps_on(accounts: [Account], day: Int) -> Int {
+  steps_on(accounts, day, :whole)
+    + steps_on(accounts, day, :prorated)
+    + steps_on(accounts, day, :overlap)
+    + steps_on(accounts, day, :duplicate)
+}
+
+spec fn shares_on(parts: [Part], day: Int) -> Int {
+  parts.filter(part => part.day == day).sum(part => part.steps)
+}
+
+proof fn ledger_has_what_was_recorded(
+  accounts: [Account],
+  readings: [Reading],
+  itinerary: Itinerary,
+  day: Int,
+) {
+  require is_permutation(accounts.map(account => account.reading), readings)
+  require every account in accounts {
+    account.is_balanced() and account.is_cut_exactly() and account.follows(itinerary)
+  }
+
+  claim all_steps_on(accounts, day) == readings.sum(reading => recorded_on(reading, itinerary, day))
+
+  fates_add_up(accounts, day)
+  prove every account in accounts {
+    shares_on(account.parts, day) == recorded_on(account.reading, itinerary, day)
+  } by {
+    parts_have_what_was_recorded(account, account.parts.size, itinerary, day)
+  }
+
+  permutation_sum(
+    accounts.map(account => account.reading),
+    readings,
+    reading => recorded_on(reading, itinerary, day),
+  )
+}
+
+proof fn fates_add_up(accounts: [Account], day: Int) {
+  claim all_steps_on(accounts, day) == accounts.sum(account => shares_on(account.parts, day))
+
+  prove every account in accounts {
+    parts = account.parts.filter(part => part.day == day)
+    steps_of(parts, :whole)
+        + steps_of(parts, :prorated)
+        + steps_of(parts, :overlap)
+        + steps_of(parts, :duplicate)
+      == shares_on(account.parts, day)
+  }
+}
+
+proof fn parts_have_what_was_recorded(
+  account: Account,
+  count: Int,
+  itinerary: Itinerary,
+  day: Int,
+) {
+  require account.is_balanced(), account.is_cut_exactly(), account.follows(itinerary)
+  require 0 <= count <= account.parts.size
+
+  claim shares_on(account.parts[..count], day) == recorded_before(
+    ledger.start_of(account.parts, account.reading, count),
+    account.reading,
+    itinerary,
+    day,
+  )
+
+  if count > 0 {
+    part = account.parts[count - 1]
+    parts_have_what_was_recorded(account, count - 1, itinerary, day)
+    one_date_adds_its_share(account.reading, part, part.span.end, itinerary, day)
+  }
+}
+
+proof fn one_date_adds_its_share(
+  reading: Reading,
+  part: Part,
+  end: Moment,
+  itinerary: Itinerary,
+  day: Int,
+) {
+  require reading.span.start <= part.span.start <= end <= part.span.end
+  require every moment: Moment {
+    if part.span.has(moment) { part.day == itinerary.day_at(moment) }
+  }
+
+  decreases end.micros() - part.span.start.micros()
+
+  claim recorded_before(end, reading, itinerary, day)
+      - recorded_before(part.span.start, reading, itinerary, day)
+    == if part.day == day {
+      steps_until(end, reading.span, reading.steps)
+        - steps_until(part.span.start, reading.span, reading.steps)
+    } else {
+      0
+    }
+
+  if end > part.span.start {
+    one_date_adds_its_share(reading, part, end - 1us, itinerary, day)
+  }
 }
