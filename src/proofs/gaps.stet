@@ -1,0 +1,41 @@
+// Lemmas for the claims in gaps.stet.
+part of gaps
+
+pub proof fn same_cuts_agree(a: Account, b: Account, itinerary: Itinerary) {
+  require has_same_cuts(a, b), b.is_balanced(), b.follows(itinerary)
+
+  claim a.is_balanced() and a.follows(itinerary)
+  claim a.is_cut_exactly() == b.is_cut_exactly()
+  claim a.is_duplicate() == b.is_duplicate() and a.is_labeled() == b.is_labeled()
+  claim every moment: Moment { a.keeps(moment) == b.keeps(moment) }
+}
+
+proof fn keeps_nothing_outside(a: Account, b: Account, span: Span) {
+  require has_same_cuts(a, b), stays_out_of(b, span)
+
+  claim kept_until(a, span.end) == kept_until(a, span.start)
+}
+
+proof fn during_is_a_difference(accounts: [Account], span: Span) {
+  claim counted_during(accounts, span)
+    == accounts.sum(account => kept_until(account, span.end))
+      - accounts.sum(account => kept_until(account, span.start))
+}
+
+proof fn full_shares_are_rounded(parts: [Part]) {
+  require every part in parts { part.dropped == 0 }
+
+  claim is_rounded(parts, gap_shares(parts))
+
+  prove every count in 0..=parts.size {
+    kept_before(parts, count, gap_shares(parts)) == gap_shares(parts[..count])
+  }
+}
+
+proof fn same_cuts_share_alike(a: [Part], b: [Part], count: Int, total: Int) {
+  require a.size == b.size, every index, part in a { is_same_cut(part, b[index]) }
+
+  claim kept_before(a, count, total) == kept_before(b, count, total)
+
+  prove every at in 0..=a.size { gap_shares(a[..at]) == gap_shares(b[..at]) }
+}
