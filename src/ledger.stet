@@ -46,11 +46,7 @@ pub fn settle(readings: [Reading], trust: Trust, itinerary: Itinerary) -> List<A
 
   // Each moment goes to the first reading that has it, in the order of preference.
   claim is_best_first(uploads_of(result), trust)
-  claim every index, account in result {
-    every moment: Moment {
-      account.keeps(moment) == is_on_top(spans_of(result), index, moment)
-    }
-  }
+  claim top_ones_keep(result)
 
   // No moment is counted from two readings.
   claim every moment: Moment {
@@ -92,6 +88,22 @@ pub fn settle(readings: [Reading], trust: Trust, itinerary: Itinerary) -> List<A
   // A reading drops no more steps than that requires, and its gaps share what it keeps.
   claim every account in result {
     gaps.is_limited(account, counted_during(result, account.reading.span) - account.kept())
+  }
+
+  // Only the readings that are preferred to it can limit it.
+  claim every index, account in result {
+    gaps.is_limited(account, counted_during(result[..index], account.reading.span))
+  } by {
+    only_earlier_ones_count(result, index)
+  }
+
+  // Steps that aren't shown as prorated are a reading's own count, with nothing taken off.
+  claim every index, account in result {
+    every part in account.parts {
+      if part.fate == :whole { part.kept() == account.reading.steps }
+    }
+  } by {
+    whole_part_keeps_all(result, index)
   }
 
   // A walk keeps all its steps if every other reading in its time recorded nothing.
@@ -325,6 +337,14 @@ pub spec fn uploads_of(accounts: [Account]) -> [Upload] {
 
 pub spec fn spans_of(accounts: [Account]) -> [Span] {
   accounts.map(account => account.reading.span)
+}
+
+pub spec fn top_ones_keep(accounts: [Account]) -> Bool {
+  every index, account in accounts {
+    every moment: Moment {
+      account.keeps(moment) == is_on_top(spans_of(accounts), index, moment)
+    }
+  }
 }
 
 pub spec fn is_best_first(uploads: [Upload], trust: Trust) -> Bool {

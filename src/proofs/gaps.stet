@@ -10,7 +10,7 @@ pub proof fn same_cuts_agree(a: Account, b: Account, itinerary: Itinerary) {
   claim every moment: Moment { a.keeps(moment) == b.keeps(moment) }
 }
 
-proof fn keeps_nothing_outside(a: Account, b: Account, span: Span) {
+pub proof fn keeps_nothing_outside(a: Account, b: Account, span: Span) {
   require has_same_cuts(a, b), stays_out_of(b, span)
 
   claim kept_until(a, span.end) == kept_until(a, span.start)

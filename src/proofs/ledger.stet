@@ -41,3 +41,64 @@ pub proof fn some_part_has(account: Account, count: Int, moment: Moment) {
 
   if count > 0 { some_part_has(account, count - 1, moment) }
 }
+
+proof fn only_earlier_ones_count(accounts: [Account], index: Int) {
+  require 0 <= index < accounts.size, top_ones_keep(accounts)
+  require every account in accounts { account.is_balanced() }
+
+  spec span = accounts[index].reading.span
+  claim counted_during(accounts, span) - accounts[index].kept()
+    == counted_during(accounts[..index], span)
+
+  prove every later in index + 1..accounts.size {
+    gaps.kept_until(accounts[later], span.end) == gaps.kept_until(accounts[later], span.start)
+  } by {
+    prove every part in accounts[later].parts {
+      moment = max(part.span.start, span.start)
+      not (accounts[later].keeps(moment) and spans_of(accounts)[index].has(moment))
+    }
+
+    gaps.keeps_nothing_outside(accounts[later], accounts[later], span)
+  }
+
+  prove counted_during(accounts[index + 1..], span) == 0
+  prove every part in accounts[index].parts { span.covers(part.span) }
+  prove gaps.kept_until(accounts[index], span.start) == 0
+  prove gaps.kept_until(accounts[index], span.end) == accounts[index].kept()
+}
+
+proof fn whole_part_keeps_all(accounts: [Account], index: Int) {
+  require 0 <= index < accounts.size, top_ones_keep(accounts)
+  require every account in accounts { account.is_balanced() and account.is_labeled() }
+  require gaps.is_limited(
+    accounts[index],
+    counted_during(accounts[..index], accounts[index].reading.span),
+  )
+
+  claim every part in accounts[index].parts {
+    if part.fate == :whole { part.kept() == accounts[index].reading.steps }
+  }
+
+  walk = accounts[index]
+  span = walk.reading.span
+  if walk.parts.find_where(part => part.fate == :whole) is some(at) {
+    prove walk.parts[at].span == span
+    prove at == 0 and walk.parts.size == 1 by {
+      prove span.covers(walk.parts[0].span) and span.covers(walk.parts[walk.parts.size - 1].span)
+    }
+
+    prove every earlier in 0..index {
+      gaps.kept_until(accounts[earlier], span.end) == gaps.kept_until(accounts[earlier], span.start)
+    } by {
+      moment = max(accounts[earlier].reading.span.start, span.start)
+      prove not (walk.keeps(moment) and spans_of(accounts)[earlier].has(moment))
+      prove every part in accounts[earlier].parts {
+        accounts[earlier].reading.span.covers(part.span)
+      }
+
+      gaps.keeps_nothing_outside(accounts[earlier], accounts[earlier], span)
+    }
+
+    prove counted_during(accounts[..index], span) == 0
+  }
+}
