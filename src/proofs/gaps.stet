@@ -39,3 +39,15 @@ proof fn same_cuts_share_alike(a: [Part], b: [Part], count: Int, total: Int) {
 
   prove every at in 0..=a.size { gap_shares(a[..at]) == gap_shares(b[..at]) }
 }
+
+pub proof fn same_limit_drops_the_same(a: Account, b: Account, others: Int) {
+  require has_same_cuts(a, b), is_limited(a, others), is_limited(b, others)
+
+  claim a == b
+
+  prove gap_shares(a.parts) == gap_shares(b.parts)
+  prove every index, part in a.parts { part == b.parts[index] } by {
+    same_cuts_share_alike(a.parts, b.parts, index, a.kept())
+    same_cuts_share_alike(a.parts, b.parts, index + 1, a.kept())
+  }
+}

@@ -1,0 +1,225 @@
+// Proves that `settle` has no choice: its claims fix every part of every reading that stays.
+import ../duplicates { duplicates_have_originals, is_included, originals_are_distinct }
+import ../gaps { counted_during, is_limited }
+import ../itinerary { Itinerary }
+import ../ledger { Account, is_best_first, spans_of, top_ones_keep, uploads_of }
+import ../readings { Reading }
+import ../trust { Trust }
+
+// Each of these readings is a copy of one of the others, or is included in one.
+pub spec fn adds_nothing(readings: [Reading], others: [Reading]) -> Bool {
+  every reading in readings {
+    any other in others { is_included(reading, other) }
+  }
+}
+
+pub spec fn stays(accounts: [Account], index: Int) -> Bool {
+  0 <= index < accounts.size and not accounts[index].is_duplicate()
+}
+
+spec fn readings_of(accounts: [Account]) -> [Reading] { accounts.map(account => account.reading) }
+
+spec fn is_ranked(accounts: [Account], trust: Trust) -> Bool {
+  duplicates_have_originals(uploads_of(accounts))
+    and originals_are_distinct(uploads_of(accounts))
+    and is_best_first(uploads_of(accounts), trust)
+}
+
+spec fn is_cut(account: Account, itinerary: Itinerary) -> Bool {
+  account.is_balanced()
+    and account.is_cut_exactly()
+    and account.follows(itinerary)
+    and account.is_labeled()
+}
+
+pub spec fn is_settled(accounts: [Account], trust: Trust, itinerary: Itinerary) -> Bool {
+  is_ranked(accounts, trust) and top_ones_keep(accounts) and every index, account in accounts {
+    is_cut(account, itinerary)
+      and is_limited(account, counted_during(accounts[..index], account.reading.span))
+  }
+}
+
+// The first `count` lines of two ledgers for the same walks are the same, apart from duplicates.
+pub proof fn ledgers_agree(
+  a: [Account],
+  b: [Account],
+  count: Int,
+  trust: Trust,
+  itinerary: Itinerary,
+) {
+  require is_settled(a, trust, itinerary), is_settled(b, trust, itinerary)
+  require adds_nothing(readings_of(a), readings_of(b)), adds_nothing(readings_of(b), readings_of(a))
+  require count >= 0
+
+  claim every index in 0..count {
+    stays(a, index) == stays(b, index) and (not stays(a, index) or a[index] == b[index])
+  }
+
+  if count == 0 { return }
+  index = count - 1
+  ledgers_agree(a, b, index, trust, itinerary)
+  same_reading_is_next(a, b, index, trust)
+  same_reading_is_next(b, a, index, trust)
+  if stays(a, index) {
+    those_before_stay(a, index, trust)
+    prove a[..index] == b[..index]
+    same_moments_are_kept(a, b, index)
+    accounts_agree(a[index], b[index], counted_during(a[..index], a[index].reading.span), itinerary)
+  }
+}
+
+proof fn those_before_stay(accounts: [Account], index: Int, trust: Trust) {
+  require is_ranked(accounts, trust), stays(accounts, index)
+
+  claim every earlier in 0..index {
+    stays(accounts, earlier)
+      and trust.prefers(accounts[earlier].reading, accounts[index].reading)
+      and accounts[earlier].reading != accounts[index].reading
+  } by {
+    prove not uploads_of(accounts)[earlier].is_duplicate
+      and not uploads_of(accounts)[index].is_duplicate
+  }
+}
+
+proof fn original_is_found(accounts: [Account], reading: Reading, trust: Trust) {
+  require is_ranked(accounts, trust),
+    any other in readings_of(accounts) { is_included(reading, other) }
+
+  claim any at in 0..accounts.size {
+    stays(accounts, at) and is_included(reading, accounts[at].reading)
+  }
+
+  if accounts.find_where(other => is_included(reading, other.reading)) is some(at) {
+    prove uploads_of(accounts)[at].reading == accounts[at].reading
+  }
+}
+
+// What includes a reading that stays is itself included in one that stays, which must be the first.
+proof fn stays_in_both(a: [Account], b: [Account], index: Int, trust: Trust) {
+  require is_ranked(a, trust), is_ranked(b, trust), stays(a, index)
+  require adds_nothing(readings_of(a), readings_of(b)), adds_nothing(readings_of(b), readings_of(a))
+
+  claim any at in 0..b.size { stays(b, at) and b[at].reading == a[index].reading }
+
+  original_is_found(b, readings_of(a)[index], trust)
+  prove every at in 0..b.size {
+    if stays(b, at) and is_included(a[index].reading, b[at].reading) {
+      b[at].reading == a[index].reading
+    }
+  } by {
+    original_is_found(a, readings_of(b)[at], trust)
+    prove every back in 0..a.size {
+      if stays(a, back) and is_included(b[at].reading, a[back].reading) { back == index }
+    } by {
+      prove is_included(uploads_of(a)[index].reading, uploads_of(a)[back].reading)
+    }
+  }
+}
+
+// Each ledger's next reading is somewhere in the other, and they can't each be preferred.
+proof fn same_reading_is_next(a: [Account], b: [Account], index: Int, trust: Trust) {
+  require is_ranked(a, trust), is_ranked(b, trust)
+  require adds_nothing(readings_of(a), readings_of(b)), adds_nothing(readings_of(b), readings_of(a))
+  require every at in 0..index {
+    stays(a, at) == stays(b, at) and (not stays(a, at) or a[at] == b[at])
+  }
+
+  claim if stays(a, index) { stays(b, index) and a[index].reading == b[index].reading }
+
+  if not stays(a, index) { return }
+  those_before_stay(a, index, trust)
+  stays_in_both(a, b, index, trust)
+  prove every at in 0..b.size {
+    if stays(b, at) and b[at].reading == a[index].reading { at == index }
+  } by {
+    prove at >= index
+    those_before_stay(b, at, trust)
+    those_before_stay(b, index, trust)
+    stays_in_both(b, a, index, trust)
+    prove every back in 0..a.size {
+      if stays(a, back) and a[back].reading == b[index].reading { at == index }
+    } by {
+      prove back >= index
+      those_before_stay(a, back, trust)
+      prove not (trust.prefers(a[index].reading, b[index].reading)
+        and trust.prefers(b[index].reading, a[index].reading))
+    }
+  }
+}
+
+proof fn same_moments_are_kept(a: [Account], b: [Account], index: Int) {
+  require top_ones_keep(a), top_ones_keep(b), 0 <= index < min(a.size, b.size)
+  require a[..index] == b[..index], a[index].reading == b[index].reading
+
+  claim every moment: Moment { a[index].keeps(moment) == b[index].keeps(moment) }
+
+  prove every at in 0..=index { spans_of(a)[at] == spans_of(b)[at] }
+}
+
+proof fn accounts_agree(a: Account, b: Account, others: Int, itinerary: Itinerary) {
+  require is_cut(a, itinerary), is_cut(b, itinerary), a.reading == b.reading
+  require not a.is_duplicate(), not b.is_duplicate()
+  require every moment: Moment { a.keeps(moment) == b.keeps(moment) }
+  require is_limited(a, others), is_limited(b, others)
+
+  claim a == b
+
+  cuts_agree(a, b, min(a.parts.size, b.parts.size), itinerary)
+  prove a.parts.size == b.parts.size by {
+    prove every part in a.parts { a.reading.span.covers(part.span) }
+    prove every part in b.parts { b.reading.span.covers(part.span) }
+    prove not (a.parts.size < b.parts.size
+      and b.parts[a.parts.size].span.start == a.reading.span.end)
+    prove not (b.parts.size < a.parts.size
+      and a.parts[b.parts.size].span.start == a.reading.span.end)
+  }
+
+  prove gaps.has_same_cuts(a, b)
+  gaps.same_limit_drops_the_same(a, b, others)
+}
+
+proof fn cuts_agree(a: Account, b: Account, count: Int, itinerary: Itinerary) {
+  require is_cut(a, itinerary), is_cut(b, itinerary), a.reading == b.reading
+  require every moment: Moment { a.keeps(moment) == b.keeps(moment) }
+  require 0 <= count <= min(a.parts.size, b.parts.size)
+
+  claim every index in 0..count {
+    (mine, theirs) = (a.parts[index], b.parts[index])
+    mine.span == theirs.span and mine.day == theirs.day and mine.fate.is_kept == theirs.fate.is_kept
+  }
+
+  if count == 0 { return }
+  cuts_agree(a, b, count - 1, itinerary)
+  prove a.parts[count - 1].span.start == b.parts[count - 1].span.start
+  part_ends_no_sooner(a, b, count - 1, itinerary)
+  part_ends_no_sooner(b, a, count - 1, itinerary)
+}
+
+// If a's part ended first, its next part would differ from it at a moment where b's doesn't.
+proof fn part_ends_no_sooner(a: Account, b: Account, index: Int, itinerary: Itinerary) {
+  require is_cut(a, itinerary), is_cut(b, itinerary), a.reading == b.reading
+  require every moment: Moment { a.keeps(moment) == b.keeps(moment) }
+  require 0 <= index < min(a.parts.size, b.parts.size)
+  require a.parts[index].span.start == b.parts[index].span.start
+
+  claim a.parts[index].span.end >= b.parts[index].span.end
+  claim a.parts[index].day == b.parts[index].day
+    and a.parts[index].fate.is_kept == b.parts[index].fate.is_kept
+
+  span = a.parts[index].span
+  part_decides(a, index, span.start, itinerary)
+  part_decides(b, index, span.start, itinerary)
+  if span.end < b.parts[index].span.end {
+    prove index + 1 < a.parts.size
+    part_decides(a, index + 1, span.end, itinerary)
+    part_decides(b, index, span.end, itinerary)
+  }
+}
+
+proof fn part_decides(account: Account, index: Int, moment: Moment, itinerary: Itinerary) {
+  require account.is_balanced(), account.follows(itinerary)
+  require 0 <= index < account.parts.size, account.parts[index].span.has(moment)
+
+  claim account.parts[index].day == itinerary.day_at(moment)
+  claim account.parts[index].fate.is_kept == account.keeps(moment)
+}
