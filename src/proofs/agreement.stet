@@ -17,7 +17,9 @@ pub spec fn stays(accounts: [Account], index: Int) -> Bool {
   0 <= index < accounts.size and not accounts[index].is_duplicate()
 }
 
-spec fn readings_of(accounts: [Account]) -> [Reading] { accounts.map(account => account.reading) }
+pub spec fn readings_of(accounts: [Account]) -> [Reading] {
+  accounts.map(account => account.reading)
+}
 
 spec fn is_ranked(accounts: [Account], trust: Trust) -> Bool {
   duplicates_have_originals(uploads_of(accounts))
