@@ -14,6 +14,9 @@ pub type Itinerary { home: Zone, arrivals: List<Arrival> }
   }
 
 pub fn Itinerary.new(take home: Zone, take arrivals: List<Arrival> = []) -> Itinerary {
+  // No move is lost, so `day_at` goes by all the travel that it was given.
+  claim identical(result.home, old home) and is_permutation(result.arrivals, old arrivals)
+
   arrivals.sort_by(arrival => arrival.moment)
   Itinerary { home, arrivals }
 }
