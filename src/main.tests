@@ -170,6 +170,23 @@ test "--trust and --desk-pace choose the device" with scenarios {
   })
 }
 
+test "the first and last times, and the largest numbers, have totals in the farthest zones"
+    with scenarios {
+  most = Int.max_value()
+  (first, last) = ("0001-01-01T00:00Z", "9998-12-31T23:59:59.999999Z")
+  with_tool(() => {
+    write_file(
+      "in",
+      "person,device,start,end,steps\nAnn,watch,{first},{first},{most}\nBo,watch,{last},{last},{most}",
+    )
+    all_kept = "{most},0,0,0,{most}"
+    expect run_command("--zone Etc/GMT+12 --desk-pace {most} in")
+      == printed(["Ann,0000-12-31,{all_kept}", "Bo,9998-12-31,{all_kept}"])
+    expect run_command("--zone Etc/GMT-14 --desk-pace 0 in")
+      == printed(["Ann,0001-01-01,{all_kept}", "Bo,9999-01-01,{all_kept}"])
+  })
+}
+
 test "a name can't break the CSV or run as a formula" with scenarios {
   with_tool(() => {
     hour = "2027-01-04T09:00Z,2027-01-04T10:00Z"

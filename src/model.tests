@@ -318,6 +318,29 @@ test "uploading everything again changes only the duplicates" (
   })
 }
 
+// The proof starts from equal readings, so this covers finding them equal in another file.
+test "a repeat may be partial, reordered, in capitals and in another zone's time" (
+  samples: List<Sample>,
+  trip: List<Flight>,
+  options: Options,
+) with scenarios {
+  rows = samples.map(sample => sample.row())
+  halves =
+    rows.map(row => Row { ..row, written_end: row.end() - row.length() / 2, steps: row.steps / 3 })
+  in_delhi = (rows + halves).reversed().map(row => {
+    times = [row.start, row.written_end].map(at => stamp(at + 330 * minute).replace("Z", "+05:30"))
+    "{row.steps},{times.join(",")},{row.device.name.upper_ascii()},{row.person.name}\n"
+  })
+
+  with_files(rows, flights_of(trip), () => {
+    write_file("again", "steps,start,end,device,person\n{in_delhi.join("")}")
+    once = run_command(options.arguments())
+    twice = run_command("again {options.arguments()}")
+    expect twice.exit_code == 0
+    expect without_duplicates(twice.stdout) == without_duplicates(once.stdout)
+  })
+}
+
 // Adds up the rows that --explain prints, into the totals that they should explain.
 fn add_up(explanation: Str) -> List<Text> {
   var days = Map<Text, Map<Text, Int>>()
