@@ -7,7 +7,7 @@ import ./gaps { counted_during }
 import ./itinerary { Itinerary }
 import ./overlay { Overlay, is_on_top }
 import ./readings { Reading, Span, Steps }
-import ./trust { Trust, preference_is_exact, preference_is_fair }
+import ./trust { Trust, preference_is_fair }
 
 // A reading that's kept in one piece is `whole`, and what's kept of one that was cut is `prorated`.
 pub table Fate | is_kept: Bool {
@@ -208,16 +208,6 @@ fn best_first(readings: [Reading], trust: Trust) -> List<Upload> {
 
   var uploads = duplicates.mark(readings)
   uploads.sort_by(upload => (upload.is_duplicate, trust.preference(upload.reading)))
-  prove every later in 0..uploads.size {
-    every earlier in 0..later {
-      uploads[later].is_duplicate
-        or (not uploads[earlier].is_duplicate
-          and trust.prefers(uploads[earlier].reading, uploads[later].reading))
-    }
-  } by {
-    preference_is_exact(trust, uploads[earlier].reading, uploads[later].reading)
-  }
-
   uploads
 }
 

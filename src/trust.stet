@@ -61,10 +61,6 @@ spec fn pace_of(reading: Reading) -> Int {
   (reading.steps * 3_600_000_000).ceil_div(reading.span.micros())
 }
 
-pub proof fn preference_is_exact(trust: Trust, a: Reading, b: Reading) {
-  claim if trust.preference(a) <= trust.preference(b) { a == b or trust.prefers(a, b) }
-}
-
 // What a walker may expect when `chosen` is counted in place of `other`.
 pub spec fn Trust.may_displace(self, chosen: Reading, other: Reading) -> Bool {
   if @is_carried(other) {

@@ -60,11 +60,12 @@ pub proof fn ledgers_agree(
   if count == 0 { return }
   index = count - 1
   ledgers_agree(a, b, index, trust, itinerary)
+
+  // If either ledger has another reading that stays, both have the same one.
   same_reading_is_next(a, b, index, trust)
   same_reading_is_next(b, a, index, trust)
   if stays(a, index) {
     those_before_stay(a, index, trust)
-    prove a[..index] == b[..index]
     same_moments_are_kept(a, b, index)
     accounts_agree(a[index], b[index], counted_during(a[..index], a[index].reading.span), itinerary)
   }
@@ -77,9 +78,6 @@ proof fn those_before_stay(accounts: [Account], index: Int, trust: Trust) {
     stays(accounts, earlier)
       and trust.prefers(accounts[earlier].reading, accounts[index].reading)
       and accounts[earlier].reading != accounts[index].reading
-  } by {
-    prove not uploads_of(accounts)[earlier].is_duplicate
-      and not uploads_of(accounts)[index].is_duplicate
   }
 }
 
@@ -89,10 +87,6 @@ proof fn original_is_found(accounts: [Account], reading: Reading, trust: Trust) 
 
   claim any at in 0..accounts.size {
     stays(accounts, at) and is_included(reading, accounts[at].reading)
-  }
-
-  if accounts.find_where(other => is_included(reading, other.reading)) is some(at) {
-    prove uploads_of(accounts)[at].reading == accounts[at].reading
   }
 }
 
@@ -110,11 +104,6 @@ proof fn stays_in_both(a: [Account], b: [Account], index: Int, trust: Trust) {
     }
   } by {
     original_is_found(a, readings_of(b)[at], trust)
-    prove every back in 0..a.size {
-      if stays(a, back) and is_included(b[at].reading, a[back].reading) { back == index }
-    } by {
-      prove is_included(uploads_of(a)[index].reading, uploads_of(a)[back].reading)
-    }
   }
 }
 
@@ -134,17 +123,13 @@ proof fn same_reading_is_next(a: [Account], b: [Account], index: Int, trust: Tru
   prove every at in 0..b.size {
     if stays(b, at) and b[at].reading == a[index].reading { at == index }
   } by {
-    prove at >= index
     those_before_stay(b, at, trust)
     those_before_stay(b, index, trust)
     stays_in_both(b, a, index, trust)
     prove every back in 0..a.size {
       if stays(a, back) and a[back].reading == b[index].reading { at == index }
     } by {
-      prove back >= index
       those_before_stay(a, back, trust)
-      prove not (trust.prefers(a[index].reading, b[index].reading)
-        and trust.prefers(b[index].reading, a[index].reading))
     }
   }
 }
@@ -154,8 +139,6 @@ proof fn same_moments_are_kept(a: [Account], b: [Account], index: Int) {
   require a[..index] == b[..index], a[index].reading == b[index].reading
 
   claim every moment: Moment { a[index].keeps(moment) == b[index].keeps(moment) }
-
-  prove every at in 0..=index { spans_of(a)[at] == spans_of(b)[at] }
 }
 
 proof fn accounts_agree(a: Account, b: Account, others: Int, itinerary: Itinerary) {
@@ -167,16 +150,7 @@ proof fn accounts_agree(a: Account, b: Account, others: Int, itinerary: Itinerar
   claim a == b
 
   cuts_agree(a, b, min(a.parts.size, b.parts.size), itinerary)
-  prove a.parts.size == b.parts.size by {
-    prove every part in a.parts { a.reading.span.covers(part.span) }
-    prove every part in b.parts { b.reading.span.covers(part.span) }
-    prove not (a.parts.size < b.parts.size
-      and b.parts[a.parts.size].span.start == a.reading.span.end)
-    prove not (b.parts.size < a.parts.size
-      and a.parts[b.parts.size].span.start == a.reading.span.end)
-  }
 
-  prove gaps.has_same_cuts(a, b)
   gaps.same_limit_drops_the_same(a, b, others)
 }
 
@@ -192,7 +166,6 @@ proof fn cuts_agree(a: Account, b: Account, count: Int, itinerary: Itinerary) {
 
   if count == 0 { return }
   cuts_agree(a, b, count - 1, itinerary)
-  prove a.parts[count - 1].span.start == b.parts[count - 1].span.start
   part_ends_no_sooner(a, b, count - 1, itinerary)
   part_ends_no_sooner(b, a, count - 1, itinerary)
 }
@@ -210,9 +183,8 @@ proof fn part_ends_no_sooner(a: Account, b: Account, index: Int, itinerary: Itin
 
   span = a.parts[index].span
   part_decides(a, index, span.start, itinerary)
-  part_decides(b, index, span.start, itinerary)
   if span.end < b.parts[index].span.end {
-    prove index + 1 < a.parts.size
+    // This moment is in a's next part, but still in b's part.
     part_decides(a, index + 1, span.end, itinerary)
     part_decides(b, index, span.end, itinerary)
   }

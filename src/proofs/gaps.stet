@@ -47,6 +47,7 @@ pub proof fn same_limit_drops_the_same(a: Account, b: Account, others: Int) {
 
   prove gap_shares(a.parts) == gap_shares(b.parts)
   prove every index, part in a.parts { part == b.parts[index] } by {
+    // A part keeps the difference between the running counts at its two ends.
     same_cuts_share_alike(a.parts, b.parts, index, a.kept())
     same_cuts_share_alike(a.parts, b.parts, index + 1, a.kept())
   }

@@ -61,8 +61,6 @@ proof fn only_earlier_ones_count(accounts: [Account], index: Int) {
     gaps.keeps_nothing_outside(accounts[later], accounts[later], span)
   }
 
-  prove counted_during(accounts[index + 1..], span) == 0
-  prove every part in accounts[index].parts { span.covers(part.span) }
   prove gaps.kept_until(accounts[index], span.start) == 0
   prove gaps.kept_until(accounts[index], span.end) == accounts[index].kept()
 }
@@ -92,13 +90,6 @@ proof fn whole_part_keeps_all(accounts: [Account], index: Int) {
     } by {
       moment = max(accounts[earlier].reading.span.start, span.start)
       prove not (walk.keeps(moment) and spans_of(accounts)[earlier].has(moment))
-      prove every part in accounts[earlier].parts {
-        accounts[earlier].reading.span.covers(part.span)
-      }
-
-      gaps.keeps_nothing_outside(accounts[earlier], accounts[earlier], span)
     }
-
-    prove counted_during(accounts[..index], span) == 0
   }
 }

@@ -21,7 +21,8 @@ pub proof fn repeats_change_no_steps(
     == without_duplicates(by_day(b, trust, itinerary))
 
   (ledger_a, ledger_b) = (settle(a, trust, itinerary), settle(b, trust, itinerary))
-  prove is_settled(ledger_a, trust, itinerary) and is_settled(ledger_b, trust, itinerary)
+
+  // The ledgers are the same apart from duplicates, so each date has the same steps in both.
   ledger_adds_nothing(ledger_a, a, ledger_b, b)
   ledger_adds_nothing(ledger_b, b, ledger_a, a)
   ledgers_agree(ledger_a, ledger_b, max(ledger_a.size, ledger_b.size), trust, itinerary)
@@ -29,6 +30,7 @@ pub proof fn repeats_change_no_steps(
     days_agree(ledger_a, ledger_b, day)
   }
 
+  // A repeat is within its original's time, so the same dates have totals.
   touches_no_new_day(a, b, itinerary)
   touches_no_new_day(b, a, itinerary)
   totals_agree(by_day(a, trust, itinerary), ledger_a, by_day(b, trust, itinerary), ledger_b)
@@ -49,9 +51,6 @@ proof fn ledger_adds_nothing(ledger_a: [Account], a: [Reading], ledger_b: [Accou
   require adds_nothing(a, b)
 
   claim adds_nothing(readings_of(ledger_a), readings_of(ledger_b))
-
-  permutation_has_same_items(readings_of(ledger_a), a)
-  permutation_has_same_items(readings_of(ledger_b), b)
 }
 
 proof fn touches_no_new_day(a: [Reading], b: [Reading], itinerary: Itinerary) {
@@ -90,6 +89,8 @@ proof fn sums_agree(a: [Account], b: [Account], count: Int, day: Int, fate: Fate
 
   if count == 0 { return }
   sums_agree(a, b, count - 1, day, fate)
+
+  // On this line, both ledgers add the same account's steps, or neither adds any.
   only_what_stays_adds(a, count - 1, day, fate)
   only_what_stays_adds(b, count - 1, day, fate)
 }
@@ -105,12 +106,6 @@ proof fn only_what_stays_adds(accounts: [Account], index: Int, day: Int, fate: F
       } else {
         0
       }
-
-  if index < accounts.size and accounts[index].is_duplicate() {
-    parts = accounts[index].parts.filter(part => part.day == day)
-    prove every part in parts { part.fate == :duplicate and part.dropped == 0 }
-    prove steps_of(parts, fate) == 0
-  }
 }
 
 proof fn totals_agree(a: [DayTotal], ledger_a: [Account], b: [DayTotal], ledger_b: [Account]) {
@@ -125,18 +120,5 @@ proof fn totals_agree(a: [DayTotal], ledger_a: [Account], b: [DayTotal], ledger_
   claim without_duplicates(a) == without_duplicates(b)
 
   (days_a, days_b) = (a.map(total => total.day), b.map(total => total.day))
-  prove every total in a { days_b.has(total.day) } by {
-    prove a.any(other => other.day == total.day)
-  }
-
-  prove every total in b { days_a.has(total.day) } by {
-    prove b.any(other => other.day == total.day)
-  }
-
   same_members_sorted(days_a, days_b, (first, second) => first < second)
-  prove every index, total in a {
-    without_duplicates(a)[index] == without_duplicates(b)[index]
-  } by {
-    prove days_a[index] == days_b[index] and agree_on(ledger_a, ledger_b, total.day)
-  }
 }

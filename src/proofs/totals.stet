@@ -43,7 +43,6 @@ proof fn ledger_covers_readings(accounts: [Account], readings: [Reading], itiner
   }
 
   permutation_sum(accounts.map(account => account.reading), readings, reading => reading.steps)
-  permutation_has_same_items(accounts.map(account => account.reading), readings)
 }
 
 spec fn all_steps_on(accounts: [Account], day: Int) -> Int {
