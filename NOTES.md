@@ -21,6 +21,7 @@
 - Paces are compared in whole steps an hour, rounded up. Where no device was carried and the paces tie, trust decides.
 - Devices of the same rank are preferred in the order of their names. Where two readings of one device overlap, the one with more steps is preferred, and then the earlier.
 - A day that no reading touches has no row, since a missing upload isn't a day of no steps.
+- Times are read to the microsecond, and finer digits are dropped.
 - A reading includes its start and not its end. One whose end equals its start lasts one second.
 - Times must be in the years 1 to 9998, and all of a person's recorded steps must add up to less than 2^63.
 - A person's name is printed as it was first spelled in the exports.

@@ -58,21 +58,30 @@ NOTES.md has the open questions and the finer rules.
 
 ## What's proved, and what's tested
 
-These are proved for each walker, whatever the readings and the travel:
-- No moment is counted from two readings.
-- Each moment that's counted goes on one date, the one on the walker's clock, and no date has two totals.
-- A reading's parts add up to exactly its steps, and each, before any of it is dropped under step 5, is less than one step from its exact share. The days' kept and discarded steps add up to all the readings' steps.
-- If a reading keeps any steps, all that's counted during its time is at most its own count. A part that lies partly outside that time counts by time, rounded to whole steps.
-- A reading keeps exactly what step 5 allows. Each gap keeps at most its share, and is less than one step from its exact proportion.
-- Every moment of a reading that has steps is counted, and from a reading that has steps. If every other reading in its time has no steps, it keeps all of its own.
-- Where a reading from a carried device isn't included in another from that device, its time is counted from a carried device that's at least as trusted.
-- A reading is only marked as a duplicate if one that includes it stays, and none of those that stay includes another.
+These are proved for each walker, whatever the readings, the travel, `--trust` and `--desk-pace`.
 
-These are only tested, by examples and against a slow model on generated exports:
-- Reading the files and options, matching names to people and to `--trust`, and printing.
-- Which kept steps are shown as prorated, and which discarded ones as overlap or duplicate.
-- That `--explain` adds up to the totals.
-- That uploading everything again changes no step count.
-- That the command finishes without crashing. 1.4 million readings take about 2 seconds and 150 MB.
+Of the parts that each reading is cut into:
+- No moment is counted from two readings, and each goes on one date, the one on the walker's clock.
+- A reading is only marked as a duplicate if one that includes it stays, and none of those that stay includes another. All of a duplicate's steps are discarded as `duplicate`, and all other discarded steps as `overlap`.
+- Each moment goes to the best reading that stays, by steps 2 and 3 and the ties in NOTES.md. So where a reading from a carried device isn't included in another from that device, its time is counted from a carried device that's at least as trusted.
+- Every moment of a reading that has steps is counted, and from a reading that has steps. If every other reading in its time has no steps, it keeps all of its own.
+- A reading is cut only where its date changes, or where it starts or stops being counted. What it keeps is `prorated` exactly if it was cut. One that's kept `whole` keeps all its steps.
+- A reading's parts add up to exactly its steps, and each, before any of it is dropped under step 5, is less than one step from its exact share.
+- A reading keeps exactly what step 5 allows. Each gap keeps at most its share, and is less than one step from its exact proportion. Shares and gaps are both rounded as NOTES.md says.
+- If a reading keeps any steps, all that's counted during its time is at most its own count. A part that lies partly outside that time counts by time, rounded to whole steps.
+
+Of the daily totals:
+- A date has one total if a reading has a moment on it, and none otherwise. The dates are in order.
+- A day's `steps`, `prorated`, `overlap` and `duplicate` are the sums of the parts on that date.
+- A day's `recorded` is each reading's share by time for that date, added up. Over all days, that's all the readings' steps.
+- Uploading readings again changes only `duplicate` and `recorded`. That goes for all of them or some, in any order, and for a part of one with no more steps.
+
+**Where the proofs stop.** They start from one walker's readings, travel and options once those have been read, and end at the numbers before they're printed. They cover the runs that finish, and take each zone's offsets from the library. The main claims are on `ledger.settle`, `totals.by_day` and `repeats_change_no_steps` in src/proofs/repeats.stet.
+
+These are only tested, by examples and against a slow model. The model's tests generate exports, travel, `--trust` and `--desk-pace`, with times to the microsecond.
+- Reading the files and options, comparing names without their case, giving each walker their own readings and travel, and printing.
+- That a repeat is still seen as one when it's spelled differently in another file.
+- That the rows printed by `--explain` add up to the totals.
+- That the command finishes without crashing. Arithmetic and indexes that aren't proved safe are checked at run time, so an overflow would stop the command and not give a wrong total. 1.4 million readings take about 2 seconds and 150 MB.
 
 The zones' rules come from a copy of the IANA database that's built in, so rebuild with a newer copy when a country changes its clocks.
