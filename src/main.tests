@@ -196,6 +196,22 @@ test "a name can't break the CSV or run as a formula" with scenarios {
   })
 }
 
+test "a walker has one total a day, however each export spells the name" with scenarios {
+  (name, respelled) = each(
+    ("Işık", "IŞIK"),
+    ("İpek", "ipek"),
+    ("Ann Lee", "Ann\u{a0}Lee"),
+    ("Ann Lee", "Ann  Lee"),
+    ("Ann", "Ann\u{200b}"),
+    ("O'Neil", "O’Neil"),
+  )
+  with_tool(() => {
+    walk = "2027-01-04T09:00Z,2027-01-04T10:00Z,3000"
+    write_file("in", "person,device,start,end,steps\n{name},watch,{walk}\n{respelled},phone,{walk}")
+    expect run_command("--zone UTC in") == printed(["{name},2027-01-04,3000,0,3000,0,6000"])
+  })
+}
+
 test "a name that matches nothing gets one warning" with scenarios {
   with_tool(() => {
     result = run_command("--zone UTC --trust watch --travel travel.csv phone.csv")
