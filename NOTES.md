@@ -24,6 +24,7 @@
 - Times are read to the microsecond, and finer digits are dropped.
 - A reading includes its start and not its end. One whose end equals its start lasts one second.
 - Times must be in the years 1 to 9998, and all of a person's recorded steps must add up to less than 2^63.
-- A person's name is printed as it was first spelled in the exports.
+- In names, any run of spaces counts as one space, ’ as ', and the Turkish ı and İ as i. So Sıla and Sila are one person, since both may be written SILA.
+- A person's name is printed as it was first spelled in the exports. A device's is printed as it's compared, in lower case.
 - Rows are sorted by person, ignoring case, and then by date. A name that a spreadsheet would run as a formula is printed after a `'`.
 - Travel rows may be in any order, and may be repeated. Two different zones for one person at one time are refused.

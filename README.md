@@ -24,7 +24,7 @@ Add `--explain` to list each part of each reading instead, with its times in UTC
 
 ## Input
 
-**Exports** are UTF-8 CSV files with these columns, in any order. Other columns are ignored. Times are ISO 8601 and need a UTC offset. Case doesn't matter in the names of people and devices.
+**Exports** are UTF-8 CSV files with these columns, in any order. Other columns are ignored. Times are ISO 8601 and need a UTC offset. In the names of people and devices, case, extra spaces and invisible characters don't matter, but accents do.
 
 ```csv
 person,device,start,end,steps
@@ -79,7 +79,7 @@ Of the daily totals:
 **Where the proofs stop.** They start from one walker's readings, travel and options once those have been read, and end at the numbers before they're printed. They cover the runs that finish, and take each zone's offsets from the library. The main claims are on `ledger.settle`, `totals.by_day` and `repeats_change_no_steps` in src/proofs/repeats.stet.
 
 These are only tested, by examples and against a slow model. The model's tests generate exports, travel, `--trust` and `--desk-pace`, with times to the microsecond.
-- Reading the files and options, comparing names without their case, giving each walker their own readings and travel, and printing.
+- Reading the files and options, matching names, giving each walker their own readings and travel, and printing.
 - That a repeat is still seen as one when it's spelled differently in another file.
 - That the rows printed by `--explain` add up to the totals.
 - That the command finishes without crashing. Arithmetic and indexes that aren't proved safe are checked at run time, so an overflow would stop the command and not give a wrong total. 1.4 million readings take about 2 seconds and 150 MB.

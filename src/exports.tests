@@ -38,7 +38,7 @@ test "a reading with no length lasts a second" {
 test "a bad row is refused with its line" {
   expect problem("{header}Ann,watch,{hour},{each("-1", "1.5", "", "9223372036854775808")}")
     == "line 2: steps must be a whole number from 0 to 9223372036854775807"
-  expect problem("{header} ,watch,{hour},1") == "line 2: person is blank"
+  expect problem("{header}{each(" ", "\u{200b}")},watch,{hour},1") == "line 2: person is blank"
   expect problem("{header}Ann,,{hour},1") == "line 2: device is blank"
   expect problem("{header}Ann,watch,2027-01-04T09:00Z,2027-01-04T09:30+01:00,1")
     == "line 2: end is before start"

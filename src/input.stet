@@ -1,8 +1,8 @@
 // What the input files have in common: CSV rows, names and times.
 import csv
 import time
-import unicode
 import zone
+import ./names
 
 pub data BadInput { message: Text }
 
@@ -30,9 +30,9 @@ pub fn each_row<Row: csv.Csv + Owned>(text: Str, handle: fn(Row) fails BadInput)
   }
 }
 
-// Returns the form in which the names of people and devices are compared.
+// Returns the key of a person's or a device's name, which can't be blank.
 pub fn name_key(column: Str, cell: Str) -> Text {
-  key = unicode.name_key(cell)
+  key = names.key(cell)
   if key.is_empty() { fail BadInput { message: "{column} is blank" } }
   key
 }

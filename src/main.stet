@@ -3,10 +3,10 @@ import cli
 import io
 import system
 import tzdata
-import unicode
 import ./exports { Exports }
 import ./input { BadInput }
 import ./ledger
+import ./names
 import ./readings { Steps }
 import ./report
 import ./totals
@@ -71,7 +71,7 @@ fn run(options: Options) {
 }
 
 fn parse_trust(options: Options) -> Trust {
-  devices = options.trust.split(',').map(word => unicode.name_key(word))
+  devices = options.trust.split(',').map(word => names.key(word))
   if devices.has("") { fail Failure.bad_argument("--trust has a blank device") }
   Trust { devices, desk_pace: options.desk_pace }
 }

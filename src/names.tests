@@ -1,7 +1,6 @@
 // Every name that the command reads must be matched in the same way, wherever it's typed.
 import csv
 import random
-import unicode
 import server/scenarios { run_command, write_file }
 import ./input
 import ./main
