@@ -25,6 +25,12 @@ test "columns are found by name, whatever a spreadsheet added" {
     == Span { start: at("2027-01-04T08:30:00.5Z"), end: at("2027-01-04T09:00:00Z") }
 }
 
+test "other columns are ignored, even if two have the same name" {
+  others = each("unit,unit", "Unit,unit", " , ")
+  exports = read("person,device,start,end,steps,{others}\nAnn,watch,{hour},12,km,kcal\n")
+  expect exports.walkers["ann"].readings.map(reading => reading.steps) == [12]
+}
+
 test "a walker is the same person however the name is typed" {
   exports = read("{header}Zoë,watch,{hour},1\nZOE\u{308},phone,{hour},2\n")
   expect exports.walkers.map((_, walker) => (walker.name, walker.readings.size)) == [("Zoë", 2)]
