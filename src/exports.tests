@@ -1,3 +1,4 @@
+import random
 import ./samples { at }
 
 const header = "person,device,start,end,steps\n"
@@ -31,6 +32,37 @@ test "other columns are ignored, even if two have the same name" {
   expect exports.walkers["ann"].readings.map(reading => reading.steps) == [12]
 }
 
+// A heading is usually one of a few, so that it's often repeated or close to one that's needed.
+data Extra { heading: Heading, cell: Text }
+type Heading = unit | blank | space | steps_goal | any(Text)
+
+fn Heading.spelling(self) -> Text {
+  match self {
+    :unit => "Unit"
+    :blank => ""
+    :space => " "
+    :steps_goal => "steps goal"
+    :any(text) => "x{text}"
+  }
+}
+
+test "no other columns, and no order, change a reading" (extras: List<Extra>, seed: u64) {
+  var columns = extras.map(extra => (extra.heading.spelling(), extra.cell))
+  columns.extend([
+    ("person", "Ann"),
+    ("device", "watch"),
+    ("start", "2027-01-04T09:00Z"),
+    ("end", "2027-01-04T10:00Z"),
+    ("steps", "12"),
+  ])
+
+  var rng = random.new(seed), writer = csv.Writer.for_programs(',')
+  rng.shuffle(edit columns)
+  writer.write_row(columns.map(column => column.0))
+  writer.write_row(columns.map(column => column.1))
+  expect read(writer.take_text()) == read("{header}Ann,watch,{hour},12")
+}
+
 test "a walker is the same person however the name is typed" {
   exports = read("{header}Zoë,watch,{hour},1\nZOE\u{308},phone,{hour},2\n")
   expect exports.walkers.map((_, walker) => (walker.name, walker.readings.size)) == [("Zoë", 2)]
@@ -59,6 +91,6 @@ test "a bad row is refused with its line" {
 test "a file that isn't a whole export is refused" {
   expect problem("") == "the header has no column \"person\""
   expect problem("person,device,start,end\n") == "the header has no column \"steps\""
-  expect problem("{header}Ann,watch")
+  expect problem("{header}Ann,{each("watch", "watch,{hour},1,000")}")
     == "line 2: a row has a different number of cells than the header"
 }
