@@ -1,11 +1,6 @@
 // Reads the devices' exports, and gathers each walker's readings.
-import csv
 import ./input { BadInput }
 import ./readings { Reading, Span, Steps }
-
-data Row { person: Text, device: Text, start: Text, end: Text, steps: Text }
-
-Row is csv.Csv
 
 pub type Walker {
   pub readonly name: Text,
@@ -19,24 +14,25 @@ pub type Exports { pub readonly walkers: Map<Text, Walker> }
 pub fn Exports.new() -> Exports { Exports { walkers: Map() } }
 
 pub fn Exports.add(edit self, text: Str) {
-  input.each_row<Row>(text, row => {
-    person = input.name_key("person", row.person)
+  input.each_row(text, ["person", "device", "start", "end", "steps"], cells => {
+    [name, device, start, end, steps] = cells
+    person = input.name_key("person", name)
     reading = Reading {
-      device: input.name_key("device", row.device),
-      span: parse_span(row),
-      steps: parse_steps(row.steps),
+      device: input.name_key("device", device),
+      span: parse_span(start, end),
+      steps: parse_steps(steps),
     }
 
-    edit walker = @walkers.get_or_insert_by(person, () => Walker { name: row.person })
+    edit walker = @walkers.get_or_insert_by(person, () => Walker { name })
     walker.recorded = walker.recorded.checked_add(reading.steps)
       else fail BadInput { message: "this person has too many steps to add up" }
     walker.readings.push(reading)
   })
 }
 
-fn parse_span(row: Row) -> Span {
-  start = input.moment("start", row.start)
-  end = input.moment("end", row.end)
+fn parse_span(start_cell: Str, end_cell: Str) -> Span {
+  start = input.moment("start", start_cell)
+  end = input.moment("end", end_cell)
   if end < start { fail BadInput { message: "end is before start" } }
 
   // Exports that round to the second give a short burst of steps no length at all.

@@ -1,3 +1,4 @@
+import csv
 import random
 import ./samples { at }
 
@@ -91,6 +92,8 @@ test "a bad row is refused with its line" {
 test "a file that isn't a whole export is refused" {
   expect problem("") == "the header has no column \"person\""
   expect problem("person,device,start,end\n") == "the header has no column \"steps\""
+  expect problem("person,device,start,end,steps,{each("steps", " Steps")}\n")
+    == "the header has more than one column \"steps\""
   expect problem("{header}Ann,{each("watch", "watch,{hour},1,000")}")
     == "line 2: a row has a different number of cells than the header"
 }

@@ -1,34 +1,46 @@
 // What the input files have in common: CSV rows, names and times.
+import arrays
 import csv
 import time
 import zone
 import ./names
 
+const padding = ascii_set(" \t")
+
 pub data BadInput { message: Text }
 
-// Calls `handle` with each row, and adds its line number to any failure.
-pub fn each_row<Row: csv.Csv + Owned>(text: Str, handle: fn(Row) fails BadInput) fails BadInput {
-  {
-    var reader = csv.named_reader(text, ',')
-    reader.rename_columns(name => name.trim().lower_ascii())
-    for column in csv.column_names<Row>() {
-      if not reader.names.has(column) {
-        fail BadInput { message: "the header has no column \"{column}\"" }
-      }
+// Calls `handle` with each row's cells in the given columns, and adds its line number to any
+// failure. The header is read here because `csv.named_reader` refuses any name that's repeated,
+// even among the columns that are ignored.
+pub fn each_row<n>(text: Str, columns: [Str; n], handle: fn([Str; n]) fails BadInput) {
+  var reader = csv.reader(text, ',')
+  header: List<Text> = if next_row(edit reader) { reader.row } else { [] }
+  positions = arrays.map(columns, column => find_column(header, column))
+  while next_row(edit reader) {
+    // An extra cell may be the rest of a number that was split at its comma.
+    if reader.row.size != header.size {
+      fail on_line(reader.line, "a row has a different number of cells than the header")
     }
 
-    while reader.next() {
-      row = reader.decode<Row>(csv.RecordOptions { trim_cells: true })
-      handle(row) catch e { fail BadInput { message: "line {reader.line}: {e.message}" } }
-    }
-  } catch e {
-    fail match e {
-      BadInput(bad) => bad
-      csv.ParseError(bad) => BadInput { message: "line {bad.line}: {bad.kind.message()}" }
-      csv.RecordError(bad) => BadInput { message: "{bad}" }
-    }
+    cells = arrays.map(positions, position => reader.row[position].trim_chars(padding))
+    handle(cells) catch e { fail on_line(reader.line, e.message) }
   }
 }
+
+fn next_row(edit reader: csv.Reader) -> Bool {
+  reader.next() catch e { fail on_line(e.line, "{e.kind.message()}") }
+}
+
+fn find_column(header: [Text], column: Str) -> Int {
+  headings = header.map(heading => heading.trim().lower_ascii())
+  if headings.count(heading => heading == column) > 1 {
+    fail BadInput { message: "the header has more than one column \"{column}\"" }
+  }
+
+  headings.find(column) else fail BadInput { message: "the header has no column \"{column}\"" }
+}
+
+fn on_line(line: Int, message: Str) -> BadInput { BadInput { message: "line {line}: {message}" } }
 
 // Returns the key of a person's or a device's name, which can't be blank.
 pub fn name_key(column: Str, cell: Str) -> Text {

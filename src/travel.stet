@@ -1,13 +1,8 @@
 // Reads the travel file, which says when each walker's clock changed zone.
-import csv
 import tzdata
 import zone { Zone }
 import ./input { BadInput }
 import ./itinerary { Arrival, Itinerary }
-
-data Row { person: Text, since: Text, zone: Text }
-
-Row is csv.Csv
 
 // Each zone is keyed by when the traveler arrived there, and their home zone by none.
 pub type Traveler { pub readonly name: Text, zones: Map<Moment?, Zone> = Map() }
@@ -18,13 +13,14 @@ pub type Travel { pub readonly travelers: Map<Text, Traveler>, default_home: Zon
 pub fn Travel.new(take default_home: Zone) -> Travel { Travel { travelers: Map(), default_home } }
 
 pub fn Travel.add(edit self, text: Str) {
-  input.each_row<Row>(text, row => {
-    person = input.name_key("person", row.person)
-    since: Moment? = if row.since.is_empty() { none } else { input.moment("since", row.since) }
-    place = tzdata.load(row.zone)
+  input.each_row(text, ["person", "since", "zone"], cells => {
+    [name, since_cell, zone_name] = cells
+    person = input.name_key("person", name)
+    since: Moment? = if since_cell.is_empty() { none } else { input.moment("since", since_cell) }
+    place = tzdata.load(zone_name)
       else fail BadInput { message: "zone must name a time zone, such as Europe/London" }
 
-    edit traveler = @travelers.get_or_insert_by(person, () => Traveler { name: row.person })
+    edit traveler = @travelers.get_or_insert_by(person, () => Traveler { name })
     if traveler.zones.get(since) is some(other) and other.name() != place.name() {
       fail BadInput { message: "an earlier row puts this person in another zone at the same time" }
     }
