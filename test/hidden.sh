@@ -1,17 +1,38 @@
 #!/bin/sh
-# Readings that others hide must not take time in proportion to all that they overlap. This takes
-# about a second, and minutes if they do.
+# A reading that's wholly hidden by others must not take time in proportion to all that it overlaps.
+# Each case takes about a second, and minutes if it does.
 set -eu
 
-# A phone exports its running total every second for five days.
-awk '
-  function stamp(s) {
-    return sprintf("2027-01-%02dT%02d:%02d:%02dZ", s / 86400 + 1, s / 3600 % 24, s / 60 % 60, s % 60)
-  }
-  BEGIN {
-    print "person,device,start,end,steps"
-    for (s = 1; s <= 432000; s++) print "Ann,phone," stamp(0) "," stamp(s) "," s
-  }' > in.csv
+# Runs the awk statement for each second s of five days, and checks the steps that are counted.
+expect_quick() {
+  name=$1 steps=$2 statement=$3
+  awk '
+    function stamp(s) {
+      return sprintf("2027-01-%02dT%02d:%02d:%02dZ", s / 86400 + 1, s / 3600 % 24, s / 60 % 60, s % 60)
+    }
+    function row(device, start, end, steps) {
+      print "Ann," device "," stamp(start) "," stamp(end) "," steps
+    }
+    BEGIN {
+      print "person,device,start,end,steps"
+      last = 432000
+      for (s = 0; s < last; s++) { '"$statement"' }
+    }' > in.csv
 
-timeout 30 "$PROGRAM" --zone UTC in.csv > totals.csv || { echo "failed or took over 30 s"; exit 1; }
-[ "$(awk -F, 'NR > 1 { total += $3 } END { print total }' totals.csv)" = 432000 ]
+  if ! timeout 30 "$PROGRAM" --zone UTC in.csv > totals.csv; then
+    echo "$name: failed, or took over 30 s"
+    status=1
+  elif [ "$(awk -F, 'NR > 1 { total += $3 } END { print total }' totals.csv)" != "$steps" ]; then
+    echo "$name: expected $steps steps, but got: $(cat totals.csv)"
+    status=1
+  fi
+}
+
+status=0
+expect_quick "running totals" 432000 'row("phone", 0, s + 1, s + 1)'
+expect_quick "exports that start ever later" 432000 'row("phone", s, last, last - s)'
+expect_quick "running totals, with a watch on top" 864000 \
+  'row("phone", 0, s + 1, s + 1); row("watch", s, s + 1, 2)'
+expect_quick "copies of a reading that fills many gaps" 864000 \
+  'if (s % 2) row("phone", 0, last, 3 * last); else row("watch", s, s + 1, 1)'
+exit $status
