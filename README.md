@@ -82,6 +82,7 @@ These are only tested, by examples and against a slow model. The model's tests g
 - Reading the files and options, matching names, giving each walker their own readings and travel, and printing.
 - That a repeat is still seen as one when it's spelled differently in another file.
 - That the rows printed by `--explain` add up to the totals.
-- That the command finishes without crashing. Arithmetic and indexes that aren't proved safe are checked at run time, so an overflow would stop the command and not give a wrong total. 1.4 million readings take about 2 seconds and 150 MB.
+- That the command finishes without crashing. Arithmetic and indexes that aren't proved safe are checked at run time, so an overflow would stop the command and not give a wrong total.
+- Speed. 1.4 million readings take about 2 seconds and 150 MB. A reading costs more for each day that it spans, and so do thousands that partly overlap one another, such as a rolling week's count for every minute.
 
 The zones' rules come from a copy of the IANA database that's built in, so rebuild with a newer copy when a country changes its clocks.
