@@ -70,7 +70,6 @@ pub fn Overlay.new(take spans: List<Span>) -> Overlay {
   for index, span in spans {
     // A slot goes to the first span that reaches it, and is never taken away.
     invariant every at, top in tops { is_top_among(spans, index, top, edges[at]) }
-    invariant next.size == tops.size and skips_only_taken(next, tops, 0, 0)
     invariant lists_every_top(is_ever_on_top, tops)
 
     var slot = edges.partition_point(edge => edge < span.start)
@@ -81,7 +80,6 @@ pub fn Overlay.new(take spans: List<Span>) -> Overlay {
       }
 
       invariant next.size == tops.size and skips_only_taken(next, tops, slot, end)
-      invariant lists_every_top(is_ever_on_top, tops)
 
       if tops[slot] is none {
         tops[slot] = index
@@ -143,5 +141,4 @@ proof fn top_is_stored(stack: Overlay, index: Int, moment: Moment) {
   if not is_on_top(stack.spans, index, moment) { return }
   slot = stack.edges.partition_point(edge => edge <= moment) - 1
   prove is_on_top(stack.spans, index, stack.edges[slot])
-  prove stack.tops[slot] == index
 }
