@@ -1,7 +1,12 @@
 # Notes
 
 ## Open questions
+- **Should a device's short readings outrank its own long one?** Today they're duplicates of it, so adding a daily summary can lower a total, with no warning. The alternative is to count the short readings first, and give the long one only the time and steps that they leave. Then uploading a part of a reading could change the steps.
+  - A watch has 3,000 steps for 8:00 to 9:00 and none for 9:00 to 17:00, and a phone has 4,000 at noon. That's 7,000. With the watch's summary of 3,000 for the day it's 3,000, since the watch then counts as carried all day. The spec can be read to forbid this, as the watch recorded nothing at noon.
+  - A watch has walks of 3,000, 2,500 and 2,800. With its summary for the whole day that was exported after the first walk, the total falls from 8,300 to 3,000.
 - **Does rule 7 cover the gaps that other readings fill?** I took it to be about a reading's own gaps. If a phone fills a watch's gap, the steps during a less trusted ring's reading can still go above the ring's count, though the ring then adds none. Otherwise a device on the desk would limit another's walk, against rule 4.
+- **Should a barely carried device outrank a real walk?** For the same hour, a watch's 30 steps and a phone's 5,000 give 5,000, but 31 and 5,000 give 31. The alternative is to take a device as not carried when another counts many times more.
+- **Should doubtful input get a warning?** None of these does: a last line with no line ending, which may have been cut from 5000 to 500; a start in 1970, which spreads a reading over 57 years; and a device that matches two words of `--trust`, as "Persephone's watch" does.
 
 ## Rules that must always hold
 1. No moment of my day is counted from two devices.
@@ -21,8 +26,9 @@
 - Paces are compared in whole steps an hour, rounded up. Where no device was carried and the paces tie, trust decides.
 - Devices of the same rank are preferred in the order of their names. Where two readings of one device overlap, the one with more steps is preferred, and then the earlier.
 - A day that no reading touches has no row, since a missing upload isn't a day of no steps.
-- Times are read to the microsecond, and finer digits are dropped.
+- Times are read to the microsecond. A second may have up to nine decimals, and the last three are dropped.
 - A reading includes its start and not its end. One whose end equals its start lasts one second.
+- A file is refused if it repeats a column that's needed, or if a row has more or fewer cells than the header.
 - Times must be in the years 1 to 9998, and all of a person's recorded steps must add up to less than 2^63.
 - In names, any run of spaces counts as one space, ’ as ', and the Turkish ı and İ as i. So Sıla and Sila are one person, since both may be written SILA.
 - A person's name is printed as it was first spelled in the exports. A device's is printed as it's compared, in lower case.

@@ -52,7 +52,10 @@ The exit code is 1 for a mistake in a file, 2 for a wrong option or a file that 
 
 So if a watch has 3,000 steps for 9:00 to 9:30, and a phone has 3,600 for 9:00 to 10:00, the total is 3,600.
 
-**A limit:** exports can't say where in a reading its steps fell. So two separate walks, each seen by only one device, can be taken for one if they fall within one long reading.
+**Limits:** exports can't say where in a reading its steps fell, so give the shortest readings that you have, and leave out daily summaries and running totals.
+- Two separate walks, each seen by only one device, can be taken for one if they fall within one long reading.
+- Part of one walk can be counted twice if two devices' readings only partly overlap. A watch's 3,000 steps for 9:00 to 10:00 and a phone's same 3,000 for 9:30 to 10:30 make 4,500.
+- A device counts as carried for all of a long reading or none of it, and its shorter readings in that time are usually duplicates. So a watch's daily summary can cancel a walk that only the phone saw.
 
 NOTES.md has the open questions and the finer rules.
 
@@ -64,7 +67,7 @@ Of the parts that each reading is cut into:
 - No moment is counted from two readings, and each goes on one date, the one on the walker's clock.
 - A reading is only marked as a duplicate if one that includes it stays, and none of those that stay includes another. All of a duplicate's steps are discarded as `duplicate`, and all other discarded steps as `overlap`.
 - Each moment goes to the best reading that stays, by steps 2 and 3 and the ties in NOTES.md. So where a reading from a carried device isn't included in another from that device, its time is counted from a carried device that's at least as trusted.
-- Every moment of a reading that has steps is counted, and from a reading that has steps. If every other reading in its time has no steps, it keeps all of its own.
+- Every moment of a reading that has steps is counted, and from a reading that has steps, though that one may have far fewer. If every other reading in its time has no steps, it keeps all of its own.
 - A reading is cut only where its date changes, or where it starts or stops being counted. What it keeps is `prorated` exactly if it was cut. One that's kept `whole` keeps all its steps.
 - A reading's parts add up to exactly its steps, and each, before any of it is dropped under step 5, is less than one step from its exact share.
 - A reading keeps exactly what step 5 allows. Each gap keeps at most its share, and is less than one step from its exact proportion. Shares and gaps are both rounded as NOTES.md says.
