@@ -1,5 +1,4 @@
 // What the input files have in common: CSV rows, names and times.
-import arrays
 import csv
 import time
 import zone
@@ -15,14 +14,15 @@ pub data BadInput { message: Text }
 pub fn each_row<n>(text: Str, columns: [Str; n], handle: fn([Str; n]) fails BadInput) {
   var reader = csv.reader(text, ',')
   header: List<Text> = if next_row(edit reader) { reader.row } else { [] }
-  positions = arrays.map(columns, column => find_column(header, column))
+  positions = columns.map(column => find_column(header, column))
   while next_row(edit reader) {
     // An extra cell may be the rest of a number that was split at its comma.
     if reader.row.size != header.size {
       fail on_line(reader.line, "a row has a different number of cells than the header")
     }
 
-    cells = arrays.map(positions, position => reader.row[position].trim_chars(padding))
+    var cells: [Str; n] = [""; n]
+    for index, position in positions { cells[index] = reader.row[position].trim_chars(padding) }
     handle(cells) catch e { fail on_line(reader.line, e.message) }
   }
 }
