@@ -135,17 +135,47 @@ fn date_of(at: Int, flights: Flights) -> Text {
   "{time.date(moment_of(at + offset * minute))}"
 }
 
+fn Row.is_within(self, other: Row) -> Bool { other.start <= @start and @end() <= other.end() }
+
+fn Row.is_part_of(self, other: Row) -> Bool {
+  @device == other.device and @is_within(other) and @length() < other.length()
+}
+
+fn is_summary(rows: [Row], row: Row) -> Bool {
+  parts = rows.filter(other => other.is_part_of(row))
+  partly_overlap = parts.any(a => parts.any(b => a.start < b.start < a.end() < b.end()))
+  total = if partly_overlap { simple_total(parts) } else { best_total(parts, row.start) }
+  parts.size > 0 and total >= row.steps
+}
+
+// Tries every choice of rows that share no moment, and that start at `from` or later.
+fn best_total(rows: [Row], from: Int) -> Int {
+  firsts = rows.filter(row => row.start >= from)
+  firsts.map(first => first.steps + best_total(firsts, first.end())).max() else 0
+}
+
+// Shortest first, each row adds the steps that it has beyond those added within its time.
+fn simple_total(rows: [Row]) -> Int {
+  var added = List<Row>()
+  for row in rows.sorted_by(row => row.length()) {
+    already = added.filter(other => other.is_within(row)).sum(other => other.steps)
+    added.push(Row { ..row, steps: max(row.steps - already, 0) })
+  }
+
+  added.sum(row => row.steps)
+}
+
 fn is_duplicate(rows: [Row], index: Int) -> Bool {
   row = rows[index]
   for other_index, other in rows {
-    includes = other.start <= row.start and row.end() <= other.end() and row.steps <= other.steps
+    includes = other.device == row.device and row.is_within(other) and row.steps <= other.steps
     is_copy = other.start == row.start and other.end() == row.end() and other.steps == row.steps
-    if other.device == row.device and includes and (not is_copy or other_index < index) {
+    if includes and (not is_copy or other_index < index) and not is_summary(rows, other) {
       return true
     }
   }
 
-  false
+  is_summary(rows, row)
 }
 
 fn beats(a: Row, b: Row, options: Options) -> Bool {
@@ -269,17 +299,22 @@ fn expected_warnings(rows: [Row], flights: Flights, options: Options) -> Text {
 
 fn stamp(at: Int) -> Text { "{time.Timestamp.of(moment_of(at))}" }
 
-// Writes the rows to the file "export", and Ann's flights to "travel".
-fn with_files(rows: [Row], flights: Flights, scene: fn()) {
-  var export = "person,device,start,end,steps\n", travel = "person,since,zone\n"
+fn export_of(rows: [Row]) -> Text {
+  var export = "person,device,start,end,steps\n"
   for row in rows {
     span = "{stamp(row.start)},{stamp(row.written_end)}"
     export.add("{row.person.name},{row.device.name},{span},{row.steps}\n")
   }
 
+  export
+}
+
+// Writes the rows to the file "export", and Ann's flights to "travel".
+fn with_files(rows: [Row], flights: Flights, scene: fn()) {
+  var travel = "person,since,zone\n"
   for arrival, place in flights { travel.add("ann,{stamp(arrival)},{place.zone}\n") }
   scenarios.run(main.main, autostart: false, () => {
-    write_file("export", export)
+    write_file("export", export_of(rows))
     write_file("travel", travel)
     scene()
   })
@@ -298,6 +333,61 @@ fn expect_model(rows: [Row], flights: Flights, options: Options) {
 test "the output matches the model" (samples: List<Sample>, trip: List<Flight>, options: Options)
     with scenarios {
   expect_model(samples.map(sample => sample.row()), flights_of(trip), options)
+}
+
+// With few times and counts, rows often nest, and often add up to just another's steps.
+data Crowded { is_watch: Bool, start: Few, length: Few, steps: Few }
+type Few = Int where 0 <= it < 6
+
+fn Crowded.row(self) -> Row {
+  Row {
+    person: :ann,
+    device: if @is_watch { :watch } else { :phone },
+    start: @start * hour,
+    written_end: (@start + @length + 1) * hour,
+    steps: @steps * 50,
+  }
+}
+
+test "crowded readings match the model" (crowd: List<Crowded>, options: Options) with scenarios {
+  expect_model(crowd.map(crowded => crowded.row()), Map(), options)
+}
+
+// Sums up a row and its device's later ones that share no moment, less any steps that it missed.
+fn summary_from(first: Row, rows: [Row], missed: Int) -> Row {
+  var end = first.end(), steps = first.steps
+  for row in rows {
+    if row.person == first.person and row.device == first.device and row.start >= end {
+      end = row.end()
+      steps += row.steps
+    }
+  }
+
+  Row { ..first, written_end: end + half_hour, steps: max(steps - missed, 0) }
+}
+
+// Lists the person, the date and the steps, for each day that has any.
+fn steps_in(output: Str) -> List<Text> {
+  days = output.lines().map(line => line.split(',').list()[..3].join(","))
+  days.filter(day => not day.ends_with(",0"))
+}
+
+test "adding summaries never changes the steps" (
+  samples: List<Sample>,
+  crowd: List<Crowded>,
+  missed: Count,
+  trip: List<Flight>,
+  options: Options,
+) with scenarios {
+  rows = samples.map(sample => sample.row()) + crowd.map(crowded => crowded.row())
+  summaries = rows.flat_map(row => [0, missed].map(steps => summary_from(row, rows, steps)))
+  with_files(rows, flights_of(trip), () => {
+    write_file("summaries", export_of(summaries))
+    plain = run_command(options.arguments())
+    summed_up = run_command("summaries {options.arguments()}")
+    expect summed_up.exit_code == 0
+    expect steps_in(summed_up.stdout) == steps_in(plain.stdout)
+  })
 }
 
 // Drops the last two columns, which count the duplicates.
