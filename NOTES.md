@@ -1,9 +1,6 @@
 # Notes
 
 ## Open questions
-- **Should a device's short readings outrank its own long one?** Today they're duplicates of it, so adding a daily summary can lower a total, with no warning. The alternative is to count the short readings first, and give the long one only the time and steps that they leave. Then uploading a part of a reading could change the steps.
-  - A watch has 3,000 steps for 8:00 to 9:00 and none for 9:00 to 17:00, and a phone has 4,000 at noon. That's 7,000. With the watch's summary of 3,000 for the day it's 3,000, since the watch then counts as carried all day. The spec can be read to forbid this, as the watch recorded nothing at noon.
-  - A watch has walks of 3,000, 2,500 and 2,800. With its summary for the whole day that was exported after the first walk, the total falls from 8,300 to 3,000.
 - **Does rule 7 cover the gaps that other readings fill?** I took it to be about a reading's own gaps. If a phone fills a watch's gap, the steps during a less trusted ring's reading can still go above the ring's count, though the ring then adds none. Otherwise a device on the desk would limit another's walk, against rule 4.
 - **Should a barely carried device outrank a real walk?** For the same hour, a watch's 30 steps and a phone's 5,000 give 5,000, but 31 and 5,000 give 31. The alternative is to take a device as not carried when another counts many times more.
 - **Should doubtful input get a warning?** None of these does: a last line with no line ending, which may have been cut from 5000 to 500; a start in 1970, which spreads a reading over 57 years; and a device that matches two words of `--trust`, as "Persephone's watch" does.
@@ -14,11 +11,13 @@
 3. Every step in my exports is either kept or discarded, in whole numbers. None is lost or made up.
 4. A device that recorded nothing never cancels a walk that another device recorded, and takes no steps from it.
 5. Each moment is counted from the most trusted device that I was carrying, and its gaps are filled from the others.
-6. Uploading the same readings again never changes my steps.
+6. Uploading the same readings again, in any order, never changes my steps.
 7. Filling a reading's gaps never lifts the steps counted during that reading above its own count.
+8. Adding a device's summary of readings that I've already given never changes my steps.
 
 ## Other rules
 - Whenever steps are shared, by time or among gaps, the running count is rounded to the nearest step, with halves going up. That goes for the steps that a preferred reading keeps inside another's time too, so rule 7 is in whole steps.
+- Where a device's shorter readings only partly overlap each other, a simpler rule finds its summaries: they're added up as if they shared no moment. Shortest first, each reading adds the steps that it has beyond those already added within its time. So 100 for 9:00 to 9:40 and 200 for 9:20 to 10:00 make 300 for the hour a summary.
 - A device's own overlapping readings limit each other's gaps, as those of two devices do.
 - A device that was carried for only part of one long reading counts as carried for all of it.
 - A time's UTC offset only fixes the moment, and never the walker's zone.

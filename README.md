@@ -17,7 +17,7 @@ Bo,2027-01-04,7500,0,0,0,7500
 | `steps` | The number for the challenge site. |
 | `prorated` | How many of those steps are estimates, from readings cut by midnight or by an overlap. |
 | `overlap` | Steps discarded because another reading was counted for that time, or already had those steps. |
-| `duplicate` | Steps discarded as repeated uploads. |
+| `duplicate` | Steps discarded as repeated uploads or summaries. |
 | `recorded` | All that the exports hold for the day: `steps + overlap + duplicate`. |
 
 Add `--explain` to list each part of each reading instead, with its times in UTC and its fate: kept `whole`, kept `prorated`, `overlap` or `duplicate`. A gap that keeps less than its share has two rows with the same times, one `prorated` and one `overlap`.
@@ -44,7 +44,7 @@ The exit code is 1 for a mistake in a file, 2 for a wrong option or a file that 
 
 ## How steps are counted
 
-1. **Duplicates go first.** A reading is one if another from the same device covers all its time with at least as many steps. Of exact copies, one stays.
+1. **Duplicates go first.** A summary is one: a reading whose own device has shorter readings wholly within its time that share no moment and add up to at least its steps. The time that they leave is free for other devices. Among the rest, a reading is a duplicate if another from the same device covers all its time with at least as many steps. Of exact copies, one stays.
 2. **Each moment goes to the most trusted device that was being carried.** `--trust` lists words to look for in device names, best first. It's `watch,phone` by default, and other devices come last.
 3. **A device is carried if it counts more than `--desk-pace` steps an hour,** which is 30 by default. Where none was carried, the most active one is counted.
 4. **Each moment belongs to the date on the walker's clock.** A reading that's cut shares its steps by time, in whole numbers that add up.
@@ -52,10 +52,11 @@ The exit code is 1 for a mistake in a file, 2 for a wrong option or a file that 
 
 So if a watch has 3,000 steps for 9:00 to 9:30, and a phone has 3,600 for 9:00 to 10:00, the total is 3,600.
 
-**Limits:** exports can't say where in a reading its steps fell, so give the shortest readings that you have, and leave out daily summaries and running totals.
+**Limits:** exports can't say where in a reading its steps fell, so give the shortest readings that you have.
 - Two separate walks, each seen by only one device, can be taken for one if they fall within one long reading.
 - Part of one walk can be counted twice if two devices' readings only partly overlap. A watch's 3,000 steps for 9:00 to 10:00 and a phone's same 3,000 for 9:30 to 10:30 make 4,500.
-- A device counts as carried for all of a long reading or none of it, and its shorter readings in that time are usually duplicates. So a watch's daily summary can cancel a walk that only the phone saw.
+- A long reading with more steps than its device's shorter ones replaces them, and can hide another device's walk, since a device counts as carried for all of a reading or none of it.
+- Where one device's shorter readings only partly overlap each other, they're added up in full. So a long reading can be taken for their summary though it has more steps than are kept from them.
 
 NOTES.md has the open questions and the finer rules.
 

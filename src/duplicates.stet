@@ -1,5 +1,6 @@
-// Finds the readings that were uploaded more than once.
+// Finds the readings whose steps were uploaded more than once.
 import ./readings { Reading }
+import ./summaries { is_summary }
 
 pub data Upload { reading: Reading, is_duplicate: Bool }
 
@@ -13,8 +14,10 @@ fn repeats(reading: Reading, original: Reading) -> Bool {
 // Returns the readings in a new order. Of several exact copies, the first is the original.
 pub fn mark(readings: [Reading]) -> List<Upload> {
   claim is_permutation(result.map(upload => upload.reading), readings)
-  claim duplicates_have_originals(result)
+  claim duplicates_are_right(result, readings)
   claim originals_are_distinct(result)
+
+  all_summaries = summaries.find(readings)
 
   // In this order, an original comes before all that repeats it.
   sorted = readings.sorted_by(reading => {
@@ -36,7 +39,7 @@ pub fn mark(readings: [Reading]) -> List<Upload> {
     }
 
     open.retain(original => original.span.end > reading.span.start)
-    is_duplicate = open.any(original => repeats(reading, original))
+    is_duplicate = all_summaries.has(reading) or open.any(original => repeats(reading, original))
     if not is_duplicate { open.push(reading) }
     uploads.push(Upload { reading, is_duplicate })
   }
@@ -52,9 +55,12 @@ pub spec fn is_included(part: Reading, whole: Reading) -> Bool {
     and whole.span.end >= part.span.end
 }
 
-pub spec fn duplicates_have_originals(uploads: [Upload]) -> Bool {
+// Every summary is a duplicate, and any other duplicate has an original.
+pub spec fn duplicates_are_right(uploads: [Upload], readings: [Reading]) -> Bool {
   every upload in uploads {
-    if upload.is_duplicate {
+    if is_summary(readings, upload.reading) {
+      upload.is_duplicate
+    } else if upload.is_duplicate {
       any other in uploads {
         not other.is_duplicate and is_included(upload.reading, other.reading)
       }

@@ -15,11 +15,34 @@ test "the larger count for the same time stays" {
 }
 
 test "a whole hour replaces the part of it that was exported earlier" {
-  expect originals([("watch", 0, 5, 25), ("watch", 0, 60, 25)]) == [25]
+  expect originals([("watch", 0, 5, 25), ("watch", 0, 60, 26)]) == [26]
 }
 
 test "a longer reading with fewer steps doesn't erase a walk" {
-  expect originals([("watch", 0, 60, 0), ("watch", 10, 20, 900)]) == [0, 900]
+  expect originals([("watch", 0, 60, 0), ("watch", 10, 20, 900)]) == [900]
+}
+
+test "a summary makes no other reading a duplicate" {
+  walks = [("watch", 0, 20, 100), ("watch", 40, 60, 200)]
+  expect originals([walks[0], ("watch", 0, 60, each(0, 200, 300)), walks[1]]) == [100, 200]
+}
+
+test "a reading with no steps is a summary of any shorter one" {
+  readings = [samples.reading("watch", 0, 60, 0), samples.reading("watch", 10, 20, 0)]
+  expect mark(readings).map(upload => upload.is_duplicate) == [true, false]
+}
+
+test "readings that only partly overlap are added up in full" {
+  walks = [("watch", 0, 40, 100), ("watch", 20, 60, 200)]
+  expect originals([walks[0], walks[1], ("watch", 0, 60, 300)]) == [100, 200]
+  expect originals([walks[0], walks[1], ("watch", 0, 60, 301)]) == [301]
+}
+
+test "a reading that's partly outside isn't summed up, but one within both is" {
+  late = ("watch", 50, 70, 500)
+  part = ("watch", 50, 55, 100)
+  expect originals([("watch", 0, 60, 101), late, part]) == [101, 500]
+  expect originals([("watch", 0, 60, 100), late, part]) == [500]
 }
 
 test "another device or another time isn't a copy" {

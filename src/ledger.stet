@@ -2,11 +2,12 @@
 part proofs/ledger
 
 import time { DayNumber }
-import ./duplicates { Upload, duplicates_have_originals, is_included, originals_are_distinct }
+import ./duplicates { Upload, duplicates_are_right, is_included, originals_are_distinct }
 import ./gaps { counted_during }
 import ./itinerary { Itinerary }
-import ./overlay { Overlay, is_on_top }
+import ./overlay { Overlay, Run, is_on_top }
 import ./readings { Reading, Span, Steps }
+import ./summaries { is_summary }
 import ./trust { Trust, preference_is_fair }
 
 // A reading that's kept in one piece is `whole`, and what's kept of one that was cut is `prorated`.
@@ -40,11 +41,13 @@ pub fn settle(readings: [Reading], trust: Trust, itinerary: Itinerary) -> List<A
   // A reading is only cut where it has to be, so no step is prorated without need.
   claim every account in result { account.is_cut_exactly() }
 
-  // A reading is discarded as a duplicate, all of it, exactly if one that stays includes it.
-  claim duplicates_have_originals(uploads_of(result)) and originals_are_distinct(uploads_of(result))
+  // A reading is discarded as a duplicate, all of it, exactly if it's a summary or one that stays
+  // includes it.
+  claim duplicates_are_right(uploads_of(result), readings)
+  claim originals_are_distinct(uploads_of(result))
   claim every account in result { account.is_labeled() }
 
-  // Each moment goes to the first reading that has it, in the order of preference.
+  // Each moment goes to the first reading that has it and stays, in the order of preference.
   claim is_best_first(uploads_of(result), trust)
   claim top_ones_keep(result)
 
@@ -57,20 +60,20 @@ pub fn settle(readings: [Reading], trust: Trust, itinerary: Itinerary) -> List<A
     }
   }
 
-  // Every moment of a walk is counted, and from a reading that has steps.
+  // Every moment of a walk is counted, and from a reading that has steps. A summary isn't a walk.
   claim every moment: Moment {
     every walk in readings {
-      if walk.steps > 0 and walk.span.has(moment) {
+      if walk.steps > 0 and walk.span.has(moment) and not is_summary(readings, walk) {
         any chosen in result { chosen.keeps(moment) and chosen.reading.steps > 0 }
       }
     }
   }
 
-  // Every recorded moment is counted, and from a reading that has the right to it. A duplicate is
-  // judged as the reading that it repeats, and any other as itself.
+  // Every moment of a reading that's no summary is counted, and from one that has the right to it.
+  // A duplicate is judged as the reading that it repeats, and any other as itself.
   claim every moment: Moment {
     every reading in readings {
-      if reading.span.has(moment) {
+      if reading.span.has(moment) and not is_summary(readings, reading) {
         any original in readings {
           is_included(reading, original) and is_fairly_counted(result, trust, original, moment)
         }
@@ -141,14 +144,9 @@ pub fn settle(readings: [Reading], trust: Trust, itinerary: Itinerary) -> List<A
     }
   }
 
-  // A duplicate is hidden by its original, so all of its parts are labeled as duplicates.
   prove every index, account in accounts {
     account.is_labeled() and account.is_duplicate() == uploads[index].is_duplicate
   } by {
-    prove every part in account.parts {
-      if uploads[index].is_duplicate { not account.keeps(part.span.start) }
-    }
-
     prove (account.parts[0].fate == :duplicate) == uploads[index].is_duplicate
   }
 
@@ -180,24 +178,18 @@ pub fn settle(readings: [Reading], trust: Trust, itinerary: Itinerary) -> List<A
   accounts
 }
 
-// Duplicates go last, where their originals hide them.
+// Duplicates go last, where they hide no reading that stays.
 fn best_first(readings: [Reading], trust: Trust) -> List<Upload> {
   claim is_permutation(result.map(upload => upload.reading), readings)
   claim every upload in result { readings.has(upload.reading) }
   claim every reading in readings {
-    any upload in result {
+    is_summary(readings, reading) or any upload in result {
       not upload.is_duplicate and is_included(reading, upload.reading)
     }
   }
 
-  claim duplicates_have_originals(result) and originals_are_distinct(result)
+  claim duplicates_are_right(result, readings) and originals_are_distinct(result)
   claim is_best_first(result, trust)
-  claim every index, upload in result {
-    if upload.is_duplicate {
-      any earlier in 0..index { is_included(upload.reading, result[earlier].reading) }
-    }
-  }
-
   claim every index, upload in result {
     every earlier in 0..=index {
       upload.is_duplicate or trust.may_displace(result[earlier].reading, upload.reading)
@@ -219,12 +211,11 @@ fn cut(upload: Upload, index: Size, stack: Overlay, itinerary: Itinerary) -> Acc
   claim result.is_cut_exactly()
   claim every part in result.parts { part.dropped == 0 }
   claim result.parts.size > 0 and every part in result.parts {
-    part.is_labeled(upload.reading)
-      and (part.fate.is_kept or (part.fate == :duplicate) == upload.is_duplicate)
+    part.is_labeled(upload.reading) and (part.fate == :duplicate) == upload.is_duplicate
   }
 
   claim every moment: Moment {
-    result.keeps(moment) == is_on_top(stack.spans, index, moment)
+    result.keeps(moment) == (not upload.is_duplicate and is_on_top(stack.spans, index, moment))
   }
 
   reading = upload.reading
@@ -235,17 +226,26 @@ fn cut(upload: Upload, index: Size, stack: Overlay, itinerary: Itinerary) -> Acc
 
     invariant every moment: Moment {
       Account { reading, parts }.keeps(moment)
-        == (moment < start and is_on_top(stack.spans, index, moment))
+        == (moment < start and not upload.is_duplicate and is_on_top(stack.spans, index, moment))
     }
 
     invariant are_runs(parts, reading, start)
     invariant if parts.size > 0 and start < reading.span.end {
       parts[parts.size - 1].day != itinerary.day_at(start)
-        or parts[parts.size - 1].fate.is_kept != is_on_top(stack.spans, index, start)
+        or parts[parts.size - 1].fate.is_kept
+          != (not upload.is_duplicate and is_on_top(stack.spans, index, start))
     }
 
     today = itinerary.day_from(start)
-    run = stack.first_run(index, Span { start, end: min(today.until, reading.span.end) })
+    rest_of_day = Span { start, end: min(today.until, reading.span.end) }
+
+    // A summary isn't counted even where nothing hides it.
+    run = if upload.is_duplicate {
+      Run { is_on_top: false, until: rest_of_day.end }
+    } else {
+      stack.first_run(index, rest_of_day)
+    }
+
     span = Span { start, end: run.until }
     fate = fate_of(run.is_on_top, span == reading.span, upload.is_duplicate)
     parts.push(Part { span, day: today.day, steps: reading.share(span), fate })
@@ -332,7 +332,8 @@ pub spec fn spans_of(accounts: [Account]) -> [Span] {
 pub spec fn top_ones_keep(accounts: [Account]) -> Bool {
   every index, account in accounts {
     every moment: Moment {
-      account.keeps(moment) == is_on_top(spans_of(accounts), index, moment)
+      account.keeps(moment)
+        == (not account.is_duplicate() and is_on_top(spans_of(accounts), index, moment))
     }
   }
 }

@@ -409,15 +409,14 @@ test "uploading everything again changes only the duplicates" (
 }
 
 // The proof starts from equal readings, so this covers finding them equal in another file.
-test "a repeat may be partial, reordered, in capitals and in another zone's time" (
+test "a repeat may be stale, reordered, in capitals and in another zone's time" (
   samples: List<Sample>,
   trip: List<Flight>,
   options: Options,
 ) with scenarios {
   rows = samples.map(sample => sample.row())
-  halves =
-    rows.map(row => Row { ..row, written_end: row.end() - row.length() / 2, steps: row.steps / 3 })
-  in_delhi = (rows + halves).reversed().map(row => {
+  stale = rows.map(row => Row { ..row, steps: row.steps / 3 })
+  in_delhi = (rows + stale).reversed().map(row => {
     times = [row.start, row.written_end].map(at => stamp(at + 330 * minute).replace("Z", "+05:30"))
     "{row.steps},{times.join(",")},{row.device.name.upper_ascii()},{row.person.name}\n"
   })

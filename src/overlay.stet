@@ -118,7 +118,7 @@ pub fn Overlay.first_run(self, index: Size, part: Span) -> Run {
 
   claim result.until == part.end or is_on_top(@spans, index, result.until) != result.is_on_top
 
-  // A span that's wholly hidden, as a duplicate is, needn't look at each edge in its time.
+  // A span that's wholly hidden needn't look at each edge in its time.
   if not @is_ever_on_top[index] {
     prove every moment: Moment { not is_on_top(@spans, index, moment) } by {
       top_is_stored(self, index, moment)

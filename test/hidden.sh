@@ -35,4 +35,10 @@ expect_quick "running totals, with a watch on top" 864000 \
   'row("phone", 0, s + 1, s + 1); row("watch", s, s + 1, 2)'
 expect_quick "copies of a reading that fills many gaps" 864000 \
   'if (s % 2) row("phone", 0, last, 3 * last); else row("watch", s, s + 1, 1)'
+expect_quick "running totals of the same device's seconds" 432000 \
+  'row("phone", 0, s + 1, s + 1); row("phone", s, s + 1, 1)'
+expect_quick "exports that start ever later, of the same device's seconds" 432000 \
+  'row("phone", s, last, last - s); row("phone", s, s + 1, 1)'
+expect_quick "a day's rolling count of the same device's seconds" 432000 \
+  'if (s >= 86400) row("phone", s - 86400, s, 86400); row("phone", s, s + 1, 1)'
 exit $status

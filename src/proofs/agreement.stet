@@ -1,15 +1,17 @@
 // Proves that `settle` has no choice: its claims fix every part of every reading that stays.
-import ../duplicates { duplicates_have_originals, is_included, originals_are_distinct }
+import ../duplicates { duplicates_are_right, is_included, originals_are_distinct }
 import ../gaps { counted_during, is_limited }
 import ../itinerary { Itinerary }
 import ../ledger { Account, is_best_first, spans_of, top_ones_keep, uploads_of }
 import ../readings { Reading }
+import ../summaries { is_summary }
 import ../trust { Trust }
 
-// Each of these readings is a copy of one of the others, or is included in one.
+// Each of these readings is a summary of the others, or a copy of one that may have fewer steps.
 pub spec fn adds_nothing(readings: [Reading], others: [Reading]) -> Bool {
   every reading in readings {
-    any other in others { is_included(reading, other) }
+    is_summary(others, reading)
+      or any other in others { is_included(reading, other) and reading.span == other.span }
   }
 }
 
@@ -22,7 +24,7 @@ pub spec fn readings_of(accounts: [Account]) -> [Reading] {
 }
 
 spec fn is_ranked(accounts: [Account], trust: Trust) -> Bool {
-  duplicates_have_originals(uploads_of(accounts))
+  duplicates_are_right(uploads_of(accounts), readings_of(accounts))
     and originals_are_distinct(uploads_of(accounts))
     and is_best_first(uploads_of(accounts), trust)
 }
