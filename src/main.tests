@@ -213,6 +213,34 @@ test "a summary's steps are shared among its days by time" with scenarios {
   )
 }
 
+test "a watch that was taken off doesn't hide the phone's walk" with scenarios {
+  (watch, phone, totals) = each(
+    (31, 5000, "5000,0,31,0,5031"),
+    (1000, 2000, "1000,0,2000,0,3000"),
+    (1000, 2001, "2001,0,1000,0,3001"),
+  )
+  expect_totals(
+    ["watch,04T09:00,04T10:00,{watch}", "phone,04T09:00,04T10:00,{phone}"],
+    ["Ann,2027-01-04,{totals}"],
+  )
+}
+
+test "one device's walks add up against a long reading" with scenarios {
+  expect_totals(
+    ["watch,04T00:00,05T00:00,800", "phone,04T09:00,04T09:10,900", "phone,04T17:00,04T17:10,900"],
+    ["Ann,2027-01-04,1800,0,800,0,2600"],
+  )
+}
+
+test "copies and different devices don't add up against a long reading" with scenarios {
+  walk = "04T09:00,04T09:10,900"
+  expect_totals(
+    ["watch,04T00:00,05T00:00,800", "phone,{walk}", "phone,{walk}", "ring,{walk}"],
+    ["Ann,2027-01-04,800,0,1800,900,3500"],
+    trust: "watch,phone,ring",
+  )
+}
+
 test "--trust and --desk-pace choose the device" with scenarios {
   with_tool(() => {
     hour = "2027-01-04T09:00Z,2027-01-04T10:00Z"
