@@ -178,10 +178,19 @@ fn is_duplicate(rows: [Row], index: Int) -> Bool {
   is_summary(rows, row)
 }
 
-fn beats(a: Row, b: Row, options: Options) -> Bool {
-  (pace_a, pace_b) = ((hour * a.steps).ceil_div(a.length()), (hour * b.steps).ceil_div(b.length()))
-  both_carried = min(pace_a, pace_b) > (options.desk_pace else 30)
-  if not both_carried and pace_a != pace_b { return pace_a > pace_b }
+fn Row.pace(self) -> Int { (hour * @steps).ceil_div(@length()) }
+
+fn is_carried(row: Row, originals: [Row], options: Options) -> Bool {
+  rivals = originals.filter(other => other.device != row.device and other.is_within(row))
+  row.pace() > (options.desk_pace else 30) and Device.all.all(device => {
+    rivals.filter(other => other.device == device).sum(other => other.steps) <= 2 * row.steps
+  })
+}
+
+fn beats(a: Row, b: Row, originals: [Row], options: Options) -> Bool {
+  (carried_a, carried_b) = (is_carried(a, originals, options), is_carried(b, originals, options))
+  if carried_a != carried_b { return carried_a }
+  if not carried_a and a.pace() != b.pace() { return a.pace() > b.pace() }
   (rank_a, rank_b) = (options.rank(a.device), options.rank(b.device))
   if rank_a != rank_b { return rank_a < rank_b }
   if a.device != b.device { return a.device.name < b.device.name }
@@ -193,7 +202,8 @@ fn beats(a: Row, b: Row, options: Options) -> Bool {
 fn order_of(rows: [Row], options: Options) -> List<Int> {
   var order =
     List.filled_by(rows.size, index => index).filter(index => not is_duplicate(rows, index))
-  order.sort_with((a, b) => beats(rows[a], rows[b], options))
+  originals = order.map(index => rows[index])
+  order.sort_with((a, b) => beats(rows[a], rows[b], originals, options))
   order
 }
 
@@ -387,6 +397,23 @@ test "adding summaries never changes the steps" (
     summed_up = run_command("summaries {options.arguments()}")
     expect summed_up.exit_code == 0
     expect steps_in(summed_up.stdout) == steps_in(plain.stdout)
+  })
+}
+
+test "hourly exports give at least half of the best count for each hour" (
+  counts: Map<(Few, Device), Count>,
+  options: Options,
+) with scenarios {
+  rows = counts.map((key, steps) => {
+    Row { person: :ann, device: key.1, start: key.0 * hour, written_end: (key.0 + 1) * hour, steps }
+  })
+
+  hours = rows.group_by(row => row.start).values()
+  best = hours.sum(same_hour => same_hour.map(row => row.steps).max() else 0)
+  with_files(rows, Map(), () => {
+    days = steps_in(run_command(options.arguments()).stdout)[1..]
+    kept = days.sum(day => day.split(',').list()[2].to_int() else panic("that's a number"))
+    expect best <= 2 * kept and kept <= best
   })
 }
 
