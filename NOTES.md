@@ -2,7 +2,6 @@
 
 ## Open questions
 - **Does rule 7 cover the gaps that other readings fill?** I took it to be about a reading's own gaps. If a phone fills a watch's gap, the steps during a less trusted ring's reading can still go above the ring's count, though the ring then adds none. Otherwise a device on the desk would limit another's walk, against rule 4.
-- **Should a barely carried device outrank a real walk?** For the same hour, a watch's 30 steps and a phone's 5,000 give 5,000, but 31 and 5,000 give 31. The alternative is to take a device as not carried when another counts many times more.
 - **Should doubtful input get a warning?** None of these does: a last line with no line ending, which may have been cut from 5000 to 500; a start in 1970, which spreads a reading over 57 years; and a device that matches two words of `--trust`, as "Persephone's watch" does.
 
 ## Rules that must always hold
@@ -19,7 +18,8 @@
 - Whenever steps are shared, by time or among gaps, the running count is rounded to the nearest step, with halves going up. That goes for the steps that a preferred reading keeps inside another's time too, so rule 7 is in whole steps.
 - Where a device's shorter readings only partly overlap each other, a simpler rule finds its summaries: they're added up as if they shared no moment. Shortest first, each reading adds the steps that it has beyond those already added within its time. So 100 for 9:00 to 9:40 and 200 for 9:20 to 10:00 make 300 for the hour a summary.
 - A device's own overlapping readings limit each other's gaps, as those of two devices do.
-- A device that was carried for only part of one long reading counts as carried for all of it.
+- A reading counts as carried for all of its time, or for none of it.
+- To show that a reading wasn't carried, another device's readings are added up in full, even if they partly overlap each other or weren't carried themselves.
 - A time's UTC offset only fixes the moment, and never the walker's zone.
 - A date that travel repeats gets one total, and a date that it skips gets none.
 - Paces are compared in whole steps an hour, rounded up. Where no device was carried and the paces tie, trust decides.

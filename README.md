@@ -46,7 +46,7 @@ The exit code is 1 for a mistake in a file, 2 for a wrong option or a file that 
 
 1. **Duplicates go first.** A summary is one: a reading whose own device has shorter readings wholly within its time that share no moment and add up to at least its steps. The time that they leave is free for other devices. Among the rest, a reading is a duplicate if another from the same device covers all its time with at least as many steps. Of exact copies, one stays.
 2. **Each moment goes to the most trusted device that was being carried.** `--trust` lists words to look for in device names, best first. It's `watch,phone` by default, and other devices come last.
-3. **A device is carried if it counts more than `--desk-pace` steps an hour,** which is 30 by default. Where none was carried, the most active one is counted.
+3. **A device is carried if it counts more than `--desk-pace` steps an hour,** which is 30 by default. But a reading doesn't count as carried if one other device's readings that lie wholly within its time, duplicates aside, add up to more than twice its steps. Where none was carried, the most active one is counted.
 4. **Each moment belongs to the date on the walker's clock.** A reading that's cut shares its steps by time, in whole numbers that add up.
 5. **A reading only fills its gaps with steps that aren't counted yet.** In the gaps left by readings preferred to it, it keeps the smaller of two numbers: the gaps' shares by time, and its own steps less those kept from the preferred readings during its time, but never less than 0. A preferred reading that lies partly outside counts by time, for what it keeps inside. The gaps share what's kept in proportion to their shares, and the rest of each share is overlap on that gap's day.
 
@@ -57,6 +57,8 @@ So if a watch has 3,000 steps for 9:00 to 9:30, and a phone has 3,600 for 9:00 t
 - Part of one walk can be counted twice if two devices' readings only partly overlap. A watch's 3,000 steps for 9:00 to 10:00 and a phone's same 3,000 for 9:30 to 10:30 make 4,500.
 - A long reading with more steps than its device's shorter ones replaces them, and can hide another device's walk, since a device counts as carried for all of a reading or none of it.
 - Where one device's shorter readings only partly overlap each other, they're added up in full. So a long reading can be taken for their summary though it has more steps than are kept from them.
+- A walk that lies partly outside a reading doesn't show that its device was left behind. A watch's 31 steps for 9:00 to 10:00 still win that hour from a phone's 5,000 for 9:00 to 10:01.
+- A device that counts false steps, more than twice a trusted one's, is believed.
 
 NOTES.md has the open questions and the finer rules.
 

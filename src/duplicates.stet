@@ -47,6 +47,10 @@ pub fn mark(readings: [Reading]) -> List<Upload> {
   uploads
 }
 
+pub spec fn originals_of(uploads: [Upload]) -> [Reading] {
+  uploads.filter(upload => not upload.is_duplicate).map(upload => upload.reading)
+}
+
 // The claims use this in place of `repeats`, so that a slip in that can't change them too.
 pub spec fn is_included(part: Reading, whole: Reading) -> Bool {
   whole.device == part.device

@@ -2,11 +2,14 @@
 part proofs/ledger
 
 import time { DayNumber }
-import ./duplicates { Upload, duplicates_are_right, is_included, originals_are_distinct }
+import ./duplicates {
+  Upload, duplicates_are_right, is_included, originals_are_distinct, originals_of,
+}
 import ./gaps { counted_during }
 import ./itinerary { Itinerary }
 import ./overlay { Overlay, Run, is_on_top }
 import ./readings { Reading, Span, Steps }
+import ./rivals
 import ./summaries { is_summary }
 import ./trust { Trust, preference_is_fair }
 
@@ -192,14 +195,17 @@ fn best_first(readings: [Reading], trust: Trust) -> List<Upload> {
   claim is_best_first(result, trust)
   claim every index, upload in result {
     every earlier in 0..=index {
-      upload.is_duplicate or trust.may_displace(result[earlier].reading, upload.reading)
+      upload.is_duplicate
+        or trust.may_displace(result[earlier].reading, upload.reading, originals_of(result))
     }
   } by {
-    preference_is_fair(trust, result[earlier].reading, upload.reading)
+    preference_is_fair(trust, result[earlier].reading, upload.reading, originals_of(result))
   }
 
   var uploads = duplicates.mark(readings)
-  uploads.sort_by(upload => (upload.is_duplicate, trust.preference(upload.reading)))
+  originals = uploads.filter(upload => not upload.is_duplicate).map(upload => upload.reading)
+  outcounted = rivals.find_outcounted(originals)
+  uploads.sort_by(upload => (upload.is_duplicate, trust.preference(upload.reading, outcounted)))
   uploads
 }
 
@@ -343,7 +349,11 @@ pub spec fn is_best_first(uploads: [Upload], trust: Trust) -> Bool {
     every earlier in 0..later {
       uploads[later].is_duplicate
         or (not uploads[earlier].is_duplicate
-          and trust.prefers(uploads[earlier].reading, uploads[later].reading))
+          and trust.prefers(
+            uploads[earlier].reading,
+            uploads[later].reading,
+            originals_of(uploads),
+          ))
     }
   }
 }
@@ -371,6 +381,7 @@ spec fn is_fairly_counted(
   moment: Moment,
 ) -> Bool {
   any chosen in accounts {
-    chosen.keeps(moment) and trust.may_displace(chosen.reading, rival)
+    chosen.keeps(moment)
+      and trust.may_displace(chosen.reading, rival, originals_of(uploads_of(accounts)))
   }
 }

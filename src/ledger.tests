@@ -31,6 +31,30 @@ test "a watch on the desk doesn't cancel the phone's walk" {
   ]
 }
 
+test "a watch that was left behind follows every carried device, and has the gaps" {
+  readings = [
+    reading("watch", 0, 60, 600),
+    reading("phone", 0, 10, 1201),
+    reading("ring", 50, 80, 20),
+    reading("clip", 20, 30, 10),
+  ]
+  expect settled(readings) == [
+    "phone 0-10 day 0: 1201 whole",
+    "clip 20-30 day 0: 10 whole",
+    "ring 50-80 day 0: 20 whole",
+    "watch 0-10 day 0: 100 overlap",
+    "watch 10-20 day 0: 100 prorated, 100 dropped",
+    "watch 20-30 day 0: 100 overlap",
+    "watch 30-50 day 0: 200 prorated, 200 dropped",
+    "watch 50-60 day 0: 100 overlap",
+  ]
+}
+
+test "a walk that's partly outside doesn't show that the watch was left behind" {
+  expect settled([reading("watch", 0, 60, 31), reading("phone", 0, 61, 5000)])[0]
+    == "watch 0-60 day 0: 31 whole"
+}
+
 test "a walk over midnight is cut there, and so is its copy" {
   walk = reading("watch", 1430, 1460, 1000)
   expect settled([walk, walk]) == [

@@ -244,10 +244,10 @@ test "copies and different devices don't add up against a long reading" with sce
 test "--trust and --desk-pace choose the device" with scenarios {
   with_tool(() => {
     hour = "2027-01-04T09:00Z,2027-01-04T10:00Z"
-    write_file("in", "person,device,start,end,steps\nAnn,watch,{hour},30\nAnn,phone,{hour},900")
-    phone_wins = printed(["Ann,2027-01-04,900,0,30,0,930"])
+    write_file("in", "person,device,start,end,steps\nAnn,watch,{hour},30\nAnn,phone,{hour},60")
+    phone_wins = printed(["Ann,2027-01-04,60,0,30,0,90"])
     expect run_command("--zone UTC in") == phone_wins
-    expect run_command("--zone UTC in --desk-pace 29") == printed(["Ann,2027-01-04,30,0,900,0,930"])
+    expect run_command("--zone UTC in --desk-pace 29") == printed(["Ann,2027-01-04,30,0,60,0,90"])
     expect run_command("--zone UTC in --desk-pace 29 --trust 'ring, Phone'") == CommandResult {
       ..phone_wins,
       stderr: "daily-steps: warning: \"watch\" isn't in --trust, so it's trusted least\n",

@@ -63,7 +63,7 @@ test "exports, travel and --trust agree on every spelling" (name: List<Symbol>, 
     "person,device,start,end,steps",
     "{typed[0]},{typed[1]},{hour},100",
     "{typed[2]},{typed[3]},{hour},100",
-    "{typed[4]},phone,{hour},900",
+    "{typed[4]},phone,{hour},200",
   ]
 
   scenarios.run(main.main, autostart: false, () => {
@@ -72,6 +72,6 @@ test "exports, travel and --trust agree on every spelling" (name: List<Symbol>, 
     result = run_command("--zone UTC --travel travel --trust \"{typed[6]},phone\" in")
     expect result.exit_code == 0 and result.stderr == ""
     rows = csv.reader(result.stdout, ',').read_all()
-    expect rows[1..].map(row => row[1..].join(",")) == ["2027-01-05,100,0,900,100,1100"]
+    expect rows[1..].map(row => row[1..].join(",")) == ["2027-01-05,100,0,200,100,400"]
   })
 }

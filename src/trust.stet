@@ -1,5 +1,6 @@
 // Which reading to believe when several cover the same moment.
 import ./readings { Reading, Steps }
+import ./rivals { is_outcounted }
 
 const micros_per_hour = 3_600_000_000
 
@@ -21,17 +22,33 @@ pub fn Trust.rank(self, device: Str) -> Int {
 
 pub fn Trust.lists(self, device: Str) -> Bool { @rank(device) < @devices.size }
 
-pub spec fn Trust.is_carried(self, reading: Reading) -> Bool {
+// `originals` has all the walker's readings that aren't duplicates.
+pub spec fn Trust.is_carried(self, reading: Reading, originals: [Reading]) -> Bool {
   reading.steps * 3_600_000_000 > @desk_pace * reading.span.micros()
+    and not is_outcounted(originals, reading)
 }
 
-// Returns a sort key that puts the reading to believe first. Carried readings are equally active,
-// so trust decides among them. The rest go by pace, which leaves those with no steps for last. The
-// key's other parts break ties, so that the order of the exports doesn't matter.
-pub fn Trust.preference(self, reading: Reading) -> (i128, Int, Str, Int, Moment, Moment) {
-  activity = min(hourly_pace(reading), i128(@desk_pace) + 1)
+// Returns a sort key that puts the reading to believe first. Trust decides among the carried ones.
+// The rest follow by pace, which leaves those with no steps for last. The key's other parts break
+// ties, so that the order of the exports doesn't matter.
+pub fn Trust.preference(
+  self,
+  reading: Reading,
+  outcounted: Set<Reading>,
+) -> (Bool, i128, Int, Str, Int, Moment, Moment) {
+  pace = hourly_pace(reading)
+  is_carried = pace > @desk_pace and not outcounted.has(reading)
+  activity = if is_carried { 0 } else { pace }
   span = reading.span
-  (-activity, @rank(reading.device), reading.device[..], -reading.steps, span.start, span.end)
+  (
+    not is_carried,
+    -activity,
+    @rank(reading.device),
+    reading.device[..],
+    -reading.steps,
+    span.start,
+    span.end,
+  )
 }
 
 // This rounds up, so that only a reading with no steps has a pace of 0.
@@ -46,11 +63,9 @@ fn hourly_pace(reading: Reading) -> i128 {
 }
 
 // The order of README.md and NOTES.md, stated without the sort key.
-pub spec fn Trust.prefers(self, a: Reading, b: Reading) -> Bool {
-  if not (@is_carried(a) and @is_carried(b)) and pace_of(a) != pace_of(b) {
-    return pace_of(a) > pace_of(b)
-  }
-
+pub spec fn Trust.prefers(self, a: Reading, b: Reading, originals: [Reading]) -> Bool {
+  if @is_carried(a, originals) != @is_carried(b, originals) { return @is_carried(a, originals) }
+  if not @is_carried(a, originals) and pace_of(a) != pace_of(b) { return pace_of(a) > pace_of(b) }
   if @rank(a.device) != @rank(b.device) { return @rank(a.device) < @rank(b.device) }
   if a.device != b.device { return a.device < b.device }
   if a.steps != b.steps { return a.steps > b.steps }
@@ -62,14 +77,24 @@ spec fn pace_of(reading: Reading) -> Int {
 }
 
 // What a walker may expect when `chosen` is counted in place of `other`.
-pub spec fn Trust.may_displace(self, chosen: Reading, other: Reading) -> Bool {
-  if @is_carried(other) {
-    @is_carried(chosen) and @rank(chosen.device) <= @rank(other.device)
+pub spec fn Trust.may_displace(
+  self,
+  chosen: Reading,
+  other: Reading,
+  originals: [Reading],
+) -> Bool {
+  if @is_carried(other, originals) {
+    @is_carried(chosen, originals) and @rank(chosen.device) <= @rank(other.device)
   } else {
     chosen.steps > 0 or other.steps == 0
   }
 }
 
-pub proof fn preference_is_fair(trust: Trust, chosen: Reading, other: Reading) {
-  claim if trust.preference(chosen) <= trust.preference(other) { trust.may_displace(chosen, other) }
+pub proof fn preference_is_fair(
+  trust: Trust,
+  chosen: Reading,
+  other: Reading,
+  originals: [Reading],
+) {
+  claim if trust.prefers(chosen, other, originals) { trust.may_displace(chosen, other, originals) }
 }

@@ -1,5 +1,5 @@
 // Proves that `settle` has no choice: its claims fix every part of every reading that stays.
-import ../duplicates { duplicates_are_right, is_included, originals_are_distinct }
+import ../duplicates { duplicates_are_right, is_included, originals_are_distinct, originals_of }
 import ../gaps { counted_during, is_limited }
 import ../itinerary { Itinerary }
 import ../ledger { Account, is_best_first, spans_of, top_ones_keep, uploads_of }
@@ -78,7 +78,11 @@ proof fn those_before_stay(accounts: [Account], index: Int, trust: Trust) {
 
   claim every earlier in 0..index {
     stays(accounts, earlier)
-      and trust.prefers(accounts[earlier].reading, accounts[index].reading)
+      and trust.prefers(
+        accounts[earlier].reading,
+        accounts[index].reading,
+        originals_of(uploads_of(accounts)),
+      )
       and accounts[earlier].reading != accounts[index].reading
   }
 }
