@@ -1,5 +1,7 @@
 // These tests run the real main on a simulated machine.
+import time
 import server/scenarios { CommandResult, run_command, start_command, write_file }
+import ./samples
 
 const watch_export: [u8] = embed "../example/watch.csv"
 const phone_export: [u8] = embed "../example/phone.csv"
@@ -305,6 +307,24 @@ test "a name that matches nothing gets one warning" with scenarios {
       `daily-steps: warning: "Bo" has travel but no readings`,
       `daily-steps: warning: "iphone" isn't in --trust, so it's trusted least`,
     ]
+  })
+}
+
+fn reset_warning(file: Str, line: Int) -> Text {
+  "daily-steps: warning: {file}: line {line}: this reading lasts more than 31 days, so check the"
+    + " device's clock\n"
+}
+
+test "a reading of 32 days is counted, with a warning" with scenarios {
+  days = List.filled_by(32, day => time.date(samples.at("2026-12-04T00:00:00Z") + day * 24h))
+  rows = days.map(date => "Ann,{date},100,100,0,0,100").join("\n")
+  with_tool(() => {
+    write_file(
+      "reset.csv",
+      "person,device,start,end,steps\nAnn,watch,2026-12-04T00:00Z,2027-01-05T00:00Z,3200\n",
+    )
+    expect run_command("--zone Europe/London reset.csv")
+      == CommandResult { ..printed([rows]), stderr: reset_warning("reset.csv", 2) }
   })
 }
 
