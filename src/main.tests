@@ -328,6 +328,43 @@ test "a reading of 32 days is counted, with a warning" with scenarios {
   })
 }
 
+table Length | duration: Duration | is_too_long: Bool {
+  an_hour    | 1h                 | false
+  the_limit  | 744h               | false
+  just_over  | 744h + 1us         | true
+  a_year     | 8760h              | true
+}
+
+// The rows have the same end, and their starts are in another zone's time.
+fn export_lasting(lengths: [Length]) -> Text {
+  end = samples.at("2027-01-04T09:00:00Z")
+  rows = lengths.map(length => {
+    start = "{time.Timestamp.of(end - length.duration + 2h)}".replace("Z", "+02:00")
+    "Ann,watch,{start},{end},100\n"
+  })
+
+  "person,device,start,end,steps\n{rows.join("")}"
+}
+
+test "each file warns of just its first reading of over 31 days" (files: [List<Length>; 2])
+    with scenarios {
+  with_tool(() => {
+    var warnings = ""
+    for number, lengths in files {
+      write_file("in{number}", export_lasting(lengths))
+      if lengths.find_where(length => length.is_too_long) is some(index) {
+        warnings.add(reset_warning("in{number}", index + 2))
+      }
+    }
+
+    result = run_command("--zone UTC in0 in1 in0")
+    expect result.exit_code == 0 and result.stderr == warnings
+
+    // A file that's refused leaves just its own message.
+    expect run_command("--zone UTC in0 in1 x") == refused(2, "x: no such file or folder")
+  })
+}
+
 test "a mistake prints no totals" with scenarios {
   with_tool(() => {
     write_file("bad", "person,device,start,end,steps\nAnn,,,,")
