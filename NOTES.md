@@ -1,8 +1,7 @@
 # Notes
 
 ## Open questions
-- **Does rule 7 cover the gaps that other readings fill?** I took it to be about a reading's own gaps. If a phone fills a watch's gap, the steps during a less trusted ring's reading can still go above the ring's count, though the ring then adds none. Otherwise a device on the desk would limit another's walk, against rule 4.
-- **Should doubtful input get a warning?** None of these does: a last line with no line ending, which may have been cut from 5000 to 500; a start in 1970, which spreads a reading over 57 years; and a device that matches two words of `--trust`, as "Persephone's watch" does.
+None.
 
 ## Rules that must always hold
 1. No moment of my day is counted from two devices.
@@ -11,7 +10,7 @@
 4. A device that recorded nothing never cancels a walk that another device recorded, and takes no steps from it.
 5. Each moment is counted from the most trusted device that I was carrying, and its gaps are filled from the others.
 6. Uploading the same readings again, in any order, never changes my steps.
-7. Filling a reading's gaps never lifts the steps counted during that reading above its own count.
+7. A reading that fills its own gaps never lifts the steps counted during it above its own count.
 8. Adding a device's summary of readings that I've already given never changes my steps.
 
 ## Other rules
@@ -23,10 +22,12 @@
 - A time's UTC offset only fixes the moment, and never the walker's zone.
 - A date that travel repeats gets one total, and a date that it skips gets none.
 - Paces are compared in whole steps an hour, rounded up. Where no device was carried and the paces tie, trust decides.
+- A device that matches two words of `--trust` takes the better one, with no warning.
 - Devices of the same rank are preferred in the order of their names. Where two readings of one device overlap, the one with more steps is preferred, and then the earlier.
 - A day that no reading touches has no row, since a missing upload isn't a day of no steps.
 - Times are read to the microsecond. A second may have up to nine decimals, and the last three are dropped.
 - A reading includes its start and not its end. One whose end equals its start lasts one second.
+- A file's last line needs no line ending, and gets no warning.
 - A file is refused if it repeats a column that's needed, or if a row has more or fewer cells than the header.
 - Times must be in the years 1 to 9998, and all of a person's recorded steps must add up to less than 2^63.
 - In names, any run of spaces counts as one space, ’ as ', and the Turkish ı and İ as i. So Sıla and Sila are one person, since both may be written SILA.

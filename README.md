@@ -40,7 +40,7 @@ Bo,2027-01-09T07:00Z,Europe/London
 Ann,,Europe/Paris
 ```
 
-The exit code is 1 for a mistake in a file, 2 for a wrong option or a file that can't be read, and 3 if output was lost. Nothing is printed until all the input has been checked. A traveler with no readings, or a device that `--trust` doesn't match, gets a warning on standard error.
+The exit code is 1 for a mistake in a file, 2 for a wrong option or a file that can't be read, and 3 if output was lost. Nothing is printed until all the input has been checked. A traveler with no readings, or a device that `--trust` doesn't match, gets a warning on standard error. So does the first reading in each file that lasts more than 31 times 24 hours, since its device's clock may have been reset. It's still counted.
 
 ## How steps are counted
 

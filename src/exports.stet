@@ -2,6 +2,9 @@
 import ./input { BadInput }
 import ./readings { Reading, Span, Steps }
 
+// A longer reading may come from a device whose clock was reset.
+pub const max_likely_days = 31
+
 pub type Walker {
   pub readonly name: Text,
   pub readonly readings: List<Reading> = [],
@@ -13,8 +16,10 @@ pub type Exports { pub readonly walkers: Map<Text, Walker> }
 
 pub fn Exports.new() -> Exports { Exports { walkers: Map() } }
 
-pub fn Exports.add(edit self, text: Str) {
-  input.each_row(text, ["person", "device", "start", "end", "steps"], cells => {
+// Returns the line of the first reading that lasts more than `max_likely_days`, if any does.
+pub fn Exports.add(edit self, text: Str) -> Int? {
+  var overlong_line: Int? = none
+  input.each_row(text, ["person", "device", "start", "end", "steps"], (line, cells) => {
     [name, device, start, end, steps] = cells
     person = input.name_key("person", name)
     reading = Reading {
@@ -23,11 +28,17 @@ pub fn Exports.add(edit self, text: Str) {
       steps: parse_steps(steps),
     }
 
+    if overlong_line is none and reading.span.end - reading.span.start > max_likely_days * 24h {
+      overlong_line = line
+    }
+
     edit walker = @walkers.get_or_insert_by(person, () => Walker { name })
     walker.recorded = walker.recorded.checked_add(reading.steps)
       else fail BadInput { message: "this person has too many steps to add up" }
     walker.readings.push(reading)
   })
+
+  overlong_line
 }
 
 fn parse_span(start_cell: Str, end_cell: Str) -> Span {

@@ -7,7 +7,7 @@ const hour = "2027-01-04T09:00Z,2027-01-04T10:00Z"
 
 fn read(text: Str) -> Exports {
   var exports = Exports()
-  exports.add(text)
+  _ = exports.add(text)
   exports
 }
 

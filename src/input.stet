@@ -8,10 +8,10 @@ const padding = ascii_set(" \t")
 
 pub data BadInput { message: Text }
 
-// Calls `handle` with each row's cells in the given columns, and adds its line number to any
-// failure. The header is read here because `csv.named_reader` refuses any name that's repeated,
-// even among the columns that are ignored.
-pub fn each_row<n>(text: Str, columns: [Str; n], handle: fn([Str; n]) fails BadInput) {
+// Calls `handle` with each row's line number and its cells in the given columns, and adds that
+// number to any failure. The header is read here because `csv.named_reader` refuses any name that's
+// repeated, even among the columns that are ignored.
+pub fn each_row<n>(text: Str, columns: [Str; n], handle: fn(Int, [Str; n]) fails BadInput) {
   var reader = csv.reader(text, ',')
   header: List<Text> = if next_row(edit reader) { reader.row } else { [] }
   positions = columns.map(column => find_column(header, column))
@@ -23,7 +23,7 @@ pub fn each_row<n>(text: Str, columns: [Str; n], handle: fn([Str; n]) fails BadI
 
     var cells: [Str; n] = [""; n]
     for index, position in positions { cells[index] = reader.row[position].trim_chars(padding) }
-    handle(cells) catch e { fail on_line(reader.line, e.message) }
+    handle(reader.line, cells) catch e { fail on_line(reader.line, e.message) }
   }
 }
 

@@ -3,7 +3,7 @@ import cli
 import io
 import system
 import tzdata
-import ./exports { Exports }
+import ./exports { Exports, max_likely_days }
 import ./input { BadInput }
 import ./ledger
 import ./names
@@ -51,7 +51,19 @@ fn run(options: Options) {
   trust = parse_trust(options)
   var exports = Exports(), travel = Travel(home)
   if options.travel is some(file) { read_file(file, text => travel.add(text)) }
-  for file in options.exports { read_file(file, text => exports.add(text)) }
+  var overlong = List<Text>()
+  for file in options.exports {
+    read_file(file, text => {
+      if exports.add(text) is some(line) { overlong.push_unique("{file.text()}: line {line}") }
+    })
+  }
+
+  for place in overlong {
+    warn(
+      "{place}: this reading lasts more than {max_likely_days} days, so check the device's clock"
+    )
+  }
+
   warn_of_unmatched_names(exports, travel, trust)
 
   io.with_stdout(print => {

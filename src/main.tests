@@ -387,7 +387,7 @@ test "damaged input is read or refused" (position: u16, new_byte: u8?) {
   var damaged = copy watch_export, exports = Exports()
   index = Int(position) % damaged.size
   if new_byte is some(byte) { damaged[index] = byte } else { damaged.truncate(index) }
-  exports.add(damaged.utf8_lossy()) catch e {
+  _ = exports.add(damaged.utf8_lossy()) catch e {
     expect e.message.starts_with("line ") or e.message.starts_with("the header ")
   }
 }

@@ -13,7 +13,7 @@ pub type Travel { pub readonly travelers: Map<Text, Traveler>, default_home: Zon
 pub fn Travel.new(take default_home: Zone) -> Travel { Travel { travelers: Map(), default_home } }
 
 pub fn Travel.add(edit self, text: Str) {
-  input.each_row(text, ["person", "since", "zone"], cells => {
+  input.each_row(text, ["person", "since", "zone"], (_, cells) => {
     [name, since_cell, zone_name] = cells
     person = input.name_key("person", name)
     since: Moment? = if since_cell.is_empty() { none } else { input.moment("since", since_cell) }
