@@ -11,7 +11,7 @@ import ./overlay { Overlay, Run, is_on_top }
 import ./readings { Reading, Span, Steps }
 import ./rivals
 import ./summaries { is_summary }
-import ./trust { Trust, preference_is_fair }
+import ./trust { Trust, is_stray, preference_is_fair, strays_lose }
 
 // A reading that's kept in one piece is `whole`, and what's kept of one that was cut is `prorated`.
 pub table Fate | is_kept: Bool {
@@ -78,10 +78,24 @@ pub fn settle(readings: [Reading], trust: Trust, itinerary: Itinerary) -> List<A
     every reading in readings {
       if reading.span.has(moment) and not is_summary(readings, reading) {
         any original in readings {
-          is_included(reading, original) and is_fairly_counted(result, trust, original, moment)
+          is_included(reading, original)
+            and is_fairly_counted(result, trust, original, moment, originals_of(uploads_of(result)))
         }
       }
     }
+  }
+
+  // A few stray steps never take a moment from a walk that stays and lies within their reading.
+  claim every walk in result {
+    every stray in result {
+      every moment: Moment {
+        if not walk.is_duplicate() and walk.reading.span.has(moment) and stray.keeps(moment) {
+          not is_stray(stray.reading, walk.reading)
+        }
+      }
+    }
+  } by {
+    strays_keep_out(result, trust)
   }
 
   // A reading never adds steps that lift those counted during its time above its own count.
@@ -116,6 +130,7 @@ pub fn settle(readings: [Reading], trust: Trust, itinerary: Itinerary) -> List<A
   claim every index, walk in result {
     if is_only_walk(result, index) { walk.kept() == walk.reading.steps }
   } by {
+    only_walk_is_no_summary(result, readings, index)
     only_walk_is_whole(result, index)
   }
 
@@ -128,7 +143,7 @@ pub fn settle(readings: [Reading], trust: Trust, itinerary: Itinerary) -> List<A
   prove every moment: Moment {
     every index, upload in uploads {
       if not upload.is_duplicate and upload.reading.span.has(moment) {
-        is_fairly_counted(accounts, trust, upload.reading, moment)
+        is_fairly_counted(accounts, trust, upload.reading, moment, originals_of(uploads))
       }
     }
   } by {
@@ -170,8 +185,8 @@ pub fn settle(readings: [Reading], trust: Trust, itinerary: Itinerary) -> List<A
 
   prove every moment: Moment {
     every upload in uploads {
-      if is_fairly_counted(before, trust, upload.reading, moment) {
-        is_fairly_counted(accounts, trust, upload.reading, moment)
+      if is_fairly_counted(before, trust, upload.reading, moment, originals_of(uploads)) {
+        is_fairly_counted(accounts, trust, upload.reading, moment, originals_of(uploads))
       }
     }
   }
@@ -204,8 +219,20 @@ fn best_first(readings: [Reading], trust: Trust) -> List<Upload> {
 
   var uploads = duplicates.mark(readings)
   originals = uploads.filter(upload => not upload.is_duplicate).map(upload => upload.reading)
+  prove originals == originals_of(uploads)
   outcounted = rivals.find_outcounted(originals)
+  spec marked = uploads
   uploads.sort_by(upload => (upload.is_duplicate, trust.preference(upload.reading, outcounted)))
+  prove every upload in uploads {
+    upload.is_duplicate
+      or outcounted.has(upload.reading)
+        == rivals.is_outcounted(originals_of(uploads), upload.reading)
+  } by {
+    prove upload.is_duplicate or originals_of(marked).has(upload.reading)
+    same_originals(uploads, marked)
+    rivals.order_is_ignored(originals_of(uploads), originals_of(marked), upload.reading)
+  }
+
   uploads
 }
 
@@ -379,9 +406,9 @@ spec fn is_fairly_counted(
   trust: Trust,
   rival: Reading,
   moment: Moment,
+  originals: [Reading],
 ) -> Bool {
   any chosen in accounts {
-    chosen.keeps(moment)
-      and trust.may_displace(chosen.reading, rival, originals_of(uploads_of(accounts)))
+    chosen.keeps(moment) and trust.may_displace(chosen.reading, rival, originals)
   }
 }

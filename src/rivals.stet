@@ -5,24 +5,47 @@ import ./readings { Reading, Steps }
 pub fn find_outcounted(take originals: List<Reading>) -> Set<Reading> {
   claim every reading in old originals {
     result.has(reading) == is_outcounted(old originals, reading)
+  } by {
+    order_is_ignored(originals, old originals, reading)
   }
 
   originals.sort_by(reading => reading.span.start)
-  Set.of(originals.filter(reading => {
-    first = originals.partition_point(other => other.span.start < reading.span.start)
-    end = originals.partition_point(other => other.span.start < reading.span.end)
-    has_twice_the_steps(originals[first..end], reading)
-  }))
+  var outcounted = Set<Reading>()
+  for index, reading in originals {
+    invariant every found in outcounted { is_outcounted(originals, found) }
+    invariant every done in originals[..index] {
+      outcounted.has(done) or not is_outcounted(originals, done)
+    }
+
+    if has_rival(originals, reading) { outcounted.add(reading) }
+  }
+
+  outcounted
 }
 
-fn has_twice_the_steps(nearby: [Reading], reading: Reading) -> Bool {
-  claim result == is_outcounted(nearby, reading)
+fn has_rival(by_start: [Reading], reading: Reading) -> Bool {
+  proved require every later in 0..by_start.size {
+    every earlier in 0..later { by_start[earlier].span.start <= by_start[later].span.start }
+  }
 
+  claim result == is_outcounted(by_start, reading)
+
+  first = by_start.partition_point(other => other.span.start < reading.span.start)
+  end = by_start.partition_point(other => other.span.start < reading.span.end)
   var totals = Map<Text, Steps>()
-  for other in nearby {
+  for index, other in by_start[first..end] {
+    invariant not totals.has(reading.device) and every device: Text {
+      device == reading.device
+        or (totals.get(device) else 0) == steps_within(by_start[..first + index], device, reading)
+    }
+
     if reading.span.covers(other.span) and other.device != reading.device {
       totals.get_or_insert(other.device, 0) += other.steps
     }
+  }
+
+  prove every device: Text {
+    steps_within(by_start[..end], device, reading) == steps_within(by_start, device, reading)
   }
 
   totals.any((_, total) => total > 2 * i128(reading.steps))
@@ -31,9 +54,8 @@ fn has_twice_the_steps(nearby: [Reading], reading: Reading) -> Bool {
 // One other device's readings within its time add up to more than twice its steps.
 pub spec fn is_outcounted(originals: [Reading], reading: Reading) -> Bool {
   opaque
-  any rival in originals {
-    rival.device != reading.device
-      and steps_within(originals, rival.device, reading) > 2 * reading.steps
+  any device: Text {
+    device != reading.device and steps_within(originals, device, reading) > 2 * reading.steps
   }
 }
 
@@ -42,4 +64,22 @@ spec fn steps_within(originals: [Reading], device: Str, reading: Reading) -> Int
     is_within = reading.span.start <= other.span.start and other.span.end <= reading.span.end
     if other.device == device and is_within { other.steps } else { 0 }
   })
+}
+
+pub proof fn order_is_ignored(a: [Reading], b: [Reading], reading: Reading) {
+  require is_permutation(a, b)
+
+  claim is_outcounted(a, reading) == is_outcounted(b, reading)
+
+  prove every device: Text {
+    steps_within(a, device, reading) == steps_within(b, device, reading)
+  }
+}
+
+pub proof fn one_walk_is_enough(originals: [Reading], reading: Reading, walk: Reading) {
+  require originals.has(walk), walk.device != reading.device, reading.span.covers(walk.span)
+
+  claim if walk.steps > 2 * reading.steps { is_outcounted(originals, reading) }
+
+  prove steps_within(originals, walk.device, reading) >= walk.steps
 }

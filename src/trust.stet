@@ -98,3 +98,26 @@ pub proof fn preference_is_fair(
 ) {
   claim if trust.prefers(chosen, other, originals) { trust.may_displace(chosen, other, originals) }
 }
+
+// It has less than half of the steps that another device counted for a walk within its time. Paces
+// are compared in whole steps, so a walk has to be above one step an hour.
+pub spec fn is_stray(reading: Reading, walk: Reading) -> Bool {
+  reading.device != walk.device
+    and reading.span.covers(walk.span)
+    and 2 * reading.steps < walk.steps
+    and pace_of(walk) > 1
+}
+
+pub proof fn strays_lose(trust: Trust, stray: Reading, walk: Reading, originals: [Reading]) {
+  require originals.has(walk), is_stray(stray, walk)
+
+  claim not trust.prefers(stray, walk, originals)
+
+  rivals.one_walk_is_enough(originals, stray, walk)
+  prove (pace_of(stray) - 1) * stray.span.micros() < stray.steps * 3_600_000_000
+  prove walk.steps * 3_600_000_000 <= pace_of(walk) * walk.span.micros()
+  prove walk.steps * 3_600_000_000 <= pace_of(walk) * stray.span.micros()
+  prove 2 * (pace_of(stray) - 1) < pace_of(walk)
+  prove stray.steps * 3_600_000_000 * 2 < pace_of(walk) * stray.span.micros()
+  prove pace_of(stray) < pace_of(walk)
+}

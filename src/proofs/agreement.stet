@@ -4,16 +4,9 @@ import ../gaps { counted_during, is_limited }
 import ../itinerary { Itinerary }
 import ../ledger { Account, is_best_first, spans_of, top_ones_keep, uploads_of }
 import ../readings { Reading }
-import ../summaries { is_summary }
+import ../rivals
+import ../summaries { adds_nothing, is_copy, is_summary }
 import ../trust { Trust }
-
-// Each of these readings is a summary of the others, or a copy of one that may have fewer steps.
-pub spec fn adds_nothing(readings: [Reading], others: [Reading]) -> Bool {
-  every reading in readings {
-    is_summary(others, reading)
-      or any other in others { is_included(reading, other) and reading.span == other.span }
-  }
-}
 
 pub spec fn stays(accounts: [Account], index: Int) -> Bool {
   0 <= index < accounts.size and not accounts[index].is_duplicate()
@@ -24,9 +17,24 @@ pub spec fn readings_of(accounts: [Account]) -> [Reading] {
 }
 
 spec fn is_ranked(accounts: [Account], trust: Trust) -> Bool {
-  duplicates_are_right(uploads_of(accounts), readings_of(accounts))
+  originals_are_distinct(uploads_of(accounts)) and is_best_first(uploads_of(accounts), trust)
+}
+
+spec fn originals_in(accounts: [Account]) -> [Reading] { originals_of(uploads_of(accounts)) }
+
+// Every reading that stays in `a` also stays in `b`.
+pub spec fn stay_in(a: [Account], b: [Account]) -> Bool {
+  every index in 0..a.size {
+    if stays(a, index) {
+      any at in 0..b.size { stays(b, at) and b[at].reading == a[index].reading }
+    }
+  }
+}
+
+pub spec fn is_marked(accounts: [Account], readings: [Reading]) -> Bool {
+  is_permutation(readings_of(accounts), readings)
+    and duplicates_are_right(uploads_of(accounts), readings)
     and originals_are_distinct(uploads_of(accounts))
-    and is_best_first(uploads_of(accounts), trust)
 }
 
 spec fn is_cut(account: Account, itinerary: Itinerary) -> Bool {
@@ -52,7 +60,7 @@ pub proof fn ledgers_agree(
   itinerary: Itinerary,
 ) {
   require is_settled(a, trust, itinerary), is_settled(b, trust, itinerary)
-  require adds_nothing(readings_of(a), readings_of(b)), adds_nothing(readings_of(b), readings_of(a))
+  require stay_in(a, b), stay_in(b, a)
   require count >= 0
 
   claim every index in 0..count {
@@ -78,45 +86,94 @@ proof fn those_before_stay(accounts: [Account], index: Int, trust: Trust) {
 
   claim every earlier in 0..index {
     stays(accounts, earlier)
-      and trust.prefers(
-        accounts[earlier].reading,
-        accounts[index].reading,
-        originals_of(uploads_of(accounts)),
-      )
+      and trust.prefers(accounts[earlier].reading, accounts[index].reading, originals_in(accounts))
       and accounts[earlier].reading != accounts[index].reading
   }
 }
 
-proof fn original_is_found(accounts: [Account], reading: Reading, trust: Trust) {
-  require is_ranked(accounts, trust),
-    any other in readings_of(accounts) { is_included(reading, other) }
+// What a reading that's no summary repeats is no summary either, so it has an original.
+proof fn original_is_found(
+  accounts: [Account],
+  own: [Reading],
+  others: [Reading],
+  reading: Reading,
+) {
+  require is_marked(accounts, own), adds_nothing(own, others), adds_nothing(others, own)
+  require others.has(reading), not is_summary(others, reading)
 
   claim any at in 0..accounts.size {
     stays(accounts, at) and is_included(reading, accounts[at].reading)
   }
+
+  summaries.summaries_agree(own, others, reading)
+  if readings_of(accounts).find_where(other => is_copy(reading, other)) is some(at) {
+    summaries.copy_of_summary_is_one(own, reading, accounts[at].reading)
+    prove uploads_of(accounts)[at].reading == accounts[at].reading
+  }
 }
 
 // What includes a reading that stays is itself included in one that stays, which must be the first.
-proof fn stays_in_both(a: [Account], b: [Account], index: Int, trust: Trust) {
-  require is_ranked(a, trust), is_ranked(b, trust), stays(a, index)
-  require adds_nothing(readings_of(a), readings_of(b)), adds_nothing(readings_of(b), readings_of(a))
+pub proof fn same_ones_stay(a: [Account], own: [Reading], b: [Account], others: [Reading]) {
+  require is_marked(a, own), is_marked(b, others)
+  require adds_nothing(own, others), adds_nothing(others, own)
 
-  claim any at in 0..b.size { stays(b, at) and b[at].reading == a[index].reading }
+  claim stay_in(a, b)
 
-  original_is_found(b, readings_of(a)[index], trust)
-  prove every at in 0..b.size {
-    if stays(b, at) and is_included(a[index].reading, b[at].reading) {
-      b[at].reading == a[index].reading
+  prove every index in 0..a.size {
+    if stays(a, index) {
+      any at in 0..b.size { stays(b, at) and b[at].reading == a[index].reading }
     }
   } by {
-    original_is_found(a, readings_of(b)[at], trust)
+    original_is_found(b, others, own, uploads_of(a)[index].reading)
+    prove every at in 0..b.size {
+      if stays(b, at) and is_included(a[index].reading, b[at].reading) {
+        b[at].reading == a[index].reading
+      }
+    } by {
+      original_is_found(a, own, others, uploads_of(b)[at].reading)
+    }
   }
+}
+
+// Each ledger has each reading that stays just once, so the same ones are outcounted.
+proof fn same_ones_are_outcounted(a: [Account], b: [Account]) {
+  require originals_are_distinct(uploads_of(a)), originals_are_distinct(uploads_of(b))
+  require stay_in(a, b), stay_in(b, a)
+
+  claim every reading: Reading {
+    rivals.is_outcounted(originals_in(a), reading) == rivals.is_outcounted(originals_in(b), reading)
+  } by {
+    rivals.order_is_ignored(originals_in(a), originals_in(b), reading)
+  }
+
+  prove every reading: Reading {
+    originals_in(a).count_of(reading) == originals_in(b).count_of(reading)
+  } by {
+    stays_once(a, a.size, reading)
+    stays_once(b, b.size, reading)
+  }
+
+  prove is_permutation(originals_in(a), originals_in(b))
+}
+
+proof fn stays_once(accounts: [Account], count: Int, reading: Reading) {
+  require originals_are_distinct(uploads_of(accounts)), 0 <= count <= accounts.size
+
+  spec does_stay = any at in 0..count { stays(accounts, at) and accounts[at].reading == reading }
+  claim originals_in(accounts[..count]).count_of(reading) == if does_stay { 1 } else { 0 }
+
+  if count == 0 { return }
+  stays_once(accounts, count - 1, reading)
+  last = uploads_of(accounts)[count - 1]
+  prove uploads_of(accounts[..count]) == uploads_of(accounts[..count - 1]) + [last]
+  prove originals_in(accounts[..count])
+    == originals_in(accounts[..count - 1]) + originals_of([last])
 }
 
 // Each ledger's next reading is somewhere in the other, and they can't each be preferred.
 proof fn same_reading_is_next(a: [Account], b: [Account], index: Int, trust: Trust) {
   require is_ranked(a, trust), is_ranked(b, trust)
-  require adds_nothing(readings_of(a), readings_of(b)), adds_nothing(readings_of(b), readings_of(a))
+  require stay_in(a, b), stay_in(b, a)
   require every at in 0..index {
     stays(a, at) == stays(b, at) and (not stays(a, at) or a[at] == b[at])
   }
@@ -125,13 +182,12 @@ proof fn same_reading_is_next(a: [Account], b: [Account], index: Int, trust: Tru
 
   if not stays(a, index) { return }
   those_before_stay(a, index, trust)
-  stays_in_both(a, b, index, trust)
+  same_ones_are_outcounted(a, b)
   prove every at in 0..b.size {
     if stays(b, at) and b[at].reading == a[index].reading { at == index }
   } by {
     those_before_stay(b, at, trust)
     those_before_stay(b, index, trust)
-    stays_in_both(b, a, index, trust)
     prove every back in 0..a.size {
       if stays(a, back) and a[back].reading == b[index].reading { at == index }
     } by {
@@ -143,6 +199,7 @@ proof fn same_reading_is_next(a: [Account], b: [Account], index: Int, trust: Tru
 proof fn same_moments_are_kept(a: [Account], b: [Account], index: Int) {
   require top_ones_keep(a), top_ones_keep(b), 0 <= index < min(a.size, b.size)
   require a[..index] == b[..index], a[index].reading == b[index].reading
+  require stays(a, index), stays(b, index)
 
   claim every moment: Moment { a[index].keeps(moment) == b[index].keeps(moment) }
 }

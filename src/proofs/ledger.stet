@@ -93,3 +93,53 @@ proof fn whole_part_keeps_all(accounts: [Account], index: Int) {
     }
   }
 }
+
+proof fn same_originals(a: [Upload], b: [Upload]) {
+  require is_permutation(a, b)
+
+  claim is_permutation(originals_of(a), originals_of(b))
+
+  permutation_filter(a, b, upload => not upload.is_duplicate)
+  permutation_map(
+    a.filter(upload => not upload.is_duplicate),
+    b.filter(upload => not upload.is_duplicate),
+    upload => upload.reading,
+  )
+}
+
+proof fn only_walk_is_no_summary(accounts: [Account], readings: [Reading], index: Int) {
+  require is_only_walk(accounts, index)
+  require is_permutation(accounts.map(account => account.reading), readings)
+
+  claim accounts[index].reading.steps == 0 or not is_summary(readings, accounts[index].reading)
+
+  summaries.summary_has_a_walk(readings, accounts[index].reading)
+}
+
+proof fn strays_keep_out(accounts: [Account], trust: Trust) {
+  require top_ones_keep(accounts), is_best_first(uploads_of(accounts), trust)
+
+  claim every walk in accounts {
+    every stray in accounts {
+      every moment: Moment {
+        if not walk.is_duplicate() and walk.reading.span.has(moment) and stray.keeps(moment) {
+          not is_stray(stray.reading, walk.reading)
+        }
+      }
+    }
+  }
+
+  originals = originals_of(uploads_of(accounts))
+  prove every later, walk in accounts {
+    every earlier in 0..later {
+      if not walk.is_duplicate() { not is_stray(accounts[earlier].reading, walk.reading) }
+    }
+  } by {
+    prove uploads_of(accounts)[later].reading == walk.reading and originals.has(walk.reading)
+    if is_stray(accounts[earlier].reading, walk.reading) {
+      strays_lose(trust, accounts[earlier].reading, walk.reading, originals)
+    }
+  }
+
+  prove every index, walk in accounts { spans_of(accounts)[index] == walk.reading.span }
+}

@@ -1,39 +1,100 @@
-// Proves that neither repeated uploads nor the order of the readings can change a walker's steps.
+// Proves that no repeated upload, summary or order of the readings can change a walker's steps.
 import time { DayNumber }
 import ../itinerary { Itinerary }
 import ../ledger { Account, Fate, settle }
 import ../readings { Reading }
+import ../summaries { adds_nothing, is_copy, is_summary, sums_up_some }
 import ../totals { DayTotal, are_in_order, by_day, steps_of, steps_on, touches }
 import ../trust { Trust }
-import ./agreement { adds_nothing, is_settled, ledgers_agree, readings_of, stays }
+import ./agreement { is_settled, ledgers_agree, same_ones_stay, stays }
 
-// The two may differ in their order, in exact copies, and in readings that others include.
+// The two may differ in their order, and in copies that have the same steps or fewer.
 pub proof fn repeats_change_no_steps(
   a: [Reading],
   b: [Reading],
   trust: Trust,
   itinerary: Itinerary,
 ) {
-  require adds_nothing(a, b), adds_nothing(b, a)
+  require are_copies(a, b), are_copies(b, a)
   require by_day(a, trust, itinerary) returns _, by_day(b, trust, itinerary) returns _
 
   claim without_duplicates(by_day(a, trust, itinerary))
     == without_duplicates(by_day(b, trust, itinerary))
 
-  (ledger_a, ledger_b) = (settle(a, trust, itinerary), settle(b, trust, itinerary))
+  same_steps_each_day(a, b, trust, itinerary)
 
-  // The ledgers are the same apart from duplicates, so each date has the same steps in both.
-  ledger_adds_nothing(ledger_a, a, ledger_b, b)
-  ledger_adds_nothing(ledger_b, b, ledger_a, a)
-  ledgers_agree(ledger_a, ledger_b, max(ledger_a.size, ledger_b.size), trust, itinerary)
-  prove every day: DayNumber { agree_on(ledger_a, ledger_b, day) } by {
+  // A repeat has its original's time, so the same dates have totals.
+  touches_no_new_day(a, b, itinerary)
+  touches_no_new_day(b, a, itinerary)
+  (ledger_a, ledger_b) = (settle(a, trust, itinerary), settle(b, trust, itinerary))
+  totals_agree(by_day(a, trust, itinerary), ledger_a, by_day(b, trust, itinerary), ledger_b)
+}
+
+// `more` has all the readings in any order, and summaries of them. Those may reach further dates.
+pub proof fn summaries_change_no_steps(
+  readings: [Reading],
+  more: [Reading],
+  trust: Trust,
+  itinerary: Itinerary,
+) {
+  require every reading in readings { more.has(reading) }
+  require every extra in more { readings.has(extra) or sums_up_some(readings, extra) }
+  require by_day(readings, trust, itinerary) returns _, by_day(more, trust, itinerary) returns _
+
+  spec before = by_day(readings, trust, itinerary)
+  spec after = by_day(more, trust, itinerary)
+  claim every total in before { after.any(other => other.day == total.day) }
+  claim every total in after { has_same_steps(before, total) }
+
+  prove every extra in more { readings.has(extra) or is_summary(readings, extra) } by {
+    summaries.every_summary_is_found(readings, extra)
+  }
+
+  same_steps_each_day(readings, more, trust, itinerary)
+  touches_no_new_day(readings, more, itinerary)
+  (ledger_before, ledger_after) =
+    (settle(readings, trust, itinerary), settle(more, trust, itinerary))
+  prove every total in after { has_same_steps(before, total) } by {
+    totals.untouched_day_is_empty(ledger_before, readings, itinerary, total.day)
+    total_agrees(before, ledger_before, total, ledger_after)
+  }
+}
+
+// Apart from duplicates, it equals the total that `days` has for its date, or else it's empty.
+spec fn has_same_steps(days: [DayTotal], total: DayTotal) -> Bool {
+  opaque
+  expected = days.first_where(other => other.day == total.day) else DayTotal { day: total.day }
+  total == DayTotal { ..expected, duplicate: total.duplicate }
+}
+
+proof fn total_agrees(days: [DayTotal], ledger_a: [Account], total: DayTotal, ledger_b: [Account]) {
+  require every other in days { other.adds_up(ledger_a) }
+  require days.any(other => other.day == total.day) or DayTotal { day: total.day }.adds_up(ledger_a)
+  require total.adds_up(ledger_b), agree_on(ledger_a, ledger_b, total.day)
+
+  claim has_same_steps(days, total)
+}
+
+spec fn are_copies(readings: [Reading], others: [Reading]) -> Bool {
+  every reading in readings {
+    any other in others { is_copy(reading, other) }
+  }
+}
+
+// The ledgers are the same apart from duplicates, so each date has the same steps in both.
+proof fn same_steps_each_day(a: [Reading], b: [Reading], trust: Trust, itinerary: Itinerary) {
+  require adds_nothing(a, b), adds_nothing(b, a)
+  require settle(a, trust, itinerary) returns _, settle(b, trust, itinerary) returns _
+
+  spec ledger_a = settle(a, trust, itinerary)
+  spec ledger_b = settle(b, trust, itinerary)
+  claim every day: DayNumber { agree_on(ledger_a, ledger_b, day) } by {
     days_agree(ledger_a, ledger_b, day)
   }
 
-  // A repeat is within its original's time, so the same dates have totals.
-  touches_no_new_day(a, b, itinerary)
-  touches_no_new_day(b, a, itinerary)
-  totals_agree(by_day(a, trust, itinerary), ledger_a, by_day(b, trust, itinerary), ledger_b)
+  same_ones_stay(ledger_a, a, ledger_b, b)
+  same_ones_stay(ledger_b, b, ledger_a, a)
+  ledgers_agree(ledger_a, ledger_b, max(ledger_a.size, ledger_b.size), trust, itinerary)
 }
 
 spec fn without_duplicates(days: [DayTotal]) -> [DayTotal] {
@@ -46,15 +107,8 @@ spec fn agree_on(a: [Account], b: [Account], day: Int) -> Bool {
     and steps_on(a, day, :overlap) == steps_on(b, day, :overlap)
 }
 
-proof fn ledger_adds_nothing(ledger_a: [Account], a: [Reading], ledger_b: [Account], b: [Reading]) {
-  require is_permutation(readings_of(ledger_a), a), is_permutation(readings_of(ledger_b), b)
-  require adds_nothing(a, b)
-
-  claim adds_nothing(readings_of(ledger_a), readings_of(ledger_b))
-}
-
 proof fn touches_no_new_day(a: [Reading], b: [Reading], itinerary: Itinerary) {
-  require adds_nothing(a, b)
+  require are_copies(a, b)
 
   claim every day: DayNumber {
     if a.any(reading => touches(reading, itinerary, day)) {

@@ -45,6 +45,26 @@ proof fn ledger_covers_readings(accounts: [Account], readings: [Reading], itiner
   permutation_sum(accounts.map(account => account.reading), readings, reading => reading.steps)
 }
 
+pub proof fn untouched_day_is_empty(
+  accounts: [Account],
+  readings: [Reading],
+  itinerary: Itinerary,
+  day: DayNumber,
+) {
+  require is_permutation(accounts.map(account => account.reading), readings)
+  require every account in accounts {
+    account.is_balanced() and account.is_cut_exactly() and account.follows(itinerary)
+  }
+
+  claim readings.any(reading => touches(reading, itinerary, day))
+    or DayTotal { day }.adds_up(accounts)
+
+  ledger_covers_readings(accounts, readings, itinerary)
+  if not has_day(accounts, day) {
+    prove every account in accounts { account.parts.filter(part => part.day == day).size == 0 }
+  }
+}
+
 spec fn all_steps_on(accounts: [Account], day: Int) -> Int {
   steps_on(accounts, day, :whole)
     + steps_on(accounts, day, :prorated)
