@@ -30,8 +30,6 @@ pub fn PrefixSums.sum_of_first(self, count: Size) -> Steps {
 
   var total = 0, left = count
   while left > 0 {
-    invariant left <= count and total + @before(left) == @before(count)
-
     total += @runs[left - 1]
     left = run_start(left - 1)
   }
@@ -56,17 +54,12 @@ pub fn PrefixSums.add(edit self, slot: Size, steps: Steps) {
       run == (old @runs)[at] + if run_start(at) <= slot <= at < last { steps } else { 0 }
     }
 
-    prove every at in last + 1..min(last | (last + 1), @runs.size) { run_start(at) > last } by {
-      runs_nest(last, at)
-    }
+    // The runs that are skipped all start after the slot.
+    prove every at in last + 1..min(last | (last + 1), @runs.size) { run_start(at) > last }
 
     @runs[last] += steps
     last |= last + 1
   }
-}
-
-proof fn runs_nest(last: Size, at: Size) {
-  claim if last < at < (last | (last + 1)) { run_start(at) > last } by bits
 }
 
 proof fn one_run_has_the_slot(a: PrefixSums, b: PrefixSums, slot: Size, steps: Int, count: Int) {

@@ -70,10 +70,6 @@ pub proof fn order_is_ignored(a: [Reading], b: [Reading], reading: Reading) {
   require is_permutation(a, b)
 
   claim is_outcounted(a, reading) == is_outcounted(b, reading)
-
-  prove every device: Text {
-    steps_within(a, device, reading) == steps_within(b, device, reading)
-  }
 }
 
 pub proof fn one_walk_is_enough(originals: [Reading], reading: Reading, walk: Reading) {

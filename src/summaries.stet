@@ -30,7 +30,7 @@ pub fn find(readings: [Reading]) -> Set<Reading> {
 
 // Takes one device's readings. For each span that has shorter ones within it, returns their total.
 fn shorter_totals(readings: [Reading]) -> Map<Span, Steps> {
-  claim every reading in readings { is_right(result.get(reading.span), readings, reading.span) }
+  claim every reading in readings { is_total(result.get(reading.span), readings, reading.span) }
 
   // In this order, the readings within one are just the earlier ones that end no later.
   sorted = readings.sorted_by(reading => {
@@ -62,7 +62,7 @@ fn shorter_totals(readings: [Reading]) -> Map<Span, Steps> {
     }
 
     invariant every done in 0..index {
-      is_right(totals.get(sorted[done].span), readings, sorted[done].span)
+      is_total(totals.get(sorted[done].span), readings, sorted[done].span)
     }
 
     proof next_one_adds(sorted, ends, index)
@@ -70,7 +70,7 @@ fn shorter_totals(readings: [Reading]) -> Map<Span, Steps> {
     // Of the readings for the same time, only the largest counts.
     if index > 0 and sorted[index - 1].span == reading.span {
       prove reading.steps <= total_for(sorted[..index], reading.span)
-      prove is_right(totals.get(sorted[index - 1].span), readings, sorted[index - 1].span)
+      prove is_total(totals.get(sorted[index - 1].span), readings, sorted[index - 1].span)
       continue
     }
 
@@ -86,7 +86,7 @@ fn shorter_totals(readings: [Reading]) -> Map<Span, Steps> {
     prove (first_slot <= slot) == has_shorter(readings, reading.span)
     total = added.sum_of_first(slot + 1)
     if first_slot <= slot { totals[reading.span] = total }
-    prove is_right(totals.get(reading.span), readings, reading.span)
+    prove is_total(totals.get(reading.span), readings, reading.span)
     added.add(slot, max(reading.steps - total, 0))
     first_slot = min(first_slot, slot)
   }

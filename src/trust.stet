@@ -115,9 +115,4 @@ pub proof fn strays_lose(trust: Trust, stray: Reading, walk: Reading, originals:
 
   rivals.one_walk_is_enough(originals, stray, walk)
   prove (pace_of(stray) - 1) * stray.span.micros() < stray.steps * 3_600_000_000
-  prove walk.steps * 3_600_000_000 <= pace_of(walk) * walk.span.micros()
-  prove walk.steps * 3_600_000_000 <= pace_of(walk) * stray.span.micros()
-  prove 2 * (pace_of(stray) - 1) < pace_of(walk)
-  prove stray.steps * 3_600_000_000 * 2 < pace_of(walk) * stray.span.micros()
-  prove pace_of(stray) < pace_of(walk)
 }

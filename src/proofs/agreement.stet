@@ -5,7 +5,7 @@ import ../itinerary { Itinerary }
 import ../ledger { Account, is_best_first, spans_of, top_ones_keep, uploads_of }
 import ../readings { Reading }
 import ../rivals
-import ../summaries { adds_nothing, is_copy, is_summary }
+import ../summaries { adds_nothing, is_summary }
 import ../trust { Trust }
 
 pub spec fn stays(accounts: [Account], index: Int) -> Bool {
@@ -106,10 +106,6 @@ proof fn original_is_found(
   }
 
   summaries.summaries_agree(own, others, reading)
-  if readings_of(accounts).find_where(other => is_copy(reading, other)) is some(at) {
-    summaries.copy_of_summary_is_one(own, reading, accounts[at].reading)
-    prove uploads_of(accounts)[at].reading == accounts[at].reading
-  }
 }
 
 // What includes a reading that stays is itself included in one that stays, which must be the first.
@@ -152,8 +148,6 @@ proof fn same_ones_are_outcounted(a: [Account], b: [Account]) {
     stays_once(a, a.size, reading)
     stays_once(b, b.size, reading)
   }
-
-  prove is_permutation(originals_in(a), originals_in(b))
 }
 
 proof fn stays_once(accounts: [Account], count: Int, reading: Reading) {

@@ -98,13 +98,6 @@ proof fn same_originals(a: [Upload], b: [Upload]) {
   require is_permutation(a, b)
 
   claim is_permutation(originals_of(a), originals_of(b))
-
-  permutation_filter(a, b, upload => not upload.is_duplicate)
-  permutation_map(
-    a.filter(upload => not upload.is_duplicate),
-    b.filter(upload => not upload.is_duplicate),
-    upload => upload.reading,
-  )
 }
 
 proof fn only_walk_is_no_summary(accounts: [Account], readings: [Reading], index: Int) {
@@ -135,11 +128,8 @@ proof fn strays_keep_out(accounts: [Account], trust: Trust) {
       if not walk.is_duplicate() { not is_stray(accounts[earlier].reading, walk.reading) }
     }
   } by {
-    prove uploads_of(accounts)[later].reading == walk.reading and originals.has(walk.reading)
     if is_stray(accounts[earlier].reading, walk.reading) {
       strays_lose(trust, accounts[earlier].reading, walk.reading, originals)
     }
   }
-
-  prove every index, walk in accounts { spans_of(accounts)[index] == walk.reading.span }
 }

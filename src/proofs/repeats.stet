@@ -92,6 +92,7 @@ proof fn same_steps_each_day(a: [Reading], b: [Reading], trust: Trust, itinerary
     days_agree(ledger_a, ledger_b, day)
   }
 
+  // Whatever stays in either ledger stays in the other.
   same_ones_stay(ledger_a, a, ledger_b, b)
   same_ones_stay(ledger_b, b, ledger_a, a)
   ledgers_agree(ledger_a, ledger_b, max(ledger_a.size, ledger_b.size), trust, itinerary)
@@ -172,7 +173,4 @@ proof fn totals_agree(a: [DayTotal], ledger_a: [Account], b: [DayTotal], ledger_
   require every day: DayNumber { agree_on(ledger_a, ledger_b, day) }
 
   claim without_duplicates(a) == without_duplicates(b)
-
-  (days_a, days_b) = (a.map(total => total.day), b.map(total => total.day))
-  same_members_sorted(days_a, days_b, (first, second) => first < second)
 }

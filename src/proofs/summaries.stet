@@ -89,7 +89,6 @@ proof fn halves_add_up(readings: [Reading], start: Int, middle: Int, end: Int) {
 
   if start == middle { return }
   halves_add_up(readings, start + 1, middle, end)
-  first_ones_grow(readings, start, middle, end)
   if middle < end { first_ones_grow(readings, start, middle, end - 1) }
 }
 
@@ -101,7 +100,7 @@ proof fn totals_grow(readings: [Reading], start: Int, end: Int) {
   if start + 1 < end { halves_add_up(readings, start, start + 1, end) }
 }
 
-spec fn is_right(total: Steps?, readings: [Reading], span: Span) -> Bool {
+spec fn is_total(total: Steps?, readings: [Reading], span: Span) -> Bool {
   if total is some(steps) {
     has_shorter(readings, span)
       and steps == shorter_total(readings, span.start.micros(), span.end.micros())
@@ -141,7 +140,6 @@ proof fn next_one_adds(sorted: [Reading], ends: [Moment], index: Int) {
         == total_for(sorted[..index], span)
           + if slot_of(ends, next) <= slot_of(ends, sorted[later]) { steps } else { 0 }
   } by {
-    prove sorted[..index + 1] == sorted[..index] + [next]
     slots_follow_ends(ends, next, sorted[later])
     one_more(
       sorted[..index],
@@ -185,7 +183,6 @@ proof fn parts_make_a_summary(readings: [Reading], choice: Choice, summary: Read
   own = readings_from(readings, summary.device)
   (start, end) = (summary.span.start.micros(), summary.span.end.micros())
   last = parts[parts.size - 1]
-  prove own.has(last)
   if last.span.start > summary.span.start {
     middle = last.span.start.micros()
     parts_fit(own, parts[..parts.size - 1], start, middle)
@@ -226,7 +223,6 @@ pub proof fn summary_has_a_walk(readings: [Reading], summary: Reading) {
   (start, end) = (summary.span.start.micros(), summary.span.end.micros())
   if every reading in own { not is_shorter(reading, summary.span) or reading.steps == 0 } {
     nothing_adds_nothing(own, start + 1, end)
-    nothing_adds_nothing(own, start, end - 1)
   }
 }
 
@@ -250,10 +246,6 @@ proof fn others_explain(a: [Reading], b: [Reading], reading: Reading) {
   claim if has_shorter(own_a, reading.span) { has_shorter(own_b, reading.span) }
 }
 
-pub proof fn copy_of_summary_is_one(readings: [Reading], reading: Reading, other: Reading) {
-  claim if is_copy(reading, other) and is_summary(readings, other) { is_summary(readings, reading) }
-}
-
 // The simpler rule only differs from README.md's where the shorter readings partly overlap.
 pub proof fn only_summaries_are_found(readings: [Reading], summary: Reading) {
   spec own = readings_from(readings, summary.device)
@@ -272,7 +264,6 @@ pub proof fn only_summaries_are_found(readings: [Reading], summary: Reading) {
     return
   }
 
-  prove start + 1 < end
   middle = clean_cut(own, start, end)
   cut_is_clean(own, start, end)
   best_parts_add_up(own, start, middle)
