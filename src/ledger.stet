@@ -228,8 +228,6 @@ fn best_first(readings: [Reading], trust: Trust) -> List<Upload> {
       or outcounted.has(upload.reading)
         == rivals.is_outcounted(originals_of(uploads), upload.reading)
   } by {
-    prove upload.is_duplicate or originals_of(marked).has(upload.reading)
-    same_originals(uploads, marked)
     rivals.order_is_ignored(originals_of(uploads), originals_of(marked), upload.reading)
   }
 

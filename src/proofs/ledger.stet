@@ -94,12 +94,6 @@ proof fn whole_part_keeps_all(accounts: [Account], index: Int) {
   }
 }
 
-proof fn same_originals(a: [Upload], b: [Upload]) {
-  require is_permutation(a, b)
-
-  claim is_permutation(originals_of(a), originals_of(b))
-}
-
 proof fn only_walk_is_no_summary(accounts: [Account], readings: [Reading], index: Int) {
   require is_only_walk(accounts, index)
   require is_permutation(accounts.map(account => account.reading), readings)
