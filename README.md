@@ -60,7 +60,7 @@ So if a watch has 3,000 steps for 9:00 to 9:30, and a phone has 3,600 for 9:00 t
 - A walk that lies partly outside a reading doesn't show that its device was left behind. A watch's 31 steps for 9:00 to 10:00 still win that hour from a phone's 5,000 for 9:00 to 10:01.
 - A device that counts false steps, more than twice a trusted one's, is believed.
 
-NOTES.md has the open questions and the finer rules.
+NOTES.md has the finer rules.
 
 ## What's proved, and what's tested
 
@@ -68,9 +68,11 @@ These are proved for each walker, whatever the readings, the travel, `--trust` a
 
 Of the parts that each reading is cut into:
 - No moment is counted from two readings, and each goes on one date, the one on the walker's clock.
-- A reading is only marked as a duplicate if one that includes it stays, and none of those that stay includes another. All of a duplicate's steps are discarded as `duplicate`, and all other discarded steps as `overlap`.
-- Each moment goes to the best reading that stays, by steps 2 and 3 and the ties in NOTES.md. So where a reading from a carried device isn't included in another from that device, its time is counted from a carried device that's at least as trusted.
-- Every moment of a reading that has steps is counted, and from a reading that has steps, though that one may have far fewer. If every other reading in its time has no steps, it keeps all of its own.
+- Every summary by step 1 is a duplicate. Nothing else is taken for one, unless its device's shorter readings partly overlap each other. Even then, a reading with steps is only a summary if one of those has steps.
+- Any other reading is only marked as a duplicate if one that includes it stays, and none of those that stay includes another. All of a duplicate's steps are discarded as `duplicate`, and all other discarded steps as `overlap`.
+- Each moment goes to the best reading that stays, by steps 2 and 3 and the ties in NOTES.md. So where a reading that stays counts as carried, its time is counted from a carried device that's at least as trusted.
+- A walk that stays, and has more than one step an hour, never loses a moment to another device's reading that covers it with less than half its steps.
+- Every moment of a reading that has steps and is no summary is counted, and from a reading that has steps, though that one may have far fewer. If every other reading in its time has no steps, it keeps all of its own.
 - A reading is cut only where its date changes, or where it starts or stops being counted. What it keeps is `prorated` exactly if it was cut. One that's kept `whole` keeps all its steps.
 - A reading's parts add up to exactly its steps, and each, before any of it is dropped under step 5, is less than one step from its exact share.
 - A reading keeps exactly what step 5 allows. Each gap keeps at most its share, and is less than one step from its exact proportion. Shares and gaps are both rounded as NOTES.md says.
@@ -80,15 +82,16 @@ Of the daily totals:
 - A date has one total if a reading has a moment on it, and none otherwise. The dates are in order.
 - A day's `steps`, `prorated`, `overlap` and `duplicate` are the sums of the parts on that date.
 - A day's `recorded` is each reading's share by time for that date, added up. Over all days, that's all the readings' steps.
-- Uploading readings again changes only `duplicate` and `recorded`. That goes for all of them or some, in any order, and for a part of one with no more steps.
+- Uploading readings again changes only `duplicate` and `recorded`. That goes for all of them or some, in any order, and for a copy that has the same times and fewer steps. Adding a part of a reading may change the steps.
+- Adding summaries of the readings changes only `duplicate` and `recorded` too. If one reaches a new date, that gets a total of no steps.
 
-**Where the proofs stop.** They start from one walker's readings, travel and options once those have been read, and end at the numbers before they're printed. They cover the runs that finish, and take each zone's offsets from the library. The main claims are on `ledger.settle`, `totals.by_day` and `repeats_change_no_steps` in src/proofs/repeats.stet.
+**Where the proofs stop.** They start from one walker's readings, travel and options once those have been read, and end at the numbers before they're printed. They cover the runs that finish, and take each zone's offsets from the library. The main claims are on `ledger.settle`, `totals.by_day`, and the `pub` proofs in src/proofs/repeats.stet and src/proofs/summaries.stet.
 
 These are only tested, by examples and against a slow model. The model's tests generate exports, travel, `--trust` and `--desk-pace`, with times to the microsecond.
-- Reading the files and options, matching names, giving each walker their own readings and travel, and printing.
+- Reading the files and options, matching names, giving each walker their own readings and travel, the warnings, and printing.
 - That a repeat is still seen as one when it's spelled differently in another file.
 - That the rows printed by `--explain` add up to the totals.
 - That the command finishes without crashing. Arithmetic and indexes that aren't proved safe are checked at run time, so an overflow would stop the command and not give a wrong total.
-- Speed. 1.4 million readings take about 2 seconds and 150 MB. A reading costs more for each day that it spans, and so do thousands that partly overlap one another, such as a rolling week's count for every minute.
+- Speed. 1.4 million readings take about 2 seconds and 150 MB. A reading costs more for each day that it spans, and so do thousands that overlap one another and aren't duplicates, such as a rolling week's count for every minute.
 
 The zones' rules come from a copy of the IANA database that's built in, so rebuild with a newer copy when a country changes its clocks.
