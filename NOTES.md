@@ -12,6 +12,9 @@ None.
 6. Uploading the same readings again, in any order, never changes my steps.
 7. A reading that fills its own gaps never lifts the steps counted during it above its own count.
 8. Adding a device's summary of readings that I've already given never changes my steps.
+9. The same readings give the same totals, whichever kinds of file they come in. Giving them again in another kind never changes my steps.
+10. `--from` and `--to` only leave rows out, and never change one.
+11. Every rule that holds for CSV exports holds for uploads too.
 
 ## Other rules
 - Whenever steps are shared, by time or among gaps, the running count is rounded to the nearest step, with halves going up. That goes for the steps that a preferred reading keeps inside another's time too, so rule 7 is in whole steps.
@@ -31,6 +34,15 @@ None.
 - A file is refused if it repeats a column that's needed, or if a row has more or fewer cells than the header.
 - Times must be in the years 1 to 9998, and all of a person's recorded steps must add up to less than 2^63.
 - In names, any run of spaces counts as one space, ’ as ', and the Turkish ı and İ as i. So Sıla and Sila are one person, since both may be written SILA.
-- A person's name is printed as it was first spelled in the exports. A device's is printed as it's compared, in lower case.
+- A person's name is printed as it was first spelled, in the CSV exports and then in the folders, even those with no readings. Folders are sorted by their bytes, so ANN comes before Ann. A device's name is printed as it's compared, in lower case.
 - Rows are sorted by person, ignoring case, and then by date. A name that a spreadsheet would run as a formula is printed after a `'`.
 - Travel rows may be in any order, and may be repeated. Two different zones for one person at one time are refused.
+- The warnings don't depend on `--from` and `--to`. So a walker whose readings are all outside the dates has no rows, and no warning.
+- A folder's name loses the spaces around it, as a CSV cell does. A blank one is refused.
+- A link, a pipe or a device among the uploads is skipped with a warning, since an archive can hold a link to anywhere.
+- The names of the three kinds of file are matched in their exact case, and `.zip` in any case. A CSV file that's named for a date that doesn't exist is skipped.
+- An `.xml` file that ends before the end of its first element's name is a cut-off Apple export if its DOCTYPE names `HealthData`.
+- An Apple export must be well-formed XML in UTF-8, even in the parts that are ignored. What's inside its DOCTYPE, comments and processing instructions isn't checked, and an entity that it declares itself is refused where it's used.
+- Apple's and Google Fit's times may be in any form that a CSV export's may. Apple's `value` has no exponent, and has digits on both sides of any point.
+- Fitbit's `value` is a whole number, with or without quotes.
+- A Google Fit row with a blank count isn't checked for its times. An empty file has no `Step count` column, so it has no readings.
