@@ -2,11 +2,13 @@
 import cli
 import io
 import system
+import time { Date }
 import tzdata
 import ./exports { Exports, max_likely_days }
 import ./input { BadInput }
 import ./ledger
 import ./names
+import ./period { Period }
 import ./readings { Steps }
 import ./report
 import ./totals
@@ -18,13 +20,19 @@ data Options {
   exports: Files,  // CSV files with the columns person, device, start, end and steps
   zone: Text,  // the walkers' home time zone, such as Europe/London
   travel: cli.File?,  // a CSV file with the columns person, since and zone
+  from: Date?,  // print no rows before this date, such as 2027-01-04
+  to: Date?,  // print no rows after this date
   trust: Text = "watch,phone",  // words in the devices' names, with the most trusted first
   desk_pace: Steps = 30,  // a device with at most this many steps an hour isn't being carried
   explain: Bool,  // in place of the totals, list what became of each part of each reading
 }
 
 Options is cli.Cli {
-  exports as "EXPORT", zone as "--zone ZONE", trust as "--trust WORDS"
+  exports as "EXPORT",
+  zone as "--zone ZONE",
+  from as "--from DATE",
+  to as "--to DATE",
+  trust as "--trust WORDS"
 }
 
 type Files = List<cli.File> where it.size > 0
@@ -49,6 +57,7 @@ fn run(options: Options) {
   home = tzdata.load(options.zone)
     else fail Failure.bad_argument("--zone must name a time zone, such as Europe/London")
   trust = parse_trust(options)
+  period = parse_period(options)
   var exports = Exports(), travel = Travel(home)
   if options.travel is some(file) { read_file(file, text => travel.add(text)) }
   var overlong = List<Text>()
@@ -72,9 +81,11 @@ fn run(options: Options) {
       walker = exports.walkers[person]
       itinerary = travel.itinerary_of(person)
       if options.explain {
-        print(report.ledger_rows(walker.name, ledger.settle(walker.readings, trust, itinerary)))
+        accounts = ledger.settle(walker.readings, trust, itinerary)
+        print(report.ledger_rows(walker.name, accounts, period))
       } else {
-        print(report.totals_rows(walker.name, totals.by_day(walker.readings, trust, itinerary)))
+        days = totals.by_day(walker.readings, trust, itinerary)
+        print(report.totals_rows(walker.name, days, period))
       }
     }
   }) catch e {
@@ -86,6 +97,14 @@ fn parse_trust(options: Options) -> Trust {
   devices = options.trust.split(',').map(word => names.key(word))
   if devices.has("") { fail Failure.bad_argument("--trust has a blank device") }
   Trust { devices, desk_pace: options.desk_pace }
+}
+
+fn parse_period(options: Options) -> Period {
+  if options.from is some(from) and options.to is some(to) and from > to {
+    fail Failure.bad_argument("--from is after --to")
+  }
+
+  Period { from: options.from, to: options.to }
 }
 
 // A misspelled name would otherwise change the totals without a sign.

@@ -257,6 +257,40 @@ test "--trust and --desk-pace choose the device" with scenarios {
   })
 }
 
+test "--from and --to keep the dates on each walker's clock" with scenarios {
+  export = [
+    "person,device,start,end,steps",
+    "Ann,watch,2027-01-03T23:00Z,2027-01-03T23:30Z,1800",
+    "Ann,phone,2027-01-03T23:00Z,2027-01-04T00:30Z,2400",
+    "Ann,watch,2027-01-05T23:50Z,2027-01-06T00:10Z,2000",
+    "Bo,watch,2027-01-03T20:00Z,2027-01-03T20:10Z,700",
+    "Bo,watch,2027-01-05T20:00Z,2027-01-05T20:10Z,800",
+    "Cy,watch,2026-06-01T09:00Z,2026-06-01T09:10Z,900",
+  ]
+
+  with_tool(() => {
+    write_file("in", export.join("\n"))
+    write_file("travel.csv", "person,since,zone\nBo,,Asia/Tokyo\n")
+    command = "--zone Europe/London --travel travel.csv in"
+    expect run_command("{command} --from 2027-01-04 --to 2027-01-05") == printed([
+      "Ann,2027-01-04,300,300,500,0,800",
+      "Ann,2027-01-05,1000,1000,0,0,1000",
+      "Bo,2027-01-04,700,0,0,0,700",
+    ])
+  })
+}
+
+test "dates that don't exist, or are the wrong way round, are refused" with scenarios {
+  with_tool(() => {
+    expect run_command("--zone UTC --from 2027-01-05 --to 2027-01-04 watch.csv")
+      == refused(2, "--from is after --to")
+
+    option = each("--from", "--to")
+    result = run_command("--zone UTC {option} {each("2027-02-29", "4/1/27")} watch.csv")
+    expect result.exit_code == 2 and result.stdout == "" and result.stderr.contains(option)
+  })
+}
+
 test "the first and last times, and the largest numbers, have totals in the farthest zones"
     with scenarios {
   most = Int.max_value()

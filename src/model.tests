@@ -481,3 +481,30 @@ test "--explain adds up to the totals" (samples: List<Sample>, trip: List<Flight
     expect add_up(explanation).join("\n") == totals.lines()[1..].join("\n")
   })
 }
+
+// These run from before the first date that a row can have, to after the last.
+type October = Int where 23 <= it <= 29
+
+test "--from and --to only leave rows out" (
+  samples: List<Sample>,
+  trip: List<Flight>,
+  options: Options,
+  ends: (October?, October?),
+  explains: Bool,
+) with scenarios {
+  command = options.arguments() + if explains { " --explain" } else { "" }
+  (first, last) = ("2026-10-{ends.0 else 10}", "2026-10-{ends.1 else 31}")
+  from = if ends.0 is none { "" } else { "--from {first}" }
+  to = if ends.1 is none { "" } else { "--to {last}" }
+  with_files(samples.map(sample => sample.row()), flights_of(trip), () => {
+    whole = run_command(command)
+    limited = run_command("{command} {from} {to}")
+    if first > last {
+      expect limited.exit_code == 2 and limited.stdout == ""
+    } else {
+      lines = whole.stdout.lines()
+      kept = lines[..1] + lines[1..].filter(line => first <= line.split(',').list()[1] <= last)
+      expect limited == CommandResult { ..whole, stdout: "{kept.join("\n")}\n" }
+    }
+  })
+}

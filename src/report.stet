@@ -2,6 +2,7 @@
 import csv
 import time { Date, Timestamp }
 import ./ledger { Account, Fate, Part }
+import ./period { Period }
 import ./readings { Reading, Span }
 import ./totals { DayTotal }
 
@@ -10,9 +11,9 @@ fn new_writer() -> csv.Writer { csv.Writer.for_people(',', line_ending: :lf) }
 
 pub const totals_header = "person,date,steps,prorated,overlap,duplicate,recorded\n"
 
-pub fn totals_rows(person: Str, days: [DayTotal]) -> Text {
+pub fn totals_rows(person: Str, days: [DayTotal], period: Period) -> Text {
   var writer = new_writer()
-  for total in days {
+  for total in period.select(days, total => total.day) {
     writer.write_cell(person)
     writer.write_cell("{Date.from_day_number(total.day)}")
     for steps in [total.kept, total.prorated, total.overlap, total.duplicate, total.recorded()] {
@@ -29,8 +30,11 @@ pub const ledger_header =
   "person,date,device,fate,start,end,steps,reading_start,reading_end,reading_steps\n"
 
 // Lists every part of every reading, in order of time. One that dropped steps gets a second row.
-pub fn ledger_rows(person: Str, accounts: [Account]) -> Text {
-  var entries = accounts.flat_map(account => account.parts.map(part => (part, account.reading)))
+pub fn ledger_rows(person: Str, accounts: [Account], period: Period) -> Text {
+  var entries = accounts.flat_map(account => {
+    period.select(account.parts, part => part.day).map(part => (part, account.reading))
+  })
+
   entries.sort_by(((part, _)) => part.span.start)
 
   var writer = new_writer()
