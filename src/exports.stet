@@ -1,9 +1,13 @@
-// Reads the devices' exports, and gathers each walker's readings.
+// Gathers each walker's readings, and reads the exports that are in this command's own CSV.
 import ./input { BadInput }
-import ./readings { Reading, Span, Steps }
+import ./readings { Reading, Steps }
 
 // A longer reading may come from a device whose clock was reset.
 pub const max_likely_days = 31
+
+pub fn is_overlong(reading: Reading) -> Bool {
+  reading.span.end - reading.span.start > max_likely_days * 24h
+}
 
 pub type Walker {
   pub readonly name: Text,
@@ -24,33 +28,21 @@ pub fn Exports.add(edit self, text: Str) -> Int? {
     person = input.name_key("person", name)
     reading = Reading {
       device: input.name_key("device", device),
-      span: parse_span(start, end),
-      steps: parse_steps(steps),
+      span: input.span(input.moment("start", start), input.moment("end", end)),
+      steps: input.steps("steps", steps),
     }
 
-    if overlong_line is none and reading.span.end - reading.span.start > max_likely_days * 24h {
-      overlong_line = line
-    }
-
-    edit walker = @walkers.get_or_insert_by(person, () => Walker { name })
-    walker.recorded = walker.recorded.checked_add(reading.steps)
-      else fail BadInput { message: "this person has too many steps to add up" }
-    walker.readings.push(reading)
+    if overlong_line is none and is_overlong(reading) { overlong_line = line }
+    @add_reading(person, name, reading)
   })
 
   overlong_line
 }
 
-fn parse_span(start_cell: Str, end_cell: Str) -> Span {
-  start = input.moment("start", start_cell)
-  end = input.moment("end", end_cell)
-  if end < start { fail BadInput { message: "end is before start" } }
-
-  // Exports that round to the second give a short burst of steps no length at all.
-  Span { start, end: if end == start { start + 1s } else { end } }
-}
-
-fn parse_steps(cell: Str) -> Steps {
-  if cell.to_int() is some(steps) and steps >= 0 { return steps }
-  fail BadInput { message: "steps must be a whole number from 0 to {Int.max_value()}" }
+// `person` is the key of `name`. A walker keeps the spelling that came with their first reading.
+pub fn Exports.add_reading(edit self, person: Str, name: Str, take reading: Reading) {
+  edit walker = @walkers.get_or_insert_by(person, () => Walker { name })
+  walker.recorded = walker.recorded.checked_add(reading.steps)
+    else fail BadInput { message: "this person has too many steps to add up" }
+  walker.readings.push(reading)
 }

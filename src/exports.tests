@@ -1,5 +1,6 @@
 import csv
 import random
+import ./readings { Span }
 import ./samples { at }
 
 const header = "person,device,start,end,steps\n"

@@ -1,8 +1,9 @@
-// What the input files have in common: CSV rows, names and times.
+// What the input files have in common: CSV rows, names, times and steps.
 import csv
 import time
 import zone
 import ./names
+import ./readings { Span, Steps }
 
 const padding = ascii_set(" \t")
 
@@ -60,4 +61,16 @@ pub fn moment(column: Str, cell: Str) -> Moment {
   }
 
   parsed
+}
+
+pub fn span(start: Moment, end: Moment) -> Span {
+  if end < start { fail BadInput { message: "end is before start" } }
+
+  // Exports that round to the second give a short burst of steps no length at all.
+  Span { start, end: if end == start { start + 1s } else { end } }
+}
+
+pub fn steps(column: Str, cell: Str) -> Steps {
+  if cell.to_int() is some(count) and count >= 0 { return count }
+  fail BadInput { message: "{column} must be a whole number from 0 to {Int.max_value()}" }
 }
