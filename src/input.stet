@@ -5,7 +5,7 @@ import zone
 import ./names
 import ./readings { Span, Steps }
 
-const padding = ascii_set(" \t")
+pub const padding = ascii_set(" \t")
 
 pub data BadInput { message: Text }
 
@@ -42,6 +42,10 @@ fn find_column(header: [Text], column: Str) -> Int {
 }
 
 fn on_line(line: Int, message: Str) -> BadInput { BadInput { message: "line {line}: {message}" } }
+
+pub fn in_file(path: Str, problem: BadInput) -> BadInput {
+  BadInput { message: "{path}: {problem.message}" }
+}
 
 // Returns the key of a person's or a device's name, which can't be blank.
 pub fn name_key(column: Str, cell: Str) -> Text {

@@ -1,4 +1,4 @@
-// The command line. This is the only module that reads files or prints.
+// The command line. Only this module prints, and only this and `uploads` read files.
 import cli
 import io
 import system
@@ -14,10 +14,12 @@ import ./report
 import ./totals
 import ./travel { Travel }
 import ./trust { Trust }
+import ./uploads
 
 // Turns overlapping phone and watch exports into one step count per person per day.
 data Options {
-  exports: Files,  // CSV files with the columns person, device, start, end and steps
+  exports: List<cli.File>,  // CSV files with the columns person, device, start, end and steps
+  uploads: cli.File?,  // a folder with a folder of unzipped exports for each walker
   zone: Text,  // the walkers' home time zone, such as Europe/London
   travel: cli.File?,  // a CSV file with the columns person, since and zone
   from: Date?,  // print no rows before this date, such as 2027-01-04
@@ -29,13 +31,12 @@ data Options {
 
 Options is cli.Cli {
   exports as "EXPORT",
+  uploads as "--uploads FOLDER",
   zone as "--zone ZONE",
   from as "--from DATE",
   to as "--to DATE",
   trust as "--trust WORDS"
 }
-
-type Files = List<cli.File> where it.size > 0
 
 type Failure = bad_input(Text) | bad_argument(Text) | lost_output(Text)
 
@@ -54,6 +55,10 @@ fn main() -> u8 {
 
 // All of the input is checked before the first row is printed.
 fn run(options: Options) {
+  if options.exports.is_empty() and options.uploads is none {
+    fail Failure.bad_argument("give some CSV exports, or --uploads")
+  }
+
   home = tzdata.load(options.zone)
     else fail Failure.bad_argument("--zone must name a time zone, such as Europe/London")
   trust = parse_trust(options)
@@ -65,6 +70,10 @@ fn run(options: Options) {
     read_file(file, text => {
       if exports.add(text) is some(line) { overlong.push_unique("{file.text()}: line {line}") }
     })
+  }
+
+  if options.uploads is some(folder) {
+    for warning in read_uploads(folder, edit exports) { warn(warning) }
   }
 
   for place in overlong {
@@ -128,15 +137,24 @@ fn warn(message: Str) {
 }
 
 fn read_file(file: cli.File, parse: fn(Str) fails BadInput) {
-  text = io.read_text(file.path()) catch e {
-    fail if e.reason is :not_utf8 {
-      Failure.bad_input("{e.unquoted()}")
-    } else {
-      Failure.bad_argument("{e.unquoted()}")
+  text = io.read_text(file.path()) catch e { fail unreadable(e) }
+  parse(text) catch e {
+    fail Failure.bad_input(input.in_file(file.text(), e).message)
+  }
+}
+
+// Returns the warnings.
+fn read_uploads(folder: cli.File, edit gathered: Exports) -> List<Text> {
+  uploads.add(edit gathered, folder.path()) catch e {
+    fail match e {
+      BadInput(problem) => Failure.bad_input(problem.message)
+      io.Error(problem) => unreadable(problem)
     }
   }
+}
 
-  parse(text) catch e { fail Failure.bad_input("{file.text()}: {e.message}") }
+fn unreadable(e: io.Error) -> Failure {
+  if e.reason is :not_utf8 { :bad_input(e.unquoted()) } else { :bad_argument(e.unquoted()) }
 }
 
 // Prints the message on standard error, with any control characters escaped, and returns the code.

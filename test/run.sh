@@ -34,6 +34,20 @@ diff expected out
 expect_exit 2 "$PROGRAM" --zone UTC missing
 expect_text err 'no such file or folder'
 
+# An upload's links aren't followed, and its pipes aren't waited for. The folder itself may be a link.
+mkdir -p uploads/Ann elsewhere
+echo '[{"dateTime": "01/04/27 09:00:00", "value": "12"}]' | tee elsewhere/steps-1.json > uploads/Ann/steps-1.json
+ln -s ../../elsewhere/steps-1.json uploads/Ann/steps-2.json
+ln -s ../../elsewhere uploads/Ann/more
+ln -s ../elsewhere uploads/Bo
+mkfifo uploads/Ann/steps-3.json
+ln -s uploads linked
+expect_exit 0 timeout 30 "$PROGRAM" --zone UTC --uploads linked/
+[ "$(tail -n +2 out)" = Ann,2027-01-04,12,0,0,0,12 ] || { cat out; exit 1; }
+for skipped in Ann/steps-2.json Ann/more Bo Ann/steps-3.json; do
+  expect_text err "linked/$skipped: skipped"
+done
+
 expect_exit 0 "$PROGRAM" --help
 expect_text out usage
 

@@ -1,0 +1,62 @@
+// Reads the folder of uploads, which has a folder for each walker.
+import io
+import ./exports { Exports }
+import ./fitbit
+import ./input { BadInput }
+import ./readings { Reading }
+
+// Adds the readings to the exports, and returns a warning for each thing that may have been missed.
+// Other people filled the folder, so it's read as an `io.Folder`, which follows no link.
+pub fn add(edit gathered: Exports, top_path: Path) -> List<Text> {
+  top = io.Folder.open_to_read(top_path)
+  var spellings = Map<Text, Text>(), warnings = List<Text>()
+  for entry in top.list().filter(entry => not is_hidden(entry.name)) {
+    place = top.name_of(entry.name)
+    if entry.stat.kind is not :folder {
+      warnings.push("{place}: skipped, since it's neither a walker's folder nor in one")
+      continue
+    }
+
+    person = input.name_key("the name", entry.name) catch e { fail input.in_file(place, e) }
+    name = spellings.get_or_insert(person, entry.name.trim_chars(input.padding))
+    warnings.append(read_walker(top.subfolder(entry.name), reading => {
+      gathered.add_reading(person, name, reading)
+    }))
+  }
+
+  warnings
+}
+
+// Returns the warnings.
+fn read_walker(folder: io.Folder, handle: fn(take Reading) fails BadInput) -> List<Text> {
+  var warnings = List<Text>(), has_readings = false
+  for entry in folder.walk(enter: path => not is_hidden(path)) {
+    if is_hidden(entry.name) or entry.stat.kind is :folder { continue }
+    place = folder.name_of(entry.name)
+    if entry.stat.kind is not :file {
+      warnings.push("{place}: skipped, since it's a link or a special file")
+    } else if entry.name.ends_with_no_case_ascii(".zip") {
+      warnings.push("{place}: skipped, so unzip it if you haven't")
+    } else {
+      read_file(folder, entry.name, reading => {
+        has_readings = true
+        handle(reading)
+      }) catch BadInput(e) {
+        fail input.in_file(place, e)
+      }
+    }
+  }
+
+  if not has_readings { warnings.push("{folder.name}: this folder has no readings") }
+  warnings
+}
+
+// A file of any other kind has no readings.
+fn read_file(folder: io.Folder, path: Str, handle: fn(take Reading) fails BadInput) {
+  name = last_name(path)
+  if fitbit.is_file_name(name) { fitbit.each_reading(folder.read_text(path), handle) }
+}
+
+fn is_hidden(path: Str) -> Bool { last_name(path).starts_with(".") }
+
+fn last_name(path: Str) -> Str { path.cut_last('/').1 else path }

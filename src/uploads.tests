@@ -1,0 +1,157 @@
+// These tests run the real main on a folder of uploads, on a simulated machine.
+import file_details
+import system
+import server/scenarios { CommandResult, run_command, write_file }
+import ./main
+
+const header = "person,date,steps,prorated,overlap,duplicate,recorded\n"
+
+fn with_tool(scene: fn()) { scenarios.run(main.main, autostart: false, () => scene()) }
+
+fn run(options: Str = "") -> CommandResult {
+  run_command("--zone Europe/London --uploads uploads {options}")
+}
+
+fn printed(rows: [Str], warnings: [Str] = []) -> CommandResult {
+  CommandResult {
+    stdout: header + rows.map(row => "{row}\n").join(""),
+    stderr: warnings.map(warning => "daily-steps: warning: {warning}\n").join(""),
+  }
+}
+
+fn refused(exit_code: Int, message: Str) -> CommandResult {
+  CommandResult { exit_code, stderr: "daily-steps: {message}\n" }
+}
+
+fn fitbit_file(minutes: [(Str, Str)]) -> Text {
+  objects = minutes.map(((at, value)) => {
+    "  \{\n    \"dateTime\" : \"{at}\",\n    \"value\" : \"{value}\"\n  }"
+  })
+
+  "[\n{objects.join(",\n")}\n]\n"
+}
+
+const one_minute = fitbit_file([("01/04/27 09:00:00", "100")])
+
+test "each folder is a walker, whose files are found at any depth" with scenarios {
+  takeout = "uploads/Bo Lee/Takeout/Fitbit/Global Export Data"
+  abroad = fitbit_file([
+    ("01/04/27 09:00:00", "100"),
+    ("01/05/27 04:59:00", "90"),
+    ("01/05/27 05:00:00", "80"),
+    ("02/01/27 12:00:00", "0"),
+  ])
+
+  with_tool(() => {
+    write_file("travel.csv", "person,since,zone\nBO LEE,2027-01-04T14:00-05:00,America/New_York\n")
+    write_file("{takeout}/steps-2027-01-04.json", abroad)
+    write_file("{takeout}/calories-2027-01-04.json", fitbit_file([("01/04/27 09:01:00", "1.25")]))
+    write_file("uploads/Al/steps-2027-01-04.json", fitbit_file([("01/04/27 23:59:30", "101")]))
+    expect run("--travel travel.csv") == printed([
+      "Al,2027-01-04,51,51,0,0,51",
+      "Al,2027-01-05,50,50,0,0,50",
+      "Bo Lee,2027-01-04,190,0,0,0,190",
+      "Bo Lee,2027-01-05,80,0,0,0,80",
+      "Bo Lee,2027-02-01,0,0,0,0,0",
+    ])
+  })
+}
+
+test "a name is spelled as in the CSV exports, or else as its first folder" with scenarios {
+  with_tool(() => {
+    write_file(
+      "in",
+      "person,device,start,end,steps\naNN,watch,2027-01-04T12:00Z,2027-01-04T13:00Z,50",
+    )
+    write_file("uploads/ann/steps-1.json", one_minute)
+    write_file("uploads/Ann/steps-1.json", one_minute)
+    write_file("uploads/ANN /steps-1.json", "[]")
+    warning = "uploads/ANN : this folder has no readings"
+    expect run() == printed(["ANN,2027-01-04,100,0,0,100,200"], [warning])
+    expect run("in") == printed(["aNN,2027-01-04,150,0,0,100,250"], [warning])
+  })
+}
+
+test "hidden files and other kinds are skipped in silence" with scenarios {
+  skipped = [
+    ".DS_Store", ".old/steps-1.json", "Ann/.old/a/steps-1.json", "Ann/a/.old/steps-1.json",
+    "Ann/a/._steps-1.json", "Ann/.old.zip", "Ann/steps.json", "Ann/steps-1.json.bak",
+    "Ann/steps-2.json/notes.txt",
+  ]
+
+  with_tool(() => {
+    write_file("uploads/Ann/a.zip/steps-1.json", one_minute)
+    for path in skipped { write_file("uploads/{path}", "?") }
+    expect run() == printed(["Ann,2027-01-04,100,0,0,0,100"])
+  })
+}
+
+test "whatever may leave a walker uncounted gets one warning, whatever the dates" with scenarios {
+  with_tool(() => {
+    write_file("travel.csv", "person,since,zone\nDee,,Asia/Tokyo\n")
+    write_file("uploads/Ann/steps-1.json", one_minute)
+    write_file("uploads/Ann/later/week2.ZIP", "PK")
+    write_file("uploads/Bo.zip", "PK")
+    write_file("uploads/Dee/notes.txt", "Sending it tomorrow.")
+    write_file("uploads/steps-1.json", one_minute)
+    warnings = [
+      "uploads/Ann/later/week2.ZIP: skipped, so unzip it if you haven't",
+      "uploads/Bo.zip: skipped, since it's neither a walker's folder nor in one",
+      "uploads/Dee: this folder has no readings",
+      "uploads/steps-1.json: skipped, since it's neither a walker's folder nor in one",
+      `"Dee" has travel but no readings`,
+      `"fitbit watch" isn't in --trust, so it's trusted least`,
+    ]
+
+    options = "--travel travel.csv --trust phone"
+    expect run(options) == printed(["Ann,2027-01-04,100,0,0,0,100"], warnings)
+    expect run("{options} --from 2027-02-01") == printed([], warnings)
+  })
+}
+
+test "a bad upload prints no rows and no warnings, even outside the dates" with scenarios {
+  with_tool(() => {
+    write_file("uploads/Al/a.zip", "PK")
+    write_file("uploads/Al/steps-1.json", one_minute)
+    path = "uploads/Bo/a/steps-1.json"
+    write_file(path, fitbit_file([("01/04/20 09:00:00", "-1")]))
+    expect run("--from 2027-01-01")
+      == refused(1, "{path}: reading 1: value must be a whole number from 0 to {Int.max_value()}")
+
+    write_file(path, each(concat([one_minute[..20]]), concat([[u8(255)]])))
+    result = run()
+    expect result.exit_code == 1 and result.stdout == "" and result.stderr.contains(path)
+  })
+}
+
+test "a walker's name can't be blank, and their steps must add up over all files" with scenarios {
+  most = "2027-01-04T12:00Z,2027-01-04T13:00Z,{Int.max_value()}"
+  with_tool(() => {
+    write_file("uploads/Ann/steps-1.json", one_minute)
+    write_file("in", "person,device,start,end,steps\nAnn,watch,{most}")
+    expect run("in")
+      == refused(1, "uploads/Ann/steps-1.json: reading 1: this person has too many steps to add up")
+
+    write_file("uploads/ /steps-1.json", one_minute)
+    expect run() == refused(1, "uploads/ : the name is blank")
+  })
+}
+
+test "a folder or a file that can't be read is a wrong argument" with scenarios {
+  with_tool(() => {
+    write_file("uploads/Ann/a/steps-1.json", one_minute)
+    write_file("file", "")
+    expect run_command("--zone UTC") == refused(2, "give some CSV exports, or --uploads")
+    expect run_command("--zone UTC --uploads x") == refused(2, "x: no such file or folder")
+    expect run_command("--zone UTC --uploads file").exit_code == 2
+
+    path = each("uploads", "uploads/Ann", "uploads/Ann/a", "uploads/Ann/a/steps-1.json")
+    file_details.chmod(system.any_path(path), 0)
+    expect run() == refused(2, "{path}: access is denied")
+
+    // Now even its name can't be looked up, so the message may name the folder that it's in.
+    scenarios.main_host().edit_disk(disk => disk.denied.push(path))
+    result = run()
+    expect result.exit_code == 2 and result.stdout == "" and result.stderr.contains("uploads")
+  })
+}
