@@ -14,7 +14,7 @@ pub data BadInput { message: Text }
 // repeated, even among the columns that are ignored.
 pub fn each_row<n>(text: Str, columns: [Str; n], handle: fn(Int, [Str; n]) fails BadInput) {
   var reader = csv.reader(text, ',')
-  header: List<Text> = if next_row(edit reader) { reader.row } else { [] }
+  header = read_header(edit reader)
   positions = columns.map(column => find_column(header, column))
   while next_row(edit reader) {
     // An extra cell may be the rest of a number that was split at its comma.
@@ -28,17 +28,25 @@ pub fn each_row<n>(text: Str, columns: [Str; n], handle: fn(Int, [Str; n]) fails
   }
 }
 
+pub fn has_column(text: Str, column: Str) -> Bool {
+  var reader = csv.reader(text, ',')
+  read_header(edit reader).has(column)
+}
+
+fn read_header(edit reader: csv.Reader) -> List<Text> {
+  if next_row(edit reader) { reader.row.map(heading => heading.trim().lower_ascii()) } else { [] }
+}
+
 fn next_row(edit reader: csv.Reader) -> Bool {
   reader.next() catch e { fail on_line(e.line, "{e.kind.message()}") }
 }
 
 fn find_column(header: [Text], column: Str) -> Int {
-  headings = header.map(heading => heading.trim().lower_ascii())
-  if headings.count(heading => heading == column) > 1 {
+  if header.count(heading => heading == column) > 1 {
     fail BadInput { message: "the header has more than one column \"{column}\"" }
   }
 
-  headings.find(column) else fail BadInput { message: "the header has no column \"{column}\"" }
+  header.find(column) else fail BadInput { message: "the header has no column \"{column}\"" }
 }
 
 fn on_line(line: Int, message: Str) -> BadInput { BadInput { message: "line {line}: {message}" } }
@@ -55,11 +63,17 @@ pub fn name_key(column: Str, cell: Str) -> Text {
 }
 
 pub fn moment(column: Str, cell: Str) -> Moment {
-  parsed = zone.parse_iso8601(cell)?.moment() else fail BadInput {
+  parsed = parse_moment(cell) else fail BadInput {
     message: "{column} must be a time with a UTC offset, such as 2027-01-04T09:00:00+01:00",
   }
 
-  // The calendar's first and last years are left out, so that the time has a date in every zone.
+  in_calendar(column, parsed)
+}
+
+pub fn parse_moment(text: Str) -> Moment? { zone.parse_iso8601(text)?.moment() }
+
+// The calendar's first and last years are left out, so that the time has a date in every zone.
+pub fn in_calendar(column: Str, parsed: Moment) -> Moment {
   if not (1 <= time.date(parsed).year <= 9998) {
     fail BadInput { message: "{column} must be in the years 1 to 9998" }
   }

@@ -2,6 +2,7 @@
 import io
 import ./exports { Exports }
 import ./fitbit
+import ./google_fit
 import ./input { BadInput }
 import ./readings { Reading }
 
@@ -54,7 +55,11 @@ fn read_walker(folder: io.Folder, handle: fn(take Reading) fails BadInput) -> Li
 // A file of any other kind has no readings.
 fn read_file(folder: io.Folder, path: Str, handle: fn(take Reading) fails BadInput) {
   name = last_name(path)
-  if fitbit.is_file_name(name) { fitbit.each_reading(folder.read_text(path), handle) }
+  if fitbit.is_file_name(name) {
+    fitbit.each_reading(folder.read_text(path), handle)
+  } else if google_fit.date_in(name) is some(date) {
+    google_fit.each_reading(folder.read_text(path), date, handle)
+  }
 }
 
 fn is_hidden(path: Str) -> Bool { last_name(path).starts_with(".") }

@@ -57,6 +57,35 @@ test "each folder is a walker, whose files are found at any depth" with scenario
   })
 }
 
+test "Google Fit's days fill the gaps in Fitbit's minutes" with scenarios {
+  metrics = "uploads/Cy/Takeout/Fit/Daily activity metrics"
+  monday = [
+    "Start time,End time,Calories (kcal),Step count",
+    "00:00:00.000+01:00,00:15:00.000+01:00,17.5,",
+    "10:00:00.000+01:00,10:15:00.000+01:00,60.1,1500",
+    "23:45:00.000+01:00,00:00:00.000+01:00,30.2,300",
+  ]
+
+  tuesday = "Start time,End time,Calories (kcal)\n10:00:00.000+01:00,10:15:00.000+01:00,17.5\n"
+  (nine, one_past) = ("2027-01-04T09:00:00Z", "2027-01-04T09:01:00Z")
+  quarter_past = "2027-01-04T09:15:00Z"
+  (watch, phone) = ("{nine},{one_past},110", "{nine},{quarter_past},1500")
+  late = "2027-01-04T22:45:00Z,2027-01-04T23:00:00Z,300"
+  with_tool(() => {
+    write_file("{metrics}/2027-01-04.csv", monday.join("\n"))
+    write_file("{metrics}/2027-01-05.csv", tuesday)
+    write_file("{metrics}/Daily activity metrics.csv", "Date,Step count\n2027-01-04,1800\n")
+    write_file("uploads/Cy/steps-2027-01-04.json", fitbit_file([("01/04/27 09:00:00", "110")]))
+    expect run("--explain").stdout.lines()[1..] == [
+      "Cy,2027-01-04,fitbit watch,whole,{watch},{watch}",
+      "Cy,2027-01-04,google fit phone,overlap,{nine},{one_past},100,{phone}",
+      "Cy,2027-01-04,google fit phone,prorated,{one_past},{quarter_past},1390,{phone}",
+      "Cy,2027-01-04,google fit phone,overlap,{one_past},{quarter_past},10,{phone}",
+      "Cy,2027-01-04,google fit phone,whole,{late},{late}",
+    ]
+  })
+}
+
 test "a name is spelled as in the CSV exports, or else as its first folder" with scenarios {
   with_tool(() => {
     write_file(

@@ -1,0 +1,38 @@
+// Reads Google Fit's daily files, whose times are on the date in the file's name.
+import time { Date }
+import ./input { BadInput }
+import ./names
+import ./readings { Reading, Span }
+
+const device = names.key("Google Fit phone")
+
+// Returns none if this isn't the name of such a file.
+pub fn date_in(file_name: Str) -> Date? { Date.parse(try file_name.strip_suffix(".csv")) }
+
+pub fn each_reading(text: Str, date: Date, handle: fn(take Reading) fails BadInput) {
+  // A day without steps has no such column, but its file still has to be whole.
+  if not input.has_column(text, "step count") {
+    return input.each_row<0>(text, [], (_, _) => {})
+  }
+
+  input.each_row(text, ["start time", "end time", "step count"], (_, cells) => {
+    [start, end, count] = cells
+    if count.is_empty() { return }
+    span = parse_span(date, start, end)
+    handle(Reading { device, span, steps: input.steps("step count", count) })
+  })
+}
+
+// The ends are compared as moments, since their offsets differ when the clocks change.
+fn parse_span(date: Date, start_cell: Str, end_cell: Str) -> Span {
+  start = moment_on(date, "start time", start_cell)
+  written_end = moment_on(date, "end time", end_cell)
+  end = if written_end > start { written_end } else { written_end + 24h }
+  input.span(input.in_calendar("start time", start), input.in_calendar("end time", end))
+}
+
+fn moment_on(date: Date, column: Str, cell: Str) -> Moment {
+  input.parse_moment("{date}T{cell}") else fail BadInput {
+    message: "{column} must be a time of day with a UTC offset, such as 09:00:00.000+01:00",
+  }
+}
