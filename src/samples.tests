@@ -19,3 +19,11 @@ pub fn reading(device: Str, start: Int, end: Int, steps: Steps) -> Reading {
 pub fn zone_named(name: Str) -> Zone { tzdata.load(name) else panic("that's a zone") }
 
 pub const watch_first = Trust { devices: ["watch", "phone"], desk_pace: 30 }
+
+// Returns a file's next chunk and moves `offset` past it, as `io.File.next_at` does.
+pub fn next_chunk(file: [u8], edit offset: Int, size: Int) -> List<u8>? {
+  if offset == file.size { return none }
+  chunk = copy file[offset..].first_items(size)
+  offset += chunk.size
+  chunk
+}
