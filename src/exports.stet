@@ -3,10 +3,15 @@ import ./input { BadInput }
 import ./readings { Reading, Steps }
 
 // A longer reading may come from a device whose clock was reset.
-pub const max_likely_days = 31
+const max_likely_days = 31
 
 pub fn is_overlong(reading: Reading) -> Bool {
   reading.span.end - reading.span.start > max_likely_days * 24h
+}
+
+pub fn overlong_warning(path: Str, line: Int) -> Text {
+  "{path}: line {line}: this reading lasts more than {max_likely_days} days, so check the"
+    + " device's clock"
 }
 
 pub type Walker {

@@ -49,7 +49,9 @@ fn find_column(header: [Text], column: Str) -> Int {
   header.find(column) else fail BadInput { message: "the header has no column \"{column}\"" }
 }
 
-pub fn on_line(line: Int, message: Str) -> BadInput { BadInput { message: "line {line}: {message}" } }
+pub fn on_line(line: Int, message: Str) -> BadInput {
+  BadInput { message: "line {line}: {message}" }
+}
 
 pub fn in_file(path: Str, problem: BadInput) -> BadInput {
   BadInput { message: "{path}: {problem.message}" }

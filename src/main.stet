@@ -4,7 +4,7 @@ import io
 import system
 import time { Date }
 import tzdata
-import ./exports { Exports, max_likely_days }
+import ./exports { Exports, overlong_warning }
 import ./input { BadInput }
 import ./ledger
 import ./names
@@ -65,23 +65,17 @@ fn run(options: Options) {
   period = parse_period(options)
   var exports = Exports(), travel = Travel(home)
   if options.travel is some(file) { read_file(file, text => travel.add(text)) }
-  var overlong = List<Text>()
+  var warnings = List<Text>()
   for file in options.exports {
     read_file(file, text => {
-      if exports.add(text) is some(line) { overlong.push_unique("{file.text()}: line {line}") }
+      if exports.add(text) is some(line) {
+        warnings.push_unique(overlong_warning(file.text(), line))
+      }
     })
   }
 
-  if options.uploads is some(folder) {
-    for warning in read_uploads(folder, edit exports) { warn(warning) }
-  }
-
-  for place in overlong {
-    warn(
-      "{place}: this reading lasts more than {max_likely_days} days, so check the device's clock"
-    )
-  }
-
+  if options.uploads is some(folder) { warnings.append(read_uploads(folder, edit exports)) }
+  for warning in warnings { warn(warning) }
   warn_of_unmatched_names(exports, travel, trust)
 
   io.with_stdout(print => {

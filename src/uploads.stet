@@ -1,5 +1,6 @@
 // Reads the folder of uploads, which has a folder for each walker.
 import io
+import ./apple
 import ./exports { Exports }
 import ./fitbit
 import ./google_fit
@@ -39,12 +40,14 @@ fn read_walker(folder: io.Folder, handle: fn(take Reading) fails BadInput) -> Li
     } else if entry.name.ends_with_no_case_ascii(".zip") {
       warnings.push("{place}: skipped, so unzip it if you haven't")
     } else {
-      read_file(folder, entry.name, reading => {
+      overlong_line = read_file(folder, entry.name, reading => {
         has_readings = true
         handle(reading)
       }) catch BadInput(e) {
         fail input.in_file(place, e)
       }
+
+      if overlong_line is some(line) { warnings.push(exports.overlong_warning(place, line)) }
     }
   }
 
@@ -52,14 +55,34 @@ fn read_walker(folder: io.Folder, handle: fn(take Reading) fails BadInput) -> Li
   warnings
 }
 
-// A file of any other kind has no readings.
-fn read_file(folder: io.Folder, path: Str, handle: fn(take Reading) fails BadInput) {
+// A file of any other kind has no readings. Returns the line of the first overlong reading, which
+// only Apple's can have, since the other kinds write no date for a reading's end.
+fn read_file(folder: io.Folder, path: Str, handle: fn(take Reading) fails BadInput) -> Int? {
   name = last_name(path)
+  if name.ends_with(".xml") { return read_xml(folder.open(path), handle) }
   if fitbit.is_file_name(name) {
     fitbit.each_reading(folder.read_text(path), handle)
   } else if google_fit.date_in(name) is some(date) {
     google_fit.each_reading(folder.read_text(path), date, handle)
   }
+
+  none
+}
+
+fn read_xml(file: io.File, handle: fn(take Reading) fails BadInput) -> Int? {
+  var offset: Size = 0, overlong_line: Int? = none
+  if not apple.is_export(() => file.next_at(edit offset)) { return none }
+
+  offset = 0
+  apple.each_reading(
+    () => file.next_at(edit offset),
+    (line, reading) => {
+      if overlong_line is none and exports.is_overlong(reading) { overlong_line = line }
+      handle(reading)
+    },
+  )
+
+  overlong_line
 }
 
 fn is_hidden(path: Str) -> Bool { last_name(path).starts_with(".") }

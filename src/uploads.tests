@@ -4,6 +4,7 @@ import system
 import server/scenarios { CommandResult, run_command, write_file }
 import ./main
 
+const anns_export: [u8] = embed "../example/uploads/Ann/apple_health_export/export.xml"
 const header = "person,date,steps,prorated,overlap,duplicate,recorded\n"
 
 fn with_tool(scene: fn()) { scenarios.run(main.main, autostart: false, () => scene()) }
@@ -32,6 +33,98 @@ fn fitbit_file(minutes: [(Str, Str)]) -> Text {
 }
 
 const one_minute = fitbit_file([("01/04/27 09:00:00", "100")])
+
+// Each record is a start, an end and a value. The first is on line 3.
+fn apple_file(records: [(Str, Str, Int)]) -> Text {
+  lines = records.map(((start, end, value)) => {
+    ` <Record type="HKQuantityTypeIdentifierStepCount" sourceName="iPhone" unit="count"`
+      + " startDate=\"{start}\" endDate=\"{end}\" value=\"{value}\"/>\n"
+  })
+
+  "<?xml version=\"1.0\" encoding=\"UTF-8\"?>\n<HealthData locale=\"en_GB\">\n{lines.join("")}"
+    + "</HealthData>\n"
+}
+
+const mondays_walk = ("2027-01-04 09:00:00 +0000", "2027-01-04 09:10:00 +0000", 900)
+
+test "Apple's export is read, and the files that come with it aren't" with scenarios {
+  folder = "uploads/Ann/apple_health_export"
+  clinical = "<?xml version=\"1.0\"?>\n<ClinicalDocument>\n <entry>\n</ClinicalDocument>\n"
+  with_tool(() => {
+    write_file("{folder}/export.xml", anns_export)
+    write_file("{folder}/export_cda.xml", clinical)
+    write_file("{folder}/binary.xml", [u8(255)])
+    write_file("{folder}/electrocardiograms/ecg_2027-01-04.csv", "Name,Ann\nRecorded Date\n")
+    write_file("uploads/Ann/.old/export.xml", apple_file([mondays_walk]))
+    expect run() == printed([
+      "Ann,2027-01-04,3600,600,3000,0,6600",
+      "Ann,2027-01-05,121,0,0,121,242",
+    ])
+  })
+}
+
+test "a reading is a repeat, or a summary, of one in another kind of file" with scenarios {
+  old_export = [
+    "person,device,start,end,steps",
+    "ANN,iphone,2027-01-04T09:00Z,2027-01-04T09:10Z,900",
+    "ANN,Fitbit Watch,2027-01-05T00:00Z,2027-01-06T00:00Z,70",
+  ]
+
+  abroad = apple_file([
+    ("2027-01-04 04:00:00 -0500", "2027-01-04 04:10:00 -0500", 900),
+    ("2027-01-05 07:00:00 -0500", "2027-01-05 07:01:00 -0500", 120),
+  ])
+
+  with_tool(() => {
+    write_file("old.csv", old_export.join("\n"))
+    write_file("uploads/Ann/week 1/export.xml", apple_file([mondays_walk]))
+    write_file("uploads/Ann/week 2/exportar.xml", abroad)
+    write_file("uploads/Ann/steps-2027-01-05.json", fitbit_file([("01/05/27 08:00:00", "70")]))
+    expect run("old.csv")
+      == printed(["ANN,2027-01-04,900,0,0,1800,2700", "ANN,2027-01-05,190,0,0,70,260"])
+  })
+}
+
+test "a cut-off export is refused, even outside the dates" with scenarios {
+  with_tool(() => {
+    write_file("uploads/Al/steps-2027-02-01.json", fitbit_file([("02/01/27 09:00:00", "100")]))
+    write_file("uploads/Ann/export.xml", apple_file([mondays_walk]).replace("</HealthData>\n", ""))
+    expect run("--from 2027-02-01")
+      == refused(1, "uploads/Ann/export.xml: the XML is malformed: it ends before </HealthData>")
+    expect run("--from 2027-01-05 --to 2027-01-04") == refused(2, "--from is after --to")
+
+    // This ends inside the DOCTYPE.
+    write_file("uploads/Ann/export.xml", anns_export[..200])
+    expect run().exit_code == 1
+  })
+}
+
+test "--to leaves out an upload's later days, and not the warnings" with scenarios {
+  tuesdays_walk = ("2027-01-05 09:00:00 +0000", "2027-01-05 09:10:00 +0000", 400)
+  with_tool(() => {
+    write_file("uploads/Ann/export.xml", apple_file([mondays_walk, tuesdays_walk]))
+    write_file("uploads/Ann/week2.zip", "PK\n")
+    write_file("uploads/Dee/notes.txt", "Sending it tomorrow.\n")
+    warnings = [
+      "uploads/Ann/week2.zip: skipped, so unzip it if you haven't",
+      "uploads/Dee: this folder has no readings",
+    ]
+
+    expect run("--to 2027-01-04") == printed(["Ann,2027-01-04,900,0,0,0,900"], warnings)
+  })
+}
+
+test "each of Apple's files warns of its first reading of over 31 days" with scenarios {
+  longest = ("2026-11-01 00:00:00 +0000", "2026-12-02 00:00:00 +0000", 0)
+  overlong = ("2026-11-01 00:00:00 +0000", "2026-12-02 00:00:01 +0000", 0)
+  advice = "this reading lasts more than 31 days, so check the device's clock"
+  with_tool(() => {
+    write_file("uploads/Ann/a.xml", apple_file([longest, overlong, overlong]))
+    write_file("uploads/Ann/b.xml", apple_file([overlong]))
+    expect run("--from 2027-01-01")
+      == printed([], ["uploads/Ann/a.xml: line 4: {advice}", "uploads/Ann/b.xml: line 3: {advice}"])
+  })
+}
 
 test "each folder is a walker, whose files are found at any depth" with scenarios {
   takeout = "uploads/Bo Lee/Takeout/Fitbit/Global Export Data"

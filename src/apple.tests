@@ -1,0 +1,59 @@
+import ./readings { Span }
+import ./samples { at, next_chunk }
+
+const record = `<Record type="HKQuantityTypeIdentifierStepCount" sourceName="iPhone" value="12"`
+  + ` startDate="2027-01-04 09:00:00 +0100" endDate="2027-01-04 08:10:00 +0000"/>`
+
+// The body starts on line 2.
+fn read(body: Str) -> List<Reading> {
+  source = "<HealthData>\n{body}\n</HealthData>"
+  var offset = 0, found = List<Reading>()
+  each_reading(() => next_chunk(source, edit offset, 64), (_, reading) => found.push(reading))
+  found
+}
+
+fn problem(body: Str) -> Text {
+  _ = read(body) catch e { return e.message }
+  "accepted"
+}
+
+test "a record of steps is a reading, at any depth" {
+  span = Span { start: at("2027-01-04T08:00:00Z"), end: at("2027-01-04T08:10:00Z") }
+  body = each(record, "<Correlation>{record}</Correlation>", record.replace("Step", "&#83;tep"))
+  expect read(body) == [Reading { device: "iphone", span, steps: 12 }]
+}
+
+test "a record with no length lasts a second" {
+  expect read(record.replace("08:10", "08:00"))[0].span.end == at("2027-01-04T08:00:01Z")
+}
+
+test "other records and elements are ignored, whatever they hold" {
+  (part, other) = each(("StepCount", "StepCounts"), ("type", "kind"), ("Record", "Records"))
+  expect read(record.replace(part, other).replace("12", "?")) == []
+}
+
+test "a value is rounded to the nearest step, and halves go up" (thousandths: u32) {
+  count = Int(thousandths)
+  expect rounded("{count / 1000}.{(count % 1000).zero_pad(3)}") == (count + 500) / 1000
+}
+
+test "a value's digits are all kept" {
+  expect rounded("0.49999999999999999999") == 0 and rounded("2.5") == 3
+  expect rounded("9007199254740993") == 9_007_199_254_740_993
+  expect rounded("{Int.max_value()}.4") == Int.max_value()
+}
+
+test "a bad record is refused with its line" {
+  value = each("-1", "-0.4", "", "1.", "1.5x", "1,5", "1e3", "NaN", "{Int.max_value()}.5")
+  expect problem("{record}\n{record.replace("12", value)}")
+    == "line 3: value must be a number from 0 to 9223372036854775807"
+  for attribute in ["sourceName", "startDate", "endDate", "value"] {
+    expect problem(record.replace(attribute, "other")) == "line 2: {attribute} is missing"
+  }
+
+  expect problem(record.replace("iPhone", " ")) == "line 2: sourceName is blank"
+  expect problem(record.replace("08:10", "07:59")) == "line 2: end is before start"
+  expect problem(record.replace(" +0100", "")).starts_with("line 2: startDate must be a time")
+  expect problem(record.replace("2027", "9999"))
+    == "line 2: startDate must be in the years 1 to 9998"
+}
