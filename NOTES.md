@@ -42,7 +42,7 @@ None.
 - A link, a pipe or a device among the uploads is skipped with a warning, since an archive can hold a link to anywhere.
 - The names of the three kinds of file are matched in their exact case, and `.zip` in any case. A CSV file that's named for a date that doesn't exist is skipped.
 - An `.xml` file that ends before the end of its first element's name is a cut-off Apple export if its DOCTYPE names `HealthData`.
-- An Apple export must be well-formed XML in UTF-8, even in the parts that are ignored. What's inside its DOCTYPE, comments and processing instructions isn't checked, and an entity that it declares itself is refused where it's used.
+- An Apple export must be well-formed XML in UTF-8, even in the parts that are ignored. What's inside its DOCTYPE and its processing instructions isn't checked, and an entity that it declares itself is refused where it's used.
 - Apple's and Google Fit's times may be in any form that a CSV export's may. Apple's `value` has no exponent, and has digits on both sides of any point.
 - Fitbit's `value` is a whole number, with or without quotes.
 - A Google Fit row with a blank count isn't checked for its times. An empty file has no `Step count` column, so it has no readings.

@@ -2,14 +2,24 @@
 
 Turns overlapping phone and watch exports into one step count per person per day, for an office step challenge. It handles travel, repeated uploads and devices that were left on the desk.
 
+To run a challenge, unzip each upload into a folder with its walker's name:
+
+    example/uploads/Ann/apple_health_export/export.xml
+    example/uploads/Bo/Takeout/Fitbit/steps-2027-01-04.json
+    example/uploads/Cy/Takeout/Fit/2027-01-04.csv
+
+Then give the folder, and the challenge's dates:
+
     stet build -o tmp/daily-steps
-    tmp/daily-steps --zone Europe/London --travel example/travel.csv example/watch.csv example/phone.csv
+    tmp/daily-steps --zone Europe/London --travel example/travel.csv \
+      --uploads example/uploads --from 2027-01-04 --to 2027-01-31
 
 ```csv
 person,date,steps,prorated,overlap,duplicate,recorded
-Ann,2027-01-04,8033,1033,2000,3000,13033
-Ann,2027-01-05,667,667,0,0,667
-Bo,2027-01-04,7500,0,0,0,7500
+Ann,2027-01-04,3600,600,3000,0,6600
+Ann,2027-01-05,121,0,0,121,242
+Bo,2027-01-04,190,0,0,0,190
+Cy,2027-01-04,1500,0,0,0,1500
 ```
 
 | Column | Meaning |
@@ -22,9 +32,29 @@ Bo,2027-01-04,7500,0,0,0,7500
 
 Add `--explain` to list each part of each reading instead, with its times in UTC and its fate: kept `whole`, kept `prorated`, `overlap` or `duplicate`. A gap that keeps less than its share has two rows with the same times, one `prorated` and one `overlap`.
 
+`--from` and `--to`, together or alone, print only the rows for those dates on the walker's clock, with both ends included. All the readings are still checked and counted, so no row changes.
+
 ## Input
 
-**Exports** are UTF-8 CSV files with these columns, in any order. Other columns are ignored. Times are ISO 8601 and need a UTC offset. In the names of people and devices, case, extra spaces and invisible characters don't matter, but accents do.
+**`--uploads`** has a folder for each walker. These files are read, at any depth below it:
+
+| Kind | Files | Readings | Device |
+|-|-|-|-|
+| Apple Health | `*.xml`, if its first element is `HealthData` | Each `Record` of the type `HKQuantityTypeIdentifierStepCount`. Its `value` is rounded, with halves going up. | Its `sourceName` |
+| Fitbit | `steps-*.json` | Each object, for one minute from its `dateTime`. That's month, day and year from 2000, in UTC. | `Fitbit watch` |
+| Google Fit | A CSV file named for its date, such as `2027-01-04.csv` | Each row that has a `Step count`, from its `Start time` to its `End time`. An end that wouldn't be after its start is on the next day. | `Google Fit phone` |
+
+Everything else is skipped:
+- **With a warning:** a `.zip` file, a file that lies directly in the uploads folder, and a link or a special file. A walker's folder that gives no readings gets a warning too.
+- **In silence:** any file or folder whose name begins with a dot, and all other files, such as Apple's `export_cda.xml`, Fitbit's `calories-*.json` and Google Fit's `Daily activity metrics.csv`.
+
+A file of the three kinds that's malformed or cut off, or has a bad reading, stops the run. But some cuts can't be seen: a CSV file that ends between rows, in its header or in a row's last cell, and an XML file that ends before it says `HealthData`.
+
+**CSV exports** can be given with `--uploads` or in its place, and all the readings are counted together.
+
+    tmp/daily-steps --zone Europe/London --travel example/travel.csv example/watch.csv example/phone.csv
+
+They're UTF-8 files with these columns, in any order. Other columns are ignored. Times are ISO 8601 and need a UTC offset. In the names of people and devices, case, extra spaces and invisible characters don't matter, but accents do.
 
 ```csv
 person,device,start,end,steps
@@ -40,7 +70,7 @@ Bo,2027-01-09T07:00Z,Europe/London
 Ann,,Europe/Paris
 ```
 
-The exit code is 1 for a mistake in a file, 2 for a wrong option or a file that can't be read, and 3 if output was lost. Nothing is printed until all the input has been checked. A traveler with no readings, or a device that `--trust` doesn't match, gets a warning on standard error. So does the first reading in each file that lasts more than 31 times 24 hours, since its device's clock may have been reset. It's still counted.
+The exit code is 1 for a mistake in a file, 2 for a wrong option or a file or folder that can't be read, and 3 if output was lost. Nothing is printed until all the input has been checked. A traveler with no readings, or a device that `--trust` doesn't match, gets a warning on standard error. So does the first reading in each file that lasts more than 31 times 24 hours, since its device's clock may have been reset. It's still counted.
 
 ## How steps are counted
 
@@ -85,13 +115,18 @@ Of the daily totals:
 - Uploading readings again changes only `duplicate` and `recorded`. That goes for all of them or some, in any order, and for a copy that has the same times and fewer steps. Adding a part of a reading may change the steps.
 - Adding summaries of the readings changes only `duplicate` and `recorded` too. If one reaches a new date, that gets a total of no steps.
 
-**Where the proofs stop.** They start from one walker's readings, travel and options once those have been read, and end at the numbers before they're printed. They cover the runs that finish, and take each zone's offsets from the library. The main claims are on `ledger.settle`, `totals.by_day`, and the `pub` proofs in src/proofs/repeats.stet and src/proofs/summaries.stet.
+Of `--from` and `--to`:
+- A total or a part is left out exactly if its date is before `--from` or after `--to`. The rest are passed on unchanged, and in order.
+
+**Where the proofs stop.** They start from one walker's readings, travel and options once those have been read, and end at the numbers before they're printed. They cover the runs that finish, and take each zone's offsets from the library. The main claims are on `ledger.settle`, `totals.by_day`, `Period.select`, and the `pub` proofs in src/proofs/repeats.stet and src/proofs/summaries.stet.
 
 These are only tested, by examples and against a slow model. The model's tests generate exports, travel, `--trust` and `--desk-pace`, with times to the microsecond.
 - Reading the files and options, matching names, giving each walker their own readings and travel, the warnings, and printing.
+- Finding and reading the uploads. Generated readings give the same output in the three kinds of file as in a CSV export, and giving both changes only `duplicate` and `recorded`.
+- That `--from` and `--to` change nothing else in what's printed.
 - That a repeat is still seen as one when it's spelled differently in another file.
 - That the rows printed by `--explain` add up to the totals.
 - That the command finishes without crashing. Arithmetic and indexes that aren't proved safe are checked at run time, so an overflow would stop the command and not give a wrong total.
-- Speed. 1.4 million readings take about 2 seconds and 150 MB. A reading costs more for each day that it spans, and so do thousands that overlap one another and aren't duplicates, such as a rolling week's count for every minute.
+- Speed. 1.4 million readings take about 2 seconds and 150 MB. An Apple export of 500 MB takes about 1 second and 75 MB, and 20 walkers with three months of Fitbit minutes each about 3 seconds and 250 MB. A reading costs more for each day that it spans, and so do thousands that overlap one another and aren't duplicates, such as a rolling week's count for every minute.
 
 The zones' rules come from a copy of the IANA database that's built in, so rebuild with a newer copy when a country changes its clocks.

@@ -4,6 +4,7 @@ import system
 import server/scenarios { CommandResult, run_command, write_file }
 import ./main
 
+const example = embed "../example/"
 const anns_export: [u8] = embed "../example/uploads/Ann/apple_health_export/export.xml"
 const header = "person,date,steps,prorated,overlap,duplicate,recorded\n"
 
@@ -33,6 +34,18 @@ fn fitbit_file(minutes: [(Str, Str)]) -> Text {
 }
 
 const one_minute = fitbit_file([("01/04/27 09:00:00", "100")])
+
+test "the challenge in README.md runs" with scenarios {
+  with_tool(() => {
+    for (path, bytes) in example { write_file(path, bytes) }
+    expect run("--travel travel.csv --from 2027-01-04 --to 2027-01-31") == printed([
+      "Ann,2027-01-04,3600,600,3000,0,6600",
+      "Ann,2027-01-05,121,0,0,121,242",
+      "Bo,2027-01-04,190,0,0,0,190",
+      "Cy,2027-01-04,1500,0,0,0,1500",
+    ])
+  })
+}
 
 // Each record is a start, an end and a value. The first is on line 3.
 fn apple_file(records: [(Str, Str, Int)]) -> Text {

@@ -75,7 +75,10 @@ fn Document.add(edit self, piece: Piece, handle: fn(Element) fails BadInput) {
 
   markup = source[piece.kind.opening.size..]
   match piece.kind {
-    :comment | :instruction => {}
+    :instruction => {}
+
+    // A comment that has lost its end would otherwise hide all that's before the next one's.
+    :comment => if markup.trim_suffix("->").contains("--") { fail malformed("a comment has --") }
     :doctype => if @has_root { fail malformed("a DOCTYPE comes after an element") }
     :cdata => if @open.is_empty() { fail malformed("there's CDATA outside the elements") }
     :text => @check_text(if @has_begun { markup } else { markup.trim_prefix("\u{feff}") })

@@ -56,6 +56,7 @@ test "a malformed document is refused with its line" {
     ("<a/><![CDATA[]]>", "line 1: there's CDATA outside the elements"),
     ("<a>]]></a>", "line 1: ]]> has no start"),
     ("<a>\u{0}</a>", "line 1: it has a control character"),
+    ("<a><!-- x <b/> <!-- y --></a>", "line 1: a comment has --"),
     ("<a/><!-- x", "line 1: it ends in the middle of <!--"),
     ("<a><b>", "it ends before </b>"),
   )
