@@ -1,7 +1,7 @@
 # Notes
 
 ## Open questions
-None.
+1. Should a reading count if it's only a summary because of a shorter one that's too fast? For now it doesn't. A watch's 21,000 for the day, over its own walk of 1,000 and a false 20,000, has to stay a duplicate by rule 8, or the false steps would come back. But a real 1,000 for 9:00 to 9:10, around the same device's false 20,000 at 9:05, is a summary by the same rule, and is lost. Counting it would need a narrower meaning of "summary" in rule 8.
 
 ## Rules that must always hold
 1. No moment of my day is counted from two devices.
@@ -15,6 +15,8 @@ None.
 9. The same readings give the same totals, whichever kinds of file they come in. Giving them again in another kind never changes my steps.
 10. `--from` and `--to` only leave rows out, and never change one.
 11. Every rule that holds for CSV exports holds for uploads too.
+12. A reading that's too fast never keeps a step.
+13. If no reading is too fast, `--max-cadence` changes none of my numbers.
 
 ## Other rules
 - Whenever steps are shared, by time or among gaps, the running count is rounded to the nearest step, with halves going up. That goes for the steps that a preferred reading keeps inside another's time too, so rule 7 is in whole steps.
@@ -22,6 +24,8 @@ None.
 - A device's own overlapping readings limit each other's gaps, as those of two devices do.
 - A reading counts as carried for all of its time, or for none of it.
 - To show that a reading wasn't carried, another device's readings are added up in full, even if they partly overlap each other or weren't carried themselves.
+- A reading that's too fast and one that isn't never repeat each other. So a walk counts even if its device has a reading that's too fast for the very same times, and a burst is `too_fast` even inside its device's longer reading with more steps.
+- A summary that's too fast is a `duplicate`, like any other summary.
 - A time's UTC offset only fixes the moment, and never the walker's zone.
 - A date that travel repeats gets one total, and a date that it skips gets none.
 - Paces are compared in whole steps an hour, rounded up. Where no device was carried and the paces tie, trust decides.
