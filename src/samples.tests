@@ -19,6 +19,7 @@ pub fn reading(device: Str, start: Int, end: Int, steps: Steps) -> Reading {
 pub fn zone_named(name: Str) -> Zone { tzdata.load(name) else panic("that's a zone") }
 
 pub const watch_first = Trust { devices: ["watch", "phone"], desk_pace: 30 }
+pub const at_most_300 = Trust { ..watch_first, max_cadence: 300 }
 
 // Returns a file's next chunk and moves `offset` past it, as `io.File.next_at` does.
 pub fn next_chunk(file: [u8], edit offset: Int, size: Int) -> List<u8>? {

@@ -2,13 +2,35 @@
 import ./readings { Reading, Steps }
 import ./rivals { is_outcounted }
 
+const micros_per_minute = 60_000_000
 const micros_per_hour = 3_600_000_000
+
+pub type Cadence = Int where it >= 1
 
 pub data Trust {
   // Words that are looked for in a device's name, with the most trusted first.
   devices: List<Text>,
   // A device that counts no more than this many steps an hour isn't being carried.
   desk_pace: Steps,
+  // Nobody walks more than this many steps a minute.
+  max_cadence: Cadence? = none,
+}
+
+// Devices report short bursts, so a reading of under a minute may have a whole minute's steps.
+pub fn Trust.rejects(self, reading: Reading) -> Bool {
+  claim result == @is_too_fast(reading)
+
+  limit = @max_cadence else return false
+  micros = max(reading.span.micros(), micros_per_minute)
+  i128(reading.steps) * micros_per_minute > i128(limit) * micros
+}
+
+// The claims use this in place of `rejects`, so that a slip in that can't change them too.
+pub spec fn Trust.is_too_fast(self, reading: Reading) -> Bool {
+  opaque
+  @max_cadence is some(limit)
+    and reading.steps > limit
+    and reading.steps * 60_000_000 > limit * reading.span.micros()
 }
 
 // Returns 0 for the most trusted device. Those that aren't listed share the last rank.

@@ -1,5 +1,6 @@
 import ./rivals
-import ./samples { reading, watch_first }
+import ./readings { Span }
+import ./samples { at_most_300, reading, watch_first }
 
 // Compares two readings of the same hour.
 fn beats(device: Str, steps: Steps, other_device: Str, other_steps: Steps) -> Bool {
@@ -35,3 +36,29 @@ test "one step in a week still beats none" {
 }
 
 test "devices of the same rank go by name" { expect beats("clip", 100, "ring", 200) }
+
+fn lasting(length: Duration, steps: Steps) -> Reading {
+  Reading {
+    device: "watch",
+    span: Span { start: Moment.epoch(), end: Moment.epoch() + length },
+    steps,
+  }
+}
+
+test "a reading may have the limit for each minute, and not a step more" {
+  (length, most) =
+    each((10m, 3000), (10m - 1us, 2999), (90s, 450), (1m, 300), (59s, 300), (1s, 300), (1us, 300))
+  expect not at_most_300.rejects(lasting(length, most))
+  expect at_most_300.rejects(lasting(length, most + 1))
+}
+
+test "with no limit, nothing is too fast" {
+  expect not watch_first.rejects(lasting(1us, Int.max_value()))
+}
+
+test "the largest counts and limits are compared exactly" {
+  most = Int.max_value()
+  trust = Trust { ..watch_first, max_cadence: most - 1 }
+  expect trust.rejects(lasting(1m, most))
+  expect not trust.rejects(lasting(each(1m + 1us, 9000 * 365 * 24h), most))
+}
