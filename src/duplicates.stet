@@ -1,22 +1,26 @@
 // Finds the readings whose steps were uploaded more than once.
 import ./readings { Reading }
 import ./summaries { is_summary }
+import ./trust { Trust }
 
 pub data Upload { reading: Reading, is_duplicate: Bool }
 
 // This is true of exact copies, and also of an hour that was exported first in part and then whole.
-fn repeats(reading: Reading, original: Reading) -> Bool {
+// A reading that's too fast neither replaces a walk nor repeats one.
+fn repeats(reading: Reading, original: Reading, trust: Trust) -> Bool {
   reading.device == original.device
     and original.span.covers(reading.span)
     and reading.steps <= original.steps
+    and trust.rejects(reading) == trust.rejects(original)
 }
 
 // Returns the readings in a new order. Of several exact copies, the first is the original.
-pub fn mark(readings: [Reading]) -> List<Upload> {
+pub fn mark(readings: [Reading], trust: Trust) -> List<Upload> {
   claim is_permutation(result.map(upload => upload.reading), readings)
-  claim duplicates_are_right(result, readings)
-  claim originals_are_distinct(result)
+  claim duplicates_are_right(result, readings, trust)
+  claim originals_are_distinct(result, trust)
 
+  // Readings that are too fast are added up too, or their summary would bring their steps back.
   all_summaries = summaries.find(readings)
 
   // In this order, an original comes before all that repeats it.
@@ -39,7 +43,8 @@ pub fn mark(readings: [Reading]) -> List<Upload> {
     }
 
     open.retain(original => original.span.end > reading.span.start)
-    is_duplicate = all_summaries.has(reading) or open.any(original => repeats(reading, original))
+    is_duplicate =
+      all_summaries.has(reading) or open.any(original => repeats(reading, original, trust))
     if not is_duplicate { open.push(reading) }
     uploads.push(Upload { reading, is_duplicate })
   }
@@ -47,35 +52,41 @@ pub fn mark(readings: [Reading]) -> List<Upload> {
   uploads
 }
 
-pub spec fn originals_of(uploads: [Upload]) -> [Reading] {
-  uploads.filter(upload => not upload.is_duplicate).map(upload => upload.reading)
+// Only an upload that competes can be counted, or can show that a device was left behind.
+pub spec fn Upload.competes(self, trust: Trust) -> Bool {
+  not @is_duplicate and not trust.is_too_fast(@reading)
+}
+
+pub spec fn originals_of(uploads: [Upload], trust: Trust) -> [Reading] {
+  uploads.filter(upload => upload.competes(trust)).map(upload => upload.reading)
 }
 
 // The claims use this in place of `repeats`, so that a slip in that can't change them too.
-pub spec fn is_included(part: Reading, whole: Reading) -> Bool {
+pub spec fn is_included(part: Reading, whole: Reading, trust: Trust) -> Bool {
   whole.device == part.device
     and whole.steps >= part.steps
     and whole.span.start <= part.span.start
     and whole.span.end >= part.span.end
+    and trust.is_too_fast(whole) == trust.is_too_fast(part)
 }
 
 // Every summary is a duplicate, and any other duplicate has an original.
-pub spec fn duplicates_are_right(uploads: [Upload], readings: [Reading]) -> Bool {
+pub spec fn duplicates_are_right(uploads: [Upload], readings: [Reading], trust: Trust) -> Bool {
   every upload in uploads {
     if is_summary(readings, upload.reading) {
       upload.is_duplicate
     } else if upload.is_duplicate {
       any other in uploads {
-        not other.is_duplicate and is_included(upload.reading, other.reading)
+        not other.is_duplicate and is_included(upload.reading, other.reading, trust)
       }
     }
   }
 }
 
-pub spec fn originals_are_distinct(uploads: [Upload]) -> Bool {
+pub spec fn originals_are_distinct(uploads: [Upload], trust: Trust) -> Bool {
   every index, upload in uploads {
     every other_index, other in uploads {
-      if index != other_index and is_included(upload.reading, other.reading) {
+      if index != other_index and is_included(upload.reading, other.reading, trust) {
         upload.is_duplicate or other.is_duplicate
       }
     }

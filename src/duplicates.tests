@@ -1,8 +1,10 @@
-import ./samples
+import ./samples { at_most_300, watch_first }
 
-fn originals(rows: [(Str, Int, Int, Int)]) -> List<Int> {
+fn originals(rows: [(Str, Int, Int, Int)], trust: Trust = watch_first) -> List<Int> {
   readings = rows.map(((device, start, end, steps)) => samples.reading(device, start, end, steps))
-  mark(readings).filter(upload => not upload.is_duplicate).map(upload => upload.reading.steps)
+  mark(readings, trust)
+    .filter(upload => not upload.is_duplicate)
+    .map(upload => upload.reading.steps)
 }
 
 test "one of three copies stays" {
@@ -29,7 +31,7 @@ test "a summary makes no other reading a duplicate" {
 
 test "a reading with no steps is a summary of any shorter one" {
   readings = [samples.reading("watch", 0, 60, 0), samples.reading("watch", 10, 20, 0)]
-  expect mark(readings).map(upload => upload.is_duplicate) == [true, false]
+  expect mark(readings, watch_first).map(upload => upload.is_duplicate) == [true, false]
 }
 
 test "readings that only partly overlap are added up in full" {
@@ -47,4 +49,16 @@ test "a reading that's partly outside isn't summed up, but one within both is" {
 
 test "another device or another time isn't a copy" {
   expect originals([("watch", 0, 60, 9), ("phone", 0, 60, 9), ("watch", 30, 90, 9)]) == [9, 9, 9]
+}
+
+test "a reading that's too fast only repeats another that's too fast" {
+  false_steps = ("watch", 0, 10, 9000)
+  expect originals([false_steps, false_steps, ("watch", 0, 5, 1501)], at_most_300) == [9000]
+  expect originals([false_steps, ("watch", 0, each(5, 10), 1500)], at_most_300) == [9000, 1500]
+  expect originals([false_steps, ("watch", 0, 60, 9001)], at_most_300) == [9001, 9000]
+}
+
+test "a summary of a reading that's too fast is still a summary" {
+  rows = [("watch", 0, 10, 1000), ("watch", 20, 21, 20000), ("watch", 0, each(30, 1440), 21000)]
+  expect originals(rows, at_most_300) == [1000, 20000]
 }

@@ -19,6 +19,7 @@ pub table Fate | is_kept: Bool {
   prorated     | true
   overlap      | false
   duplicate    | false
+  too_fast     | false
 }
 
 pub data Part {
@@ -45,14 +46,21 @@ pub fn settle(readings: [Reading], trust: Trust, itinerary: Itinerary) -> List<A
   claim every account in result { account.is_cut_exactly() }
 
   // A reading is discarded as a duplicate, all of it, exactly if it's a summary or one that stays
-  // includes it.
-  claim duplicates_are_right(uploads_of(result), readings)
-  claim originals_are_distinct(uploads_of(result))
+  // includes it. One that's too fast and one that isn't never include each other.
+  claim duplicates_are_right(uploads_of(result), readings, trust)
+  claim originals_are_distinct(uploads_of(result), trust)
   claim every account in result { account.is_labeled() }
 
-  // Each moment goes to the first reading that has it and stays, in the order of preference.
+  // A reading that's too fast never keeps a step. Unless it's a duplicate, all of it is `too_fast`.
+  claim every account in result {
+    if trust.is_too_fast(account.reading) { account.kept() == 0 }
+  }
+
+  claim every account in result { account.is_judged(trust) }
+
+  // Each moment goes to the first reading that has it and competes, in the order of preference.
   claim is_best_first(uploads_of(result), trust)
-  claim top_ones_keep(result)
+  claim top_ones_keep(result, trust)
 
   // No moment is counted from two readings.
   claim every moment: Moment {
@@ -63,33 +71,40 @@ pub fn settle(readings: [Reading], trust: Trust, itinerary: Itinerary) -> List<A
     }
   }
 
-  // Every moment of a walk is counted, and from a reading that has steps. A summary isn't a walk.
+  // Every moment of a walk is counted, and from a reading that has steps. A summary isn't a walk,
+  // and nor is a reading that's too fast.
   claim every moment: Moment {
     every walk in readings {
-      if walk.steps > 0 and walk.span.has(moment) and not is_summary(readings, walk) {
+      if walk.steps > 0 and walk.span.has(moment) and is_believed(readings, walk, trust) {
         any chosen in result { chosen.keeps(moment) and chosen.reading.steps > 0 }
       }
     }
   }
 
-  // Every moment of a reading that's no summary is counted, and from one that has the right to it.
+  // Every moment of a reading that's believed is counted, and from one that has the right to it.
   // A duplicate is judged as the reading that it repeats, and any other as itself.
   claim every moment: Moment {
     every reading in readings {
-      if reading.span.has(moment) and not is_summary(readings, reading) {
+      if reading.span.has(moment) and is_believed(readings, reading, trust) {
         any original in readings {
-          is_included(reading, original)
-            and is_fairly_counted(result, trust, original, moment, originals_of(uploads_of(result)))
+          is_included(reading, original, trust)
+            and is_fairly_counted(
+              result,
+              trust,
+              original,
+              moment,
+              originals_of(uploads_of(result), trust),
+            )
         }
       }
     }
   }
 
-  // A few stray steps never take a moment from a walk that stays and lies within their reading.
+  // A few stray steps never take a moment from a walk that competes and lies within their reading.
   claim every walk in result {
     every stray in result {
       every moment: Moment {
-        if not walk.is_duplicate() and walk.reading.span.has(moment) and stray.keeps(moment) {
+        if walk.competes(trust) and walk.reading.span.has(moment) and stray.keeps(moment) {
           not is_stray(stray.reading, walk.reading)
         }
       }
@@ -114,7 +129,7 @@ pub fn settle(readings: [Reading], trust: Trust, itinerary: Itinerary) -> List<A
   claim every index, account in result {
     gaps.is_limited(account, counted_during(result[..index], account.reading.span))
   } by {
-    only_earlier_ones_count(result, index)
+    only_earlier_ones_count(result, index, trust)
   }
 
   // Steps that aren't shown as prorated are a reading's own count, with nothing taken off.
@@ -123,27 +138,29 @@ pub fn settle(readings: [Reading], trust: Trust, itinerary: Itinerary) -> List<A
       if part.fate == :whole { part.kept() == account.reading.steps }
     }
   } by {
-    whole_part_keeps_all(result, index)
+    whole_part_keeps_all(result, index, trust)
   }
 
-  // A walk keeps all its steps if every other reading in its time recorded nothing.
+  // A walk keeps all its steps if every other reading in its time recorded nothing or is too fast.
   claim every index, walk in result {
-    if is_only_walk(result, index) { walk.kept() == walk.reading.steps }
+    if is_only_walk(result, index, trust) { walk.kept() == walk.reading.steps }
   } by {
-    only_walk_is_no_summary(result, readings, index)
-    only_walk_is_whole(result, index)
+    only_walk_is_no_summary(result, readings, index, trust)
+    only_walk_is_whole(result, index, trust)
   }
 
   uploads = best_first(readings, trust)
   stack = Overlay(uploads.map(upload => upload.reading.span))
-  var accounts = List.filled_by(uploads.size, index => cut(uploads[index], index, stack, itinerary))
+  var accounts =
+    List.filled_by(uploads.size, index => { cut(uploads[index], index, stack, trust, itinerary) })
+
   prove accounts.map(account => account.reading) == uploads.map(upload => upload.reading)
 
   // Whatever hides an upload comes before it in the list, and so may displace it.
   prove every moment: Moment {
     every index, upload in uploads {
-      if not upload.is_duplicate and upload.reading.span.has(moment) {
-        is_fairly_counted(accounts, trust, upload.reading, moment, originals_of(uploads))
+      if upload.competes(trust) and upload.reading.span.has(moment) {
+        is_fairly_counted(accounts, trust, upload.reading, moment, originals_of(uploads, trust))
       }
     }
   } by {
@@ -163,7 +180,9 @@ pub fn settle(readings: [Reading], trust: Trust, itinerary: Itinerary) -> List<A
   }
 
   prove every index, account in accounts {
-    account.is_labeled() and account.is_duplicate() == uploads[index].is_duplicate
+    account.is_labeled()
+      and account.is_judged(trust)
+      and account.is_duplicate() == uploads[index].is_duplicate
   } by {
     prove (account.parts[0].fate == :duplicate) == uploads[index].is_duplicate
   }
@@ -177,6 +196,7 @@ pub fn settle(readings: [Reading], trust: Trust, itinerary: Itinerary) -> List<A
       and account.follows(itinerary)
       and account.is_cut_exactly()
       and account.is_labeled()
+      and account.is_judged(trust)
       and account.is_duplicate() == uploads[index].is_duplicate
       and every moment: Moment { account.keeps(moment) == before[index].keeps(moment) }
   } by {
@@ -185,8 +205,8 @@ pub fn settle(readings: [Reading], trust: Trust, itinerary: Itinerary) -> List<A
 
   prove every moment: Moment {
     every upload in uploads {
-      if is_fairly_counted(before, trust, upload.reading, moment, originals_of(uploads)) {
-        is_fairly_counted(accounts, trust, upload.reading, moment, originals_of(uploads))
+      if is_fairly_counted(before, trust, upload.reading, moment, originals_of(uploads, trust)) {
+        is_fairly_counted(accounts, trust, upload.reading, moment, originals_of(uploads, trust))
       }
     }
   }
@@ -196,46 +216,58 @@ pub fn settle(readings: [Reading], trust: Trust, itinerary: Itinerary) -> List<A
   accounts
 }
 
-// Duplicates go last, where they hide no reading that stays.
+// Readings that are too fast go last, and then duplicates, so they hide none that competes.
 fn best_first(readings: [Reading], trust: Trust) -> List<Upload> {
   claim is_permutation(result.map(upload => upload.reading), readings)
   claim every upload in result { readings.has(upload.reading) }
   claim every reading in readings {
     is_summary(readings, reading) or any upload in result {
-      not upload.is_duplicate and is_included(reading, upload.reading)
+      not upload.is_duplicate and is_included(reading, upload.reading, trust)
     }
   }
 
-  claim duplicates_are_right(result, readings) and originals_are_distinct(result)
+  claim duplicates_are_right(result, readings, trust) and originals_are_distinct(result, trust)
   claim is_best_first(result, trust)
   claim every index, upload in result {
     every earlier in 0..=index {
-      upload.is_duplicate
-        or trust.may_displace(result[earlier].reading, upload.reading, originals_of(result))
+      if upload.competes(trust) {
+        result[earlier].competes(trust)
+          and trust.may_displace(
+            result[earlier].reading,
+            upload.reading,
+            originals_of(result, trust),
+          )
+      }
     }
   } by {
-    preference_is_fair(trust, result[earlier].reading, upload.reading, originals_of(result))
+    preference_is_fair(trust, result[earlier].reading, upload.reading, originals_of(result, trust))
   }
 
-  var uploads = duplicates.mark(readings)
-  originals = uploads.filter(upload => not upload.is_duplicate).map(upload => upload.reading)
-  prove originals == originals_of(uploads)
+  var uploads = duplicates.mark(readings, trust)
+  originals = uploads
+    .filter(upload => not upload.is_duplicate and not trust.rejects(upload.reading))
+    .map(upload => upload.reading)
+  prove originals == originals_of(uploads, trust)
   outcounted = rivals.find_outcounted(originals)
   spec marked = uploads
   uploads.sort_by(upload => (upload.is_duplicate, trust.preference(upload.reading, outcounted)))
   prove every upload in uploads {
-    upload.is_duplicate
+    not upload.competes(trust)
       or outcounted.has(upload.reading)
-        == rivals.is_outcounted(originals_of(uploads), upload.reading)
+        == rivals.is_outcounted(originals_of(uploads, trust), upload.reading)
   } by {
-    rivals.order_is_ignored(originals_of(uploads), originals_of(marked), upload.reading)
+    rivals.order_is_ignored(
+      originals_of(uploads, trust),
+      originals_of(marked, trust),
+      upload.reading,
+    )
   }
 
   uploads
 }
 
 // `index` is the upload's place in `stack`.
-fn cut(upload: Upload, index: Size, stack: Overlay, itinerary: Itinerary) -> Account {
+fn cut(upload: Upload, index: Size, stack: Overlay, trust: Trust, itinerary: Itinerary) -> Account {
   require index < stack.spans.size, stack.spans[index] == upload.reading.span
 
   claim result.reading == upload.reading and result.is_balanced() and result.follows(itinerary)
@@ -245,11 +277,16 @@ fn cut(upload: Upload, index: Size, stack: Overlay, itinerary: Itinerary) -> Acc
     part.is_labeled(upload.reading) and (part.fate == :duplicate) == upload.is_duplicate
   }
 
+  claim every part in result.parts {
+    (part.fate == :too_fast) == (not upload.is_duplicate and trust.is_too_fast(upload.reading))
+  }
+
   claim every moment: Moment {
-    result.keeps(moment) == (not upload.is_duplicate and is_on_top(stack.spans, index, moment))
+    result.keeps(moment) == (upload.competes(trust) and is_on_top(stack.spans, index, moment))
   }
 
   reading = upload.reading
+  is_too_fast = trust.rejects(reading)
   var parts = List<Part>(), start = reading.span.start
   while start < reading.span.end {
     // The shares so far add up to the running count, which ends at the reading's steps.
@@ -257,28 +294,28 @@ fn cut(upload: Upload, index: Size, stack: Overlay, itinerary: Itinerary) -> Acc
 
     invariant every moment: Moment {
       Account { reading, parts }.keeps(moment)
-        == (moment < start and not upload.is_duplicate and is_on_top(stack.spans, index, moment))
+        == (moment < start and upload.competes(trust) and is_on_top(stack.spans, index, moment))
     }
 
     invariant are_runs(parts, reading, start)
     invariant if parts.size > 0 and start < reading.span.end {
       parts[parts.size - 1].day != itinerary.day_at(start)
         or parts[parts.size - 1].fate.is_kept
-          != (not upload.is_duplicate and is_on_top(stack.spans, index, start))
+          != (upload.competes(trust) and is_on_top(stack.spans, index, start))
     }
 
     today = itinerary.day_from(start)
     rest_of_day = Span { start, end: min(today.until, reading.span.end) }
 
-    // A summary isn't counted even where nothing hides it.
-    run = if upload.is_duplicate {
+    // A summary, or a reading that's too fast, isn't counted even where nothing hides it.
+    run = if upload.is_duplicate or is_too_fast {
       Run { is_on_top: false, until: rest_of_day.end }
     } else {
       stack.first_run(index, rest_of_day)
     }
 
     span = Span { start, end: run.until }
-    fate = fate_of(run.is_on_top, span == reading.span, upload.is_duplicate)
+    fate = fate_of(run.is_on_top, span == reading.span, upload.is_duplicate, is_too_fast)
     parts.push(Part { span, day: today.day, steps: reading.share(span), fate })
     start = span.end
   }
@@ -286,11 +323,12 @@ fn cut(upload: Upload, index: Size, stack: Overlay, itinerary: Itinerary) -> Acc
   Account { reading, parts }
 }
 
-table fate_of(is_chosen: Bool, is_whole: Bool, is_duplicate: Bool) -> Fate {
-  true  | true  | _     => :whole
-  true  | false | _     => :prorated
-  false | _     | false => :overlap
-  false | _     | true  => :duplicate
+table fate_of(is_chosen: Bool, is_whole: Bool, is_duplicate: Bool, is_too_fast: Bool) -> Fate {
+  true  | true  | _     | _     => :whole
+  true  | false | _     | _     => :prorated
+  false | _     | false | false => :overlap
+  false | _     | false | true  => :too_fast
+  false | _     | true  | _     => :duplicate
 }
 
 pub spec fn Account.is_balanced(self) -> Bool {
@@ -344,12 +382,27 @@ pub spec fn Part.is_labeled(self, reading: Reading) -> Bool {
   match @fate {
     :whole => @span == reading.span
     :prorated => @span != reading.span
-    :overlap | :duplicate => true
+    :overlap | :duplicate | :too_fast => true
   }
 }
 
 pub spec fn Account.is_duplicate(self) -> Bool {
   any part in @parts { part.fate == :duplicate }
+}
+
+// A reading is too fast as a whole, or not at all.
+pub spec fn Account.is_judged(self, trust: Trust) -> Bool {
+  every part in @parts {
+    (part.fate == :too_fast) == (trust.is_too_fast(@reading) and not @is_duplicate())
+  }
+}
+
+pub spec fn Account.competes(self, trust: Trust) -> Bool {
+  not @is_duplicate() and not trust.is_too_fast(@reading)
+}
+
+spec fn is_believed(readings: [Reading], reading: Reading, trust: Trust) -> Bool {
+  not is_summary(readings, reading) and not trust.is_too_fast(reading)
 }
 
 pub spec fn uploads_of(accounts: [Account]) -> [Upload] {
@@ -360,11 +413,11 @@ pub spec fn spans_of(accounts: [Account]) -> [Span] {
   accounts.map(account => account.reading.span)
 }
 
-pub spec fn top_ones_keep(accounts: [Account]) -> Bool {
+pub spec fn top_ones_keep(accounts: [Account], trust: Trust) -> Bool {
   every index, account in accounts {
     every moment: Moment {
       account.keeps(moment)
-        == (not account.is_duplicate() and is_on_top(spans_of(accounts), index, moment))
+        == (account.competes(trust) and is_on_top(spans_of(accounts), index, moment))
     }
   }
 }
@@ -377,7 +430,7 @@ pub spec fn is_best_first(uploads: [Upload], trust: Trust) -> Bool {
           and trust.prefers(
             uploads[earlier].reading,
             uploads[later].reading,
-            originals_of(uploads),
+            originals_of(uploads, trust),
           ))
     }
   }
@@ -389,13 +442,19 @@ pub spec fn Account.keeps(self, moment: Moment) -> Bool {
   any part in @parts { part.fate.is_kept and part.span.has(moment) }
 }
 
-spec fn is_only_walk(accounts: [Account], index: Int) -> Bool {
-  0 <= index < accounts.size and every other_index, other in accounts {
-    (span, other_span) = (accounts[index].reading.span, other.reading.span)
+// A reading that's too fast is no obstacle, unless the walk could be its summary.
+spec fn is_only_walk(accounts: [Account], index: Int, trust: Trust) -> Bool {
+  if not (0 <= index < accounts.size) { return false }
+  walk = accounts[index].reading
+  not trust.is_too_fast(walk) and every other_index, account in accounts {
+    other = account.reading
+    is_part =
+      other.device == walk.device and walk.span.covers(other.span) and other.span != walk.span
     other_index == index
-      or other.reading.steps == 0
-      or other_span.end <= span.start
-      or span.end <= other_span.start
+      or other.steps == 0
+      or other.span.end <= walk.span.start
+      or walk.span.end <= other.span.start
+      or (trust.is_too_fast(other) and not is_part)
   }
 }
 

@@ -1,8 +1,8 @@
-import ./samples { reading, watch_first, zone_named }
+import ./samples { at_most_300, reading, watch_first, zone_named }
 
 // Lists each part with its device, its minutes, its day, its steps and its fate.
-fn settled(readings: [Reading]) -> List<Text> {
-  settle(readings, watch_first, Itinerary(zone_named("UTC"))).flat_map(account => {
+fn settled(readings: [Reading], trust: Trust = watch_first) -> List<Text> {
+  settle(readings, trust, Itinerary(zone_named("UTC"))).flat_map(account => {
     account.parts.map(part => {
       minutes = "{part.span.start.seconds() / 60}-{part.span.end.seconds() / 60}"
       dropped = if part.dropped > 0 { ", {part.dropped} dropped" } else { "" }
@@ -101,4 +101,18 @@ test "the largest counts are limited without overflow" {
   third = Int.max_value() / 3
   expect settled([reading("watch", 0, 10, third + 1), reading("phone", 0, 20, 2 * third)])[2]
     == "phone 10-20 day 0: {third} prorated, 1 dropped"
+}
+
+test "a reading that's too fast is cut only at midnight, and a walk during it is whole" {
+  walk = reading(each("watch", "phone"), 1432, 1436, 400)
+  expect settled([reading("watch", 1430, 1445, 6000), walk], at_most_300) == [
+    "{walk.device} 1432-1436 day 0: 400 whole",
+    "watch 1430-1440 day 0: 4000 too_fast",
+    "watch 1440-1445 day 1: 2000 too_fast",
+  ]
+}
+
+test "a reading that's too fast takes no time from a watch on the desk" {
+  expect settled([reading("watch", 0, 60, 10), reading("phone", 10, 11, 5000)], at_most_300)
+    == ["watch 0-60 day 0: 10 whole", "phone 10-11 day 0: 5000 too_fast"]
 }

@@ -1,7 +1,7 @@
 // Finds the readings that another device outcounted, which shows that theirs was left behind.
 import ./readings { Reading, Steps }
 
-// Takes the readings that aren't duplicates.
+// Takes the readings that are neither duplicates nor too fast.
 pub fn find_outcounted(take originals: List<Reading>) -> Set<Reading> {
   claim every reading in old originals {
     result.has(reading) == is_outcounted(old originals, reading)

@@ -13,13 +13,14 @@ pub data DayTotal {
   prorated: Int = 0,  // These are among the kept steps.
   overlap: Int = 0,
   duplicate: Int = 0,
+  too_fast: Int = 0,
 }
 
-pub fn DayTotal.recorded(self) -> Int { @kept + @overlap + @duplicate }
+pub fn DayTotal.recorded(self) -> Int { @kept + @overlap + @duplicate + @too_fast }
 
 pub fn by_day(readings: [Reading], trust: Trust, itinerary: Itinerary) -> List<DayTotal> {
   // No step is lost or made up.
-  claim result.sum(total => total.kept + total.overlap + total.duplicate)
+  claim result.sum(total => total.kept + total.overlap + total.duplicate + total.too_fast)
     == readings.sum(reading => reading.steps)
 
   // No date has two totals, and each column is what the ledger has on that date.
@@ -55,7 +56,7 @@ fn add_up_ledger(accounts: [Account]) -> List<DayTotal> {
     result.any(total => total.day == day) == has_day(accounts, day)
   }
 
-  claim result.sum(total => total.kept + total.overlap + total.duplicate)
+  claim result.sum(total => total.kept + total.overlap + total.duplicate + total.too_fast)
     == accounts.sum(account => account.parts.sum(part => part.steps))
 
   parts = accounts.flat_map(account => account.parts)
@@ -65,6 +66,7 @@ fn add_up_ledger(accounts: [Account]) -> List<DayTotal> {
     steps_on_is_flat(accounts, total.day, :prorated)
     steps_on_is_flat(accounts, total.day, :overlap)
     steps_on_is_flat(accounts, total.day, :duplicate)
+    steps_on_is_flat(accounts, total.day, :too_fast)
   }
 
   totals
@@ -77,20 +79,21 @@ fn add_up_days(parts: [Part]) -> List<DayTotal> {
     result.any(total => total.day == day) == parts.any(part => part.day == day)
   }
 
-  claim result.sum(total => total.kept + total.overlap + total.duplicate)
+  claim result.sum(total => total.kept + total.overlap + total.duplicate + total.too_fast)
     == parts.sum(part => part.steps)
 
   days = parts.group_by(part => part.day)
   totals = days.entry_list().map(entry => add_up(entry.key, entry.value))
   proof sum_by_groups(parts, part => part.day, days, part => part.steps)
-  prove totals.sum(total => total.kept + total.overlap + total.duplicate)
+  prove totals.sum(total => total.kept + total.overlap + total.duplicate + total.too_fast)
     == days.entry_list().sum(entry => entry.value.sum(part => part.steps))
   totals.sorted_by(total => total.day)
 }
 
 fn add_up(day: DayNumber, parts: [Part]) -> DayTotal {
   claim result.day == day and result.is_sum_of(parts)
-  claim result.kept + result.overlap + result.duplicate == parts.sum(part => part.steps)
+  claim result.kept + result.overlap + result.duplicate + result.too_fast
+    == parts.sum(part => part.steps)
 
   var total = DayTotal { day }
   for part in parts {
@@ -101,6 +104,7 @@ fn add_up(day: DayNumber, parts: [Part]) -> DayTotal {
       :prorated => total.prorated += part.kept()
       :overlap => total.overlap += part.steps
       :duplicate => total.duplicate += part.steps
+      :too_fast => total.too_fast += part.steps
     }
   }
 
@@ -118,6 +122,7 @@ pub spec fn DayTotal.adds_up(self, accounts: [Account]) -> Bool {
     and @prorated == steps_on(accounts, @day, :prorated)
     and @overlap == steps_on(accounts, @day, :overlap)
     and @duplicate == steps_on(accounts, @day, :duplicate)
+    and @too_fast == steps_on(accounts, @day, :too_fast)
 }
 
 pub spec fn steps_on(accounts: [Account], day: Int, fate: Fate) -> Int {
@@ -129,6 +134,7 @@ spec fn DayTotal.is_sum_of(self, parts: [Part]) -> Bool {
     and @prorated == steps_of(parts, :prorated)
     and @overlap == steps_of(parts, :overlap)
     and @duplicate == steps_of(parts, :duplicate)
+    and @too_fast == steps_of(parts, :too_fast)
 }
 
 // The steps that a part drops are overlap, and the rest have the part's own fate.

@@ -1,4 +1,4 @@
-import ./samples { reading, watch_first, zone_named }
+import ./samples { at_most_300, reading, watch_first, zone_named }
 
 test "each day with a reading gets one total, in order" {
   late_walk = reading("phone", 1410, 1470, 600)
@@ -13,4 +13,11 @@ test "each day with a reading gets one total, in order" {
     DayTotal { day: 1, kept: 290, prorated: 200, overlap: 100, duplicate: 300 },
     DayTotal { day: 3, kept: 0, prorated: 0, overlap: 0, duplicate: 0 },
   ]
+}
+
+test "a day with only steps that are too fast gets a total" {
+  false_steps = reading("watch", 0, 1, 301)
+  days = by_day([false_steps, false_steps], at_most_300, Itinerary(zone_named("UTC")))
+  expect days == [DayTotal { day: 0, duplicate: 301, too_fast: 301 }]
+  expect days[0].recorded() == 602
 }

@@ -44,25 +44,28 @@ pub fn Trust.rank(self, device: Str) -> Int {
 
 pub fn Trust.lists(self, device: Str) -> Bool { @rank(device) < @devices.size }
 
-// `originals` has all the walker's readings that aren't duplicates.
+// `originals` has all the walker's readings that are neither duplicates nor too fast.
 pub spec fn Trust.is_carried(self, reading: Reading, originals: [Reading]) -> Bool {
-  reading.steps * 3_600_000_000 > @desk_pace * reading.span.micros()
+  not @is_too_fast(reading)
+    and reading.steps * 3_600_000_000 > @desk_pace * reading.span.micros()
     and not is_outcounted(originals, reading)
 }
 
 // Returns a sort key that puts the reading to believe first. Trust decides among the carried ones.
-// The rest follow by pace, which leaves those with no steps for last. The key's other parts break
-// ties, so that the order of the exports doesn't matter.
+// The rest follow by pace, down to those with no steps, and those that are too fast come last. The
+// key's other parts break ties, so that the order of the exports doesn't matter.
 pub fn Trust.preference(
   self,
   reading: Reading,
   outcounted: Set<Reading>,
-) -> (Bool, i128, Int, Str, Int, Moment, Moment) {
+) -> (Bool, Bool, i128, Int, Str, Int, Moment, Moment) {
   pace = hourly_pace(reading)
-  is_carried = pace > @desk_pace and not outcounted.has(reading)
+  is_too_fast = @rejects(reading)
+  is_carried = not is_too_fast and pace > @desk_pace and not outcounted.has(reading)
   activity = if is_carried { 0 } else { pace }
   span = reading.span
   (
+    is_too_fast,
     not is_carried,
     -activity,
     @rank(reading.device),
@@ -86,6 +89,7 @@ fn hourly_pace(reading: Reading) -> i128 {
 
 // The order of README.md and NOTES.md, stated without the sort key.
 pub spec fn Trust.prefers(self, a: Reading, b: Reading, originals: [Reading]) -> Bool {
+  if @is_too_fast(a) != @is_too_fast(b) { return @is_too_fast(b) }
   if @is_carried(a, originals) != @is_carried(b, originals) { return @is_carried(a, originals) }
   if not @is_carried(a, originals) and pace_of(a) != pace_of(b) { return pace_of(a) > pace_of(b) }
   if @rank(a.device) != @rank(b.device) { return @rank(a.device) < @rank(b.device) }
@@ -118,7 +122,9 @@ pub proof fn preference_is_fair(
   other: Reading,
   originals: [Reading],
 ) {
-  claim if trust.prefers(chosen, other, originals) { trust.may_displace(chosen, other, originals) }
+  claim if trust.prefers(chosen, other, originals) and not trust.is_too_fast(other) {
+    not trust.is_too_fast(chosen) and trust.may_displace(chosen, other, originals)
+  }
 }
 
 // It has less than half of the steps that another device counted for a walk within its time. Paces
@@ -131,7 +137,7 @@ pub spec fn is_stray(reading: Reading, walk: Reading) -> Bool {
 }
 
 pub proof fn strays_lose(trust: Trust, stray: Reading, walk: Reading, originals: [Reading]) {
-  require originals.has(walk), is_stray(stray, walk)
+  require originals.has(walk), not trust.is_too_fast(walk), is_stray(stray, walk)
 
   claim not trust.prefers(stray, walk, originals)
 

@@ -5,7 +5,7 @@ import ../itinerary { Itinerary }
 import ../ledger { Account, is_best_first, spans_of, top_ones_keep, uploads_of }
 import ../readings { Reading }
 import ../rivals
-import ../summaries { adds_nothing, is_summary }
+import ../summaries { is_copy, is_summary }
 import ../trust { Trust }
 
 pub spec fn stays(accounts: [Account], index: Int) -> Bool {
@@ -17,10 +17,12 @@ pub spec fn readings_of(accounts: [Account]) -> [Reading] {
 }
 
 spec fn is_ranked(accounts: [Account], trust: Trust) -> Bool {
-  originals_are_distinct(uploads_of(accounts)) and is_best_first(uploads_of(accounts), trust)
+  originals_are_distinct(uploads_of(accounts), trust) and is_best_first(uploads_of(accounts), trust)
 }
 
-spec fn originals_in(accounts: [Account]) -> [Reading] { originals_of(uploads_of(accounts)) }
+spec fn originals_in(accounts: [Account], trust: Trust) -> [Reading] {
+  originals_of(uploads_of(accounts), trust)
+}
 
 // Every reading that stays in `a` also stays in `b`.
 pub spec fn stay_in(a: [Account], b: [Account]) -> Bool {
@@ -31,10 +33,22 @@ pub spec fn stay_in(a: [Account], b: [Account]) -> Bool {
   }
 }
 
-pub spec fn is_marked(accounts: [Account], readings: [Reading]) -> Bool {
+// A copy may have fewer steps, but not so few that it's no longer too fast.
+pub spec fn is_repeat(reading: Reading, other: Reading, trust: Trust) -> Bool {
+  is_copy(reading, other) and trust.is_too_fast(reading) == trust.is_too_fast(other)
+}
+
+// Each of these readings is a summary of the others, or a repeat of one.
+pub spec fn adds_nothing(readings: [Reading], others: [Reading], trust: Trust) -> Bool {
+  every reading in readings {
+    is_summary(others, reading) or any other in others { is_repeat(reading, other, trust) }
+  }
+}
+
+pub spec fn is_marked(accounts: [Account], readings: [Reading], trust: Trust) -> Bool {
   is_permutation(readings_of(accounts), readings)
-    and duplicates_are_right(uploads_of(accounts), readings)
-    and originals_are_distinct(uploads_of(accounts))
+    and duplicates_are_right(uploads_of(accounts), readings, trust)
+    and originals_are_distinct(uploads_of(accounts), trust)
 }
 
 spec fn is_cut(account: Account, itinerary: Itinerary) -> Bool {
@@ -45,10 +59,13 @@ spec fn is_cut(account: Account, itinerary: Itinerary) -> Bool {
 }
 
 pub spec fn is_settled(accounts: [Account], trust: Trust, itinerary: Itinerary) -> Bool {
-  is_ranked(accounts, trust) and top_ones_keep(accounts) and every index, account in accounts {
-    is_cut(account, itinerary)
-      and is_limited(account, counted_during(accounts[..index], account.reading.span))
-  }
+  is_ranked(accounts, trust)
+    and top_ones_keep(accounts, trust)
+    and every index, account in accounts {
+      is_cut(account, itinerary)
+        and account.is_judged(trust)
+        and is_limited(account, counted_during(accounts[..index], account.reading.span))
+    }
 }
 
 // The first `count` lines of two ledgers for the same walks are the same, apart from duplicates.
@@ -76,8 +93,14 @@ pub proof fn ledgers_agree(
   same_reading_is_next(b, a, index, trust)
   if stays(a, index) {
     those_before_stay(a, index, trust)
-    same_moments_are_kept(a, b, index)
-    accounts_agree(a[index], b[index], counted_during(a[..index], a[index].reading.span), itinerary)
+    same_moments_are_kept(a, b, index, trust)
+    accounts_agree(
+      a[index],
+      b[index],
+      counted_during(a[..index], a[index].reading.span),
+      trust,
+      itinerary,
+    )
   }
 }
 
@@ -86,7 +109,11 @@ proof fn those_before_stay(accounts: [Account], index: Int, trust: Trust) {
 
   claim every earlier in 0..index {
     stays(accounts, earlier)
-      and trust.prefers(accounts[earlier].reading, accounts[index].reading, originals_in(accounts))
+      and trust.prefers(
+        accounts[earlier].reading,
+        accounts[index].reading,
+        originals_in(accounts, trust),
+      )
       and accounts[earlier].reading != accounts[index].reading
   }
 }
@@ -97,21 +124,30 @@ proof fn original_is_found(
   own: [Reading],
   others: [Reading],
   reading: Reading,
+  trust: Trust,
 ) {
-  require is_marked(accounts, own), adds_nothing(own, others), adds_nothing(others, own)
+  require is_marked(accounts, own, trust),
+    adds_nothing(own, others, trust),
+    adds_nothing(others, own, trust)
   require others.has(reading), not is_summary(others, reading)
 
   claim any at in 0..accounts.size {
-    stays(accounts, at) and is_included(reading, accounts[at].reading)
+    stays(accounts, at) and is_included(reading, accounts[at].reading, trust)
   }
 
   summaries.summaries_agree(own, others, reading)
 }
 
 // What includes a reading that stays is itself included in one that stays, which must be the first.
-pub proof fn same_ones_stay(a: [Account], own: [Reading], b: [Account], others: [Reading]) {
-  require is_marked(a, own), is_marked(b, others)
-  require adds_nothing(own, others), adds_nothing(others, own)
+pub proof fn same_ones_stay(
+  a: [Account],
+  own: [Reading],
+  b: [Account],
+  others: [Reading],
+  trust: Trust,
+) {
+  require is_marked(a, own, trust), is_marked(b, others, trust)
+  require adds_nothing(own, others, trust), adds_nothing(others, own, trust)
 
   claim stay_in(a, b)
 
@@ -120,48 +156,50 @@ pub proof fn same_ones_stay(a: [Account], own: [Reading], b: [Account], others: 
       any at in 0..b.size { stays(b, at) and b[at].reading == a[index].reading }
     }
   } by {
-    original_is_found(b, others, own, uploads_of(a)[index].reading)
+    original_is_found(b, others, own, uploads_of(a)[index].reading, trust)
     prove every at in 0..b.size {
-      if stays(b, at) and is_included(a[index].reading, b[at].reading) {
+      if stays(b, at) and is_included(a[index].reading, b[at].reading, trust) {
         b[at].reading == a[index].reading
       }
     } by {
-      original_is_found(a, own, others, uploads_of(b)[at].reading)
+      original_is_found(a, own, others, uploads_of(b)[at].reading, trust)
     }
   }
 }
 
 // Each ledger has each reading that stays just once, so the same ones are outcounted.
-proof fn same_ones_are_outcounted(a: [Account], b: [Account]) {
-  require originals_are_distinct(uploads_of(a)), originals_are_distinct(uploads_of(b))
+proof fn same_ones_are_outcounted(a: [Account], b: [Account], trust: Trust) {
+  require originals_are_distinct(uploads_of(a), trust), originals_are_distinct(uploads_of(b), trust)
   require stay_in(a, b), stay_in(b, a)
 
   claim every reading: Reading {
-    rivals.is_outcounted(originals_in(a), reading) == rivals.is_outcounted(originals_in(b), reading)
+    rivals.is_outcounted(originals_in(a, trust), reading)
+      == rivals.is_outcounted(originals_in(b, trust), reading)
   } by {
-    rivals.order_is_ignored(originals_in(a), originals_in(b), reading)
+    rivals.order_is_ignored(originals_in(a, trust), originals_in(b, trust), reading)
   }
 
   prove every reading: Reading {
-    originals_in(a).count_of(reading) == originals_in(b).count_of(reading)
+    originals_in(a, trust).count_of(reading) == originals_in(b, trust).count_of(reading)
   } by {
-    stays_once(a, a.size, reading)
-    stays_once(b, b.size, reading)
+    stays_once(a, a.size, reading, trust)
+    stays_once(b, b.size, reading, trust)
   }
 }
 
-proof fn stays_once(accounts: [Account], count: Int, reading: Reading) {
-  require originals_are_distinct(uploads_of(accounts)), 0 <= count <= accounts.size
+proof fn stays_once(accounts: [Account], count: Int, reading: Reading, trust: Trust) {
+  require originals_are_distinct(uploads_of(accounts), trust), 0 <= count <= accounts.size
 
   spec does_stay = any at in 0..count { stays(accounts, at) and accounts[at].reading == reading }
-  claim originals_in(accounts[..count]).count_of(reading) == if does_stay { 1 } else { 0 }
+  claim originals_in(accounts[..count], trust).count_of(reading)
+    == if does_stay and not trust.is_too_fast(reading) { 1 } else { 0 }
 
   if count == 0 { return }
-  stays_once(accounts, count - 1, reading)
+  stays_once(accounts, count - 1, reading, trust)
   last = uploads_of(accounts)[count - 1]
   prove uploads_of(accounts[..count]) == uploads_of(accounts[..count - 1]) + [last]
-  prove originals_in(accounts[..count])
-    == originals_in(accounts[..count - 1]) + originals_of([last])
+  prove originals_in(accounts[..count], trust)
+    == originals_in(accounts[..count - 1], trust) + originals_of([last], trust)
 }
 
 // Each ledger's next reading is somewhere in the other, and they can't each be preferred.
@@ -176,7 +214,7 @@ proof fn same_reading_is_next(a: [Account], b: [Account], index: Int, trust: Tru
 
   if not stays(a, index) { return }
   those_before_stay(a, index, trust)
-  same_ones_are_outcounted(a, b)
+  same_ones_are_outcounted(a, b, trust)
   prove every at in 0..b.size {
     if stays(b, at) and b[at].reading == a[index].reading { at == index }
   } by {
@@ -190,17 +228,17 @@ proof fn same_reading_is_next(a: [Account], b: [Account], index: Int, trust: Tru
   }
 }
 
-proof fn same_moments_are_kept(a: [Account], b: [Account], index: Int) {
-  require top_ones_keep(a), top_ones_keep(b), 0 <= index < min(a.size, b.size)
+proof fn same_moments_are_kept(a: [Account], b: [Account], index: Int, trust: Trust) {
+  require top_ones_keep(a, trust), top_ones_keep(b, trust), 0 <= index < min(a.size, b.size)
   require a[..index] == b[..index], a[index].reading == b[index].reading
   require stays(a, index), stays(b, index)
 
   claim every moment: Moment { a[index].keeps(moment) == b[index].keeps(moment) }
 }
 
-proof fn accounts_agree(a: Account, b: Account, others: Int, itinerary: Itinerary) {
+proof fn accounts_agree(a: Account, b: Account, others: Int, trust: Trust, itinerary: Itinerary) {
   require is_cut(a, itinerary), is_cut(b, itinerary), a.reading == b.reading
-  require not a.is_duplicate(), not b.is_duplicate()
+  require not a.is_duplicate(), not b.is_duplicate(), a.is_judged(trust), b.is_judged(trust)
   require every moment: Moment { a.keeps(moment) == b.keeps(moment) }
   require is_limited(a, others), is_limited(b, others)
 

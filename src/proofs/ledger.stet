@@ -1,9 +1,10 @@
 // Lemmas for the claims in ledger.stet.
 part of ledger
 
-proof fn only_walk_is_whole(accounts: [Account], index: Int) {
-  require is_only_walk(accounts, index)
+proof fn only_walk_is_whole(accounts: [Account], index: Int, trust: Trust) {
+  require is_only_walk(accounts, index, trust)
   require every account in accounts { account.is_balanced() }
+  require top_ones_keep(accounts, trust)
   require every moment: Moment {
     if accounts[index].reading.steps > 0 and accounts[index].reading.span.has(moment) {
       any chosen in accounts { chosen.keeps(moment) and chosen.reading.steps > 0 }
@@ -42,8 +43,8 @@ pub proof fn some_part_has(account: Account, count: Int, moment: Moment) {
   if count > 0 { some_part_has(account, count - 1, moment) }
 }
 
-proof fn only_earlier_ones_count(accounts: [Account], index: Int) {
-  require 0 <= index < accounts.size, top_ones_keep(accounts)
+proof fn only_earlier_ones_count(accounts: [Account], index: Int, trust: Trust) {
+  require 0 <= index < accounts.size, top_ones_keep(accounts, trust)
   require every account in accounts { account.is_balanced() }
 
   spec span = accounts[index].reading.span
@@ -65,8 +66,8 @@ proof fn only_earlier_ones_count(accounts: [Account], index: Int) {
   prove gaps.kept_until(accounts[index], span.end) == accounts[index].kept()
 }
 
-proof fn whole_part_keeps_all(accounts: [Account], index: Int) {
-  require 0 <= index < accounts.size, top_ones_keep(accounts)
+proof fn whole_part_keeps_all(accounts: [Account], index: Int, trust: Trust) {
+  require 0 <= index < accounts.size, top_ones_keep(accounts, trust)
   require every account in accounts { account.is_balanced() and account.is_labeled() }
   require gaps.is_limited(
     accounts[index],
@@ -94,8 +95,13 @@ proof fn whole_part_keeps_all(accounts: [Account], index: Int) {
   }
 }
 
-proof fn only_walk_is_no_summary(accounts: [Account], readings: [Reading], index: Int) {
-  require is_only_walk(accounts, index)
+proof fn only_walk_is_no_summary(
+  accounts: [Account],
+  readings: [Reading],
+  index: Int,
+  trust: Trust,
+) {
+  require is_only_walk(accounts, index, trust)
   require is_permutation(accounts.map(account => account.reading), readings)
 
   claim accounts[index].reading.steps == 0 or not is_summary(readings, accounts[index].reading)
@@ -104,25 +110,25 @@ proof fn only_walk_is_no_summary(accounts: [Account], readings: [Reading], index
 }
 
 proof fn strays_keep_out(accounts: [Account], trust: Trust) {
-  require top_ones_keep(accounts), is_best_first(uploads_of(accounts), trust)
+  require top_ones_keep(accounts, trust), is_best_first(uploads_of(accounts), trust)
 
   claim every walk in accounts {
     every stray in accounts {
       every moment: Moment {
-        if not walk.is_duplicate() and walk.reading.span.has(moment) and stray.keeps(moment) {
+        if walk.competes(trust) and walk.reading.span.has(moment) and stray.keeps(moment) {
           not is_stray(stray.reading, walk.reading)
         }
       }
     }
   }
 
-  originals = originals_of(uploads_of(accounts))
+  originals = originals_of(uploads_of(accounts), trust)
   prove every later, walk in accounts {
     every earlier in 0..later {
-      if not walk.is_duplicate() { not is_stray(accounts[earlier].reading, walk.reading) }
+      if walk.competes(trust) { not is_stray(accounts[earlier].reading, walk.reading) }
     }
   } by {
-    if is_stray(accounts[earlier].reading, walk.reading) {
+    if walk.competes(trust) and is_stray(accounts[earlier].reading, walk.reading) {
       strays_lose(trust, accounts[earlier].reading, walk.reading, originals)
     }
   }

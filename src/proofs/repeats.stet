@@ -3,10 +3,10 @@ import time { DayNumber }
 import ../itinerary { Itinerary }
 import ../ledger { Account, Fate, settle }
 import ../readings { Reading }
-import ../summaries { adds_nothing, is_copy, is_summary, sums_up_some }
+import ../summaries { is_summary, sums_up_some }
 import ../totals { DayTotal, are_in_order, by_day, steps_of, steps_on, touches }
 import ../trust { Trust }
-import ./agreement { is_settled, ledgers_agree, same_ones_stay, stays }
+import ./agreement { adds_nothing, is_repeat, is_settled, ledgers_agree, same_ones_stay, stays }
 
 // The two may differ in their order, and in copies that have the same steps or fewer.
 pub proof fn repeats_change_no_steps(
@@ -15,7 +15,7 @@ pub proof fn repeats_change_no_steps(
   trust: Trust,
   itinerary: Itinerary,
 ) {
-  require are_copies(a, b), are_copies(b, a)
+  require are_copies(a, b, trust), are_copies(b, a, trust)
   require by_day(a, trust, itinerary) returns _, by_day(b, trust, itinerary) returns _
 
   claim without_duplicates(by_day(a, trust, itinerary))
@@ -24,8 +24,8 @@ pub proof fn repeats_change_no_steps(
   same_steps_each_day(a, b, trust, itinerary)
 
   // A repeat has its original's time, so the same dates have totals.
-  touches_no_new_day(a, b, itinerary)
-  touches_no_new_day(b, a, itinerary)
+  touches_no_new_day(a, b, trust, itinerary)
+  touches_no_new_day(b, a, trust, itinerary)
   (ledger_a, ledger_b) = (settle(a, trust, itinerary), settle(b, trust, itinerary))
   totals_agree(by_day(a, trust, itinerary), ledger_a, by_day(b, trust, itinerary), ledger_b)
 }
@@ -51,7 +51,7 @@ pub proof fn summaries_change_no_steps(
   }
 
   same_steps_each_day(readings, more, trust, itinerary)
-  touches_no_new_day(readings, more, itinerary)
+  touches_no_new_day(readings, more, trust, itinerary)
   (ledger_before, ledger_after) =
     (settle(readings, trust, itinerary), settle(more, trust, itinerary))
   prove every total in after { has_same_steps(before, total) } by {
@@ -75,15 +75,15 @@ proof fn total_agrees(days: [DayTotal], ledger_a: [Account], total: DayTotal, le
   claim has_same_steps(days, total)
 }
 
-spec fn are_copies(readings: [Reading], others: [Reading]) -> Bool {
+spec fn are_copies(readings: [Reading], others: [Reading], trust: Trust) -> Bool {
   every reading in readings {
-    any other in others { is_copy(reading, other) }
+    any other in others { is_repeat(reading, other, trust) }
   }
 }
 
 // The ledgers are the same apart from duplicates, so each date has the same steps in both.
 proof fn same_steps_each_day(a: [Reading], b: [Reading], trust: Trust, itinerary: Itinerary) {
-  require adds_nothing(a, b), adds_nothing(b, a)
+  require adds_nothing(a, b, trust), adds_nothing(b, a, trust)
   require settle(a, trust, itinerary) returns _, settle(b, trust, itinerary) returns _
 
   spec ledger_a = settle(a, trust, itinerary)
@@ -93,8 +93,8 @@ proof fn same_steps_each_day(a: [Reading], b: [Reading], trust: Trust, itinerary
   }
 
   // Whatever stays in either ledger stays in the other.
-  same_ones_stay(ledger_a, a, ledger_b, b)
-  same_ones_stay(ledger_b, b, ledger_a, a)
+  same_ones_stay(ledger_a, a, ledger_b, b, trust)
+  same_ones_stay(ledger_b, b, ledger_a, a, trust)
   ledgers_agree(ledger_a, ledger_b, max(ledger_a.size, ledger_b.size), trust, itinerary)
 }
 
@@ -106,10 +106,11 @@ spec fn agree_on(a: [Account], b: [Account], day: Int) -> Bool {
   steps_on(a, day, :whole) == steps_on(b, day, :whole)
     and steps_on(a, day, :prorated) == steps_on(b, day, :prorated)
     and steps_on(a, day, :overlap) == steps_on(b, day, :overlap)
+    and steps_on(a, day, :too_fast) == steps_on(b, day, :too_fast)
 }
 
-proof fn touches_no_new_day(a: [Reading], b: [Reading], itinerary: Itinerary) {
-  require are_copies(a, b)
+proof fn touches_no_new_day(a: [Reading], b: [Reading], trust: Trust, itinerary: Itinerary) {
+  require are_copies(a, b, trust)
 
   claim every day: DayNumber {
     if a.any(reading => touches(reading, itinerary, day)) {
@@ -130,6 +131,7 @@ proof fn days_agree(a: [Account], b: [Account], day: Int) {
   sums_agree(a, b, max(a.size, b.size), day, :whole)
   sums_agree(a, b, max(a.size, b.size), day, :prorated)
   sums_agree(a, b, max(a.size, b.size), day, :overlap)
+  sums_agree(a, b, max(a.size, b.size), day, :too_fast)
 }
 
 proof fn sums_agree(a: [Account], b: [Account], count: Int, day: Int, fate: Fate) {

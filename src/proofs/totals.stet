@@ -70,6 +70,7 @@ spec fn all_steps_on(accounts: [Account], day: Int) -> Int {
     + steps_on(accounts, day, :prorated)
     + steps_on(accounts, day, :overlap)
     + steps_on(accounts, day, :duplicate)
+    + steps_on(accounts, day, :too_fast)
 }
 
 spec fn shares_on(parts: [Part], day: Int) -> Int {
@@ -112,6 +113,7 @@ proof fn fates_add_up(accounts: [Account], day: Int) {
         + steps_of(parts, :prorated)
         + steps_of(parts, :overlap)
         + steps_of(parts, :duplicate)
+        + steps_of(parts, :too_fast)
       == shares_on(account.parts, day)
   }
 }
