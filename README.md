@@ -28,11 +28,18 @@ Cy,2027-01-04,1500,0,0,0,1500
 | `prorated` | How many of those steps are estimates, from readings cut by midnight or by an overlap. |
 | `overlap` | Steps discarded because another reading was counted for that time, or already had those steps. |
 | `duplicate` | Steps discarded as repeated uploads or summaries. |
-| `recorded` | All that the exports hold for the day: `steps + overlap + duplicate`. |
+| `too_fast` | Steps discarded because nobody could have walked them. It's only there with `--max-cadence`. |
+| `recorded` | All that the exports hold for the day: `steps + overlap + duplicate + too_fast`. |
 
-Add `--explain` to list each part of each reading instead, with its times in UTC and its fate: kept `whole`, kept `prorated`, `overlap` or `duplicate`. A gap that keeps less than its share has two rows with the same times, one `prorated` and one `overlap`.
+Add `--explain` to list each part of each reading instead, with its times in UTC and its fate: kept `whole`, kept `prorated`, `overlap`, `duplicate` or `too_fast`. A gap that keeps less than its share has two rows with the same times, one `prorated` and one `overlap`.
 
 `--from` and `--to`, together or alone, print only the rows for those dates on the walker's clock, with both ends included. All the readings are still checked and counted, so no row changes.
+
+`--max-cadence N` leaves out any reading of more than N steps a minute, such as 20,000 that were typed in by hand. We suggest 300. Without it, there's no limit.
+
+    tmp/daily-steps --zone Europe/London --max-cadence 300 --uploads example/uploads
+
+N is a whole number of at least 1, and the comparison is exact. Devices report short bursts, so a reading of under a minute may have N steps. So 300 allows 3,000 steps in ten minutes, 450 in 90 seconds and 300 in one second, and not a step more. False steps that are spread over a long reading can't be seen.
 
 ## Input
 
@@ -74,7 +81,7 @@ The exit code is 1 for a mistake in a file, 2 for a wrong option or a file or fo
 
 ## How steps are counted
 
-1. **Duplicates go first.** A summary is one: a reading whose own device has shorter readings wholly within its time that share no moment and add up to at least its steps. The time that they leave is free for other devices. Among the rest, a reading is a duplicate if another from the same device covers all its time with at least as many steps. Of exact copies, one stays.
+1. **Duplicates go first.** A summary is one: a reading whose own device has shorter readings wholly within its time that share no moment and add up to at least its steps. The time that they leave is free for other devices. Among the rest, a reading is a duplicate if another from the same device covers all its time with at least as many steps. Of exact copies, one stays. **With `--max-cadence`, readings that are too fast go next.** Such a reading keeps none of its steps, and takes no part in steps 2, 3 and 5, so its time is free for other readings. It only repeats, or is repeated by, another that's too fast. But it's still added up to find its device's summaries.
 2. **Each moment goes to the most trusted device that was being carried.** `--trust` lists words to look for in device names, best first. It's `watch,phone` by default, and other devices come last.
 3. **A device is carried if it counts more than `--desk-pace` steps an hour,** which is 30 by default. But a reading doesn't count as carried if one other device's readings that lie wholly within its time, duplicates aside, add up to more than twice its steps. Where none was carried, the most active one is counted.
 4. **Each moment belongs to the date on the walker's clock.** A reading that's cut shares its steps by time, in whole numbers that add up.
@@ -88,7 +95,9 @@ So if a watch has 3,000 steps for 9:00 to 9:30, and a phone has 3,600 for 9:00 t
 - A long reading with more steps than its device's shorter ones replaces them, and can hide another device's walk, since a device counts as carried for all of a reading or none of it.
 - Where one device's shorter readings only partly overlap each other, they're added up in full. So a long reading can be taken for their summary though it has more steps than are kept from them.
 - A walk that lies partly outside a reading doesn't show that its device was left behind. A watch's 31 steps for 9:00 to 10:00 still win that hour from a phone's 5,000 for 9:00 to 10:01.
-- A device that counts false steps, more than twice a trusted one's, is believed.
+- A device that counts false steps, more than twice a trusted one's, is believed unless they're too fast.
+- `--max-cadence` judges each reading whole, so it allows 20,000 false steps in a reading of two hours, or in many short ones.
+- A real reading is lost if it's a summary of its own device's false steps. A watch's 1,000 for 9:00 to 9:10 is a duplicate if the same watch has 20,000 at 9:05.
 
 NOTES.md has the finer rules.
 

@@ -13,7 +13,7 @@ import ./readings { Steps }
 import ./report
 import ./totals
 import ./travel { Travel }
-import ./trust { Trust }
+import ./trust { Cadence, Trust }
 import ./uploads
 
 // Turns overlapping phone and watch exports into one step count per person per day.
@@ -26,6 +26,7 @@ data Options {
   to: Date?,  // print no rows after this date
   trust: Text = "watch,phone",  // words in the devices' names, with the most trusted first
   desk_pace: Steps = 30,  // a device with at most this many steps an hour isn't being carried
+  max_cadence: Text?,  // leave out readings of more than this many steps a minute, such as 300
   explain: Bool,  // in place of the totals, list what became of each part of each reading
 }
 
@@ -35,7 +36,8 @@ Options is cli.Cli {
   zone as "--zone ZONE",
   from as "--from DATE",
   to as "--to DATE",
-  trust as "--trust WORDS"
+  trust as "--trust WORDS",
+  max_cadence as "--max-cadence N"
 }
 
 type Failure = bad_input(Text) | bad_argument(Text) | lost_output(Text)
@@ -78,8 +80,9 @@ fn run(options: Options) {
   for warning in warnings { warn(warning) }
   warn_of_unmatched_names(exports, travel, trust)
 
+  has_limit = trust.max_cadence is not none
   io.with_stdout(print => {
-    print(if options.explain { report.ledger_header } else { report.totals_header })
+    print(if options.explain { report.ledger_header } else { report.totals_header(has_limit) })
     for person in exports.walkers.keys().sorted() {
       walker = exports.walkers[person]
       itinerary = travel.itinerary_of(person)
@@ -88,7 +91,7 @@ fn run(options: Options) {
         print(report.ledger_rows(walker.name, accounts, period))
       } else {
         days = totals.by_day(walker.readings, trust, itinerary)
-        print(report.totals_rows(walker.name, days, period))
+        print(report.totals_rows(walker.name, days, period, has_limit))
       }
     }
   }) catch e {
@@ -99,7 +102,20 @@ fn run(options: Options) {
 fn parse_trust(options: Options) -> Trust {
   devices = options.trust.split(',').map(word => names.key(word))
   if devices.has("") { fail Failure.bad_argument("--trust has a blank device") }
-  Trust { devices, desk_pace: options.desk_pace }
+  Trust { devices, desk_pace: options.desk_pace, max_cadence: parse_max_cadence(options) }
+}
+
+fn parse_max_cadence(options: Options) -> Cadence? {
+  text = try options.max_cadence
+  if text.to_int() is some(limit) and limit >= 1 { return limit }
+
+  // No reading has more steps than an Int holds, so all larger limits are alike.
+  digits = text.trim_prefix("+")
+  if digits.bytes.all(byte => byte.is_digit()) and digits.bytes.any(byte => byte != '0') {
+    return Int.max_value()
+  }
+
+  fail Failure.bad_argument("--max-cadence must be a whole number of at least 1")
 }
 
 fn parse_period(options: Options) -> Period {

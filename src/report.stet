@@ -9,17 +9,23 @@ import ./totals { DayTotal }
 // People open these files in spreadsheets, which mustn't run a name as a formula.
 fn new_writer() -> csv.Writer { csv.Writer.for_people(',', line_ending: :lf) }
 
-pub const totals_header = "person,date,steps,prorated,overlap,duplicate,recorded\n"
+// The column `too_fast` is only there if there's a limit.
+pub fn totals_header(has_limit: Bool) -> Text {
+  too_fast = if has_limit { "too_fast," } else { "" }
+  "person,date,steps,prorated,overlap,duplicate,{too_fast}recorded\n"
+}
 
-pub fn totals_rows(person: Str, days: [DayTotal], period: Period) -> Text {
+pub fn totals_rows(person: Str, days: [DayTotal], period: Period, has_limit: Bool) -> Text {
   var writer = new_writer()
   for total in period.select(days, total => total.day) {
     writer.write_cell(person)
     writer.write_cell("{Date.from_day_number(total.day)}")
-    for steps in [total.kept, total.prorated, total.overlap, total.duplicate, total.recorded()] {
+    for steps in [total.kept, total.prorated, total.overlap, total.duplicate] {
       writer.write_cell("{steps}")
     }
 
+    if has_limit { writer.write_cell("{total.too_fast}") }
+    writer.write_cell("{total.recorded()}")
     writer.end_row()
   }
 
