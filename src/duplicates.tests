@@ -62,3 +62,14 @@ test "a summary of a reading that's too fast is still a summary" {
   rows = [("watch", 0, 10, 1000), ("watch", 20, 21, 20000), ("watch", 0, each(30, 1440), 21000)]
   expect originals(rows, at_most_300) == [1000, 20000]
 }
+
+test "a reading within two that partly overlap is added up once, even if it's too fast" {
+  rows: List<(Str, Int, Int, Int)> = [
+    ("watch", 0, 40, 1000),
+    ("watch", 20, 60, 2000),
+    ("watch", 0, 60, 3000),
+  ]
+  expect originals(rows, at_most_300) == [1000, 2000]
+  expect originals(rows + [("watch", 30, 31, 400)], watch_first) == [3000]
+  expect originals(rows + [("watch", 30, 31, 400)], at_most_300) == [3000, 400]
+}

@@ -121,7 +121,7 @@ const options = "--zone Europe/London --travel travel"
 test "the same readings give the same output in any kind of file" (readings: List<Sample>)
     with scenarios {
   with_both(readings, () => {
-    for command in [options, "{options} --explain"] {
+    for command in [options, "{options} --explain", "{options} --max-cadence 300"] {
       from_csv = run_command("{command} export")
       expect from_csv.exit_code == 0
       expect run_command("{command} --uploads uploads") == from_csv

@@ -43,8 +43,9 @@ table Word | spelling: Str | matches: [Device] {
 }
 
 // An option that's none is left off the command line.
-data Options { trust: Words?, desk_pace: Count? }
+data Options { trust: Words?, desk_pace: Count?, max_cadence: Cadence? }
 type Words = List<Word> where it.size > 0
+type Cadence = Int where 1 <= it <= 100
 
 fn Options.words(self) -> List<Word> { @trust else [:watch, :phone] }
 
@@ -59,6 +60,7 @@ fn Options.arguments(self) -> Text {
   }
 
   if @desk_pace is some(pace) { text.add(" --desk-pace {pace}") }
+  if @max_cadence is some(limit) { text.add(" --max-cadence {limit}") }
   "{text} export"
 }
 
@@ -103,6 +105,7 @@ data Tally {
   prorated: Int = 0,
   overlap: Int = 0,
   duplicate: Int = 0,
+  too_fast: Int = 0,
   recorded: Int = 0,
 }
 
@@ -165,9 +168,16 @@ fn simple_total(rows: [Row]) -> Int {
   added.sum(row => row.steps)
 }
 
-fn is_duplicate(rows: [Row], index: Int) -> Bool {
+fn Row.is_too_fast(self, options: Options) -> Bool {
+  limit = options.max_cadence else return false
+  most = if @length() < minute { limit } else { limit * @length() / minute }
+  @steps > most
+}
+
+fn is_duplicate(rows: [Row], index: Int, options: Options) -> Bool {
   row = rows[index]
   for other_index, other in rows {
+    if other.is_too_fast(options) != row.is_too_fast(options) { continue }
     includes = other.device == row.device and row.is_within(other) and row.steps <= other.steps
     is_copy = other.start == row.start and other.end() == row.end() and other.steps == row.steps
     if includes and (not is_copy or other_index < index) and not is_summary(rows, other) {
@@ -198,10 +208,12 @@ fn beats(a: Row, b: Row, originals: [Row], options: Options) -> Bool {
   a.start < b.start
 }
 
-// Returns the indexes of the rows that aren't duplicates, best first.
+// Returns the indexes of the rows that are neither duplicates nor too fast, best first.
 fn order_of(rows: [Row], options: Options) -> List<Int> {
-  var order =
-    List.filled_by(rows.size, index => index).filter(index => not is_duplicate(rows, index))
+  var order = List.filled_by(rows.size, index => index).filter(index => {
+    not is_duplicate(rows, index, options) and not rows[index].is_too_fast(options)
+  })
+
   originals = order.map(index => rows[index])
   order.sort_with((a, b) => beats(rows[a], rows[b], originals, options))
   order
@@ -265,14 +277,17 @@ fn expected_rows(person: Person, rows: [Row], flights: Flights, options: Options
   var days = Map<Text, Tally>()
   for index, row in rows {
     gaps = gaps_of(index, pieces, chosen)
+    is_repeat = is_duplicate(rows, index, options)
     is_whole = gaps.size == 1 and gaps[0].size == pieces.count(piece => row.has(piece))
     for at, piece in pieces {
       if not row.has(piece) { continue }
       steps = row.share_of(piece)
       edit day = days.get_or_insert(piece.date, Tally {})
       day.recorded += steps
-      if not order.has(index) {
+      if is_repeat {
         day.duplicate += steps
+      } else if row.is_too_fast(options) {
+        day.too_fast += steps
       } else if chosen[at] == index {
         day.kept += kept_in[piece.start]
         day.overlap += steps - kept_in[piece.start]
@@ -285,8 +300,10 @@ fn expected_rows(person: Person, rows: [Row], flights: Flights, options: Options
 
   var text = ""
   for date in days.keys().sorted() {
-    Tally { kept, prorated, overlap, duplicate, recorded } = days[date]
-    text.add("{person.name},{date},{kept},{prorated},{overlap},{duplicate},{recorded}\n")
+    Tally { kept, prorated, overlap, duplicate, too_fast, recorded } = days[date]
+    text.add("{person.name},{date},{kept},{prorated},{overlap},{duplicate},")
+    if options.max_cadence is not none { text.add("{too_fast},") }
+    text.add("{recorded}\n")
   }
 
   text
@@ -331,7 +348,8 @@ fn with_files(rows: [Row], flights: Flights, scene: fn()) {
 }
 
 fn expect_model(rows: [Row], flights: Flights, options: Options) {
-  expected = "person,date,steps,prorated,overlap,duplicate,recorded\n"
+  too_fast = if options.max_cadence is none { "" } else { "too_fast," }
+  expected = "person,date,steps,prorated,overlap,duplicate,{too_fast}recorded\n"
     + expected_rows(:ann, rows.filter(row => row.person == :ann), flights, options)
     + expected_rows(:bo, rows.filter(row => row.person == :bo), Map(), options)
   with_files(rows, flights, () => {
@@ -361,6 +379,15 @@ fn Crowded.row(self) -> Row {
 
 test "crowded readings match the model" (crowd: List<Crowded>, options: Options) with scenarios {
   expect_model(crowd.map(crowded => crowded.row()), Map(), options)
+}
+
+// The rows have up to 250 steps an hour, so these limits part them in every way.
+test "crowded readings match the model when some are too fast" (
+  crowd: List<Crowded>,
+  options: Options,
+) with scenarios {
+  limited = Options { ..options, max_cadence: each(1, 2, 3) }
+  expect_model(crowd.map(crowded => crowded.row()), Map(), limited)
 }
 
 // Sums up a row and its device's later ones that share no moment, less any steps that it missed.
@@ -400,7 +427,7 @@ test "adding summaries never changes the steps" (
   })
 }
 
-test "hourly exports give at least half of the best count for each hour" (
+test "hourly exports give at least half of the best believable count for each hour" (
   counts: Map<(Few, Device), Count>,
   options: Options,
 ) with scenarios {
@@ -408,7 +435,7 @@ test "hourly exports give at least half of the best count for each hour" (
     Row { person: :ann, device: key.1, start: key.0 * hour, written_end: (key.0 + 1) * hour, steps }
   })
 
-  hours = rows.group_by(row => row.start).values()
+  hours = rows.filter(row => not row.is_too_fast(options)).group_by(row => row.start).values()
   best = hours.sum(same_hour => same_hour.map(row => row.steps).max() else 0)
   with_files(rows, Map(), () => {
     days = steps_in(run_command(options.arguments()).stdout)[1..]
@@ -417,9 +444,12 @@ test "hourly exports give at least half of the best count for each hour" (
   })
 }
 
-// Drops the last two columns, which count the duplicates.
+// Drops the two columns that count the duplicates, which are `duplicate` and `recorded`.
 fn without_duplicates(output: Str) -> List<Text> {
-  output.lines().map(line => line.split(',').list()[..5].join(","))
+  output.lines().map(line => {
+    cells = line.split(',').list()
+    (cells[..5] + cells[6..cells.size - 1]).join(",")
+  })
 }
 
 test "uploading everything again changes only the duplicates" (
@@ -442,7 +472,13 @@ test "a repeat may be stale, reordered, in capitals and in another zone's time" 
   options: Options,
 ) with scenarios {
   rows = samples.map(sample => sample.row())
-  stale = rows.map(row => Row { ..row, steps: row.steps / 3 })
+  stale = rows.map(row => {
+    fewer = Row { ..row, steps: row.steps / 3 }
+
+    // A copy that's no longer too fast isn't a repeat.
+    if fewer.is_too_fast(options) == row.is_too_fast(options) { fewer } else { row }
+  })
+
   in_delhi = (rows + stale).reversed().map(row => {
     times = [row.start, row.written_end].map(at => stamp(at + 330 * minute).replace("Z", "+05:30"))
     "{row.steps},{times.join(",")},{row.device.name.upper_ascii()},{row.person.name}\n"
@@ -458,7 +494,7 @@ test "a repeat may be stale, reordered, in capitals and in another zone's time" 
 }
 
 // Adds up the rows that --explain prints, into the totals that they should explain.
-fn add_up(explanation: Str) -> List<Text> {
+fn add_up(explanation: Str, options: Options) -> List<Text> {
   var days = Map<Text, Map<Text, Int>>()
   for line in explanation.lines()[1..] {
     cells = line.split(',').list()
@@ -466,9 +502,11 @@ fn add_up(explanation: Str) -> List<Text> {
     days.get_or_insert("{cells[0]},{cells[1]}", Map()).get_or_insert(cells[3], 0) += steps
   }
 
+  var columns: List<Str> = ["whole", "prorated", "overlap", "duplicate"]
+  if options.max_cadence is not none { columns.push("too_fast") }
   days.keys().sorted().map(day => {
     fates = days[day]
-    steps = ["whole", "prorated", "overlap", "duplicate"].map(fate => fates.get(fate) else 0)
+    steps = columns.map(fate => fates.get(fate) else 0)
     "{day},{steps[0] + steps[1]},{steps[1..].map(count => "{count}").join(",")},{steps.sum()}"
   })
 }
@@ -478,7 +516,7 @@ test "--explain adds up to the totals" (samples: List<Sample>, trip: List<Flight
   with_files(samples.map(sample => sample.row()), flights_of(trip), () => {
     explanation = run_command("{options.arguments()} --explain").stdout
     totals = run_command(options.arguments()).stdout
-    expect add_up(explanation).join("\n") == totals.lines()[1..].join("\n")
+    expect add_up(explanation, options).join("\n") == totals.lines()[1..].join("\n")
   })
 }
 
@@ -506,5 +544,54 @@ test "--from and --to only leave rows out" (
       kept = lines[..1] + lines[1..].filter(line => first <= line.split(',').list()[1] <= last)
       expect limited == CommandResult { ..whole, stdout: "{kept.join("\n")}\n" }
     }
+  })
+}
+
+test "a limit that no reading passes only adds a column of zeros" (
+  samples: List<Sample>,
+  trip: List<Flight>,
+  options: Options,
+) with scenarios {
+  rows = samples.map(sample => sample.row())
+  lowest = rows.map(row => (row.steps * minute).ceil_div(max(row.length(), minute))).max() else 0
+  unlimited = Options { ..options, max_cadence: none }.arguments()
+  limited = "{unlimited} --max-cadence {max(lowest, 1)}"
+  with_files(rows, flights_of(trip), () => {
+    expect run_command("{limited} --explain") == run_command("{unlimited} --explain")
+    expect run_command(limited).stdout.lines()[1..].map(line => "{line}")
+      == run_command(unlimited).stdout.lines()[1..].map(line => {
+        cells = line.split(',').list()
+        "{cells[..6].join(",")},0,{cells[6]}"
+      })
+  })
+}
+
+fn is_own_summary(rows: [Row], row: Row) -> Bool {
+  is_summary(rows.filter(other => other.person == row.person), row)
+}
+
+test "the steps are those of an export without the false readings" (
+  samples: List<Sample>,
+  crowd: List<Crowded>,
+  trip: List<Flight>,
+  options: Options,
+) with scenarios {
+  limited = Options { ..options, max_cadence: options.max_cadence else 2 }
+  rows = samples.map(sample => sample.row()) + crowd.map(crowded => crowded.row())
+
+  // A summary of false readings is left out with them.
+  real = rows.filter(row => not row.is_too_fast(limited) and not is_own_summary(rows, row))
+
+  // Readings that partly overlap add up to more without one that's within both. So leaving that out
+  // can make a new summary, and then only the model can say what the steps are.
+  if real.any(row => is_own_summary(real, row)) {
+    expect_model(rows, flights_of(trip), limited)
+    return
+  }
+
+  with_files(real, flights_of(trip), () => {
+    expected = steps_in(run_command(Options { ..options, max_cadence: none }.arguments()).stdout)
+    write_file("export", export_of(rows))
+    expect steps_in(run_command(limited.arguments()).stdout) == expected
   })
 }

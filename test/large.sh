@@ -41,3 +41,12 @@ expect_same "steps accounted for" \
   "$(sum '$3 + $5 + $6' totals.csv)" "$(sum '$5' watch.csv phone.csv watch.csv)"
 expect_same "duplicate steps" "$(sum '$6' totals.csv)" "$(sum '$5' watch.csv)"
 expect_same "days with two rows" "$(cut -d, -f1,2 totals.csv | sort | uniq -d)" ""
+
+# A limit of 10 a minute allows 150 of the watch's steps in a reading, and 230 of the phone's.
+"$PROGRAM" --zone Asia/Tokyo --travel travel.csv --max-cadence 10 watch.csv phone.csv watch.csv \
+  > limited.csv
+
+expect_same "steps accounted for, with a limit" \
+  "$(sum '$3 + $5 + $6 + $7' limited.csv)" "$(sum '$5' watch.csv phone.csv watch.csv)"
+expect_same "steps that are too fast" "$(sum '$7' limited.csv)" \
+  "$(sum '($5 > ($2 == "watch" ? 150 : 230)) * $5' watch.csv phone.csv)"
