@@ -8,6 +8,8 @@ pub data Upload { reading: Reading, is_duplicate: Bool }
 // This is true of exact copies, and also of an hour that was exported first in part and then whole.
 // A reading that's too fast neither replaces a walk nor repeats one.
 fn repeats(reading: Reading, original: Reading, trust: Trust) -> Bool {
+  claim result == is_included(reading, original, trust)
+
   reading.device == original.device
     and original.span.covers(reading.span)
     and reading.steps <= original.steps
@@ -42,9 +44,22 @@ pub fn mark(readings: [Reading], trust: Trust) -> List<Upload> {
         or upload.reading.span.end <= sorted[index - 1].span.start
     }
 
+    invariant originals_are_distinct(uploads, trust)
+
     open.retain(original => original.span.end > reading.span.start)
     is_duplicate =
       all_summaries.has(reading) or open.any(original => repeats(reading, original, trust))
+    prove every earlier in 0..index {
+      other = uploads[earlier].reading
+      other == sorted[earlier] and if is_included(other, reading, trust) { other == reading }
+    }
+
+    prove every upload in uploads {
+      if not upload.is_duplicate and is_included(reading, upload.reading, trust) {
+        open.has(upload.reading) and is_duplicate
+      }
+    }
+
     if not is_duplicate { open.push(reading) }
     uploads.push(Upload { reading, is_duplicate })
   }

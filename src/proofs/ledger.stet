@@ -30,6 +30,18 @@ proof fn only_walk_is_whole(accounts: [Account], index: Int, trust: Trust) {
     prove every part in other.parts {
       other.reading.span.covers(part.span) and part.steps <= other.reading.steps
     }
+
+    prove every part in other.parts {
+      not (trust.is_too_fast(other.reading) and other.keeps(part.span.start))
+    }
+
+    prove every part in other.parts {
+      if trust.is_too_fast(other.reading) { part.kept() == 0 }
+    }
+
+    prove if trust.is_too_fast(other.reading) {
+      gaps.kept_until(other, span.end) == 0 and gaps.kept_until(other, span.start) == 0
+    }
   }
 }
 

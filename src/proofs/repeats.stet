@@ -8,7 +8,8 @@ import ../totals { DayTotal, are_in_order, by_day, steps_of, steps_on, touches }
 import ../trust { Trust }
 import ./agreement { adds_nothing, is_repeat, is_settled, ledgers_agree, same_ones_stay, stays }
 
-// The two may differ in their order, and in copies that have the same steps or fewer.
+// The two may differ in their order, and in copies that have the same steps or fewer, so long as
+// a copy is too fast if its original is.
 pub proof fn repeats_change_no_steps(
   a: [Reading],
   b: [Reading],
