@@ -99,11 +99,11 @@ proof fn same_steps_each_day(a: [Reading], b: [Reading], trust: Trust, itinerary
   ledgers_agree(ledger_a, ledger_b, max(ledger_a.size, ledger_b.size), trust, itinerary)
 }
 
-spec fn without_duplicates(days: [DayTotal]) -> [DayTotal] {
+pub spec fn without_duplicates(days: [DayTotal]) -> [DayTotal] {
   days.map(total => DayTotal { ..total, duplicate: 0 })
 }
 
-spec fn agree_on(a: [Account], b: [Account], day: Int) -> Bool {
+pub spec fn agree_on(a: [Account], b: [Account], day: Int) -> Bool {
   steps_on(a, day, :whole) == steps_on(b, day, :whole)
     and steps_on(a, day, :prorated) == steps_on(b, day, :prorated)
     and steps_on(a, day, :overlap) == steps_on(b, day, :overlap)
@@ -120,7 +120,7 @@ proof fn touches_no_new_day(a: [Reading], b: [Reading], trust: Trust, itinerary:
   }
 }
 
-proof fn days_agree(a: [Account], b: [Account], day: Int) {
+pub proof fn days_agree(a: [Account], b: [Account], day: Int) {
   require every account in a { account.is_labeled() }
   require every account in b { account.is_labeled() }
   require every index in 0..max(a.size, b.size) {
@@ -166,7 +166,7 @@ proof fn only_what_stays_adds(accounts: [Account], index: Int, day: Int, fate: F
       }
 }
 
-proof fn totals_agree(a: [DayTotal], ledger_a: [Account], b: [DayTotal], ledger_b: [Account]) {
+pub proof fn totals_agree(a: [DayTotal], ledger_a: [Account], b: [DayTotal], ledger_b: [Account]) {
   require are_in_order(a), every total in a { total.adds_up(ledger_a) }
   require are_in_order(b), every total in b { total.adds_up(ledger_b) }
   require every day: DayNumber {

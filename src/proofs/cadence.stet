@@ -1,0 +1,77 @@
+// Proves that a limit changes nothing for a walker whose readings are all within it.
+import time { DayNumber }
+import ../duplicates { originals_of }
+import ../itinerary { Itinerary }
+import ../ledger { Account, is_best_first, settle, uploads_of }
+import ../readings { Reading }
+import ../totals { DayTotal, by_day }
+import ../trust { Trust }
+import ./agreement { is_marked, is_settled, ledgers_agree, same_ones_stay }
+import ./repeats { agree_on, days_agree, totals_agree, without_duplicates }
+
+pub proof fn limit_changes_no_number(
+  readings: [Reading],
+  limited: Trust,
+  unlimited: Trust,
+  itinerary: Itinerary,
+) {
+  require unlimited == Trust { ..limited, max_cadence: none }
+  require every reading in readings { not limited.is_too_fast(reading) }
+  require by_day(readings, limited, itinerary) returns _
+  require by_day(readings, unlimited, itinerary) returns _
+
+  claim by_day(readings, limited, itinerary) == by_day(readings, unlimited, itinerary)
+
+  // The ledger with the limit meets all the claims of one without it, and those leave no choice.
+  (a, b) = (settle(readings, limited, itinerary), settle(readings, unlimited, itinerary))
+  is_right_without_limit(a, readings, limited, unlimited, itinerary)
+  same_ones_stay(a, readings, b, readings, unlimited)
+  same_ones_stay(b, readings, a, readings, unlimited)
+  ledgers_agree(a, b, max(a.size, b.size), unlimited, itinerary)
+  prove every day: DayNumber { agree_on(a, b, day) } by { days_agree(a, b, day) }
+
+  (days_a, days_b) = (by_day(readings, limited, itinerary), by_day(readings, unlimited, itinerary))
+  totals_agree(days_a, a, days_b, b)
+  duplicates_are_the_rest(days_a, days_b)
+}
+
+proof fn is_right_without_limit(
+  accounts: [Account],
+  readings: [Reading],
+  limited: Trust,
+  unlimited: Trust,
+  itinerary: Itinerary,
+) {
+  require unlimited == Trust { ..limited, max_cadence: none }
+  require every reading in readings { not limited.is_too_fast(reading) }
+  require is_marked(accounts, readings, limited), is_settled(accounts, limited, itinerary)
+
+  claim is_marked(accounts, readings, unlimited) and is_settled(accounts, unlimited, itinerary)
+
+  uploads = uploads_of(accounts)
+  prove every account in accounts {
+    not limited.is_too_fast(account.reading) and not unlimited.is_too_fast(account.reading)
+  }
+
+  prove every upload in uploads {
+    not limited.is_too_fast(upload.reading) and not unlimited.is_too_fast(upload.reading)
+  }
+
+  prove originals_of(uploads, limited) == originals_of(uploads, unlimited)
+  prove is_best_first(uploads, unlimited)
+}
+
+proof fn duplicates_are_the_rest(a: [DayTotal], b: [DayTotal]) {
+  require without_duplicates(a) == without_duplicates(b)
+  require every x in a {
+    every y in b {
+      if x.day == y.day { x.recorded() == y.recorded() }
+    }
+  }
+
+  claim a == b
+
+  prove every index in 0..a.size { a[index] == b[index] } by {
+    prove without_duplicates(a)[index] == without_duplicates(b)[index]
+  }
+}
