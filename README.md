@@ -103,15 +103,17 @@ NOTES.md has the finer rules.
 
 ## What's proved, and what's tested
 
-These are proved for each walker, whatever the readings, the travel, `--trust` and `--desk-pace`.
+These are proved for each walker, whatever the readings, the travel, `--trust`, `--desk-pace` and `--max-cadence`.
 
 Of the parts that each reading is cut into:
 - No moment is counted from two readings, and each goes on one date, the one on the walker's clock.
 - Every summary by step 1 is a duplicate. Nothing else is taken for one, unless its device's shorter readings partly overlap each other. Even then, a reading with steps is only a summary if one of those has steps.
-- Any other reading is only marked as a duplicate if one that includes it stays, and none of those that stay includes another. All of a duplicate's steps are discarded as `duplicate`, and all other discarded steps as `overlap`.
-- Each moment goes to the best reading that stays, by steps 2 and 3 and the ties in NOTES.md. So where a reading that stays counts as carried, its time is counted from a carried device that's at least as trusted.
-- A walk that stays, and has more than one step an hour, never loses a moment to another device's reading that covers it with less than half its steps.
-- Every moment of a reading that has steps and is no summary is counted, and from a reading that has steps, though that one may have far fewer. If every other reading in its time has no steps, it keeps all of its own.
+- Any other reading is only marked as a duplicate if one that includes it stays, and none of those that stay includes another. A reading that's too fast and one that isn't never include each other.
+- A reading that's too fast never keeps a step, and never shows that another device was left behind.
+- All of a duplicate's steps are discarded as `duplicate`, all of any other reading that's too fast as `too_fast`, and all other discarded steps as `overlap`.
+- Each moment goes to the best reading that stays and isn't too fast, by steps 2 and 3 and the ties in NOTES.md. So where a reading that stays counts as carried, its time is counted from a carried device that's at least as trusted.
+- A walk that stays, isn't too fast and has more than one step an hour never loses a moment to another device's reading that covers it with less than half its steps.
+- Every moment of a reading that has steps, is no summary and isn't too fast is counted, and from a reading that has steps, though that one may have far fewer. If every other reading in its time has no steps, it keeps all of its own. It also does if some of them are too fast, unless one of those is its own device's, shorter and wholly within it.
 - A reading is cut only where its date changes, or where it starts or stops being counted. What it keeps is `prorated` exactly if it was cut. One that's kept `whole` keeps all its steps.
 - A reading's parts add up to exactly its steps, and each, before any of it is dropped under step 5, is less than one step from its exact share.
 - A reading keeps exactly what step 5 allows. Each gap keeps at most its share, and is less than one step from its exact proportion. Shares and gaps are both rounded as NOTES.md says.
@@ -119,20 +121,22 @@ Of the parts that each reading is cut into:
 
 Of the daily totals:
 - A date has one total if a reading has a moment on it, and none otherwise. The dates are in order.
-- A day's `steps`, `prorated`, `overlap` and `duplicate` are the sums of the parts on that date.
+- A day's `steps`, `prorated`, `overlap`, `duplicate` and `too_fast` are the sums of the parts on that date.
 - A day's `recorded` is each reading's share by time for that date, added up. Over all days, that's all the readings' steps.
-- Uploading readings again changes only `duplicate` and `recorded`. That goes for all of them or some, in any order, and for a copy that has the same times and fewer steps. Adding a part of a reading may change the steps.
+- Uploading readings again changes only `duplicate` and `recorded`. That goes for all of them or some, in any order, and for a copy that has the same times and fewer steps, unless only its original is too fast. Adding a part of a reading may change the steps.
 - Adding summaries of the readings changes only `duplicate` and `recorded` too. If one reaches a new date, that gets a total of no steps.
+- If no reading is too fast, the totals with `--max-cadence` are the same as without it.
 
 Of `--from` and `--to`:
 - A total or a part is left out exactly if its date is before `--from` or after `--to`. The rest are passed on unchanged, and in order.
 
-**Where the proofs stop.** They start from one walker's readings, travel and options once those have been read, and end at the numbers before they're printed. They cover the runs that finish, and take each zone's offsets from the library. The main claims are on `ledger.settle`, `totals.by_day`, `Period.select`, and the `pub` proofs in src/proofs/repeats.stet and src/proofs/summaries.stet.
+**Where the proofs stop.** They start from one walker's readings, travel and options once those have been read, and end at the numbers before they're printed. They cover the runs that finish, and take each zone's offsets from the library. The main claims are on `ledger.settle`, `totals.by_day`, `Period.select`, and the `pub` proofs in src/proofs/repeats.stet, src/proofs/cadence.stet and src/proofs/summaries.stet.
 
-These are only tested, by examples and against a slow model. The model's tests generate exports, travel, `--trust` and `--desk-pace`, with times to the microsecond.
+These are only tested, by examples and against a slow model. The model's tests generate exports, travel, `--trust`, `--desk-pace` and `--max-cadence`, with times to the microsecond.
 - Reading the files and options, matching names, giving each walker their own readings and travel, the warnings, and printing.
 - Finding and reading the uploads. Generated readings give the same output in the three kinds of file as in a CSV export, and giving both changes only `duplicate` and `recorded`.
 - That `--from` and `--to` change nothing else in what's printed.
+- That `--max-cadence` changes nothing in `--explain` if no reading is too fast.
 - That a repeat is still seen as one when it's spelled differently in another file.
 - That the rows printed by `--explain` add up to the totals.
 - That the command finishes without crashing. Arithmetic and indexes that aren't proved safe are checked at run time, so an overflow would stop the command and not give a wrong total.
