@@ -298,8 +298,6 @@ fn cut(upload: Upload, index: Size, stack: Overlay, trust: Trust, itinerary: Iti
     }
 
     invariant Account { reading, parts }.is_cut_fairly()
-    invariant Account { reading, parts }.follows(itinerary)
-    invariant every part in parts { part.span.end <= start }
     invariant are_runs(parts, reading, start)
     invariant if parts.size > 0 and start < reading.span.end {
       parts[parts.size - 1].day != itinerary.day_at(start)

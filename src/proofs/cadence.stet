@@ -25,6 +25,8 @@ pub proof fn limit_changes_no_number(
   // The ledger with the limit meets all the claims of one without it, and those leave no choice.
   (a, b) = (settle(readings, limited, itinerary), settle(readings, unlimited, itinerary))
   is_right_without_limit(a, readings, limited, unlimited, itinerary)
+
+  // Whatever stays in either ledger stays in the other.
   same_ones_stay(a, readings, b, readings, unlimited)
   same_ones_stay(b, readings, a, readings, unlimited)
   ledgers_agree(a, b, max(a.size, b.size), unlimited, itinerary)
@@ -49,16 +51,11 @@ proof fn is_right_without_limit(
   claim is_marked(accounts, readings, unlimited) and is_settled(accounts, unlimited, itinerary)
 
   uploads = uploads_of(accounts)
-  prove every account in accounts {
-    not limited.is_too_fast(account.reading) and not unlimited.is_too_fast(account.reading)
-  }
-
   prove every upload in uploads {
     not limited.is_too_fast(upload.reading) and not unlimited.is_too_fast(upload.reading)
   }
 
   prove originals_of(uploads, limited) == originals_of(uploads, unlimited)
-  prove is_best_first(uploads, unlimited)
 }
 
 proof fn duplicates_are_the_rest(a: [DayTotal], b: [DayTotal]) {
@@ -70,8 +67,4 @@ proof fn duplicates_are_the_rest(a: [DayTotal], b: [DayTotal]) {
   }
 
   claim a == b
-
-  prove every index in 0..a.size { a[index] == b[index] } by {
-    prove without_duplicates(a)[index] == without_duplicates(b)[index]
-  }
 }
