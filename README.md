@@ -103,32 +103,38 @@ NOTES.md has the finer rules.
 
 ## What's proved, and what's tested
 
-These are proved for each walker, whatever the readings, the travel, `--trust`, `--desk-pace` and `--max-cadence`.
+The rules below are proved for each walker, whatever the readings, the travel, `--trust`, `--desk-pace` and `--max-cadence`. They show that the steps are counted as described above, so the limits above still apply. A reading *competes* if it's neither a duplicate nor too fast.
 
-Of the parts that each reading is cut into:
+**Nothing is counted twice, lost or made up.**
 - No moment is counted from two readings, and each goes on one date, the one on the walker's clock.
-- Every summary by step 1 is a duplicate. Nothing else is taken for one, unless its device's shorter readings partly overlap each other. Even then, a reading with steps is only a summary if one of those has steps.
-- Any other reading is only marked as a duplicate if one that includes it stays, and none of those that stay includes another. A reading that's too fast and one that isn't never include each other.
-- A reading that's too fast never keeps a step, and never shows that another device was left behind.
-- All of a duplicate's steps are discarded as `duplicate`, all of any other reading that's too fast as `too_fast`, and all other discarded steps as `overlap`.
-- Each moment goes to the best reading that stays and isn't too fast, by steps 2 and 3 and the ties in NOTES.md. So where a reading that stays counts as carried, its time is counted from a carried device that's at least as trusted.
-- A walk that stays, isn't too fast and has more than one step an hour never loses a moment to another device's reading that covers it with less than half its steps.
-- Every moment of a reading that has steps, is no summary and isn't too fast is counted, and from a reading that has steps, though that one may have far fewer. If every other reading in its time has no steps, it keeps all of its own. It also does if some of them are too fast, unless one of those is its own device's, shorter and wholly within it.
-- A reading is cut only where its date changes, or where it starts or stops being counted. What it keeps is `prorated` exactly if it was cut. One that's kept `whole` keeps all its steps.
-- A reading's parts add up to exactly its steps, and each, before any of it is dropped under step 5, is less than one step from its exact share.
-- A reading keeps exactly what step 5 allows. Each gap keeps at most its share, and is less than one step from its exact proportion. Shares and gaps are both rounded as NOTES.md says.
-- If a reading keeps any steps, all that's counted during its time is at most its own count. A part that lies partly outside that time counts by time, rounded to whole steps.
-
-Of the daily totals:
+- A reading's parts add up to exactly its steps. Each part's share by time is rounded as NOTES.md says, and is less than one step from exact.
+- All of a duplicate's steps are discarded as `duplicate`, and all of any other reading that's too fast as `too_fast`. All other discarded steps are `overlap`.
+- A day's `steps`, `prorated`, `overlap`, `duplicate` and `too_fast` are the sums of the parts on that date. Its `recorded` is every reading's share for that date, added up.
 - A date has one total if a reading has a moment on it, and none otherwise. The dates are in order.
-- A day's `steps`, `prorated`, `overlap`, `duplicate` and `too_fast` are the sums of the parts on that date.
-- A day's `recorded` is each reading's share by time for that date, added up. Over all days, that's all the readings' steps.
-- Uploading readings again changes only `duplicate` and `recorded`. That goes for all of them or some, in any order, and for a copy that has the same times and fewer steps, unless only its original is too fast. Adding a part of a reading may change the steps.
-- Adding summaries of the readings changes only `duplicate` and `recorded` too. If one reaches a new date, that gets a total of no steps.
-- If no reading is too fast, the totals with `--max-cadence` are the same as without it.
 
-Of `--from` and `--to`:
-- A total or a part is left out exactly if its date is before `--from` or after `--to`. The rest are passed on unchanged, and in order.
+**Repeats and summaries change no steps.**
+- Uploading some or all of the readings again, in any order and with the same device names, changes only `duplicate` and `recorded`. So does a copy with the same times and fewer steps, unless only its original is too fast. Adding a part of a reading may change the steps.
+- Adding summaries of the readings changes only those two columns too. If one reaches a new date, that gets a total of no steps.
+- Every summary is a duplicate. Nothing else is taken for a summary, unless its device's shorter readings partly overlap each other. Even then, shorter readings with no steps never make a walk a summary.
+- Any other reading is a duplicate exactly if another of its device's readings, which isn't a duplicate, covers its time with at least as many steps. Both must be too fast, or neither.
+
+**Each moment goes to the right device.**
+- It goes to the best reading that competes for it, by steps 2 and 3 above and the ties in NOTES.md. So if one of those counts as carried, the moment goes to a carried device that's at least as trusted.
+- A reading with no steps never takes a moment from a walk that competes. The reading that does take it may have far fewer steps, though, and step 5 may leave it none for that moment.
+- If every other reading in its time has no steps, a walk that isn't too fast keeps all of its own.
+- A walk that competes, at more than one step an hour, never loses a moment to another device's reading that covers all its time with less than half its steps.
+
+**Gaps are filled only with steps that aren't counted yet.**
+- A reading keeps exactly what step 5 above allows. Each gap keeps at most its share by time, and is less than one step from its exact proportion, rounded as NOTES.md says.
+- If a reading keeps any steps, all that's counted during its time is at most its own count. A part that lies partly outside that time counts by time, rounded to whole steps.
+- A reading is cut only where its date changes, or where it starts or stops being counted. What it keeps is `prorated` exactly if it was cut. One that's kept `whole` keeps all its steps.
+
+**`--max-cadence` leaves out what's too fast.**
+- A reading that's too fast never keeps a step, and never shows that another device was left behind.
+- A walk that isn't too fast keeps all its steps if the other readings in its time are too fast or have no steps. The exception is a shorter one from its own device, wholly within its time. Even if it's too fast, that one is added up to find summaries, so it can cancel the walk, or change a total in either direction.
+- If no reading is too fast, the totals are the same as without the option.
+
+**`--from` and `--to` only leave rows out.** A row is left out exactly if its date is before `--from` or after `--to`. The rest are unchanged, and in order.
 
 **Where the proofs stop.** They start from one walker's readings, travel and options once those have been read, and end at the numbers before they're printed. They cover the runs that finish, and take each zone's offsets from the library. The main claims are on `ledger.settle`, `totals.by_day`, `Period.select`, and the `pub` proofs in src/proofs/repeats.stet, src/proofs/cadence.stet and src/proofs/summaries.stet.
 
@@ -140,6 +146,6 @@ These are only tested, by examples and against a slow model. The model's tests g
 - That a repeat is still seen as one when it's spelled differently in another file.
 - That the rows printed by `--explain` add up to the totals.
 - That the command finishes without crashing. Arithmetic and indexes that aren't proved safe are checked at run time, so an overflow would stop the command and not give a wrong total.
-- Speed. 1.4 million readings take about 2 seconds and 150 MB. An Apple export of 500 MB takes about 1 second and 75 MB, and 20 walkers with three months of Fitbit minutes each about 3 seconds and 250 MB. A reading costs more for each day that it spans, and so do thousands that overlap one another and aren't duplicates, such as a rolling week's count for every minute.
+- Speed. 1.4 million readings take about 2 seconds and 150 MB. An Apple export of 500 MB takes about 1 second and 75 MB, and 20 walkers with three months of Fitbit minutes each about 3 seconds and 250 MB. A reading costs more for each day that it spans: each one that starts in 1970 takes about 4 MB, so a few thousand can use up the memory. Thousands that overlap one another and aren't duplicates are slower too, such as a rolling week's count for every minute.
 
 The zones' rules come from a copy of the IANA database that's built in, so rebuild with a newer copy when a country changes its clocks.
