@@ -12,7 +12,7 @@ I found no wrong total from well-formed files, by the rules as they're written.
 
 ### Bugs, worst first
 
-**1. A small export from a device whose clock was reset takes gigabytes of memory.** This is a month of quarter hours that all start in 1970, in 157 kB:
+**1. A small export from a device whose clock was reset takes gigabytes of memory.** This is a month of quarter hours that all start in 1970, in about 150 kB:
 
     awk 'BEGIN { print "person,device,start,end,steps"
       for (m = 15; m < 31 * 1440; m += 15)
