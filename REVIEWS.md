@@ -61,3 +61,34 @@ In the files:
 10. **A team's folder becomes one walker.** `uploads/Sales/Ann` and `uploads/Sales/Bo` are counted together, as Sales.
 11. **The output of `--explain` is taken for an export,** since it has the five columns. For README.md's watch and phone that make 3,600, it gives 4,200 by itself.
 12. **One oddity in one Apple export stops everyone's run,** with exit code 1 and its line. A `value` of `1e+06` does, and so does an attribute that's repeated in an element that would be ignored.
+
+## 2027-01-08, a second review, at 25a75a4
+
+**I found no new bug.** The code hasn't changed since the review above, so its two bugs are still open. The second also happens if a comment before `HealthData` has lost its end.
+
+**Tried,** on the built program, where that review didn't look:
+- The days around each clock change in 597 zones, for 2010 to 2028, 2037 to 2039 and 2100, against Python's zones. They agreed, except for Cuba, Morocco and parts of Canada from late 2026, where Python's rules are older, and a change at 00:01 in 2010 that my quarter hours couldn't follow.
+- 400 well-formed but odd Apple exports (540 MB in all), against another XML parser. They had escapes, either quote, nested records, and comments, CDATA and DOCTYPEs of up to 300,000 characters. `--explain` was always the same as for those readings in a CSV export.
+- 840 simulated days whose true steps are known, with both devices carried. Fitbit with Google Fit was exact. Uneven readings like Apple's, alone or with a phone's hours, were under 1% too high on average, and 6% at worst.
+- An export that's replaced, deleted or cut while it's read, signals, a closed output, CR line endings, JSON's escapes, rarer forms of ISO times, and the line numbers in errors.
+- 300,000 walkers (1 s), 130,000 devices (1 s), and 3,000 Apple exports with only 64 open files. Three unlikely inputs took 24 to 34 s: a travel row for each minute of three months, 20,000 devices on one day, and a rolling week's count over a watch's minutes.
+
+### For the owner to decide
+
+These follow the written rules too, and the numbers go on from the list above. I saw each one, and none gets a warning unless it says so.
+
+In the counting:
+
+13. **A true daily summary cancels a walk if one reading crosses midnight.** A watch has 20 steps for 23:55 to 0:05 and 3,000 for 8:00 to 9:00, and a phone has 4,000 at noon. That day is 7,010. Add the watch's own 3,010 for the day, and it's 3,010. The reading at midnight isn't wholly within the day, so this isn't a summary by the rule. But a walker would say that it breaks "adding a device's summary never changes my steps". It's an everyday way into case 6.
+14. **A Google Fit phone can never show that a Fitbit was left behind,** since no quarter hour lies within a minute. A Fitbit that's jolted once a minute for an hour, and a phone's four quarters of 1,250, give 60. The same 60 steps as one reading for the hour give 5,000. So the ticket's "a watch that I took off hides my walk" remains for these two kinds of upload. Each jolted minute costs that minute's share of the walk.
+15. **One reading from a reset clock can wipe out its device's real days.** A watch's walks of 3,000 and 2,000 on 4 January, and its 9,000 from 1970 to that evening, give 0 for the day. The warning says to check the clock, but not that the real walks were discarded as duplicates.
+16. **A correction downwards is ignored.** If an old export has 2,900 for ten minutes, and a new one has 290 for the same device and times, the total is 2,900 for as long as the old file stays.
+17. **A walker's name can change which device is trusted.** `Al Swatchek's iPhone` contains "watch", so its 600 steps beat an Apple Watch's 1,000 for the same time.
+
+In the files:
+
+18. **A walker with the wrong year vanishes.** If all their readings are dated 1970, or 2570 as in the Thai calendar, `--from` and `--to` give them no row and no warning, with exit code 0. NOTES.md allows it, but the ticket says that nobody should go uncounted without a word.
+19. **Some real steps in a walker's folder are skipped in silence,** if the walker has any other reading. That happens to this program's own CSV export, even one named `2027-01-04.csv`, to a Takeout archive that's a `.tgz`, and to an `export.xml` that's all zero bytes.
+20. **A ditto mark hides rows.** If two rows of a CSV export each have just `"` in a last column of notes, the second is read as part of the first one's note. Their 5 and 500 steps give 5.
+21. **One walker can get two rows.** A folder `José` whose name is in Latin-1, as an old archive may leave it, prints garbled and isn't the `José` of a CSV export. Nor is `O‘Neil` or `OʼNeil` the same as `O’Neil`. Each row counts its own readings, so a walk can be in both.
+22. **Years of history are slow, even outside the dates.** 20 walkers with five years of Fitbit minutes each took 107 s and 4 GB, to print one month. The ticket only asks that three months take seconds, but it says that real exports hold years.
