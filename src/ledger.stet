@@ -443,14 +443,16 @@ pub spec fn Account.keeps(self, moment: Moment) -> Bool {
   any part in @parts { part.fate.is_kept and part.span.has(moment) }
 }
 
-// A reading that's too fast is no obstacle, unless the walk could be its summary.
+// A reading that's too fast is no obstacle, unless the walk could hold all its steps.
 spec fn is_only_walk(accounts: [Account], index: Int, trust: Trust) -> Bool {
   if not (0 <= index < accounts.size) { return false }
   walk = accounts[index].reading
   not trust.is_too_fast(walk) and every other_index, account in accounts {
     other = account.reading
-    is_part =
-      other.device == walk.device and walk.span.covers(other.span) and other.span != walk.span
+    is_part = other.device == walk.device
+      and walk.span.covers(other.span)
+      and other.span != walk.span
+      and other.steps <= walk.steps
     other_index == index
       or other.steps == 0
       or other.span.end <= walk.span.start

@@ -595,3 +595,24 @@ test "the steps are those of an export without the false readings" (
     expect steps_in(run_command(limited.arguments()).stdout) == expected
   })
 }
+
+test "false steps that no other reading could hold change no steps, and nor does their summary" (
+  samples: List<Sample>,
+  crowd: List<Crowded>,
+  typed_in: List<Crowded>,
+  options: Options,
+) with scenarios {
+  limited = Options { ..options, max_cadence: options.max_cadence else 2 }
+  rows = samples.map(sample => sample.row()) + crowd.map(crowded => crowded.row())
+
+  // Each burst has more steps than any other row can. Its summary may be too fast, or not.
+  summaries = typed_in.map(crowded => Row { ..crowded.row(), steps: 3001 + crowded.steps })
+  bursts = summaries.map(row => Row { ..row, written_end: row.start })
+  with_files(rows, Map(), () => {
+    expected = steps_in(run_command(limited.arguments()).stdout)
+    for added in [bursts, bursts + summaries] {
+      write_file("false", export_of(added))
+      expect steps_in(run_command("false {limited.arguments()}").stdout) == expected
+    }
+  })
+}
