@@ -1,10 +1,9 @@
 // A row of counts that can be added to, and summed from its start, in logarithmic time.
-import ./readings { Steps }
 
 // This is a Fenwick tree. Each run is the sum of the slots from its `run_start` to its own.
-pub type PrefixSums { pub readonly runs: List<Steps> }
+pub type PrefixSums { pub readonly runs: List<Int> }
 
-fn run_start(last: Size) -> Size {
+pub fn run_start(last: Size) -> Size {
   claim result <= last
 
   last & (last + 1)
@@ -23,7 +22,7 @@ pub spec fn PrefixSums.before(self, count: Int) -> Int {
   if 0 < count <= @runs.size { @runs[count - 1] + @before(run_start(count - 1)) } else { 0 }
 }
 
-pub fn PrefixSums.sum_of_first(self, count: Size) -> Steps {
+pub fn PrefixSums.sum_of_first(self, count: Size) -> Int {
   require count <= @runs.size
 
   claim result == @before(count)
@@ -37,42 +36,42 @@ pub fn PrefixSums.sum_of_first(self, count: Size) -> Steps {
   total
 }
 
-pub fn PrefixSums.add(edit self, slot: Size, steps: Steps) {
+pub fn PrefixSums.add(edit self, slot: Size, amount: Int) {
   require slot < @runs.size
 
   claim @runs.size == (old @runs).size
   claim every count in 0..=@runs.size {
-    @before(count) == (old self).before(count) + if slot < count { steps } else { 0 }
+    @before(count) == (old self).before(count) + if slot < count { amount } else { 0 }
   } by {
-    one_run_has_the_slot(old self, self, slot, steps, count)
+    one_run_has_the_slot(old self, self, slot, amount, count)
   }
 
   var last = slot
   while last < @runs.size {
     invariant run_start(last) <= slot <= last and @runs.size == (old @runs).size
     invariant every at, run in @runs {
-      run == (old @runs)[at] + if run_start(at) <= slot <= at < last { steps } else { 0 }
+      run == (old @runs)[at] + if run_start(at) <= slot <= at < last { amount } else { 0 }
     }
 
     // The runs that are skipped all start after the slot.
     prove every at in last + 1..min(last | (last + 1), @runs.size) { run_start(at) > last }
 
-    @runs[last] += steps
+    @runs[last] += amount
     last |= last + 1
   }
 }
 
-proof fn one_run_has_the_slot(a: PrefixSums, b: PrefixSums, slot: Size, steps: Int, count: Int) {
+proof fn one_run_has_the_slot(a: PrefixSums, b: PrefixSums, slot: Size, amount: Int, count: Int) {
   require 0 <= count <= a.runs.size, a.runs.size == b.runs.size
   require every at, run in b.runs {
-    run == a.runs[at] + if run_start(at) <= slot <= at { steps } else { 0 }
+    run == a.runs[at] + if run_start(at) <= slot <= at { amount } else { 0 }
   }
 
   decreases count
 
-  claim b.before(count) == a.before(count) + if slot < count { steps } else { 0 }
+  claim b.before(count) == a.before(count) + if slot < count { amount } else { 0 }
 
   if count > 0 {
-    one_run_has_the_slot(a, b, slot, steps, run_start(count - 1))
+    one_run_has_the_slot(a, b, slot, amount, run_start(count - 1))
   }
 }
