@@ -1,7 +1,7 @@
 # Notes
 
 ## Open questions
-1. Should a reading count if it's only a summary because of a shorter one that's too fast? For now it doesn't. A watch's 21,000 for the day, over its own walk of 1,000 and a false 20,000, has to stay a duplicate by rule 8, or the false steps would come back. But a real 1,000 for 9:00 to 9:10, around the same device's false 20,000 at 9:05, is a summary by the same rule, and is lost. Counting it would need a narrower meaning of "summary" in rule 8.
+None.
 
 ## Rules that must always hold
 1. No moment of my day is counted from two devices.
@@ -11,16 +11,18 @@
 5. Each moment is counted from the most trusted device that I was carrying, and its gaps are filled from the others.
 6. Uploading the same readings again, in any order, never changes my steps.
 7. A reading that fills its own gaps never lifts the steps counted during it above its own count.
-8. Adding a device's summary of readings that I've already given never changes my steps.
+8. Adding a device's summary of readings that I've already given never changes my steps. A reading is no summary of one that's too fast and has more steps.
 9. The same readings give the same totals, whichever kinds of file they come in. Giving them again in another kind never changes my steps.
 10. `--from` and `--to` only leave rows out, and never change one.
 11. Every rule that holds for CSV exports holds for uploads too.
-12. A reading that's too fast never keeps a step.
+12. A reading that's too fast never keeps a step, and never helps to make a summary of a reading with fewer steps.
 13. If no reading is too fast, `--max-cadence` changes none of my numbers.
 
 ## Other rules
 - Whenever steps are shared, by time or among gaps, the running count is rounded to the nearest step, with halves going up. That goes for the steps that a preferred reading keeps inside another's time too, so rule 7 is in whole steps.
 - Where a device's shorter readings only partly overlap each other, a simpler rule finds its summaries: they're added up as if they shared no moment. Shortest first, each reading adds the steps that it has beyond those already added within its time. So 100 for 9:00 to 9:40 and 200 for 9:20 to 10:00 make 300 for the hour a summary.
+- That rule also goes for a reading that's too fast and lies within one with fewer steps, which can't hold it. Each adds the steps that it has beyond those that were added up for it. So 1,000 for 9:00 to 9:10 and a false 20,000 at 9:05 make 21,000 for the day a summary.
+- Of several shorter readings with the same times, only one is added up: the largest that isn't a summary, and isn't both too fast and too large to be held.
 - A device's own overlapping readings limit each other's gaps, as those of two devices do.
 - A reading counts as carried for all of its time, or for none of it.
 - To show that a reading wasn't carried, another device's readings are added up in full, even if they partly overlap each other or weren't carried themselves.

@@ -81,7 +81,7 @@ The exit code is 1 for a mistake in a file, 2 for a wrong option or a file or fo
 
 ## How steps are counted
 
-1. **Duplicates go first.** A summary is one: a reading whose own device has shorter readings wholly within its time that share no moment and add up to at least its steps. The time that they leave is free for other devices. Among the rest, a reading is a duplicate if another from the same device covers all its time with at least as many steps. Of exact copies, one stays. **With `--max-cadence`, readings that are too fast go next.** Such a reading keeps none of its steps, and takes no part in steps 2, 3 and 5, so its time is free for other readings. It only repeats, or is repeated by, another that's too fast. But it's still added up to find its device's summaries.
+1. **Duplicates go first.** A summary is one: a reading whose own device has shorter readings wholly within its time that share no moment and add up to at least its steps. The time that they leave is free for other devices. Among the rest, a reading is a duplicate if another from the same device covers all its time with at least as many steps. Of exact copies, one stays. **With `--max-cadence`, readings that are too fast go next.** Such a reading keeps none of its steps, and takes no part in steps 2, 3 and 5, so its time is free for other readings. It only repeats, or is repeated by, another that's too fast. In finding summaries, it's added up only for a reading that has at least its steps, since a smaller one can't hold them. A summary adds nothing beyond its parts. So a day's 6,000 over a real 1,000 and a false 5,000 is a summary, and a day's 12,000 around a false 20,000 is kept.
 2. **Each moment goes to the most trusted device that was being carried.** `--trust` lists words to look for in device names, best first. It's `watch,phone` by default, and other devices come last.
 3. **A device is carried if it counts more than `--desk-pace` steps an hour,** which is 30 by default. But a reading doesn't count as carried if one other device's readings that lie wholly within its time, duplicates aside, add up to more than twice its steps. Where none was carried, the most active one is counted.
 4. **Each moment belongs to the date on the walker's clock.** A reading that's cut shares its steps by time, in whole numbers that add up.
@@ -97,7 +97,7 @@ So if a watch has 3,000 steps for 9:00 to 9:30, and a phone has 3,600 for 9:00 t
 - A walk that lies partly outside a reading doesn't show that its device was left behind. A watch's 31 steps for 9:00 to 10:00 still win that hour from a phone's 5,000 for 9:00 to 10:01.
 - A device that counts false steps, more than twice a trusted one's, is believed unless they're too fast.
 - `--max-cadence` judges each reading whole, so it allows 20,000 false steps in a reading of two hours, or in many short ones.
-- A real reading is lost if it's a summary of its own device's false steps. A watch's 1,000 for 9:00 to 9:10 is a duplicate if the same watch has 20,000 at 9:05.
+- False readings that each fit in a real one can still add up to make it a summary. A watch's 12,000 for the day is a duplicate if the same watch has two false readings of 6,000.
 
 NOTES.md has the finer rules.
 
@@ -113,9 +113,9 @@ The rules below are proved for each walker, whatever the readings, the travel, `
 - A date has one total if a reading has a moment on it, and none otherwise. The dates are in order.
 
 **Repeats and summaries change no steps.**
-- Uploading some or all of the readings again, in any order and with the same device names, changes only `duplicate` and `recorded`. So does a copy with the same times and fewer steps, unless only its original is too fast. Adding a part of a reading may change the steps.
+- Uploading some or all of the readings again, in any order and with the same device names, changes only `duplicate` and `recorded`. So does a copy with the same times and fewer steps, unless only its original is too fast, or having fewer changes whether a reading that's too fast is added up for a longer one. Adding a part of a reading may change the steps.
 - Adding summaries of the readings changes only those two columns too. If one reaches a new date, that gets a total of no steps.
-- Every summary is a duplicate. Nothing else is taken for a summary, unless its device's shorter readings partly overlap each other. Even then, shorter readings with no steps never make a walk a summary.
+- Every summary is a duplicate. Nothing else is taken for a summary, unless its device's shorter readings partly overlap each other, or one that's too fast lies within one with fewer steps. Even then, shorter readings with no steps never make a walk a summary.
 - Any other reading is a duplicate exactly if another of its device's readings, which isn't a duplicate, covers its time with at least as many steps. Both must be too fast, or neither.
 
 **Each moment goes to the right device.**
@@ -131,7 +131,8 @@ The rules below are proved for each walker, whatever the readings, the travel, `
 
 **`--max-cadence` leaves out what's too fast.**
 - A reading that's too fast never keeps a step, and never shows that another device was left behind.
-- A walk that isn't too fast keeps all its steps if the other readings in its time are too fast or have no steps. The exception is a shorter one from its own device, wholly within its time. Even if it's too fast, that one is added up to find summaries, so it can cancel the walk, or change a total in either direction.
+- A walk that isn't too fast keeps all its steps if the other readings in its time are too fast or have no steps. The exception is a shorter one from its own device, wholly within its time, with no more steps than the walk. That one is added up to find summaries.
+- False steps never make a summary of a reading with fewer: a summary is still one without all the readings that are too fast and have more steps than it.
 - If no reading is too fast, the totals are the same as without the option.
 
 **`--from` and `--to` only leave rows out.** A row is left out exactly if its date is before `--from` or after `--to`. The rest are unchanged, and in order.

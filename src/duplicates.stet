@@ -22,8 +22,8 @@ pub fn mark(readings: [Reading], trust: Trust) -> List<Upload> {
   claim duplicates_are_right(result, readings, trust)
   claim originals_are_distinct(result, trust)
 
-  // Readings that are too fast are added up too, or their summary would bring their steps back.
-  all_summaries = summaries.find(readings)
+  // This takes the readings that are too fast too, or their summary would bring their steps back.
+  all_summaries = summaries.find(readings, trust)
 
   // In this order, an original comes before all that repeats it.
   sorted = readings.sorted_by(reading => {
@@ -88,7 +88,7 @@ pub spec fn is_included(part: Reading, whole: Reading, trust: Trust) -> Bool {
 // Every summary is a duplicate, and any other duplicate has an original.
 pub spec fn duplicates_are_right(uploads: [Upload], readings: [Reading], trust: Trust) -> Bool {
   every upload in uploads {
-    if is_summary(readings, upload.reading) {
+    if is_summary(readings, upload.reading, trust) {
       upload.is_duplicate
     } else if upload.is_duplicate {
       any other in uploads {

@@ -73,3 +73,26 @@ test "a reading within two that partly overlap is added up once, even if it's to
   expect originals(rows + [("watch", 30, 31, 400)], watch_first) == [3000]
   expect originals(rows + [("watch", 30, 31, 400)], at_most_300) == [3000, 400]
 }
+
+test "false steps are added to a walk that can't hold them" {
+  rows: List<(Str, Int, Int, Int)> = [("watch", 0, 10, 1000), ("watch", 5, 6, 20000)]
+  expect originals(rows + [("watch", 0, 1440, each(1000, 20000, 21000))], at_most_300)
+    == [1000, 20000]
+  for steps in [1001, 19999, 21001] {
+    expect originals(rows + [("watch", 0, 1440, steps)], at_most_300) == [steps, 20000]
+  }
+}
+
+test "a walk that holds false steps is added up in full, and only once" {
+  rows: List<(Str, Int, Int, Int)> = [("watch", 0, 60, 5001), ("watch", 5, 6, 5000)]
+  expect originals(rows + [("watch", 0, 1440, each(0, 3000, 5001))], at_most_300) == [5001, 5000]
+  expect originals(rows + [("watch", 0, 1440, 5002)], at_most_300) == [5002, 5000]
+}
+
+test "of false readings for the same time, the largest that fits is added up" {
+  rows: List<(Str, Int, Int, Int)> = [("watch", 5, 6, 5000), ("watch", 5, 6, 9000)]
+  expect originals(rows + [("watch", 0, 1440, each(5000, 9000))], at_most_300) == [9000]
+  for steps in [0, 4999, 5001, 9001] {
+    expect originals(rows + [("watch", 0, 1440, steps)], at_most_300) == [steps, 9000]
+  }
+}

@@ -221,7 +221,7 @@ fn best_first(readings: [Reading], trust: Trust) -> List<Upload> {
   claim is_permutation(result.map(upload => upload.reading), readings)
   claim every upload in result { readings.has(upload.reading) }
   claim every reading in readings {
-    is_summary(readings, reading) or any upload in result {
+    is_summary(readings, reading, trust) or any upload in result {
       not upload.is_duplicate and is_included(reading, upload.reading, trust)
     }
   }
@@ -403,7 +403,7 @@ pub spec fn Account.competes(self, trust: Trust) -> Bool {
 }
 
 spec fn is_believed(readings: [Reading], reading: Reading, trust: Trust) -> Bool {
-  not is_summary(readings, reading) and not trust.is_too_fast(reading)
+  not is_summary(readings, reading, trust) and not trust.is_too_fast(reading)
 }
 
 pub spec fn uploads_of(accounts: [Account]) -> [Upload] {

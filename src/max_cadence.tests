@@ -152,7 +152,7 @@ test "a device's false steps don't replace its own walk" with scenarios {
 }
 
 test "a summary of the day doesn't bring false steps back" with scenarios {
-  summary = each(21000, 15000)
+  summary = each(21000, 20000)
   expect_totals(
     [
       "Ann,watch,04T09:00,04T09:10,1000",
@@ -160,6 +160,18 @@ test "a summary of the day doesn't bring false steps back" with scenarios {
       "Ann,watch,04T00:00,05T00:00,{summary}",
     ],
     ["Ann,2027-01-04,1000,0,0,{summary},20000,{21000 + summary}"],
+  )
+}
+
+test "a day with fewer steps than its false ones replaces its walk, as any larger reading does"
+    with scenarios {
+  expect_totals(
+    [
+      "Ann,watch,04T09:00,04T09:10,1000",
+      "Ann,watch,04T19:00,04T19:00,20000",
+      "Ann,watch,04T00:00,05T00:00,15000",
+    ],
+    ["Ann,2027-01-04,15000,0,0,1000,20000,36000"],
   )
 }
 

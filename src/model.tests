@@ -140,32 +140,59 @@ fn date_of(at: Int, flights: Flights) -> Text {
 
 fn Row.is_within(self, other: Row) -> Bool { other.start <= @start and @end() <= other.end() }
 
-fn Row.is_part_of(self, other: Row) -> Bool {
-  @device == other.device and @is_within(other) and @length() < other.length()
+fn Row.is_shorter(self, other: Row) -> Bool {
+  @person == other.person
+    and @device == other.device
+    and @is_within(other)
+    and @length() < other.length()
 }
 
-fn is_summary(rows: [Row], row: Row) -> Bool {
-  parts = rows.filter(other => other.is_part_of(row))
-  partly_overlap = parts.any(a => parts.any(b => a.start < b.start < a.end() < b.end()))
-  total = if partly_overlap { simple_total(parts) } else { best_total(parts, row.start) }
-  parts.size > 0 and total >= row.steps
+fn Row.is_part_of(self, other: Row, options: Options) -> Bool {
+  @is_shorter(other) and (@steps <= other.steps or not @is_too_fast(options))
 }
 
-// Tries every choice of rows that share no moment, and that start at `from` or later.
-fn best_total(rows: [Row], from: Int) -> Int {
-  firsts = rows.filter(row => row.start >= from)
-  firsts.map(first => first.steps + best_total(firsts, first.end())).max() else 0
-}
-
-// Shortest first, each row adds the steps that it has beyond those added within its time.
-fn simple_total(rows: [Row]) -> Int {
-  var added = List<Row>()
+// Shortest first, each row is tried against the shorter ones that aren't summaries.
+fn without_summaries(rows: [Row], options: Options) -> List<Row> {
+  var rest = List<Row>()
   for row in rows.sorted_by(row => row.length()) {
-    already = added.filter(other => other.is_within(row)).sum(other => other.steps)
-    added.push(Row { ..row, steps: max(row.steps - already, 0) })
+    parts = rest.filter(other => other.is_part_of(row, options))
+    is_tangled = parts.any(a => parts.any(b => {
+      a.start < b.start < a.end() < b.end() or (a.is_shorter(b) and not a.is_part_of(b, options))
+    }))
+
+    simple = if is_tangled { simple_total(rest, row, options) } else { 0 }
+    if parts.is_empty() or max(simple, best_total(parts)) < row.steps { rest.push(row) }
   }
 
-  added.sum(row => row.steps)
+  rest
+}
+
+// The most steps of any rows that share no moment. `best` has that for the choices that end with
+// each row.
+fn best_total(rows: [Row]) -> Int {
+  var best = List<(Row, Int)>()
+  for row in rows.sorted_by(row => row.end()) {
+    before = best.filter(((last, _)) => last.end() <= row.start).map(((_, total)) => total)
+    best.push((row, row.steps + (before.max() else 0)))
+  }
+
+  best.map(((_, total)) => total).max() else 0
+}
+
+// Shortest first, each row adds the steps that it has beyond those that its own parts add.
+fn simple_total(rows: [Row], whole: Row, options: Options) -> Int {
+  var added = Map<Row, Int>()
+  for row in rows.filter(row => row.is_shorter(whole)).sorted_by(row => row.length()) {
+    added[row] = row.steps - added_for(row, added, options)
+  }
+
+  added_for(whole, added, options)
+}
+
+// Of the parts with the same times, only the largest counts.
+fn added_for(whole: Row, added: Map<Row, Int>, options: Options) -> Int {
+  parts = added.keys().filter(row => row.is_part_of(whole, options)).sorted_by(row => row.steps)
+  Map.of(parts, row => ((row.start, row.end()), added[row])).values().sum()
 }
 
 fn Row.is_too_fast(self, options: Options) -> Bool {
@@ -176,16 +203,15 @@ fn Row.is_too_fast(self, options: Options) -> Bool {
 
 fn is_duplicate(rows: [Row], index: Int, options: Options) -> Bool {
   row = rows[index]
+  rest = without_summaries(rows, options)
   for other_index, other in rows {
     if other.is_too_fast(options) != row.is_too_fast(options) { continue }
     includes = other.device == row.device and row.is_within(other) and row.steps <= other.steps
     is_copy = other.start == row.start and other.end() == row.end() and other.steps == row.steps
-    if includes and (not is_copy or other_index < index) and not is_summary(rows, other) {
-      return true
-    }
+    if includes and (not is_copy or other_index < index) and rest.has(other) { return true }
   }
 
-  is_summary(rows, row)
+  not rest.has(row)
 }
 
 fn Row.pace(self) -> Int { (hour * @steps).ceil_div(@length()) }
@@ -391,16 +417,20 @@ test "crowded readings match the model when some are too fast" (
 }
 
 // Sums up a row and its device's later ones that share no moment, less any steps that it missed.
-fn summary_from(first: Row, rows: [Row], missed: Int) -> Row {
-  var end = first.end(), steps = first.steps
+// It keeps enough to hold each false reading that those rows are, or hold.
+fn summary_from(first: Row, rows: [Row], missed: Int, options: Options) -> Row {
+  var end = first.end(), parts: List<Row> = [first]
   for row in rows {
     if row.person == first.person and row.device == first.device and row.start >= end {
       end = row.end()
-      steps += row.steps
+      parts.push(row)
     }
   }
 
-  Row { ..first, written_end: end + half_hour, steps: max(steps - missed, 0) }
+  held = rows.filter(row => parts.any(part => row == part or row.is_part_of(part, options)))
+  least = held.filter(row => row.is_too_fast(options)).map(row => row.steps).max() else 0
+  steps = max(parts.sum(part => part.steps) - missed, least)
+  Row { ..first, written_end: end + half_hour, steps }
 }
 
 // Lists the person, the date and the steps, for each day that has any.
@@ -417,7 +447,8 @@ test "adding summaries never changes the steps" (
   options: Options,
 ) with scenarios {
   rows = samples.map(sample => sample.row()) + crowd.map(crowded => crowded.row())
-  summaries = rows.flat_map(row => [0, missed].map(steps => summary_from(row, rows, steps)))
+  summaries =
+    rows.flat_map(row => [0, missed].map(steps => summary_from(row, rows, steps, options)))
   with_files(rows, flights_of(trip), () => {
     write_file("summaries", export_of(summaries))
     plain = run_command(options.arguments())
@@ -475,8 +506,15 @@ test "a repeat may be stale, reordered, in capitals and in another zone's time" 
   stale = rows.map(row => {
     fewer = Row { ..row, steps: row.steps / 3 }
 
-    // A copy that's no longer too fast isn't a repeat.
-    if fewer.is_too_fast(options) == row.is_too_fast(options) { fewer } else { row }
+    // A copy isn't a repeat if it's no longer too fast, or if it changes where false steps fit.
+    is_repeat = fewer.is_too_fast(options) == row.is_too_fast(options) and rows.all(other => {
+      [other, Row { ..other, steps: other.steps / 3 }].all(third => {
+        third.is_part_of(fewer, options) == third.is_part_of(row, options)
+          and fewer.is_part_of(third, options) == row.is_part_of(third, options)
+      })
+    })
+
+    if is_repeat { fewer } else { row }
   })
 
   in_delhi = (rows + stale).reversed().map(row => {
@@ -566,10 +604,6 @@ test "a limit that no reading passes only adds a column of zeros" (
   })
 }
 
-fn is_own_summary(rows: [Row], row: Row) -> Bool {
-  is_summary(rows.filter(other => other.person == row.person), row)
-}
-
 test "the steps are those of an export without the false readings" (
   samples: List<Sample>,
   crowd: List<Crowded>,
@@ -580,11 +614,11 @@ test "the steps are those of an export without the false readings" (
   rows = samples.map(sample => sample.row()) + crowd.map(crowded => crowded.row())
 
   // A summary of false readings is left out with them.
-  real = rows.filter(row => not row.is_too_fast(limited) and not is_own_summary(rows, row))
+  real = without_summaries(rows, limited).filter(row => not row.is_too_fast(limited))
 
   // Readings that partly overlap add up to more without one that's within both. So leaving that out
   // can make a new summary, and then only the model can say what the steps are.
-  if real.any(row => is_own_summary(real, row)) {
+  if without_summaries(real, limited).size < real.size {
     expect_model(rows, flights_of(trip), limited)
     return
   }

@@ -1,25 +1,29 @@
 // Finds the readings that only sum up their own device's shorter ones.
-part proofs/summaries
+part proofs/finding_summaries, proofs/same_summaries, proofs/summaries
 
-import ./prefix_sums { PrefixSums }
-import ./readings { Reading, Span, Steps }
+import ./grid_sums { Cell, GridSums }
+import ./prefix_max { PrefixMax }
+import ./readings { Reading, Span }
+import ./trust { Trust }
 
-pub fn find(readings: [Reading]) -> Set<Reading> {
-  claim every reading in readings { result.has(reading) == is_summary(readings, reading) }
+pub fn find(readings: [Reading], trust: Trust) -> Set<Reading> {
+  claim every reading in readings { result.has(reading) == is_summary(readings, reading, trust) }
 
   var summaries = Set<Reading>()
   by_device = readings.group_by(reading => reading.device[..])
   for device, own in by_device {
     invariant every reading in readings {
-      summaries.has(reading) == (not _rest.has(reading.device) and is_summary(readings, reading))
+      summaries.has(reading)
+        == (not _rest.has(reading.device) and is_summary(readings, reading, trust))
     }
 
-    prove own == readings_from(readings, device)
-    totals = shorter_totals(own)
-    found =
-      own.filter(reading => totals.get(reading.span) is some(total) and total >= reading.steps)
+    prove own == readings.filter(reading => reading.device == device)
+    sorted = parts_first(own)
+    found = find_in_order(sorted, trust)
     prove every reading in readings {
-      found.has(reading) == (reading.device == device and is_summary(readings, reading))
+      found.has(reading) == (reading.device == device and is_summary(readings, reading, trust))
+    } by {
+      if reading.device == device { shorter_ones_decide(readings, trust, sorted, trust, reading) }
     }
 
     summaries.extend(found)
@@ -28,153 +32,206 @@ pub fn find(readings: [Reading]) -> Set<Reading> {
   summaries
 }
 
-// Takes one device's readings. For each span that has shorter ones within it, returns their total.
-fn shorter_totals(readings: [Reading]) -> Map<Span, Steps> {
-  claim every reading in readings { is_total(result.get(reading.span), readings, reading.span) }
+// In this order, the readings within one are just the earlier ones that end no later.
+fn parts_first(readings: [Reading]) -> List<Reading> {
+  claim every reading: Reading { result.has(reading) == readings.has(reading) }
+  claim if are_from_one_device(readings) { are_in_order(result) }
 
-  // In this order, the readings within one are just the earlier ones that end no later.
-  sorted = readings.sorted_by(reading => {
-    (-reading.span.start.micros(), reading.span.end, -reading.steps)
+  var sorted = readings.sorted_by(reading => {
+    (-reading.span.start.micros(), reading.span.end, reading.steps)
   })
 
-  // Each reading adds only the steps that those within it lack, in the slot for its end.
-  ends = readings.map(reading => reading.span.end).sorted()
-  var totals = Map<Span, Steps>(), added = PrefixSums(ends.size), first_slot = ends.size
-  prove every reading in sorted { ends.has(reading.span.end) }
-  prove every reading in sorted {
-    added.before(slot_of(ends, reading) + 1) == total_for(sorted[..0], reading.span)
-  } by {
-    slots_follow_ends(ends, reading, reading)
-    nothing_adds_nothing(sorted[..0], reading.span.start.micros(), reading.span.end.micros())
+  sorted.dedup()
+  sorted
+}
+
+fn find_in_order(readings: [Reading], trust: Trust) -> List<Reading> {
+  proved require are_from_one_device(readings) and are_in_order(readings)
+
+  claim every reading: Reading {
+    result.has(reading) == (readings.has(reading) and is_summary(readings, reading, trust))
   }
 
-  for index, reading in sorted {
-    invariant added.runs.size == ends.size and every later in index..sorted.size {
-      added.before(slot_of(ends, sorted[later]) + 1)
-        == total_for(sorted[..index], sorted[later].span)
+  // Both of these have the readings so far that aren't summaries, by their ends. `added` has what
+  // each adds to the shorter ones, and `walks` has all the steps of those that aren't too fast.
+  ends = readings.map(reading => reading.span.end).sorted()
+  var added = GridSums(readings.map(reading => cell_of(reading, trust)))
+  var walks = PrefixMax(ends.size)
+
+  // `same_time` is what's added by the largest reading so far that has just this one's times.
+  var found = List<Reading>(), same_time = 0
+  for index, reading in readings {
+    invariant every other: Reading {
+      found.has(other) == (readings[..index].has(other) and is_summary(readings, other, trust))
     }
 
-    invariant every done in sorted[..index] { first_slot <= slot_of(ends, done) }
-    invariant first_slot == ends.size
-      or any done in sorted[..index] { first_slot == slot_of(ends, done) }
-    invariant every span, _ in totals {
-      any done in sorted[..index] { done.span == span }
-    }
+    invariant has_walks(walks, ends, readings, index, trust)
+    invariant has_sums(added, same_time, readings, index, trust)
 
-    invariant every done in 0..index {
-      is_total(totals.get(sorted[done].span), readings, sorted[done].span)
-    }
+    corner = Cell { row: reading.steps, column: reading.span.end.micros() }
+    proof walks_are_read(walks, ends, readings, index, trust)
+    proof sums_are_read(added, same_time, readings, index, corner, trust)
+    spec before = (added, same_time, walks)
 
-    proof next_one_adds(sorted, ends, index)
-
-    // Of the readings for the same time, only the largest counts.
-    if index > 0 and sorted[index - 1].span == reading.span {
-      prove reading.steps <= total_for(sorted[..index], reading.span)
-      prove is_total(totals.get(sorted[index - 1].span), readings, sorted[index - 1].span)
-      continue
-    }
-
+    if index > 0 and readings[index - 1].span != reading.span { same_time = 0 }
+    shorter = added.sum_to(corner) - same_time
     slot = ends.partition_point(end => end <= reading.span.end) - 1
     prove slot == slot_of(ends, reading)
-    prove every done in sorted[..index] {
-      (slot_of(ends, done) <= slot) == is_shorter(done, reading.span) and done.span != reading.span
-    } by {
-      slots_follow_ends(ends, done, reading)
+    if 0 < reading.steps <= shorter or walks.reaches(slot + 1, reading.steps) {
+      prove is_summary(readings, reading, trust)
+      found.push(reading)
+    } else {
+      prove not is_summary(readings, reading, trust)
+      beyond = max(reading.steps - shorter, 0)
+      added.add(cell_of(reading, trust), beyond - same_time)
+      same_time = beyond
+      if not trust.rejects(reading) { walks.raise(slot, reading.steps) }
     }
 
-    proof shorter_ones_decide(sorted[..index], readings, reading.span)
-    prove (first_slot <= slot) == has_shorter(readings, reading.span)
-    total = added.sum_of_first(slot + 1)
-    if first_slot <= slot { totals[reading.span] = total }
-    prove is_total(totals.get(reading.span), readings, reading.span)
-    added.add(slot, max(reading.steps - total, 0))
-    first_slot = min(first_slot, slot)
+    proof walks_are_kept(before.2, walks, ends, readings, index, trust)
+    proof sums_are_kept(before.0, before.1, added, same_time, readings, index, trust)
   }
 
-  totals
+  found
 }
 
-// README.md's rule for a summary. The reading needn't be one of `readings`.
-pub spec fn sums_up_some(readings: [Reading], summary: Reading) -> Bool {
-  any choice: Choice { sums_up(readings, choice, summary) }
+// A reading's row is the fewest steps that another must have to hold it.
+fn cell_of(reading: Reading, trust: Trust) -> Cell {
+  row = if trust.rejects(reading) { reading.steps } else { 0 }
+  Cell { row, column: reading.span.end.micros() }
 }
 
-spec data Choice { parts: List<Reading> }
-
-// The parts are one or more of its device's shorter readings, in order, and share no moment.
-spec fn sums_up(readings: [Reading], choice: Choice, summary: Reading) -> Bool {
-  parts = choice.parts
-  parts.size > 0 and parts.sum(part => part.steps) >= summary.steps and every index, part in parts {
-    readings.has(part)
-      and part.device == summary.device
-      and is_shorter(part, summary.span)
-      and every earlier in 0..index { parts[earlier].span.end <= part.span.start }
-  }
+// It's from the same device, and lies wholly within the other's time.
+pub spec fn is_shorter(part: Reading, whole: Reading) -> Bool {
+  part.device == whole.device and whole.span.covers(part.span) and part.span != whole.span
 }
 
-// Each of these readings is a summary of the others, or a copy of one that may have fewer steps.
-pub spec fn adds_nothing(readings: [Reading], others: [Reading]) -> Bool {
-  every reading in readings {
-    is_summary(others, reading) or any other in others { is_copy(reading, other) }
-  }
+// A reading that's too fast is added up only for one that has at least its steps.
+pub spec fn fits(part: Reading, steps: Int, trust: Trust) -> Bool {
+  part.steps <= steps or not trust.is_too_fast(part)
+}
+
+pub spec fn is_part(part: Reading, whole: Reading, trust: Trust) -> Bool {
+  is_shorter(part, whole) and fits(part, whole.steps, trust)
 }
 
 pub spec fn is_copy(reading: Reading, other: Reading) -> Bool {
   reading.device == other.device and reading.span == other.span and reading.steps <= other.steps
 }
 
-// The rule that's used, which also adds up readings that partly overlap. It's proved to be the same
-// otherwise, in `every_summary_is_found` and `only_summaries_are_found`.
-pub spec fn is_summary(readings: [Reading], reading: Reading) -> Bool {
+// README.md's rule for a summary. The reading needn't be one of `readings`.
+pub spec fn sums_up_some(readings: [Reading], summary: Reading, trust: Trust) -> Bool {
+  any choice: Choice { sums_up(readings, choice, summary, trust) }
+}
+
+spec data Choice { parts: List<Reading> }
+
+// The parts are one or more of its device's shorter readings, in order, and share no moment.
+spec fn sums_up(readings: [Reading], choice: Choice, summary: Reading, trust: Trust) -> Bool {
+  parts = choice.parts
+  parts.size > 0 and parts.sum(part => part.steps) >= summary.steps and every index, part in parts {
+    counts_in_full(readings, part, summary, trust)
+      and every earlier in 0..index { parts[earlier].span.end <= part.span.start }
+  }
+}
+
+// A summary adds nothing beyond its parts, so it only stands for them if they may all be added up.
+spec fn counts_in_full(readings: [Reading], part: Reading, whole: Reading, trust: Trust) -> Bool {
+  readings.has(part)
+    and is_part(part, whole, trust)
+    and if is_summary(readings, part, trust) {
+      every inner in readings {
+        if is_part(inner, part, trust) { fits(inner, whole.steps, trust) }
+      }
+    }
+}
+
+// The rule that's used, which also adds up readings that share moments, as NOTES.md says. It's
+// proved to be the same otherwise, in `every_summary_is_found` and `only_summaries_are_found`.
+pub spec fn is_summary(readings: [Reading], whole: Reading, trust: Trust) -> Bool {
   opaque
-  own = readings_from(readings, reading.device)
-  has_shorter(own, reading.span)
-    and shorter_total(own, reading.span.start.micros(), reading.span.end.micros()) >= reading.steps
+
+  decreases (whole.span.micros(), 2, 0)
+
+  0 < whole.steps <= shorter_total(readings, whole, whole.steps, trust)
+    or is_outdone(readings, whole, trust)
 }
 
-spec fn readings_from(readings: [Reading], device: Str) -> [Reading] {
-  readings.filter(reading => reading.device == device)
+// One shorter walk has all its steps.
+spec fn is_outdone(readings: [Reading], whole: Reading, trust: Trust) -> Bool {
+  decreases (whole.span.micros(), 1, 0)
+
+  any walk in readings {
+    is_shorter(walk, whole)
+      and walk.steps >= whole.steps
+      and not trust.is_too_fast(walk)
+      and not is_summary(readings, walk, trust)
+  }
 }
 
-spec fn has_shorter(readings: [Reading], span: Span) -> Bool {
-  any other in readings { is_shorter(other, span) }
+// What the shorter readings add up to, for a reading that has these steps.
+spec fn shorter_total(readings: [Reading], whole: Reading, steps: Int, trust: Trust) -> Int {
+  opaque
+
+  decreases (whole.span.micros(), 1, 0)
+
+  total_of(once_each(readings), readings, whole, steps, trust)
 }
 
-spec fn is_shorter(reading: Reading, span: Span) -> Bool {
-  span.covers(reading.span) and reading.span != span
+// This is just a sum, but the prover can't see that a recursion through `sum` ends.
+spec fn total_of(
+  parts: [Reading],
+  readings: [Reading],
+  whole: Reading,
+  steps: Int,
+  trust: Trust,
+) -> Int {
+  decreases (whole.span.micros(), 0, parts.size)
+
+  last = parts.last() else return 0
+  total_of(parts[..parts.size - 1], readings, whole, steps, trust)
+    + if is_shorter(last, whole) { added_by(readings, last, steps, trust) } else { 0 }
 }
 
-// What the shorter readings within a time add up to: those that start a microsecond or more later,
-// and those that end sooner, less those that do both.
-spec fn shorter_total(readings: [Reading], start: Int, end: Int) -> Int {
-  decreases (end - start, 0)
+// A part adds the steps that it has beyond those that were added up for it.
+spec fn added_by(readings: [Reading], part: Reading, steps: Int, trust: Trust) -> Int {
+  opaque
 
-  if end <= start { return 0 }
-  total_within(readings, start + 1, end)
-    + total_within(readings, start, end - 1)
-    - total_within(readings, start + 1, end - 1)
+  decreases (part.span.micros(), 5, 0)
+
+  claim result >= 0
+
+  if not is_added(readings, part, steps, trust) { return 0 }
+  max(part.steps - shorter_total(readings, part, part.steps, trust), 0)
 }
 
-// A reading for just this time stands in for the shorter ones, if it has more steps.
-spec fn total_within(readings: [Reading], start: Int, end: Int) -> Int {
-  decreases (end - start, 1)
+spec fn is_added(readings: [Reading], part: Reading, steps: Int, trust: Trust) -> Bool {
+  decreases (part.span.micros(), 4, 0)
 
-  max(shorter_total(readings, start, end), most_steps_for(readings, start, end))
+  readings.has(part)
+    and fits(part, steps, trust)
+    and not is_summary(readings, part, trust)
+    and not is_replaced(readings, part, steps, trust)
 }
 
-spec fn most_steps_for(readings: [Reading], start: Int, end: Int) -> Int {
-  claim result >= 0 and every reading in readings {
-    if is_for(reading, start, end) { reading.steps <= result }
+// Of the parts for the same time, only the largest is added up.
+spec fn is_replaced(readings: [Reading], part: Reading, steps: Int, trust: Trust) -> Bool {
+  decreases (part.span.micros(), 3, 0)
+
+  any other in readings {
+    is_copy(part, other)
+      and other != part
+      and fits(other, steps, trust)
+      and not is_summary(readings, other, trust)
+  }
+}
+
+spec fn once_each(readings: [Reading]) -> [Reading] {
+  claim every reading: Reading {
+    result.count_of(reading) == if readings.has(reading) { 1 } else { 0 }
   }
 
-  claim result == 0
-    or any reading in readings { is_for(reading, start, end) and reading.steps == result }
-
-  last = readings.last() else return 0
-  others = most_steps_for(readings[..readings.size - 1], start, end)
-  if is_for(last, start, end) { max(others, last.steps) } else { others }
-}
-
-spec fn is_for(reading: Reading, start: Int, end: Int) -> Bool {
-  reading.span.start.micros() == start and reading.span.end.micros() == end
+  last = readings.last() else return []
+  others = readings[..readings.size - 1]
+  if others.has(last) { once_each(others) } else { once_each(others) + [last] }
 }

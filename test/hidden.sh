@@ -4,8 +4,10 @@
 set -eu
 
 # Runs the awk statement for each second s of five days, and checks the steps that are counted.
+# Any further arguments are options.
 expect_quick() {
   name=$1 steps=$2 statement=$3
+  shift 3
   awk '
     function stamp(s) {
       return sprintf("2027-01-%02dT%02d:%02d:%02dZ", s / 86400 + 1, s / 3600 % 24, s / 60 % 60, s % 60)
@@ -19,7 +21,7 @@ expect_quick() {
       for (s = 0; s < last; s++) { '"$statement"' }
     }' > in.csv
 
-  if ! timeout 30 "$PROGRAM" --zone UTC in.csv > totals.csv; then
+  if ! timeout 30 "$PROGRAM" --zone UTC "$@" in.csv > totals.csv; then
     echo "$name: failed, or took over 30 s"
     status=1
   elif [ "$(awk -F, 'NR > 1 { total += $3 } END { print total }' totals.csv)" != "$steps" ]; then
@@ -41,4 +43,9 @@ expect_quick "exports that start ever later, of the same device's seconds" 43200
   'row("phone", s, last, last - s); row("phone", s, s + 1, 1)'
 expect_quick "a day's rolling count of the same device's seconds" 432000 \
   'if (s >= 86400) row("phone", s - 86400, s, 86400); row("phone", s, s + 1, 1)'
+expect_quick "running totals that are all too fast" 0 \
+  'row("phone", 0, s + 1, 400 * (s + 1))' --max-cadence 300
+expect_quick "running totals, around false steps that none can hold" 432000 \
+  'row("phone", 0, s + 1, s + 1); row("phone", s, s + 1, 2 * last + s * 7919 % last)' \
+  --max-cadence 300
 exit $status

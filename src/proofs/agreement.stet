@@ -5,7 +5,7 @@ import ../itinerary { Itinerary }
 import ../ledger { Account, is_best_first, spans_of, top_ones_keep, uploads_of }
 import ../readings { Reading }
 import ../rivals
-import ../summaries { is_copy, is_summary }
+import ../summaries { adds_nothing, is_repeat, is_summary }
 import ../trust { Trust }
 
 pub spec fn stays(accounts: [Account], index: Int) -> Bool {
@@ -30,18 +30,6 @@ pub spec fn stay_in(a: [Account], b: [Account]) -> Bool {
     if stays(a, index) {
       any at in 0..b.size { stays(b, at) and b[at].reading == a[index].reading }
     }
-  }
-}
-
-// A copy may have fewer steps, but not so few that it's no longer too fast.
-pub spec fn is_repeat(reading: Reading, other: Reading, trust: Trust) -> Bool {
-  is_copy(reading, other) and trust.is_too_fast(reading) == trust.is_too_fast(other)
-}
-
-// Each of these readings is a summary of the others, or a repeat of one.
-pub spec fn adds_nothing(readings: [Reading], others: [Reading], trust: Trust) -> Bool {
-  every reading in readings {
-    is_summary(others, reading) or any other in others { is_repeat(reading, other, trust) }
   }
 }
 
@@ -129,13 +117,23 @@ proof fn original_is_found(
   require is_marked(accounts, own, trust),
     adds_nothing(own, others, trust),
     adds_nothing(others, own, trust)
-  require others.has(reading), not is_summary(others, reading)
+  require others.has(reading), not is_summary(others, reading, trust)
 
   claim any at in 0..accounts.size {
     stays(accounts, at) and is_included(reading, accounts[at].reading, trust)
   }
 
-  summaries.summaries_agree(own, others, reading)
+  summaries.summaries_agree(own, others, reading, trust)
+  if own.first_where(other => is_repeat(reading, other, others + own, trust)) is some(other) {
+    if is_summary(own, other, trust) {
+      summaries.repeat_of_a_summary_is_one(own, reading, other, trust)
+    }
+
+    prove not is_summary(own, other, trust) and is_included(reading, other, trust)
+    prove any at in 0..accounts.size {
+      stays(accounts, at) and is_included(other, accounts[at].reading, trust)
+    }
+  }
 }
 
 // What includes a reading that stays is itself included in one that stays, which must be the first.

@@ -4,6 +4,7 @@ import ../duplicates { originals_of }
 import ../itinerary { Itinerary }
 import ../ledger { Account, is_best_first, settle, uploads_of }
 import ../readings { Reading }
+import ../summaries { is_summary }
 import ../totals { DayTotal, by_day }
 import ../trust { Trust }
 import ./agreement { is_marked, is_settled, ledgers_agree, same_ones_stay }
@@ -53,6 +54,12 @@ proof fn is_right_without_limit(
   uploads = uploads_of(accounts)
   prove every upload in uploads {
     not limited.is_too_fast(upload.reading) and not unlimited.is_too_fast(upload.reading)
+  }
+
+  prove every reading in readings {
+    is_summary(readings, reading, limited) == is_summary(readings, reading, unlimited)
+  } by {
+    summaries.shorter_ones_decide(readings, limited, readings, unlimited, reading)
   }
 
   prove originals_of(uploads, limited) == originals_of(uploads, unlimited)

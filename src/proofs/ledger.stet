@@ -116,9 +116,10 @@ proof fn only_walk_is_no_summary(
   require is_only_walk(accounts, index, trust)
   require is_permutation(accounts.map(account => account.reading), readings)
 
-  claim accounts[index].reading.steps == 0 or not is_summary(readings, accounts[index].reading)
+  claim accounts[index].reading.steps == 0
+    or not is_summary(readings, accounts[index].reading, trust)
 
-  summaries.summary_has_a_walk(readings, accounts[index].reading)
+  summaries.summary_has_a_part(readings, accounts[index].reading, trust)
 }
 
 proof fn strays_keep_out(accounts: [Account], trust: Trust) {

@@ -3,13 +3,13 @@ import time { DayNumber }
 import ../itinerary { Itinerary }
 import ../ledger { Account, Fate, settle }
 import ../readings { Reading }
-import ../summaries { is_summary, sums_up_some }
+import ../summaries { adds_nothing, is_repeat, is_summary, sums_up_some }
 import ../totals { DayTotal, are_in_order, by_day, steps_of, steps_on, touches }
 import ../trust { Trust }
-import ./agreement { adds_nothing, is_repeat, is_settled, ledgers_agree, same_ones_stay, stays }
+import ./agreement { is_settled, ledgers_agree, same_ones_stay, stays }
 
-// The two may differ in their order, and in copies that have the same steps or fewer, so long as
-// a copy is too fast if its original is.
+// The two may differ in their order, and in copies that have the same steps or fewer, as far as
+// `is_repeat` allows.
 pub proof fn repeats_change_no_steps(
   a: [Reading],
   b: [Reading],
@@ -39,7 +39,7 @@ pub proof fn summaries_change_no_steps(
   itinerary: Itinerary,
 ) {
   require every reading in readings { more.has(reading) }
-  require every extra in more { readings.has(extra) or sums_up_some(readings, extra) }
+  require every extra in more { readings.has(extra) or sums_up_some(readings, extra, trust) }
   require by_day(readings, trust, itinerary) returns _, by_day(more, trust, itinerary) returns _
 
   spec before = by_day(readings, trust, itinerary)
@@ -47,8 +47,8 @@ pub proof fn summaries_change_no_steps(
   claim every total in before { after.any(other => other.day == total.day) }
   claim every total in after { has_same_steps(before, total) }
 
-  prove every extra in more { readings.has(extra) or is_summary(readings, extra) } by {
-    summaries.every_summary_is_found(readings, extra)
+  prove every extra in more { readings.has(extra) or is_summary(readings, extra, trust) } by {
+    summaries.every_summary_is_found(readings, extra, trust)
   }
 
   same_steps_each_day(readings, more, trust, itinerary)
@@ -78,7 +78,7 @@ proof fn total_agrees(days: [DayTotal], ledger_a: [Account], total: DayTotal, le
 
 spec fn are_copies(readings: [Reading], others: [Reading], trust: Trust) -> Bool {
   every reading in readings {
-    any other in others { is_repeat(reading, other, trust) }
+    any other in others { is_repeat(reading, other, readings + others, trust) }
   }
 }
 

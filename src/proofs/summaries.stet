@@ -1,359 +1,360 @@
-// Lemmas for the claims in summaries.stet.
+// Proves that the rule which finds summaries agrees with README.md's.
 part of summaries
 
-spec fn is_inside(reading: Reading, start: Int, end: Int) -> Bool {
-  start <= reading.span.start.micros() and reading.span.end.micros() <= end
+spec fn is_inside(reading: Reading, start: Moment, end: Moment) -> Bool {
+  start <= reading.span.start and reading.span.end <= end
 }
 
-spec fn total_for(readings: [Reading], span: Span) -> Int {
-  total_within(readings, span.start.micros(), span.end.micros())
-}
-
-// No reading of `a` within the time has more steps than `b` finds for its span.
-spec fn is_explained(a: [Reading], b: [Reading], start: Int, end: Int) -> Bool {
-  every reading in a {
-    if is_inside(reading, start, end) { reading.steps <= total_for(b, reading.span) }
-  }
-}
-
-proof fn totals_agree(a: [Reading], b: [Reading], start: Int, end: Int) {
-  require is_explained(a, b, start, end), is_explained(b, a, start, end)
-
-  decreases end - start
-
-  claim total_within(a, start, end) == total_within(b, start, end)
-  claim shorter_total(a, start, end) == shorter_total(b, start, end)
-
-  if end <= start { return }
-  totals_agree(a, b, start + 1, end)
-  totals_agree(a, b, start, end - 1)
-  totals_agree(a, b, start + 1, end - 1)
-}
-
-proof fn nothing_adds_nothing(readings: [Reading], start: Int, end: Int) {
-  require every reading in readings { not is_inside(reading, start, end) or reading.steps == 0 }
-
-  decreases end - start
-
-  claim total_within(readings, start, end) == 0 and shorter_total(readings, start, end) == 0
-
-  if end <= start { return }
-  nothing_adds_nothing(readings, start + 1, end)
-  nothing_adds_nothing(readings, start, end - 1)
-  nothing_adds_nothing(readings, start + 1, end - 1)
-}
-
-// A reading that no earlier one is around adds the steps that its time lacked.
-proof fn one_more(earlier: [Reading], next: Reading, start: Int, end: Int) {
-  require every reading in earlier {
-    reading.span == next.span or not reading.span.covers(next.span)
-  }
-
-  decreases end - start
-
-  claim total_within(earlier + [next], start, end)
-    == total_within(earlier, start, end)
-      + if is_inside(next, start, end) {
-        max(next.steps - total_for(earlier, next.span), 0)
-      } else {
-        0
-      }
-
-  if end <= start { return }
-  one_more(earlier, next, start + 1, end)
-  one_more(earlier, next, start, end - 1)
-  one_more(earlier, next, start + 1, end - 1)
-  if is_inside(next, start, end) { totals_grow(earlier, start, end) }
-}
-
-// The readings that start at `start` add no less to a longer time.
-proof fn first_ones_grow(readings: [Reading], start: Int, middle: Int, end: Int) {
-  require start <= middle <= end
-
-  decreases end - middle
-
-  claim total_within(readings, start, end) - total_within(readings, start + 1, end)
-    >= total_within(readings, start, middle) - total_within(readings, start + 1, middle)
-
-  if middle < end { first_ones_grow(readings, start, middle, end - 1) }
-}
-
-proof fn halves_add_up(readings: [Reading], start: Int, middle: Int, end: Int) {
-  require start <= middle <= end
-
-  decreases middle - start
-
-  spec halves = total_within(readings, start, middle) + total_within(readings, middle, end)
-  claim total_within(readings, start, end) >= halves
-  claim if start < middle < end { shorter_total(readings, start, end) >= halves }
-
-  if start == middle { return }
-  halves_add_up(readings, start + 1, middle, end)
-  if middle < end { first_ones_grow(readings, start, middle, end - 1) }
-}
-
-proof fn totals_grow(readings: [Reading], start: Int, end: Int) {
-  require start < end
-
-  claim shorter_total(readings, start, end) >= 0
-
-  if start + 1 < end { halves_add_up(readings, start, start + 1, end) }
-}
-
-spec fn is_total(total: Steps?, readings: [Reading], span: Span) -> Bool {
-  if total is some(steps) {
-    has_shorter(readings, span)
-      and steps == shorter_total(readings, span.start.micros(), span.end.micros())
-  } else {
-    not has_shorter(readings, span)
-  }
-}
-
-spec fn slot_of(ends: [Moment], reading: Reading) -> Int {
+// What's added up for `whole` within some of its time.
+spec fn total_within(
+  readings: [Reading],
+  whole: Reading,
+  start: Moment,
+  end: Moment,
+  trust: Trust,
+) -> Int {
   opaque
-  ends.partition_point(end => end <= reading.span.end) - 1
+
+  claim result >= 0
+
+  once_each(readings).sum(part => {
+    if is_shorter(part, whole) and is_inside(part, start, end) {
+      added_by(readings, part, whole.steps, trust)
+    } else {
+      0
+    }
+  })
 }
 
-proof fn slots_follow_ends(ends: [Moment], a: Reading, b: Reading) {
-  require ends.is_sorted(), ends.has(a.span.end), ends.has(b.span.end)
+proof fn halves_add_up(
+  readings: [Reading],
+  whole: Reading,
+  start: Moment,
+  middle: Moment,
+  end: Moment,
+  trust: Trust,
+) {
+  require start <= middle <= end
 
-  claim 0 <= slot_of(ends, a) < ends.size and 0 <= slot_of(ends, b) < ends.size
-  claim (slot_of(ends, a) <= slot_of(ends, b)) == (a.span.end <= b.span.end)
+  claim total_within(readings, whole, start, end, trust)
+    >= total_within(readings, whole, start, middle, trust)
+      + total_within(readings, whole, middle, end, trust)
 }
 
-proof fn next_one_adds(sorted: [Reading], ends: [Moment], index: Int) {
-  require 0 <= index < sorted.size, ends.is_sorted()
-  require every later, reading in sorted {
-    ends.has(reading.span.end) and every earlier in 0..later {
-      other = sorted[earlier].span
-      other.start > reading.span.start
-        or (other.start == reading.span.start and other.end <= reading.span.end)
+// Within a part's time, there's what it adds and what the shorter ones do.
+proof fn part_adds_to_its_own(readings: [Reading], part: Reading, whole: Reading, trust: Trust) {
+  require readings.has(part), is_shorter(part, whole)
+
+  spec within = total_within(readings, whole, part.span.start, part.span.end, trust)
+  spec own = added_by(readings, part, whole.steps, trust)
+  claim within >= shorter_total(readings, part, whole.steps, trust) + own
+  claim if is_added(readings, part, whole.steps, trust) {
+    within == shorter_total(readings, part, whole.steps, trust) + own
+  } by {
+    prove every other in once_each(readings) {
+      if other.device == part.device and other.span == part.span and other != part {
+        added_by(readings, other, whole.steps, trust) == 0
+      }
     }
   }
 
-  spec next = sorted[index]
-  spec steps = max(next.steps - total_for(sorted[..index], next.span), 0)
-  claim every later in index..sorted.size {
-    span = sorted[later].span
-    0 <= slot_of(ends, sorted[later]) < ends.size
-      and total_for(sorted[..index + 1], span)
-        == total_for(sorted[..index], span)
-          + if slot_of(ends, next) <= slot_of(ends, sorted[later]) { steps } else { 0 }
-  } by {
-    slots_follow_ends(ends, next, sorted[later])
-    one_more(
-      sorted[..index],
-      next,
-      sorted[later].span.start.micros(),
-      sorted[later].span.end.micros(),
-    )
-  }
+  sum_of_one(once_each(readings), part, own)
 }
 
-proof fn shorter_ones_decide(earlier: [Reading], readings: [Reading], span: Span) {
-  require every reading in earlier { readings.has(reading) and reading.span != span }
-  require every reading in readings { not is_shorter(reading, span) or earlier.has(reading) }
+proof fn sum_of_one(readings: [Reading], part: Reading, amount: Int) {
+  require readings.count_of(part) <= 1
 
-  claim total_for(earlier, span) == shorter_total(readings, span.start.micros(), span.end.micros())
+  claim readings.sum(other => if other == part { amount } else { 0 })
+    == if readings.has(part) { amount } else { 0 }
 
-  (start, end) = (span.start.micros(), span.end.micros())
-  totals_agree(earlier, readings, start + 1, end)
-  totals_agree(earlier, readings, start, end - 1)
-  totals_agree(earlier, readings, start + 1, end - 1)
-  totals_grow(earlier, start, end)
+  if readings.size > 0 { sum_of_one(readings[..readings.size - 1], part, amount) }
 }
 
-// No summary is missed, however the device's readings overlap.
-pub proof fn every_summary_is_found(readings: [Reading], summary: Reading) {
-  claim if sums_up_some(readings, summary) { is_summary(readings, summary) }
+// All of a part's steps are added up within its time.
+proof fn part_is_counted(readings: [Reading], part: Reading, whole: Reading, trust: Trust) {
+  require counts_in_full(readings, part, whole, trust), not is_outdone(readings, whole, trust)
 
-  prove every choice: Choice {
-    if sums_up(readings, choice, summary) { is_summary(readings, summary) }
-  } by {
-    parts_make_a_summary(readings, choice, summary)
-  }
-}
+  decreases (part.span.micros(), max(whole.steps - part.steps, 0))
 
-proof fn parts_make_a_summary(readings: [Reading], choice: Choice, summary: Reading) {
-  require sums_up(readings, choice, summary)
+  claim total_within(readings, whole, part.span.start, part.span.end, trust) >= part.steps
 
-  claim is_summary(readings, summary)
+  larger = readings.first_where(other => {
+    other != part
+      and other.device == part.device
+      and part.span.covers(other.span)
+      and other.steps >= part.steps
+      and fits(other, whole.steps, trust)
+      and not is_summary(readings, other, trust)
+  })
 
-  parts = choice.parts
-  own = readings_from(readings, summary.device)
-  (start, end) = (summary.span.start.micros(), summary.span.end.micros())
-  last = parts[parts.size - 1]
-  if last.span.start > summary.span.start {
-    middle = last.span.start.micros()
-    parts_fit(own, parts[..parts.size - 1], start, middle)
-    parts_fit(own, [last], middle, end)
-    halves_add_up(own, start, middle, end)
+  if larger is some(other) {
+    prove other.steps <= whole.steps
+    part_is_counted(readings, other, whole, trust)
+    halves_add_up(readings, whole, part.span.start, other.span.start, part.span.end, trust)
+    halves_add_up(readings, whole, other.span.start, other.span.end, part.span.end, trust)
   } else {
-    prove parts.size == 1 by { prove is_shorter(parts[0], summary.span) }
-    halves_add_up(own, start, last.span.end.micros(), end)
+    same_parts_fit(readings, part, part.steps, whole.steps, trust)
+    part_adds_to_its_own(readings, part, whole, trust)
+    prove not is_outdone(readings, part, trust)
+      and not is_replaced(readings, part, whole.steps, trust)
   }
 }
 
-proof fn parts_fit(readings: [Reading], parts: [Reading], start: Int, end: Int) {
+proof fn parts_are_counted(
+  readings: [Reading],
+  parts: [Reading],
+  whole: Reading,
+  end: Moment,
+  trust: Trust,
+) {
+  require not is_outdone(readings, whole, trust)
   require every index, part in parts {
-    readings.has(part)
-      and is_inside(part, start, end)
+    counts_in_full(readings, part, whole, trust)
+      and part.span.end <= end
       and every earlier in 0..index { parts[earlier].span.end <= part.span.start }
   }
 
   decreases parts.size
 
-  claim parts.sum(part => part.steps) <= total_within(readings, start, end)
+  claim parts.sum(part => part.steps) <= total_within(readings, whole, whole.span.start, end, trust)
 
   last = parts.last() else return
-  parts_fit(readings, parts[..parts.size - 1], start, last.span.start.micros())
-  halves_add_up(readings, start, last.span.start.micros(), end)
-  halves_add_up(readings, last.span.start.micros(), last.span.end.micros(), end)
+  parts_are_counted(readings, parts[..parts.size - 1], whole, last.span.start, trust)
+  part_is_counted(readings, last, whole, trust)
+  halves_add_up(readings, whole, whole.span.start, last.span.start, end, trust)
+  halves_add_up(readings, whole, last.span.start, last.span.end, end, trust)
 }
 
-// Steps are only discarded as a summary if their own device has a shorter reading with steps.
-pub proof fn summary_has_a_walk(readings: [Reading], summary: Reading) {
-  claim if is_summary(readings, summary) and summary.steps > 0 {
-    any walk in readings {
-      walk.device == summary.device and is_shorter(walk, summary.span) and walk.steps > 0
-    }
+proof fn all_are_within(readings: [Reading], whole: Reading, trust: Trust) {
+  claim total_within(readings, whole, whole.span.start, whole.span.end, trust)
+    == shorter_total(readings, whole, whole.steps, trust)
+}
+
+// No summary is missed, however the device's readings overlap.
+pub proof fn every_summary_is_found(readings: [Reading], summary: Reading, trust: Trust) {
+  claim if sums_up_some(readings, summary, trust) { is_summary(readings, summary, trust) }
+
+  prove every choice: Choice {
+    if sums_up(readings, choice, summary, trust) { is_summary(readings, summary, trust) }
+  } by {
+    parts_make_a_summary(readings, choice, summary, trust)
   }
-
-  own = readings_from(readings, summary.device)
-  (start, end) = (summary.span.start.micros(), summary.span.end.micros())
-  if every reading in own { not is_shorter(reading, summary.span) or reading.steps == 0 } {
-    nothing_adds_nothing(own, start + 1, end)
-  }
 }
 
-pub proof fn summaries_agree(a: [Reading], b: [Reading], reading: Reading) {
-  require adds_nothing(a, b), adds_nothing(b, a)
+proof fn parts_make_a_summary(readings: [Reading], choice: Choice, summary: Reading, trust: Trust) {
+  require sums_up(readings, choice, summary, trust)
 
-  claim is_summary(a, reading) == is_summary(b, reading)
-
-  others_explain(a, b, reading)
-  others_explain(b, a, reading)
-  (own_a, own_b) = (readings_from(a, reading.device), readings_from(b, reading.device))
-  totals_agree(own_a, own_b, reading.span.start.micros(), reading.span.end.micros())
-}
-
-proof fn others_explain(a: [Reading], b: [Reading], reading: Reading) {
-  require adds_nothing(a, b)
-
-  spec own_a = readings_from(a, reading.device)
-  spec own_b = readings_from(b, reading.device)
-  claim every other in own_a { other.steps <= total_for(own_b, other.span) }
-  claim if has_shorter(own_a, reading.span) { has_shorter(own_b, reading.span) }
-}
-
-// The simpler rule only differs from README.md's where the shorter readings partly overlap.
-pub proof fn only_summaries_are_found(readings: [Reading], summary: Reading) {
-  spec own = readings_from(readings, summary.device)
-  spec start = summary.span.start.micros()
-  spec end = summary.span.end.micros()
-
-  require is_summary(readings, summary), are_nested(own, start, end)
-
-  claim sums_up_some(readings, summary)
+  claim is_summary(readings, summary, trust)
 
   if summary.steps == 0 {
-    if own.first_where(part => is_shorter(part, summary.span)) is some(part) {
-      prove sums_up(readings, Choice { parts: [part] }, summary)
+    first = choice.parts[0]
+    prove counts_in_full(readings, first, summary, trust)
+    summary_has_a_part(readings, first, trust)
+    prove every part in readings {
+      if fits(part, 0, trust) { not trust.is_too_fast(part) }
     }
 
-    return
+    prove is_outdone(readings, summary, trust)
+  } else if not is_outdone(readings, summary, trust) {
+    parts_are_counted(readings, choice.parts, summary, summary.span.end, trust)
+    all_are_within(readings, summary, trust)
   }
-
-  middle = clean_cut(own, start, end)
-  cut_is_clean(own, start, end)
-  best_parts_add_up(own, start, middle)
-  best_parts_add_up(own, middle, end)
-  parts = best_parts(own, start, middle) + best_parts(own, middle, end)
-  prove sums_up(readings, Choice { parts }, summary)
 }
 
-// No two of the readings within the time partly overlap.
-spec fn are_nested(readings: [Reading], start: Int, end: Int) -> Bool {
-  every a in readings {
-    every b in readings {
-      not (is_inside(a, start, end)
-        and is_inside(b, start, end)
-        and a.span.start < b.span.start < a.span.end < b.span.end)
+// Steps are only discarded as a summary if it has a part with steps, which isn't a summary itself.
+pub proof fn summary_has_a_part(readings: [Reading], summary: Reading, trust: Trust) {
+  claim if is_summary(readings, summary, trust) {
+    any part in readings {
+      is_part(part, summary, trust)
+        and not is_summary(readings, part, trust)
+        and (part.steps > 0 or summary.steps == 0)
+    }
+  }
+
+  if every part in readings {
+    not is_part(part, summary, trust) or is_summary(readings, part, trust) or part.steps == 0
+  } {
+    prove every part in once_each(readings) {
+      if is_shorter(part, summary) { added_by(readings, part, summary.steps, trust) == 0 }
+    } by {
+      all_are_within(readings, part, trust)
+    }
+
+    prove shorter_total(readings, summary, summary.steps, trust) == 0
+  }
+}
+
+// The simpler rule only differs from README.md's where two parts partly overlap, or where one lies
+// within another that can't hold it.
+pub proof fn only_summaries_are_found(readings: [Reading], summary: Reading, trust: Trust) {
+  require is_summary(readings, summary, trust), are_nested(readings, summary, trust)
+
+  claim sums_up_some(readings, summary, trust)
+
+  enough = readings.first_where(part => {
+    is_part(part, summary, trust)
+      and part.steps >= summary.steps
+      and not is_summary(readings, part, trust)
+  })
+
+  if enough is some(part) {
+    prove sums_up(readings, Choice { parts: [part] }, summary, trust)
+  } else {
+    prove not is_outdone(readings, summary, trust)
+    all_are_within(readings, summary, trust)
+    best_parts_add_up(readings, summary, summary.span.end, trust)
+    parts = best_parts(parts_of(readings, summary, trust), summary.span.end, summary.span.start)
+    prove parts.sum(part => part.steps) >= summary.steps > 0
+    prove sums_up(readings, Choice { parts }, summary, trust)
+  }
+}
+
+spec fn parts_of(readings: [Reading], whole: Reading, trust: Trust) -> [Reading] {
+  opaque
+
+  claim every part: Reading {
+    result.has(part)
+      == (readings.has(part)
+        and is_part(part, whole, trust)
+        and not is_summary(readings, part, trust))
+  }
+
+  readings.filter(part => is_part(part, whole, trust) and not is_summary(readings, part, trust))
+}
+
+// If two of the parts share a moment, one is a part of the other.
+spec fn are_nested(readings: [Reading], whole: Reading, trust: Trust) -> Bool {
+  every a in parts_of(readings, whole, trust) {
+    every b in parts_of(readings, whole, trust) {
+      a.span == b.span
+        or a.span.end <= b.span.start
+        or b.span.end <= a.span.start
+        or is_part(a, b, trust)
+        or is_part(b, a, trust)
     }
   }
 }
 
-// The end of the longest shorter reading that begins at `start`, or else the next microsecond.
-spec fn clean_cut(readings: [Reading], start: Int, end: Int) -> Int {
-  claim start < result and (result == start + 1 or result < end)
-  claim result == start + 1 or any reading in readings { is_for(reading, start, result) }
-  claim every reading in readings {
-    not (reading.span.start.micros() == start and result < reading.span.end.micros() < end)
+spec fn gives_way(part: Reading, last: Reading) -> Bool {
+  if part.span == last.span { return part.steps <= last.steps }
+  part.span.end < last.span.end or last.span.covers(part.span)
+}
+
+// Of the parts that end last, but no later than `end`, this is the longest, and then the largest.
+spec fn last_part(parts: [Reading], end: Moment) -> Reading? {
+  claim if result is some(last) { parts.has(last) and last.span.end <= end }
+  claim every part in parts {
+    part.span.end > end or (result is some(last) and gives_way(part, last))
   }
 
-  last = readings.last() else return start + 1
-  others = clean_cut(readings[..readings.size - 1], start, end)
-  stop = last.span.end.micros()
-  if last.span.start.micros() == start and others < stop < end { stop } else { others }
+  part = parts.last() else return none
+  others = last_part(parts[..parts.size - 1], end)
+  if part.span.end > end { return others }
+  if others is some(last) and gives_way(part, last) { last } else { part }
 }
 
-proof fn cut_is_clean(readings: [Reading], start: Int, end: Int) {
-  require start + 1 < end, are_nested(readings, start, end)
+// The parts up to `end` that lie within no other.
+spec fn best_parts(parts: [Reading], end: Moment, start: Moment) -> [Reading] {
+  decreases end.micros() - start.micros()
 
-  spec middle = clean_cut(readings, start, end)
-  claim shorter_total(readings, start, end)
-    == total_within(readings, start, middle) + total_within(readings, middle, end)
+  claim every index, part in result {
+    parts.has(part)
+      and part.span.end <= end
+      and every earlier in 0..index { result[earlier].span.end <= part.span.start }
+  }
 
-  halves_are_all(readings, start, middle, end)
+  if end <= start { return [] }
+  last = last_part(parts, end) else return []
+  best_parts(parts, last.span.start, start) + [last]
 }
 
-proof fn halves_are_all(readings: [Reading], start: Int, middle: Int, end: Int) {
-  require start < middle < end,
-    every reading in readings {
-      if is_inside(reading, start, end) and not is_for(reading, start, end) {
-        reading.span.end.micros() <= middle or middle <= reading.span.start.micros()
+proof fn best_parts_add_up(readings: [Reading], whole: Reading, end: Moment, trust: Trust) {
+  spec parts = parts_of(readings, whole, trust)
+  spec start = whole.span.start
+
+  require are_nested(readings, whole, trust), not is_outdone(readings, whole, trust)
+  require every part in parts { part.span.end <= end or end <= part.span.start }
+
+  decreases end.micros() - whole.span.start.micros()
+
+  claim best_parts(parts, end, start).sum(part => part.steps)
+    >= total_within(readings, whole, start, end, trust)
+
+  if last_part(parts, end) is some(last) {
+    prove every part in parts {
+      part.span.end <= last.span.start or last.span.start <= part.span.start
+    }
+
+    best_parts_add_up(readings, whole, last.span.start, trust)
+    halves_are_all(readings, whole, last.span, end, trust)
+    prove not is_replaced(readings, last, whole.steps, trust)
+    part_is_all(readings, last, whole, trust)
+  } else {
+    prove every part in once_each(readings) {
+      if is_shorter(part, whole) and part.span.end <= end {
+        added_by(readings, part, whole.steps, trust) == 0
       }
+    } by {
+      prove not parts.has(part)
     }
 
-  decreases end - start
-
-  claim shorter_total(readings, start, end)
-    == total_within(readings, start, middle) + total_within(readings, middle, end)
-
-  if start + 1 < middle { halves_are_all(readings, start + 1, middle, end) }
-  if middle < end - 1 { halves_are_all(readings, start, middle, end - 1) }
-  if start + 1 < middle < end - 1 { halves_are_all(readings, start + 1, middle, end - 1) }
+    prove total_within(readings, whole, start, end, trust) == 0
+  }
 }
 
-spec fn best_parts(readings: [Reading], start: Int, end: Int) -> [Reading] {
-  decreases end - start
-
-  total = total_within(readings, start, end)
-  if readings.find_where(whole => is_for(whole, start, end) and whole.steps == total) is some(at) {
-    return [readings[at]]
+proof fn halves_are_all(
+  readings: [Reading],
+  whole: Reading,
+  last: Span,
+  end: Moment,
+  trust: Trust,
+) {
+  require every part in parts_of(readings, whole, trust) {
+    part.span.end > end or part.span.end <= last.start or last.covers(part.span)
   }
 
-  if end <= start + 1 { return [] }
-  middle = clean_cut(readings, start, end)
-  best_parts(readings, start, middle) + best_parts(readings, middle, end)
+  claim total_within(readings, whole, whole.span.start, end, trust)
+    <= total_within(readings, whole, whole.span.start, last.start, trust)
+      + total_within(readings, whole, last.start, last.end, trust)
+
+  prove every part in once_each(readings) {
+    if is_shorter(part, whole) and added_by(readings, part, whole.steps, trust) > 0 {
+      part.span.end > end or part.span.end <= last.start or last.covers(part.span)
+    }
+  } by {
+    prove parts_of(readings, whole, trust).has(part)
+  }
 }
 
-proof fn best_parts_add_up(readings: [Reading], start: Int, end: Int) {
-  require are_nested(readings, start, end)
+proof fn part_is_all(readings: [Reading], part: Reading, whole: Reading, trust: Trust) {
+  require are_nested(readings, whole, trust), not is_outdone(readings, whole, trust)
+  require is_shorter(part, whole), is_added(readings, part, whole.steps, trust)
 
-  decreases end - start
+  claim total_within(readings, whole, part.span.start, part.span.end, trust) <= part.steps
 
-  spec parts = best_parts(readings, start, end)
-  claim parts.sum(part => part.steps) == total_within(readings, start, end)
-  claim every index, part in parts {
-    readings.has(part)
-      and is_inside(part, start, end)
-      and every earlier in 0..index { parts[earlier].span.end <= part.span.start }
+  prove part.steps <= whole.steps and parts_of(readings, whole, trust).has(part)
+  prove every inner in readings {
+    if is_shorter(inner, part)
+        and fits(inner, whole.steps, trust)
+        and not is_summary(readings, inner, trust) {
+      fits(inner, part.steps, trust)
+    }
+  } by {
+    prove parts_of(readings, whole, trust).has(inner)
   }
 
-  if end <= start + 1 { return }
-  middle = clean_cut(readings, start, end)
-  cut_is_clean(readings, start, end)
-  best_parts_add_up(readings, start, middle)
-  best_parts_add_up(readings, middle, end)
+  same_parts_fit(readings, part, part.steps, whole.steps, trust)
+  part_adds_to_its_own(readings, part, whole, trust)
+  if part.steps == 0 {
+    prove not is_outdone(readings, part, trust)
+    prove every inner in readings {
+      if fits(inner, 0, trust) { not trust.is_too_fast(inner) }
+    }
+
+    prove every inner in once_each(readings) {
+      if is_shorter(inner, part) { added_by(readings, inner, 0, trust) == 0 }
+    }
+
+    prove shorter_total(readings, part, 0, trust) == 0
+  }
 }

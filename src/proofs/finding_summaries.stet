@@ -1,0 +1,362 @@
+// Lemmas for the loop in `find_in_order`.
+part of summaries
+
+spec fn added_to(
+  readings: [Reading],
+  whole: Reading,
+  part: Reading,
+  steps: Int,
+  trust: Trust,
+) -> Int {
+  if is_shorter(part, whole) { added_by(readings, part, steps, trust) } else { 0 }
+}
+
+proof fn total_of_is_a_sum(
+  parts: [Reading],
+  readings: [Reading],
+  whole: Reading,
+  steps: Int,
+  trust: Trust,
+) {
+  claim total_of(parts, readings, whole, steps, trust)
+    == parts.sum(part => added_to(readings, whole, part, steps, trust))
+
+  if parts.size > 0 {
+    total_of_is_a_sum(parts[..parts.size - 1], readings, whole, steps, trust)
+  }
+}
+
+proof fn shorter_total_is_a_sum(readings: [Reading], whole: Reading, steps: Int, trust: Trust) {
+  about shorter_total(readings, whole, steps, trust)
+
+  claim shorter_total(readings, whole, steps, trust)
+    == once_each(readings).sum(part => added_to(readings, whole, part, steps, trust))
+
+  total_of_is_a_sum(once_each(readings), readings, whole, steps, trust)
+}
+
+spec fn are_from_one_device(readings: [Reading]) -> Bool {
+  every reading in readings { reading.device == readings[0].device }
+}
+
+spec fn are_in_order(readings: [Reading]) -> Bool {
+  every later in 0..readings.size {
+    every earlier in 0..later { comes_before(readings[earlier], readings[later]) }
+  }
+}
+
+spec fn comes_before(a: Reading, b: Reading) -> Bool {
+  if a.span.start != b.span.start { return a.span.start > b.span.start }
+  if a.span.end != b.span.end { a.span.end < b.span.end } else { a.steps < b.steps }
+}
+
+spec fn slot_of(ends: [Moment], reading: Reading) -> Int {
+  opaque
+  ends.partition_point(end => end <= reading.span.end) - 1
+}
+
+spec fn are_ends_of(ends: [Moment], readings: [Reading]) -> Bool {
+  ends.is_sorted() and every reading in readings { ends.has(reading.span.end) }
+}
+
+proof fn slots_follow_ends(ends: [Moment], a: Reading, b: Reading) {
+  require ends.is_sorted(), ends.has(a.span.end), ends.has(b.span.end)
+
+  claim 0 <= slot_of(ends, a) < ends.size and 0 <= slot_of(ends, b) < ends.size
+  claim (slot_of(ends, a) <= slot_of(ends, b)) == (a.span.end <= b.span.end)
+}
+
+// The most steps of a walk in the first `slots`, among the first `count` readings, or else -1.
+spec fn largest_walk(
+  ends: [Moment],
+  slots: Int,
+  readings: [Reading],
+  count: Int,
+  trust: Trust,
+) -> Int {
+  decreases count
+
+  if not (0 < count <= readings.size) { return -1 }
+  last = readings[count - 1]
+  others = largest_walk(ends, slots, readings, count - 1, trust)
+  max(
+    others,
+    if is_walk(readings, last, trust) and slot_of(ends, last) < slots { last.steps } else { -1 },
+  )
+}
+
+spec fn is_walk(readings: [Reading], reading: Reading, trust: Trust) -> Bool {
+  not trust.is_too_fast(reading) and not is_summary(readings, reading, trust)
+}
+
+proof fn largest_walk_reaches(
+  ends: [Moment],
+  slots: Int,
+  readings: [Reading],
+  count: Int,
+  steps: Int,
+  trust: Trust,
+) {
+  require 0 <= count <= readings.size, steps >= 0
+
+  claim (largest_walk(ends, slots, readings, count, trust) >= steps) == any at in 0..count {
+    is_walk(readings, readings[at], trust)
+      and slot_of(ends, readings[at]) < slots
+      and readings[at].steps >= steps
+  }
+
+  claim largest_walk(ends, slots, readings, count, trust) >= -1
+
+  if count > 0 {
+    largest_walk_reaches(ends, slots, readings, count - 1, steps, trust)
+  }
+}
+
+spec fn has_walks(
+  walks: PrefixMax,
+  ends: [Moment],
+  readings: [Reading],
+  count: Int,
+  trust: Trust,
+) -> Bool {
+  opaque
+  walks.runs.size == ends.size and every slots in 0..=ends.size {
+    walks.before(slots) == largest_walk(ends, slots, readings, count, trust)
+  }
+}
+
+proof fn walks_are_read(
+  walks: PrefixMax,
+  ends: [Moment],
+  readings: [Reading],
+  index: Int,
+  trust: Trust,
+) {
+  require are_from_one_device(readings), are_in_order(readings), 0 <= index < readings.size
+  require are_ends_of(ends, readings), has_walks(walks, ends, readings, index, trust)
+
+  spec next = readings[index]
+  claim (walks.before(slot_of(ends, next) + 1) >= next.steps) == is_outdone(readings, next, trust)
+
+  slots_follow_ends(ends, next, next)
+  largest_walk_reaches(ends, slot_of(ends, next) + 1, readings, index, next.steps, trust)
+  prove every at, other in readings {
+    if other.steps >= next.steps {
+      is_shorter(other, next) == (at < index and slot_of(ends, other) <= slot_of(ends, next))
+    }
+  } by {
+    slots_follow_ends(ends, other, next)
+  }
+}
+
+proof fn walks_are_kept(
+  before: PrefixMax,
+  after: PrefixMax,
+  ends: [Moment],
+  readings: [Reading],
+  index: Int,
+  trust: Trust,
+) {
+  require 0 <= index < readings.size, has_walks(before, ends, readings, index, trust)
+
+  spec next = readings[index]
+
+  require after.runs.size == before.runs.size,
+    every slots in 0..=before.runs.size {
+      after.before(slots)
+        == if is_walk(readings, next, trust) {
+          max(before.before(slots), if slot_of(ends, next) < slots { next.steps } else { -1 })
+        } else {
+          before.before(slots)
+        }
+    }
+
+  claim has_walks(after, ends, readings, index + 1, trust)
+
+  prove every slots in 0..=ends.size {
+    after.before(slots) == largest_walk(ends, slots, readings, index + 1, trust)
+  } by {
+    largest_walk_reaches(ends, slots, readings, index, 0, trust)
+  }
+}
+
+// What the first `count` readings add to a corner.
+spec fn sum_of_first(readings: [Reading], count: Int, corner: Cell, trust: Trust) -> Int {
+  if not (0 <= count <= readings.size) { return 0 }
+  readings[..count].sum(part => {
+    if part.span.end.micros() <= corner.column {
+      added_by(readings, part, corner.row, trust)
+    } else {
+      0
+    }
+  })
+}
+
+// The sums also have `same_time` wherever a later reading is still to replace it.
+spec fn has_sums(
+  sums: GridSums,
+  same_time: Int,
+  readings: [Reading],
+  count: Int,
+  trust: Trust,
+) -> Bool {
+  opaque
+  if not (0 < count <= readings.size) {
+    return same_time == 0 and every corner: Cell { sums.within(corner) == 0 }
+  }
+
+  every corner: Cell {
+    corner.row < 0 or is_right_at(corner, sums.within(corner), same_time, readings, count, trust)
+  }
+}
+
+spec fn is_right_at(
+  corner: Cell,
+  sum: Int,
+  same_time: Int,
+  readings: [Reading],
+  count: Int,
+  trust: Trust,
+) -> Bool {
+  last = readings.get(count - 1) else return false
+  end = last.span.end.micros()
+  is_pending = end <= corner.column and is_replaced(readings, last, corner.row, trust)
+  sum == sum_of_first(readings, count, corner, trust) + (if is_pending { same_time } else { 0 })
+    and if corner.column == end and corner.row >= last.steps {
+      sum == shorter_total(readings, last, corner.row, trust) + same_time
+    }
+}
+
+spec fn follows_a_copy(readings: [Reading], index: Int) -> Bool {
+  0 < index < readings.size and readings[index - 1].span == readings[index].span
+}
+
+proof fn earlier_ones_are_shorter(readings: [Reading], index: Int, corner: Cell, trust: Trust) {
+  require are_from_one_device(readings), are_in_order(readings), 0 <= index < readings.size
+  require not follows_a_copy(readings, index), corner.column == readings[index].span.end.micros()
+
+  spec next = readings[index]
+  claim sum_of_first(readings, index, corner, trust)
+    == shorter_total(readings, next, corner.row, trust)
+
+  prove every reading: Reading { readings.count_of(reading) <= 1 }
+  prove is_permutation(readings, once_each(readings))
+  permutation_sum(
+    readings,
+    once_each(readings),
+    part => added_to(readings, next, part, corner.row, trust),
+  )
+
+  prove every at, part in readings {
+    is_shorter(part, next) == (at < index and part.span.end.micros() <= corner.column)
+  }
+
+  prove readings[index..].sum(part => added_to(readings, next, part, corner.row, trust)) == 0
+
+  prove readings[..index].sum(part => added_to(readings, next, part, corner.row, trust))
+    == sum_of_first(readings, index, corner, trust)
+}
+
+// Restates the sums in terms of the next reading.
+proof fn sums_are_read(
+  sums: GridSums,
+  same_time: Int,
+  readings: [Reading],
+  index: Int,
+  corner: Cell,
+  trust: Trust,
+) {
+  require are_from_one_device(readings), are_in_order(readings), 0 <= index < readings.size
+  require has_sums(sums, same_time, readings, index, trust), corner.row >= 0
+
+  spec next = readings[index]
+  spec pending = if follows_a_copy(readings, index) { same_time } else { 0 }
+  spec is_pending = next.span.end.micros() <= corner.column
+    and (is_replaced(readings, next, corner.row, trust)
+      or (fits(next, corner.row, trust) and not is_summary(readings, next, trust)))
+  claim index > 0 or same_time == 0
+  claim sums.within(corner)
+    == sum_of_first(readings, index, corner, trust) + if is_pending { pending } else { 0 }
+  claim if corner.column == next.span.end.micros() and corner.row >= next.steps {
+    sums.within(corner) == shorter_total(readings, next, corner.row, trust) + pending
+  }
+
+  if index > 0 {
+    prove is_right_at(corner, sums.within(corner), same_time, readings, index, trust)
+  }
+
+  if follows_a_copy(readings, index) {
+    last = readings[index - 1]
+    prove every other in readings {
+      (is_copy(last, other) and other != last) == is_copy(next, other)
+    }
+
+    prove is_replaced(readings, last, corner.row, trust)
+      == (is_replaced(readings, next, corner.row, trust)
+        or (fits(next, corner.row, trust) and not is_summary(readings, next, trust)))
+  } else {
+    prove index == 0 or not is_replaced(readings, readings[index - 1], corner.row, trust)
+    if corner.column == next.span.end.micros() {
+      earlier_ones_are_shorter(readings, index, corner, trust)
+    }
+  }
+}
+
+proof fn sums_are_kept(
+  before: GridSums,
+  same_time_before: Int,
+  after: GridSums,
+  same_time: Int,
+  readings: [Reading],
+  index: Int,
+  trust: Trust,
+) {
+  require are_from_one_device(readings), are_in_order(readings), 0 <= index < readings.size
+  require has_sums(before, same_time_before, readings, index, trust)
+
+  spec next = readings[index]
+  spec pending = if follows_a_copy(readings, index) { same_time_before } else { 0 }
+
+  require same_time
+    == if is_summary(readings, next, trust) {
+      pending
+    } else {
+      max(next.steps - shorter_total(readings, next, next.steps, trust), 0)
+    }
+
+  require every corner: Cell {
+    is_within = next.span.end.micros() <= corner.column and fits(next, corner.row, trust)
+    corner.row < 0
+      or after.within(corner)
+        == before.within(corner) + if is_within { same_time - pending } else { 0 }
+  }
+
+  claim has_sums(after, same_time, readings, index + 1, trust)
+
+  prove every corner: Cell {
+    if corner.row >= 0 {
+      is_right_at(corner, after.within(corner), same_time, readings, index + 1, trust)
+    }
+  } by {
+    sums_are_read(before, same_time_before, readings, index, corner, trust)
+    prove every other in readings {
+      if is_copy(next, other) and fits(other, corner.row, trust) { fits(next, corner.row, trust) }
+    } by {
+      smaller_copy_fits(next, other, corner.row, trust)
+    }
+
+    prove if is_replaced(readings, next, corner.row, trust) { fits(next, corner.row, trust) }
+    unfold added_by(readings, next, corner.row, trust)
+    prove sum_of_first(readings, index + 1, corner, trust)
+      == sum_of_first(readings, index, corner, trust)
+        + if next.span.end.micros() <= corner.column {
+          added_by(readings, next, corner.row, trust)
+        } else {
+          0
+        }
+  }
+}
+
+proof fn smaller_copy_fits(reading: Reading, other: Reading, steps: Int, trust: Trust) {
+  claim if is_copy(reading, other) and fits(other, steps, trust) { fits(reading, steps, trust) }
+}
