@@ -1,0 +1,48 @@
+// These tests run the real main, and check that no file's steps go missing without a word.
+import server/scenarios { CommandResult, run_command, write_file }
+import ./main
+
+const fit_day = "Start time,End time,Step count\n10:00:00.000+00:00,10:15:00.000+00:00,1500\n"
+
+const own_export =
+  "person,device,start,end,steps\nAnn,watch,2027-01-04T12:00Z,2027-01-04T13:00Z,2000\n"
+
+const just_monday = CommandResult {
+  stdout: "person,date,steps,prorated,overlap,duplicate,recorded\nAnn,2027-01-04,1500,0,0,0,1500\n",
+}
+
+// Ann also has a good file for Monday, so her folder gets no warning of its own.
+fn with_upload(name: Str, contents: [u8], scene: fn()) {
+  scenarios.run(main.main, autostart: false, () => {
+    write_file("uploads/Ann/2027-01-04.csv", fit_day)
+    write_file("uploads/Ann/{name}", contents)
+    scene()
+  })
+}
+
+fn run() -> CommandResult { run_command("--zone Europe/London --uploads uploads") }
+
+fn expect_warning(name: Str, contents: [u8]) {
+  with_upload(name, contents, () => {
+    result = run()
+    expect result == CommandResult { ..just_monday, stderr: result.stderr }
+    expect result.stderr.starts_with("daily-steps: warning: uploads/Ann/{name}: skipped, ")
+    expect result.stderr.lines().size == 1
+  })
+}
+
+test "a Google Fit day that was saved with semicolons gets a warning" with scenarios {
+  expect_warning("2027-01-05.csv", fit_day.replace(",", ";"))
+}
+
+test "a Google Fit day that was downloaded twice gets a warning" with scenarios {
+  expect_warning("2027-01-05(1).csv", fit_day)
+}
+
+test "one of our own exports gets a warning" with scenarios {
+  expect_warning("pedometer.csv", own_export)
+}
+
+test "a Takeout archive gets a warning" with scenarios {
+  expect_warning(each("takeout.tgz", "takeout.tar.gz", "TAKEOUT.TGZ"), [u8(31), 139])
+}
