@@ -46,3 +46,39 @@ test "one of our own exports gets a warning" with scenarios {
 test "a Takeout archive gets a warning" with scenarios {
   expect_warning(each("takeout.tgz", "takeout.tar.gz", "TAKEOUT.TGZ"), [u8(31), 139])
 }
+
+table Mishap         | file: Str {
+  renamed_by_browser | "2027-01-05 (1).csv"
+  copied             | "2027-01-05 copy.csv"
+  doubled_ending     | "2027-01-05.csv.csv"
+  capitals           | "2027-01-05.CSV"
+  no_such_date       | "2027-02-30.csv"
+  lost_zeros         | "2027-1-5.csv"
+}
+
+// Loses or replaces one of the first `size` bytes.
+fn damaged(text: Str, size: Int, position: u16, new_byte: u8?) -> List<u8> {
+  var bytes = copy text.bytes
+  index = Int(position) % size
+  if new_byte is some(byte) { bytes[index] = byte } else { _ = bytes.remove(index) }
+  bytes
+}
+
+// The file's 1,500 steps for Tuesday are counted, or else a warning or an error names it.
+fn expect_counted_or_named(name: Str, contents: [u8]) {
+  with_upload(name, contents, () => {
+    result = run()
+    expect result.stdout.contains("Ann,2027-01-05,1500,") != result.stderr.contains("Ann/{name}: ")
+  })
+}
+
+// A file that has lost just its heading `Step count` can't be told from a day without steps.
+test "a Google Fit day is counted or named, whatever became of its name and its columns" (
+  mishap: Mishap?,
+  position: u16,
+  new_byte: u8?,
+) with scenarios {
+  saved = fit_day.replace(",", each(",", ";", "\t"))
+  contents = damaged(saved, "Start time,End time,".size, position, new_byte)
+  expect_counted_or_named(mishap?.file else "2027-01-05.csv", contents)
+}
