@@ -52,10 +52,16 @@ N is a whole number of at least 1, and the comparison is exact. Devices report s
 | Google Fit | A CSV file named for its date, such as `2027-01-04.csv` | Each row that has a `Step count`, from its `Start time` to its `End time`. An end that wouldn't be after its start is on the next day. | `Google Fit phone` |
 
 Everything else is skipped:
-- **With a warning:** a `.zip` file, a file that lies directly in the uploads folder, and a link or a special file. A walker's folder that gives no readings gets a warning too.
+- **With a warning:**
+  - a `.zip`, `.tgz` or `.tar.gz` file, a file that lies directly in the uploads folder, and a link or a special file;
+  - a CSV file named for a date that has no `Step count` column, and also lacks `Start time` or `End time`, as when it's empty or was saved with semicolons;
+  - any other `.csv` whose name begins like a date, such as `2027-01-04(1).csv`;
+  - a `.csv` that has the five columns of the CSV exports below.
 - **In silence:** any file or folder whose name begins with a dot, and all other files, such as Apple's `export_cda.xml`, Fitbit's `calories-*.json` and Google Fit's `Daily activity metrics.csv`.
 
-A file of the three kinds that's malformed or cut off, or has a bad reading, stops the run. But some cuts can't be seen: a CSV file that ends between rows, in its header or in a row's last cell, and an XML file that ends before it says `HealthData`.
+A walker's folder that gives no readings gets a warning too.
+
+A file of the three kinds that's malformed or cut off, or has a bad reading, stops the run. But some cuts can't be seen: a CSV file that ends between rows, in a row's last cell, or in its header after `End time`, and an XML file that ends before it says `HealthData`.
 
 **CSV exports** can be given with `--uploads` or in its place, and all the readings are counted together.
 

@@ -9,10 +9,13 @@ pub fn is_overlong(reading: Reading) -> Bool {
   reading.span.end - reading.span.start > max_likely_days * 24h
 }
 
-pub fn overlong_warning(path: Str, line: Int) -> Text {
-  "{path}: line {line}: this reading lasts more than {max_likely_days} days, so check the"
-    + " device's clock"
+pub fn overlong_warning(line: Int) -> Text {
+  "line {line}: this reading lasts more than {max_likely_days} days, so check the device's clock"
 }
+
+const columns: [Str; 5] = ["person", "device", "start", "end", "steps"]
+
+pub fn is_header(header: [Text]) -> Bool { columns.all(column => header.has(column)) }
 
 pub type Walker {
   pub readonly name: Text,
@@ -28,7 +31,7 @@ pub fn Exports.new() -> Exports { Exports { walkers: Map() } }
 // Returns the line of the first reading that lasts more than `max_likely_days`, if any does.
 pub fn Exports.add(edit self, text: Str) -> Int? {
   var overlong_line: Int? = none
-  input.each_row(text, ["person", "device", "start", "end", "steps"], (line, cells) => {
+  input.each_row(text, columns, (line, cells) => {
     [name, device, start, end, steps] = cells
     person = input.name_key("person", name)
     reading = Reading {

@@ -5,21 +5,32 @@ import ./names
 import ./readings { Reading, Span }
 
 const device = names.key("Google Fit phone")
+pub const step_column = "step count"
 
 // Returns none if this isn't the name of such a file.
 pub fn date_in(file_name: Str) -> Date? { Date.parse(try file_name.strip_suffix(".csv")) }
 
+// It begins with four digits and two more numbers, after dashes. The date needn't exist.
+pub fn begins_like_date(file_name: Str) -> Bool {
+  shape = file_name.bytes.map(byte => if byte.is_digit() { '0' } else { byte })
+  shape.starts_with("0000-00-0") or shape.starts_with("0000-0-0")
+}
+
+pub fn is_header(header: [Text]) -> Bool {
+  header.has(step_column) or (header.has("start time") and header.has("end time"))
+}
+
 pub fn each_reading(text: Str, date: Date, handle: fn(take Reading) fails BadInput) {
   // A day without steps has no such column, but its file still has to be whole.
-  if not input.has_column(text, "step count") {
+  if not input.header_of(text).has(step_column) {
     return input.each_row<0>(text, [], (_, _) => {})
   }
 
-  input.each_row(text, ["start time", "end time", "step count"], (_, cells) => {
+  input.each_row(text, ["start time", "end time", step_column], (_, cells) => {
     [start, end, count] = cells
     if count.is_empty() { return }
     span = parse_span(date, start, end)
-    handle(Reading { device, span, steps: input.steps("step count", count) })
+    handle(Reading { device, span, steps: input.steps(step_column, count) })
   })
 }
 

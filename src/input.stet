@@ -28,9 +28,9 @@ pub fn each_row<n>(text: Str, columns: [Str; n], handle: fn(Int, [Str; n]) fails
   }
 }
 
-pub fn has_column(text: Str, column: Str) -> Bool {
+pub fn header_of(text: Str) -> List<Text> {
   var reader = csv.reader(text, ',')
-  read_header(edit reader).has(column)
+  read_header(edit reader)
 }
 
 fn read_header(edit reader: csv.Reader) -> List<Text> {

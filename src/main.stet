@@ -71,7 +71,7 @@ fn run(options: Options) {
   for file in options.exports {
     read_file(file, text => {
       if exports.add(text) is some(line) {
-        warnings.push_unique(overlong_warning(file.text(), line))
+        warnings.push_unique("{file.text()}: {overlong_warning(line)}")
       }
     })
   }

@@ -1,4 +1,5 @@
 // These tests run the real main, and check that no file's steps go missing without a word.
+import file_details
 import server/scenarios { CommandResult, run_command, write_file }
 import ./main
 
@@ -40,7 +41,51 @@ test "a Google Fit day that was downloaded twice gets a warning" with scenarios 
 }
 
 test "one of our own exports gets a warning" with scenarios {
-  expect_warning("pedometer.csv", own_export)
+  reordered = "\u{feff}\n\"Steps\", END,start,Start time,End time,device,person\r\n"
+  expect_warning(
+    each("pedometer.csv", "a/PEDOMETER.CSV", "2027-01-05.csv", "2027-01-05(1).csv"),
+    each(own_export, reordered),
+  )
+}
+
+test "one of our own exports gets its warning, whatever follows the header" with scenarios {
+  expect_warning("pedometer.csv", concat([own_export, [u8(255), '"']]))
+}
+
+test "a file that's named for a date needs a count, or both times" with scenarios {
+  expect_warning(
+    "2027-01-05.csv",
+    each("", "\u{0}\u{0}", "Start time,End t", "End time\n", "Start time;Calories\n10:00;1,5\n"),
+  )
+}
+
+fn expect_silence(name: Str, contents: [u8]) {
+  with_upload(name, contents, () => { expect run() == just_monday })
+}
+
+test "a day without steps and the other CSV files get no warning" with scenarios {
+  (name, contents) = each(
+    ("2027-01-05.csv", "Start time,End time,Calories (kcal)\n"),
+    ("2027-01-05T10_00_00Z_WALKING.json", "\{}"),
+    ("Daily activity metrics.csv", "Date,Step count\n2027-01-04,1500\n"),
+    ("2027-budget.csv", "person,device,start,end\n"),
+    ("notes.csv", "\"a quote that never ends"),
+    ("empty.csv", ""),
+    (".2027-01-05.csv", own_export),
+  )
+  expect_silence(name, contents)
+}
+
+test "no bytes in another CSV file stop the run" (contents: List<u8>) with scenarios {
+  expect_silence("ecg_2027-01-04.csv", contents)
+}
+
+test "another CSV file that can't be read only gets a warning" with scenarios {
+  warning = "daily-steps: warning: uploads/Ann/notes.csv: skipped, since it can't be read\n"
+  with_upload("notes.csv", "", () => {
+    file_details.chmod("uploads/Ann/notes.csv", 0)
+    expect run() == CommandResult { ..just_monday, stderr: warning }
+  })
 }
 
 test "a Takeout archive gets a warning" with scenarios {

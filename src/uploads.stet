@@ -1,11 +1,18 @@
 // Reads the folder of uploads, which has a folder for each walker.
 import io
+import time { Date }
 import ./apple
 import ./exports { Exports }
 import ./fitbit
 import ./google_fit
 import ./input { BadInput }
 import ./readings { Reading }
+
+const archives: List<Str> = [".zip", ".tgz", ".tar.gz"]
+const own_export = "skipped, since a CSV export is only read if it's named on the command line"
+
+// A file that's skipped may be huge, so its header is only looked for this far.
+const header_bytes = 64 * 1024
 
 // Adds the readings to the exports, and returns a warning for each thing that may have been missed.
 // Other people filled the folder, so it's read as an `io.Folder`, which follows no link.
@@ -37,17 +44,15 @@ fn read_walker(folder: io.Folder, handle: fn(take Reading) fails BadInput) -> Li
     place = folder.name_of(entry.name)
     if entry.stat.kind is not :file {
       warnings.push("{place}: skipped, since it's a link or a special file")
-    } else if entry.name.ends_with_no_case_ascii(".zip") {
-      warnings.push("{place}: skipped, so unzip it if you haven't")
     } else {
-      overlong_line = read_file(folder, entry.name, reading => {
+      warning = read_file(folder, entry.name, reading => {
         has_readings = true
         handle(reading)
       }) catch BadInput(e) {
         fail input.in_file(place, e)
       }
 
-      if overlong_line is some(line) { warnings.push(exports.overlong_warning(place, line)) }
+      if warning is some(message) { warnings.push("{place}: {message}") }
     }
   }
 
@@ -55,21 +60,48 @@ fn read_walker(folder: io.Folder, handle: fn(take Reading) fails BadInput) -> Li
   warnings
 }
 
-// A file of any other kind has no readings. Returns the line of the first overlong reading, which
-// only Apple's can have, since the other kinds write no date for a reading's end.
-fn read_file(folder: io.Folder, path: Str, handle: fn(take Reading) fails BadInput) -> Int? {
+// A file of any other kind has no readings. Returns the file's warning, if it has one.
+fn read_file(folder: io.Folder, path: Str, handle: fn(take Reading) fails BadInput) -> Text? {
   name = last_name(path)
   if name.ends_with(".xml") { return read_xml(folder.open(path), handle) }
-  if fitbit.is_file_name(name) {
-    fitbit.each_reading(folder.read_text(path), handle)
-  } else if google_fit.date_in(name) is some(date) {
-    google_fit.each_reading(folder.read_text(path), date, handle)
+  if google_fit.date_in(name) is some(date) {
+    return read_day(folder.read_text(path), date, handle)
   }
 
+  if name.ends_with_no_case_ascii(".csv") { return skip_csv(folder, path) }
+  if archives.any(ending => name.ends_with_no_case_ascii(ending)) {
+    return "skipped, so unzip it if you haven't"
+  }
+
+  if fitbit.is_file_name(name) { fitbit.each_reading(folder.read_text(path), handle) }
   none
 }
 
-fn read_xml(file: io.File, handle: fn(take Reading) fails BadInput) -> Int? {
+fn read_day(text: Str, date: Date, handle: fn(take Reading) fails BadInput) -> Text? {
+  header = input.header_of(text)
+  if not header.has(google_fit.step_column) and exports.is_header(header) { return own_export }
+  if not google_fit.is_header(header) { return "skipped, since it lacks Google Fit's columns" }
+  google_fit.each_reading(text, date, handle)
+  none
+}
+
+// The file may be anything, so nothing about it can stop the run.
+fn skip_csv(folder: io.Folder, path: Str) -> Text? {
+  if google_fit.begins_like_date(last_name(path)) {
+    return "skipped, since its name isn't just YYYY-MM-DD.csv, for a date that exists"
+  }
+
+  var start = List<u8>()
+  folder.open(path).read_with(max_bytes: header_bytes, chunk => start.extend(chunk)) catch _ {
+    return "skipped, since it can't be read"
+  }
+
+  header = input.header_of(start.utf8_lossy()) catch _ { return none }
+  if exports.is_header(header) { own_export } else { none }
+}
+
+// Only Apple's readings can be overlong, since the other kinds write no date for a reading's end.
+fn read_xml(file: io.File, handle: fn(take Reading) fails BadInput) -> Text? {
   var offset: Size = 0, overlong_line: Int? = none
   if not apple.is_export(() => file.next_at(edit offset)) { return none }
 
@@ -82,7 +114,7 @@ fn read_xml(file: io.File, handle: fn(take Reading) fails BadInput) -> Int? {
     },
   )
 
-  overlong_line
+  exports.overlong_warning(try overlong_line)
 }
 
 fn is_hidden(path: Str) -> Bool { last_name(path).starts_with(".") }
