@@ -1,0 +1,39 @@
+// A reading from a clock that was reset spans 20,000 days. These tests limit the memory for them.
+import tasks
+import server/scenarios { CommandResult, run_command, write_file }
+import ./main
+import ./samples
+
+// This is room for all the days of a few such readings, but not of ten.
+fn limited_main() -> u8 {
+  tasks.isolated(limits: tasks.Limits { memory: 10_000_000 }, () => main.main()) catch _ { 102 }
+}
+
+fn with_export(rows: [Text], scene: fn()) {
+  scenarios.run(limited_main, autostart: false, () => {
+    write_file("reset.csv", "person,device,start,end,steps\n{rows.join("\n")}")
+    scene()
+  })
+}
+
+const command = "--zone Europe/London --from 2027-01-01 --to 2027-01-31 reset.csv"
+const new_year = samples.at("2027-01-01T00:00:00Z")
+
+const warning = "daily-steps: warning: reset.csv: line 2: this reading lasts more than 31 days, so"
+  + " check the device's clock\n"
+
+test "quarter hours that all start in 1970 take little memory" with scenarios {
+  rows = List.filled_by(
+    24,
+    quarter => "Ann,watch,1970-01-01T00:00Z,{new_year + (quarter + 1) * 15m},100",
+  )
+  with_export(rows, () => {
+    expect run_command(command) == CommandResult {
+      stdout: "person,date,steps,prorated,overlap,duplicate,recorded\nAnn,2027-01-01,0,0,0,0,0\n",
+      stderr: warning,
+    }
+
+    explained = run_command("{command} --explain")
+    expect explained.exit_code == 0 and explained.stdout.lines().size == 1 + rows.size
+  })
+}
