@@ -37,3 +37,32 @@ test "quarter hours that all start in 1970 take little memory" with scenarios {
     expect explained.exit_code == 0 and explained.stdout.lines().size == 1 + rows.size
   })
 }
+
+table Fault     | starts_apart: Duration | steps: Int    | has_one_device: Bool {
+  duplicate     | 0s                     | 1_000_000     | true
+  overlap       | 15m                    | 1_000_000     | true
+  other_devices | 0s                     | 1_000_000     | false
+  too_fast      | 15m                    | 9_999_999_999 | true
+}
+
+test "long readings take little memory whatever their fate, and still count" with scenarios {
+  fault = each(Fault.all)
+  rows = List.filled_by(24, number => {
+    device = if fault.has_one_device { "watch" } else { "watch {number}" }
+    start = Moment.epoch() + number * fault.starts_apart
+    "Ann,{device},{start},{new_year + (number + 1) * 15m},{fault.steps}"
+  })
+
+  with_export(rows, () => {
+    all_days = run_command("--zone Europe/London --max-cadence 300 reset.csv").stdout.lines()
+    recorded = all_days.filter_map(line => line.cut_last(',').1?.to_int())
+    expect recorded.sum() == rows.size * fault.steps
+
+    january = "{all_days[0]}\n{all_days[all_days.size - 1]}\n"
+    expect run_command("{command} --max-cadence 300")
+      == CommandResult { stdout: january, stderr: warning }
+
+    explained = run_command("{command} --max-cadence 300 --explain").stdout.lines()
+    expect explained.filter_map(line => line.split(',').get(6)?.to_int()).sum() == recorded.last()
+  })
+}
