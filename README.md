@@ -153,6 +153,6 @@ These are only tested, by examples and against a slow model. The model's tests g
 - That a repeat is still seen as one when it's spelled differently in another file.
 - That the rows printed by `--explain` add up to the totals.
 - That the command finishes without crashing. Arithmetic and indexes that aren't proved safe are checked at run time, so an overflow would stop the command and not give a wrong total.
-- Speed. 1.4 million readings take about 2 seconds and 150 MB. An Apple export of 500 MB takes about 1 second and 75 MB, and 20 walkers with three months of Fitbit minutes each about 3 seconds and 250 MB. A reading costs more for each day that it spans: each one that starts in 1970 takes about 4 MB, so a few thousand can use up the memory. Thousands that overlap one another and aren't duplicates are slower too, such as a rolling week's count for every minute.
+- Speed. 1.4 million readings take about 2 seconds and 150 MB. An Apple export of 500 MB takes about 1 second and 75 MB, and 20 walkers with three months of Fitbit minutes each about 3 seconds and 250 MB. A reading takes time for each day that it spans, so a month of quarter hours that all start in 1970 takes about 10 seconds and 25 MB. Give `--from` to explain those, since a walker's rows are all held until they're printed. Thousands that overlap one another and aren't duplicates are slower too, such as a rolling week's count for every minute.
 
 The zones' rules come from a copy of the IANA database that's built in, so rebuild with a newer copy when a country changes its clocks.

@@ -3,73 +3,11 @@ part proofs/gaps
 
 import ./itinerary { Itinerary }
 import ./ledger { Account, Part }
-import ./overlay { is_rising }
 import ./readings { Span, Steps, nearest, portion, steps_until }
 import ./timeline { Timeline }
 
-// The accounts are best first, so each is limited by what those before it keep.
-pub fn limit(edit accounts: List<Account>, edges: [Moment]) {
-  proved require is_rising(edges)
-  proved require every account in accounts {
-    edges.has(account.reading.span.start)
-      and edges.has(account.reading.span.end)
-      and is_inside(account)
-      and every part in account.parts { part.dropped == 0 }
-  }
-
-  proved require every later in 0..accounts.size {
-    every earlier in 0..later {
-      stays_out_of(accounts[later], accounts[earlier].reading.span)
-    }
-  }
-
-  claim accounts.size == (old accounts).size
-  claim every index, account in accounts { has_same_cuts(account, (old accounts)[index]) }
-  claim every account in accounts {
-    is_limited(account, counted_during(accounts, account.reading.span) - account.kept())
-  }
-
-  var counted = Timeline(edges)
-  for index in 0..accounts.size {
-    invariant counted.edges == edges and accounts.size == (old accounts).size
-    invariant every at in index..accounts.size { accounts[at] == (old accounts)[at] }
-    invariant every at in 0..index { has_same_cuts(accounts[at], (old accounts)[at]) }
-    invariant every edge in edges {
-      counted.until(edge) == accounts[..index].sum(account => kept_until(account, edge))
-    }
-
-    invariant every at in 0..index {
-      is_limited(
-        accounts[at],
-        counted.until(accounts[at].reading.span.end)
-          - counted.until(accounts[at].reading.span.start)
-          - accounts[at].kept(),
-      )
-    }
-
-    spec before = accounts
-    fill(edit accounts[index], edit counted)
-    prove accounts[..index] == before[..index]
-
-    // This account keeps nothing in an earlier one's time, so those stay rightly limited.
-    prove every at in 0..index {
-      kept_until(accounts[index], accounts[at].reading.span.end)
-        == kept_until(accounts[index], accounts[at].reading.span.start)
-    } by {
-      keeps_nothing_outside(accounts[index], before[index], accounts[at].reading.span)
-    }
-  }
-
-  prove every account in accounts {
-    counted_during(accounts, account.reading.span)
-      == counted.until(account.reading.span.end) - counted.until(account.reading.span.start)
-  } by {
-    during_is_a_difference(accounts, account.reading.span)
-  }
-}
-
-// Limits one account, and adds what it keeps to the timeline.
-fn fill(edit account: Account, edit counted: Timeline) {
+// Limits an account by what better ones have counted, and adds what it keeps to that.
+pub fn fill(edit account: Account, edit counted: Timeline) {
   proved require counted.edges.has(account.reading.span.start)
     and counted.edges.has(account.reading.span.end)
   proved require is_inside(account) and every part in account.parts { part.dropped == 0 }
@@ -80,7 +18,7 @@ fn fill(edit account: Account, edit counted: Timeline) {
     counted.until(edge) == (old counted).until(edge) + kept_until(account, edge)
   }
 
-  claim is_limited(account, counted.until(span.end) - counted.until(span.start) - account.kept())
+  claim is_limited(account, (old counted).until(span.end) - (old counted).until(span.start))
 
   // Duplicates and other hidden readings are common, and needn't search the timeline.
   if account.parts.all(part => part.kept() == 0) { return }
@@ -96,9 +34,6 @@ fn fill(edit account: Account, edit counted: Timeline) {
 
     if part.kept() > 0 { counted.add(part.span, part.kept()) }
   }
-
-  prove kept_until(account, span.start) == 0
-  prove kept_until(account, span.end) == account.kept()
 }
 
 // The gaps share the limit in proportion. It's the running count that is rounded, so they add up.

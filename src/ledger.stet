@@ -2,15 +2,18 @@
 part proofs/ledger
 
 import time { DayNumber }
+import ./books { Books }
 import ./duplicates {
   Upload, duplicates_are_right, is_included, originals_are_distinct, originals_of,
 }
 import ./gaps { counted_during }
 import ./itinerary { Itinerary }
 import ./overlay { Overlay, Run, is_on_top }
+import ./period { Period }
 import ./readings { Reading, Span, Steps }
 import ./rivals
 import ./summaries { is_summary }
+import ./timeline { Timeline }
 import ./trust { Trust, is_stray, preference_is_fair, strays_lose }
 
 // A reading that's kept in one piece is `whole`, and what's kept of one that was cut is `prorated`.
@@ -37,36 +40,43 @@ pub fn Part.kept(self) -> Steps {
 // A reading, cut wherever its day or its fate changes. The parts that it keeps are its gaps.
 pub data Account { reading: Reading, parts: List<Part> }
 
-pub fn settle(readings: [Reading], trust: Trust, itinerary: Itinerary) -> List<Account> {
+pub fn settle(
+  readings: [Reading],
+  trust: Trust,
+  itinerary: Itinerary,
+  explained: Period? = none,
+) -> Books {
+  spec accounts = result.accounts
+
   // Every step is accounted for, and on the right day.
-  claim is_permutation(result.map(account => account.reading), readings)
-  claim every account in result { account.is_balanced() and account.follows(itinerary) }
+  claim is_permutation(accounts.map(account => account.reading), readings)
+  claim every account in accounts { account.is_balanced() and account.follows(itinerary) }
 
   // A reading is only cut where it has to be, so no step is prorated without need.
-  claim every account in result { account.is_cut_exactly() }
+  claim every account in accounts { account.is_cut_exactly() }
 
   // A reading is discarded as a duplicate, all of it, exactly if it's a summary or one that stays
   // includes it. One that's too fast and one that isn't never include each other.
-  claim duplicates_are_right(uploads_of(result), readings, trust)
-  claim originals_are_distinct(uploads_of(result), trust)
-  claim every account in result { account.is_labeled() }
+  claim duplicates_are_right(uploads_of(accounts), readings, trust)
+  claim originals_are_distinct(uploads_of(accounts), trust)
+  claim every account in accounts { account.is_labeled() }
 
   // A reading that's too fast never keeps a step. Unless it's a duplicate, all of it is `too_fast`.
-  claim every account in result {
+  claim every account in accounts {
     if trust.is_too_fast(account.reading) { account.kept() == 0 }
   }
 
-  claim every account in result { account.is_judged(trust) }
+  claim every account in accounts { account.is_judged(trust) }
 
   // Each moment goes to the first reading that has it and competes, in the order of preference.
-  claim is_best_first(uploads_of(result), trust)
-  claim top_ones_keep(result, trust)
+  claim is_best_first(uploads_of(accounts), trust)
+  claim top_ones_keep(accounts, trust)
 
   // No moment is counted from two readings.
   claim every moment: Moment {
-    every first in 0..result.size {
+    every first in 0..accounts.size {
       every second in 0..first {
-        not (result[first].keeps(moment) and result[second].keeps(moment))
+        not (accounts[first].keeps(moment) and accounts[second].keeps(moment))
       }
     }
   }
@@ -76,7 +86,7 @@ pub fn settle(readings: [Reading], trust: Trust, itinerary: Itinerary) -> List<A
   claim every moment: Moment {
     every walk in readings {
       if walk.steps > 0 and walk.span.has(moment) and is_believed(readings, walk, trust) {
-        any chosen in result { chosen.keeps(moment) and chosen.reading.steps > 0 }
+        any chosen in accounts { chosen.keeps(moment) and chosen.reading.steps > 0 }
       }
     }
   }
@@ -89,11 +99,11 @@ pub fn settle(readings: [Reading], trust: Trust, itinerary: Itinerary) -> List<A
         any original in readings {
           is_included(reading, original, trust)
             and is_fairly_counted(
-              result,
+              accounts,
               trust,
               original,
               moment,
-              originals_of(uploads_of(result), trust),
+              originals_of(uploads_of(accounts), trust),
             )
         }
       }
@@ -101,8 +111,8 @@ pub fn settle(readings: [Reading], trust: Trust, itinerary: Itinerary) -> List<A
   }
 
   // A few stray steps never take a moment from a walk that competes and lies within their reading.
-  claim every walk in result {
-    every stray in result {
+  claim every walk in accounts {
+    every stray in accounts {
       every moment: Moment {
         if walk.competes(trust) and walk.reading.span.has(moment) and stray.keeps(moment) {
           not is_stray(stray.reading, walk.reading)
@@ -110,110 +120,122 @@ pub fn settle(readings: [Reading], trust: Trust, itinerary: Itinerary) -> List<A
       }
     }
   } by {
-    strays_keep_out(result, trust)
+    strays_keep_out(accounts, trust)
   }
 
   // A reading never adds steps that lift those counted during its time above its own count.
-  claim every account in result {
+  claim every account in accounts {
     if account.kept() > 0 {
-      counted_during(result, account.reading.span) <= account.reading.steps
+      counted_during(accounts, account.reading.span) <= account.reading.steps
     }
   }
 
   // A reading drops no more steps than that requires, and its gaps share what it keeps.
-  claim every account in result {
-    gaps.is_limited(account, counted_during(result, account.reading.span) - account.kept())
+  claim every account in accounts {
+    gaps.is_limited(account, counted_during(accounts, account.reading.span) - account.kept())
   }
 
   // Only the readings that are preferred to it can limit it.
-  claim every index, account in result {
-    gaps.is_limited(account, counted_during(result[..index], account.reading.span))
-  } by {
-    only_earlier_ones_count(result, index, trust)
-  }
+  claim are_limited(accounts)
 
   // Steps that aren't shown as prorated are a reading's own count, with nothing taken off.
-  claim every index, account in result {
+  claim every index, account in accounts {
     every part in account.parts {
       if part.fate == :whole { part.kept() == account.reading.steps }
     }
   } by {
-    whole_part_keeps_all(result, index, trust)
+    whole_part_keeps_all(accounts, index, trust)
   }
 
   // A walk keeps all its steps if every other reading in its time recorded nothing or is too fast.
-  claim every index, walk in result {
-    if is_only_walk(result, index, trust) { walk.kept() == walk.reading.steps }
+  claim every index, walk in accounts {
+    if is_only_walk(accounts, index, trust) { walk.kept() == walk.reading.steps }
   } by {
-    only_walk_is_no_summary(result, readings, index, trust)
-    only_walk_is_whole(result, index, trust)
+    only_walk_is_no_summary(accounts, readings, index, trust)
+    only_walk_is_whole(accounts, index, trust)
   }
 
   uploads = best_first(readings, trust)
   stack = Overlay(uploads.map(upload => upload.reading.span))
-  var accounts =
-    List.filled_by(uploads.size, index => { cut(uploads[index], index, stack, trust, itinerary) })
+  settled = settle_in_order(uploads, stack, trust, itinerary, explained)
 
-  prove accounts.map(account => account.reading) == uploads.map(upload => upload.reading)
+  prove settled.accounts.map(account => account.reading) == uploads.map(upload => upload.reading)
 
   // Whatever hides an upload comes before it in the list, and so may displace it.
   prove every moment: Moment {
     every index, upload in uploads {
       if upload.competes(trust) and upload.reading.span.has(moment) {
-        is_fairly_counted(accounts, trust, upload.reading, moment, originals_of(uploads, trust))
+        is_fairly_counted(
+          settled.accounts,
+          trust,
+          upload.reading,
+          moment,
+          originals_of(uploads, trust),
+        )
       }
     }
   } by {
     overlay.some_span_is_on_top(stack.spans, index, moment)
   }
 
-  // A reading only keeps steps outside the time of those that are preferred to it.
-  prove every later in 0..accounts.size {
-    every earlier in 0..later {
-      gaps.stays_out_of(accounts[later], accounts[earlier].reading.span)
-    }
+  prove uploads_of(settled.accounts) == uploads
+  prove spans_of(settled.accounts) == stack.spans
+  prove every index, account in settled.accounts {
+    gaps.is_limited(
+      account,
+      counted_during(settled.accounts, account.reading.span) - account.kept(),
+    )
   } by {
-    prove every part in accounts[later].parts {
-      moment = max(part.span.start, accounts[earlier].reading.span.start)
-      not (accounts[later].keeps(moment) and accounts[earlier].reading.span.has(moment))
+    only_earlier_ones_count(settled.accounts, index, trust)
+  }
+
+  settled
+}
+
+// Each account is finished before the next is begun, so that only one is in memory.
+fn settle_in_order(
+  uploads: [Upload],
+  stack: Overlay,
+  trust: Trust,
+  itinerary: Itinerary,
+  explained: Period?,
+) -> Books {
+  proved require stack.spans == uploads.map(upload => upload.reading.span)
+
+  claim result.accounts.size == uploads.size
+  claim every index, account in result.accounts {
+    account.is_cut_from(uploads[index], index, stack.spans, trust, itinerary)
+  }
+
+  claim are_limited(result.accounts)
+
+  var settled = Books(explained), counted = Timeline(stack.edges)
+  for index, upload in uploads {
+    invariant settled.accounts.size == index and counted.edges == stack.edges
+    invariant every at, done in settled.accounts {
+      done.is_cut_from(uploads[at], at, stack.spans, trust, itinerary)
     }
-  }
 
-  prove every index, account in accounts {
-    account.is_labeled()
-      and account.is_judged(trust)
-      and account.is_duplicate() == uploads[index].is_duplicate
-  } by {
-    prove (account.parts[0].fate == :duplicate) == uploads[index].is_duplicate
-  }
-
-  spec before = accounts
-  gaps.limit(edit accounts, stack.edges)
-
-  // Dropping steps changes no cut, so what was shown of the moments still holds.
-  prove every index, account in accounts {
-    account.is_balanced()
-      and account.follows(itinerary)
-      and account.is_cut_exactly()
-      and account.is_labeled()
-      and account.is_judged(trust)
-      and account.is_duplicate() == uploads[index].is_duplicate
-      and every moment: Moment { account.keeps(moment) == before[index].keeps(moment) }
-  } by {
-    gaps.same_cuts_agree(account, before[index], itinerary)
-  }
-
-  prove every moment: Moment {
-    every upload in uploads {
-      if is_fairly_counted(before, trust, upload.reading, moment, originals_of(uploads, trust)) {
-        is_fairly_counted(accounts, trust, upload.reading, moment, originals_of(uploads, trust))
-      }
+    invariant are_limited(settled.accounts)
+    invariant every edge in stack.edges {
+      counted.until(edge) == settled.accounts.sum(done => gaps.kept_until(done, edge))
     }
+
+    var account = cut(upload, index, stack, trust, itinerary)
+    prove (account.parts[0].fate == :duplicate) == upload.is_duplicate
+    prove account.is_cut_from(upload, index, stack.spans, trust, itinerary)
+    proof gaps.during_is_a_difference(settled.accounts, upload.reading.span)
+    spec before = account
+    gaps.fill(edit account, edit counted)
+
+    // Dropping steps changes no cut, so what was shown of the moments still holds.
+    proof gaps.same_cuts_agree(account, before, itinerary)
+    prove account.is_cut_from(upload, index, stack.spans, trust, itinerary)
+    proof one_more_is_limited(settled.accounts, account)
+    settled.add(account)
   }
 
-  prove uploads_of(accounts) == uploads
-  prove spans_of(accounts) == stack.spans
-  accounts
+  settled
 }
 
 // Readings that are too fast go last, and then duplicates, so they hide none that competes.
@@ -330,6 +352,33 @@ table fate_of(is_chosen: Bool, is_whole: Bool, is_duplicate: Bool, is_too_fast: 
   false | _     | false | false => :overlap
   false | _     | false | true  => :too_fast
   false | _     | true  | _     => :duplicate
+}
+
+spec fn Account.is_cut_from(
+  self,
+  upload: Upload,
+  index: Int,
+  spans: [Span],
+  trust: Trust,
+  itinerary: Itinerary,
+) -> Bool {
+  @reading == upload.reading
+    and @is_duplicate() == upload.is_duplicate
+    and @is_balanced()
+    and @follows(itinerary)
+    and @is_cut_exactly()
+    and @is_labeled()
+    and @is_judged(trust)
+    and every moment: Moment {
+      @keeps(moment) == (upload.competes(trust) and is_on_top(spans, index, moment))
+    }
+}
+
+// The accounts are best first, so each is limited by what those before it keep.
+spec fn are_limited(accounts: [Account]) -> Bool {
+  every index, account in accounts {
+    gaps.is_limited(account, counted_during(accounts[..index], account.reading.span))
+  }
 }
 
 pub spec fn Account.is_balanced(self) -> Bool {

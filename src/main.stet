@@ -87,8 +87,8 @@ fn run(options: Options) {
       walker = exports.walkers[person]
       itinerary = travel.itinerary_of(person)
       if options.explain {
-        accounts = ledger.settle(walker.readings, trust, itinerary)
-        print(report.ledger_rows(walker.name, accounts, period))
+        settled = ledger.settle(walker.readings, trust, itinerary, explained: period)
+        print(report.ledger_rows(walker.name, settled.entries))
       } else {
         days = totals.by_day(walker.readings, trust, itinerary)
         print(report.totals_rows(walker.name, days, period, has_limit))

@@ -1,7 +1,8 @@
 // Writes the results as CSV.
 import csv
 import time { Date, Timestamp }
-import ./ledger { Account, Fate, Part }
+import ./books { Entry }
+import ./ledger { Fate, Part }
 import ./period { Period }
 import ./readings { Reading, Span }
 import ./totals { DayTotal }
@@ -36,15 +37,9 @@ pub const ledger_header =
   "person,date,device,fate,start,end,steps,reading_start,reading_end,reading_steps\n"
 
 // Lists every part of every reading, in order of time. One that dropped steps gets a second row.
-pub fn ledger_rows(person: Str, accounts: [Account], period: Period) -> Text {
-  var entries = accounts.flat_map(account => {
-    period.select(account.parts, part => part.day).map(part => (part, account.reading))
-  })
-
-  entries.sort_by(((part, _)) => part.span.start)
-
+pub fn ledger_rows(person: Str, entries: [Entry]) -> Text {
   var writer = new_writer()
-  for (part, reading) in entries {
+  for Entry { part, reading } in entries.sorted_by(entry => entry.part.span.start) {
     write_row(edit writer, person, reading, part, part.fate, part.steps - part.dropped)
     if part.dropped > 0 {
       write_row(edit writer, person, reading, part, :overlap, part.dropped)

@@ -2,6 +2,7 @@
 part proofs/totals
 
 import time { DayNumber }
+import ./books { Books }
 import ./itinerary { Itinerary }
 import ./ledger { Account, Fate, Part }
 import ./readings { Reading, steps_until }
@@ -25,7 +26,9 @@ pub fn by_day(readings: [Reading], trust: Trust, itinerary: Itinerary) -> List<D
 
   // No date has two totals, and each column is what the ledger has on that date.
   claim are_in_order(result)
-  claim every total in result { total.adds_up(ledger.settle(readings, trust, itinerary)) }
+  claim every total in result {
+    total.adds_up(ledger.settle(readings, trust, itinerary).accounts)
+  }
 
   // Each date accounts for just the steps that fell on it, whatever the trust and the ledger.
   claim every total in result {
@@ -38,7 +41,8 @@ pub fn by_day(readings: [Reading], trust: Trust, itinerary: Itinerary) -> List<D
       == readings.any(reading => touches(reading, itinerary, day))
   }
 
-  accounts = ledger.settle(readings, trust, itinerary)
+  settled = ledger.settle(readings, trust, itinerary)
+  spec accounts = settled.accounts
   proof ledger_covers_readings(accounts, readings, itinerary)
   prove every day: DayNumber {
     all_steps_on(accounts, day) == readings.sum(reading => recorded_on(reading, itinerary, day))
@@ -46,10 +50,11 @@ pub fn by_day(readings: [Reading], trust: Trust, itinerary: Itinerary) -> List<D
     ledger_has_what_was_recorded(accounts, readings, itinerary, day)
   }
 
-  add_up_ledger(accounts)
+  add_up_ledger(settled)
 }
 
-fn add_up_ledger(accounts: [Account]) -> List<DayTotal> {
+fn add_up_ledger(settled: Books) -> List<DayTotal> {
+  spec accounts = settled.accounts
   claim are_in_order(result)
   claim every total in result { total.adds_up(accounts) }
   claim every day: DayNumber {
@@ -59,8 +64,8 @@ fn add_up_ledger(accounts: [Account]) -> List<DayTotal> {
   claim result.sum(total => total.kept + total.overlap + total.duplicate + total.too_fast)
     == accounts.sum(account => account.parts.sum(part => part.steps))
 
-  parts = accounts.flat_map(account => account.parts)
-  totals = add_up_days(parts)
+  totals = settled.tally.in_order()
+  proof all_steps_are_flat(settled.accounts)
   prove every total in totals { total.adds_up(accounts) } by {
     steps_on_is_flat(accounts, total.day, :whole)
     steps_on_is_flat(accounts, total.day, :prorated)
@@ -72,43 +77,62 @@ fn add_up_ledger(accounts: [Account]) -> List<DayTotal> {
   totals
 }
 
-fn add_up_days(parts: [Part]) -> List<DayTotal> {
+// The totals of the parts so far.
+pub type Tally { pub readonly parts: ProofOnly<List<Part>>, days: Map<DayNumber, DayTotal> }
+  claim every day, total in @days {
+    total.day == day and total.is_sum_of(@parts.filter(part => part.day == day))
+  }
+  claim every day: DayNumber { @days.has(day) == @parts.any(part => part.day == day) }
+  claim @days.values().sum(total => total.kept + total.overlap + total.duplicate + total.too_fast)
+    == @parts.sum(part => part.steps)
+
+pub fn Tally.new() -> Tally {
+  claim result.parts == []
+
+  Tally { parts: proof_only([]), days: Map() }
+}
+
+pub fn Tally.add(edit self, parts: [Part]) {
+  claim @parts == old @parts + parts
+
+  for index, part in parts {
+    invariant @parts == old @parts + parts[..index]
+
+    @add_one(part)
+  }
+}
+
+fn Tally.add_one(edit self, part: Part) {
+  claim @parts == old @parts + [part]
+
+  prove @days.has(part.day) or @parts.filter(other => other.day == part.day).size == 0
+  @parts = proof_only(@parts + [part])
+  edit total = @days.get_or_insert(part.day, DayTotal { day: part.day })
+  total.kept += part.kept()
+  total.overlap += part.dropped
+  match part.fate {
+    :whole => {}
+    :prorated => total.prorated += part.kept()
+    :overlap => total.overlap += part.steps
+    :duplicate => total.duplicate += part.steps
+    :too_fast => total.too_fast += part.steps
+  }
+}
+
+fn Tally.in_order(self) -> List<DayTotal> {
   claim are_in_order(result)
-  claim every total in result { total.is_sum_of(parts.filter(part => part.day == total.day)) }
+  claim every total in result {
+    total.is_sum_of(@parts.filter(part => part.day == total.day))
+  }
+
   claim every day: DayNumber {
-    result.any(total => total.day == day) == parts.any(part => part.day == day)
+    result.any(total => total.day == day) == @parts.any(part => part.day == day)
   }
 
   claim result.sum(total => total.kept + total.overlap + total.duplicate + total.too_fast)
-    == parts.sum(part => part.steps)
+    == @parts.sum(part => part.steps)
 
-  days = parts.group_by(part => part.day)
-  totals = days.entry_list().map(entry => add_up(entry.key, entry.value))
-  proof sum_by_groups(parts, part => part.day, days, part => part.steps)
-  prove totals.sum(total => total.kept + total.overlap + total.duplicate + total.too_fast)
-    == days.entry_list().sum(entry => entry.value.sum(part => part.steps))
-  totals.sorted_by(total => total.day)
-}
-
-fn add_up(day: DayNumber, parts: [Part]) -> DayTotal {
-  claim result.day == day and result.is_sum_of(parts)
-  claim result.kept + result.overlap + result.duplicate + result.too_fast
-    == parts.sum(part => part.steps)
-
-  var total = DayTotal { day }
-  for part in parts {
-    total.kept += part.kept()
-    total.overlap += part.dropped
-    match part.fate {
-      :whole => {}
-      :prorated => total.prorated += part.kept()
-      :overlap => total.overlap += part.steps
-      :duplicate => total.duplicate += part.steps
-      :too_fast => total.too_fast += part.steps
-    }
-  }
-
-  total
+  @days.values().sorted_by(total => total.day)
 }
 
 pub spec fn are_in_order(totals: [DayTotal]) -> Bool {

@@ -24,7 +24,8 @@ pub proof fn limit_changes_no_number(
   claim by_day(readings, limited, itinerary) == by_day(readings, unlimited, itinerary)
 
   // The ledger with the limit meets all the claims of one without it, and those leave no choice.
-  (a, b) = (settle(readings, limited, itinerary), settle(readings, unlimited, itinerary))
+  (a, b) =
+    (settle(readings, limited, itinerary).accounts, settle(readings, unlimited, itinerary).accounts)
   is_right_without_limit(a, readings, limited, unlimited, itinerary)
 
   // Whatever stays in either ledger stays in the other.

@@ -16,7 +16,7 @@ pub proof fn keeps_nothing_outside(a: Account, b: Account, span: Span) {
   claim kept_until(a, span.end) == kept_until(a, span.start)
 }
 
-proof fn during_is_a_difference(accounts: [Account], span: Span) {
+pub proof fn during_is_a_difference(accounts: [Account], span: Span) {
   claim counted_during(accounts, span)
     == accounts.sum(account => kept_until(account, span.end))
       - accounts.sum(account => kept_until(account, span.start))

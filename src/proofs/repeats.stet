@@ -27,7 +27,8 @@ pub proof fn repeats_change_no_steps(
   // A repeat has its original's time, so the same dates have totals.
   touches_no_new_day(a, b, trust, itinerary)
   touches_no_new_day(b, a, trust, itinerary)
-  (ledger_a, ledger_b) = (settle(a, trust, itinerary), settle(b, trust, itinerary))
+  (ledger_a, ledger_b) =
+    (settle(a, trust, itinerary).accounts, settle(b, trust, itinerary).accounts)
   totals_agree(by_day(a, trust, itinerary), ledger_a, by_day(b, trust, itinerary), ledger_b)
 }
 
@@ -54,7 +55,7 @@ pub proof fn summaries_change_no_steps(
   same_steps_each_day(readings, more, trust, itinerary)
   touches_no_new_day(readings, more, trust, itinerary)
   (ledger_before, ledger_after) =
-    (settle(readings, trust, itinerary), settle(more, trust, itinerary))
+    (settle(readings, trust, itinerary).accounts, settle(more, trust, itinerary).accounts)
   prove every total in after { has_same_steps(before, total) } by {
     totals.untouched_day_is_empty(ledger_before, readings, itinerary, total.day)
     total_agrees(before, ledger_before, total, ledger_after)
@@ -87,8 +88,8 @@ proof fn same_steps_each_day(a: [Reading], b: [Reading], trust: Trust, itinerary
   require adds_nothing(a, b, trust), adds_nothing(b, a, trust)
   require settle(a, trust, itinerary) returns _, settle(b, trust, itinerary) returns _
 
-  spec ledger_a = settle(a, trust, itinerary)
-  spec ledger_b = settle(b, trust, itinerary)
+  spec ledger_a = settle(a, trust, itinerary).accounts
+  spec ledger_b = settle(b, trust, itinerary).accounts
   claim every day: DayNumber { agree_on(ledger_a, ledger_b, day) } by {
     days_agree(ledger_a, ledger_b, day)
   }

@@ -24,6 +24,11 @@ proof fn steps_on_is_flat(accounts: [Account], day: Int, fate: Fate) {
     == steps_of(accounts.flat_map(account => account.parts).filter(part => part.day == day), fate)
 }
 
+proof fn all_steps_are_flat(accounts: [Account]) {
+  claim accounts.sum(account => account.parts.sum(part => part.steps))
+    == accounts.flat_map(account => account.parts).sum(part => part.steps)
+}
+
 proof fn ledger_covers_readings(accounts: [Account], readings: [Reading], itinerary: Itinerary) {
   require is_permutation(accounts.map(account => account.reading), readings)
   require every account in accounts {
