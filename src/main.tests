@@ -280,6 +280,27 @@ test "--from and --to keep the dates on each walker's clock" with scenarios {
   })
 }
 
+fn no_rows_warning(name: Str) -> Text {
+  "daily-steps: warning: \"{name}\" has readings, but --from or --to leaves out all their rows\n"
+}
+
+test "a walker with the wrong year gets a warning" with scenarios {
+  export = [
+    "person,device,start,end,steps",
+    "Ann,watch,2027-01-04T10:00Z,2027-01-04T10:15Z,1500",
+    "Bo,watch,1970-01-04T09:00Z,1970-01-04T10:00Z,3000",
+  ]
+
+  with_tool(() => {
+    write_file("a.csv", export.join("\n"))
+    expect run_command("--zone Europe/London --from 2027-01-04 --to 2027-01-31 a.csv")
+      == CommandResult {
+        ..printed(["Ann,2027-01-04,1500,0,0,0,1500"]),
+        stderr: no_rows_warning("Bo"),
+      }
+  })
+}
+
 test "dates that don't exist, or are the wrong way round, are refused" with scenarios {
   with_tool(() => {
     expect run_command("--zone UTC --from 2027-01-05 --to 2027-01-04 watch.csv")
