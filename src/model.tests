@@ -558,10 +558,14 @@ test "--explain adds up to the totals" (samples: List<Sample>, trip: List<Flight
   })
 }
 
+fn has_row(lines: [Str], person: Person) -> Bool {
+  lines.any(line => line.starts_with("{person.name},"))
+}
+
 // These run from before the first date that a row can have, to after the last.
 type October = Int where 23 <= it <= 29
 
-test "--from and --to only leave rows out" (
+test "--from and --to only leave rows out, and name each walker who has none left" (
   samples: List<Sample>,
   trip: List<Flight>,
   options: Options,
@@ -580,7 +584,17 @@ test "--from and --to only leave rows out" (
     } else {
       lines = whole.stdout.lines()
       kept = lines[..1] + lines[1..].filter(line => first <= line.split(',').list()[1] <= last)
-      expect limited == CommandResult { ..whole, stdout: "{kept.join("\n")}\n" }
+      vanished = Person.all.filter(person => has_row(lines, person) and not has_row(kept, person))
+      warnings = vanished.map(person => {
+        "daily-steps: warning: \"{person.name}\" has readings, but --from or --to leaves out all"
+          + " their rows\n"
+      })
+
+      expect limited == CommandResult {
+        ..whole,
+        stdout: "{kept.join("\n")}\n",
+        stderr: whole.stderr + warnings.join(""),
+      }
     }
   })
 }
