@@ -43,7 +43,7 @@ None.
 - A person's name is printed as it was first spelled, in the CSV exports and then in the folders, even those with no readings. Folders are sorted by their bytes, so ANN comes before Ann. A device's name is printed as it's compared, in lower case.
 - Rows are sorted by person, ignoring case, and then by date. A name that a spreadsheet would run as a formula is printed after a `'`.
 - Travel rows may be in any order, and may be repeated. Two different zones for one person at one time are refused.
-- The warnings don't depend on `--from` and `--to`. So a walker whose readings are all outside the dates has no rows, and no warning.
+- Only the warning of a walker with no row left depends on `--from` and `--to`. It comes after the others.
 - A folder's name loses the spaces around it, as a CSV cell does. A blank one is refused.
 - A link, a pipe or a device among the uploads is skipped with a warning, since an archive can hold a link to anywhere.
 - The names of the three kinds of file are matched in their exact case, and the endings of those that get a warning in any case. So `2027-01-04.CSV` is skipped with a warning. A name begins like a date even if its month or day has one digit.

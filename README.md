@@ -33,7 +33,7 @@ Cy,2027-01-04,1500,0,0,0,1500
 
 Add `--explain` to list each part of each reading instead, with its times in UTC and its fate: kept `whole`, kept `prorated`, `overlap`, `duplicate` or `too_fast`. A gap that keeps less than its share has two rows with the same times, one `prorated` and one `overlap`.
 
-`--from` and `--to`, together or alone, print only the rows for those dates on the walker's clock, with both ends included. All the readings are still checked and counted, so no row changes.
+`--from` and `--to`, together or alone, print only the rows for those dates on the walker's clock, with both ends included. All the readings are still checked and counted, so no row changes. A walker who has readings but no row left gets a warning, since their device may have the wrong year.
 
 `--max-cadence N` leaves out any reading of more than N steps a minute, such as 20,000 that were typed in by hand. We suggest 300. Without it, there's no limit.
 

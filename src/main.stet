@@ -86,13 +86,19 @@ fn run(options: Options) {
     for person in exports.walkers.keys().sorted() {
       walker = exports.walkers[person]
       itinerary = travel.itinerary_of(person)
-      if options.explain {
+      rows = if options.explain {
         settled = ledger.settle(walker.readings, trust, itinerary, explained: period)
-        print(report.ledger_rows(walker.name, settled.entries))
+        report.ledger_rows(walker.name, settled.entries)
       } else {
         days = totals.by_day(walker.readings, trust, itinerary)
-        print(report.totals_rows(walker.name, days, period, has_limit))
+        report.totals_rows(walker.name, days, period, has_limit)
       }
+
+      if rows.is_empty() {
+        warn("\"{walker.name}\" has readings, but --from or --to leaves out all their rows")
+      }
+
+      print(rows)
     }
   }) catch e {
     fail Failure.lost_output("the output is incomplete: {e}")

@@ -272,11 +272,14 @@ test "--from and --to keep the dates on each walker's clock" with scenarios {
     write_file("in", export.join("\n"))
     write_file("travel.csv", "person,since,zone\nBo,,Asia/Tokyo\n")
     command = "--zone Europe/London --travel travel.csv in"
-    expect run_command("{command} --from 2027-01-04 --to 2027-01-05") == printed([
-      "Ann,2027-01-04,300,300,500,0,800",
-      "Ann,2027-01-05,1000,1000,0,0,1000",
-      "Bo,2027-01-04,700,0,0,0,700",
-    ])
+    expect run_command("{command} --from 2027-01-04 --to 2027-01-05") == CommandResult {
+      ..printed([
+        "Ann,2027-01-04,300,300,500,0,800",
+        "Ann,2027-01-05,1000,1000,0,0,1000",
+        "Bo,2027-01-04,700,0,0,0,700",
+      ]),
+      stderr: no_rows_warning("Cy"),
+    }
   })
 }
 

@@ -7,6 +7,7 @@ import ./main
 const example = embed "../example/"
 const anns_export: [u8] = embed "../example/uploads/Ann/apple_health_export/export.xml"
 const header = "person,date,steps,prorated,overlap,duplicate,recorded\n"
+const ann_has_no_rows = `"Ann" has readings, but --from or --to leaves out all their rows`
 
 fn with_tool(scene: fn()) { scenarios.run(main.main, autostart: false, () => scene()) }
 
@@ -134,8 +135,14 @@ test "each of Apple's files warns of its first reading of over 31 days" with sce
   with_tool(() => {
     write_file("uploads/Ann/a.xml", apple_file([longest, overlong, overlong]))
     write_file("uploads/Ann/b.xml", apple_file([overlong]))
-    expect run("--from 2027-01-01")
-      == printed([], ["uploads/Ann/a.xml: line 4: {advice}", "uploads/Ann/b.xml: line 3: {advice}"])
+    expect run("--from 2027-01-01") == printed(
+      [],
+      [
+        "uploads/Ann/a.xml: line 4: {advice}",
+        "uploads/Ann/b.xml: line 3: {advice}",
+        ann_has_no_rows,
+      ],
+    )
   })
 }
 
@@ -229,7 +236,7 @@ test "whatever may leave a walker uncounted gets one warning, whatever the dates
     write_file("uploads/Bo.zip", "PK")
     write_file("uploads/Dee/notes.txt", "Sending it tomorrow.")
     write_file("uploads/steps-1.json", one_minute)
-    warnings = [
+    warnings: List<Str> = [
       "uploads/Ann/later/week2.ZIP: skipped, so unzip it if you haven't",
       "uploads/Bo.zip: skipped, since it's neither a walker's folder nor in one",
       "uploads/Dee: this folder has no readings",
@@ -240,7 +247,7 @@ test "whatever may leave a walker uncounted gets one warning, whatever the dates
 
     options = "--travel travel.csv --trust phone"
     expect run(options) == printed(["Ann,2027-01-04,100,0,0,0,100"], warnings)
-    expect run("{options} --from 2027-02-01") == printed([], warnings)
+    expect run("{options} --from 2027-02-01") == printed([], warnings + [ann_has_no_rows])
   })
 }
 
