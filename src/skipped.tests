@@ -127,3 +127,39 @@ test "a Google Fit day is counted or named, whatever became of its name and its 
   contents = damaged(saved, "Start time,End time,".size, position, new_byte)
   expect_counted_or_named(mishap?.file else "2027-01-05.csv", contents)
 }
+
+const apple_export = """
+  <?xml version="1.0" encoding="UTF-8"?>
+  <!-- Ann's export -->
+  <!DOCTYPE HealthData [
+  <!-- HealthKit Export Version: 14 -->
+  <!ELEMENT HealthData ANY>
+  <!-- Records may be nested. -->
+  ]>
+  <HealthData locale="en_GB">
+  <!-- Tuesday --><?note?>
+  <Record type="HKQuantityTypeIdentifierStepCount" sourceName="iPhone"
+   startDate="2027-01-05 09:00:00 +0000" endDate="2027-01-05 09:10:00 +0000" value="1500"/>
+  </HealthData>
+  """
+
+fn expect_refusal(contents: [u8]) {
+  with_upload("export.xml", contents, () => {
+    result = run()
+    expect result.exit_code == 1 and result.stdout == ""
+    expect result.stderr.starts_with("daily-steps: uploads/Ann/export.xml: ")
+  })
+}
+
+test "an Apple export whose first line has lost its last ? is refused" with scenarios {
+  expect_refusal(apple_export.replace(`"?>`, `">`).replace("<?note?>", each("", "<?note?>")))
+}
+
+test "an Apple export whose comment has lost its end is refused" with scenarios {
+  last_word = each("export", "14", "nested.")
+  expect_refusal(apple_export.replace("{last_word} -->", last_word))
+}
+
+test "an XML file that ends before it says what it is gets a warning" with scenarios {
+  expect_warning("export.xml", each(`<?xml version="1.0" enc`, "", "\u{0}\u{0}\u{0}", "<HealthDat"))
+}
