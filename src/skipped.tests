@@ -163,3 +163,20 @@ test "an Apple export whose comment has lost its end is refused" with scenarios 
 test "an XML file that ends before it says what it is gets a warning" with scenarios {
   expect_warning("export.xml", each(`<?xml version="1.0" enc`, "", "\u{0}\u{0}\u{0}", "<HealthDat"))
 }
+
+const apple_start_size = apple_export.cut_text("locale").0.size
+
+test "an Apple export is counted or named, whichever byte of its start is damaged" (
+  position: u16,
+  new_byte: u8?,
+) with scenarios {
+  expect_counted_or_named("export.xml", damaged(apple_export, apple_start_size, position, new_byte))
+}
+
+test "an Apple export is counted or named, wherever it's cut off or wiped" (position: u16)
+    with scenarios {
+  at = Int(position) % apple_export.size
+  (start, rest) = (apple_export[..at], apple_export[at..])
+  zeros = "\u{0}".repeat(at)
+  expect_counted_or_named("export.xml", each("{start}", "{start}{zeros}", "{zeros}{rest}"))
+}
