@@ -48,8 +48,8 @@ None.
 - A link, a pipe or a device among the uploads is skipped with a warning, since an archive can hold a link to anywhere.
 - The names of the three kinds of file are matched in their exact case, and the endings of those that get a warning in any case. So `2027-01-04.CSV` is skipped with a warning. A name begins like a date even if its month or day has one digit.
 - A `.csv` that isn't named for a date gets a warning if it can't be read. Its header is looked for in its first 64 KiB.
-- An `.xml` file that ends before the end of its first element's name is a cut-off Apple export if its DOCTYPE names `HealthData`.
-- An Apple export must be well-formed XML in UTF-8, even in the parts that are ignored. What's inside its DOCTYPE and its processing instructions isn't checked, and an entity that it declares itself is refused where it's used.
+- An `.xml` file has no first element until that element's start tag is whole. If that isn't `HealthData`, the rest isn't checked, unless `<HealthData` or `<!DOCTYPE HealthData` came before it.
+- An Apple export must be well-formed XML in UTF-8, even in the parts that are ignored. What's inside its DOCTYPE and its processing instructions is only checked for a comment or an `<?xml` that has lost its end. An entity that it declares itself is refused where it's used.
 - Apple's and Google Fit's times may be in any form that a CSV export's may. Apple's `value` has no exponent, and has digits on both sides of any point.
 - Fitbit's `value` is a whole number, with or without quotes.
 - A Google Fit row with a blank count isn't checked for its times. A file that's named for a date is refused if it isn't UTF-8 or its header isn't CSV. If it's skipped for its columns, its rows aren't checked.

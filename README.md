@@ -56,12 +56,13 @@ Everything else is skipped:
   - a `.zip`, `.tgz` or `.tar.gz` file, a file that lies directly in the uploads folder, and a link or a special file;
   - a CSV file named for a date that has no `Step count` column, and also lacks `Start time` or `End time`, as when it's empty or was saved with semicolons;
   - any other `.csv` whose name begins like a date, such as `2027-01-04(1).csv`;
-  - a `.csv` that has the five columns of the CSV exports below.
+  - a `.csv` that has the five columns of the CSV exports below;
+  - an `.xml` file that's malformed before its first element, or ends before it. But if it has `<HealthData` or `<!DOCTYPE HealthData` anywhere, it's a damaged Apple export, and stops the run.
 - **In silence:** any file or folder whose name begins with a dot, and all other files, such as Apple's `export_cda.xml`, Fitbit's `calories-*.json` and Google Fit's `Daily activity metrics.csv`.
 
 A walker's folder that gives no readings gets a warning too.
 
-A file of the three kinds that's malformed or cut off, or has a bad reading, stops the run. But some cuts can't be seen: a CSV file that ends between rows, in a row's last cell, or in its header after `End time`, and an XML file that ends before it says `HealthData`.
+A file of the three kinds that's malformed or cut off, or has a bad reading, stops the run. But some cuts can't be seen: a CSV file that ends between rows, in a row's last cell, or in its header after `End time`.
 
 **CSV exports** can be given with `--uploads` or in its place, and all the readings are counted together.
 

@@ -3,8 +3,21 @@ import ./input { BadInput }
 import ./readings { Reading, Steps }
 import ./xml { Element }
 
-pub fn is_export<E>(next_chunk: fn() -> List<u8>? fails E) -> Bool {
-  xml.first_name(next_chunk) == "HealthData"
+pub const root = "HealthData"
+const root_tag = "<{root}"
+const doctype = "<!DOCTYPE {root}"
+
+pub fn has_mark(bytes: [u8]) -> Bool { bytes.contains(root_tag) or bytes.contains(doctype) }
+
+// Searches a whole file. Without its zeros, UTF-16 can be told too, and so be refused.
+pub fn has_mark_anywhere<E>(next_chunk: fn() -> List<u8>? fails E) -> Bool {
+  var recent = List<u8>()
+  while next_chunk() is some(chunk) {
+    recent = recent.last_items(doctype.size) + chunk.filter(byte => byte != 0)
+    if has_mark(recent) { return true }
+  }
+
+  false
 }
 
 // Calls `handle` with each reading's line, and the reading.

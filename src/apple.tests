@@ -57,3 +57,16 @@ test "a bad record is refused with its line" {
   expect problem(record.replace("2027", "9999"))
     == "line 2: startDate must be in the years 1 to 9998"
 }
+
+test "the mark of an export is found however the file arrives" {
+  (source, is_export) = each(
+    ("junk <HealthData", true),
+    ("<?xml <!DOCTYPE HealthData [", true),
+    ("HealthData </HealthData> <HealthDat", false),
+  )
+
+  for size in 1..=source.size {
+    var offset = 0
+    expect has_mark_anywhere(() => next_chunk(source, edit offset, size)) == is_export
+  }
+}

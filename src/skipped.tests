@@ -180,3 +180,19 @@ test "an Apple export is counted or named, wherever it's cut off or wiped" (posi
   zeros = "\u{0}".repeat(at)
   expect_counted_or_named("export.xml", each("{start}", "{start}{zeros}", "{zeros}{rest}"))
 }
+
+test "an XML file that isn't text gets a warning" with scenarios {
+  expect_warning("binary.xml", [u8(255)])
+}
+
+test "an Apple export in UTF-16 is refused" with scenarios {
+  wide = apple_export.bytes.flat_map(byte => [byte, 0])
+  expect_refusal(each(wide, concat([[u8(255), 254], wide])))
+}
+
+test "another kind of XML file gets no warning, even if it mentions HealthData" with scenarios {
+  expect_silence(
+    "export_cda.xml",
+    each("<!-- <HealthData> --><ClinicalDocument/>", "<ClinicalDocument><HealthData></Clin"),
+  )
+}

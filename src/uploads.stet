@@ -7,6 +7,7 @@ import ./fitbit
 import ./google_fit
 import ./input { BadInput }
 import ./readings { Reading }
+import ./xml
 
 const archives: List<Str> = [".zip", ".tgz", ".tar.gz"]
 const own_export = "skipped, since a CSV export is only read if it's named on the command line"
@@ -100,12 +101,29 @@ fn skip_csv(folder: io.Folder, path: Str) -> Text? {
   if exports.is_header(header) { own_export } else { none }
 }
 
-// Only Apple's readings can be overlong, since the other kinds write no date for a reading's end.
 fn read_xml(file: io.File, handle: fn(take Reading) fails BadInput) -> Text? {
-  var offset: Size = 0, overlong_line: Int? = none
-  if not apple.is_export(() => file.next_at(edit offset)) { return none }
-
+  var offset: Size = 0
+  found = xml.read_start(() => file.next_at(edit offset))
   offset = 0
+  start = found else {
+    // Reading a damaged export refuses it, and says what's wrong.
+    if apple.has_mark_anywhere(() => file.next_at(edit offset)) { return read_apple(file, handle) }
+    return "skipped, since it's malformed or ends before its first element"
+  }
+
+  if start.name == apple.root { return read_apple(file, handle) }
+
+  // Damage may have hidden the real first element, and then the rest is malformed.
+  if apple.has_mark(start.prolog) {
+    xml.each_element(() => file.next_at(edit offset), (_, _) => {})
+  }
+
+  none
+}
+
+// Only Apple's readings can be overlong, since the other kinds write no date for a reading's end.
+fn read_apple(file: io.File, handle: fn(take Reading) fails BadInput) -> Text? {
+  var offset: Size = 0, overlong_line: Int? = none
   apple.each_reading(
     () => file.next_at(edit offset),
     (line, reading) => {

@@ -67,7 +67,6 @@ test "Apple's export is read, and the files that come with it aren't" with scena
   with_tool(() => {
     write_file("{folder}/export.xml", anns_export)
     write_file("{folder}/export_cda.xml", clinical)
-    write_file("{folder}/binary.xml", [u8(255)])
     write_file("{folder}/electrocardiograms/ecg_2027-01-04.csv", "Name,Ann\nRecorded Date\n")
     write_file("uploads/Ann/.old/export.xml", apple_file([mondays_walk]))
     expect run() == printed([

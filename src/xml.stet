@@ -1,6 +1,6 @@
 // Reads an XML file's elements and their attributes, and checks that it's well-formed.
 import ./input { BadInput }
-import ./xml_pieces { Piece, each_piece }
+import ./xml_pieces { Piece, each_piece, has_lost_its_end }
 
 const spaces = ascii_set(" \t\r\n")
 const controls = ascii_set_where(byte => byte < ' ').without("\t\r\n")
@@ -23,24 +23,39 @@ pub fn Element.get(self, attribute: Str) -> Text? {
   value + rest
 }
 
-// Returns the name of the first element, and reads no further. It refuses nothing, since a file's
-// kind has to be known before it can be blamed. One that ends sooner goes by its DOCTYPE.
-pub fn first_name<E>(next_chunk: fn() -> List<u8>? fails E) -> Text? {
-  var found: Text? = none
+// The first element's name, and all that's before it.
+pub data Start { prolog: Text, name: Text }
 
-  // Without its zeros, UTF-16 can be told too, and so be refused and not overlooked.
+// Reads no further than the first tag, and returns none if the file is malformed or has ended by
+// then. It needn't be in UTF-8, since a file's kind has to be known before it can be blamed.
+pub fn read_start<E>(next_chunk: fn() -> List<u8>? fails E) -> Start? {
+  var document = Document {}, prolog = "", name: Text? = none, is_utf16: Bool? = none
   each_piece(
-    () => next_chunk()?.filter(byte => byte != 0),
+    () => {
+      chunk = try next_chunk()
+      if is_utf16 is none { is_utf16 = chunk.be16(0) is some(0xfeff | 0xfffe) }
+
+      // Without its zeros and its byte-order mark, the markup of UTF-16 is ASCII.
+      if is_utf16 == true { chunk.filter(byte => 0 < byte < 0xfe) } else { chunk }
+    },
     piece => {
-      if piece.kind is not :start_tag | :doctype { return true }
-      markup = piece.bytes[piece.kind.opening.size..].trim_start().utf8_lossy()
-      (name, rest) = cut_name(markup) else return true
-      if found is none or not rest.is_empty() { found = name }
-      piece.kind is :doctype
+      if piece.kind is :start_tag { name = name_of_tag(piece.bytes) }
+      if piece.kind is :start_tag or piece.is_cut_off { return false }
+      source = piece.bytes.utf8_lossy()
+      document.add(Piece { ..piece, bytes: source.bytes }, _ => {}) catch _ { return false }
+      prolog.add(source)
+      true
     },
   )
 
-  found
+  Start { prolog, name: try name }
+}
+
+// Returns none if the tag is broken, or its name isn't UTF-8.
+fn name_of_tag(tag: [u8]) -> Text? {
+  markup = tag[1..].utf8_lossy()
+  (element, _) = try parse_element(markup)
+  if tag[1..].starts_with(element.name) { element.name } else { none }
 }
 
 // Calls `handle` with each element at any depth, and the line that it starts on. Adds the line's
@@ -75,10 +90,12 @@ fn Document.add(edit self, piece: Piece, handle: fn(Element) fails BadInput) {
 
   markup = source[piece.kind.opening.size..]
   match piece.kind {
-    :instruction => {}
+    // Either of these, if it had lost its end, would hide all that's before the next one's.
+    :instruction => if cut_name(markup) is some(("xml", rest)) and rest.has('<') {
+      fail malformed("<?xml has no ?>")
+    }
 
-    // A comment that has lost its end would otherwise hide all that's before the next one's.
-    :comment => if markup.trim_suffix("->").contains("--") { fail malformed("a comment has --") }
+    :comment => if has_lost_its_end(piece.bytes) { fail malformed("a comment has --") }
     :doctype => if @has_root { fail malformed("a DOCTYPE comes after an element") }
     :cdata => if @open.is_empty() { fail malformed("there's CDATA outside the elements") }
     :text => @check_text(if @has_begun { markup } else { markup.trim_prefix("\u{feff}") })

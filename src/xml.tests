@@ -20,7 +20,7 @@ fn problem(source: [u8]) -> Text {
 
 fn first_name_in(source: [u8]) -> Text? {
   var offset = 0
-  first_name(() => next_chunk(source, edit offset, 7))
+  read_start(() => next_chunk(source, edit offset, 7))?.name
 }
 
 const document = [
@@ -57,6 +57,8 @@ test "a malformed document is refused with its line" {
     ("<a>]]></a>", "line 1: ]]> has no start"),
     ("<a>\u{0}</a>", "line 1: it has a control character"),
     ("<a><!-- x <b/> <!-- y --></a>", "line 1: a comment has --"),
+    ("<!DOCTYPE a [\n<!-- x <!-- y -->]><a/>", "line 2: a comment has --"),
+    ("<?xml version='1.0'><a><?b?></a>", "line 1: <?xml has no ?>"),
     ("<a/><!-- x", "line 1: it ends in the middle of <!--"),
     ("<a><b>", "it ends before </b>"),
   )
@@ -87,15 +89,29 @@ test "a bad escape or a bad byte is refused, even where nothing is read" {
   expect problem(concat(["<a c='", [u8(255)], "'/>"])) == "line 1: it isn't UTF-8"
 }
 
-test "the first element is named, however broken the file is" {
+test "the first element is named, whatever follows it and whatever the encoding" {
   expect first_name_in(document) == "root"
-  for source in ["junk <a <b>", "<!DOCTYPE b><a/>", "<!-- <b> --><a", "<!DOCTYPE a [<!ELEM"] {
+  for source in ["<!DOCTYPE b><a/>", "<!-- <b> --><a>&nbsp;</b", "<a b='&c;'>"] {
     expect first_name_in(source) == "a"
   }
 
-  expect first_name_in("<!DOCTYPE root><ro") == "root"
   expect first_name_in(concat([[u8(255), 254], "<\u{0}a\u{0}>\u{0}"])) == "a"
-  expect first_name_in(each("", "1 < 2", "<?xml?><!-- <a>")) is none
+  expect first_name_in(concat(["<!-- caf", [u8(233)], " --><a>"])) == "a"
+}
+
+test "a file that's malformed or ends sooner has no first element" {
+  source = each(
+    "",
+    "1 < 2",
+    "<?xml?><!-- <a>",
+    "junk <a>",
+    "<a <b>",
+    "\u{0}<a>",
+    "<!DOCTYPE a [<!ELEM",
+    "<!DOCTYPE root><ro",
+  )
+  expect first_name_in(source) is none
+  expect first_name_in(concat(["<a", [u8(255)], ">"])) is none
 }
 
 // Changes one byte of a valid document.

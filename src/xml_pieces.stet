@@ -58,13 +58,16 @@ fn size_of(kind: Kind, bytes: [u8]) -> Int? {
 }
 
 // A DOCTYPE ends at the first `>` that's outside its brackets, quotes, comments and instructions.
+// It also ends before a comment that has lost its end, so that the reader sees that.
 fn size_of_doctype(bytes: [u8]) -> Int? {
   var at = Kind.doctype.opening.size, is_in_brackets = false
   loop {
     at += try bytes[at..].find_in(doctype_marks)
     mark = bytes[at]
     kind = kind_of(bytes[at..])
-    at += if kind is :comment | :instruction { try size_of(kind, bytes[at..]) } else { 1 }
+    size = if kind is :comment | :instruction { try size_of(kind, bytes[at..]) } else { 1 }
+    if kind is :comment and has_lost_its_end(bytes[at..at + size]) { return at }
+    at += size
     match mark {
       '"' | '\'' => at += 1 + try bytes[at..].find(mark)
       '[' => is_in_brackets = true
@@ -73,4 +76,9 @@ fn size_of_doctype(bytes: [u8]) -> Int? {
       else => {}
     }
   }
+}
+
+// A comment can't have `--` inside it, as it does if it has run on into the next one.
+pub fn has_lost_its_end(comment: [u8]) -> Bool {
+  comment[Kind.comment.opening.size..comment.size - "->".size].contains("--")
 }
