@@ -1,6 +1,8 @@
 // These tests run the real main, and check that no file's steps go missing without a word.
 import file_details
 import server/scenarios { CommandResult, run_command, write_file }
+import ./exports
+import ./input
 import ./main
 
 const fit_day = "Start time,End time,Step count\n10:00:00.000+00:00,10:15:00.000+00:00,1500\n"
@@ -77,7 +79,9 @@ test "a day without steps and the other CSV files get no warning" with scenarios
 }
 
 test "no bytes in another CSV file stop the run" (contents: List<u8>) with scenarios {
-  expect_silence("ecg_2027-01-04.csv", contents)
+  name = "ecg_2027-01-04.csv"
+  is_ours = exports.is_header(input.header_of(contents.utf8_lossy())) catch _ { false }
+  if is_ours { expect_warning(name, contents) } else { expect_silence(name, contents) }
 }
 
 test "another CSV file that can't be read only gets a warning" with scenarios {
