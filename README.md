@@ -99,12 +99,25 @@ So if a watch has 3,000 steps for 9:00 to 9:30, and a phone has 3,600 for 9:00 t
 **Limits:** exports can't say where in a reading its steps fell, so give the shortest readings that you have.
 - Two separate walks, each seen by only one device, can be taken for one if they fall within one long reading.
 - Part of one walk can be counted twice if two devices' readings only partly overlap. A watch's 3,000 steps for 9:00 to 10:00 and a phone's same 3,000 for 9:30 to 10:30 make 4,500.
-- A long reading with more steps than its device's shorter ones replaces them, and can hide another device's walk, since a device counts as carried for all of a reading or none of it.
+- A long reading with more steps than its device's shorter ones replaces them, and can hide another device's walk, since a device counts as carried for all of a reading or none of it. One step more is enough. So is a reading that crosses midnight, since it isn't added up for the day's summary.
+- A reading from a reset clock replaces them too. A watch's 9,000 since 1970 makes duplicates of its real 3,000 and 2,000, and leaves that day with none.
 - Where one device's shorter readings only partly overlap each other, they're added up in full. So a long reading can be taken for their summary though it has more steps than are kept from them.
-- A walk that lies partly outside a reading doesn't show that its device was left behind. A watch's 31 steps for 9:00 to 10:00 still win that hour from a phone's 5,000 for 9:00 to 10:01.
+- A walk that lies partly outside a reading doesn't show that its device was left behind. A watch's 31 steps for 9:00 to 10:00 still win that hour from a phone's 5,000 for 9:00 to 10:01. So Google Fit's quarter hours never show it of a Fitbit's minutes, and one stray step a minute can turn 5,000 into 60.
 - A device that counts false steps, more than twice a trusted one's, is believed unless they're too fast.
-- `--max-cadence` judges each reading whole, so it allows 20,000 false steps in a reading of two hours, or in many short ones.
+- `--max-cadence` judges each reading whole, so it allows 20,000 false steps in a reading of two hours, or in many short ones. A day's 21,001 over a walk of 1,000 and a false 20,000 is no summary, so it all counts.
+- A reading that's too fast can raise a total, if it lies within two that partly overlap. They then add up to less, so their summary may count.
 - False readings that each fit in a real one can still add up to make it a summary. A watch's 12,000 for the day is a duplicate if the same watch has two false readings of 6,000.
+- A correction downwards is ignored for as long as the old export is given too.
+- `--trust` looks at all of a device's name, so `Al Swatchek's iPhone` is taken for a watch.
+
+Some mistakes in the files change a total with no warning:
+- A CSV file that's cut in its last cell is believed, so 1500 can become 15. A Google Fit day that has lost just its heading `Step count` has no steps.
+- A ditto mark (`"`) in a CSV cell hides the rows up to the next one.
+- The output of `--explain` is taken for an export, if it's given as one.
+- A team's folder, with its walkers' folders inside, is one walker.
+- A name that's spelled in two ways is two walkers, who may both get the same walk. That goes for `O‘Neil` and `O’Neil`, and for a folder `José` whose name is in Latin-1.
+
+**Years of history cost time and memory,** even outside `--from` and `--to`. 20 walkers with five years of Fitbit minutes each take over a minute and 4 GB, so remove the older files if you can.
 
 NOTES.md has the finer rules.
 
@@ -144,7 +157,7 @@ The rules below are proved for each walker, whatever the readings, the travel, `
 
 **`--from` and `--to` only leave rows out.** A row is left out exactly if its date is before `--from` or after `--to`. The rest are unchanged, and in order.
 
-**Where the proofs stop.** They start from one walker's readings, travel and options once those have been read, and end at the numbers before they're printed. They cover the runs that finish, and take each zone's offsets from the library. The main claims are on `ledger.settle`, `totals.by_day`, `Period.select`, and the `pub` proofs in src/proofs/repeats.stet, src/proofs/cadence.stet and src/proofs/summaries.stet.
+**Where the proofs stop.** They start from one walker's readings, travel and options once those have been read, and end at the numbers before they're printed. They cover the runs that finish, and take each zone's offsets from the library. The main claims are on `ledger.settle`, `totals.by_day`, `Period.select`, and the `pub` proofs in src/proofs/repeats.stet, src/proofs/cadence.stet, src/proofs/summaries.stet and src/proofs/same_summaries.stet.
 
 These are only tested, by examples and against a slow model. The model's tests generate exports, travel, `--trust`, `--desk-pace` and `--max-cadence`, with times to the microsecond.
 - Reading the files and options, matching names, giving each walker their own readings and travel, the warnings, and printing.

@@ -1,5 +1,7 @@
 # Reviews
 
+Both bugs and cases 1, 8, 18 and 19 have since been fixed. README.md's limits have the other cases that can change a total.
+
 ## 2027-01-08, at 58e01fc
 
 **Tried,** all on the built program:
