@@ -216,6 +216,7 @@ fn settle_in_order(
       done.is_cut_from(uploads[at], at, stack.spans, trust, itinerary)
     }
 
+    // Each account so far is rightly limited, and `counted` has all that they keep.
     invariant are_limited(settled.accounts)
     invariant every edge in stack.edges {
       counted.until(edge) == settled.accounts.sum(done => gaps.kept_until(done, edge))
@@ -223,14 +224,12 @@ fn settle_in_order(
 
     var account = cut(upload, index, stack, trust, itinerary)
     prove (account.parts[0].fate == :duplicate) == upload.is_duplicate
-    prove account.is_cut_from(upload, index, stack.spans, trust, itinerary)
     proof gaps.during_is_a_difference(settled.accounts, upload.reading.span)
     spec before = account
     gaps.fill(edit account, edit counted)
 
     // Dropping steps changes no cut, so what was shown of the moments still holds.
     proof gaps.same_cuts_agree(account, before, itinerary)
-    prove account.is_cut_from(upload, index, stack.spans, trust, itinerary)
     proof one_more_is_limited(settled.accounts, account)
     settled.add(account)
   }

@@ -65,6 +65,7 @@ fn find_in_order(readings: [Reading], trust: Trust) -> List<Reading> {
       found.has(other) == (readings[..index].has(other) and is_summary(readings, other, trust))
     }
 
+    // `walks` and `added` hold just what the rule gives for the readings so far.
     invariant has_walks(walks, ends, readings, index, trust)
     invariant has_sums(added, same_time, readings, index, trust)
 

@@ -67,6 +67,7 @@ fn add_up_ledger(settled: Books) -> List<DayTotal> {
   totals = settled.tally.in_order()
   proof all_steps_are_flat(settled.accounts)
   prove every total in totals { total.adds_up(accounts) } by {
+    // Each column has its own fate's steps.
     steps_on_is_flat(accounts, total.day, :whole)
     steps_on_is_flat(accounts, total.day, :prorated)
     steps_on_is_flat(accounts, total.day, :overlap)
@@ -95,11 +96,7 @@ pub fn Tally.new() -> Tally {
 pub fn Tally.add(edit self, parts: [Part]) {
   claim @parts == old @parts + parts
 
-  for index, part in parts {
-    invariant @parts == old @parts + parts[..index]
-
-    @add_one(part)
-  }
+  for part in parts { @add_one(part) }
 }
 
 fn Tally.add_one(edit self, part: Part) {

@@ -11,28 +11,11 @@ spec fn added_to(
   if is_shorter(part, whole) { added_by(readings, part, steps, trust) } else { 0 }
 }
 
-proof fn total_of_is_a_sum(
-  parts: [Reading],
-  readings: [Reading],
-  whole: Reading,
-  steps: Int,
-  trust: Trust,
-) {
-  claim total_of(parts, readings, whole, steps, trust)
-    == parts.sum(part => added_to(readings, whole, part, steps, trust))
-
-  if parts.size > 0 {
-    total_of_is_a_sum(parts[..parts.size - 1], readings, whole, steps, trust)
-  }
-}
-
 proof fn shorter_total_is_a_sum(readings: [Reading], whole: Reading, steps: Int, trust: Trust) {
   about shorter_total(readings, whole, steps, trust)
 
   claim shorter_total(readings, whole, steps, trust)
     == once_each(readings).sum(part => added_to(readings, whole, part, steps, trust))
-
-  total_of_is_a_sum(once_each(readings), readings, whole, steps, trust)
 }
 
 spec fn are_from_one_device(readings: [Reading]) -> Bool {
@@ -138,7 +121,6 @@ proof fn walks_are_read(
   spec next = readings[index]
   claim (walks.before(slot_of(ends, next) + 1) >= next.steps) == is_outdone(readings, next, trust)
 
-  slots_follow_ends(ends, next, next)
   largest_walk_reaches(ends, slot_of(ends, next) + 1, readings, index, next.steps, trust)
   prove every at, other in readings {
     if other.steps >= next.steps {
@@ -172,12 +154,6 @@ proof fn walks_are_kept(
     }
 
   claim has_walks(after, ends, readings, index + 1, trust)
-
-  prove every slots in 0..=ends.size {
-    after.before(slots) == largest_walk(ends, slots, readings, index + 1, trust)
-  } by {
-    largest_walk_reaches(ends, slots, readings, index, 0, trust)
-  }
 }
 
 // What the first `count` readings add to a corner.
@@ -241,11 +217,6 @@ proof fn earlier_ones_are_shorter(readings: [Reading], index: Int, corner: Cell,
 
   prove every reading: Reading { readings.count_of(reading) <= 1 }
   prove is_permutation(readings, once_each(readings))
-  permutation_sum(
-    readings,
-    once_each(readings),
-    part => added_to(readings, next, part, corner.row, trust),
-  )
 
   prove every at, part in readings {
     is_shorter(part, next) == (at < index and part.span.end.micros() <= corner.column)
@@ -285,20 +256,8 @@ proof fn sums_are_read(
     prove is_right_at(corner, sums.within(corner), same_time, readings, index, trust)
   }
 
-  if follows_a_copy(readings, index) {
-    last = readings[index - 1]
-    prove every other in readings {
-      (is_copy(last, other) and other != last) == is_copy(next, other)
-    }
-
-    prove is_replaced(readings, last, corner.row, trust)
-      == (is_replaced(readings, next, corner.row, trust)
-        or (fits(next, corner.row, trust) and not is_summary(readings, next, trust)))
-  } else {
-    prove index == 0 or not is_replaced(readings, readings[index - 1], corner.row, trust)
-    if corner.column == next.span.end.micros() {
-      earlier_ones_are_shorter(readings, index, corner, trust)
-    }
+  if not follows_a_copy(readings, index) and corner.column == next.span.end.micros() {
+    earlier_ones_are_shorter(readings, index, corner, trust)
   }
 }
 
@@ -341,22 +300,9 @@ proof fn sums_are_kept(
     sums_are_read(before, same_time_before, readings, index, corner, trust)
     prove every other in readings {
       if is_copy(next, other) and fits(other, corner.row, trust) { fits(next, corner.row, trust) }
-    } by {
-      smaller_copy_fits(next, other, corner.row, trust)
     }
 
     prove if is_replaced(readings, next, corner.row, trust) { fits(next, corner.row, trust) }
     unfold added_by(readings, next, corner.row, trust)
-    prove sum_of_first(readings, index + 1, corner, trust)
-      == sum_of_first(readings, index, corner, trust)
-        + if next.span.end.micros() <= corner.column {
-          added_by(readings, next, corner.row, trust)
-        } else {
-          0
-        }
   }
-}
-
-proof fn smaller_copy_fits(reading: Reading, other: Reading, steps: Int, trust: Trust) {
-  claim if is_copy(reading, other) and fits(other, steps, trust) { fits(reading, steps, trust) }
 }

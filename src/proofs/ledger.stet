@@ -151,6 +151,4 @@ proof fn one_more_is_limited(accounts: [Account], next: Account) {
   require are_limited(accounts), gaps.is_limited(next, counted_during(accounts, next.reading.span))
 
   claim are_limited(accounts + [next])
-
-  prove every index in 0..=accounts.size { (accounts + [next])[..index] == accounts[..index] }
 }

@@ -14,17 +14,8 @@ proof fn same_terms_add_up(
   claim a.sum(f) == b.sum(g)
 
   (some_a, some_b) = (a.filter(reading => f(reading) != 0), b.filter(reading => f(reading) != 0))
-  prove every reading: Reading {
-    some_a.count_of(reading) == if f(reading) == 0 { 0 } else { a.count_of(reading) }
-  }
-
-  prove every reading: Reading {
-    some_b.count_of(reading) == if f(reading) == 0 { 0 } else { b.count_of(reading) }
-  }
 
   permutation_sum(some_a, some_b, f)
-  prove a.sum(f) == some_a.sum(f) and b.sum(f) == some_b.sum(f)
-  sum_same(b, f, g)
 }
 
 proof fn totals_agree(a: [Reading], trust_a: Trust, b: [Reading], trust_b: Trust, whole: Reading) {
@@ -45,10 +36,6 @@ proof fn totals_agree(a: [Reading], trust_a: Trust, b: [Reading], trust_b: Trust
       added_by(a, part, whole.steps, trust_a) == added_by(b, part, whole.steps, trust_b)
         and (added_by(a, part, whole.steps, trust_a) == 0 or (a.has(part) and b.has(part)))
     }
-  } by {
-    unfold added_by(a, part, whole.steps, trust_a)
-    unfold added_by(b, part, whole.steps, trust_b)
-    cases (a + b).has(part)
   }
 
   same_terms_add_up(
@@ -96,12 +83,6 @@ pub proof fn shorter_ones_decide(
     shorter_ones_decide(a, trust_a, b, trust_b, part)
   }
 
-  prove every part: Reading {
-    if is_shorter(part, whole) {
-      is_replaced(a, part, whole.steps, trust_a) == is_replaced(b, part, whole.steps, trust_b)
-    }
-  }
-
   totals_agree(a, trust_a, b, trust_b, whole)
   prove is_outdone(a, whole, trust_a) == is_outdone(b, whole, trust_b)
 }
@@ -119,10 +100,6 @@ proof fn same_parts_fit(readings: [Reading], whole: Reading, a: Int, b: Int, tru
     if is_shorter(part, whole) {
       added_by(readings, part, a, trust) == added_by(readings, part, b, trust)
     }
-  } by {
-    prove is_replaced(readings, part, a, trust) == is_replaced(readings, part, b, trust)
-    unfold added_by(readings, part, a, trust)
-    unfold added_by(readings, part, b, trust)
   }
 }
 
@@ -133,10 +110,6 @@ pub proof fn larger_false_steps_never_help(readings: [Reading], summary: Reading
   spec rest =
     readings.filter(other => not (trust.is_too_fast(other) and other.steps > summary.steps))
   claim is_summary(rest, summary, trust)
-
-  prove every other: Reading {
-    rest.has(other) == (readings.has(other) and fits(other, summary.steps, trust))
-  }
 
   if rest.first_where(part => is_shorter(part, summary) and part.steps > summary.steps)
       is some(part) {
@@ -167,12 +140,6 @@ proof fn larger_ones_are_unseen(
     if is_shorter(part, whole) { is_alike(a, trust, b, trust, part) }
   } by {
     larger_ones_are_unseen(a, b, part, most, trust)
-  }
-
-  prove every part: Reading {
-    if is_shorter(part, whole) {
-      is_replaced(a, part, whole.steps, trust) == is_replaced(b, part, whole.steps, trust)
-    }
   }
 
   totals_agree(a, trust, b, trust, whole)
@@ -210,16 +177,8 @@ pub proof fn repeat_of_a_summary_is_one(
 
   if reading.steps == 0 {
     summary_has_a_part(readings, other, trust)
-    prove every part in readings {
-      if fits(part, 0, trust) { not trust.is_too_fast(part) }
-    }
-
-    prove is_outdone(readings, reading, trust)
   } else {
     same_parts_fit(readings, other, reading.steps, other.steps, trust)
-    prove shorter_total(readings, reading, reading.steps, trust)
-      == shorter_total(readings, other, reading.steps, trust)
-    prove if is_outdone(readings, other, trust) { is_outdone(readings, reading, trust) }
   }
 }
 
@@ -245,7 +204,6 @@ proof fn stand_ins_are_found(a: [Reading], b: [Reading], whole: Reading, trust: 
 
   claim has_stand_ins(a, b, whole, trust)
 
-  prove (a + b).has(whole)
   prove every part in a {
     every other in b {
       if is_repeat(part, other, a + b, trust) and is_summary(b, other, trust) {
@@ -268,9 +226,7 @@ proof fn same_one_is_added(
     has_stand_ins(b, a, whole, trust),
     is_shorter(part, whole)
 
-  claim if is_added(a, part, whole.steps, trust) { is_added(b, part, whole.steps, trust) } by {
-    prove not is_replaced(b, part, whole.steps, trust)
-  }
+  claim if is_added(a, part, whole.steps, trust) { is_added(b, part, whole.steps, trust) }
 }
 
 pub proof fn summaries_agree(a: [Reading], b: [Reading], whole: Reading, trust: Trust) {
@@ -293,6 +249,7 @@ pub proof fn summaries_agree(a: [Reading], b: [Reading], whole: Reading, trust: 
       is_added(a, part, whole.steps, trust) == is_added(b, part, whole.steps, trust)
     }
   } by {
+    // Whatever is added in either is added in the other.
     same_one_is_added(a, b, part, whole, trust)
     same_one_is_added(b, a, part, whole, trust)
   }

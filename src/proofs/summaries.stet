@@ -88,15 +88,10 @@ proof fn part_is_counted(readings: [Reading], part: Reading, whole: Reading, tru
   })
 
   if larger is some(other) {
-    prove other.steps <= whole.steps
     part_is_counted(readings, other, whole, trust)
-    halves_add_up(readings, whole, part.span.start, other.span.start, part.span.end, trust)
-    halves_add_up(readings, whole, other.span.start, other.span.end, part.span.end, trust)
   } else {
     same_parts_fit(readings, part, part.steps, whole.steps, trust)
     part_adds_to_its_own(readings, part, whole, trust)
-    prove not is_outdone(readings, part, trust)
-      and not is_replaced(readings, part, whole.steps, trust)
   }
 }
 
@@ -122,7 +117,6 @@ proof fn parts_are_counted(
   parts_are_counted(readings, parts[..parts.size - 1], whole, last.span.start, trust)
   part_is_counted(readings, last, whole, trust)
   halves_add_up(readings, whole, whole.span.start, last.span.start, end, trust)
-  halves_add_up(readings, whole, last.span.start, last.span.end, end, trust)
 }
 
 proof fn all_are_within(readings: [Reading], whole: Reading, trust: Trust) {
@@ -148,16 +142,9 @@ proof fn parts_make_a_summary(readings: [Reading], choice: Choice, summary: Read
 
   if summary.steps == 0 {
     first = choice.parts[0]
-    prove counts_in_full(readings, first, summary, trust)
     summary_has_a_part(readings, first, trust)
-    prove every part in readings {
-      if fits(part, 0, trust) { not trust.is_too_fast(part) }
-    }
-
-    prove is_outdone(readings, summary, trust)
   } else if not is_outdone(readings, summary, trust) {
     parts_are_counted(readings, choice.parts, summary, summary.span.end, trust)
-    all_are_within(readings, summary, trust)
   }
 }
 
@@ -176,11 +163,7 @@ pub proof fn summary_has_a_part(readings: [Reading], summary: Reading, trust: Tr
   } {
     prove every part in once_each(readings) {
       if is_shorter(part, summary) { added_by(readings, part, summary.steps, trust) == 0 }
-    } by {
-      all_are_within(readings, part, trust)
     }
-
-    prove shorter_total(readings, summary, summary.steps, trust) == 0
   }
 }
 
@@ -200,12 +183,8 @@ pub proof fn only_summaries_are_found(readings: [Reading], summary: Reading, tru
   if enough is some(part) {
     prove sums_up(readings, Choice { parts: [part] }, summary, trust)
   } else {
-    prove not is_outdone(readings, summary, trust)
     all_are_within(readings, summary, trust)
     best_parts_add_up(readings, summary, summary.span.end, trust)
-    parts = best_parts(parts_of(readings, summary, trust), summary.span.end, summary.span.start)
-    prove parts.sum(part => part.steps) >= summary.steps > 0
-    prove sums_up(readings, Choice { parts }, summary, trust)
   }
 }
 
@@ -281,24 +260,10 @@ proof fn best_parts_add_up(readings: [Reading], whole: Reading, end: Moment, tru
     >= total_within(readings, whole, start, end, trust)
 
   if last_part(parts, end) is some(last) {
-    prove every part in parts {
-      part.span.end <= last.span.start or last.span.start <= part.span.start
-    }
-
     best_parts_add_up(readings, whole, last.span.start, trust)
     halves_are_all(readings, whole, last.span, end, trust)
     prove not is_replaced(readings, last, whole.steps, trust)
     part_is_all(readings, last, whole, trust)
-  } else {
-    prove every part in once_each(readings) {
-      if is_shorter(part, whole) and part.span.end <= end {
-        added_by(readings, part, whole.steps, trust) == 0
-      }
-    } by {
-      prove not parts.has(part)
-    }
-
-    prove total_within(readings, whole, start, end, trust) == 0
   }
 }
 
@@ -321,8 +286,6 @@ proof fn halves_are_all(
     if is_shorter(part, whole) and added_by(readings, part, whole.steps, trust) > 0 {
       part.span.end > end or part.span.end <= last.start or last.covers(part.span)
     }
-  } by {
-    prove parts_of(readings, whole, trust).has(part)
   }
 }
 
@@ -332,29 +295,13 @@ proof fn part_is_all(readings: [Reading], part: Reading, whole: Reading, trust: 
 
   claim total_within(readings, whole, part.span.start, part.span.end, trust) <= part.steps
 
-  prove part.steps <= whole.steps and parts_of(readings, whole, trust).has(part)
-  prove every inner in readings {
-    if is_shorter(inner, part)
-        and fits(inner, whole.steps, trust)
-        and not is_summary(readings, inner, trust) {
-      fits(inner, part.steps, trust)
-    }
-  } by {
-    prove parts_of(readings, whole, trust).has(inner)
-  }
-
   same_parts_fit(readings, part, part.steps, whole.steps, trust)
   part_adds_to_its_own(readings, part, whole, trust)
   if part.steps == 0 {
     prove not is_outdone(readings, part, trust)
-    prove every inner in readings {
-      if fits(inner, 0, trust) { not trust.is_too_fast(inner) }
-    }
 
     prove every inner in once_each(readings) {
       if is_shorter(inner, part) { added_by(readings, inner, 0, trust) == 0 }
     }
-
-    prove shorter_total(readings, part, 0, trust) == 0
   }
 }
