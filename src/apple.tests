@@ -1,12 +1,12 @@
 import ./readings { Span }
+import ./sample_files { apple_export, apple_record }
 import ./samples { at, next_chunk }
 
-const record = `<Record type="HKQuantityTypeIdentifierStepCount" sourceName="iPhone" value="12"`
-  + ` startDate="2027-01-04 09:00:00 +0100" endDate="2027-01-04 08:10:00 +0000"/>`
+const record = apple_record("2027-01-04 09:00:00 +0100", "2027-01-04 08:10:00 +0000", 12)
 
-// The body starts on line 2.
+// The body starts on line 3.
 fn read(body: Str) -> List<Reading> {
-  source = "<HealthData>\n{body}\n</HealthData>"
+  source = apple_export([body])
   var offset = 0, found = List<Reading>()
   each_reading(() => next_chunk(source, edit offset, 64), (_, reading) => found.push(reading))
   found
@@ -46,16 +46,16 @@ test "a value's digits are all kept" {
 test "a bad record is refused with its line" {
   value = each("-1", "-0.4", "", "1.", "1.5x", "1,5", "1e3", "NaN", "{Int.max_value()}.5")
   expect problem("{record}\n{record.replace("12", value)}")
-    == "line 3: value must be a number from 0 to 9223372036854775807"
+    == "line 4: value must be a number from 0 to 9223372036854775807"
   for attribute in ["sourceName", "startDate", "endDate", "value"] {
-    expect problem(record.replace(attribute, "other")) == "line 2: {attribute} is missing"
+    expect problem(record.replace(attribute, "other")) == "line 3: {attribute} is missing"
   }
 
-  expect problem(record.replace("iPhone", " ")) == "line 2: sourceName is blank"
-  expect problem(record.replace("08:10", "07:59")) == "line 2: end is before start"
-  expect problem(record.replace(" +0100", "")).starts_with("line 2: startDate must be a time")
+  expect problem(record.replace("iPhone", " ")) == "line 3: sourceName is blank"
+  expect problem(record.replace("08:10", "07:59")) == "line 3: end is before start"
+  expect problem(record.replace(" +0100", "")).starts_with("line 3: startDate must be a time")
   expect problem(record.replace("2027", "9999"))
-    == "line 2: startDate must be in the years 1 to 9998"
+    == "line 3: startDate must be in the years 1 to 9998"
 }
 
 test "the mark of an export is found however the file arrives" {

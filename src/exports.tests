@@ -1,9 +1,9 @@
 import csv
 import random
 import ./readings { Span }
+import ./sample_files { csv_header }
 import ./samples { at }
 
-const header = "person,device,start,end,steps\n"
 const hour = "2027-01-04T09:00Z,2027-01-04T10:00Z"
 
 fn read(text: Str) -> Exports {
@@ -62,31 +62,31 @@ test "no other columns, and no order, change a reading" (extras: List<Extra>, se
   rng.shuffle(edit columns)
   writer.write_row(columns.map(column => column.0))
   writer.write_row(columns.map(column => column.1))
-  expect read(writer.take_text()) == read("{header}Ann,watch,{hour},12")
+  expect read(writer.take_text()) == read("{csv_header}Ann,watch,{hour},12")
 }
 
 test "a walker is the same person however the name is typed" {
-  exports = read("{header}Zoë,watch,{hour},1\nZOE\u{308},phone,{hour},2\n")
+  exports = read("{csv_header}Zoë,watch,{hour},1\nZOE\u{308},phone,{hour},2\n")
   expect exports.walkers.map((_, walker) => (walker.name, walker.readings.size)) == [("Zoë", 2)]
 }
 
 test "a reading with no length lasts a second" {
-  exports = read("{header}Ann,watch,2027-01-04T09:00Z,2027-01-04T09:00Z,3\n")
+  exports = read("{csv_header}Ann,watch,2027-01-04T09:00Z,2027-01-04T09:00Z,3\n")
   expect exports.walkers["ann"].readings[0].span.end == at("2027-01-04T09:00:01Z")
 }
 
 test "a bad row is refused with its line" {
-  expect problem("{header}Ann,watch,{hour},{each("-1", "1.5", "", "9223372036854775808")}")
+  expect problem("{csv_header}Ann,watch,{hour},{each("-1", "1.5", "", "9223372036854775808")}")
     == "line 2: steps must be a whole number from 0 to 9223372036854775807"
-  expect problem("{header}{each(" ", "\u{200b}")},watch,{hour},1") == "line 2: person is blank"
-  expect problem("{header}Ann,,{hour},1") == "line 2: device is blank"
-  expect problem("{header}Ann,watch,2027-01-04T09:00Z,2027-01-04T09:30+01:00,1")
+  expect problem("{csv_header}{each(" ", "\u{200b}")},watch,{hour},1") == "line 2: person is blank"
+  expect problem("{csv_header}Ann,,{hour},1") == "line 2: device is blank"
+  expect problem("{csv_header}Ann,watch,2027-01-04T09:00Z,2027-01-04T09:30+01:00,1")
     == "line 2: end is before start"
-  expect problem("{header}Ann,watch,2027-01-04T09:00,2027-01-04T10:00Z,1")
+  expect problem("{csv_header}Ann,watch,2027-01-04T09:00,2027-01-04T10:00Z,1")
     == "line 2: start must be a time with a UTC offset, such as 2027-01-04T09:00:00+01:00"
-  expect problem("{header}Ann,watch,2027-01-04T09:00Z,9999-12-31T23:00Z,1")
+  expect problem("{csv_header}Ann,watch,2027-01-04T09:00Z,9999-12-31T23:00Z,1")
     == "line 2: end must be in the years 1 to 9998"
-  expect problem("{header}Ann,watch,{hour},{Int.max_value()}\nAnn,phone,{hour},1")
+  expect problem("{csv_header}Ann,watch,{hour},{Int.max_value()}\nAnn,phone,{hour},1")
     == "line 3: this person has too many steps to add up"
 }
 
@@ -95,6 +95,6 @@ test "a file that isn't a whole export is refused" {
   expect problem("person,device,start,end\n") == "the header has no column \"steps\""
   expect problem("person,device,start,end,steps,{each("steps", " Steps")}\n")
     == "the header has more than one column \"steps\""
-  expect problem("{header}Ann,{each("watch", "watch,{hour},1,000")}")
+  expect problem("{csv_header}Ann,{each("watch", "watch,{hour},1,000")}")
     == "line 2: a row has a different number of cells than the header"
 }

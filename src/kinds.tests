@@ -3,7 +3,8 @@
 import time
 import zone
 import server/scenarios { run_command, write_file }
-import ./main
+import ./command { with_tool, without_duplicates }
+import ./sample_files { csv_export }
 import ./samples
 
 // This is the evening before London's clocks go back.
@@ -104,11 +105,11 @@ fn write_uploads(person: Person, own: [Sample]) {
 fn with_both(readings: [Sample], scene: fn()) {
   rows = readings.map(sample => {
     times = "{time.format(sample.start())},{time.format(sample.end())}"
-    "{sample.person.name},{sample.source.device},{times},{sample.steps}\n"
+    "{sample.person.name},{sample.source.device},{times},{sample.steps}"
   })
 
-  scenarios.run(main.main, autostart: false, () => {
-    write_file("export", "person,device,start,end,steps\n{rows.join("")}")
+  with_tool(() => {
+    write_file("export", csv_export(rows))
     write_file("travel", "person,since,zone\nANN,2026-10-24T22:15Z,Asia/Kolkata\n")
     write_file("uploads/.keep", "")
     for person, own in readings.group_by(sample => sample.person) { write_uploads(person, own) }
@@ -121,17 +122,12 @@ const options = "--zone Europe/London --travel travel"
 test "the same readings give the same output in any kind of file" (readings: List<Sample>)
     with scenarios {
   with_both(readings, () => {
-    for command in [options, "{options} --explain", "{options} --max-cadence 300"] {
-      from_csv = run_command("{command} export")
+    for arguments in [options, "{options} --explain", "{options} --max-cadence 300"] {
+      from_csv = run_command("{arguments} export")
       expect from_csv.exit_code == 0
-      expect run_command("{command} --uploads uploads") == from_csv
+      expect run_command("{arguments} --uploads uploads") == from_csv
     }
   })
-}
-
-// Drops the last two columns, which count the duplicates.
-fn without_duplicates(output: Str) -> List<Text> {
-  output.lines().map(line => line.split(',').list()[..5].join(","))
 }
 
 test "giving readings again in another kind changes only the duplicates" (readings: List<Sample>)

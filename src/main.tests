@@ -1,14 +1,19 @@
 // These tests run the real main on a simulated machine.
 import time
 import server/scenarios { CommandResult, run_command, start_command, write_file }
+import ./command {
+  expect_totals, explain_header, no_readings_warning, no_rows_warning, reset_warning, printed,
+  refused, untrusted_warning, warned, with_export, with_tool,
+}
+import ./sample_files { csv_export, csv_header, january_export }
 import ./samples
 
 const watch_export: [u8] = embed "../example/watch.csv"
 const phone_export: [u8] = embed "../example/phone.csv"
 const travel_file: [u8] = embed "../example/travel.csv"
 
-fn with_tool(scene: fn()) {
-  scenarios.run(main, autostart: false, () => {
+fn with_examples(scene: fn()) {
+  with_tool(() => {
     write_file("watch.csv", watch_export)
     write_file("phone.csv", phone_export)
     write_file("travel.csv", travel_file)
@@ -16,19 +21,9 @@ fn with_tool(scene: fn()) {
   })
 }
 
-fn printed(rows: [Str]) -> CommandResult {
-  CommandResult {
-    stdout: "person,date,steps,prorated,overlap,duplicate,recorded\n{rows.join("\n")}\n",
-  }
-}
-
-fn refused(exit_code: Int, message: Str) -> CommandResult {
-  CommandResult { exit_code, stderr: "daily-steps: {message}\n" }
-}
-
 test "exports become one row per person per day" with scenarios {
   files = each("watch.csv phone.csv", "phone.csv watch.csv")
-  with_tool(() => {
+  with_examples(() => {
     expect run_command("--zone Europe/London {files}") == printed([
       "Ann,2027-01-04,8033,1033,2000,3000,13033",
       "Ann,2027-01-05,667,667,0,0,667",
@@ -39,7 +34,7 @@ test "exports become one row per person per day" with scenarios {
 }
 
 test "an evening walk abroad counts on the walker's own date" with scenarios {
-  with_tool(() => {
+  with_examples(() => {
     expect run_command("--zone Europe/London --travel travel.csv watch.csv phone.csv") == printed([
       "Ann,2027-01-04,8033,1033,2000,3000,13033",
       "Ann,2027-01-05,667,667,0,0,667",
@@ -52,10 +47,10 @@ test "--explain shows where each step went" with scenarios {
   (nine, ten, noon) = ("2027-01-04T09:00:00Z", "2027-01-04T10:00:00Z", "2027-01-04T12:00:00Z")
   (phone, watch) = ("{nine},{noon},1000", "{ten},{noon},500")
   with_tool(() => {
-    write_file("in", "person,device,start,end,steps\nAnn,phone,{phone}\nAnn,watch,{watch}")
-    write_file("again", "person,device,start,end,steps\nAnn,watch,{watch}")
+    write_file("in", "{csv_header}Ann,phone,{phone}\nAnn,watch,{watch}")
+    write_file("again", "{csv_header}Ann,watch,{watch}")
     expect run_command("--zone UTC --explain in again").stdout.lines() == [
-      "person,date,device,fate,start,end,steps,reading_start,reading_end,reading_steps",
+      explain_header,
       "Ann,2027-01-04,phone,prorated,{nine},{ten},333,{phone}",
       "Ann,2027-01-04,watch,whole,{watch},{watch}",
       "Ann,2027-01-04,phone,overlap,{ten},{noon},667,{phone}",
@@ -68,7 +63,7 @@ test "--explain shows a gap's dropped steps as overlap" with scenarios {
   (nine, ten, noon) = ("2027-01-04T09:00:00Z", "2027-01-04T10:00:00Z", "2027-01-04T12:00:00Z")
   (phone, watch) = ("{nine},{noon},900", "{ten},{noon},800")
   with_tool(() => {
-    write_file("in", "person,device,start,end,steps\nAnn,phone,{phone}\nAnn,watch,{watch}")
+    write_file("in", "{csv_header}Ann,phone,{phone}\nAnn,watch,{watch}")
     expect run_command("--zone UTC --explain in").stdout.lines()[1..] == [
       "Ann,2027-01-04,phone,prorated,{nine},{ten},100,{phone}",
       "Ann,2027-01-04,phone,overlap,{nine},{ten},200,{phone}",
@@ -78,37 +73,23 @@ test "--explain shows a gap's dropped steps as overlap" with scenarios {
   })
 }
 
-// Runs the command on Ann's readings. Each is "device,start,end,steps", with times in January 2027.
-fn expect_totals(readings: [Str], totals: [Str], trust: Str = "watch,phone") {
-  var export = "person,device,start,end,steps\n"
-  for reading in readings {
-    cells = reading.split(',').list()
-    export.add("Ann,{cells[0]},2027-01-{cells[1]}Z,2027-01-{cells[2]}Z,{cells[3]}\n")
-  }
-
-  with_tool(() => {
-    write_file("in", export)
-    expect run_command("--zone Europe/London --trust {trust} in") == printed(totals)
-  })
-}
-
 test "a walk that both devices saw is counted once" with scenarios {
   expect_totals(
-    ["watch,04T09:00,04T09:30,3000", "phone,04T09:00,04T10:00,3000"],
+    ["Ann,watch,04T09:00,04T09:30,3000", "Ann,phone,04T09:00,04T10:00,3000"],
     ["Ann,2027-01-04,3000,0,3000,0,6000"],
   )
 }
 
 test "a gap keeps the steps that the watch didn't see" with scenarios {
   expect_totals(
-    ["watch,04T09:00,04T09:30,3000", "phone,04T09:00,04T10:00,3600"],
+    ["Ann,watch,04T09:00,04T09:30,3000", "Ann,phone,04T09:00,04T10:00,3600"],
     ["Ann,2027-01-04,3600,600,3000,0,6600"],
   )
 }
 
 test "a gap keeps no more than its share by time" with scenarios {
   expect_totals(
-    ["watch,04T09:00,04T09:30,1000", "phone,04T09:00,04T10:00,4000"],
+    ["Ann,watch,04T09:00,04T09:30,1000", "Ann,phone,04T09:00,04T10:00,4000"],
     ["Ann,2027-01-04,3000,2000,2000,0,5000"],
   )
 }
@@ -116,13 +97,13 @@ test "a gap keeps no more than its share by time" with scenarios {
 test "a resting watch neither repeats a walk nor takes from one" with scenarios {
   expect_totals(
     [
-      "watch,04T09:00,04T09:15,1500",
-      "watch,04T09:15,04T09:30,0",
-      "watch,04T09:30,04T09:45,900",
-      "watch,04T09:45,04T10:00,0",
-      "phone,04T09:00,04T10:00,2300",
-      "watch,04T10:00,04T17:00,0",
-      "phone,04T12:00,04T13:00,4000",
+      "Ann,watch,04T09:00,04T09:15,1500",
+      "Ann,watch,04T09:15,04T09:30,0",
+      "Ann,watch,04T09:30,04T09:45,900",
+      "Ann,watch,04T09:45,04T10:00,0",
+      "Ann,phone,04T09:00,04T10:00,2300",
+      "Ann,watch,04T10:00,04T17:00,0",
+      "Ann,phone,04T12:00,04T13:00,4000",
     ],
     ["Ann,2027-01-04,6400,0,2300,0,8700"],
   )
@@ -130,30 +111,33 @@ test "a resting watch neither repeats a walk nor takes from one" with scenarios 
 
 test "gaps on both sides of midnight share what's left" with scenarios {
   expect_totals(
-    ["watch,04T23:30,05T00:00,1800", "phone,04T23:00,05T01:00,2400"],
+    ["Ann,watch,04T23:30,05T00:00,1800", "Ann,phone,04T23:00,05T01:00,2400"],
     ["Ann,2027-01-04,2000,200,1000,0,3000", "Ann,2027-01-05,400,400,800,0,1200"],
   )
 }
 
 test "a walk that's partly outside counts by time, and its copy not at all" with scenarios {
-  walk = "watch,04T08:00,04T08:30,3000"
+  walk = "Ann,watch,04T08:00,04T08:30,3000"
   expect_totals(
-    [walk, walk, "phone,04T08:10,04T08:40,2700"],
+    [walk, walk, "Ann,phone,04T08:10,04T08:40,2700"],
     ["Ann,2027-01-04,3700,700,2000,3000,8700"],
   )
 }
 
 test "a third device is limited by what the other two keep" with scenarios {
   expect_totals(
-    ["watch,04T09:00,04T09:20,2000", "phone,04T09:00,04T09:40,2400", "ring,04T09:00,04T10:00,2700"],
+    [
+      "Ann,watch,04T09:00,04T09:20,2000", "Ann,phone,04T09:00,04T09:40,2400",
+      "Ann,ring,04T09:00,04T10:00,2700",
+    ],
     ["Ann,2027-01-04,2700,700,4400,0,7100"],
-    trust: "watch,phone,ring",
+    "--trust watch,phone,ring",
   )
 }
 
 test "a quiet day's reading doesn't repeat its one walk" with scenarios {
   expect_totals(
-    ["watch,04T00:00,05T00:00,700", "phone,04T09:00,04T09:10,690"],
+    ["Ann,watch,04T00:00,05T00:00,700", "Ann,phone,04T09:00,04T09:10,690"],
     ["Ann,2027-01-04,700,10,690,0,1390"],
   )
 }
@@ -161,33 +145,33 @@ test "a quiet day's reading doesn't repeat its one walk" with scenarios {
 test "a watch's summary of the day doesn't cancel the phone's walk" with scenarios {
   expect_totals(
     [
-      "watch,04T08:00,04T09:00,3000",
-      "watch,04T09:00,04T17:00,0",
-      "phone,04T12:00,04T13:00,4000",
-      "watch,04T00:00,05T00:00,3000",
+      "Ann,watch,04T08:00,04T09:00,3000",
+      "Ann,watch,04T09:00,04T17:00,0",
+      "Ann,phone,04T12:00,04T13:00,4000",
+      "Ann,watch,04T00:00,05T00:00,3000",
     ],
     ["Ann,2027-01-04,7000,0,0,3000,10000"],
   )
 }
 
 test "a stale summary doesn't replace the walks, even if it's uploaded twice" with scenarios {
-  summary = "watch,04T00:00,05T00:00,3000"
+  summary = "Ann,watch,04T00:00,05T00:00,3000"
   expect_totals(
     [
       summary,
       summary,
-      "watch,04T08:00,04T08:30,3000",
-      "watch,04T12:00,04T12:30,2500",
-      "watch,04T18:00,04T18:30,2800",
+      "Ann,watch,04T08:00,04T08:30,3000",
+      "Ann,watch,04T12:00,04T12:30,2500",
+      "Ann,watch,04T18:00,04T18:30,2800",
     ],
     ["Ann,2027-01-04,8300,0,0,6000,14300"],
   )
 }
 
 test "a day with one step more than its walks replaces them, and a copy adds none" with scenarios {
-  walk = "watch,04T08:00,04T08:30,3000"
+  walk = "Ann,watch,04T08:00,04T08:30,3000"
   expect_totals(
-    [walk, walk, "watch,04T12:00,04T12:30,2500", "watch,04T00:00,05T00:00,5501"],
+    [walk, walk, "Ann,watch,04T12:00,04T12:30,2500", "Ann,watch,04T00:00,05T00:00,5501"],
     ["Ann,2027-01-04,5501,0,0,8500,14001"],
   )
 }
@@ -195,11 +179,11 @@ test "a day with one step more than its walks replaces them, and a copy adds non
 test "under a summary, an hour that was first exported in part counts whole" with scenarios {
   expect_totals(
     [
-      "watch,04T09:00,04T09:20,500",
-      "watch,04T09:00,04T10:00,3000",
-      "watch,04T14:00,04T15:00,2000",
-      "watch,04T00:00,05T00:00,5000",
-      "phone,04T18:00,04T18:15,1500",
+      "Ann,watch,04T09:00,04T09:20,500",
+      "Ann,watch,04T09:00,04T10:00,3000",
+      "Ann,watch,04T14:00,04T15:00,2000",
+      "Ann,watch,04T00:00,05T00:00,5000",
+      "Ann,phone,04T18:00,04T18:15,1500",
     ],
     ["Ann,2027-01-04,6500,0,0,5500,12000"],
   )
@@ -208,8 +192,8 @@ test "under a summary, an hour that was first exported in part counts whole" wit
 test "a summary's steps are shared among its days by time" with scenarios {
   expect_totals(
     [
-      "watch,04T12:00,05T12:00,4000", "watch,04T18:00,04T18:30,3000",
-      "watch,05T08:00,05T08:10,1000",
+      "Ann,watch,04T12:00,05T12:00,4000", "Ann,watch,04T18:00,04T18:30,3000",
+      "Ann,watch,05T08:00,05T08:10,1000",
     ],
     ["Ann,2027-01-04,3000,0,0,2000,5000", "Ann,2027-01-05,1000,0,0,2000,3000"],
   )
@@ -222,14 +206,17 @@ test "a watch that was taken off doesn't hide the phone's walk" with scenarios {
     (1000, 2001, "2001,0,1000,0,3001"),
   )
   expect_totals(
-    ["watch,04T09:00,04T10:00,{watch}", "phone,04T09:00,04T10:00,{phone}"],
+    ["Ann,watch,04T09:00,04T10:00,{watch}", "Ann,phone,04T09:00,04T10:00,{phone}"],
     ["Ann,2027-01-04,{totals}"],
   )
 }
 
 test "one device's walks add up against a long reading" with scenarios {
   expect_totals(
-    ["watch,04T00:00,05T00:00,800", "phone,04T09:00,04T09:10,900", "phone,04T17:00,04T17:10,900"],
+    [
+      "Ann,watch,04T00:00,05T00:00,800", "Ann,phone,04T09:00,04T09:10,900",
+      "Ann,phone,04T17:00,04T17:10,900",
+    ],
     ["Ann,2027-01-04,1800,0,800,0,2600"],
   )
 }
@@ -237,75 +224,62 @@ test "one device's walks add up against a long reading" with scenarios {
 test "copies and different devices don't add up against a long reading" with scenarios {
   walk = "04T09:00,04T09:10,900"
   expect_totals(
-    ["watch,04T00:00,05T00:00,800", "phone,{walk}", "phone,{walk}", "ring,{walk}"],
+    ["Ann,watch,04T00:00,05T00:00,800", "Ann,phone,{walk}", "Ann,phone,{walk}", "Ann,ring,{walk}"],
     ["Ann,2027-01-04,800,0,1800,900,3500"],
-    trust: "watch,phone,ring",
+    "--trust watch,phone,ring",
   )
 }
 
 test "--trust and --desk-pace choose the device" with scenarios {
-  with_tool(() => {
-    hour = "2027-01-04T09:00Z,2027-01-04T10:00Z"
-    write_file("in", "person,device,start,end,steps\nAnn,watch,{hour},30\nAnn,phone,{hour},60")
-    phone_wins = printed(["Ann,2027-01-04,60,0,30,0,90"])
-    expect run_command("--zone UTC in") == phone_wins
-    expect run_command("--zone UTC in --desk-pace 29") == printed(["Ann,2027-01-04,30,0,60,0,90"])
-    expect run_command("--zone UTC in --desk-pace 29 --trust 'ring, Phone'") == CommandResult {
-      ..phone_wins,
-      stderr: "daily-steps: warning: \"watch\" isn't in --trust, so it's trusted least\n",
-    }
+  with_export(["Ann,watch,04T09:00,04T10:00,30", "Ann,phone,04T09:00,04T10:00,60"], () => {
+    phone_wins = "Ann,2027-01-04,60,0,30,0,90"
+    expect run_command("--zone UTC a.csv") == printed([phone_wins])
+    expect run_command("--zone UTC a.csv --desk-pace 29")
+      == printed(["Ann,2027-01-04,30,0,60,0,90"])
+    expect run_command("--zone UTC a.csv --desk-pace 29 --trust 'ring, Phone'")
+      == printed([phone_wins], [untrusted_warning("watch")])
   })
 }
 
 test "--from and --to keep the dates on each walker's clock" with scenarios {
-  export = [
-    "person,device,start,end,steps",
+  export = csv_export([
     "Ann,watch,2027-01-03T23:00Z,2027-01-03T23:30Z,1800",
     "Ann,phone,2027-01-03T23:00Z,2027-01-04T00:30Z,2400",
     "Ann,watch,2027-01-05T23:50Z,2027-01-06T00:10Z,2000",
     "Bo,watch,2027-01-03T20:00Z,2027-01-03T20:10Z,700",
     "Bo,watch,2027-01-05T20:00Z,2027-01-05T20:10Z,800",
     "Cy,watch,2026-06-01T09:00Z,2026-06-01T09:10Z,900",
+  ])
+
+  rows: List<Str> = [
+    "Ann,2027-01-04,300,300,500,0,800",
+    "Ann,2027-01-05,1000,1000,0,0,1000",
+    "Bo,2027-01-04,700,0,0,0,700",
   ]
 
   with_tool(() => {
-    write_file("in", export.join("\n"))
+    write_file("in", export)
     write_file("travel.csv", "person,since,zone\nBo,,Asia/Tokyo\n")
-    command = "--zone Europe/London --travel travel.csv in"
-    expect run_command("{command} --from 2027-01-04 --to 2027-01-05") == CommandResult {
-      ..printed([
-        "Ann,2027-01-04,300,300,500,0,800",
-        "Ann,2027-01-05,1000,1000,0,0,1000",
-        "Bo,2027-01-04,700,0,0,0,700",
-      ]),
-      stderr: no_rows_warning("Cy"),
-    }
+    arguments = "--zone Europe/London --travel travel.csv in --from 2027-01-04 --to 2027-01-05"
+    expect run_command(arguments) == printed(rows, [no_rows_warning("Cy")])
   })
 }
 
-fn no_rows_warning(name: Str) -> Text {
-  "daily-steps: warning: \"{name}\" has readings, but --from or --to leaves out all their rows\n"
-}
-
 test "a walker with the wrong year gets a warning" with scenarios {
-  export = [
-    "person,device,start,end,steps",
+  export = csv_export([
     "Ann,watch,2027-01-04T10:00Z,2027-01-04T10:15Z,1500",
     "Bo,watch,1970-01-04T09:00Z,1970-01-04T10:00Z,3000",
-  ]
+  ])
 
   with_tool(() => {
-    write_file("a.csv", export.join("\n"))
+    write_file("a.csv", export)
     expect run_command("--zone Europe/London --from 2027-01-04 --to 2027-01-31 a.csv")
-      == CommandResult {
-        ..printed(["Ann,2027-01-04,1500,0,0,0,1500"]),
-        stderr: no_rows_warning("Bo"),
-      }
+      == printed(["Ann,2027-01-04,1500,0,0,0,1500"], [no_rows_warning("Bo")])
   })
 }
 
 test "dates that don't exist, or are the wrong way round, are refused" with scenarios {
-  with_tool(() => {
+  with_examples(() => {
     expect run_command("--zone UTC --from 2027-01-05 --to 2027-01-04 watch.csv")
       == refused(2, "--from is after --to")
 
@@ -320,10 +294,7 @@ test "the first and last times, and the largest numbers, have totals in the fart
   most = Int.max_value()
   (first, last) = ("0001-01-01T00:00Z", "9998-12-31T23:59:59.999999Z")
   with_tool(() => {
-    write_file(
-      "in",
-      "person,device,start,end,steps\nAnn,watch,{first},{first},{most}\nBo,watch,{last},{last},{most}",
-    )
+    write_file("in", "{csv_header}Ann,watch,{first},{first},{most}\nBo,watch,{last},{last},{most}")
     all_kept = "{most},0,0,0,{most}"
     expect run_command("--zone Etc/GMT+12 --desk-pace {most} in")
       == printed(["Ann,0000-12-31,{all_kept}", "Bo,9998-12-31,{all_kept}"])
@@ -335,7 +306,7 @@ test "the first and last times, and the largest numbers, have totals in the fart
 test "a name can't break the CSV or run as a formula" with scenarios {
   with_tool(() => {
     hour = "2027-01-04T09:00Z,2027-01-04T10:00Z"
-    write_file("in", "person,device,start,end,steps\n\"Li, Al\",watch,{hour},1\n=A1,watch,{hour},2")
+    write_file("in", "{csv_header}\"Li, Al\",watch,{hour},1\n=A1,watch,{hour},2")
     expect run_command("--zone UTC in")
       == printed([`"'=A1","2027-01-04","2","0","0","0","2"`, "\"Li, Al\",2027-01-04,1,0,0,0,1"])
   })
@@ -352,37 +323,26 @@ test "a walker has one total a day, however each export spells the name" with sc
   )
   with_tool(() => {
     walk = "2027-01-04T09:00Z,2027-01-04T10:00Z,3000"
-    write_file("in", "person,device,start,end,steps\n{name},watch,{walk}\n{respelled},phone,{walk}")
+    write_file("in", "{csv_header}{name},watch,{walk}\n{respelled},phone,{walk}")
     expect run_command("--zone UTC in") == printed(["{name},2027-01-04,3000,0,3000,0,6000"])
   })
 }
 
 test "a name that matches nothing gets one warning" with scenarios {
-  with_tool(() => {
+  with_examples(() => {
     result = run_command("--zone UTC --trust watch --travel travel.csv phone.csv")
     expect result.exit_code == 0
-    expect result.stderr.lines() == [
-      `daily-steps: warning: "Bo" has travel but no readings`,
-      `daily-steps: warning: "iphone" isn't in --trust, so it's trusted least`,
-    ]
+    expect result.stderr == warned(no_readings_warning("Bo")) + warned(untrusted_warning("iphone"))
   })
-}
-
-fn reset_warning(file: Str, line: Int) -> Text {
-  "daily-steps: warning: {file}: line {line}: this reading lasts more than 31 days, so check the"
-    + " device's clock\n"
 }
 
 test "a reading of 32 days is counted, with a warning" with scenarios {
   days = List.filled_by(32, day => time.date(samples.at("2026-12-04T00:00:00Z") + day * 24h))
   rows = days.map(date => "Ann,{date},100,100,0,0,100").join("\n")
   with_tool(() => {
-    write_file(
-      "reset.csv",
-      "person,device,start,end,steps\nAnn,watch,2026-12-04T00:00Z,2027-01-05T00:00Z,3200\n",
-    )
+    write_file("reset.csv", csv_export(["Ann,watch,2026-12-04T00:00Z,2027-01-05T00:00Z,3200"]))
     expect run_command("--zone Europe/London reset.csv")
-      == CommandResult { ..printed([rows]), stderr: reset_warning("reset.csv", 2) }
+      == printed([rows], [reset_warning("reset.csv", 2)])
   })
 }
 
@@ -398,10 +358,10 @@ fn export_lasting(lengths: [Length]) -> Text {
   end = samples.at("2027-01-04T09:00:00Z")
   rows = lengths.map(length => {
     start = "{time.Timestamp.of(end - length.duration + 2h)}".replace("Z", "+02:00")
-    "Ann,watch,{start},{end},100\n"
+    "Ann,watch,{start},{end},100"
   })
 
-  "person,device,start,end,steps\n{rows.join("")}"
+  csv_export(rows)
 }
 
 test "each file warns of just its first reading of over 31 days" (files: [List<Length>; 2])
@@ -411,7 +371,7 @@ test "each file warns of just its first reading of over 31 days" (files: [List<L
     for number, lengths in files {
       write_file("in{number}", export_lasting(lengths))
       if lengths.find_where(length => length.is_too_long) is some(index) {
-        warnings.add(reset_warning("in{number}", index + 2))
+        warnings.add(warned(reset_warning("in{number}", index + 2)))
       }
     }
 
@@ -424,8 +384,8 @@ test "each file warns of just its first reading of over 31 days" (files: [List<L
 }
 
 test "a mistake prints no totals" with scenarios {
-  with_tool(() => {
-    write_file("bad", "person,device,start,end,steps\nAnn,,,,")
+  with_examples(() => {
+    write_file("bad", "{csv_header}Ann,,,,")
     write_file("binary", [u8(255)])
     expect run_command("--zone UTC watch.csv bad") == refused(1, "bad: line 2: device is blank")
     expect run_command("--zone UTC binary").exit_code == 1
@@ -451,7 +411,7 @@ test "damaged input is read or refused" (position: u16, new_byte: u8?) {
 }
 
 test "a reader that goes away ends the tool with 141" with scenarios {
-  with_tool(() => {
+  with_examples(() => {
     process = start_command("--zone UTC watch.csv")
     process.close_output()
     expect process.wait_for_exit(1m) == 141

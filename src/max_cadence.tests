@@ -1,55 +1,21 @@
 // These tests run the real main with --max-cadence, on a simulated machine.
 import server/scenarios { CommandResult, run_command, write_file }
-import ./main
-
-fn with_tool(scene: fn()) { scenarios.run(main.main, autostart: false, () => scene()) }
-
-// Writes a.csv. Each reading is "person,device,start,end,steps", with times in January 2027.
-fn with_export(readings: [Str], scene: fn()) {
-  var export = "person,device,start,end,steps\n"
-  for reading in readings {
-    cells = reading.split(',').list()
-    export.add("{cells[0]},{cells[1]},2027-01-{cells[2]}Z,2027-01-{cells[3]}Z,{cells[4]}\n")
-  }
-
-  with_tool(() => {
-    write_file("a.csv", export)
-    scene()
-  })
+import ./command {
+  expect_totals, explain_header, limited_header, printed, refused, untrusted_warning, with_export,
+  with_tool,
 }
+import ./sample_files { apple_export, apple_record, fitbit_file }
 
-fn run(arguments: Str) -> CommandResult {
-  run_command("--zone Europe/London --max-cadence 300 {arguments}")
-}
+const limit = "--max-cadence 300"
 
-fn printed(rows: [Str]) -> CommandResult {
-  CommandResult {
-    stdout: "person,date,steps,prorated,overlap,duplicate,too_fast,recorded\n{rows.join("\n")}\n",
-  }
-}
+fn run(arguments: Str) -> CommandResult { run_command("--zone Europe/London {limit} {arguments}") }
 
-fn expect_totals(readings: [Str], totals: [Str]) {
-  with_export(readings, () => { expect run("a.csv") == printed(totals) })
-}
-
-const apple_export = """
-  <?xml version="1.0" encoding="UTF-8"?>
-  <HealthData locale="en_GB">
-   <Record type="HKQuantityTypeIdentifierStepCount" sourceName="iPhone" unit="count"
-    startDate="2027-01-04 09:00:00 +0000" endDate="2027-01-04 09:10:00 +0000" value="1000"/>
-   <Record type="HKQuantityTypeIdentifierStepCount" sourceName="Health" unit="count"
-    startDate="2027-01-04 19:00:00 +0000" endDate="2027-01-04 19:00:00 +0000" value="20000">
-    <MetadataEntry key="HKWasUserEntered" value="1"/>
-   </Record>
-  </HealthData>
-  """
-
-const fitbit_file = """
-  [
-    \{"dateTime": "01/04/27 09:00:00", "value": "300"},
-    \{"dateTime": "01/04/27 09:01:00", "value": "301"}
-  ]
-  """
+const typed_in = apple_record(
+  "2027-01-04 19:00:00 +0000",
+  "2027-01-04 19:00:00 +0000",
+  20000,
+  "Health",
+).replace("/>", `><MetadataEntry key="HKWasUserEntered" value="1"/></Record>`)
 
 const google_fit_file = """
   Start time,End time,Calories (kcal),Step count
@@ -58,26 +24,26 @@ const google_fit_file = """
   """
 
 test "the limit holds in every kind of file, and only if it's given" with scenarios {
-  warning = "daily-steps: warning: \"health\" isn't in --trust, so it's trusted least\n"
+  walk = apple_record("2027-01-04 09:00:00 +0000", "2027-01-04 09:10:00 +0000", 1000)
+  minutes = fitbit_file([("01/04/27 09:00:00", "300"), ("01/04/27 09:01:00", "301")])
+  warning = untrusted_warning("health")
   with_tool(() => {
-    write_file("uploads/Ann/export.xml", apple_export)
-    write_file("uploads/Bo/steps-2027-01-04.json", fitbit_file)
+    write_file("uploads/Ann/export.xml", apple_export([walk, typed_in]))
+    write_file("uploads/Bo/steps-2027-01-04.json", minutes)
     write_file("uploads/Cy/2027-01-04.csv", google_fit_file)
-    limited = printed([
+    limited: List<Str> = [
       "Ann,2027-01-04,1000,0,0,0,20000,21000",
       "Bo,2027-01-04,300,0,0,0,301,601",
       "Cy,2027-01-04,1500,0,0,0,4501,6001",
-    ])
-    expect run("--uploads uploads") == CommandResult { ..limited, stderr: warning }
+    ]
+    expect run("--uploads uploads") == printed(limited, [warning], limited_header)
 
-    unlimited = [
-      "person,date,steps,prorated,overlap,duplicate,recorded",
+    unlimited: List<Str> = [
       "Ann,2027-01-04,21000,0,0,0,21000",
       "Bo,2027-01-04,601,0,0,0,601",
       "Cy,2027-01-04,6001,0,0,0,6001",
     ]
-    expect run_command("--zone Europe/London --uploads uploads")
-      == CommandResult { stdout: "{unlimited.join("\n")}\n", stderr: warning }
+    expect run_command("--zone Europe/London --uploads uploads") == printed(unlimited, [warning])
   })
 }
 
@@ -96,6 +62,7 @@ test "one step over the limit is too fast" with scenarios {
       "Ann,2027-01-05,450,0,0,0,451,901",
       "Ann,2027-01-06,300,0,0,0,301,601",
     ],
+    limit,
   )
 }
 
@@ -109,6 +76,7 @@ test "false steps neither hide a walk nor show that a device was left behind" wi
       "Bo,phone,04T09:30,04T09:40,900",
     ],
     ["Ann,2027-01-04,3000,0,0,0,9000,12000", "Bo,2027-01-04,1000,0,900,0,5000,6900"],
+    limit,
   )
 }
 
@@ -118,22 +86,23 @@ const over_midnight: List<Str> = [
 
 test "a repeated upload of false steps is a duplicate" with scenarios {
   with_export(over_midnight, () => {
-    expect run("a.csv a.csv")
-      == printed(["Bo,2027-01-04,1000,0,0,3001,2001,6002", "Bo,2027-01-05,0,0,0,1000,1000,2000"])
+    expect run("a.csv a.csv") == printed(
+      ["Bo,2027-01-04,1000,0,0,3001,2001,6002", "Bo,2027-01-05,0,0,0,1000,1000,2000"],
+      header: limited_header,
+    )
   })
 }
 
 test "--explain shows false steps, cut at midnight" with scenarios {
   walk = "2027-01-04T09:00:00Z,2027-01-04T09:10:00Z,1000"
   (start, midnight, end) = ("2027-01-04T23:58:00Z", "2027-01-05T00:00:00Z", "2027-01-05T00:01:00Z")
-  rows = [
-    "person,date,device,fate,start,end,steps,reading_start,reading_end,reading_steps",
+  rows: List<Str> = [
     "Bo,2027-01-04,phone,whole,{walk},{walk}",
     "Bo,2027-01-04,phone,too_fast,{start},{midnight},2001,{start},{end},3001",
     "Bo,2027-01-05,phone,too_fast,{midnight},{end},1000,{start},{end},3001",
   ]
   with_export(over_midnight, () => {
-    expect run("--explain a.csv") == CommandResult { stdout: "{rows.join("\n")}\n" }
+    expect run("--explain a.csv") == printed(rows, header: explain_header)
   })
 }
 
@@ -141,6 +110,7 @@ test "readings within the limit are counted as usual" with scenarios {
   expect_totals(
     ["Ann,watch,04T09:00,04T09:30,3000", "Ann,phone,04T09:00,04T10:00,3600"],
     ["Ann,2027-01-04,3600,600,3000,0,0,6600"],
+    limit,
   )
 }
 
@@ -148,6 +118,7 @@ test "a device's false steps don't replace its own walk" with scenarios {
   expect_totals(
     ["Ann,watch,04T09:00,04T09:10,9000", "Ann,watch,04T09:00,{each("04T09:05", "04T09:10")},500"],
     ["Ann,2027-01-04,500,0,0,0,9000,9500"],
+    limit,
   )
 }
 
@@ -160,6 +131,7 @@ test "a summary of the day doesn't bring false steps back" with scenarios {
       "Ann,watch,04T00:00,05T00:00,{summary}",
     ],
     ["Ann,2027-01-04,1000,0,0,{summary},20000,{21000 + summary}"],
+    limit,
   )
 }
 
@@ -172,6 +144,7 @@ test "a day with fewer steps than its false ones replaces its walk, as any large
       "Ann,watch,04T00:00,05T00:00,15000",
     ],
     ["Ann,2027-01-04,15000,0,0,1000,20000,36000"],
+    limit,
   )
 }
 
@@ -191,6 +164,7 @@ test "false steps don't cancel a reading that's too small to hold them" with sce
       "Bo,2027-01-04,12000,0,0,0,20000,32000",
       "Cy,2027-01-04,12000,0,0,20000,20000,52000",
     ],
+    limit,
   )
 }
 
@@ -215,30 +189,30 @@ test "false steps are added up for a reading that has at least as many" with sce
       "Cy,2027-01-04,4999,0,0,0,5000,9999",
       "Di,2027-01-04,2500,0,0,1000,20000,23500",
     ],
+    limit,
   )
 }
 
 test "the limit is any whole number of at least 1" with scenarios {
   most = Int.max_value()
   with_export(["Ann,watch,04T09:00,04T09:00,{most}"], () => {
-    for limit in ["1", "{most - 1}"] {
-      expect run_command("--zone UTC --max-cadence {limit} a.csv")
-        == printed(["Ann,2027-01-04,0,0,0,0,{most},{most}"])
+    for cadence in ["1", "{most - 1}"] {
+      expect run_command("--zone UTC --max-cadence {cadence} a.csv")
+        == printed(["Ann,2027-01-04,0,0,0,0,{most},{most}"], header: limited_header)
     }
 
-    for limit in ["{most}", "{most}0", "+{most}0"] {
-      expect run_command("--zone UTC --max-cadence {limit} a.csv")
-        == printed(["Ann,2027-01-04,{most},0,0,0,0,{most}"])
+    for cadence in ["{most}", "{most}0", "+{most}0"] {
+      expect run_command("--zone UTC --max-cadence {cadence} a.csv")
+        == printed(["Ann,2027-01-04,{most},0,0,0,0,{most}"], header: limited_header)
     }
   })
 }
 
 test "any other limit is refused" with scenarios {
-  limit = each("0", "000", "-1", "-99999999999999999999", "2.5", "300.0", "3e2", "fast", "+", "''")
+  cadence =
+    each("0", "000", "-1", "-99999999999999999999", "2.5", "300.0", "3e2", "fast", "+", "''")
   with_export(over_midnight, () => {
-    expect run_command("--zone Europe/London --max-cadence {limit} a.csv") == CommandResult {
-      exit_code: 2,
-      stderr: "daily-steps: --max-cadence must be a whole number of at least 1\n",
-    }
+    expect run_command("--zone Europe/London --max-cadence {cadence} a.csv")
+      == refused(2, "--max-cadence must be a whole number of at least 1")
   })
 }

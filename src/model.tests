@@ -2,7 +2,11 @@
 // itself. The model is written from README.md and NOTES.md, and uses none of the program's code.
 import time
 import server/scenarios { CommandResult, run_command, write_file }
-import ./main
+import ./command {
+  limited_header, no_readings_warning, no_rows_warning, totals_header, untrusted_warning, warned,
+  with_tool, without_duplicates,
+}
+import ./sample_files { csv_export }
 
 // Time is counted in microseconds from the evening before London's clocks go back.
 const origin = Moment.from_seconds(1_792_872_000)  // 2026-10-24T20:00Z
@@ -338,12 +342,12 @@ fn expected_rows(person: Person, rows: [Row], flights: Flights, options: Options
 fn expected_warnings(rows: [Row], flights: Flights, options: Options) -> Text {
   var text = ""
   if flights.size > 0 and not rows.any(row => row.person == :ann) {
-    text.add("daily-steps: warning: \"ann\" has travel but no readings\n")
+    text.add(warned(no_readings_warning("ann")))
   }
 
   for device in Device.all.sorted_by(device => device.name) {
     if rows.any(row => row.device == device) and options.rank(device) == options.words().size {
-      text.add("daily-steps: warning: \"{device.name}\" isn't in --trust, so it's trusted least\n")
+      text.add(warned(untrusted_warning(device.name)))
     }
   }
 
@@ -353,20 +357,17 @@ fn expected_warnings(rows: [Row], flights: Flights, options: Options) -> Text {
 fn stamp(at: Int) -> Text { "{time.Timestamp.of(moment_of(at))}" }
 
 fn export_of(rows: [Row]) -> Text {
-  var export = "person,device,start,end,steps\n"
-  for row in rows {
+  csv_export(rows.map(row => {
     span = "{stamp(row.start)},{stamp(row.written_end)}"
-    export.add("{row.person.name},{row.device.name},{span},{row.steps}\n")
-  }
-
-  export
+    "{row.person.name},{row.device.name},{span},{row.steps}"
+  }))
 }
 
 // Writes the rows to the file "export", and Ann's flights to "travel".
 fn with_files(rows: [Row], flights: Flights, scene: fn()) {
   var travel = "person,since,zone\n"
   for arrival, place in flights { travel.add("ann,{stamp(arrival)},{place.zone}\n") }
-  scenarios.run(main.main, autostart: false, () => {
+  with_tool(() => {
     write_file("export", export_of(rows))
     write_file("travel", travel)
     scene()
@@ -374,8 +375,8 @@ fn with_files(rows: [Row], flights: Flights, scene: fn()) {
 }
 
 fn expect_model(rows: [Row], flights: Flights, options: Options) {
-  too_fast = if options.max_cadence is none { "" } else { "too_fast," }
-  expected = "person,date,steps,prorated,overlap,duplicate,{too_fast}recorded\n"
+  header = if options.max_cadence is none { totals_header } else { limited_header }
+  expected = "{header}\n"
     + expected_rows(:ann, rows.filter(row => row.person == :ann), flights, options)
     + expected_rows(:bo, rows.filter(row => row.person == :bo), Map(), options)
   with_files(rows, flights, () => {
@@ -475,14 +476,6 @@ test "hourly exports give at least half of the best believable count for each ho
   })
 }
 
-// Drops the two columns that count the duplicates, which are `duplicate` and `recorded`.
-fn without_duplicates(output: Str) -> List<Text> {
-  output.lines().map(line => {
-    cells = line.split(',').list()
-    (cells[..5] + cells[6..cells.size - 1]).join(",")
-  })
-}
-
 test "uploading everything again changes only the duplicates" (
   samples: List<Sample>,
   trip: List<Flight>,
@@ -572,24 +565,20 @@ test "--from and --to only leave rows out, and name each walker who has none lef
   ends: (October?, October?),
   explains: Bool,
 ) with scenarios {
-  command = options.arguments() + if explains { " --explain" } else { "" }
+  arguments = options.arguments() + if explains { " --explain" } else { "" }
   (first, last) = ("2026-10-{ends.0 else 10}", "2026-10-{ends.1 else 31}")
   from = if ends.0 is none { "" } else { "--from {first}" }
   to = if ends.1 is none { "" } else { "--to {last}" }
   with_files(samples.map(sample => sample.row()), flights_of(trip), () => {
-    whole = run_command(command)
-    limited = run_command("{command} {from} {to}")
+    whole = run_command(arguments)
+    limited = run_command("{arguments} {from} {to}")
     if first > last {
       expect limited.exit_code == 2 and limited.stdout == ""
     } else {
       lines = whole.stdout.lines()
       kept = lines[..1] + lines[1..].filter(line => first <= line.split(',').list()[1] <= last)
       vanished = Person.all.filter(person => has_row(lines, person) and not has_row(kept, person))
-      warnings = vanished.map(person => {
-        "daily-steps: warning: \"{person.name}\" has readings, but --from or --to leaves out all"
-          + " their rows\n"
-      })
-
+      warnings = vanished.map(person => warned(no_rows_warning(person.name)))
       expect limited == CommandResult {
         ..whole,
         stdout: "{kept.join("\n")}\n",

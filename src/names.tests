@@ -2,8 +2,9 @@
 import csv
 import random
 import server/scenarios { run_command, write_file }
+import ./command { with_tool }
 import ./input
-import ./main
+import ./sample_files { csv_export }
 
 // The spellings in a row are the same thing to a reader, and no two rows are.
 table Symbol | spellings: [Str] {
@@ -59,15 +60,14 @@ test "exports, travel and --trust agree on every spelling" (name: List<Symbol>, 
     with scenarios {
   typed = styles.map(style => spell(name, style))
   hour = "2027-01-04T20:00Z,2027-01-04T21:00Z"
-  export = [
-    "person,device,start,end,steps",
+  export = csv_export([
     "{typed[0]},{typed[1]},{hour},100",
     "{typed[2]},{typed[3]},{hour},100",
     "{typed[4]},phone,{hour},200",
-  ]
+  ])
 
-  scenarios.run(main.main, autostart: false, () => {
-    write_file("in", export.join("\n"))
+  with_tool(() => {
+    write_file("in", export)
     write_file("travel", "person,since,zone\n{typed[5]},,Asia/Tokyo")
     result = run_command("--zone UTC --travel travel --trust \"{typed[6]},phone\" in")
     expect result.exit_code == 0 and result.stderr == ""

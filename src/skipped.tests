@@ -1,22 +1,19 @@
 // These tests run the real main, and check that no file's steps go missing without a word.
 import file_details
 import server/scenarios { CommandResult, run_command, write_file }
+import ./command { printed, warned, with_tool }
 import ./exports
 import ./input
-import ./main
+import ./sample_files { apple_record, january_export }
 
 const fit_day = "Start time,End time,Step count\n10:00:00.000+00:00,10:15:00.000+00:00,1500\n"
 
-const own_export =
-  "person,device,start,end,steps\nAnn,watch,2027-01-04T12:00Z,2027-01-04T13:00Z,2000\n"
-
-const just_monday = CommandResult {
-  stdout: "person,date,steps,prorated,overlap,duplicate,recorded\nAnn,2027-01-04,1500,0,0,0,1500\n",
-}
+const own_export = january_export(["Ann,watch,04T12:00,04T13:00,2000"])
+const monday = "Ann,2027-01-04,1500,0,0,0,1500"
 
 // Ann also has a good file for Monday, so her folder gets no warning of its own.
 fn with_upload(name: Str, contents: [u8], scene: fn()) {
-  scenarios.run(main.main, autostart: false, () => {
+  with_tool(() => {
     write_file("uploads/Ann/2027-01-04.csv", fit_day)
     write_file("uploads/Ann/{name}", contents)
     scene()
@@ -28,7 +25,7 @@ fn run() -> CommandResult { run_command("--zone Europe/London --uploads uploads"
 fn expect_warning(name: Str, contents: [u8]) {
   with_upload(name, contents, () => {
     result = run()
-    expect result == CommandResult { ..just_monday, stderr: result.stderr }
+    expect result == CommandResult { ..printed([monday]), stderr: result.stderr }
     expect result.stderr.starts_with("daily-steps: warning: uploads/Ann/{name}: skipped, ")
     expect result.stderr.lines().size == 1
   })
@@ -62,7 +59,7 @@ test "a file that's named for a date needs a count, or both times" with scenario
 }
 
 fn expect_silence(name: Str, contents: [u8]) {
-  with_upload(name, contents, () => { expect run() == just_monday })
+  with_upload(name, contents, () => { expect run() == printed([monday]) })
 }
 
 test "a day without steps and the other CSV files get no warning" with scenarios {
@@ -85,10 +82,10 @@ test "no bytes in another CSV file stop the run" (contents: List<u8>) with scena
 }
 
 test "another CSV file that can't be read only gets a warning" with scenarios {
-  warning = "daily-steps: warning: uploads/Ann/notes.csv: skipped, since it can't be read\n"
+  warning = "uploads/Ann/notes.csv: skipped, since it can't be read"
   with_upload("notes.csv", "", () => {
     file_details.chmod("uploads/Ann/notes.csv", 0)
-    expect run() == CommandResult { ..just_monday, stderr: warning }
+    expect run() == printed([monday], [warning])
   })
 }
 
@@ -132,7 +129,8 @@ test "a Google Fit day is counted or named, whatever became of its name and its 
   expect_counted_or_named(mishap?.file else "2027-01-05.csv", contents)
 }
 
-const apple_export = """
+// This has each kind of markup that can come before a record.
+const commented_export = """
   <?xml version="1.0" encoding="UTF-8"?>
   <!-- Ann's export -->
   <!DOCTYPE HealthData [
@@ -142,8 +140,7 @@ const apple_export = """
   ]>
   <HealthData locale="en_GB">
   <!-- Tuesday --><?note?>
-  <Record type="HKQuantityTypeIdentifierStepCount" sourceName="iPhone"
-   startDate="2027-01-05 09:00:00 +0000" endDate="2027-01-05 09:10:00 +0000" value="1500"/>
+  {apple_record("2027-01-05 09:00:00 +0000", "2027-01-05 09:10:00 +0000", 1500)}
   </HealthData>
   """
 
@@ -156,31 +153,34 @@ fn expect_refusal(contents: [u8]) {
 }
 
 test "an Apple export whose first line has lost its last ? is refused" with scenarios {
-  expect_refusal(apple_export.replace(`"?>`, `">`).replace("<?note?>", each("", "<?note?>")))
+  expect_refusal(commented_export.replace(`"?>`, `">`).replace("<?note?>", each("", "<?note?>")))
 }
 
 test "an Apple export whose comment has lost its end is refused" with scenarios {
   last_word = each("export", "14", "nested.")
-  expect_refusal(apple_export.replace("{last_word} -->", last_word))
+  expect_refusal(commented_export.replace("{last_word} -->", last_word))
 }
 
 test "an XML file that ends before it says what it is gets a warning" with scenarios {
   expect_warning("export.xml", each(`<?xml version="1.0" enc`, "", "\u{0}\u{0}\u{0}", "<HealthDat"))
 }
 
-const apple_start_size = apple_export.cut_text("locale").0.size
+const apple_start_size = commented_export.cut_text("locale").0.size
 
 test "an Apple export is counted or named, whichever byte of its start is damaged" (
   position: u16,
   new_byte: u8?,
 ) with scenarios {
-  expect_counted_or_named("export.xml", damaged(apple_export, apple_start_size, position, new_byte))
+  expect_counted_or_named(
+    "export.xml",
+    damaged(commented_export, apple_start_size, position, new_byte),
+  )
 }
 
 test "an Apple export is counted or named, wherever it's cut off or wiped" (position: u16)
     with scenarios {
-  at = Int(position) % apple_export.size
-  (start, rest) = (apple_export[..at], apple_export[at..])
+  at = Int(position) % commented_export.size
+  (start, rest) = (commented_export[..at], commented_export[at..])
   zeros = "\u{0}".repeat(at)
   expect_counted_or_named("export.xml", each("{start}", "{start}{zeros}", "{zeros}{rest}"))
 }
@@ -190,7 +190,7 @@ test "an XML file that isn't text gets a warning" with scenarios {
 }
 
 test "an Apple export in UTF-16 is refused" with scenarios {
-  wide = apple_export.bytes.flat_map(byte => [byte, 0])
+  wide = commented_export.bytes.flat_map(byte => [byte, 0])
   expect_refusal(each(wide, concat([[u8(255), 254], wide])))
 }
 

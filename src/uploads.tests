@@ -2,36 +2,17 @@
 import file_details
 import system
 import server/scenarios { CommandResult, run_command, write_file }
-import ./main
+import ./command {
+  no_readings_warning, no_rows_warning, reset_warning, printed, refused, untrusted_warning,
+  with_tool,
+}
+import ./sample_files { apple_export, apple_record, csv_export, fitbit_file, january_export }
 
 const example = embed "../example/"
 const anns_export: [u8] = embed "../example/uploads/Ann/apple_health_export/export.xml"
-const header = "person,date,steps,prorated,overlap,duplicate,recorded\n"
-const ann_has_no_rows = `"Ann" has readings, but --from or --to leaves out all their rows`
-
-fn with_tool(scene: fn()) { scenarios.run(main.main, autostart: false, () => scene()) }
 
 fn run(options: Str = "") -> CommandResult {
   run_command("--zone Europe/London --uploads uploads {options}")
-}
-
-fn printed(rows: [Str], warnings: [Str] = []) -> CommandResult {
-  CommandResult {
-    stdout: header + rows.map(row => "{row}\n").join(""),
-    stderr: warnings.map(warning => "daily-steps: warning: {warning}\n").join(""),
-  }
-}
-
-fn refused(exit_code: Int, message: Str) -> CommandResult {
-  CommandResult { exit_code, stderr: "daily-steps: {message}\n" }
-}
-
-fn fitbit_file(minutes: [(Str, Str)]) -> Text {
-  objects = minutes.map(((at, value)) => {
-    "  \{\n    \"dateTime\" : \"{at}\",\n    \"value\" : \"{value}\"\n  }"
-  })
-
-  "[\n{objects.join(",\n")}\n]\n"
 }
 
 const one_minute = fitbit_file([("01/04/27 09:00:00", "100")])
@@ -48,18 +29,7 @@ test "the challenge in README.md runs" with scenarios {
   })
 }
 
-// Each record is a start, an end and a value. The first is on line 3.
-fn apple_file(records: [(Str, Str, Int)]) -> Text {
-  lines = records.map(((start, end, value)) => {
-    ` <Record type="HKQuantityTypeIdentifierStepCount" sourceName="iPhone" unit="count"`
-      + " startDate=\"{start}\" endDate=\"{end}\" value=\"{value}\"/>\n"
-  })
-
-  "<?xml version=\"1.0\" encoding=\"UTF-8\"?>\n<HealthData locale=\"en_GB\">\n{lines.join("")}"
-    + "</HealthData>\n"
-}
-
-const mondays_walk = ("2027-01-04 09:00:00 +0000", "2027-01-04 09:10:00 +0000", 900)
+const mondays_walk = apple_record("2027-01-04 09:00:00 +0000", "2027-01-04 09:10:00 +0000", 900)
 
 test "Apple's export is read, and the files that come with it aren't" with scenarios {
   folder = "uploads/Ann/apple_health_export"
@@ -68,7 +38,7 @@ test "Apple's export is read, and the files that come with it aren't" with scena
     write_file("{folder}/export.xml", anns_export)
     write_file("{folder}/export_cda.xml", clinical)
     write_file("{folder}/electrocardiograms/ecg_2027-01-04.csv", "Name,Ann\nRecorded Date\n")
-    write_file("uploads/Ann/.old/export.xml", apple_file([mondays_walk]))
+    write_file("uploads/Ann/.old/export.xml", apple_export([mondays_walk]))
     expect run() == printed([
       "Ann,2027-01-04,3600,600,3000,0,6600",
       "Ann,2027-01-05,121,0,0,121,242",
@@ -77,20 +47,17 @@ test "Apple's export is read, and the files that come with it aren't" with scena
 }
 
 test "a reading is a repeat, or a summary, of one in another kind of file" with scenarios {
-  old_export = [
-    "person,device,start,end,steps",
-    "ANN,iphone,2027-01-04T09:00Z,2027-01-04T09:10Z,900",
-    "ANN,Fitbit Watch,2027-01-05T00:00Z,2027-01-06T00:00Z,70",
-  ]
+  old_export =
+    january_export(["ANN,iphone,04T09:00,04T09:10,900", "ANN,Fitbit Watch,05T00:00,06T00:00,70"])
 
-  abroad = apple_file([
-    ("2027-01-04 04:00:00 -0500", "2027-01-04 04:10:00 -0500", 900),
-    ("2027-01-05 07:00:00 -0500", "2027-01-05 07:01:00 -0500", 120),
+  abroad = apple_export([
+    apple_record("2027-01-04 04:00:00 -0500", "2027-01-04 04:10:00 -0500", 900),
+    apple_record("2027-01-05 07:00:00 -0500", "2027-01-05 07:01:00 -0500", 120),
   ])
 
   with_tool(() => {
-    write_file("old.csv", old_export.join("\n"))
-    write_file("uploads/Ann/week 1/export.xml", apple_file([mondays_walk]))
+    write_file("old.csv", old_export)
+    write_file("uploads/Ann/week 1/export.xml", apple_export([mondays_walk]))
     write_file("uploads/Ann/week 2/exportar.xml", abroad)
     write_file("uploads/Ann/steps-2027-01-05.json", fitbit_file([("01/05/27 08:00:00", "70")]))
     expect run("old.csv")
@@ -101,7 +68,10 @@ test "a reading is a repeat, or a summary, of one in another kind of file" with 
 test "a cut-off export is refused, even outside the dates" with scenarios {
   with_tool(() => {
     write_file("uploads/Al/steps-2027-02-01.json", fitbit_file([("02/01/27 09:00:00", "100")]))
-    write_file("uploads/Ann/export.xml", apple_file([mondays_walk]).replace("</HealthData>\n", ""))
+    write_file(
+      "uploads/Ann/export.xml",
+      apple_export([mondays_walk]).replace("</HealthData>\n", ""),
+    )
     expect run("--from 2027-02-01")
       == refused(1, "uploads/Ann/export.xml: the XML is malformed: it ends before </HealthData>")
     expect run("--from 2027-01-05 --to 2027-01-04") == refused(2, "--from is after --to")
@@ -113,9 +83,9 @@ test "a cut-off export is refused, even outside the dates" with scenarios {
 }
 
 test "--to leaves out an upload's later days, and not the warnings" with scenarios {
-  tuesdays_walk = ("2027-01-05 09:00:00 +0000", "2027-01-05 09:10:00 +0000", 400)
+  tuesdays_walk = apple_record("2027-01-05 09:00:00 +0000", "2027-01-05 09:10:00 +0000", 400)
   with_tool(() => {
-    write_file("uploads/Ann/export.xml", apple_file([mondays_walk, tuesdays_walk]))
+    write_file("uploads/Ann/export.xml", apple_export([mondays_walk, tuesdays_walk]))
     write_file("uploads/Ann/week2.zip", "PK\n")
     write_file("uploads/Dee/notes.txt", "Sending it tomorrow.\n")
     warnings = [
@@ -128,18 +98,17 @@ test "--to leaves out an upload's later days, and not the warnings" with scenari
 }
 
 test "each of Apple's files warns of its first reading of over 31 days" with scenarios {
-  longest = ("2026-11-01 00:00:00 +0000", "2026-12-02 00:00:00 +0000", 0)
-  overlong = ("2026-11-01 00:00:00 +0000", "2026-12-02 00:00:01 +0000", 0)
-  advice = "this reading lasts more than 31 days, so check the device's clock"
+  longest = apple_record("2026-11-01 00:00:00 +0000", "2026-12-02 00:00:00 +0000", 0)
+  overlong = apple_record("2026-11-01 00:00:00 +0000", "2026-12-02 00:00:01 +0000", 0)
   with_tool(() => {
-    write_file("uploads/Ann/a.xml", apple_file([longest, overlong, overlong]))
-    write_file("uploads/Ann/b.xml", apple_file([overlong]))
+    write_file("uploads/Ann/a.xml", apple_export([longest, overlong, overlong]))
+    write_file("uploads/Ann/b.xml", apple_export([overlong]))
     expect run("--from 2027-01-01") == printed(
       [],
       [
-        "uploads/Ann/a.xml: line 4: {advice}",
-        "uploads/Ann/b.xml: line 3: {advice}",
-        ann_has_no_rows,
+        reset_warning("uploads/Ann/a.xml", 4),
+        reset_warning("uploads/Ann/b.xml", 3),
+        no_rows_warning("Ann"),
       ],
     )
   })
@@ -200,10 +169,7 @@ test "Google Fit's days fill the gaps in Fitbit's minutes" with scenarios {
 
 test "a name is spelled as in the CSV exports, or else as its first folder" with scenarios {
   with_tool(() => {
-    write_file(
-      "in",
-      "person,device,start,end,steps\naNN,watch,2027-01-04T12:00Z,2027-01-04T13:00Z,50",
-    )
+    write_file("in", january_export(["aNN,watch,04T12:00,04T13:00,50"]))
     write_file("uploads/ann/steps-1.json", one_minute)
     write_file("uploads/Ann/steps-1.json", one_minute)
     write_file("uploads/ANN /steps-1.json", "[]")
@@ -240,13 +206,13 @@ test "whatever may leave a walker uncounted gets one warning, whatever the dates
       "uploads/Bo.zip: skipped, since it's neither a walker's folder nor in one",
       "uploads/Dee: this folder has no readings",
       "uploads/steps-1.json: skipped, since it's neither a walker's folder nor in one",
-      `"Dee" has travel but no readings`,
-      `"fitbit watch" isn't in --trust, so it's trusted least`,
+      no_readings_warning("Dee"),
+      untrusted_warning("fitbit watch"),
     ]
 
     options = "--travel travel.csv --trust phone"
     expect run(options) == printed(["Ann,2027-01-04,100,0,0,0,100"], warnings)
-    expect run("{options} --from 2027-02-01") == printed([], warnings + [ann_has_no_rows])
+    expect run("{options} --from 2027-02-01") == printed([], warnings + [no_rows_warning("Ann")])
   })
 }
 
@@ -266,10 +232,9 @@ test "a bad upload prints no rows and no warnings, even outside the dates" with 
 }
 
 test "a walker's name can't be blank, and their steps must add up over all files" with scenarios {
-  most = "2027-01-04T12:00Z,2027-01-04T13:00Z,{Int.max_value()}"
   with_tool(() => {
     write_file("uploads/Ann/steps-1.json", one_minute)
-    write_file("in", "person,device,start,end,steps\nAnn,watch,{most}")
+    write_file("in", january_export(["Ann,watch,04T12:00,04T13:00,{Int.max_value()}"]))
     expect run("in")
       == refused(1, "uploads/Ann/steps-1.json: reading 1: this person has too many steps to add up")
 
