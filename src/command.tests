@@ -62,3 +62,9 @@ pub fn without_duplicates(output: Str) -> List<Text> {
     (cells[..5] + cells[6..cells.size - 1]).join(",")
   })
 }
+
+// Lists the person, the date and the steps, for each day that has any.
+pub fn steps_in(output: Str) -> List<Text> {
+  days = output.lines().map(line => line.split(',').list()[..3].join(","))
+  days.filter(day => not day.ends_with(",0"))
+}
