@@ -142,63 +142,6 @@ test "a quiet day's reading doesn't repeat its one walk" with scenarios {
   )
 }
 
-test "a watch's summary of the day doesn't cancel the phone's walk" with scenarios {
-  expect_totals(
-    [
-      "Ann,watch,04T08:00,04T09:00,3000",
-      "Ann,watch,04T09:00,04T17:00,0",
-      "Ann,phone,04T12:00,04T13:00,4000",
-      "Ann,watch,04T00:00,05T00:00,3000",
-    ],
-    ["Ann,2027-01-04,7000,0,0,3000,10000"],
-  )
-}
-
-test "a stale summary doesn't replace the walks, even if it's uploaded twice" with scenarios {
-  summary = "Ann,watch,04T00:00,05T00:00,3000"
-  expect_totals(
-    [
-      summary,
-      summary,
-      "Ann,watch,04T08:00,04T08:30,3000",
-      "Ann,watch,04T12:00,04T12:30,2500",
-      "Ann,watch,04T18:00,04T18:30,2800",
-    ],
-    ["Ann,2027-01-04,8300,0,0,6000,14300"],
-  )
-}
-
-test "a day with one step more than its walks replaces them, and a copy adds none" with scenarios {
-  walk = "Ann,watch,04T08:00,04T08:30,3000"
-  expect_totals(
-    [walk, walk, "Ann,watch,04T12:00,04T12:30,2500", "Ann,watch,04T00:00,05T00:00,5501"],
-    ["Ann,2027-01-04,5501,0,0,8500,14001"],
-  )
-}
-
-test "under a summary, an hour that was first exported in part counts whole" with scenarios {
-  expect_totals(
-    [
-      "Ann,watch,04T09:00,04T09:20,500",
-      "Ann,watch,04T09:00,04T10:00,3000",
-      "Ann,watch,04T14:00,04T15:00,2000",
-      "Ann,watch,04T00:00,05T00:00,5000",
-      "Ann,phone,04T18:00,04T18:15,1500",
-    ],
-    ["Ann,2027-01-04,6500,0,0,5500,12000"],
-  )
-}
-
-test "a summary's steps are shared among its days by time" with scenarios {
-  expect_totals(
-    [
-      "Ann,watch,04T12:00,05T12:00,4000", "Ann,watch,04T18:00,04T18:30,3000",
-      "Ann,watch,05T08:00,05T08:10,1000",
-    ],
-    ["Ann,2027-01-04,3000,0,0,2000,5000", "Ann,2027-01-05,1000,0,0,2000,3000"],
-  )
-}
-
 test "a watch that was taken off doesn't hide the phone's walk" with scenarios {
   (watch, phone, totals) = each(
     (31, 5000, "5000,0,31,0,5031"),

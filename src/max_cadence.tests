@@ -122,77 +122,6 @@ test "a device's false steps don't replace its own walk" with scenarios {
   )
 }
 
-test "a summary of the day doesn't bring false steps back" with scenarios {
-  summary = each(21000, 20000)
-  expect_totals(
-    [
-      "Ann,watch,04T09:00,04T09:10,1000",
-      "Ann,watch,04T19:00,04T19:00,20000",
-      "Ann,watch,04T00:00,05T00:00,{summary}",
-    ],
-    ["Ann,2027-01-04,1000,0,0,{summary},20000,{21000 + summary}"],
-    limit,
-  )
-}
-
-test "a day with fewer steps than its false ones replaces its walk, as any larger reading does"
-    with scenarios {
-  expect_totals(
-    [
-      "Ann,watch,04T09:00,04T09:10,1000",
-      "Ann,watch,04T19:00,04T19:00,20000",
-      "Ann,watch,04T00:00,05T00:00,15000",
-    ],
-    ["Ann,2027-01-04,15000,0,0,1000,20000,36000"],
-    limit,
-  )
-}
-
-test "false steps don't cancel a reading that's too small to hold them" with scenarios {
-  expect_totals(
-    [
-      "Ann,watch,04T09:00,04T09:10,1000",
-      "Ann,watch,04T09:05,04T09:05,20000",
-      "Bo,watch,04T00:00,05T00:00,12000",
-      "Bo,watch,04T09:05,04T09:05,20000",
-      "Cy,watch,04T00:00,05T00:00,12000",
-      "Cy,watch,04T09:05,04T09:05,20000",
-      "Cy,watch,04T08:00,04T12:00,20000",
-    ],
-    [
-      "Ann,2027-01-04,1000,0,0,0,20000,21000",
-      "Bo,2027-01-04,12000,0,0,0,20000,32000",
-      "Cy,2027-01-04,12000,0,0,20000,20000,52000",
-    ],
-    limit,
-  )
-}
-
-test "false steps are added up for a reading that has at least as many" with scenarios {
-  expect_totals(
-    [
-      "Ann,watch,04T08:00,04T08:10,1000",
-      "Ann,watch,04T09:05,04T09:05,5000",
-      "Ann,watch,04T00:00,05T00:00,6000",
-      "Bo,watch,04T09:05,04T09:05,5000",
-      "Bo,watch,04T00:00,05T00:00,5000",
-      "Cy,watch,04T09:05,04T09:05,5000",
-      "Cy,watch,04T00:00,05T00:00,4999",
-      "Di,watch,04T08:00,04T08:10,1000",
-      "Di,watch,04T09:05,04T09:05,20000",
-      "Di,watch,04T00:00,05T00:00,1000",
-      "Di,phone,04T12:00,04T12:15,1500",
-    ],
-    [
-      "Ann,2027-01-04,1000,0,0,6000,5000,12000",
-      "Bo,2027-01-04,0,0,0,5000,5000,10000",
-      "Cy,2027-01-04,4999,0,0,0,5000,9999",
-      "Di,2027-01-04,2500,0,0,1000,20000,23500",
-    ],
-    limit,
-  )
-}
-
 test "the limit is any whole number of at least 1" with scenarios {
   most = Int.max_value()
   with_export(["Ann,watch,04T09:00,04T09:00,{most}"], () => {

@@ -2,6 +2,7 @@
 import time
 import tzdata
 import zone { Zone }
+import ./duplicates
 import ./readings { Reading, Span, Steps }
 import ./trust { Trust }
 
@@ -20,6 +21,14 @@ pub fn zone_named(name: Str) -> Zone { tzdata.load(name) else panic("that's a zo
 
 pub const watch_first = Trust { devices: ["watch", "phone"], desk_pace: 30 }
 pub const at_most_300 = Trust { ..watch_first, max_cadence: 300 }
+
+// Lists the steps of the readings that aren't duplicates. Each row has the arguments of `reading`.
+pub fn originals(rows: [(Str, Int, Int, Int)], trust: Trust = watch_first) -> List<Int> {
+  readings = rows.map(((device, start, end, steps)) => reading(device, start, end, steps))
+  duplicates.mark(readings, trust)
+    .filter(upload => not upload.is_duplicate)
+    .map(upload => upload.reading.steps)
+}
 
 // Returns a file's next chunk and moves `offset` past it, as `io.File.next_at` does.
 pub fn next_chunk(file: [u8], edit offset: Int, size: Int) -> List<u8>? {
