@@ -43,6 +43,39 @@ test "an evening walk abroad counts on the walker's own date" with scenarios {
   })
 }
 
+test "a day may be long, repeated or skipped" with scenarios {
+  travel = [
+    "person,since,zone",
+    "Bo,2027-01-04T18:00Z,Pacific/Honolulu",
+    "Bo,,Asia/Tokyo",
+    "Cy,,Pacific/Pago_Pago",
+    "Cy,2027-01-05T10:00Z,Pacific/Kiritimati",
+    "Dee,,Europe/Paris",
+  ]
+
+  export = csv_export([
+    "Ann,watch,2026-10-24T23:00Z,2026-10-26T01:00Z,2600",
+    "Bo,watch,2027-01-04T14:00Z,2027-01-04T19:00Z,5000",
+    "Cy,watch,2027-01-05T09:00Z,2027-01-05T11:00Z,1001",
+  ])
+
+  rows: List<Str> = [
+    "Ann,2026-10-25,2500,2500,0,0,2500",
+    "Ann,2026-10-26,100,100,0,0,100",
+    "Bo,2027-01-04,2000,2000,0,0,2000",
+    "Bo,2027-01-05,3000,3000,0,0,3000",
+    "Cy,2027-01-04,501,501,0,0,501",
+    "Cy,2027-01-06,500,500,0,0,500",
+  ]
+
+  with_tool(() => {
+    write_file("travel.csv", travel.join("\n"))
+    write_file("a.csv", export)
+    expect run_command("--zone Europe/London --travel travel.csv a.csv")
+      == printed(rows, [no_readings_warning("Dee")])
+  })
+}
+
 test "--explain shows where each step went" with scenarios {
   (nine, ten, noon) = ("2027-01-04T09:00:00Z", "2027-01-04T10:00:00Z", "2027-01-04T12:00:00Z")
   (phone, watch) = ("{nine},{noon},1000", "{ten},{noon},500")
@@ -184,6 +217,49 @@ test "--trust and --desk-pace choose the device" with scenarios {
   })
 }
 
+test "a trusted device at the desk pace gives way, and an unlisted one may win" with scenarios {
+  readings: List<Str> = [
+    "Ann,watch,04T09:00,04T10:00,150",
+    "Ann,phone,04T09:00,04T10:00,100",
+    "Bo,watch,04T09:00,04T10:00,150",
+    "Bo,phone,04T09:00,04T10:00,101",
+    "Cy,ring,04T09:00,04T10:00,90",
+    "Cy,watch,04T09:00,04T10:00,80",
+  ]
+
+  rows: List<Str> = [
+    "Ann,2027-01-04,150,0,100,0,250",
+    "Bo,2027-01-04,101,0,150,0,251",
+    "Cy,2027-01-04,90,0,80,0,170",
+  ]
+
+  with_export(readings, () => {
+    expect run_command("--zone Europe/London --trust phone,watch --desk-pace 100 a.csv")
+      == printed(rows, [untrusted_warning("ring")])
+  })
+}
+
+test "--explain keeps to the dates, but readings outside them still count" with scenarios {
+  readings: List<Str> = [
+    "Ann,watch,04T23:30,05T00:00,1800",
+    "Ann,phone,04T23:00,05T01:00,2400",
+    "Bo,watch,04T09:00,04T10:00,500",
+  ]
+
+  gap = "2027-01-05T00:00:00Z,2027-01-05T01:00:00Z"
+  phone = "2027-01-04T23:00:00Z,2027-01-05T01:00:00Z,2400"
+  with_export(readings, () => {
+    expect run_command("--zone Europe/London --explain --from 2027-01-05 a.csv") == printed(
+      [
+        "Ann,2027-01-05,phone,prorated,{gap},400,{phone}",
+        "Ann,2027-01-05,phone,overlap,{gap},800,{phone}",
+      ],
+      [no_rows_warning("Bo")],
+      explain_header,
+    )
+  })
+}
+
 test "--from and --to keep the dates on each walker's clock" with scenarios {
   export = csv_export([
     "Ann,watch,2027-01-03T23:00Z,2027-01-03T23:30Z,1800",
@@ -271,6 +347,28 @@ test "a walker has one total a day, however each export spells the name" with sc
   })
 }
 
+test "walkers are sorted, spelled as they first were, and told apart by accents" with scenarios {
+  hour = "2027-01-04T09:00Z,2027-01-04T10:00Z"
+  export = csv_export([
+    "O'Neil,watch,{hour},3000",
+    "O’NEIL,WATCH,{hour},3000",
+    "\"Li, Al\",watch,{hour},700",
+    "\"li,  al\",phone,{hour},800",
+    "José,watch,{hour},200",
+    "Jose,watch,{hour},100",
+  ])
+
+  with_tool(() => {
+    write_file("a.csv", export)
+    expect run_command("--zone Europe/London a.csv") == printed([
+      "Jose,2027-01-04,100,0,0,0,100",
+      "José,2027-01-04,200,0,0,0,200",
+      "\"Li, Al\",2027-01-04,700,0,800,0,1500",
+      "O'Neil,2027-01-04,3000,0,0,3000,6000",
+    ])
+  })
+}
+
 test "a name that matches nothing gets one warning" with scenarios {
   with_examples(() => {
     result = run_command("--zone UTC --trust watch --travel travel.csv phone.csv")
@@ -340,6 +438,17 @@ test "a mistake prints no totals" with scenarios {
     for arguments in ["watch.csv", "--zone UTC", "--zone UTC --desk-pace=-1 watch.csv"] {
       expect run_command(arguments).exit_code == 2
     }
+  })
+}
+
+test "a later file that's bad or missing stops the whole run" with scenarios {
+  backwards = january_export(["Bo,watch,04T09:00,04T10:00,500", "Bo,watch,04T11:00,04T10:59,500"])
+  with_export(["Ann,watch,04T09:00,04T10:00,3000"], () => {
+    write_file("b.csv", backwards)
+    expect run_command("--zone Europe/London a.csv b.csv")
+      == refused(1, "b.csv: line 3: end is before start")
+    expect run_command("--zone Europe/London a.csv missing.csv")
+      == refused(2, "missing.csv: no such file or folder")
   })
 }
 

@@ -204,3 +204,30 @@ test "false steps are added up for a reading that has at least as many" with sce
     "--max-cadence 300",
   )
 }
+
+test "the totals follow each way of adding up for a summary" with scenarios {
+  expect_totals(
+    [
+      "Ann,watch,04T09:00,04T09:10,1000",
+      "Ann,watch,04T09:05,04T09:05,20000",
+      "Ann,watch,04T00:00,05T00:00,21000",
+      "Bo,watch,04T09:00,04T09:40,100",
+      "Bo,watch,04T09:20,04T10:00,200",
+      "Bo,watch,04T09:00,04T10:00,300",
+      "Cy,watch,04T09:05,04T09:05,5000",
+      "Cy,watch,04T09:00,04T10:00,5001",
+      "Cy,watch,04T00:00,05T00:00,3000",
+      "Cy,phone,04T12:00,04T12:15,1500",
+      "Di,watch,04T09:05,04T09:05,5000",
+      "Di,watch,04T09:05,04T09:05,9000",
+      "Di,watch,04T00:00,05T00:00,5000",
+    ],
+    [
+      "Ann,2027-01-04,1000,0,0,21000,20000,42000",
+      "Bo,2027-01-04,200,0,100,300,0,600",
+      "Cy,2027-01-04,6501,0,0,3000,5000,14501",
+      "Di,2027-01-04,0,0,0,10000,9000,19000",
+    ],
+    "--max-cadence 300",
+  )
+}

@@ -167,6 +167,24 @@ test "Google Fit's days fill the gaps in Fitbit's minutes" with scenarios {
   })
 }
 
+test "a Google Fit day may have a change of the clocks, and an archive beside it" with scenarios {
+  sunday = [
+    "Start time,End time,Step count",
+    "01:45:00.000+01:00,01:00:00.000+00:00,400",
+    "12:00:00.000+00:00,12:15:00.000+00:00,1000",
+    "23:45:00.000+00:00,00:00:00.000+00:00,300",
+  ]
+
+  with_tool(() => {
+    write_file("uploads/Cy/2026-10-25.csv", sunday.join("\n"))
+    write_file("uploads/Cy/takeout.tgz", "x\n")
+    expect run() == printed(
+      ["Cy,2026-10-25,1700,0,0,0,1700"],
+      ["uploads/Cy/takeout.tgz: skipped, so unzip it if you haven't"],
+    )
+  })
+}
+
 test "a name is spelled as in the CSV exports, or else as its first folder" with scenarios {
   with_tool(() => {
     write_file("in", january_export(["aNN,watch,04T12:00,04T13:00,50"]))
