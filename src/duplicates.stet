@@ -1,29 +1,29 @@
 // Finds the readings whose steps were uploaded more than once.
+import ./policy { Policy }
 import ./readings { Reading }
 import ./summaries { is_summary }
-import ./trust { Trust }
 
 pub data Upload { reading: Reading, is_duplicate: Bool }
 
 // This is true of exact copies, and also of an hour that was exported first in part and then whole.
 // A reading that's too fast neither replaces a walk nor repeats one.
-fn repeats(reading: Reading, original: Reading, trust: Trust) -> Bool {
-  claim result == is_included(reading, original, trust)
+fn repeats(reading: Reading, original: Reading, policy: Policy) -> Bool {
+  claim result == is_included(reading, original, policy)
 
   reading.device == original.device
     and original.span.covers(reading.span)
     and reading.steps <= original.steps
-    and trust.rejects(reading) == trust.rejects(original)
+    and policy.rejects(reading) == policy.rejects(original)
 }
 
 // Returns the readings in a new order. Of several exact copies, the first is the original.
-pub fn mark(readings: [Reading], trust: Trust) -> List<Upload> {
+pub fn mark(readings: [Reading], policy: Policy) -> List<Upload> {
   claim is_permutation(result.map(upload => upload.reading), readings)
-  claim duplicates_are_right(result, readings, trust)
-  claim originals_are_distinct(result, trust)
+  claim duplicates_are_right(result, readings, policy)
+  claim originals_are_distinct(result, policy)
 
   // This takes the readings that are too fast too, or their summary would bring their steps back.
-  all_summaries = summaries.find(readings, trust)
+  all_summaries = summaries.find(readings, policy)
 
   // In this order, an original comes before all that repeats it.
   sorted = readings.sorted_by(reading => {
@@ -44,18 +44,18 @@ pub fn mark(readings: [Reading], trust: Trust) -> List<Upload> {
         or upload.reading.span.end <= sorted[index - 1].span.start
     }
 
-    invariant originals_are_distinct(uploads, trust)
+    invariant originals_are_distinct(uploads, policy)
 
     open.retain(original => original.span.end > reading.span.start)
     is_duplicate =
-      all_summaries.has(reading) or open.any(original => repeats(reading, original, trust))
+      all_summaries.has(reading) or open.any(original => repeats(reading, original, policy))
     prove every earlier in 0..index {
       other = uploads[earlier].reading
-      other == sorted[earlier] and if is_included(other, reading, trust) { other == reading }
+      other == sorted[earlier] and if is_included(other, reading, policy) { other == reading }
     }
 
     prove every upload in uploads {
-      if not upload.is_duplicate and is_included(reading, upload.reading, trust) {
+      if not upload.is_duplicate and is_included(reading, upload.reading, policy) {
         open.has(upload.reading) and is_duplicate
       }
     }
@@ -68,40 +68,40 @@ pub fn mark(readings: [Reading], trust: Trust) -> List<Upload> {
 }
 
 // Only an upload that competes can be counted, or can show that a device was left behind.
-pub spec fn Upload.competes(self, trust: Trust) -> Bool {
-  not @is_duplicate and not trust.is_too_fast(@reading)
+pub spec fn Upload.competes(self, policy: Policy) -> Bool {
+  not @is_duplicate and not policy.is_too_fast(@reading)
 }
 
-pub spec fn originals_of(uploads: [Upload], trust: Trust) -> [Reading] {
-  uploads.filter(upload => upload.competes(trust)).map(upload => upload.reading)
+pub spec fn originals_of(uploads: [Upload], policy: Policy) -> [Reading] {
+  uploads.filter(upload => upload.competes(policy)).map(upload => upload.reading)
 }
 
 // The claims use this in place of `repeats`, so that a slip in that can't change them too.
-pub spec fn is_included(part: Reading, whole: Reading, trust: Trust) -> Bool {
+pub spec fn is_included(part: Reading, whole: Reading, policy: Policy) -> Bool {
   whole.device == part.device
     and whole.steps >= part.steps
     and whole.span.start <= part.span.start
     and whole.span.end >= part.span.end
-    and trust.is_too_fast(whole) == trust.is_too_fast(part)
+    and policy.is_too_fast(whole) == policy.is_too_fast(part)
 }
 
 // Every summary is a duplicate, and any other duplicate has an original.
-pub spec fn duplicates_are_right(uploads: [Upload], readings: [Reading], trust: Trust) -> Bool {
+pub spec fn duplicates_are_right(uploads: [Upload], readings: [Reading], policy: Policy) -> Bool {
   every upload in uploads {
-    if is_summary(readings, upload.reading, trust) {
+    if is_summary(readings, upload.reading, policy) {
       upload.is_duplicate
     } else if upload.is_duplicate {
       any other in uploads {
-        not other.is_duplicate and is_included(upload.reading, other.reading, trust)
+        not other.is_duplicate and is_included(upload.reading, other.reading, policy)
       }
     }
   }
 }
 
-pub spec fn originals_are_distinct(uploads: [Upload], trust: Trust) -> Bool {
+pub spec fn originals_are_distinct(uploads: [Upload], policy: Policy) -> Bool {
   every index, upload in uploads {
     every other_index, other in uploads {
-      if index != other_index and is_included(upload.reading, other.reading, trust) {
+      if index != other_index and is_included(upload.reading, other.reading, policy) {
         upload.is_duplicate or other.is_duplicate
       }
     }

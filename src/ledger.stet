@@ -10,11 +10,11 @@ import ./gaps { counted_during }
 import ./itinerary { Itinerary }
 import ./overlay { Overlay, Run, is_on_top }
 import ./period { Period }
+import ./policy { Policy, is_stray, preference_is_fair, strays_lose }
 import ./readings { Reading, Span, Steps }
 import ./rivals
 import ./summaries { is_summary }
 import ./timeline { Timeline }
-import ./trust { Trust, is_stray, preference_is_fair, strays_lose }
 
 // A reading that's kept in one piece is `whole`, and what's kept of one that was cut is `prorated`.
 pub table Fate | is_kept: Bool {
@@ -42,7 +42,7 @@ pub data Account { reading: Reading, parts: List<Part> }
 
 pub fn settle(
   readings: [Reading],
-  trust: Trust,
+  policy: Policy,
   itinerary: Itinerary,
   explained: Period? = none,
 ) -> Books {
@@ -57,20 +57,20 @@ pub fn settle(
 
   // A reading is discarded as a duplicate, all of it, exactly if it's a summary or one that stays
   // includes it. One that's too fast and one that isn't never include each other.
-  claim duplicates_are_right(uploads_of(accounts), readings, trust)
-  claim originals_are_distinct(uploads_of(accounts), trust)
+  claim duplicates_are_right(uploads_of(accounts), readings, policy)
+  claim originals_are_distinct(uploads_of(accounts), policy)
   claim every account in accounts { account.is_labeled() }
 
   // A reading that's too fast never keeps a step. Unless it's a duplicate, all of it is `too_fast`.
   claim every account in accounts {
-    if trust.is_too_fast(account.reading) { account.kept() == 0 }
+    if policy.is_too_fast(account.reading) { account.kept() == 0 }
   }
 
-  claim every account in accounts { account.is_judged(trust) }
+  claim every account in accounts { account.is_judged(policy) }
 
   // Each moment goes to the first reading that has it and competes, in the order of preference.
-  claim is_best_first(uploads_of(accounts), trust)
-  claim top_ones_keep(accounts, trust)
+  claim is_best_first(uploads_of(accounts), policy)
+  claim top_ones_keep(accounts, policy)
 
   // No moment is counted from two readings.
   claim every moment: Moment {
@@ -85,7 +85,7 @@ pub fn settle(
   // and nor is a reading that's too fast.
   claim every moment: Moment {
     every walk in readings {
-      if walk.steps > 0 and walk.span.has(moment) and is_believed(readings, walk, trust) {
+      if walk.steps > 0 and walk.span.has(moment) and is_believed(readings, walk, policy) {
         any chosen in accounts { chosen.keeps(moment) and chosen.reading.steps > 0 }
       }
     }
@@ -95,15 +95,15 @@ pub fn settle(
   // A duplicate is judged as the reading that it repeats, and any other as itself.
   claim every moment: Moment {
     every reading in readings {
-      if reading.span.has(moment) and is_believed(readings, reading, trust) {
+      if reading.span.has(moment) and is_believed(readings, reading, policy) {
         any original in readings {
-          is_included(reading, original, trust)
+          is_included(reading, original, policy)
             and is_fairly_counted(
               accounts,
-              trust,
+              policy,
               original,
               moment,
-              originals_of(uploads_of(accounts), trust),
+              originals_of(uploads_of(accounts), policy),
             )
         }
       }
@@ -114,13 +114,13 @@ pub fn settle(
   claim every walk in accounts {
     every stray in accounts {
       every moment: Moment {
-        if walk.competes(trust) and walk.reading.span.has(moment) and stray.keeps(moment) {
+        if walk.competes(policy) and walk.reading.span.has(moment) and stray.keeps(moment) {
           not is_stray(stray.reading, walk.reading)
         }
       }
     }
   } by {
-    strays_keep_out(accounts, trust)
+    strays_keep_out(accounts, policy)
   }
 
   // A reading never adds steps that lift those counted during its time above its own count.
@@ -144,33 +144,33 @@ pub fn settle(
       if part.fate == :whole { part.kept() == account.reading.steps }
     }
   } by {
-    whole_part_keeps_all(accounts, index, trust)
+    whole_part_keeps_all(accounts, index, policy)
   }
 
   // A walk keeps all its steps if every other reading in its time recorded nothing or is too fast.
   claim every index, walk in accounts {
-    if is_only_walk(accounts, index, trust) { walk.kept() == walk.reading.steps }
+    if is_only_walk(accounts, index, policy) { walk.kept() == walk.reading.steps }
   } by {
-    only_walk_is_no_summary(accounts, readings, index, trust)
-    only_walk_is_whole(accounts, index, trust)
+    only_walk_is_no_summary(accounts, readings, index, policy)
+    only_walk_is_whole(accounts, index, policy)
   }
 
-  uploads = best_first(readings, trust)
+  uploads = best_first(readings, policy)
   stack = Overlay(uploads.map(upload => upload.reading.span))
-  settled = settle_in_order(uploads, stack, trust, itinerary, explained)
+  settled = settle_in_order(uploads, stack, policy, itinerary, explained)
 
   prove settled.accounts.map(account => account.reading) == uploads.map(upload => upload.reading)
 
   // Whatever hides an upload comes before it in the list, and so may displace it.
   prove every moment: Moment {
     every index, upload in uploads {
-      if upload.competes(trust) and upload.reading.span.has(moment) {
+      if upload.competes(policy) and upload.reading.span.has(moment) {
         is_fairly_counted(
           settled.accounts,
-          trust,
+          policy,
           upload.reading,
           moment,
-          originals_of(uploads, trust),
+          originals_of(uploads, policy),
         )
       }
     }
@@ -186,7 +186,7 @@ pub fn settle(
       counted_during(settled.accounts, account.reading.span) - account.kept(),
     )
   } by {
-    only_earlier_ones_count(settled.accounts, index, trust)
+    only_earlier_ones_count(settled.accounts, index, policy)
   }
 
   settled
@@ -196,7 +196,7 @@ pub fn settle(
 fn settle_in_order(
   uploads: [Upload],
   stack: Overlay,
-  trust: Trust,
+  policy: Policy,
   itinerary: Itinerary,
   explained: Period?,
 ) -> Books {
@@ -204,7 +204,7 @@ fn settle_in_order(
 
   claim result.accounts.size == uploads.size
   claim every index, account in result.accounts {
-    account.is_cut_from(uploads[index], index, stack.spans, trust, itinerary)
+    account.is_cut_from(uploads[index], index, stack.spans, policy, itinerary)
   }
 
   claim are_limited(result.accounts)
@@ -213,7 +213,7 @@ fn settle_in_order(
   for index, upload in uploads {
     invariant settled.accounts.size == index and counted.edges == stack.edges
     invariant every at, done in settled.accounts {
-      done.is_cut_from(uploads[at], at, stack.spans, trust, itinerary)
+      done.is_cut_from(uploads[at], at, stack.spans, policy, itinerary)
     }
 
     // Each account so far is rightly limited, and `counted` has all that they keep.
@@ -222,7 +222,7 @@ fn settle_in_order(
       counted.until(edge) == settled.accounts.sum(done => gaps.kept_until(done, edge))
     }
 
-    var account = cut(upload, index, stack, trust, itinerary)
+    var account = cut(upload, index, stack, policy, itinerary)
     prove (account.parts[0].fate == :duplicate) == upload.is_duplicate
     proof gaps.during_is_a_difference(settled.accounts, upload.reading.span)
     spec before = account
@@ -238,48 +238,53 @@ fn settle_in_order(
 }
 
 // Readings that are too fast go last, and then duplicates, so they hide none that competes.
-fn best_first(readings: [Reading], trust: Trust) -> List<Upload> {
+fn best_first(readings: [Reading], policy: Policy) -> List<Upload> {
   claim is_permutation(result.map(upload => upload.reading), readings)
   claim every upload in result { readings.has(upload.reading) }
   claim every reading in readings {
-    is_summary(readings, reading, trust) or any upload in result {
-      not upload.is_duplicate and is_included(reading, upload.reading, trust)
+    is_summary(readings, reading, policy) or any upload in result {
+      not upload.is_duplicate and is_included(reading, upload.reading, policy)
     }
   }
 
-  claim duplicates_are_right(result, readings, trust) and originals_are_distinct(result, trust)
-  claim is_best_first(result, trust)
+  claim duplicates_are_right(result, readings, policy) and originals_are_distinct(result, policy)
+  claim is_best_first(result, policy)
   claim every index, upload in result {
     every earlier in 0..=index {
-      if upload.competes(trust) {
-        result[earlier].competes(trust)
-          and trust.may_displace(
+      if upload.competes(policy) {
+        result[earlier].competes(policy)
+          and policy.may_displace(
             result[earlier].reading,
             upload.reading,
-            originals_of(result, trust),
+            originals_of(result, policy),
           )
       }
     }
   } by {
-    preference_is_fair(trust, result[earlier].reading, upload.reading, originals_of(result, trust))
+    preference_is_fair(
+      policy,
+      result[earlier].reading,
+      upload.reading,
+      originals_of(result, policy),
+    )
   }
 
-  var uploads = duplicates.mark(readings, trust)
+  var uploads = duplicates.mark(readings, policy)
   originals = uploads
-    .filter(upload => not upload.is_duplicate and not trust.rejects(upload.reading))
+    .filter(upload => not upload.is_duplicate and not policy.rejects(upload.reading))
     .map(upload => upload.reading)
-  prove originals == originals_of(uploads, trust)
+  prove originals == originals_of(uploads, policy)
   outcounted = rivals.find_outcounted(originals)
   spec marked = uploads
-  uploads.sort_by(upload => (upload.is_duplicate, trust.preference(upload.reading, outcounted)))
+  uploads.sort_by(upload => (upload.is_duplicate, policy.preference(upload.reading, outcounted)))
   prove every upload in uploads {
-    not upload.competes(trust)
+    not upload.competes(policy)
       or outcounted.has(upload.reading)
-        == rivals.is_outcounted(originals_of(uploads, trust), upload.reading)
+        == rivals.is_outcounted(originals_of(uploads, policy), upload.reading)
   } by {
     rivals.order_is_ignored(
-      originals_of(uploads, trust),
-      originals_of(marked, trust),
+      originals_of(uploads, policy),
+      originals_of(marked, policy),
       upload.reading,
     )
   }
@@ -288,7 +293,13 @@ fn best_first(readings: [Reading], trust: Trust) -> List<Upload> {
 }
 
 // `index` is the upload's place in `stack`.
-fn cut(upload: Upload, index: Size, stack: Overlay, trust: Trust, itinerary: Itinerary) -> Account {
+fn cut(
+  upload: Upload,
+  index: Size,
+  stack: Overlay,
+  policy: Policy,
+  itinerary: Itinerary,
+) -> Account {
   require index < stack.spans.size, stack.spans[index] == upload.reading.span
 
   claim result.reading == upload.reading and result.is_balanced() and result.follows(itinerary)
@@ -299,15 +310,15 @@ fn cut(upload: Upload, index: Size, stack: Overlay, trust: Trust, itinerary: Iti
   }
 
   claim every part in result.parts {
-    (part.fate == :too_fast) == (not upload.is_duplicate and trust.is_too_fast(upload.reading))
+    (part.fate == :too_fast) == (not upload.is_duplicate and policy.is_too_fast(upload.reading))
   }
 
   claim every moment: Moment {
-    result.keeps(moment) == (upload.competes(trust) and is_on_top(stack.spans, index, moment))
+    result.keeps(moment) == (upload.competes(policy) and is_on_top(stack.spans, index, moment))
   }
 
   reading = upload.reading
-  is_too_fast = trust.rejects(reading)
+  is_too_fast = policy.rejects(reading)
   var parts = List<Part>(), start = reading.span.start
   while start < reading.span.end {
     // The shares so far add up to the running count, which ends at the reading's steps.
@@ -315,7 +326,7 @@ fn cut(upload: Upload, index: Size, stack: Overlay, trust: Trust, itinerary: Iti
 
     invariant every moment: Moment {
       Account { reading, parts }.keeps(moment)
-        == (moment < start and upload.competes(trust) and is_on_top(stack.spans, index, moment))
+        == (moment < start and upload.competes(policy) and is_on_top(stack.spans, index, moment))
     }
 
     invariant Account { reading, parts }.is_cut_fairly()
@@ -323,7 +334,7 @@ fn cut(upload: Upload, index: Size, stack: Overlay, trust: Trust, itinerary: Iti
     invariant if parts.size > 0 and start < reading.span.end {
       parts[parts.size - 1].day != itinerary.day_at(start)
         or parts[parts.size - 1].fate.is_kept
-          != (upload.competes(trust) and is_on_top(stack.spans, index, start))
+          != (upload.competes(policy) and is_on_top(stack.spans, index, start))
     }
 
     today = itinerary.day_from(start)
@@ -358,7 +369,7 @@ spec fn Account.is_cut_from(
   upload: Upload,
   index: Int,
   spans: [Span],
-  trust: Trust,
+  policy: Policy,
   itinerary: Itinerary,
 ) -> Bool {
   @reading == upload.reading
@@ -367,9 +378,9 @@ spec fn Account.is_cut_from(
     and @follows(itinerary)
     and @is_cut_exactly()
     and @is_labeled()
-    and @is_judged(trust)
+    and @is_judged(policy)
     and every moment: Moment {
-      @keeps(moment) == (upload.competes(trust) and is_on_top(spans, index, moment))
+      @keeps(moment) == (upload.competes(policy) and is_on_top(spans, index, moment))
     }
 }
 
@@ -440,18 +451,18 @@ pub spec fn Account.is_duplicate(self) -> Bool {
 }
 
 // A reading is too fast as a whole, or not at all.
-pub spec fn Account.is_judged(self, trust: Trust) -> Bool {
+pub spec fn Account.is_judged(self, policy: Policy) -> Bool {
   every part in @parts {
-    (part.fate == :too_fast) == (trust.is_too_fast(@reading) and not @is_duplicate())
+    (part.fate == :too_fast) == (policy.is_too_fast(@reading) and not @is_duplicate())
   }
 }
 
-pub spec fn Account.competes(self, trust: Trust) -> Bool {
-  not @is_duplicate() and not trust.is_too_fast(@reading)
+pub spec fn Account.competes(self, policy: Policy) -> Bool {
+  not @is_duplicate() and not policy.is_too_fast(@reading)
 }
 
-spec fn is_believed(readings: [Reading], reading: Reading, trust: Trust) -> Bool {
-  not is_summary(readings, reading, trust) and not trust.is_too_fast(reading)
+spec fn is_believed(readings: [Reading], reading: Reading, policy: Policy) -> Bool {
+  not is_summary(readings, reading, policy) and not policy.is_too_fast(reading)
 }
 
 pub spec fn uploads_of(accounts: [Account]) -> [Upload] {
@@ -462,24 +473,24 @@ pub spec fn spans_of(accounts: [Account]) -> [Span] {
   accounts.map(account => account.reading.span)
 }
 
-pub spec fn top_ones_keep(accounts: [Account], trust: Trust) -> Bool {
+pub spec fn top_ones_keep(accounts: [Account], policy: Policy) -> Bool {
   every index, account in accounts {
     every moment: Moment {
       account.keeps(moment)
-        == (account.competes(trust) and is_on_top(spans_of(accounts), index, moment))
+        == (account.competes(policy) and is_on_top(spans_of(accounts), index, moment))
     }
   }
 }
 
-pub spec fn is_best_first(uploads: [Upload], trust: Trust) -> Bool {
+pub spec fn is_best_first(uploads: [Upload], policy: Policy) -> Bool {
   every later in 0..uploads.size {
     every earlier in 0..later {
       uploads[later].is_duplicate
         or (not uploads[earlier].is_duplicate
-          and trust.prefers(
+          and policy.prefers(
             uploads[earlier].reading,
             uploads[later].reading,
-            originals_of(uploads, trust),
+            originals_of(uploads, policy),
           ))
     }
   }
@@ -492,10 +503,10 @@ pub spec fn Account.keeps(self, moment: Moment) -> Bool {
 }
 
 // A reading that's too fast is no obstacle, unless the walk could hold all its steps.
-spec fn is_only_walk(accounts: [Account], index: Int, trust: Trust) -> Bool {
+spec fn is_only_walk(accounts: [Account], index: Int, policy: Policy) -> Bool {
   if not (0 <= index < accounts.size) { return false }
   walk = accounts[index].reading
-  not trust.is_too_fast(walk) and every other_index, account in accounts {
+  not policy.is_too_fast(walk) and every other_index, account in accounts {
     other = account.reading
     is_part = other.device == walk.device
       and walk.span.covers(other.span)
@@ -505,18 +516,18 @@ spec fn is_only_walk(accounts: [Account], index: Int, trust: Trust) -> Bool {
       or other.steps == 0
       or other.span.end <= walk.span.start
       or walk.span.end <= other.span.start
-      or (trust.is_too_fast(other) and not is_part)
+      or (policy.is_too_fast(other) and not is_part)
   }
 }
 
 spec fn is_fairly_counted(
   accounts: [Account],
-  trust: Trust,
+  policy: Policy,
   rival: Reading,
   moment: Moment,
   originals: [Reading],
 ) -> Bool {
   any chosen in accounts {
-    chosen.keeps(moment) and trust.may_displace(chosen.reading, rival, originals)
+    chosen.keeps(moment) and policy.may_displace(chosen.reading, rival, originals)
   }
 }

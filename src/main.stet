@@ -9,11 +9,11 @@ import ./input { BadInput }
 import ./ledger
 import ./names
 import ./period { Period }
+import ./policy { Cadence, Policy }
 import ./readings { Steps }
 import ./report
 import ./totals
 import ./travel { Travel }
-import ./trust { Cadence, Trust }
 import ./uploads
 
 // Turns overlapping phone and watch exports into one step count per person per day.
@@ -63,7 +63,7 @@ fn run(options: Options) {
 
   home = tzdata.load(options.zone)
     else fail Failure.bad_argument("--zone must name a time zone, such as Europe/London")
-  trust = parse_trust(options)
+  policy = parse_policy(options)
   period = parse_period(options)
   var exports = Exports(), travel = Travel(home)
   if options.travel is some(file) { read_file(file, text => travel.add(text)) }
@@ -78,19 +78,19 @@ fn run(options: Options) {
 
   if options.uploads is some(folder) { warnings.append(read_uploads(folder, edit exports)) }
   for warning in warnings { warn(warning) }
-  warn_of_unmatched_names(exports, travel, trust)
+  warn_of_unmatched_names(exports, travel, policy)
 
-  has_limit = trust.max_cadence is not none
+  has_limit = policy.max_cadence is not none
   io.with_stdout(print => {
     print(if options.explain { report.ledger_header } else { report.totals_header(has_limit) })
     for person in exports.walkers.keys().sorted() {
       walker = exports.walkers[person]
       itinerary = travel.itinerary_of(person)
       rows = if options.explain {
-        settled = ledger.settle(walker.readings, trust, itinerary, explained: period)
+        settled = ledger.settle(walker.readings, policy, itinerary, explained: period)
         report.ledger_rows(walker.name, settled.entries)
       } else {
-        days = totals.by_day(walker.readings, trust, itinerary)
+        days = totals.by_day(walker.readings, policy, itinerary)
         report.totals_rows(walker.name, days, period, has_limit)
       }
 
@@ -105,10 +105,10 @@ fn run(options: Options) {
   }
 }
 
-fn parse_trust(options: Options) -> Trust {
-  devices = options.trust.split(',').map(word => names.key(word))
-  if devices.has("") { fail Failure.bad_argument("--trust has a blank device") }
-  Trust { devices, desk_pace: options.desk_pace, max_cadence: parse_max_cadence(options) }
+fn parse_policy(options: Options) -> Policy {
+  trusted = options.trust.split(',').map(word => names.key(word))
+  if trusted.has("") { fail Failure.bad_argument("--trust has a blank device") }
+  Policy { trusted, desk_pace: options.desk_pace, max_cadence: parse_max_cadence(options) }
 }
 
 fn parse_max_cadence(options: Options) -> Cadence? {
@@ -133,7 +133,7 @@ fn parse_period(options: Options) -> Period {
 }
 
 // A misspelled name would otherwise change the totals without a sign.
-fn warn_of_unmatched_names(exports: Exports, travel: Travel, trust: Trust) {
+fn warn_of_unmatched_names(exports: Exports, travel: Travel, policy: Policy) {
   for person, traveler in travel.travelers {
     if not exports.walkers.has(person) { warn("\"{traveler.name}\" has travel but no readings") }
   }
@@ -144,7 +144,7 @@ fn warn_of_unmatched_names(exports: Exports, travel: Travel, trust: Trust) {
   }
 
   for device in devices.keys().sorted() {
-    if not trust.lists(device) { warn("\"{device}\" isn't in --trust, so it's trusted least") }
+    if not policy.lists(device) { warn("\"{device}\" isn't in --trust, so it's trusted least") }
   }
 }
 

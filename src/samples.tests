@@ -3,8 +3,8 @@ import time
 import tzdata
 import zone { Zone }
 import ./duplicates
+import ./policy { Policy }
 import ./readings { Reading, Span, Steps }
-import ./trust { Trust }
 
 pub fn at(timestamp: Str) -> Moment { time.parse(timestamp) else panic("that's a timestamp") }
 
@@ -19,13 +19,13 @@ pub fn reading(device: Str, start: Int, end: Int, steps: Steps) -> Reading {
 
 pub fn zone_named(name: Str) -> Zone { tzdata.load(name) else panic("that's a zone") }
 
-pub const watch_first = Trust { devices: ["watch", "phone"], desk_pace: 30 }
-pub const at_most_300 = Trust { ..watch_first, max_cadence: 300 }
+pub const watch_first = Policy { trusted: ["watch", "phone"], desk_pace: 30 }
+pub const at_most_300 = Policy { ..watch_first, max_cadence: 300 }
 
 // Lists the steps of the readings that aren't duplicates. Each row has the arguments of `reading`.
-pub fn originals(rows: [(Str, Int, Int, Int)], trust: Trust = watch_first) -> List<Int> {
+pub fn originals(rows: [(Str, Int, Int, Int)], policy: Policy = watch_first) -> List<Int> {
   readings = rows.map(((device, start, end, steps)) => reading(device, start, end, steps))
-  duplicates.mark(readings, trust)
+  duplicates.mark(readings, policy)
     .filter(upload => not upload.is_duplicate)
     .map(upload => upload.reading.steps)
 }

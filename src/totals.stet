@@ -5,8 +5,8 @@ import time { DayNumber }
 import ./books { Books }
 import ./itinerary { Itinerary }
 import ./ledger { Account, Fate, Part }
+import ./policy { Policy }
 import ./readings { Reading, steps_until }
-import ./trust { Trust }
 
 pub data DayTotal {
   day: DayNumber,
@@ -19,7 +19,7 @@ pub data DayTotal {
 
 pub fn DayTotal.recorded(self) -> Int { @kept + @overlap + @duplicate + @too_fast }
 
-pub fn by_day(readings: [Reading], trust: Trust, itinerary: Itinerary) -> List<DayTotal> {
+pub fn by_day(readings: [Reading], policy: Policy, itinerary: Itinerary) -> List<DayTotal> {
   // No step is lost or made up.
   claim result.sum(total => total.kept + total.overlap + total.duplicate + total.too_fast)
     == readings.sum(reading => reading.steps)
@@ -27,10 +27,10 @@ pub fn by_day(readings: [Reading], trust: Trust, itinerary: Itinerary) -> List<D
   // No date has two totals, and each column is what the ledger has on that date.
   claim are_in_order(result)
   claim every total in result {
-    total.adds_up(ledger.settle(readings, trust, itinerary).accounts)
+    total.adds_up(ledger.settle(readings, policy, itinerary).accounts)
   }
 
-  // Each date accounts for just the steps that fell on it, whatever the trust and the ledger.
+  // Each date accounts for just the steps that fell on it, whatever the policy and the ledger.
   claim every total in result {
     total.recorded() == readings.sum(reading => recorded_on(reading, itinerary, total.day))
   }
@@ -41,7 +41,7 @@ pub fn by_day(readings: [Reading], trust: Trust, itinerary: Itinerary) -> List<D
       == readings.any(reading => touches(reading, itinerary, day))
   }
 
-  settled = ledger.settle(readings, trust, itinerary)
+  settled = ledger.settle(readings, policy, itinerary)
   spec accounts = settled.accounts
   proof ledger_covers_readings(accounts, readings, itinerary)
   prove every day: DayNumber {

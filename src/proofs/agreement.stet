@@ -3,10 +3,10 @@ import ../duplicates { duplicates_are_right, is_included, originals_are_distinct
 import ../gaps { counted_during, is_limited }
 import ../itinerary { Itinerary }
 import ../ledger { Account, is_best_first, spans_of, top_ones_keep, uploads_of }
+import ../policy { Policy }
 import ../readings { Reading }
 import ../rivals
 import ../summaries { adds_nothing, is_repeat, is_summary }
-import ../trust { Trust }
 
 pub spec fn stays(accounts: [Account], index: Int) -> Bool {
   0 <= index < accounts.size and not accounts[index].is_duplicate()
@@ -16,12 +16,13 @@ pub spec fn readings_of(accounts: [Account]) -> [Reading] {
   accounts.map(account => account.reading)
 }
 
-spec fn is_ranked(accounts: [Account], trust: Trust) -> Bool {
-  originals_are_distinct(uploads_of(accounts), trust) and is_best_first(uploads_of(accounts), trust)
+spec fn is_ranked(accounts: [Account], policy: Policy) -> Bool {
+  originals_are_distinct(uploads_of(accounts), policy)
+    and is_best_first(uploads_of(accounts), policy)
 }
 
-spec fn originals_in(accounts: [Account], trust: Trust) -> [Reading] {
-  originals_of(uploads_of(accounts), trust)
+spec fn originals_in(accounts: [Account], policy: Policy) -> [Reading] {
+  originals_of(uploads_of(accounts), policy)
 }
 
 // Every reading that stays in `a` also stays in `b`.
@@ -33,10 +34,10 @@ pub spec fn stay_in(a: [Account], b: [Account]) -> Bool {
   }
 }
 
-pub spec fn is_marked(accounts: [Account], readings: [Reading], trust: Trust) -> Bool {
+pub spec fn is_marked(accounts: [Account], readings: [Reading], policy: Policy) -> Bool {
   is_permutation(readings_of(accounts), readings)
-    and duplicates_are_right(uploads_of(accounts), readings, trust)
-    and originals_are_distinct(uploads_of(accounts), trust)
+    and duplicates_are_right(uploads_of(accounts), readings, policy)
+    and originals_are_distinct(uploads_of(accounts), policy)
 }
 
 spec fn is_cut(account: Account, itinerary: Itinerary) -> Bool {
@@ -46,12 +47,12 @@ spec fn is_cut(account: Account, itinerary: Itinerary) -> Bool {
     and account.is_labeled()
 }
 
-pub spec fn is_settled(accounts: [Account], trust: Trust, itinerary: Itinerary) -> Bool {
-  is_ranked(accounts, trust)
-    and top_ones_keep(accounts, trust)
+pub spec fn is_settled(accounts: [Account], policy: Policy, itinerary: Itinerary) -> Bool {
+  is_ranked(accounts, policy)
+    and top_ones_keep(accounts, policy)
     and every index, account in accounts {
       is_cut(account, itinerary)
-        and account.is_judged(trust)
+        and account.is_judged(policy)
         and is_limited(account, counted_during(accounts[..index], account.reading.span))
     }
 }
@@ -61,10 +62,10 @@ pub proof fn ledgers_agree(
   a: [Account],
   b: [Account],
   count: Int,
-  trust: Trust,
+  policy: Policy,
   itinerary: Itinerary,
 ) {
-  require is_settled(a, trust, itinerary), is_settled(b, trust, itinerary)
+  require is_settled(a, policy, itinerary), is_settled(b, policy, itinerary)
   require stay_in(a, b), stay_in(b, a)
   require count >= 0
 
@@ -74,33 +75,33 @@ pub proof fn ledgers_agree(
 
   if count == 0 { return }
   index = count - 1
-  ledgers_agree(a, b, index, trust, itinerary)
+  ledgers_agree(a, b, index, policy, itinerary)
 
   // If either ledger has another reading that stays, both have the same one.
-  same_reading_is_next(a, b, index, trust)
-  same_reading_is_next(b, a, index, trust)
+  same_reading_is_next(a, b, index, policy)
+  same_reading_is_next(b, a, index, policy)
   if stays(a, index) {
-    those_before_stay(a, index, trust)
-    same_moments_are_kept(a, b, index, trust)
+    those_before_stay(a, index, policy)
+    same_moments_are_kept(a, b, index, policy)
     accounts_agree(
       a[index],
       b[index],
       counted_during(a[..index], a[index].reading.span),
-      trust,
+      policy,
       itinerary,
     )
   }
 }
 
-proof fn those_before_stay(accounts: [Account], index: Int, trust: Trust) {
-  require is_ranked(accounts, trust), stays(accounts, index)
+proof fn those_before_stay(accounts: [Account], index: Int, policy: Policy) {
+  require is_ranked(accounts, policy), stays(accounts, index)
 
   claim every earlier in 0..index {
     stays(accounts, earlier)
-      and trust.prefers(
+      and policy.prefers(
         accounts[earlier].reading,
         accounts[index].reading,
-        originals_in(accounts, trust),
+        originals_in(accounts, policy),
       )
       and accounts[earlier].reading != accounts[index].reading
   }
@@ -112,26 +113,26 @@ proof fn original_is_found(
   own: [Reading],
   others: [Reading],
   reading: Reading,
-  trust: Trust,
+  policy: Policy,
 ) {
-  require is_marked(accounts, own, trust),
-    adds_nothing(own, others, trust),
-    adds_nothing(others, own, trust)
-  require others.has(reading), not is_summary(others, reading, trust)
+  require is_marked(accounts, own, policy),
+    adds_nothing(own, others, policy),
+    adds_nothing(others, own, policy)
+  require others.has(reading), not is_summary(others, reading, policy)
 
   claim any at in 0..accounts.size {
-    stays(accounts, at) and is_included(reading, accounts[at].reading, trust)
+    stays(accounts, at) and is_included(reading, accounts[at].reading, policy)
   }
 
-  summaries.summaries_agree(own, others, reading, trust)
-  if own.first_where(other => is_repeat(reading, other, others + own, trust)) is some(other) {
-    if is_summary(own, other, trust) {
-      summaries.repeat_of_a_summary_is_one(own, reading, other, trust)
+  summaries.summaries_agree(own, others, reading, policy)
+  if own.first_where(other => is_repeat(reading, other, others + own, policy)) is some(other) {
+    if is_summary(own, other, policy) {
+      summaries.repeat_of_a_summary_is_one(own, reading, other, policy)
     }
 
-    prove not is_summary(own, other, trust) and is_included(reading, other, trust)
+    prove not is_summary(own, other, policy) and is_included(reading, other, policy)
     prove any at in 0..accounts.size {
-      stays(accounts, at) and is_included(other, accounts[at].reading, trust)
+      stays(accounts, at) and is_included(other, accounts[at].reading, policy)
     }
   }
 }
@@ -142,10 +143,10 @@ pub proof fn same_ones_stay(
   own: [Reading],
   b: [Account],
   others: [Reading],
-  trust: Trust,
+  policy: Policy,
 ) {
-  require is_marked(a, own, trust), is_marked(b, others, trust)
-  require adds_nothing(own, others, trust), adds_nothing(others, own, trust)
+  require is_marked(a, own, policy), is_marked(b, others, policy)
+  require adds_nothing(own, others, policy), adds_nothing(others, own, policy)
 
   claim stay_in(a, b)
 
@@ -154,55 +155,56 @@ pub proof fn same_ones_stay(
       any at in 0..b.size { stays(b, at) and b[at].reading == a[index].reading }
     }
   } by {
-    original_is_found(b, others, own, uploads_of(a)[index].reading, trust)
+    original_is_found(b, others, own, uploads_of(a)[index].reading, policy)
     prove every at in 0..b.size {
-      if stays(b, at) and is_included(a[index].reading, b[at].reading, trust) {
+      if stays(b, at) and is_included(a[index].reading, b[at].reading, policy) {
         b[at].reading == a[index].reading
       }
     } by {
-      original_is_found(a, own, others, uploads_of(b)[at].reading, trust)
+      original_is_found(a, own, others, uploads_of(b)[at].reading, policy)
     }
   }
 }
 
 // Each ledger has each reading that stays just once, so the same ones are outcounted.
-proof fn same_ones_are_outcounted(a: [Account], b: [Account], trust: Trust) {
-  require originals_are_distinct(uploads_of(a), trust), originals_are_distinct(uploads_of(b), trust)
+proof fn same_ones_are_outcounted(a: [Account], b: [Account], policy: Policy) {
+  require originals_are_distinct(uploads_of(a), policy),
+    originals_are_distinct(uploads_of(b), policy)
   require stay_in(a, b), stay_in(b, a)
 
   claim every reading: Reading {
-    rivals.is_outcounted(originals_in(a, trust), reading)
-      == rivals.is_outcounted(originals_in(b, trust), reading)
+    rivals.is_outcounted(originals_in(a, policy), reading)
+      == rivals.is_outcounted(originals_in(b, policy), reading)
   } by {
-    rivals.order_is_ignored(originals_in(a, trust), originals_in(b, trust), reading)
+    rivals.order_is_ignored(originals_in(a, policy), originals_in(b, policy), reading)
   }
 
   prove every reading: Reading {
-    originals_in(a, trust).count_of(reading) == originals_in(b, trust).count_of(reading)
+    originals_in(a, policy).count_of(reading) == originals_in(b, policy).count_of(reading)
   } by {
-    stays_once(a, a.size, reading, trust)
-    stays_once(b, b.size, reading, trust)
+    stays_once(a, a.size, reading, policy)
+    stays_once(b, b.size, reading, policy)
   }
 }
 
-proof fn stays_once(accounts: [Account], count: Int, reading: Reading, trust: Trust) {
-  require originals_are_distinct(uploads_of(accounts), trust), 0 <= count <= accounts.size
+proof fn stays_once(accounts: [Account], count: Int, reading: Reading, policy: Policy) {
+  require originals_are_distinct(uploads_of(accounts), policy), 0 <= count <= accounts.size
 
   spec does_stay = any at in 0..count { stays(accounts, at) and accounts[at].reading == reading }
-  claim originals_in(accounts[..count], trust).count_of(reading)
-    == if does_stay and not trust.is_too_fast(reading) { 1 } else { 0 }
+  claim originals_in(accounts[..count], policy).count_of(reading)
+    == if does_stay and not policy.is_too_fast(reading) { 1 } else { 0 }
 
   if count == 0 { return }
-  stays_once(accounts, count - 1, reading, trust)
+  stays_once(accounts, count - 1, reading, policy)
   last = uploads_of(accounts)[count - 1]
   prove uploads_of(accounts[..count]) == uploads_of(accounts[..count - 1]) + [last]
-  prove originals_in(accounts[..count], trust)
-    == originals_in(accounts[..count - 1], trust) + originals_of([last], trust)
+  prove originals_in(accounts[..count], policy)
+    == originals_in(accounts[..count - 1], policy) + originals_of([last], policy)
 }
 
 // Each ledger's next reading is somewhere in the other, and they can't each be preferred.
-proof fn same_reading_is_next(a: [Account], b: [Account], index: Int, trust: Trust) {
-  require is_ranked(a, trust), is_ranked(b, trust)
+proof fn same_reading_is_next(a: [Account], b: [Account], index: Int, policy: Policy) {
+  require is_ranked(a, policy), is_ranked(b, policy)
   require stay_in(a, b), stay_in(b, a)
   require every at in 0..index {
     stays(a, at) == stays(b, at) and (not stays(a, at) or a[at] == b[at])
@@ -211,32 +213,32 @@ proof fn same_reading_is_next(a: [Account], b: [Account], index: Int, trust: Tru
   claim if stays(a, index) { stays(b, index) and a[index].reading == b[index].reading }
 
   if not stays(a, index) { return }
-  those_before_stay(a, index, trust)
-  same_ones_are_outcounted(a, b, trust)
+  those_before_stay(a, index, policy)
+  same_ones_are_outcounted(a, b, policy)
   prove every at in 0..b.size {
     if stays(b, at) and b[at].reading == a[index].reading { at == index }
   } by {
-    those_before_stay(b, at, trust)
-    those_before_stay(b, index, trust)
+    those_before_stay(b, at, policy)
+    those_before_stay(b, index, policy)
     prove every back in 0..a.size {
       if stays(a, back) and a[back].reading == b[index].reading { at == index }
     } by {
-      those_before_stay(a, back, trust)
+      those_before_stay(a, back, policy)
     }
   }
 }
 
-proof fn same_moments_are_kept(a: [Account], b: [Account], index: Int, trust: Trust) {
-  require top_ones_keep(a, trust), top_ones_keep(b, trust), 0 <= index < min(a.size, b.size)
+proof fn same_moments_are_kept(a: [Account], b: [Account], index: Int, policy: Policy) {
+  require top_ones_keep(a, policy), top_ones_keep(b, policy), 0 <= index < min(a.size, b.size)
   require a[..index] == b[..index], a[index].reading == b[index].reading
   require stays(a, index), stays(b, index)
 
   claim every moment: Moment { a[index].keeps(moment) == b[index].keeps(moment) }
 }
 
-proof fn accounts_agree(a: Account, b: Account, others: Int, trust: Trust, itinerary: Itinerary) {
+proof fn accounts_agree(a: Account, b: Account, others: Int, policy: Policy, itinerary: Itinerary) {
   require is_cut(a, itinerary), is_cut(b, itinerary), a.reading == b.reading
-  require not a.is_duplicate(), not b.is_duplicate(), a.is_judged(trust), b.is_judged(trust)
+  require not a.is_duplicate(), not b.is_duplicate(), a.is_judged(policy), b.is_judged(policy)
   require every moment: Moment { a.keeps(moment) == b.keeps(moment) }
   require is_limited(a, others), is_limited(b, others)
 

@@ -3,20 +3,20 @@ import time { DayNumber }
 import ../duplicates { originals_of }
 import ../itinerary { Itinerary }
 import ../ledger { Account, is_best_first, settle, uploads_of }
+import ../policy { Policy }
 import ../readings { Reading }
 import ../summaries { is_summary }
 import ../totals { DayTotal, by_day }
-import ../trust { Trust }
 import ./agreement { is_marked, is_settled, ledgers_agree, same_ones_stay }
 import ./repeats { agree_on, days_agree, totals_agree, without_duplicates }
 
 pub proof fn limit_changes_no_number(
   readings: [Reading],
-  limited: Trust,
-  unlimited: Trust,
+  limited: Policy,
+  unlimited: Policy,
   itinerary: Itinerary,
 ) {
-  require unlimited == Trust { ..limited, max_cadence: none }
+  require unlimited == Policy { ..limited, max_cadence: none }
   require every reading in readings { not limited.is_too_fast(reading) }
   require by_day(readings, limited, itinerary) returns _
   require by_day(readings, unlimited, itinerary) returns _
@@ -42,11 +42,11 @@ pub proof fn limit_changes_no_number(
 proof fn is_right_without_limit(
   accounts: [Account],
   readings: [Reading],
-  limited: Trust,
-  unlimited: Trust,
+  limited: Policy,
+  unlimited: Policy,
   itinerary: Itinerary,
 ) {
-  require unlimited == Trust { ..limited, max_cadence: none }
+  require unlimited == Policy { ..limited, max_cadence: none }
   require every reading in readings { not limited.is_too_fast(reading) }
   require is_marked(accounts, readings, limited), is_settled(accounts, limited, itinerary)
 

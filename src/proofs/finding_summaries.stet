@@ -6,16 +6,16 @@ spec fn added_to(
   whole: Reading,
   part: Reading,
   steps: Int,
-  trust: Trust,
+  policy: Policy,
 ) -> Int {
-  if is_shorter(part, whole) { added_by(readings, part, steps, trust) } else { 0 }
+  if is_shorter(part, whole) { added_by(readings, part, steps, policy) } else { 0 }
 }
 
-proof fn shorter_total_is_a_sum(readings: [Reading], whole: Reading, steps: Int, trust: Trust) {
-  about shorter_total(readings, whole, steps, trust)
+proof fn shorter_total_is_a_sum(readings: [Reading], whole: Reading, steps: Int, policy: Policy) {
+  about shorter_total(readings, whole, steps, policy)
 
-  claim shorter_total(readings, whole, steps, trust)
-    == once_each(readings).sum(part => added_to(readings, whole, part, steps, trust))
+  claim shorter_total(readings, whole, steps, policy)
+    == once_each(readings).sum(part => added_to(readings, whole, part, steps, policy))
 }
 
 spec fn are_from_one_device(readings: [Reading]) -> Bool {
@@ -55,21 +55,21 @@ spec fn largest_walk(
   slots: Int,
   readings: [Reading],
   count: Int,
-  trust: Trust,
+  policy: Policy,
 ) -> Int {
   decreases count
 
   if not (0 < count <= readings.size) { return -1 }
   last = readings[count - 1]
-  others = largest_walk(ends, slots, readings, count - 1, trust)
+  others = largest_walk(ends, slots, readings, count - 1, policy)
   max(
     others,
-    if is_walk(readings, last, trust) and slot_of(ends, last) < slots { last.steps } else { -1 },
+    if is_walk(readings, last, policy) and slot_of(ends, last) < slots { last.steps } else { -1 },
   )
 }
 
-spec fn is_walk(readings: [Reading], reading: Reading, trust: Trust) -> Bool {
-  not trust.is_too_fast(reading) and not is_summary(readings, reading, trust)
+spec fn is_walk(readings: [Reading], reading: Reading, policy: Policy) -> Bool {
+  not policy.is_too_fast(reading) and not is_summary(readings, reading, policy)
 }
 
 proof fn largest_walk_reaches(
@@ -78,20 +78,20 @@ proof fn largest_walk_reaches(
   readings: [Reading],
   count: Int,
   steps: Int,
-  trust: Trust,
+  policy: Policy,
 ) {
   require 0 <= count <= readings.size, steps >= 0
 
-  claim (largest_walk(ends, slots, readings, count, trust) >= steps) == any at in 0..count {
-    is_walk(readings, readings[at], trust)
+  claim (largest_walk(ends, slots, readings, count, policy) >= steps) == any at in 0..count {
+    is_walk(readings, readings[at], policy)
       and slot_of(ends, readings[at]) < slots
       and readings[at].steps >= steps
   }
 
-  claim largest_walk(ends, slots, readings, count, trust) >= -1
+  claim largest_walk(ends, slots, readings, count, policy) >= -1
 
   if count > 0 {
-    largest_walk_reaches(ends, slots, readings, count - 1, steps, trust)
+    largest_walk_reaches(ends, slots, readings, count - 1, steps, policy)
   }
 }
 
@@ -100,11 +100,11 @@ spec fn has_walks(
   ends: [Moment],
   readings: [Reading],
   count: Int,
-  trust: Trust,
+  policy: Policy,
 ) -> Bool {
   opaque
   walks.runs.size == ends.size and every slots in 0..=ends.size {
-    walks.before(slots) == largest_walk(ends, slots, readings, count, trust)
+    walks.before(slots) == largest_walk(ends, slots, readings, count, policy)
   }
 }
 
@@ -113,15 +113,15 @@ proof fn walks_are_read(
   ends: [Moment],
   readings: [Reading],
   index: Int,
-  trust: Trust,
+  policy: Policy,
 ) {
   require are_from_one_device(readings), are_in_order(readings), 0 <= index < readings.size
-  require are_ends_of(ends, readings), has_walks(walks, ends, readings, index, trust)
+  require are_ends_of(ends, readings), has_walks(walks, ends, readings, index, policy)
 
   spec next = readings[index]
-  claim (walks.before(slot_of(ends, next) + 1) >= next.steps) == is_outdone(readings, next, trust)
+  claim (walks.before(slot_of(ends, next) + 1) >= next.steps) == is_outdone(readings, next, policy)
 
-  largest_walk_reaches(ends, slot_of(ends, next) + 1, readings, index, next.steps, trust)
+  largest_walk_reaches(ends, slot_of(ends, next) + 1, readings, index, next.steps, policy)
   prove every at, other in readings {
     if other.steps >= next.steps {
       is_shorter(other, next) == (at < index and slot_of(ends, other) <= slot_of(ends, next))
@@ -137,31 +137,31 @@ proof fn walks_are_kept(
   ends: [Moment],
   readings: [Reading],
   index: Int,
-  trust: Trust,
+  policy: Policy,
 ) {
-  require 0 <= index < readings.size, has_walks(before, ends, readings, index, trust)
+  require 0 <= index < readings.size, has_walks(before, ends, readings, index, policy)
 
   spec next = readings[index]
 
   require after.runs.size == before.runs.size,
     every slots in 0..=before.runs.size {
       after.before(slots)
-        == if is_walk(readings, next, trust) {
+        == if is_walk(readings, next, policy) {
           max(before.before(slots), if slot_of(ends, next) < slots { next.steps } else { -1 })
         } else {
           before.before(slots)
         }
     }
 
-  claim has_walks(after, ends, readings, index + 1, trust)
+  claim has_walks(after, ends, readings, index + 1, policy)
 }
 
 // What the first `count` readings add to a corner.
-spec fn sum_of_first(readings: [Reading], count: Int, corner: Cell, trust: Trust) -> Int {
+spec fn sum_of_first(readings: [Reading], count: Int, corner: Cell, policy: Policy) -> Int {
   if not (0 <= count <= readings.size) { return 0 }
   readings[..count].sum(part => {
     if part.span.end.micros() <= corner.column {
-      added_by(readings, part, corner.row, trust)
+      added_by(readings, part, corner.row, policy)
     } else {
       0
     }
@@ -174,7 +174,7 @@ spec fn has_sums(
   same_time: Int,
   readings: [Reading],
   count: Int,
-  trust: Trust,
+  policy: Policy,
 ) -> Bool {
   opaque
   if not (0 < count <= readings.size) {
@@ -182,7 +182,7 @@ spec fn has_sums(
   }
 
   every corner: Cell {
-    corner.row < 0 or is_right_at(corner, sums.within(corner), same_time, readings, count, trust)
+    corner.row < 0 or is_right_at(corner, sums.within(corner), same_time, readings, count, policy)
   }
 }
 
@@ -192,14 +192,14 @@ spec fn is_right_at(
   same_time: Int,
   readings: [Reading],
   count: Int,
-  trust: Trust,
+  policy: Policy,
 ) -> Bool {
   last = readings.get(count - 1) else return false
   end = last.span.end.micros()
-  is_pending = end <= corner.column and is_replaced(readings, last, corner.row, trust)
-  sum == sum_of_first(readings, count, corner, trust) + (if is_pending { same_time } else { 0 })
+  is_pending = end <= corner.column and is_replaced(readings, last, corner.row, policy)
+  sum == sum_of_first(readings, count, corner, policy) + (if is_pending { same_time } else { 0 })
     and if corner.column == end and corner.row >= last.steps {
-      sum == shorter_total(readings, last, corner.row, trust) + same_time
+      sum == shorter_total(readings, last, corner.row, policy) + same_time
     }
 }
 
@@ -207,13 +207,13 @@ spec fn follows_a_copy(readings: [Reading], index: Int) -> Bool {
   0 < index < readings.size and readings[index - 1].span == readings[index].span
 }
 
-proof fn earlier_ones_are_shorter(readings: [Reading], index: Int, corner: Cell, trust: Trust) {
+proof fn earlier_ones_are_shorter(readings: [Reading], index: Int, corner: Cell, policy: Policy) {
   require are_from_one_device(readings), are_in_order(readings), 0 <= index < readings.size
   require not follows_a_copy(readings, index), corner.column == readings[index].span.end.micros()
 
   spec next = readings[index]
-  claim sum_of_first(readings, index, corner, trust)
-    == shorter_total(readings, next, corner.row, trust)
+  claim sum_of_first(readings, index, corner, policy)
+    == shorter_total(readings, next, corner.row, policy)
 
   prove every reading: Reading { readings.count_of(reading) <= 1 }
   prove is_permutation(readings, once_each(readings))
@@ -222,10 +222,10 @@ proof fn earlier_ones_are_shorter(readings: [Reading], index: Int, corner: Cell,
     is_shorter(part, next) == (at < index and part.span.end.micros() <= corner.column)
   }
 
-  prove readings[index..].sum(part => added_to(readings, next, part, corner.row, trust)) == 0
+  prove readings[index..].sum(part => added_to(readings, next, part, corner.row, policy)) == 0
 
-  prove readings[..index].sum(part => added_to(readings, next, part, corner.row, trust))
-    == sum_of_first(readings, index, corner, trust)
+  prove readings[..index].sum(part => added_to(readings, next, part, corner.row, policy))
+    == sum_of_first(readings, index, corner, policy)
 }
 
 // Restates the sums in terms of the next reading.
@@ -235,29 +235,29 @@ proof fn sums_are_read(
   readings: [Reading],
   index: Int,
   corner: Cell,
-  trust: Trust,
+  policy: Policy,
 ) {
   require are_from_one_device(readings), are_in_order(readings), 0 <= index < readings.size
-  require has_sums(sums, same_time, readings, index, trust), corner.row >= 0
+  require has_sums(sums, same_time, readings, index, policy), corner.row >= 0
 
   spec next = readings[index]
   spec pending = if follows_a_copy(readings, index) { same_time } else { 0 }
   spec is_pending = next.span.end.micros() <= corner.column
-    and (is_replaced(readings, next, corner.row, trust)
-      or (fits(next, corner.row, trust) and not is_summary(readings, next, trust)))
+    and (is_replaced(readings, next, corner.row, policy)
+      or (fits(next, corner.row, policy) and not is_summary(readings, next, policy)))
   claim index > 0 or same_time == 0
   claim sums.within(corner)
-    == sum_of_first(readings, index, corner, trust) + if is_pending { pending } else { 0 }
+    == sum_of_first(readings, index, corner, policy) + if is_pending { pending } else { 0 }
   claim if corner.column == next.span.end.micros() and corner.row >= next.steps {
-    sums.within(corner) == shorter_total(readings, next, corner.row, trust) + pending
+    sums.within(corner) == shorter_total(readings, next, corner.row, policy) + pending
   }
 
   if index > 0 {
-    prove is_right_at(corner, sums.within(corner), same_time, readings, index, trust)
+    prove is_right_at(corner, sums.within(corner), same_time, readings, index, policy)
   }
 
   if not follows_a_copy(readings, index) and corner.column == next.span.end.micros() {
-    earlier_ones_are_shorter(readings, index, corner, trust)
+    earlier_ones_are_shorter(readings, index, corner, policy)
   }
 }
 
@@ -268,41 +268,41 @@ proof fn sums_are_kept(
   same_time: Int,
   readings: [Reading],
   index: Int,
-  trust: Trust,
+  policy: Policy,
 ) {
   require are_from_one_device(readings), are_in_order(readings), 0 <= index < readings.size
-  require has_sums(before, same_time_before, readings, index, trust)
+  require has_sums(before, same_time_before, readings, index, policy)
 
   spec next = readings[index]
   spec pending = if follows_a_copy(readings, index) { same_time_before } else { 0 }
 
   require same_time
-    == if is_summary(readings, next, trust) {
+    == if is_summary(readings, next, policy) {
       pending
     } else {
-      max(next.steps - shorter_total(readings, next, next.steps, trust), 0)
+      max(next.steps - shorter_total(readings, next, next.steps, policy), 0)
     }
 
   require every corner: Cell {
-    is_within = next.span.end.micros() <= corner.column and fits(next, corner.row, trust)
+    is_within = next.span.end.micros() <= corner.column and fits(next, corner.row, policy)
     corner.row < 0
       or after.within(corner)
         == before.within(corner) + if is_within { same_time - pending } else { 0 }
   }
 
-  claim has_sums(after, same_time, readings, index + 1, trust)
+  claim has_sums(after, same_time, readings, index + 1, policy)
 
   prove every corner: Cell {
     if corner.row >= 0 {
-      is_right_at(corner, after.within(corner), same_time, readings, index + 1, trust)
+      is_right_at(corner, after.within(corner), same_time, readings, index + 1, policy)
     }
   } by {
-    sums_are_read(before, same_time_before, readings, index, corner, trust)
+    sums_are_read(before, same_time_before, readings, index, corner, policy)
     prove every other in readings {
-      if is_copy(next, other) and fits(other, corner.row, trust) { fits(next, corner.row, trust) }
+      if is_copy(next, other) and fits(other, corner.row, policy) { fits(next, corner.row, policy) }
     }
 
-    prove if is_replaced(readings, next, corner.row, trust) { fits(next, corner.row, trust) }
-    unfold added_by(readings, next, corner.row, trust)
+    prove if is_replaced(readings, next, corner.row, policy) { fits(next, corner.row, policy) }
+    unfold added_by(readings, next, corner.row, policy)
   }
 }

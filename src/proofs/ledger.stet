@@ -1,10 +1,10 @@
 // Lemmas for the claims in ledger.stet.
 part of ledger
 
-proof fn only_walk_is_whole(accounts: [Account], index: Int, trust: Trust) {
-  require is_only_walk(accounts, index, trust)
+proof fn only_walk_is_whole(accounts: [Account], index: Int, policy: Policy) {
+  require is_only_walk(accounts, index, policy)
   require every account in accounts { account.is_balanced() }
-  require top_ones_keep(accounts, trust)
+  require top_ones_keep(accounts, policy)
   require every moment: Moment {
     if accounts[index].reading.steps > 0 and accounts[index].reading.span.has(moment) {
       any chosen in accounts { chosen.keeps(moment) and chosen.reading.steps > 0 }
@@ -32,14 +32,14 @@ proof fn only_walk_is_whole(accounts: [Account], index: Int, trust: Trust) {
     }
 
     prove every part in other.parts {
-      not (trust.is_too_fast(other.reading) and other.keeps(part.span.start))
+      not (policy.is_too_fast(other.reading) and other.keeps(part.span.start))
     }
 
     prove every part in other.parts {
-      if trust.is_too_fast(other.reading) { part.kept() == 0 }
+      if policy.is_too_fast(other.reading) { part.kept() == 0 }
     }
 
-    prove if trust.is_too_fast(other.reading) {
+    prove if policy.is_too_fast(other.reading) {
       gaps.kept_until(other, span.end) == 0 and gaps.kept_until(other, span.start) == 0
     }
   }
@@ -55,8 +55,8 @@ pub proof fn some_part_has(account: Account, count: Int, moment: Moment) {
   if count > 0 { some_part_has(account, count - 1, moment) }
 }
 
-proof fn only_earlier_ones_count(accounts: [Account], index: Int, trust: Trust) {
-  require 0 <= index < accounts.size, top_ones_keep(accounts, trust)
+proof fn only_earlier_ones_count(accounts: [Account], index: Int, policy: Policy) {
+  require 0 <= index < accounts.size, top_ones_keep(accounts, policy)
   require every account in accounts { account.is_balanced() }
 
   spec span = accounts[index].reading.span
@@ -78,8 +78,8 @@ proof fn only_earlier_ones_count(accounts: [Account], index: Int, trust: Trust) 
   prove gaps.kept_until(accounts[index], span.end) == accounts[index].kept()
 }
 
-proof fn whole_part_keeps_all(accounts: [Account], index: Int, trust: Trust) {
-  require 0 <= index < accounts.size, top_ones_keep(accounts, trust)
+proof fn whole_part_keeps_all(accounts: [Account], index: Int, policy: Policy) {
+  require 0 <= index < accounts.size, top_ones_keep(accounts, policy)
   require every account in accounts { account.is_balanced() and account.is_labeled() }
   require gaps.is_limited(
     accounts[index],
@@ -111,38 +111,38 @@ proof fn only_walk_is_no_summary(
   accounts: [Account],
   readings: [Reading],
   index: Int,
-  trust: Trust,
+  policy: Policy,
 ) {
-  require is_only_walk(accounts, index, trust)
+  require is_only_walk(accounts, index, policy)
   require is_permutation(accounts.map(account => account.reading), readings)
 
   claim accounts[index].reading.steps == 0
-    or not is_summary(readings, accounts[index].reading, trust)
+    or not is_summary(readings, accounts[index].reading, policy)
 
-  summaries.summary_has_a_part(readings, accounts[index].reading, trust)
+  summaries.summary_has_a_part(readings, accounts[index].reading, policy)
 }
 
-proof fn strays_keep_out(accounts: [Account], trust: Trust) {
-  require top_ones_keep(accounts, trust), is_best_first(uploads_of(accounts), trust)
+proof fn strays_keep_out(accounts: [Account], policy: Policy) {
+  require top_ones_keep(accounts, policy), is_best_first(uploads_of(accounts), policy)
 
   claim every walk in accounts {
     every stray in accounts {
       every moment: Moment {
-        if walk.competes(trust) and walk.reading.span.has(moment) and stray.keeps(moment) {
+        if walk.competes(policy) and walk.reading.span.has(moment) and stray.keeps(moment) {
           not is_stray(stray.reading, walk.reading)
         }
       }
     }
   }
 
-  originals = originals_of(uploads_of(accounts), trust)
+  originals = originals_of(uploads_of(accounts), policy)
   prove every later, walk in accounts {
     every earlier in 0..later {
-      if walk.competes(trust) { not is_stray(accounts[earlier].reading, walk.reading) }
+      if walk.competes(policy) { not is_stray(accounts[earlier].reading, walk.reading) }
     }
   } by {
-    if walk.competes(trust) and is_stray(accounts[earlier].reading, walk.reading) {
-      strays_lose(trust, accounts[earlier].reading, walk.reading, originals)
+    if walk.competes(policy) and is_stray(accounts[earlier].reading, walk.reading) {
+      strays_lose(policy, accounts[earlier].reading, walk.reading, originals)
     }
   }
 }

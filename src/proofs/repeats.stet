@@ -2,10 +2,10 @@
 import time { DayNumber }
 import ../itinerary { Itinerary }
 import ../ledger { Account, Fate, settle }
+import ../policy { Policy }
 import ../readings { Reading }
 import ../summaries { adds_nothing, is_repeat, is_summary, sums_up_some }
 import ../totals { DayTotal, are_in_order, by_day, steps_of, steps_on, touches }
-import ../trust { Trust }
 import ./agreement { is_settled, ledgers_agree, same_ones_stay, stays }
 
 // The two may differ in their order, and in copies that have the same steps or fewer, as far as
@@ -13,49 +13,49 @@ import ./agreement { is_settled, ledgers_agree, same_ones_stay, stays }
 pub proof fn repeats_change_no_steps(
   a: [Reading],
   b: [Reading],
-  trust: Trust,
+  policy: Policy,
   itinerary: Itinerary,
 ) {
-  require are_copies(a, b, trust), are_copies(b, a, trust)
-  require by_day(a, trust, itinerary) returns _, by_day(b, trust, itinerary) returns _
+  require are_copies(a, b, policy), are_copies(b, a, policy)
+  require by_day(a, policy, itinerary) returns _, by_day(b, policy, itinerary) returns _
 
-  claim without_duplicates(by_day(a, trust, itinerary))
-    == without_duplicates(by_day(b, trust, itinerary))
+  claim without_duplicates(by_day(a, policy, itinerary))
+    == without_duplicates(by_day(b, policy, itinerary))
 
-  same_steps_each_day(a, b, trust, itinerary)
+  same_steps_each_day(a, b, policy, itinerary)
 
   // A repeat has its original's time, so the same dates have totals.
-  touches_no_new_day(a, b, trust, itinerary)
-  touches_no_new_day(b, a, trust, itinerary)
+  touches_no_new_day(a, b, policy, itinerary)
+  touches_no_new_day(b, a, policy, itinerary)
   (ledger_a, ledger_b) =
-    (settle(a, trust, itinerary).accounts, settle(b, trust, itinerary).accounts)
-  totals_agree(by_day(a, trust, itinerary), ledger_a, by_day(b, trust, itinerary), ledger_b)
+    (settle(a, policy, itinerary).accounts, settle(b, policy, itinerary).accounts)
+  totals_agree(by_day(a, policy, itinerary), ledger_a, by_day(b, policy, itinerary), ledger_b)
 }
 
 // `more` has all the readings in any order, and summaries of them. Those may reach further dates.
 pub proof fn summaries_change_no_steps(
   readings: [Reading],
   more: [Reading],
-  trust: Trust,
+  policy: Policy,
   itinerary: Itinerary,
 ) {
   require every reading in readings { more.has(reading) }
-  require every extra in more { readings.has(extra) or sums_up_some(readings, extra, trust) }
-  require by_day(readings, trust, itinerary) returns _, by_day(more, trust, itinerary) returns _
+  require every extra in more { readings.has(extra) or sums_up_some(readings, extra, policy) }
+  require by_day(readings, policy, itinerary) returns _, by_day(more, policy, itinerary) returns _
 
-  spec before = by_day(readings, trust, itinerary)
-  spec after = by_day(more, trust, itinerary)
+  spec before = by_day(readings, policy, itinerary)
+  spec after = by_day(more, policy, itinerary)
   claim every total in before { after.any(other => other.day == total.day) }
   claim every total in after { has_same_steps(before, total) }
 
-  prove every extra in more { readings.has(extra) or is_summary(readings, extra, trust) } by {
-    summaries.every_summary_is_found(readings, extra, trust)
+  prove every extra in more { readings.has(extra) or is_summary(readings, extra, policy) } by {
+    summaries.every_summary_is_found(readings, extra, policy)
   }
 
-  same_steps_each_day(readings, more, trust, itinerary)
-  touches_no_new_day(readings, more, trust, itinerary)
+  same_steps_each_day(readings, more, policy, itinerary)
+  touches_no_new_day(readings, more, policy, itinerary)
   (ledger_before, ledger_after) =
-    (settle(readings, trust, itinerary).accounts, settle(more, trust, itinerary).accounts)
+    (settle(readings, policy, itinerary).accounts, settle(more, policy, itinerary).accounts)
   prove every total in after { has_same_steps(before, total) } by {
     totals.untouched_day_is_empty(ledger_before, readings, itinerary, total.day)
     total_agrees(before, ledger_before, total, ledger_after)
@@ -77,27 +77,27 @@ proof fn total_agrees(days: [DayTotal], ledger_a: [Account], total: DayTotal, le
   claim has_same_steps(days, total)
 }
 
-spec fn are_copies(readings: [Reading], others: [Reading], trust: Trust) -> Bool {
+spec fn are_copies(readings: [Reading], others: [Reading], policy: Policy) -> Bool {
   every reading in readings {
-    any other in others { is_repeat(reading, other, readings + others, trust) }
+    any other in others { is_repeat(reading, other, readings + others, policy) }
   }
 }
 
 // The ledgers are the same apart from duplicates, so each date has the same steps in both.
-proof fn same_steps_each_day(a: [Reading], b: [Reading], trust: Trust, itinerary: Itinerary) {
-  require adds_nothing(a, b, trust), adds_nothing(b, a, trust)
-  require settle(a, trust, itinerary) returns _, settle(b, trust, itinerary) returns _
+proof fn same_steps_each_day(a: [Reading], b: [Reading], policy: Policy, itinerary: Itinerary) {
+  require adds_nothing(a, b, policy), adds_nothing(b, a, policy)
+  require settle(a, policy, itinerary) returns _, settle(b, policy, itinerary) returns _
 
-  spec ledger_a = settle(a, trust, itinerary).accounts
-  spec ledger_b = settle(b, trust, itinerary).accounts
+  spec ledger_a = settle(a, policy, itinerary).accounts
+  spec ledger_b = settle(b, policy, itinerary).accounts
   claim every day: DayNumber { agree_on(ledger_a, ledger_b, day) } by {
     days_agree(ledger_a, ledger_b, day)
   }
 
   // Whatever stays in either ledger stays in the other.
-  same_ones_stay(ledger_a, a, ledger_b, b, trust)
-  same_ones_stay(ledger_b, b, ledger_a, a, trust)
-  ledgers_agree(ledger_a, ledger_b, max(ledger_a.size, ledger_b.size), trust, itinerary)
+  same_ones_stay(ledger_a, a, ledger_b, b, policy)
+  same_ones_stay(ledger_b, b, ledger_a, a, policy)
+  ledgers_agree(ledger_a, ledger_b, max(ledger_a.size, ledger_b.size), policy, itinerary)
 }
 
 pub spec fn without_duplicates(days: [DayTotal]) -> [DayTotal] {
@@ -111,8 +111,8 @@ pub spec fn agree_on(a: [Account], b: [Account], day: Int) -> Bool {
     and steps_on(a, day, :too_fast) == steps_on(b, day, :too_fast)
 }
 
-proof fn touches_no_new_day(a: [Reading], b: [Reading], trust: Trust, itinerary: Itinerary) {
-  require are_copies(a, b, trust)
+proof fn touches_no_new_day(a: [Reading], b: [Reading], policy: Policy, itinerary: Itinerary) {
+  require are_copies(a, b, policy)
 
   claim every day: DayNumber {
     if a.any(reading => touches(reading, itinerary, day)) {

@@ -1,4 +1,5 @@
-// Which reading to believe when several cover the same moment.
+// The organizer's policy on readings: which are too fast to believe at all, and which to prefer
+// when several cover the same moment.
 import ./readings { Reading, Steps }
 import ./rivals { is_outcounted }
 
@@ -7,9 +8,9 @@ const micros_per_hour = 3_600_000_000
 
 pub type Cadence = Int where it >= 1
 
-pub data Trust {
+pub data Policy {
   // Words that are looked for in a device's name, with the most trusted first.
-  devices: List<Text>,
+  trusted: List<Text>,
   // A device that counts no more than this many steps an hour isn't being carried.
   desk_pace: Steps,
   // Nobody walks more than this many steps a minute.
@@ -17,7 +18,7 @@ pub data Trust {
 }
 
 // Devices report short bursts, so a reading of under a minute may have a whole minute's steps.
-pub fn Trust.rejects(self, reading: Reading) -> Bool {
+pub fn Policy.rejects(self, reading: Reading) -> Bool {
   claim result == @is_too_fast(reading)
 
   limit = @max_cadence else return false
@@ -26,7 +27,7 @@ pub fn Trust.rejects(self, reading: Reading) -> Bool {
 }
 
 // The claims use this in place of `rejects`, so that a slip in that can't change them too.
-pub spec fn Trust.is_too_fast(self, reading: Reading) -> Bool {
+pub spec fn Policy.is_too_fast(self, reading: Reading) -> Bool {
   opaque
   @max_cadence is some(limit)
     and reading.steps > limit
@@ -34,18 +35,18 @@ pub spec fn Trust.is_too_fast(self, reading: Reading) -> Bool {
 }
 
 // Returns 0 for the most trusted device. Those that aren't listed share the last rank.
-pub fn Trust.rank(self, device: Str) -> Int {
-  claim 0 <= result <= @devices.size
-  claim result == @devices.size or device.contains(@devices[result])
-  claim every better in 0..result { not device.contains(@devices[better]) }
+pub fn Policy.rank(self, device: Str) -> Int {
+  claim 0 <= result <= @trusted.size
+  claim result == @trusted.size or device.contains(@trusted[result])
+  claim every better in 0..result { not device.contains(@trusted[better]) }
 
-  @devices.find_where(word => device.contains(word)) else @devices.size
+  @trusted.find_where(word => device.contains(word)) else @trusted.size
 }
 
-pub fn Trust.lists(self, device: Str) -> Bool { @rank(device) < @devices.size }
+pub fn Policy.lists(self, device: Str) -> Bool { @rank(device) < @trusted.size }
 
 // `originals` has all the walker's readings that are neither duplicates nor too fast.
-pub spec fn Trust.is_carried(self, reading: Reading, originals: [Reading]) -> Bool {
+pub spec fn Policy.is_carried(self, reading: Reading, originals: [Reading]) -> Bool {
   not @is_too_fast(reading)
     and reading.steps * 3_600_000_000 > @desk_pace * reading.span.micros()
     and not is_outcounted(originals, reading)
@@ -54,7 +55,7 @@ pub spec fn Trust.is_carried(self, reading: Reading, originals: [Reading]) -> Bo
 // Returns a sort key that puts the reading to believe first. Trust decides among the carried ones.
 // The rest follow by pace, down to those with no steps, and those that are too fast come last. The
 // key's other parts break ties, so that the order of the exports doesn't matter.
-pub fn Trust.preference(
+pub fn Policy.preference(
   self,
   reading: Reading,
   outcounted: Set<Reading>,
@@ -88,7 +89,7 @@ fn hourly_pace(reading: Reading) -> i128 {
 }
 
 // The order of README.md and NOTES.md, stated without the sort key.
-pub spec fn Trust.prefers(self, a: Reading, b: Reading, originals: [Reading]) -> Bool {
+pub spec fn Policy.prefers(self, a: Reading, b: Reading, originals: [Reading]) -> Bool {
   if @is_too_fast(a) != @is_too_fast(b) { return @is_too_fast(b) }
   if @is_carried(a, originals) != @is_carried(b, originals) { return @is_carried(a, originals) }
   if not @is_carried(a, originals) and pace_of(a) != pace_of(b) { return pace_of(a) > pace_of(b) }
@@ -103,7 +104,7 @@ spec fn pace_of(reading: Reading) -> Int {
 }
 
 // What a walker may expect when `chosen` is counted in place of `other`.
-pub spec fn Trust.may_displace(
+pub spec fn Policy.may_displace(
   self,
   chosen: Reading,
   other: Reading,
@@ -117,13 +118,13 @@ pub spec fn Trust.may_displace(
 }
 
 pub proof fn preference_is_fair(
-  trust: Trust,
+  policy: Policy,
   chosen: Reading,
   other: Reading,
   originals: [Reading],
 ) {
-  claim if trust.prefers(chosen, other, originals) and not trust.is_too_fast(other) {
-    not trust.is_too_fast(chosen) and trust.may_displace(chosen, other, originals)
+  claim if policy.prefers(chosen, other, originals) and not policy.is_too_fast(other) {
+    not policy.is_too_fast(chosen) and policy.may_displace(chosen, other, originals)
   }
 }
 
@@ -136,10 +137,10 @@ pub spec fn is_stray(reading: Reading, walk: Reading) -> Bool {
     and pace_of(walk) > 1
 }
 
-pub proof fn strays_lose(trust: Trust, stray: Reading, walk: Reading, originals: [Reading]) {
-  require originals.has(walk), not trust.is_too_fast(walk), is_stray(stray, walk)
+pub proof fn strays_lose(policy: Policy, stray: Reading, walk: Reading, originals: [Reading]) {
+  require originals.has(walk), not policy.is_too_fast(walk), is_stray(stray, walk)
 
-  claim not trust.prefers(stray, walk, originals)
+  claim not policy.prefers(stray, walk, originals)
 
   rivals.one_walk_is_enough(originals, stray, walk)
   prove (pace_of(stray) - 1) * stray.span.micros() < stray.steps * 3_600_000_000

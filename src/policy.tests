@@ -1,5 +1,5 @@
-import ./rivals
 import ./readings { Span }
+import ./rivals
 import ./samples { at_most_300, reading, watch_first }
 
 // Compares two readings of the same hour.
@@ -58,7 +58,7 @@ test "with no limit, nothing is too fast" {
 
 test "the largest counts and limits are compared exactly" {
   most = Int.max_value()
-  trust = Trust { ..watch_first, max_cadence: most - 1 }
-  expect trust.rejects(lasting(1m, most))
-  expect not trust.rejects(lasting(each(1m + 1us, 9000 * 365 * 24h), most))
+  policy = Policy { ..watch_first, max_cadence: most - 1 }
+  expect policy.rejects(lasting(1m, most))
+  expect not policy.rejects(lasting(each(1m + 1us, 9000 * 365 * 24h), most))
 }
