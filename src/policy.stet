@@ -52,29 +52,36 @@ pub spec fn Policy.is_carried(self, reading: Reading, originals: [Reading]) -> B
     and not is_outcounted(originals, reading)
 }
 
-// Returns a sort key that puts the reading to believe first. Trust decides among the carried ones.
-// The rest follow by pace, down to those with no steps, and those that are too fast come last. The
-// key's other parts break ties, so that the order of the exports doesn't matter.
-pub fn Policy.preference(
-  self,
-  reading: Reading,
-  outcounted: Set<Reading>,
-) -> (Bool, Bool, i128, Int, Str, Int, Moment, Moment) {
+// A sort key that puts the reading to believe first. The fields are compared in this order, and
+// false comes before true. Those after `rank` break ties, so that the exports' order doesn't
+// matter.
+pub type Preference {
+  is_too_fast: Bool,
+  is_left_behind: Bool,
+  minus_pace: i128,  // This is 0 for all the carried ones, so that trust decides among them.
+  rank: Int,
+  device: Str,
+  minus_steps: Int,
+  start: Moment,
+  end: Moment,
+}
+
+Preference is Ordered
+
+pub fn Policy.preference(self, reading: Reading, outcounted: Set<Reading>) -> Preference {
   pace = hourly_pace(reading)
   is_too_fast = @rejects(reading)
   is_carried = not is_too_fast and pace > @desk_pace and not outcounted.has(reading)
-  activity = if is_carried { 0 } else { pace }
-  span = reading.span
-  (
+  Preference {
     is_too_fast,
-    not is_carried,
-    -activity,
-    @rank(reading.device),
-    reading.device[..],
-    -reading.steps,
-    span.start,
-    span.end,
-  )
+    is_left_behind: not is_carried,
+    minus_pace: if is_carried { 0 } else { -pace },
+    rank: @rank(reading.device),
+    device: reading.device,
+    minus_steps: -reading.steps,
+    start: reading.span.start,
+    end: reading.span.end,
+  }
 }
 
 // This rounds up, so that only a reading with no steps has a pace of 0.
