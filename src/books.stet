@@ -1,9 +1,9 @@
 // Keeps just what will be printed of a walker's accounts. One account can have a part for each of
 // 20,000 days, so they can't all be held.
-import ./ledger { Account, Part }
+import ./accounts { Account, Part }
 import ./period { Period }
 import ./readings { Reading }
-import ./totals { Tally }
+import ./tally { Tally }
 
 pub data Entry { part: Part, reading: Reading }
 

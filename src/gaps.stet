@@ -1,8 +1,8 @@
 // Stops a reading from filling its gaps with steps that were already kept from another.
 part proofs/gaps
 
+import ./accounts { Account, Part }
 import ./itinerary { Itinerary }
-import ./ledger { Account, Part }
 import ./readings { Span, Steps, nearest, portion, steps_until }
 import ./timeline { Timeline }
 

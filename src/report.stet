@@ -1,11 +1,11 @@
 // Writes the results as CSV.
 import csv
 import time { Date, Timestamp }
+import ./accounts { Fate, Part }
 import ./books { Entry }
-import ./ledger { Fate, Part }
 import ./period { Period }
 import ./readings { Reading, Span }
-import ./totals { DayTotal }
+import ./tally { DayTotal }
 
 // People open these files in spreadsheets, which mustn't run a name as a formula.
 fn new_writer() -> csv.Writer { csv.Writer.for_people(',', line_ending: :lf) }

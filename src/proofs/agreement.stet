@@ -1,9 +1,11 @@
 // Proves that `settle` has no choice: its claims fix every part of every reading that stays.
+import ../accounts { Account }
 import ../duplicates { duplicates_are_right, is_included, originals_are_distinct, originals_of }
 import ../gaps { counted_during, is_limited }
 import ../itinerary { Itinerary }
-import ../ledger { Account, is_best_first, spans_of, top_ones_keep, uploads_of }
+import ../ledger { spans_of, top_ones_keep, uploads_of }
 import ../policy { Policy }
+import ../ranking { is_best_first }
 import ../readings { Reading }
 import ../rivals
 import ../summaries { adds_nothing, is_repeat, is_summary }

@@ -1,12 +1,14 @@
 // Proves that a limit changes nothing for a walker whose readings are all within it.
 import time { DayNumber }
+import ../accounts { Account }
 import ../duplicates { originals_of }
 import ../itinerary { Itinerary }
-import ../ledger { Account, is_best_first, settle, uploads_of }
+import ../ledger { settle, uploads_of }
 import ../policy { Policy }
 import ../readings { Reading }
 import ../summaries { is_summary }
-import ../totals { DayTotal, by_day }
+import ../tally { DayTotal }
+import ../totals { by_day }
 import ./agreement { is_marked, is_settled, ledgers_agree, same_ones_stay }
 import ./repeats { agree_on, days_agree, totals_agree, without_duplicates }
 

@@ -45,16 +45,6 @@ proof fn only_walk_is_whole(accounts: [Account], index: Int, policy: Policy) {
   }
 }
 
-pub proof fn some_part_has(account: Account, count: Int, moment: Moment) {
-  require account.is_cut_exactly(), 0 <= count <= account.parts.size
-
-  claim if account.reading.span.start <= moment < start_of(account.parts, account.reading, count) {
-    any index in 0..count { account.parts[index].span.has(moment) }
-  }
-
-  if count > 0 { some_part_has(account, count - 1, moment) }
-}
-
 proof fn only_earlier_ones_count(accounts: [Account], index: Int, policy: Policy) {
   require 0 <= index < accounts.size, top_ones_keep(accounts, policy)
   require every account in accounts { account.is_balanced() }

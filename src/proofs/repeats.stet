@@ -1,11 +1,13 @@
 // Proves that no repeated upload, summary or order of the readings can change a walker's steps.
 import time { DayNumber }
+import ../accounts { Account, Fate }
 import ../itinerary { Itinerary }
-import ../ledger { Account, Fate, settle }
+import ../ledger { settle }
 import ../policy { Policy }
 import ../readings { Reading }
 import ../summaries { adds_nothing, is_repeat, is_summary, sums_up_some }
-import ../totals { DayTotal, are_in_order, by_day, steps_of, steps_on, touches }
+import ../tally { DayTotal, are_in_order, steps_of, steps_on }
+import ../totals { by_day, touches }
 import ./agreement { is_settled, ledgers_agree, same_ones_stay, stays }
 
 // The two may differ in their order, and in copies that have the same steps or fewer, as far as

@@ -15,7 +15,7 @@ proof fn parts_touch_its_days(account: Account, itinerary: Itinerary, day: Int) 
       any part in account.parts { part.span.has(moment) }
     }
   } by {
-    ledger.some_part_has(account, account.parts.size, moment)
+    some_part_has(account, account.parts.size, moment)
   }
 }
 
@@ -133,7 +133,7 @@ proof fn parts_have_what_was_recorded(
   require 0 <= count <= account.parts.size
 
   claim shares_on(account.parts[..count], day) == recorded_before(
-    ledger.start_of(account.parts, account.reading, count),
+    start_of(account.parts, account.reading, count),
     account.reading,
     itinerary,
     day,
