@@ -1,37 +1,37 @@
 // Cuts a reading wherever its date changes, or it starts or stops being counted.
 import ./accounts { Account, Fate, Part, are_runs }
-import ./duplicates { Upload }
+import ./duplicates { Marked }
 import ./itinerary { Itinerary }
 import ./overlay { Overlay, Run, is_on_top }
 import ./policy { Policy }
 import ./readings { Span }
 
-// `index` is the upload's place in `stack`.
+// `index` is the reading's place in `stack`.
 pub fn cut(
-  upload: Upload,
+  marked: Marked,
   index: Size,
   stack: Overlay,
   policy: Policy,
   itinerary: Itinerary,
 ) -> Account {
-  require index < stack.spans.size, stack.spans[index] == upload.reading.span
+  require index < stack.spans.size, stack.spans[index] == marked.reading.span
 
-  claim result.reading == upload.reading and result.is_balanced() and result.follows(itinerary)
+  claim result.reading == marked.reading and result.is_balanced() and result.follows(itinerary)
   claim result.is_cut_exactly()
   claim every part in result.parts { part.dropped == 0 }
   claim result.parts.size > 0 and every part in result.parts {
-    part.is_labeled(upload.reading) and (part.fate == :duplicate) == upload.is_duplicate
+    part.is_labeled(marked.reading) and (part.fate == :duplicate) == marked.is_duplicate
   }
 
   claim every part in result.parts {
-    (part.fate == :too_fast) == (not upload.is_duplicate and policy.is_too_fast(upload.reading))
+    (part.fate == :too_fast) == (not marked.is_duplicate and policy.is_too_fast(marked.reading))
   }
 
   claim every moment: Moment {
-    result.keeps(moment) == (upload.competes(policy) and is_on_top(stack.spans, index, moment))
+    result.keeps(moment) == (marked.competes(policy) and is_on_top(stack.spans, index, moment))
   }
 
-  reading = upload.reading
+  reading = marked.reading
   is_too_fast = policy.rejects(reading)
   var parts = List<Part>(), start = reading.span.start
   while start < reading.span.end {
@@ -40,7 +40,7 @@ pub fn cut(
 
     invariant every moment: Moment {
       Account { reading, parts }.keeps(moment)
-        == (moment < start and upload.competes(policy) and is_on_top(stack.spans, index, moment))
+        == (moment < start and marked.competes(policy) and is_on_top(stack.spans, index, moment))
     }
 
     invariant Account { reading, parts }.is_cut_fairly()
@@ -48,21 +48,21 @@ pub fn cut(
     invariant if parts.size > 0 and start < reading.span.end {
       parts[parts.size - 1].day != itinerary.day_at(start)
         or parts[parts.size - 1].fate.is_kept
-          != (upload.competes(policy) and is_on_top(stack.spans, index, start))
+          != (marked.competes(policy) and is_on_top(stack.spans, index, start))
     }
 
     today = itinerary.day_from(start)
     rest_of_day = Span { start, end: min(today.until, reading.span.end) }
 
     // A summary, or a reading that's too fast, isn't counted even where nothing hides it.
-    run = if upload.is_duplicate or is_too_fast {
+    run = if marked.is_duplicate or is_too_fast {
       Run { is_on_top: false, until: rest_of_day.end }
     } else {
       stack.first_run(index, rest_of_day)
     }
 
     span = Span { start, end: run.until }
-    fate = fate_of(run.is_on_top, span == reading.span, upload.is_duplicate, is_too_fast)
+    fate = fate_of(run.is_on_top, span == reading.span, marked.is_duplicate, is_too_fast)
     parts.push(Part { span, day: today.day, steps: reading.share(span), fate })
     start = span.end
   }

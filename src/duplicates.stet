@@ -3,7 +3,8 @@ import ./policy { Policy }
 import ./readings { Reading }
 import ./summaries { is_summary }
 
-pub data Upload { reading: Reading, is_duplicate: Bool }
+// A reading that isn't a duplicate is an original, even if it's too fast.
+pub data Marked { reading: Reading, is_duplicate: Bool }
 
 // This is true of exact copies, and also of an hour that was exported first in part and then whole.
 // A reading that's too fast neither replaces a walk nor repeats one.
@@ -17,8 +18,8 @@ fn repeats(reading: Reading, original: Reading, policy: Policy) -> Bool {
 }
 
 // Returns the readings in a new order. Of several exact copies, the first is the original.
-pub fn mark(readings: [Reading], policy: Policy) -> List<Upload> {
-  claim is_permutation(result.map(upload => upload.reading), readings)
+pub fn mark(readings: [Reading], policy: Policy) -> List<Marked> {
+  claim is_permutation(result.map(marked => marked.reading), readings)
   claim duplicates_are_right(result, readings, policy)
   claim originals_are_distinct(result, policy)
 
@@ -31,49 +32,50 @@ pub fn mark(readings: [Reading], policy: Policy) -> List<Upload> {
   })
 
   // `open` has the originals that haven't ended yet, which are the only ones left to repeat.
-  var uploads = List<Upload>(), open = List<Reading>()
+  var marks = List<Marked>(), open = List<Reading>()
   for index, reading in sorted {
-    invariant uploads.map(upload => upload.reading) == sorted[..index]
+    invariant marks.map(marked => marked.reading) == sorted[..index]
     invariant every original in open {
-      uploads.has(Upload { reading: original, is_duplicate: false })
+      marks.has(Marked { reading: original, is_duplicate: false })
     }
 
-    invariant every upload in uploads {
-      upload.is_duplicate
-        or open.has(upload.reading)
-        or upload.reading.span.end <= sorted[index - 1].span.start
+    invariant every marked in marks {
+      marked.is_duplicate
+        or open.has(marked.reading)
+        or marked.reading.span.end <= sorted[index - 1].span.start
     }
 
-    invariant originals_are_distinct(uploads, policy)
+    invariant originals_are_distinct(marks, policy)
 
     open.retain(original => original.span.end > reading.span.start)
     is_duplicate =
       all_summaries.has(reading) or open.any(original => repeats(reading, original, policy))
     prove every earlier in 0..index {
-      other = uploads[earlier].reading
+      other = marks[earlier].reading
       other == sorted[earlier] and if is_included(other, reading, policy) { other == reading }
     }
 
-    prove every upload in uploads {
-      if not upload.is_duplicate and is_included(reading, upload.reading, policy) {
-        open.has(upload.reading) and is_duplicate
+    prove every marked in marks {
+      if not marked.is_duplicate and is_included(reading, marked.reading, policy) {
+        open.has(marked.reading) and is_duplicate
       }
     }
 
     if not is_duplicate { open.push(reading) }
-    uploads.push(Upload { reading, is_duplicate })
+    marks.push(Marked { reading, is_duplicate })
   }
 
-  uploads
+  marks
 }
 
-// Only an upload that competes can be counted, or can show that a device was left behind.
-pub spec fn Upload.competes(self, policy: Policy) -> Bool {
+// An original competes unless it's too fast. Only a competitor can be counted, or can show that a
+// device was left behind.
+pub spec fn Marked.competes(self, policy: Policy) -> Bool {
   not @is_duplicate and not policy.is_too_fast(@reading)
 }
 
-pub spec fn originals_of(uploads: [Upload], policy: Policy) -> [Reading] {
-  uploads.filter(upload => upload.competes(policy)).map(upload => upload.reading)
+pub spec fn competitors_of(marks: [Marked], policy: Policy) -> [Reading] {
+  marks.filter(marked => marked.competes(policy)).map(marked => marked.reading)
 }
 
 // The claims use this in place of `repeats`, so that a slip in that can't change them too.
@@ -86,23 +88,23 @@ pub spec fn is_included(part: Reading, whole: Reading, policy: Policy) -> Bool {
 }
 
 // Every summary is a duplicate, and any other duplicate has an original.
-pub spec fn duplicates_are_right(uploads: [Upload], readings: [Reading], policy: Policy) -> Bool {
-  every upload in uploads {
-    if is_summary(readings, upload.reading, policy) {
-      upload.is_duplicate
-    } else if upload.is_duplicate {
-      any other in uploads {
-        not other.is_duplicate and is_included(upload.reading, other.reading, policy)
+pub spec fn duplicates_are_right(marks: [Marked], readings: [Reading], policy: Policy) -> Bool {
+  every marked in marks {
+    if is_summary(readings, marked.reading, policy) {
+      marked.is_duplicate
+    } else if marked.is_duplicate {
+      any other in marks {
+        not other.is_duplicate and is_included(marked.reading, other.reading, policy)
       }
     }
   }
 }
 
-pub spec fn originals_are_distinct(uploads: [Upload], policy: Policy) -> Bool {
-  every index, upload in uploads {
-    every other_index, other in uploads {
-      if index != other_index and is_included(upload.reading, other.reading, policy) {
-        upload.is_duplicate or other.is_duplicate
+pub spec fn originals_are_distinct(marks: [Marked], policy: Policy) -> Bool {
+  every index, marked in marks {
+    every other_index, other in marks {
+      if index != other_index and is_included(marked.reading, other.reading, policy) {
+        marked.is_duplicate or other.is_duplicate
       }
     }
   }

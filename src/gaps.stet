@@ -10,7 +10,7 @@ import ./timeline { Timeline }
 pub fn fill(edit account: Account, edit counted: Timeline) {
   proved require counted.edges.has(account.reading.span.start)
     and counted.edges.has(account.reading.span.end)
-  proved require is_inside(account) and every part in account.parts { part.dropped == 0 }
+  proved require has_no_part_outside(account) and every part in account.parts { part.dropped == 0 }
 
   spec span = (old account).reading.span
   claim has_same_cuts(account, old account) and counted.edges == (old counted).edges
@@ -134,7 +134,7 @@ pub spec fn kept_until(account: Account, moment: Moment) -> Int {
   account.parts.sum(part => steps_until(moment, part.span, part.kept()))
 }
 
-spec fn is_inside(account: Account) -> Bool {
+spec fn has_no_part_outside(account: Account) -> Bool {
   every part in account.parts { account.reading.span.covers(part.span) }
 }
 

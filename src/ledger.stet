@@ -6,7 +6,7 @@ import ./accounts { Account }
 import ./books { Books }
 import ./cutting
 import ./duplicates {
-  Upload, duplicates_are_right, is_included, originals_are_distinct, originals_of,
+  Marked, competitors_of, duplicates_are_right, is_included, originals_are_distinct,
 }
 import ./gaps { counted_during }
 import ./itinerary { Itinerary }
@@ -35,8 +35,8 @@ pub fn settle(
 
   // A reading is discarded as a duplicate, all of it, exactly if it's a summary or one that stays
   // includes it. One that's too fast and one that isn't never include each other.
-  claim duplicates_are_right(uploads_of(accounts), readings, policy)
-  claim originals_are_distinct(uploads_of(accounts), policy)
+  claim duplicates_are_right(marks_of(accounts), readings, policy)
+  claim originals_are_distinct(marks_of(accounts), policy)
   claim every account in accounts { account.is_labeled() }
 
   // A reading that's too fast never keeps a step. Unless it's a duplicate, all of it is `too_fast`.
@@ -47,7 +47,7 @@ pub fn settle(
   claim every account in accounts { account.is_judged(policy) }
 
   // Each moment goes to the first reading that has it and competes, in the order of preference.
-  claim is_best_first(uploads_of(accounts), policy)
+  claim is_best_first(marks_of(accounts), policy)
   claim top_ones_keep(accounts, policy)
 
   // No moment is counted from two readings.
@@ -81,7 +81,7 @@ pub fn settle(
               policy,
               original,
               moment,
-              originals_of(uploads_of(accounts), policy),
+              competitors_of(marks_of(accounts), policy),
             )
         }
       }
@@ -133,22 +133,22 @@ pub fn settle(
     only_walk_is_whole(accounts, index, policy)
   }
 
-  uploads = ranking.best_first(readings, policy)
-  stack = Overlay(uploads.map(upload => upload.reading.span))
-  settled = settle_in_order(uploads, stack, policy, itinerary, explained)
+  marks = ranking.best_first(readings, policy)
+  stack = Overlay(marks.map(marked => marked.reading.span))
+  settled = settle_in_order(marks, stack, policy, itinerary, explained)
 
-  prove settled.accounts.map(account => account.reading) == uploads.map(upload => upload.reading)
+  prove settled.accounts.map(account => account.reading) == marks.map(marked => marked.reading)
 
-  // Whatever hides an upload comes before it in the list, and so may displace it.
+  // Whatever hides a reading comes before it in the list, and so may displace it.
   prove every moment: Moment {
-    every index, upload in uploads {
-      if upload.competes(policy) and upload.reading.span.has(moment) {
+    every index, marked in marks {
+      if marked.competes(policy) and marked.reading.span.has(moment) {
         is_fairly_counted(
           settled.accounts,
           policy,
-          upload.reading,
+          marked.reading,
           moment,
-          originals_of(uploads, policy),
+          competitors_of(marks, policy),
         )
       }
     }
@@ -156,7 +156,7 @@ pub fn settle(
     overlay.some_span_is_on_top(stack.spans, index, moment)
   }
 
-  prove uploads_of(settled.accounts) == uploads
+  prove marks_of(settled.accounts) == marks
   prove spans_of(settled.accounts) == stack.spans
   prove every index, account in settled.accounts {
     gaps.is_limited(
@@ -172,26 +172,26 @@ pub fn settle(
 
 // Each account is finished before the next is begun, so that only one is in memory.
 fn settle_in_order(
-  uploads: [Upload],
+  marks: [Marked],
   stack: Overlay,
   policy: Policy,
   itinerary: Itinerary,
   explained: Period?,
 ) -> Books {
-  proved require stack.spans == uploads.map(upload => upload.reading.span)
+  proved require stack.spans == marks.map(marked => marked.reading.span)
 
-  claim result.accounts.size == uploads.size
+  claim result.accounts.size == marks.size
   claim every index, account in result.accounts {
-    is_cut_from(account, uploads[index], index, stack.spans, policy, itinerary)
+    is_cut_from(account, marks[index], index, stack.spans, policy, itinerary)
   }
 
   claim are_limited(result.accounts)
 
   var settled = Books(explained), counted = Timeline(stack.edges)
-  for index, upload in uploads {
+  for index, marked in marks {
     invariant settled.accounts.size == index and counted.edges == stack.edges
     invariant every at, done in settled.accounts {
-      is_cut_from(done, uploads[at], at, stack.spans, policy, itinerary)
+      is_cut_from(done, marks[at], at, stack.spans, policy, itinerary)
     }
 
     // Each account so far is rightly limited, and `counted` has all that they keep.
@@ -200,9 +200,9 @@ fn settle_in_order(
       counted.until(edge) == settled.accounts.sum(done => gaps.kept_until(done, edge))
     }
 
-    var account = cutting.cut(upload, index, stack, policy, itinerary)
-    prove (account.parts[0].fate == :duplicate) == upload.is_duplicate
-    proof gaps.during_is_a_difference(settled.accounts, upload.reading.span)
+    var account = cutting.cut(marked, index, stack, policy, itinerary)
+    prove (account.parts[0].fate == :duplicate) == marked.is_duplicate
+    proof gaps.during_is_a_difference(settled.accounts, marked.reading.span)
     spec before = account
     gaps.fill(edit account, edit counted)
 
@@ -215,24 +215,24 @@ fn settle_in_order(
   settled
 }
 
-// `index` is the upload's place among the spans.
+// `index` is the reading's place among the spans.
 spec fn is_cut_from(
   account: Account,
-  upload: Upload,
+  marked: Marked,
   index: Int,
   spans: [Span],
   policy: Policy,
   itinerary: Itinerary,
 ) -> Bool {
-  account.reading == upload.reading
-    and account.is_duplicate() == upload.is_duplicate
+  account.reading == marked.reading
+    and account.is_duplicate() == marked.is_duplicate
     and account.is_balanced()
     and account.follows(itinerary)
     and account.is_cut_exactly()
     and account.is_labeled()
     and account.is_judged(policy)
     and every moment: Moment {
-      account.keeps(moment) == (upload.competes(policy) and is_on_top(spans, index, moment))
+      account.keeps(moment) == (marked.competes(policy) and is_on_top(spans, index, moment))
     }
 }
 
@@ -247,8 +247,8 @@ spec fn is_believed(readings: [Reading], reading: Reading, policy: Policy) -> Bo
   not is_summary(readings, reading, policy) and not policy.is_too_fast(reading)
 }
 
-pub spec fn uploads_of(accounts: [Account]) -> [Upload] {
-  accounts.map(account => Upload { reading: account.reading, is_duplicate: account.is_duplicate() })
+pub spec fn marks_of(accounts: [Account]) -> [Marked] {
+  accounts.map(account => Marked { reading: account.reading, is_duplicate: account.is_duplicate() })
 }
 
 pub spec fn spans_of(accounts: [Account]) -> [Span] {
@@ -270,7 +270,7 @@ spec fn is_only_walk(accounts: [Account], index: Int, policy: Policy) -> Bool {
   walk = accounts[index].reading
   not policy.is_too_fast(walk) and every other_index, account in accounts {
     other = account.reading
-    is_part = other.device == walk.device
+    could_be_held = other.device == walk.device
       and walk.span.covers(other.span)
       and other.span != walk.span
       and other.steps <= walk.steps
@@ -278,7 +278,7 @@ spec fn is_only_walk(accounts: [Account], index: Int, policy: Policy) -> Bool {
       or other.steps == 0
       or other.span.end <= walk.span.start
       or walk.span.end <= other.span.start
-      or (policy.is_too_fast(other) and not is_part)
+      or (policy.is_too_fast(other) and not could_be_held)
   }
 }
 
@@ -287,9 +287,9 @@ spec fn is_fairly_counted(
   policy: Policy,
   rival: Reading,
   moment: Moment,
-  originals: [Reading],
+  competitors: [Reading],
 ) -> Bool {
   any chosen in accounts {
-    chosen.keeps(moment) and policy.may_displace(chosen.reading, rival, originals)
+    chosen.keeps(moment) and policy.may_displace(chosen.reading, rival, competitors)
   }
 }

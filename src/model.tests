@@ -99,15 +99,16 @@ fn is_duplicate(rows: [Row], index: Int, options: Options) -> Bool {
 
 fn Row.pace(self) -> Int { (hour * @steps).ceil_div(@length()) }
 
-fn is_carried(row: Row, originals: [Row], options: Options) -> Bool {
-  rivals = originals.filter(other => other.device != row.device and other.is_within(row))
+fn is_carried(row: Row, competitors: [Row], options: Options) -> Bool {
+  rivals = competitors.filter(other => other.device != row.device and other.is_within(row))
   row.pace() > (options.desk_pace else 30) and Device.all.all(device => {
     rivals.filter(other => other.device == device).sum(other => other.steps) <= 2 * row.steps
   })
 }
 
-fn beats(a: Row, b: Row, originals: [Row], options: Options) -> Bool {
-  (carried_a, carried_b) = (is_carried(a, originals, options), is_carried(b, originals, options))
+fn beats(a: Row, b: Row, competitors: [Row], options: Options) -> Bool {
+  (carried_a, carried_b) =
+    (is_carried(a, competitors, options), is_carried(b, competitors, options))
   if carried_a != carried_b { return carried_a }
   if not carried_a and a.pace() != b.pace() { return a.pace() > b.pace() }
   (rank_a, rank_b) = (options.rank(a.device), options.rank(b.device))
@@ -123,8 +124,8 @@ fn order_of(rows: [Row], options: Options) -> List<Int> {
     not is_duplicate(rows, index, options) and not rows[index].is_too_fast(options)
   })
 
-  originals = order.map(index => rows[index])
-  order.sort_with((a, b) => beats(rows[a], rows[b], originals, options))
+  competitors = order.map(index => rows[index])
+  order.sort_with((a, b) => beats(rows[a], rows[b], competitors, options))
   order
 }
 

@@ -45,11 +45,11 @@ pub fn Policy.rank(self, device: Str) -> Int {
 
 pub fn Policy.lists(self, device: Str) -> Bool { @rank(device) < @trusted.size }
 
-// `originals` has all the walker's readings that are neither duplicates nor too fast.
-pub spec fn Policy.is_carried(self, reading: Reading, originals: [Reading]) -> Bool {
+// `competitors` has all the walker's readings that are neither duplicates nor too fast.
+pub spec fn Policy.is_carried(self, reading: Reading, competitors: [Reading]) -> Bool {
   not @is_too_fast(reading)
     and reading.steps * 3_600_000_000 > @desk_pace * reading.span.micros()
-    and not is_outcounted(originals, reading)
+    and not is_outcounted(competitors, reading)
 }
 
 // A sort key that puts the reading to believe first. The fields are compared in this order, and
@@ -96,10 +96,13 @@ fn hourly_pace(reading: Reading) -> i128 {
 }
 
 // The order of README.md and NOTES.md, stated without the sort key.
-pub spec fn Policy.prefers(self, a: Reading, b: Reading, originals: [Reading]) -> Bool {
+pub spec fn Policy.prefers(self, a: Reading, b: Reading, competitors: [Reading]) -> Bool {
   if @is_too_fast(a) != @is_too_fast(b) { return @is_too_fast(b) }
-  if @is_carried(a, originals) != @is_carried(b, originals) { return @is_carried(a, originals) }
-  if not @is_carried(a, originals) and pace_of(a) != pace_of(b) { return pace_of(a) > pace_of(b) }
+  if @is_carried(a, competitors) != @is_carried(b, competitors) {
+    return @is_carried(a, competitors)
+  }
+
+  if not @is_carried(a, competitors) and pace_of(a) != pace_of(b) { return pace_of(a) > pace_of(b) }
   if @rank(a.device) != @rank(b.device) { return @rank(a.device) < @rank(b.device) }
   if a.device != b.device { return a.device < b.device }
   if a.steps != b.steps { return a.steps > b.steps }
@@ -115,10 +118,10 @@ pub spec fn Policy.may_displace(
   self,
   chosen: Reading,
   other: Reading,
-  originals: [Reading],
+  competitors: [Reading],
 ) -> Bool {
-  if @is_carried(other, originals) {
-    @is_carried(chosen, originals) and @rank(chosen.device) <= @rank(other.device)
+  if @is_carried(other, competitors) {
+    @is_carried(chosen, competitors) and @rank(chosen.device) <= @rank(other.device)
   } else {
     chosen.steps > 0 or other.steps == 0
   }
@@ -128,10 +131,10 @@ pub proof fn preference_is_fair(
   policy: Policy,
   chosen: Reading,
   other: Reading,
-  originals: [Reading],
+  competitors: [Reading],
 ) {
-  claim if policy.prefers(chosen, other, originals) and not policy.is_too_fast(other) {
-    not policy.is_too_fast(chosen) and policy.may_displace(chosen, other, originals)
+  claim if policy.prefers(chosen, other, competitors) and not policy.is_too_fast(other) {
+    not policy.is_too_fast(chosen) and policy.may_displace(chosen, other, competitors)
   }
 }
 
@@ -144,11 +147,11 @@ pub spec fn is_stray(reading: Reading, walk: Reading) -> Bool {
     and pace_of(walk) > 1
 }
 
-pub proof fn strays_lose(policy: Policy, stray: Reading, walk: Reading, originals: [Reading]) {
-  require originals.has(walk), not policy.is_too_fast(walk), is_stray(stray, walk)
+pub proof fn strays_lose(policy: Policy, stray: Reading, walk: Reading, competitors: [Reading]) {
+  require competitors.has(walk), not policy.is_too_fast(walk), is_stray(stray, walk)
 
-  claim not policy.prefers(stray, walk, originals)
+  claim not policy.prefers(stray, walk, competitors)
 
-  rivals.one_walk_is_enough(originals, stray, walk)
+  rivals.one_walk_is_enough(competitors, stray, walk)
   prove (pace_of(stray) - 1) * stray.span.micros() < stray.steps * 3_600_000_000
 }

@@ -2,22 +2,22 @@
 import ./readings { Reading, Steps }
 
 // Takes the readings that are neither duplicates nor too fast.
-pub fn find_outcounted(take originals: List<Reading>) -> Set<Reading> {
-  claim every reading in old originals {
-    result.has(reading) == is_outcounted(old originals, reading)
+pub fn find_outcounted(take competitors: List<Reading>) -> Set<Reading> {
+  claim every reading in old competitors {
+    result.has(reading) == is_outcounted(old competitors, reading)
   } by {
-    order_is_ignored(originals, old originals, reading)
+    order_is_ignored(competitors, old competitors, reading)
   }
 
-  originals.sort_by(reading => reading.span.start)
+  competitors.sort_by(reading => reading.span.start)
   var outcounted = Set<Reading>()
-  for index, reading in originals {
-    invariant every found in outcounted { is_outcounted(originals, found) }
-    invariant every done in originals[..index] {
-      outcounted.has(done) or not is_outcounted(originals, done)
+  for index, reading in competitors {
+    invariant every found in outcounted { is_outcounted(competitors, found) }
+    invariant every done in competitors[..index] {
+      outcounted.has(done) or not is_outcounted(competitors, done)
     }
 
-    if has_rival(originals, reading) { outcounted.add(reading) }
+    if has_rival(competitors, reading) { outcounted.add(reading) }
   }
 
   outcounted
@@ -52,15 +52,15 @@ fn has_rival(by_start: [Reading], reading: Reading) -> Bool {
 }
 
 // One other device's readings within its time add up to more than twice its steps.
-pub spec fn is_outcounted(originals: [Reading], reading: Reading) -> Bool {
+pub spec fn is_outcounted(competitors: [Reading], reading: Reading) -> Bool {
   opaque
   any device: Text {
-    device != reading.device and steps_within(originals, device, reading) > 2 * reading.steps
+    device != reading.device and steps_within(competitors, device, reading) > 2 * reading.steps
   }
 }
 
-spec fn steps_within(originals: [Reading], device: Str, reading: Reading) -> Int {
-  originals.sum(other => {
+spec fn steps_within(competitors: [Reading], device: Str, reading: Reading) -> Int {
+  competitors.sum(other => {
     is_within = reading.span.start <= other.span.start and other.span.end <= reading.span.end
     if other.device == device and is_within { other.steps } else { 0 }
   })
@@ -72,10 +72,10 @@ pub proof fn order_is_ignored(a: [Reading], b: [Reading], reading: Reading) {
   claim is_outcounted(a, reading) == is_outcounted(b, reading)
 }
 
-pub proof fn one_walk_is_enough(originals: [Reading], reading: Reading, walk: Reading) {
-  require originals.has(walk), walk.device != reading.device, reading.span.covers(walk.span)
+pub proof fn one_walk_is_enough(competitors: [Reading], reading: Reading, walk: Reading) {
+  require competitors.has(walk), walk.device != reading.device, reading.span.covers(walk.span)
 
-  claim if walk.steps > 2 * reading.steps { is_outcounted(originals, reading) }
+  claim if walk.steps > 2 * reading.steps { is_outcounted(competitors, reading) }
 
-  prove steps_within(originals, walk.device, reading) >= walk.steps
+  prove steps_within(competitors, walk.device, reading) >= walk.steps
 }

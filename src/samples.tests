@@ -26,8 +26,8 @@ pub const at_most_300 = Policy { ..watch_first, max_cadence: 300 }
 pub fn originals(rows: [(Str, Int, Int, Int)], policy: Policy = watch_first) -> List<Int> {
   readings = rows.map(((device, start, end, steps)) => reading(device, start, end, steps))
   duplicates.mark(readings, policy)
-    .filter(upload => not upload.is_duplicate)
-    .map(upload => upload.reading.steps)
+    .filter(marked => not marked.is_duplicate)
+    .map(marked => marked.reading.steps)
 }
 
 // Returns a file's next chunk and moves `offset` past it, as `io.File.next_at` does.

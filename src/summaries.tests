@@ -18,7 +18,7 @@ test "a summary makes no other reading a duplicate" {
 
 test "a reading with no steps is a summary of any shorter one" {
   readings = [samples.reading("watch", 0, 60, 0), samples.reading("watch", 10, 20, 0)]
-  expect duplicates.mark(readings, watch_first).map(upload => upload.is_duplicate) == [true, false]
+  expect duplicates.mark(readings, watch_first).map(marked => marked.is_duplicate) == [true, false]
 }
 
 test "readings that only partly overlap are added up in full" {

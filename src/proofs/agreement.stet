@@ -1,9 +1,9 @@
 // Proves that `settle` has no choice: its claims fix every part of every reading that stays.
 import ../accounts { Account }
-import ../duplicates { duplicates_are_right, is_included, originals_are_distinct, originals_of }
+import ../duplicates { competitors_of, duplicates_are_right, is_included, originals_are_distinct }
 import ../gaps { counted_during, is_limited }
 import ../itinerary { Itinerary }
-import ../ledger { spans_of, top_ones_keep, uploads_of }
+import ../ledger { spans_of, top_ones_keep, marks_of }
 import ../policy { Policy }
 import ../ranking { is_best_first }
 import ../readings { Reading }
@@ -19,12 +19,11 @@ pub spec fn readings_of(accounts: [Account]) -> [Reading] {
 }
 
 spec fn is_ranked(accounts: [Account], policy: Policy) -> Bool {
-  originals_are_distinct(uploads_of(accounts), policy)
-    and is_best_first(uploads_of(accounts), policy)
+  originals_are_distinct(marks_of(accounts), policy) and is_best_first(marks_of(accounts), policy)
 }
 
-spec fn originals_in(accounts: [Account], policy: Policy) -> [Reading] {
-  originals_of(uploads_of(accounts), policy)
+spec fn competitors_in(accounts: [Account], policy: Policy) -> [Reading] {
+  competitors_of(marks_of(accounts), policy)
 }
 
 // Every reading that stays in `a` also stays in `b`.
@@ -38,8 +37,8 @@ pub spec fn stay_in(a: [Account], b: [Account]) -> Bool {
 
 pub spec fn is_marked(accounts: [Account], readings: [Reading], policy: Policy) -> Bool {
   is_permutation(readings_of(accounts), readings)
-    and duplicates_are_right(uploads_of(accounts), readings, policy)
-    and originals_are_distinct(uploads_of(accounts), policy)
+    and duplicates_are_right(marks_of(accounts), readings, policy)
+    and originals_are_distinct(marks_of(accounts), policy)
 }
 
 spec fn is_cut(account: Account, itinerary: Itinerary) -> Bool {
@@ -103,7 +102,7 @@ proof fn those_before_stay(accounts: [Account], index: Int, policy: Policy) {
       and policy.prefers(
         accounts[earlier].reading,
         accounts[index].reading,
-        originals_in(accounts, policy),
+        competitors_in(accounts, policy),
       )
       and accounts[earlier].reading != accounts[index].reading
   }
@@ -157,32 +156,31 @@ pub proof fn same_ones_stay(
       any at in 0..b.size { stays(b, at) and b[at].reading == a[index].reading }
     }
   } by {
-    original_is_found(b, others, own, uploads_of(a)[index].reading, policy)
+    original_is_found(b, others, own, marks_of(a)[index].reading, policy)
     prove every at in 0..b.size {
       if stays(b, at) and is_included(a[index].reading, b[at].reading, policy) {
         b[at].reading == a[index].reading
       }
     } by {
-      original_is_found(a, own, others, uploads_of(b)[at].reading, policy)
+      original_is_found(a, own, others, marks_of(b)[at].reading, policy)
     }
   }
 }
 
 // Each ledger has each reading that stays just once, so the same ones are outcounted.
 proof fn same_ones_are_outcounted(a: [Account], b: [Account], policy: Policy) {
-  require originals_are_distinct(uploads_of(a), policy),
-    originals_are_distinct(uploads_of(b), policy)
+  require originals_are_distinct(marks_of(a), policy), originals_are_distinct(marks_of(b), policy)
   require stay_in(a, b), stay_in(b, a)
 
   claim every reading: Reading {
-    rivals.is_outcounted(originals_in(a, policy), reading)
-      == rivals.is_outcounted(originals_in(b, policy), reading)
+    rivals.is_outcounted(competitors_in(a, policy), reading)
+      == rivals.is_outcounted(competitors_in(b, policy), reading)
   } by {
-    rivals.order_is_ignored(originals_in(a, policy), originals_in(b, policy), reading)
+    rivals.order_is_ignored(competitors_in(a, policy), competitors_in(b, policy), reading)
   }
 
   prove every reading: Reading {
-    originals_in(a, policy).count_of(reading) == originals_in(b, policy).count_of(reading)
+    competitors_in(a, policy).count_of(reading) == competitors_in(b, policy).count_of(reading)
   } by {
     stays_once(a, a.size, reading, policy)
     stays_once(b, b.size, reading, policy)
@@ -190,18 +188,18 @@ proof fn same_ones_are_outcounted(a: [Account], b: [Account], policy: Policy) {
 }
 
 proof fn stays_once(accounts: [Account], count: Int, reading: Reading, policy: Policy) {
-  require originals_are_distinct(uploads_of(accounts), policy), 0 <= count <= accounts.size
+  require originals_are_distinct(marks_of(accounts), policy), 0 <= count <= accounts.size
 
   spec does_stay = any at in 0..count { stays(accounts, at) and accounts[at].reading == reading }
-  claim originals_in(accounts[..count], policy).count_of(reading)
+  claim competitors_in(accounts[..count], policy).count_of(reading)
     == if does_stay and not policy.is_too_fast(reading) { 1 } else { 0 }
 
   if count == 0 { return }
   stays_once(accounts, count - 1, reading, policy)
-  last = uploads_of(accounts)[count - 1]
-  prove uploads_of(accounts[..count]) == uploads_of(accounts[..count - 1]) + [last]
-  prove originals_in(accounts[..count], policy)
-    == originals_in(accounts[..count - 1], policy) + originals_of([last], policy)
+  last = marks_of(accounts)[count - 1]
+  prove marks_of(accounts[..count]) == marks_of(accounts[..count - 1]) + [last]
+  prove competitors_in(accounts[..count], policy)
+    == competitors_in(accounts[..count - 1], policy) + competitors_of([last], policy)
 }
 
 // Each ledger's next reading is somewhere in the other, and they can't each be preferred.

@@ -1,16 +1,16 @@
 // Proves that a limit changes nothing for a walker whose readings are all within it.
 import time { DayNumber }
 import ../accounts { Account }
-import ../duplicates { originals_of }
+import ../duplicates { competitors_of }
 import ../itinerary { Itinerary }
-import ../ledger { settle, uploads_of }
+import ../ledger { settle, marks_of }
 import ../policy { Policy }
 import ../readings { Reading }
 import ../summaries { is_summary }
 import ../tally { DayTotal }
 import ../totals { by_day }
 import ./agreement { is_marked, is_settled, ledgers_agree, same_ones_stay }
-import ./repeats { agree_on, days_agree, totals_agree, without_duplicates }
+import ./repeats { agree_on, days_agree, day_totals_agree, without_duplicates }
 
 pub proof fn limit_changes_no_number(
   readings: [Reading],
@@ -37,7 +37,7 @@ pub proof fn limit_changes_no_number(
   prove every day: DayNumber { agree_on(a, b, day) } by { days_agree(a, b, day) }
 
   (days_a, days_b) = (by_day(readings, limited, itinerary), by_day(readings, unlimited, itinerary))
-  totals_agree(days_a, a, days_b, b)
+  day_totals_agree(days_a, a, days_b, b)
   duplicates_are_the_rest(days_a, days_b)
 }
 
@@ -54,9 +54,9 @@ proof fn is_right_without_limit(
 
   claim is_marked(accounts, readings, unlimited) and is_settled(accounts, unlimited, itinerary)
 
-  uploads = uploads_of(accounts)
-  prove every upload in uploads {
-    not limited.is_too_fast(upload.reading) and not unlimited.is_too_fast(upload.reading)
+  marks = marks_of(accounts)
+  prove every marked in marks {
+    not limited.is_too_fast(marked.reading) and not unlimited.is_too_fast(marked.reading)
   }
 
   prove every reading in readings {
@@ -65,7 +65,7 @@ proof fn is_right_without_limit(
     summaries.shorter_ones_decide(readings, limited, readings, unlimited, reading)
   }
 
-  prove originals_of(uploads, limited) == originals_of(uploads, unlimited)
+  prove competitors_of(marks, limited) == competitors_of(marks, unlimited)
 }
 
 proof fn duplicates_are_the_rest(a: [DayTotal], b: [DayTotal]) {

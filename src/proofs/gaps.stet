@@ -10,10 +10,10 @@ pub proof fn same_cuts_agree(a: Account, b: Account, itinerary: Itinerary) {
   claim every moment: Moment { a.keeps(moment) == b.keeps(moment) }
 }
 
-pub proof fn keeps_nothing_outside(a: Account, b: Account, span: Span) {
-  require has_same_cuts(a, b), stays_out_of(b, span)
+pub proof fn keeps_nothing_during(account: Account, span: Span) {
+  require stays_out_of(account, span)
 
-  claim kept_until(a, span.end) == kept_until(a, span.start)
+  claim kept_until(account, span.end) == kept_until(account, span.start)
 }
 
 pub proof fn during_is_a_difference(accounts: [Account], span: Span) {

@@ -61,7 +61,7 @@ proof fn only_earlier_ones_count(accounts: [Account], index: Int, policy: Policy
       not (accounts[later].keeps(moment) and spans_of(accounts)[index].has(moment))
     }
 
-    gaps.keeps_nothing_outside(accounts[later], accounts[later], span)
+    gaps.keeps_nothing_during(accounts[later], span)
   }
 
   prove gaps.kept_until(accounts[index], span.start) == 0
@@ -113,7 +113,7 @@ proof fn only_walk_is_no_summary(
 }
 
 proof fn strays_keep_out(accounts: [Account], policy: Policy) {
-  require top_ones_keep(accounts, policy), is_best_first(uploads_of(accounts), policy)
+  require top_ones_keep(accounts, policy), is_best_first(marks_of(accounts), policy)
 
   claim every walk in accounts {
     every stray in accounts {
@@ -125,14 +125,14 @@ proof fn strays_keep_out(accounts: [Account], policy: Policy) {
     }
   }
 
-  originals = originals_of(uploads_of(accounts), policy)
+  competitors = competitors_of(marks_of(accounts), policy)
   prove every later, walk in accounts {
     every earlier in 0..later {
       if walk.competes(policy) { not is_stray(accounts[earlier].reading, walk.reading) }
     }
   } by {
     if walk.competes(policy) and is_stray(accounts[earlier].reading, walk.reading) {
-      strays_lose(policy, accounts[earlier].reading, walk.reading, originals)
+      strays_lose(policy, accounts[earlier].reading, walk.reading, competitors)
     }
   }
 }

@@ -31,7 +31,7 @@ pub proof fn repeats_change_no_steps(
   touches_no_new_day(b, a, policy, itinerary)
   (ledger_a, ledger_b) =
     (settle(a, policy, itinerary).accounts, settle(b, policy, itinerary).accounts)
-  totals_agree(by_day(a, policy, itinerary), ledger_a, by_day(b, policy, itinerary), ledger_b)
+  day_totals_agree(by_day(a, policy, itinerary), ledger_a, by_day(b, policy, itinerary), ledger_b)
 }
 
 // `more` has all the readings in any order, and summaries of them. Those may reach further dates.
@@ -169,7 +169,12 @@ proof fn only_what_stays_adds(accounts: [Account], index: Int, day: Int, fate: F
       }
 }
 
-pub proof fn totals_agree(a: [DayTotal], ledger_a: [Account], b: [DayTotal], ledger_b: [Account]) {
+pub proof fn day_totals_agree(
+  a: [DayTotal],
+  ledger_a: [Account],
+  b: [DayTotal],
+  ledger_b: [Account],
+) {
   require are_in_order(a), every total in a { total.adds_up(ledger_a) }
   require are_in_order(b), every total in b { total.adds_up(ledger_b) }
   require every day: DayNumber {

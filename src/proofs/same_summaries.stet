@@ -18,7 +18,7 @@ proof fn same_terms_add_up(
   permutation_sum(some_a, some_b, f)
 }
 
-proof fn totals_agree(
+proof fn shorter_totals_agree(
   a: [Reading],
   policy_a: Policy,
   b: [Reading],
@@ -90,7 +90,7 @@ pub proof fn shorter_ones_decide(
     shorter_ones_decide(a, policy_a, b, policy_b, part)
   }
 
-  totals_agree(a, policy_a, b, policy_b, whole)
+  shorter_totals_agree(a, policy_a, b, policy_b, whole)
   prove is_outdone(a, whole, policy_a) == is_outdone(b, whole, policy_b)
 }
 
@@ -149,7 +149,7 @@ proof fn larger_ones_are_unseen(
     larger_ones_are_unseen(a, b, part, most, policy)
   }
 
-  totals_agree(a, policy, b, policy, whole)
+  shorter_totals_agree(a, policy, b, policy, whole)
   prove is_outdone(a, whole, policy) == is_outdone(b, whole, policy)
 }
 
@@ -261,6 +261,6 @@ pub proof fn summaries_agree(a: [Reading], b: [Reading], whole: Reading, policy:
     same_one_is_added(b, a, part, whole, policy)
   }
 
-  totals_agree(a, policy, b, policy, whole)
+  shorter_totals_agree(a, policy, b, policy, whole)
   prove is_outdone(a, whole, policy) == is_outdone(b, whole, policy)
 }

@@ -1,7 +1,7 @@
 // Proves that the rule which finds summaries agrees with README.md's.
 part of summaries
 
-spec fn is_inside(reading: Reading, start: Moment, end: Moment) -> Bool {
+spec fn lies_between(reading: Reading, start: Moment, end: Moment) -> Bool {
   start <= reading.span.start and reading.span.end <= end
 }
 
@@ -18,7 +18,7 @@ spec fn total_within(
   claim result >= 0
 
   once_each(readings).sum(part => {
-    if is_shorter(part, whole) and is_inside(part, start, end) {
+    if is_shorter(part, whole) and lies_between(part, start, end) {
       added_by(readings, part, whole.steps, policy)
     } else {
       0
