@@ -3,7 +3,7 @@
 part proofs/ledger
 
 import ./accounts { Account }
-import ./books { Books }
+import ./books { Books, View }
 import ./cutting
 import ./duplicates {
   Marked, competitors_of, duplicates_are_right, is_included, originals_are_distinct,
@@ -11,7 +11,6 @@ import ./duplicates {
 import ./gaps { counted_during }
 import ./itinerary { Itinerary }
 import ./overlay { Overlay, is_on_top }
-import ./period { Period }
 import ./policy { Policy, is_stray, strays_lose }
 import ./ranking { is_best_first }
 import ./readings { Reading, Span }
@@ -22,9 +21,10 @@ pub fn settle(
   readings: [Reading],
   policy: Policy,
   itinerary: Itinerary,
-  explained: Period? = none,
+  view: View = View {},
 ) -> Books {
   spec accounts = result.accounts
+  claim result.view == view
 
   // Every step is accounted for, and on the right day.
   claim is_permutation(accounts.map(account => account.reading), readings)
@@ -135,7 +135,7 @@ pub fn settle(
 
   marks = ranking.best_first(readings, policy)
   stack = Overlay(marks.map(marked => marked.reading.span))
-  settled = settle_in_order(marks, stack, policy, itinerary, explained)
+  settled = settle_in_order(marks, stack, policy, itinerary, view)
 
   prove settled.accounts.map(account => account.reading) == marks.map(marked => marked.reading)
 
@@ -176,20 +176,22 @@ fn settle_in_order(
   stack: Overlay,
   policy: Policy,
   itinerary: Itinerary,
-  explained: Period?,
+  view: View,
 ) -> Books {
   proved require stack.spans == marks.map(marked => marked.reading.span)
 
-  claim result.accounts.size == marks.size
+  claim result.view == view and result.accounts.size == marks.size
   claim every index, account in result.accounts {
     is_cut_from(account, marks[index], index, stack.spans, policy, itinerary)
   }
 
   claim are_limited(result.accounts)
 
-  var settled = Books(explained), counted = Timeline(stack.edges)
+  var settled = Books(view), counted = Timeline(stack.edges)
   for index, marked in marks {
-    invariant settled.accounts.size == index and counted.edges == stack.edges
+    invariant settled.view == view
+      and settled.accounts.size == index
+      and counted.edges == stack.edges
     invariant every at, done in settled.accounts {
       is_cut_from(done, marks[at], at, stack.spans, policy, itinerary)
     }

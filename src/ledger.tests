@@ -2,13 +2,13 @@ import ./samples { at_most_300, reading, watch_first, zone_named }
 
 // Lists each part with its device, its minutes, its day, its steps and its fate.
 fn settled(readings: [Reading], policy: Policy = watch_first) -> List<Text> {
-  settle(readings, policy, Itinerary(zone_named("UTC")), explained: Period {}).entries
-    .map(entry => {
-      part = entry.part
-      minutes = "{part.span.start.seconds() / 60}-{part.span.end.seconds() / 60}"
-      dropped = if part.dropped > 0 { ", {part.dropped} dropped" } else { "" }
-      "{entry.reading.device} {minutes} day {part.day}: {part.steps} {part.fate.name}{dropped}"
-    })
+  books = settle(readings, policy, Itinerary(zone_named("UTC")), View { lists_parts: true })
+  books.entries.map(entry => {
+    part = entry.part
+    minutes = "{part.span.start.seconds() / 60}-{part.span.end.seconds() / 60}"
+    dropped = if part.dropped > 0 { ", {part.dropped} dropped" } else { "" }
+    "{entry.reading.device} {minutes} day {part.day}: {part.steps} {part.fate.name}{dropped}"
+  })
 }
 
 test "no readings, no accounts" { expect settled([]).is_empty() }

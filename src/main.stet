@@ -4,6 +4,7 @@ import io
 import system
 import time { Date }
 import tzdata
+import ./books { View }
 import ./exports { Exports, overlong_warning }
 import ./input { BadInput }
 import ./ledger
@@ -87,11 +88,12 @@ fn run(options: Options) {
       walker = exports.walkers[person]
       itinerary = travel.itinerary_of(person)
       rows = if options.explain {
-        settled = ledger.settle(walker.readings, policy, itinerary, explained: period)
+        settled =
+          ledger.settle(walker.readings, policy, itinerary, View { period, lists_parts: true })
         report.ledger_rows(walker.name, settled.entries)
       } else {
-        days = totals.by_day(walker.readings, policy, itinerary)
-        report.totals_rows(walker.name, days, period, has_limit)
+        days = totals.by_day(walker.readings, policy, itinerary, period)
+        report.totals_rows(walker.name, days, has_limit)
       }
 
       if rows.is_empty() {

@@ -3,7 +3,6 @@ import csv
 import time { Date, Timestamp }
 import ./accounts { Fate, Part }
 import ./books { Entry }
-import ./period { Period }
 import ./readings { Reading, Span }
 import ./tally { DayTotal }
 
@@ -16,9 +15,9 @@ pub fn totals_header(has_limit: Bool) -> Text {
   "person,date,steps,prorated,overlap,duplicate,{too_fast}recorded\n"
 }
 
-pub fn totals_rows(person: Str, days: [DayTotal], period: Period, has_limit: Bool) -> Text {
+pub fn totals_rows(person: Str, days: [DayTotal], has_limit: Bool) -> Text {
   var writer = new_writer()
-  for total in period.select(days, total => total.day) {
+  for total in days {
     writer.write_cell(person)
     writer.write_cell("{Date.from_day_number(total.day)}")
     for steps in [total.kept, total.prorated, total.overlap, total.duplicate] {

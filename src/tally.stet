@@ -28,13 +28,7 @@ pub fn Tally.new() -> Tally {
   Tally { parts: proof_only([]), days: Map() }
 }
 
-pub fn Tally.add(edit self, parts: [Part]) {
-  claim @parts == old @parts + parts
-
-  for part in parts { @add_one(part) }
-}
-
-fn Tally.add_one(edit self, part: Part) {
+pub fn Tally.add(edit self, part: Part) {
   claim @parts == old @parts + [part]
 
   prove @days.has(part.day) or @parts.filter(other => other.day == part.day).size == 0

@@ -3,22 +3,30 @@ part proofs/totals
 
 import time { DayNumber }
 import ./accounts { Account, Fate, Part, some_part_has, start_of }
-import ./books { Books }
+import ./books { Books, View, parts_in }
 import ./itinerary { Itinerary }
 import ./ledger
+import ./period { Period }
 import ./policy { Policy }
 import ./readings { Reading, steps_until }
 import ./tally { DayTotal, are_in_order, steps_of, steps_on }
 
-pub fn by_day(readings: [Reading], policy: Policy, itinerary: Itinerary) -> List<DayTotal> {
-  // No step is lost or made up.
-  claim result.sum(total => total.kept + total.overlap + total.duplicate + total.too_fast)
-    == readings.sum(reading => reading.steps)
+pub fn by_day(
+  readings: [Reading],
+  policy: Policy,
+  itinerary: Itinerary,
+  period: Period = Period {},
+) -> List<DayTotal> {
+  // No step is lost or made up. proofs/period.stet shows that a period only leaves totals out.
+  claim if period == Period {} {
+    result.sum(total => total.kept + total.overlap + total.duplicate + total.too_fast)
+      == readings.sum(reading => reading.steps)
+  }
 
   // No date has two totals, and each column is what the ledger has on that date.
   claim are_in_order(result)
   claim every total in result {
-    total.adds_up(ledger.settle(readings, policy, itinerary).accounts)
+    total.adds_up(ledger.settle(readings, policy, itinerary, View { period }).accounts)
   }
 
   // Each date accounts for just the steps that fell on it, whatever the policy and the ledger.
@@ -26,13 +34,13 @@ pub fn by_day(readings: [Reading], policy: Policy, itinerary: Itinerary) -> List
     total.recorded() == readings.sum(reading => recorded_on(reading, itinerary, total.day))
   }
 
-  // A date has a total exactly if some reading has a moment on it.
+  // A date has a total exactly if it's in the period, and some reading has a moment on it.
   claim every day: DayNumber {
     result.any(total => total.day == day)
-      == readings.any(reading => touches(reading, itinerary, day))
+      == (not period.leaves_out(day) and readings.any(reading => touches(reading, itinerary, day)))
   }
 
-  settled = ledger.settle(readings, policy, itinerary)
+  settled = ledger.settle(readings, policy, itinerary, View { period })
   spec accounts = settled.accounts
   proof ledger_covers_readings(accounts, readings, itinerary)
   prove every day: DayNumber {
@@ -46,24 +54,33 @@ pub fn by_day(readings: [Reading], policy: Policy, itinerary: Itinerary) -> List
 
 fn add_up_ledger(settled: Books) -> List<DayTotal> {
   spec accounts = settled.accounts
+  spec period = settled.view.period
   claim are_in_order(result)
   claim every total in result { total.adds_up(accounts) }
   claim every day: DayNumber {
-    result.any(total => total.day == day) == has_day(accounts, day)
+    result.any(total => total.day == day) == (not period.leaves_out(day) and has_day(accounts, day))
   }
 
-  claim result.sum(total => total.kept + total.overlap + total.duplicate + total.too_fast)
-    == accounts.sum(account => account.parts.sum(part => part.steps))
+  claim if period == Period {} {
+    result.sum(total => total.kept + total.overlap + total.duplicate + total.too_fast)
+      == accounts.sum(account => account.parts.sum(part => part.steps))
+  }
 
   totals = settled.tally.in_order()
-  proof all_steps_are_flat(settled.accounts)
+  proof all_steps_are_flat(accounts)
+  prove every day: DayNumber {
+    totals.any(total => total.day == day) == (not period.leaves_out(day) and has_day(accounts, day))
+  } by {
+    days_are_flat(accounts, period, day)
+  }
+
   prove every total in totals { total.adds_up(accounts) } by {
     // Each column has its own fate's steps.
-    steps_on_is_flat(accounts, total.day, :whole)
-    steps_on_is_flat(accounts, total.day, :prorated)
-    steps_on_is_flat(accounts, total.day, :overlap)
-    steps_on_is_flat(accounts, total.day, :duplicate)
-    steps_on_is_flat(accounts, total.day, :too_fast)
+    steps_on_is_flat(accounts, period, total.day, :whole)
+    steps_on_is_flat(accounts, period, total.day, :prorated)
+    steps_on_is_flat(accounts, period, total.day, :overlap)
+    steps_on_is_flat(accounts, period, total.day, :duplicate)
+    steps_on_is_flat(accounts, period, total.day, :too_fast)
   }
 
   totals

@@ -68,7 +68,7 @@ proof fn is_right_without_limit(
   prove competitors_of(marks, limited) == competitors_of(marks, unlimited)
 }
 
-proof fn duplicates_are_the_rest(a: [DayTotal], b: [DayTotal]) {
+pub proof fn duplicates_are_the_rest(a: [DayTotal], b: [DayTotal]) {
   require without_duplicates(a) == without_duplicates(b)
   require every x in a {
     every y in b {

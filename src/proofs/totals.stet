@@ -19,14 +19,26 @@ proof fn parts_touch_its_days(account: Account, itinerary: Itinerary, day: Int) 
   }
 }
 
-proof fn steps_on_is_flat(accounts: [Account], day: Int, fate: Fate) {
-  claim steps_on(accounts, day, fate)
-    == steps_of(accounts.flat_map(account => account.parts).filter(part => part.day == day), fate)
+proof fn steps_on_is_flat(accounts: [Account], period: Period, day: Int, fate: Fate) {
+  require not period.leaves_out(day)
+
+  spec parts = accounts.flat_map(account => parts_in(period, account.parts))
+  claim steps_on(accounts, day, fate) == steps_of(parts.filter(part => part.day == day), fate)
+}
+
+proof fn days_are_flat(accounts: [Account], period: Period, day: Int) {
+  decreases accounts.size
+
+  spec parts = accounts.flat_map(account => parts_in(period, account.parts))
+  claim parts.any(part => part.day == day)
+    == (not period.leaves_out(day) and has_day(accounts, day))
+
+  if accounts.size > 0 { days_are_flat(accounts[..accounts.size - 1], period, day) }
 }
 
 proof fn all_steps_are_flat(accounts: [Account]) {
   claim accounts.sum(account => account.parts.sum(part => part.steps))
-    == accounts.flat_map(account => account.parts).sum(part => part.steps)
+    == accounts.flat_map(account => parts_in(Period {}, account.parts)).sum(part => part.steps)
 }
 
 proof fn ledger_covers_readings(accounts: [Account], readings: [Reading], itinerary: Itinerary) {
