@@ -1,17 +1,7 @@
 // Gathers each walker's readings, and reads the exports that are in this command's own CSV.
 import ./input { BadInput }
+import ./overlong { FirstOverlong }
 import ./readings { Reading, Steps }
-
-// A longer reading may come from a device whose clock was reset.
-const max_likely_days = 31
-
-pub fn is_overlong(reading: Reading) -> Bool {
-  reading.span.end - reading.span.start > max_likely_days * 24h
-}
-
-pub fn overlong_warning(line: Int) -> Text {
-  "line {line}: this reading lasts more than {max_likely_days} days, so check the device's clock"
-}
 
 const columns: [Str; 5] = ["person", "device", "start", "end", "steps"]
 
@@ -28,9 +18,9 @@ pub type Exports { pub readonly walkers: Map<Text, Walker> }
 
 pub fn Exports.new() -> Exports { Exports { walkers: Map() } }
 
-// Returns the line of the first reading that lasts more than `max_likely_days`, if any does.
+// Returns the line of the first overlong reading, if there is one.
 pub fn Exports.add(edit self, text: Str) -> Int? {
-  var overlong_line: Int? = none
+  var first_overlong = FirstOverlong()
   input.each_row(text, columns, (line, cells) => {
     [name, device, start, end, steps] = cells
     person = input.name_key("person", name)
@@ -40,11 +30,11 @@ pub fn Exports.add(edit self, text: Str) -> Int? {
       steps: input.steps("steps", steps),
     }
 
-    if overlong_line is none and is_overlong(reading) { overlong_line = line }
+    first_overlong.note(line, reading)
     @add_reading(person, name, reading)
   })
 
-  overlong_line
+  first_overlong.line
 }
 
 // `person` is the key of `name`. A walker keeps the spelling that came with their first reading.

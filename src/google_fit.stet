@@ -5,7 +5,12 @@ import ./names
 import ./readings { Reading, Span }
 
 const device = names.key("Google Fit phone")
-pub const step_column = "step count"
+const step_column = "step count"
+
+// A day without steps has no column for them.
+pub type Columns = steps | only_times | neither
+
+pub data Day { date: Date, columns: Columns, text: Text }
 
 // Returns none if this isn't the name of such a file.
 pub fn date_in(file_name: Str) -> Date? { Date.parse(try file_name.strip_suffix(".csv")) }
@@ -16,20 +21,21 @@ pub fn begins_like_date(file_name: Str) -> Bool {
   shape.starts_with("0000-00-0") or shape.starts_with("0000-0-0")
 }
 
-pub fn is_header(header: [Text]) -> Bool {
-  header.has(step_column) or (header.has("start time") and header.has("end time"))
+pub fn columns_in(header: [Text]) -> Columns {
+  if header.has(step_column) { return :steps }
+  if header.has("start time") and header.has("end time") { :only_times } else { :neither }
 }
 
-pub fn each_reading(text: Str, date: Date, handle: fn(take Reading) fails BadInput) {
-  // A day without steps has no such column, but its file still has to be whole.
-  if not input.header_of(text).has(step_column) {
-    return input.each_row<0>(text, [], (_, _) => {})
+pub fn each_reading(day: Day, handle: fn(take Reading) fails BadInput) {
+  // A file without steps still has to be whole.
+  if day.columns is not :steps {
+    return input.each_row<0>(day.text, [], (_, _) => {})
   }
 
-  input.each_row(text, ["start time", "end time", step_column], (_, cells) => {
+  input.each_row(day.text, ["start time", "end time", step_column], (_, cells) => {
     [start, end, count] = cells
     if count.is_empty() { return }
-    span = parse_span(date, start, end)
+    span = parse_span(day.date, start, end)
     handle(Reading { device, span, steps: input.steps(step_column, count) })
   })
 }

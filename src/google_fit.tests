@@ -6,7 +6,8 @@ const quarter = "10:00:00.000+01:00,10:15:00.000+01:00"
 fn read(text: Str, file_name: Str = "2027-01-04.csv") -> List<Reading> {
   var found = List<Reading>()
   date = date_in(file_name) else panic("that's a date")
-  each_reading(text, date, reading => found.push(reading))
+  day = Day { date, columns: columns_in(input.header_of(text)), text }
+  each_reading(day, reading => found.push(reading))
   found
 }
 

@@ -1,11 +1,11 @@
-// The command line. Only this module prints, and only this and `uploads` read files.
+// The command line. Only this module prints, and only this, `uploads` and `file_kinds` read files.
 import cli
 import io
 import system
 import time { Date }
 import tzdata
 import ./books { View }
-import ./exports { Exports, overlong_warning }
+import ./exports { Exports }
 import ./input { BadInput }
 import ./ledger
 import ./names
@@ -16,6 +16,7 @@ import ./report
 import ./totals
 import ./travel { Travel }
 import ./uploads
+import ./warnings { Warning }
 
 // Turns overlapping phone and watch exports into one step count per person per day.
 data Options {
@@ -68,12 +69,10 @@ fn run(options: Options) {
   period = parse_period(options)
   var exports = Exports(), travel = Travel(home)
   if options.travel is some(file) { read_file(file, text => travel.add(text)) }
-  var warnings = List<Text>()
+  var warnings = List<Warning>()
   for file in options.exports {
     read_file(file, text => {
-      if exports.add(text) is some(line) {
-        warnings.push_unique("{file.text()}: {overlong_warning(line)}")
-      }
+      if exports.add(text) is some(line) { warnings.push_unique(:overlong(file.text(), line)) }
     })
   }
 
@@ -96,9 +95,7 @@ fn run(options: Options) {
         report.totals_rows(walker.name, days, has_limit)
       }
 
-      if rows.is_empty() {
-        warn("\"{walker.name}\" has readings, but --from or --to leaves out all their rows")
-      }
+      if rows.is_empty() { warn(:no_rows(walker.name)) }
 
       print(rows)
     }
@@ -137,7 +134,7 @@ fn parse_period(options: Options) -> Period {
 // A misspelled name would otherwise change the totals without a sign.
 fn warn_of_unmatched_names(exports: Exports, travel: Travel, policy: Policy) {
   for person, traveler in travel.travelers {
-    if not exports.walkers.has(person) { warn("\"{traveler.name}\" has travel but no readings") }
+    if not exports.walkers.has(person) { warn(:unknown_traveler(traveler.name)) }
   }
 
   var devices = Set<Text>()
@@ -146,12 +143,12 @@ fn warn_of_unmatched_names(exports: Exports, travel: Travel, policy: Policy) {
   }
 
   for device in devices.keys().sorted() {
-    if not policy.lists(device) { warn("\"{device}\" isn't in --trust, so it's trusted least") }
+    if not policy.lists(device) { warn(:unlisted_device(device)) }
   }
 }
 
-fn warn(message: Str) {
-  Log.line("daily-steps: warning: {system.unquoted_line(message)}")
+fn warn(warning: Warning) {
+  Log.line("daily-steps: warning: {system.unquoted_line(warning.message())}")
 }
 
 fn read_file(file: cli.File, parse: fn(Str) fails BadInput) {
@@ -161,8 +158,7 @@ fn read_file(file: cli.File, parse: fn(Str) fails BadInput) {
   }
 }
 
-// Returns the warnings.
-fn read_uploads(folder: cli.File, edit gathered: Exports) -> List<Text> {
+fn read_uploads(folder: cli.File, edit gathered: Exports) -> List<Warning> {
   uploads.add(edit gathered, folder.path()) catch e {
     fail match e {
       BadInput(problem) => Failure.bad_input(problem.message)

@@ -200,3 +200,24 @@ test "another kind of XML file gets no warning, even if it mentions HealthData" 
     each("<!-- <HealthData> --><ClinicalDocument/>", "<ClinicalDocument><HealthData></Clin"),
   )
 }
+
+test "each kind of skipped file is told why" with scenarios {
+  not_named = "a CSV export is only read if it's named on the command line"
+  (name, contents, reason) = each(
+    ("2027-01-05.csv", "Start time;End time\n", "it lacks Google Fit's columns"),
+    ("2027-01-05.csv", "person,device,start,end,steps,start time,end time\n", not_named),
+    ("steps.csv", "person,device,start,end,steps,step count\n", not_named),
+    ("2027-1-5.csv", fit_day, "its name isn't just YYYY-MM-DD.csv, for a date that exists"),
+    ("export.xml", "<HealthDat", "it's malformed or ends before its first element"),
+  )
+  with_upload(name, contents, () => {
+    expect run() == printed([monday], ["uploads/Ann/{name}: skipped, since {reason}"])
+  })
+}
+
+test "a day with Google Fit's count is read, even if it has our columns too" with scenarios {
+  day = "Start time,End time,Step count,person,device,start,end,steps\n10:00Z,10:15Z,7,,,,,\n"
+  with_upload("2027-01-05.csv", day, () => {
+    expect run() == printed([monday, "Ann,2027-01-05,7,0,0,0,7"])
+  })
+}

@@ -77,6 +77,12 @@ pub fn each_element<E>(
   if not document.has_root { fail malformed("it has no element") }
 }
 
+// Says why the file isn't well-formed, or returns none if it is.
+pub fn find_fault<E>(next_chunk: fn() -> List<u8>? fails E) -> BadInput? {
+  each_element(next_chunk, (_, _) => {}) catch BadInput(fault) { return fault }
+  none
+}
+
 // `open` has the names of the elements that haven't ended yet, outermost first.
 type Document { open: List<Text> = [], has_root: Bool = false, has_begun: Bool = false }
 
