@@ -5,6 +5,7 @@ import ./command {
   expect_totals, explain_header, no_readings_warning, no_rows_warning, reset_warning, printed,
   refused, untrusted_warning, warned, with_export, with_tool,
 }
+import ./exports { Exports }
 import ./sample_files { csv_export, csv_header, january_export }
 import ./samples
 

@@ -1,42 +1,65 @@
-// Writes the results as CSV.
+// Counts a walker's steps, and writes them as CSV.
 import csv
 import time { Date, Timestamp }
 import ./accounts { Fate, Part }
-import ./books { Entry }
+import ./books { Entry, View }
+import ./exports { Walker }
+import ./itinerary { Itinerary }
+import ./ledger
+import ./policy { Policy }
 import ./readings { Reading, Span }
 import ./tally { DayTotal }
+import ./totals
 
-// People open these files in spreadsheets, which mustn't run a name as a formula.
-fn new_writer() -> csv.Writer { csv.Writer.for_people(',', line_ending: :lf) }
+const explain_header =
+  "person,date,device,fate,start,end,steps,reading_start,reading_end,reading_steps\n"
 
-// The column `too_fast` is only there if there's a limit.
-pub fn totals_header(has_limit: Bool) -> Text {
-  too_fast = if has_limit { "too_fast," } else { "" }
-  "person,date,steps,prorated,overlap,duplicate,{too_fast}recorded\n"
+// The totals' columns, in order. Each one's name is its heading.
+type Column = person | date | steps | prorated | overlap | duplicate | too_fast | recorded
+
+pub fn header(policy: Policy, view: View) -> Text {
+  if view.lists_parts { return explain_header }
+  "{columns_for(policy).map(column => column.name).join(",")}\n"
 }
 
-pub fn totals_rows(person: Str, days: [DayTotal], has_limit: Bool) -> Text {
+pub fn rows(walker: Walker, itinerary: Itinerary, policy: Policy, view: View) -> Text {
+  if view.lists_parts {
+    explain_rows(walker.name, ledger.settle(walker.readings, policy, itinerary, view).entries)
+  } else {
+    days = totals.by_day(walker.readings, policy, itinerary, view.period)
+    totals_rows(walker.name, days, columns_for(policy))
+  }
+}
+
+fn columns_for(policy: Policy) -> List<Column> {
+  Column.all.filter(column => column != :too_fast or policy.max_cadence is not none)
+}
+
+fn totals_rows(person: Str, days: [DayTotal], columns: [Column]) -> Text {
   var writer = new_writer()
   for total in days {
-    writer.write_cell(person)
-    writer.write_cell("{Date.from_day_number(total.day)}")
-    for steps in [total.kept, total.prorated, total.overlap, total.duplicate] {
-      writer.write_cell("{steps}")
-    }
-
-    if has_limit { writer.write_cell("{total.too_fast}") }
-    writer.write_cell("{total.recorded()}")
+    for column in columns { writer.write_cell(cell(column, person, total)) }
     writer.end_row()
   }
 
   writer.take_text()
 }
 
-pub const ledger_header =
-  "person,date,device,fate,start,end,steps,reading_start,reading_end,reading_steps\n"
+fn cell(column: Column, person: Str, total: DayTotal) -> Text {
+  match column {
+    :person => person
+    :date => "{Date.from_day_number(total.day)}"
+    :steps => "{total.kept}"
+    :prorated => "{total.prorated}"
+    :overlap => "{total.overlap}"
+    :duplicate => "{total.duplicate}"
+    :too_fast => "{total.too_fast}"
+    :recorded => "{total.recorded()}"
+  }
+}
 
 // Lists every part of every reading, in order of time. One that dropped steps gets a second row.
-pub fn ledger_rows(person: Str, entries: [Entry]) -> Text {
+fn explain_rows(person: Str, entries: [Entry]) -> Text {
   var writer = new_writer()
   for Entry { part, reading } in entries.sorted_by(entry => entry.part.span.start) {
     write_row(edit writer, person, reading, part, part.fate, part.steps - part.dropped)
@@ -70,3 +93,6 @@ fn write_stretch(edit writer: csv.Writer, span: Span, steps: Int) {
   writer.write_cell("{Timestamp.of(span.end)}")
   writer.write_cell("{steps}")
 }
+
+// People open these files in spreadsheets, which mustn't run a name as a formula.
+fn new_writer() -> csv.Writer { csv.Writer.for_people(',', line_ending: :lf) }
