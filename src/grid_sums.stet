@@ -1,14 +1,13 @@
 // A sparse grid of counts that can be added to, and summed from its corner, in log² time.
-import ./prefix_sums { PrefixSums, run_start }
+import ./fenwick { RunsWith, is_in_run, run_start, slot_of }
+import ./prefix_tree { PrefixTree }
 
 pub data Cell { row: Int, column: Int }
 
-// This is a Fenwick tree of the rows. Each band has the rows from its `run_start` to its own.
-pub type GridSums { rows: List<Int>, bands: List<Band> }
+// This is a Fenwick tree of the rows. Each band is a run of rows, and has their sums by column.
+pub type GridSums { rows: List<Int>, bands: List<PrefixTree> }
   claim @rows.is_sorted() and @bands.size == @rows.size
-
-type Band { columns: List<Int>, sums: PrefixSums }
-  claim @columns.is_sorted() and @sums.runs.size == @columns.size
+  claim every band in @bands { band.measure == :sum }
 
 // Only these cells can be added to.
 pub fn GridSums.new(cells: [Cell]) -> GridSums {
@@ -23,7 +22,8 @@ pub fn GridSums.new(cells: [Cell]) -> GridSums {
   by_row = cells.group_by(cell => cell.row)
   rows = by_row.keys().sorted()
   bands = List.filled_by(rows.size, last => {
-    Band(rows[run_start(last)..last + 1].flat_map(row => by_row[row].map(cell => cell.column)))
+    run = rows[run_start(last)..last + 1]
+    PrefixTree(:sum, run.flat_map(row => by_row[row].map(cell => cell.column)))
   })
 
   GridSums { rows, bands }
@@ -42,7 +42,7 @@ pub fn GridSums.sum_to(self, corner: Cell) -> Int {
   while left > 0 {
     invariant total + sum_of_rows(@bands, left, corner.column) == @within(corner)
 
-    total += @bands[left - 1].sum_to(corner.column)
+    total += @bands[left - 1].up_to(corner.column)
     left = run_start(left - 1)
   }
 
@@ -61,69 +61,30 @@ pub fn GridSums.add(edit self, cell: Cell, amount: Int) {
   }
 
   slot = slot_of(@rows, cell.row)
-  var last = slot
-  while last < @bands.size {
-    invariant run_start(last) <= slot <= last and @bands.size == (old @bands).size
+  for last in RunsWith(slot, @bands.size) {
+    invariant @bands.size == (old @bands).size and _rest.slot == slot and _rest.size == @bands.size
     invariant every at, band in @bands {
-      every column: Int {
+      is_done = is_in_run(slot, at) and at < _rest.coming
+      band.measure == :sum and every column: Int {
         band.within(column)
           == (old @bands)[at].within(column)
-            + if run_start(at) <= slot <= at < last and cell.column <= column { amount } else { 0 }
+            + if is_done and cell.column <= column { amount } else { 0 }
       }
     }
 
-    // The bands that are skipped all start after the row.
-    prove every at in last + 1..min(last | (last + 1), @bands.size) { run_start(at) > last }
-
-    @bands[last].add(cell.column, amount)
-    last |= last + 1
+    edit band = @bands[last]
+    band.add(slot_of(band.keys, cell.column), amount)
   }
 }
 
-fn Band.new(take columns: List<Int>) -> Band {
-  claim every column: Int { result.within(column) == 0 }
-
-  columns.sort()
-  Band { sums: PrefixSums(columns.size), columns }
-}
-
-spec fn Band.within(self, last: Int) -> Int {
-  opaque
-  @sums.before(@columns.partition_point(column => column <= last))
-}
-
-fn Band.sum_to(self, last: Int) -> Int {
-  claim result == @within(last)
-
-  @sums.sum_of_first(@columns.partition_point(column => column <= last))
-}
-
-fn Band.add(edit self, column: Int, amount: Int) {
-  claim every last: Int {
-    @within(last) == (old self).within(last) + if column <= last { amount } else { 0 }
-  }
-
-  @sums.add(slot_of(@columns, column), amount)
-}
-
-fn slot_of(keys: [Int], key: Int) -> Size {
-  proved require keys.is_sorted()
-
-  claim result < keys.size and keys[result] == key
-
-  slot = keys.partition_point(other => other < key)
-  if keys[slot] != key { panic("the grid was made with every cell that's added to") }
-  slot
-}
-
-spec fn sum_of_rows(bands: [Band], count: Int, column: Int) -> Int {
+spec fn sum_of_rows(bands: [PrefixTree], count: Int, column: Int) -> Int {
   decreases count
 
   if not (0 < count <= bands.size) { return 0 }
   bands[count - 1].within(column) + sum_of_rows(bands, run_start(count - 1), column)
 }
 
-proof fn empty_bands_add_nothing(bands: [Band], count: Int, column: Int) {
+proof fn empty_bands_add_nothing(bands: [PrefixTree], count: Int, column: Int) {
   require every band in bands { band.within(column) == 0 }
 
   decreases count
@@ -134,8 +95,8 @@ proof fn empty_bands_add_nothing(bands: [Band], count: Int, column: Int) {
 }
 
 proof fn one_band_has_the_row(
-  a: [Band],
-  b: [Band],
+  a: [PrefixTree],
+  b: [PrefixTree],
   slot: Size,
   change: Int,
   count: Int,
@@ -143,8 +104,7 @@ proof fn one_band_has_the_row(
 ) {
   require 0 <= count <= a.size, a.size == b.size
   require every at, band in b {
-    band.within(column)
-      == a[at].within(column) + if run_start(at) <= slot <= at { change } else { 0 }
+    band.within(column) == a[at].within(column) + if is_in_run(slot, at) { change } else { 0 }
   }
 
   decreases count

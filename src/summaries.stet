@@ -1,31 +1,30 @@
 // Finds the readings that only sum up their own device's shorter ones.
 part proofs/finding_summaries, proofs/same_summaries, proofs/summaries
 
+import ./fenwick { slot_of }
 import ./grid_sums { Cell, GridSums }
 import ./policy { Policy }
-import ./prefix_max { PrefixMax }
+import ./prefix_tree { PrefixTree }
 import ./readings { Reading, Span }
 
 pub fn find(readings: [Reading], policy: Policy) -> Set<Reading> {
   claim every reading in readings { result.has(reading) == is_summary(readings, reading, policy) }
 
   var summaries = Set<Reading>()
-  by_device = readings.group_by(reading => reading.device[..])
-  for device, own in by_device {
+  var by_device = readings.group_by(reading => reading.device[..])
+  for device, edit own in by_device {
     invariant every reading in readings {
       summaries.has(reading)
         == (not _rest.has(reading.device) and is_summary(readings, reading, policy))
     }
 
     prove own == readings.filter(reading => reading.device == device)
-    sorted = parts_first(own)
-    found = find_in_order(sorted, policy)
+    put_parts_first(edit own)
+    found = find_in_order(own, policy)
     prove every reading in readings {
       found.has(reading) == (reading.device == device and is_summary(readings, reading, policy))
     } by {
-      if reading.device == device {
-        shorter_ones_decide(readings, policy, sorted, policy, reading)
-      }
+      if reading.device == device { shorter_ones_decide(readings, policy, own, policy, reading) }
     }
 
     summaries.extend(found)
@@ -35,16 +34,12 @@ pub fn find(readings: [Reading], policy: Policy) -> Set<Reading> {
 }
 
 // In this order, the readings within one are just the earlier ones that end no later.
-fn parts_first(readings: [Reading]) -> List<Reading> {
-  claim every reading: Reading { result.has(reading) == readings.has(reading) }
-  claim if are_from_one_device(readings) { are_in_order(result) }
+fn put_parts_first(edit readings: List<Reading>) {
+  claim every reading: Reading { readings.has(reading) == (old readings).has(reading) }
+  claim if are_from_one_device(old readings) { are_in_order(readings) }
 
-  var sorted = readings.sorted_by(reading => {
-    (-reading.span.start.micros(), reading.span.end, reading.steps)
-  })
-
-  sorted.dedup()
-  sorted
+  readings.sort_by(reading => (-reading.span.start.micros(), reading.span.end, reading.steps))
+  readings.dedup()
 }
 
 fn find_in_order(readings: [Reading], policy: Policy) -> List<Reading> {
@@ -56,9 +51,8 @@ fn find_in_order(readings: [Reading], policy: Policy) -> List<Reading> {
 
   // Both of these have the readings so far that aren't summaries, by their ends. `added` has what
   // each adds to the shorter ones, and `walks` has all the steps of those that aren't too fast.
-  ends = readings.map(reading => reading.span.end).sorted()
   var added = GridSums(readings.map(reading => cell_of(reading, policy)))
-  var walks = PrefixMax(ends.size)
+  var walks = PrefixTree(:largest, readings.map(reading => reading.span.end.micros()))
 
   // `same_time` is what's added by the largest reading so far that has just this one's times.
   var found = List<Reading>(), same_time = 0
@@ -68,19 +62,18 @@ fn find_in_order(readings: [Reading], policy: Policy) -> List<Reading> {
     }
 
     // `walks` and `added` hold just what the rule gives for the readings so far.
-    invariant has_walks(walks, ends, readings, index, policy)
+    invariant has_walks(walks, readings, index, policy)
     invariant has_sums(added, same_time, readings, index, policy)
 
     corner = Cell { row: reading.steps, column: reading.span.end.micros() }
-    proof walks_are_read(walks, ends, readings, index, policy)
+    proof walks_are_read(walks, readings, index, policy)
     proof sums_are_read(added, same_time, readings, index, corner, policy)
     spec before = (added, same_time, walks)
 
     if index > 0 and readings[index - 1].span != reading.span { same_time = 0 }
     shorter = added.sum_to(corner) - same_time
-    slot = ends.partition_point(end => end <= reading.span.end) - 1
-    prove slot == slot_of(ends, reading)
-    if 0 < reading.steps <= shorter or walks.reaches(slot + 1, reading.steps) {
+    slot = slot_of(walks.keys, corner.column)
+    if 0 < reading.steps <= shorter or walks.up_to_slot(slot) >= reading.steps {
       prove is_summary(readings, reading, policy)
       found.push(reading)
     } else {
@@ -88,10 +81,10 @@ fn find_in_order(readings: [Reading], policy: Policy) -> List<Reading> {
       beyond = max(reading.steps - shorter, 0)
       added.add(cell_of(reading, policy), beyond - same_time)
       same_time = beyond
-      if not policy.rejects(reading) { walks.raise(slot, reading.steps) }
+      if not policy.rejects(reading) { walks.add(slot, reading.steps) }
     }
 
-    proof walks_are_kept(before.2, walks, ends, readings, index, policy)
+    proof walks_are_kept(before.2, walks, readings, index, policy)
     proof sums_are_kept(before.0, before.1, added, same_time, readings, index, policy)
   }
 

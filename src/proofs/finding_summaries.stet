@@ -33,48 +33,26 @@ spec fn comes_before(a: Reading, b: Reading) -> Bool {
   if a.span.end != b.span.end { a.span.end < b.span.end } else { a.steps < b.steps }
 }
 
-spec fn slot_of(ends: [Moment], reading: Reading) -> Int {
-  opaque
-  ends.partition_point(end => end <= reading.span.end) - 1
-}
-
-spec fn are_ends_of(ends: [Moment], readings: [Reading]) -> Bool {
-  ends.is_sorted() and every reading in readings { ends.has(reading.span.end) }
-}
-
-proof fn slots_follow_ends(ends: [Moment], a: Reading, b: Reading) {
-  require ends.is_sorted(), ends.has(a.span.end), ends.has(b.span.end)
-
-  claim 0 <= slot_of(ends, a) < ends.size and 0 <= slot_of(ends, b) < ends.size
-  claim (slot_of(ends, a) <= slot_of(ends, b)) == (a.span.end <= b.span.end)
-}
-
-// The most steps of a walk in the first `slots`, among the first `count` readings, or else -1.
-spec fn largest_walk(
-  ends: [Moment],
-  slots: Int,
-  readings: [Reading],
-  count: Int,
-  policy: Policy,
-) -> Int {
-  decreases count
-
-  if not (0 < count <= readings.size) { return -1 }
-  last = readings[count - 1]
-  others = largest_walk(ends, slots, readings, count - 1, policy)
-  max(
-    others,
-    if is_walk(readings, last, policy) and slot_of(ends, last) < slots { last.steps } else { -1 },
-  )
-}
-
 spec fn is_walk(readings: [Reading], reading: Reading, policy: Policy) -> Bool {
   not policy.is_too_fast(reading) and not is_summary(readings, reading, policy)
 }
 
+// The most steps of a walk that's over by `end`, among the first `count` readings, or else -1.
+spec fn largest_walk(end: Int, readings: [Reading], count: Int, policy: Policy) -> Int {
+  decreases count
+
+  if not (0 < count <= readings.size) { return -1 }
+  last = readings[count - 1]
+  others = largest_walk(end, readings, count - 1, policy)
+  if is_walk(readings, last, policy) and last.span.end.micros() <= end {
+    max(others, last.steps)
+  } else {
+    others
+  }
+}
+
 proof fn largest_walk_reaches(
-  ends: [Moment],
-  slots: Int,
+  end: Int,
   readings: [Reading],
   count: Int,
   steps: Int,
@@ -82,78 +60,59 @@ proof fn largest_walk_reaches(
 ) {
   require 0 <= count <= readings.size, steps >= 0
 
-  claim (largest_walk(ends, slots, readings, count, policy) >= steps) == any at in 0..count {
+  claim (largest_walk(end, readings, count, policy) >= steps) == any at in 0..count {
     is_walk(readings, readings[at], policy)
-      and slot_of(ends, readings[at]) < slots
+      and readings[at].span.end.micros() <= end
       and readings[at].steps >= steps
   }
 
-  claim largest_walk(ends, slots, readings, count, policy) >= -1
-
   if count > 0 {
-    largest_walk_reaches(ends, slots, readings, count - 1, steps, policy)
+    largest_walk_reaches(end, readings, count - 1, steps, policy)
   }
 }
 
-spec fn has_walks(
-  walks: PrefixMax,
-  ends: [Moment],
-  readings: [Reading],
-  count: Int,
-  policy: Policy,
-) -> Bool {
+spec fn has_walks(walks: PrefixTree, readings: [Reading], count: Int, policy: Policy) -> Bool {
   opaque
-  walks.runs.size == ends.size and every slots in 0..=ends.size {
-    walks.before(slots) == largest_walk(ends, slots, readings, count, policy)
+  walks.measure == :largest and every end: Int {
+    walks.within(end) == largest_walk(end, readings, count, policy)
   }
 }
 
-proof fn walks_are_read(
-  walks: PrefixMax,
-  ends: [Moment],
-  readings: [Reading],
-  index: Int,
-  policy: Policy,
-) {
+proof fn walks_are_read(walks: PrefixTree, readings: [Reading], index: Int, policy: Policy) {
   require are_from_one_device(readings), are_in_order(readings), 0 <= index < readings.size
-  require are_ends_of(ends, readings), has_walks(walks, ends, readings, index, policy)
+  require has_walks(walks, readings, index, policy)
 
   spec next = readings[index]
-  claim (walks.before(slot_of(ends, next) + 1) >= next.steps) == is_outdone(readings, next, policy)
+  claim walks.measure == :largest
+  claim (walks.within(next.span.end.micros()) >= next.steps) == is_outdone(readings, next, policy)
 
-  largest_walk_reaches(ends, slot_of(ends, next) + 1, readings, index, next.steps, policy)
+  largest_walk_reaches(next.span.end.micros(), readings, index, next.steps, policy)
   prove every at, other in readings {
     if other.steps >= next.steps {
-      is_shorter(other, next) == (at < index and slot_of(ends, other) <= slot_of(ends, next))
+      is_shorter(other, next) == (at < index and other.span.end <= next.span.end)
     }
-  } by {
-    slots_follow_ends(ends, other, next)
   }
 }
 
 proof fn walks_are_kept(
-  before: PrefixMax,
-  after: PrefixMax,
-  ends: [Moment],
+  before: PrefixTree,
+  after: PrefixTree,
   readings: [Reading],
   index: Int,
   policy: Policy,
 ) {
-  require 0 <= index < readings.size, has_walks(before, ends, readings, index, policy)
+  require 0 <= index < readings.size, has_walks(before, readings, index, policy)
 
   spec next = readings[index]
 
-  require after.runs.size == before.runs.size,
-    every slots in 0..=before.runs.size {
-      after.before(slots)
-        == if is_walk(readings, next, policy) {
-          max(before.before(slots), if slot_of(ends, next) < slots { next.steps } else { -1 })
-        } else {
-          before.before(slots)
-        }
+  require after.measure == before.measure,
+    every end: Int {
+      is_within = is_walk(readings, next, policy) and next.span.end.micros() <= end
+      after.within(end)
+        == if is_within { max(before.within(end), next.steps) } else { before.within(end) }
     }
 
-  claim has_walks(after, ends, readings, index + 1, policy)
+  claim has_walks(after, readings, index + 1, policy)
 }
 
 // What the first `count` readings add to a corner.
