@@ -33,6 +33,9 @@ spec fn comes_before(a: Reading, b: Reading) -> Bool {
   if a.span.end != b.span.end { a.span.end < b.span.end } else { a.steps < b.steps }
 }
 
+// Each tree has a term for holding what it should, a lemma for what's read from it, and one for
+// keeping it right. `walks` is first, and then `parts`.
+
 spec fn is_walk(readings: [Reading], reading: Reading, policy: Policy) -> Bool {
   not policy.is_too_fast(reading) and not is_summary(readings, reading, policy)
 }
@@ -127,7 +130,8 @@ spec fn sum_of_first(readings: [Reading], count: Int, corner: Cell, policy: Poli
   })
 }
 
-// The sums also have `same_time` wherever a later reading is still to replace it.
+// `same_time` is what's added at the last reading's times. The sums also have it wherever a later
+// reading is still to replace it.
 spec fn has_sums(
   sums: GridSums,
   same_time: Int,
@@ -264,4 +268,72 @@ proof fn sums_are_kept(
     prove if is_replaced(readings, next, corner.row, policy) { fits(next, corner.row, policy) }
     unfold added_by(readings, next, corner.row, policy)
   }
+}
+
+spec fn has_parts(parts: PartSums, readings: [Reading], count: Int, policy: Policy) -> Bool {
+  opaque
+  has_sums(parts.grid, same_time_of(parts, readings, count), readings, count, policy)
+    and if parts.latest_span is some(span) {
+      any at in 0..min(count, readings.size) { readings[at].span == span }
+    }
+}
+
+spec fn same_time_of(parts: PartSums, readings: [Reading], count: Int) -> Int {
+  if 0 < count <= readings.size { parts.added_at(readings[count - 1].span) } else { 0 }
+}
+
+proof fn parts_are_read(parts: PartSums, readings: [Reading], index: Int, policy: Policy) {
+  require are_from_one_device(readings), are_in_order(readings), 0 <= index < readings.size
+  require has_parts(parts, readings, index, policy)
+
+  spec next = readings[index]
+  spec corner = Cell { row: next.steps, column: next.span.end.micros() }
+  claim follows_a_copy(readings, index) or parts.latest_span != next.span
+  claim parts.grid.within(corner) - parts.added_at(next.span)
+    == shorter_total(readings, next, next.steps, policy)
+
+  sums_are_read(parts.grid, same_time_of(parts, readings, index), readings, index, corner, policy)
+}
+
+proof fn parts_are_kept(
+  before: PartSums,
+  after: PartSums,
+  readings: [Reading],
+  index: Int,
+  policy: Policy,
+) {
+  require are_from_one_device(readings), are_in_order(readings), 0 <= index < readings.size
+  require has_parts(before, readings, index, policy)
+
+  spec next = readings[index]
+  spec change = after.added_at(next.span) - before.added_at(next.span)
+
+  require if is_summary(readings, next, policy) {
+    after.latest_span == before.latest_span and change == 0
+  } else {
+    after.latest_span == next.span
+      and after.latest_steps
+        == max(next.steps - shorter_total(readings, next, next.steps, policy), 0)
+  }
+
+  require every corner: Cell {
+    is_within = next.span.end.micros() <= corner.column and fits(next, corner.row, policy)
+    corner.row < 0
+      or after.grid.within(corner)
+        == before.grid.within(corner) + if is_within { change } else { 0 }
+  }
+
+  claim has_parts(after, readings, index + 1, policy)
+
+  parts_are_read(before, readings, index, policy)
+  same_time = same_time_of(before, readings, index)
+  sums_are_kept(
+    before.grid,
+    same_time,
+    after.grid,
+    after.added_at(next.span),
+    readings,
+    index,
+    policy,
+  )
 }
