@@ -67,8 +67,8 @@ fn find_in_order(readings: [Reading], policy: Policy) -> List<Reading> {
     proof walks_are_read(walks, readings, index, policy)
     spec before = (parts, walks)
 
-    added_up = parts.total_for(reading)
     slot = slot_of(walks.keys, reading.span.end.micros())
+    added_up = parts.total_for(reading)
     if 0 < reading.steps <= added_up or walks.up_to_slot(slot) >= reading.steps {
       prove is_summary(readings, reading, policy)
       found.push(reading)
