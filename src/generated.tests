@@ -1,4 +1,4 @@
-// The exports, travel and options that tests generate, and what README.md says of a single row.
+// The exports, travel and options that tests generate, and what the rules say of a single row.
 // The slow model builds on this, so it must use none of the program's code.
 import time
 import server/scenarios { write_file }

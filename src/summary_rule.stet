@@ -19,7 +19,8 @@ pub spec fn is_copy(reading: Reading, other: Reading) -> Bool {
   reading.device == other.device and reading.span == other.span and reading.steps <= other.steps
 }
 
-// README.md's rule for a summary. The reading needn't be one of `readings`.
+// README.md's rule for a summary, with NOTES.md's on what a reading can hold. The reading needn't
+// be one of `readings`.
 pub spec fn sums_up_some(readings: [Reading], summary: Reading, policy: Policy) -> Bool {
   any choice: Choice { sums_up(readings, choice, summary, policy) }
 }

@@ -173,7 +173,7 @@ pub proof fn summary_has_a_part(readings: [Reading], summary: Reading, policy: P
   }
 }
 
-// The simpler rule only differs from README.md's where two parts partly overlap, or where one lies
+// `is_summary` only differs from README.md's where two parts partly overlap, or where one lies
 // within another that can't hold it.
 pub proof fn only_summaries_are_found(readings: [Reading], summary: Reading, policy: Policy) {
   require is_summary(readings, summary, policy), are_nested(readings, summary, policy)
