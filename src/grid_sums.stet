@@ -62,7 +62,6 @@ pub fn GridSums.add(edit self, cell: Cell, amount: Int) {
 
   slot = slot_of(@rows, cell.row)
   for last in RunsWith(slot, @bands.size) {
-    invariant @bands.size == (old @bands).size and _rest.slot == slot and _rest.size == @bands.size
     invariant every at, band in @bands {
       is_done = is_in_run(slot, at) and at < _rest.coming
       band.measure == :sum and every column: Int {

@@ -90,7 +90,6 @@ pub fn PrefixTree.add(edit self, slot: Size, amount: Int) {
   }
 
   for last in RunsWith(slot, @runs.size) {
-    invariant @runs.size == (old @runs).size and _rest.slot == slot and _rest.size == @runs.size
     invariant every at, run in @runs {
       was = (old @runs)[at]
       is_done = is_in_run(slot, at) and at < _rest.coming

@@ -60,6 +60,7 @@ fn find_in_order(readings: [Reading], policy: Policy) -> List<Reading> {
       found.has(other) == (readings[..index].has(other) and is_summary(readings, other, policy))
     }
 
+    // Both trees hold just what the rule gives for the readings so far.
     invariant has_parts(parts, readings, index, policy)
     invariant has_walks(walks, readings, index, policy)
 
@@ -70,10 +71,8 @@ fn find_in_order(readings: [Reading], policy: Policy) -> List<Reading> {
     slot = slot_of(walks.keys, reading.span.end.micros())
     added_up = parts.total_for(reading)
     if 0 < reading.steps <= added_up or walks.up_to_slot(slot) >= reading.steps {
-      prove is_summary(readings, reading, policy)
       found.push(reading)
     } else {
-      prove not is_summary(readings, reading, policy)
       parts.add(reading, max(reading.steps - added_up, 0), policy)
       if not policy.rejects(reading) { walks.add(slot, reading.steps) }
     }

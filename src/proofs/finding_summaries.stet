@@ -90,11 +90,6 @@ proof fn walks_are_read(walks: PrefixTree, readings: [Reading], index: Int, poli
   claim (walks.within(next.span.end.micros()) >= next.steps) == is_outdone(readings, next, policy)
 
   largest_walk_reaches(next.span.end.micros(), readings, index, next.steps, policy)
-  prove every at, other in readings {
-    if other.steps >= next.steps {
-      is_shorter(other, next) == (at < index and other.span.end <= next.span.end)
-    }
-  }
 }
 
 proof fn walks_are_kept(
@@ -261,9 +256,6 @@ proof fn sums_are_kept(
     }
   } by {
     sums_are_read(before, same_time_before, readings, index, corner, policy)
-    prove every other in readings {
-      if is_copy(next, other) and fits(other, corner.row, policy) { fits(next, corner.row, policy) }
-    }
 
     prove if is_replaced(readings, next, corner.row, policy) { fits(next, corner.row, policy) }
     unfold added_by(readings, next, corner.row, policy)
@@ -325,7 +317,6 @@ proof fn parts_are_kept(
 
   claim has_parts(after, readings, index + 1, policy)
 
-  parts_are_read(before, readings, index, policy)
   same_time = same_time_of(before, readings, index)
   sums_are_kept(
     before.grid,

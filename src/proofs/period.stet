@@ -27,6 +27,8 @@ pub proof fn dates_only_leave_totals_out(
   // The two ledgers meet the same claims, and those leave no choice.
   a = settle(readings, policy, itinerary, View { period }).accounts
   b = settle(readings, policy, itinerary).accounts
+
+  // Whatever stays in either ledger stays in the other.
   same_ones_stay(a, readings, b, readings, policy)
   same_ones_stay(b, readings, a, readings, policy)
   ledgers_agree(a, b, max(a.size, b.size), policy, itinerary)

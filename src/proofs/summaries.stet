@@ -120,11 +120,6 @@ proof fn parts_are_counted(
   halves_add_up(readings, whole, whole.span.start, last.span.start, end, policy)
 }
 
-proof fn all_are_within(readings: [Reading], whole: Reading, policy: Policy) {
-  claim total_within(readings, whole, whole.span.start, whole.span.end, policy)
-    == shorter_total(readings, whole, whole.steps, policy)
-}
-
 // No summary is missed, however the device's readings overlap.
 pub proof fn every_summary_is_found(readings: [Reading], summary: Reading, policy: Policy) {
   claim if sums_up_some(readings, summary, policy) { is_summary(readings, summary, policy) }
@@ -189,7 +184,6 @@ pub proof fn only_summaries_are_found(readings: [Reading], summary: Reading, pol
   if enough is some(part) {
     prove sums_up(readings, Choice { parts: [part] }, summary, policy)
   } else {
-    all_are_within(readings, summary, policy)
     best_parts_add_up(readings, summary, summary.span.end, policy)
   }
 }
